@@ -1,0 +1,42 @@
+# Notes
+
+## Open questions
+- **Should work in the current edition earn credit too?** The brief says "completed work", so it does. A review lesson whose skills were all taught earlier is therefore credited without being taken. The draft points out such lessons, and a skill of its own makes one required.
+- **May a skill be renamed?** Not for now. A skill is its name, so a new name is a new skill that nobody has covered. Otherwise an author could change what someone's finished lesson had taught.
+- **May a learner give up a finish?** Only to correct a slip, by unchecking a lesson of the edition that they finished while it's still the current one.
+
+## Rules that always hold
+Anyone who is signed in may write a course, and is its author. Anyone who is signed in may enroll in a published course, and is one of its learners. Staff and admins look after accounts, and have no more rights over a course than anyone else. A visitor sees only the sign-in form.
+
+Credit and standing:
+- A lesson is credited when, and only when, the lessons that the learner has checked off cover all of its skills.
+- Each credit names the finished lessons that earned it.
+- Publishing never takes away the standing of someone who has finished, even if they finished after the author opened her preview.
+- Publishing never changes or removes anyone's completed work.
+- What's published is the draft that the author previewed.
+
+Who may do what:
+- Only its author can change a course, draft its lessons or publish them.
+- A published edition is never changed or removed.
+- Only the learner can enroll themselves, leave, or check their lessons off and on.
+- Work is recorded only for a lesson of the current edition, with the skills that this lesson teaches.
+
+Who may see what:
+- Only its author sees a draft, or a course that has never been published.
+- A learner's progress is seen only by them and, while they're enrolled, by the course's author.
+
+## Other rules
+- Skills whose names differ only in capitals, or in the spaces around them, are the same skill. The course keeps the spelling that it already has.
+- Time left is the full length of every lesson that's neither checked off nor credited. A partly covered lesson counts in full.
+- A learner has finished once every lesson of an edition is checked off or credited while that edition is current. So publishing can finish someone, by dropping the last skill that they lacked.
+- Someone who has finished has no time left. Lessons that are added later are optional for them.
+- A skill stays covered if one edition drops it and a later one brings it back.
+- If several finished lessons taught a skill, the first one that the learner finished gets the credit.
+- A credited lesson can still be taken and checked off.
+- Work from an earlier edition can't be unchecked.
+- A tick from a screen that still shows an earlier edition is refused, and the learner is told why.
+- Learners' progress never holds up publishing. The preview follows it as it happens.
+- Someone who leaves a course keeps their work and their standing, and finds them again if they come back.
+- A draft can't be published if it's empty, or the same as the current edition.
+- A course's title and summary change at once, with no new edition. A course can be deleted only until it's first published.
+- An edition has up to 200 lessons. A lesson teaches 1 to 30 skills, and takes 1 to 6,000 minutes.
