@@ -1,0 +1,53 @@
+// The courses that someone has written.
+import icons { Icon }
+import ../../src/courses { OwnCourse }
+import ./layout { Field, FormButtons, FormDialog, Shell }
+
+view TeachScreen() at "/teach" in Shell {
+  live own_courses = await Server.courses.mine()
+  var is_adding = false
+
+  <title>"Teach"</title>
+  <header>
+    <hgroup>
+      <h1>"Teach"</h1>
+      <p>"Reorganize a course while it runs. Your learners keep what they've covered."</p>
+    </hgroup>
+    <button class="primary" on.click={@is_adding = true}>
+      <Icon name={icons.plus}/>"New course"
+    </button>
+  </header>
+  if @own_courses.is_empty() {
+    <div class="empty">
+      <Icon name={icons.pencil_ruler}/>
+      <h2>"You haven't written a course yet"</h2>
+      <p>"Start one, and list its lessons. Nobody else sees it until you publish."</p>
+    </div>
+  }
+  <ul class="course-cards">
+    for course in @own_courses { <OwnCourseCard course={course}/> }
+  </ul>
+  if @is_adding { <NewCourseDialog on.close={@is_adding = false}/> }
+}
+
+view OwnCourseCard(course: OwnCourse) {
+  <li class="card course-card">
+    <h3>{course.details.title}</h3>
+    <p class="muted summary">{course.details.summary}</p>
+  </li>
+}
+
+view NewCourseDialog(on.close) {
+  <FormDialog title="Start a course" on.close={on.close()}>
+    <form
+      on.submit={
+        _ = await Server.courses.create(form)
+        on.close()
+      }
+    >
+      <Field label="Title" name="title" required autocomplete="off" autofocus/>
+      <div><label>"Summary" <textarea name="summary" rows="3"></textarea></label></div>
+      <FormButtons accept="Create course" on.cancel={on.close()}/>
+    </form>
+  </FormDialog>
+}

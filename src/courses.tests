@@ -1,0 +1,22 @@
+import test_tabs { css, open_tab }
+import server/scenarios { anonymous }
+import ./account { join_by_form, joined }
+import ./main { play }
+
+test "an author starts a course, and only she has it in her list" with scenarios, test_tabs {
+  play(() => {
+    tab = open_tab("/teach")
+    join_by_form(tab, "ann")
+    expect tab.is_visible("You haven't written a course yet")
+    tab.click("New course")
+    tab.type("Title", " ")
+    tab.click("Create course")
+    expect tab.is_visible("Enter a title of up to 120 characters.")
+    tab.type("Title", "Espresso")
+    tab.click("Create course")
+    tab.visit("/teach")
+    expect tab.texts(css(".course-card h3")) == ["Espresso"]
+    expect joined("bo").send(Server.courses.mine()).is_empty()
+    expect anonymous().send(Server.courses.mine()) fails e and e.kind is :signed_out
+  })
+}
