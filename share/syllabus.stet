@@ -6,3 +6,28 @@ pub type Title = Text
 pub type Summary = Text where it.char_count() <= 600, "Keep this to 600 characters."
 
 pub data CourseDetails { title: Title, summary: Summary }
+
+pub const max_lessons = 200
+
+// A skill is known by its name.
+pub type Skill = Text
+  where not it.is_blank() and it.char_count() <= 60, "Name each skill in up to 60 characters."
+
+// A lesson with no skills would be credited to everyone, for nothing.
+pub type Skills = List<Skill> where 1 <= it.size <= 30, "List from 1 to 30 skills."
+
+pub type Minutes = Int where 1 <= it <= 6_000, "Enter from 1 to 6,000 minutes."
+pub type Notes = Text where it.char_count() <= 4_000, "Keep the notes to 4,000 characters."
+
+// A lesson keeps its id from one edition to the next, but credit never goes by that.
+pub data Lesson { key id: Text, title: Title, minutes: Minutes, skills: Skills, notes: Notes = "" }
+
+// A course's editions are numbered from 1. `note` is what the author told learners about this one.
+pub data Edition { key number: Int, lessons: List<Lesson>, note: Summary, published_at: Moment }
+
+pub fn total_minutes(lessons: [Lesson]) -> Int { lessons.sum(lesson => lesson.minutes) }
+
+// Gives each skill once, in the order that it's first taught.
+pub fn skills_of(lessons: [Lesson]) -> List<Skill> {
+  Set.of(lessons.flat_map(lesson => lesson.skills)).into_list()
+}

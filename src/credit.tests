@@ -1,0 +1,65 @@
+// A lesson whose id is its title, and whose skills are the words in `skills`.
+pub fn lesson(title: Str, skills: Str, minutes: Int = 10) -> Lesson {
+  Lesson { id: title, title, minutes, skills: skills.split(' ').list().map(word => Skill(word)) }
+}
+
+pub fn day(number: Int) -> Moment { Moment.epoch() + 24h * number }
+
+// Editions come out every ten days.
+pub fn edition(number: Int, lessons: [Lesson]) -> Edition {
+  Edition { number, lessons, note: "", published_at: day(number * 10) }
+}
+
+pub fn finished(taken: Lesson, edition: Int = 1, on_day: Int = 11) -> Work {
+  Work {
+    edition,
+    lesson_id: taken.id,
+    title: taken.title,
+    skills: taken.skills,
+    done_at: day(on_day),
+  }
+}
+
+fn explained(shown: Step) -> List<Text> {
+  shown.sources.map(source => "{source.work.title}: {source.skills.join(" ")}")
+}
+
+test "both halves of a split lesson are credited to the whole" {
+  halves = edition(2, [lesson("Grinding", "grind"), lesson("Tamping", "tamp")])
+  steps = path(halves, [finished(lesson("Espresso", "grind tamp"))])
+  expect steps.map(it => it.status) == [:credited, :credited]
+  expect steps.flat_map(explained) == ["Espresso: grind", "Espresso: tamp"]
+}
+
+test "a merged lesson needs all of its parts" {
+  merged = edition(2, [lesson("Milk", "steam pour")])
+  (steaming, pouring) = (finished(lesson("Steaming", "steam")), finished(lesson("Pouring", "pour")))
+  half = copy path(merged, [steaming])[0]
+  expect half.status is :to_do and half.missing == ["pour"]
+  expect explained(half) == ["Steaming: steam"]
+
+  whole = copy path(merged, [steaming, pouring])[0]
+  expect whole.status is :credited and whole.missing.is_empty()
+  expect explained(whole) == ["Steaming: steam", "Pouring: pour"]
+}
+
+test "a lesson that gains a skill has to be taken again" {
+  work = [finished(lesson("Milk", "steam"))]
+  expect statuses(edition(1, [lesson("Milk", "steam")]), work) == [:done]
+  expect statuses(edition(2, [lesson("Milk", "steam")]), work) == [:credited]
+  expect statuses(edition(2, [lesson("Milk", "steam oat")]), work) == [:to_do]
+}
+
+test "old and new work add up to a credit" {
+  current = edition(2, [lesson("Oat", "oat"), lesson("Review", "steam oat")])
+  work = [finished(lesson("Milk", "steam")), finished(current.lessons[0], edition: 2)]
+  expect statuses(current, work) == [:done, :credited]
+}
+
+test "the lesson that was finished first earns a skill, and a tie names only one" {
+  review = edition(2, [lesson("Review", "steam")])
+  late = finished(lesson("Late", "steam"), on_day: 15)
+  early = finished(lesson("Early", "steam"), on_day: 12)
+  expect explained(path(review, [late, early])[0]) == ["Early: steam"]
+  expect path(review, [late, Work { ..early, done_at: late.done_at }])[0].sources.size == 1
+}
