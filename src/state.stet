@@ -1,9 +1,11 @@
 // What the server saves, and the rules that it follows. Rows are held in memory, and each change is
 // synced to a log on disk before the reply is sent.
 import server/members
+import server/private_rows { Private }
 import server/saved_state
 import server/store
-import ../share/syllabus { CourseDetails }
+import ../share/syllabus { CourseDetails, Edition, Lesson }
+import ./credit { Work }
 import ./roles { Role }
 
 // A form shows the message that follows each `where`.
@@ -12,13 +14,42 @@ pub type UserName = Text
 
 pub data Course { id: Text, author_id: Text, details: CourseDetails }
 
+// The lessons of a course's next edition.
+pub data Draft { lessons: List<Lesson> }
+
+pub data Enrollment { enrolled_at: Moment }
+
 pub type State {
   // By user id. Show these to others, and not email addresses.
   pub names: store.Table<Text, UserName> = store.Table(),
   pub courses: store.Table<Text, Course> = store.Table(),  // by id
+
+  // By course. There's no row until the author changes something.
+  pub drafts: store.Table<Text, Private<Draft>> = store.Table(),
+  pub editions: store.Table<(Text, Int), Edition> = store.Table(),         // by course and number
+  pub enrollments: store.Table<(Text, Text), Enrollment> = store.Table(),  // by course and learner
+
+  // By course, learner, edition and lesson.
+  pub work: store.Table<(Text, Text, Int, Text), Private<Work>> = store.Table(),
 }
 
 pub State is store.Tables
+
+// Gives the oldest first.
+pub fn State.editions_of(self, course_id: Str) -> List<Edition> {
+  @editions.all().under(course_id).values()
+}
+
+// This is 0 until the course is published.
+pub fn State.current_number(self, course_id: Str) -> Int { @editions.count_under(course_id) }
+
+pub fn State.current_edition(self, course_id: Str) -> Edition? {
+  @editions.get((course_id, @current_number(course_id)))
+}
+
+pub fn State.is_author(self, user_id: Str, course_id: Str) -> Bool {
+  @courses.get(course_id) is some(course) and course.author_id == user_id
+}
 
 pub const database = saved_state.Database<State>.new()
 
@@ -42,7 +73,7 @@ pub State is saved_state.Stored {
   // nothing is saved.
   fn rules(before: State, after: State, edit tx: saved_state.Tx) {
     // A new table won't compile until it's listed here. Give it a rule, or write `name: _`.
-    State { names, courses } = after
+    State { names, courses, drafts, editions, enrollments, work } = after
 
     only_own_name = names.all_changes(before.names, (member_id, _, _) => member_id == tx.user_id)
     tx.guard_rule(
@@ -56,5 +87,70 @@ pub State is saved_state.Stored {
     ) and courses.all_new_values(before.courses, course => course.author_id, id => id == tx.user_id)
     kept_courses = tx.keeps_rule("only its author can change a course", only_own_courses)
     proved require kept_courses
+
+    stays_published = courses.all_changes(before.courses, (id, _, course) => {
+      course is not none or before.current_number(id) == 0
+    })
+
+    kept_published = tx.keeps_rule("a published course is never deleted", stays_published)
+    proved require kept_published
+
+    only_own_drafts = drafts.all_changes(before.drafts, (course_id, _, draft) => {
+      before.is_author(tx.user_id, course_id) and (draft is none or draft?.owner == tx.user_id)
+    })
+
+    kept_drafts = tx.keeps_rule("only its author can draft a course", only_own_drafts)
+    proved require kept_drafts
+
+    only_next_edition = editions.all_changes(before.editions, ((course_id, number), _, edition) => {
+      before.is_author(tx.user_id, course_id)
+        and number == before.current_number(course_id) + 1
+        and edition is some(added)
+        and added.number == number
+        and not added.lessons.is_empty()
+    })
+
+    kept_next = tx.keeps_rule("only its author can add a course's next edition", only_next_edition)
+    proved require kept_next
+
+    // A standing comes from editions and work, so the next two rules are what keep it safe.
+    editions_are_fixed = editions.all_old_rows(before.editions, _ => false)
+    kept_editions = tx.keeps_rule("a published edition is never changed", editions_are_fixed)
+    proved require kept_editions
+
+    only_own_work = work.all_changes(before.work, ((course_id, learner_id, number, _), _, _) => {
+      learner_id == tx.user_id
+        and number == before.current_number(course_id)
+        and number == after.current_number(course_id)
+    })
+
+    kept_work = tx.keeps_rule(
+      "only a learner can change their work, and only in the current edition",
+      only_own_work,
+    )
+    proved require kept_work
+
+    work_is_real = work.all_changes(before.work, ((course_id, _, _, lesson_id), _, stored) => {
+      row = stored else return true
+      row.read(private_rows.read_as(tx.user_id)) is some(finished)
+        and finished.lesson_id == lesson_id
+        and after.current_edition(course_id) is some(edition)
+        and is_taught_in(edition, finished)
+    })
+
+    kept_real = tx.keeps_rule("work has just the skills that its lesson teaches", work_is_real)
+    proved require kept_real
+
+    only_own_place = enrollments.all_changes(before.enrollments, ((_, learner_id), _, _) => {
+      learner_id == tx.user_id
+    })
+
+    kept_places = tx.keeps_rule("only a learner can enroll themselves, or leave", only_own_place)
+    proved require kept_places
   }
+}
+
+fn is_taught_in(edition: Edition, work: Work) -> Bool {
+  work.edition == edition.number
+    and edition.lessons.any(lesson => lesson.id == work.lesson_id and lesson.skills == work.skills)
 }

@@ -1,11 +1,28 @@
 // These tests break each rule in `State.rules` on purpose. The mutations never do, so nothing else
 // would notice if a rule were weakened or removed. The same works for a rule that you add.
+import ./credit { edition, finished, lesson }
 
-// Returns whether the rules let `user_id` make this edit, starting from a State in which Ann has
-// one course.
+// Ann's coffee course is in its second edition, and Bo took its lesson in the first. Her course on
+// cocoa hasn't been published.
+fn sample_state() -> State {
+  var sample = State {}
+  for id in ["coffee", "cocoa"] { sample.courses.insert(id, course_by("ann", id: id)) }
+  for number in 1..=2 {
+    sample.editions.insert(("coffee", number), edition(number, [milk()]))
+  }
+
+  put_work(edit sample, finished(milk()))
+  sample
+}
+
+fn milk() -> Lesson { lesson("Milk", "steam") }
+
+fn put_work(edit db: State, work: Work) {
+  db.work.put(("coffee", "bo", work.edition, work.lesson_id), Private("bo", work))
+}
+
 fn is_allowed(user_id: Str, role: Int = 0, make_edit: fn(edit State)) -> Bool {
-  var before = State {}
-  before.courses.insert("coffee", course_by("ann"))
+  before = sample_state()
   var after = copy before, tx = saved_state.fake_tx(user_id, Moment.epoch(), role)
   make_edit(edit after)
   saved_state.run_rules(before, after, edit tx)
@@ -26,5 +43,48 @@ test "only its author can change a course" {
   expect is_allowed("bo", db => db.courses.put("tea", course_by("bo", id: "tea")))
   expect not is_allowed("bo", db => db.courses.put("tea", course_by("ann", id: "tea")))
   expect not is_allowed(each("ann", "bo"), db => db.courses.put("coffee", course_by("bo")))
-  expect not is_allowed("bo", Role.admin.rank(), db => db.courses.remove("coffee"))
+  expect not is_allowed("bo", Role.admin.rank(), db => db.courses.remove("cocoa"))
+}
+
+test "a published course is never deleted" {
+  expect is_allowed("ann", db => db.courses.remove("cocoa"))
+  expect not is_allowed("ann", db => db.courses.remove("coffee"))
+}
+
+test "only its author can draft a course" {
+  draft = Draft { lessons: [] }
+  expect is_allowed("ann", db => db.drafts.put("coffee", Private("ann", draft)))
+  expect not is_allowed("bo", db => db.drafts.put("coffee", Private("ann", draft)))
+  expect not is_allowed(each("ann", "bo"), db => db.drafts.put("coffee", Private("bo", draft)))
+}
+
+test "only its author can add a course's next edition" {
+  expect is_allowed("ann", db => db.editions.put(("coffee", 3), edition(3, [milk()])))
+  expect not is_allowed("bo", db => db.editions.put(("coffee", 3), edition(3, [milk()])))
+  expect not is_allowed("ann", db => db.editions.put(("coffee", 3), edition(3, [])))
+  expect not is_allowed("ann", db => db.editions.put(("coffee", each(3, 4)), edition(4, [milk()])))
+}
+
+test "a published edition is never changed" {
+  number = each(1, 2)
+  rewritten = edition(number, [lesson("Milk", "steam oat")])
+  expect not is_allowed("ann", db => db.editions.put(("coffee", number), rewritten))
+  expect not is_allowed("ann", db => db.editions.remove(("coffee", number)))
+}
+
+test "only a learner can change their work, and only in the current edition" {
+  expect is_allowed("bo", db => put_work(edit db, finished(milk(), edition: 2)))
+  expect not is_allowed("ann", db => put_work(edit db, finished(milk(), edition: 2)))
+  expect not is_allowed(each("ann", "bo"), db => db.work.remove(("coffee", "bo", 1, "Milk")))
+}
+
+test "work has just the skills that its lesson teaches" {
+  invented = each(lesson("Milk", "steam oat"), lesson("Foam", "steam"))
+  expect not is_allowed("bo", db => put_work(edit db, finished(invented, edition: 2)))
+}
+
+test "only a learner can enroll themselves, or leave" {
+  place = Enrollment { enrolled_at: Moment.epoch() }
+  expect is_allowed("bo", db => db.enrollments.put(("coffee", "bo"), place))
+  expect not is_allowed("ann", db => db.enrollments.put(("coffee", "bo"), place))
 }
