@@ -47,6 +47,10 @@ pub fn State.current_edition(self, course_id: Str) -> Edition? {
   @editions.get((course_id, @current_number(course_id)))
 }
 
+pub fn State.current_lessons(self, course_id: Str) -> List<Lesson> {
+  @current_edition(course_id)?.lessons else []
+}
+
 pub fn State.is_author(self, user_id: Str, course_id: Str) -> Bool {
   @courses.get(course_id) is some(course) and course.author_id == user_id
 }

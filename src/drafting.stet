@@ -1,0 +1,111 @@
+// An author's work on a course's next edition. Learners see none of it until it's published.
+import calls { Edit, Seen }
+import server/backend { Tx, User }
+import server/private_rows { Private }
+import ../share/syllabus { Lesson, Minutes, Notes, Skill, Skills, Title, max_lessons, skills_of }
+import ./access
+import ./revising
+import ./state { Draft, State }
+
+pub data LessonDetails { title: Title, minutes: Minutes, skills: Skills, notes: Notes = "" }
+
+// The lessons that would become edition `number`.
+pub data Outline { course_id: Text, number: Int, lessons: List<Lesson> }
+
+// `published_skills` are those of every edition so far, which learners may have covered.
+pub data Workbench {
+  outline: Outline,
+  current_lessons: List<Lesson>,
+  published_skills: List<Skill>,
+}
+
+pub fn outline_of(db: State, user: User, course_id: Str) -> Outline {
+  lessons = access.draft(db, user, course_id)
+  Outline { course_id, number: db.current_number(course_id) + 1, lessons }
+}
+
+export query workbench(user: User, db: State, course_id: Text) -> Workbench {
+  Workbench {
+    outline: outline_of(db, user, course_id),
+    current_lessons: db.current_lessons(course_id),
+    published_skills: published_skills(db, course_id),
+  }
+}
+
+export mutation add_lesson(
+  user: User,
+  edit db: State,
+  edit tx: Tx,
+  course_id: Text,
+  details: LessonDetails,
+) {
+  var lessons = access.draft(db, user, course_id)
+  LessonDetails { title, minutes, notes, .. } = details
+  skills = course_skills(db, course_id, lessons, details.skills)
+  lessons.push(Lesson { id: tx.new_id(), title, minutes, skills, notes })
+  save(edit db, user, course_id, lessons)
+}
+
+export mutation update_lesson(
+  user: User,
+  edit db: State,
+  course_id: Text,
+  id: Text,
+  change: Edit<Lesson>,
+) -> Lesson {
+  var lessons = access.draft(db, user, course_id)
+  at = position_of(lessons, id)
+  typed = change.over(lessons.remove(at))
+  updated = Lesson { ..typed, id, skills: course_skills(db, course_id, lessons, typed.skills) }
+  lessons.insert(at, updated)
+  save(edit db, user, course_id, lessons)
+  updated
+}
+
+export mutation remove_lesson(user: User, edit db: State, course_id: Text, seen: Seen<Lesson>) {
+  var lessons = access.draft(db, user, course_id)
+  _ = lessons.remove(position_if_unchanged(lessons, seen))
+  save(edit db, user, course_id, lessons)
+}
+
+export mutation move_lesson(user: User, edit db: State, course_id: Text, id: Text, next_id: Text?) {
+  var lessons = access.draft(db, user, course_id)
+  from = position_of(lessons, id)
+  revising.move(edit lessons, from, next_id)
+  save(edit db, user, course_id, lessons)
+}
+
+export mutation discard(user: User, edit db: State, seen: Seen<Outline>) {
+  course_id = seen.value.course_id
+  seen.check_unchanged(outline_of(db, user, course_id))
+  db.drafts.remove(course_id)
+}
+
+fn save(edit db: State, user: User, course_id: Str, take lessons: List<Lesson>) {
+  if lessons.size > max_lessons {
+    fail calls.invalid("An edition can have up to {max_lessons} lessons.")
+  }
+
+  db.drafts.put(course_id, Private(user.id, Draft { lessons }))
+}
+
+fn position_of(lessons: [Lesson], id: Str) -> Int {
+  lessons.find_where(lesson => lesson.id == id)
+    else fail calls.not_found("That lesson is no longer in the draft.")
+}
+
+fn position_if_unchanged(lessons: [Lesson], seen: Seen<Lesson>) -> Int {
+  at = position_of(lessons, seen.value.id)
+  seen.check_unchanged(lessons[at])
+  at
+}
+
+fn published_skills(db: State, course_id: Str) -> List<Skill> {
+  skills_of(db.editions_of(course_id).flat_map(edition => edition.lessons))
+}
+
+// Matches typed names with the skills of earlier editions, and of the draft's other lessons.
+fn course_skills(db: State, course_id: Str, others: [Lesson], typed: [Skill]) -> Skills {
+  known = published_skills(db, course_id) + skills_of(others)
+  Skills.of(revising.respelled(typed, known)) else fail calls.invalid("List at least one skill.")
+}

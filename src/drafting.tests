@@ -1,0 +1,103 @@
+import server/scenarios { TestClient }
+import ../share/syllabus { CourseDetails }
+import ./account { joined }
+import ./courses
+import ./main { play }
+
+// An author at work on one course.
+pub data Author { client: TestClient, course_id: Text }
+
+pub fn start_course(name: Str, title: Str = "Barista basics") -> Author {
+  client = joined(name)
+  details = CourseDetails { title, summary: "All that you need for your first shift on the bar." }
+  course_id = client.send(Server.courses.create(details))
+  Author { client, course_id }
+}
+
+// `skills` has commas between its names.
+pub fn details_of(title: Str, minutes: Int, skills: Str) -> LessonDetails {
+  LessonDetails { title, minutes, skills: skills.split(',').list().map(name => Skill(name)) }
+}
+
+pub fn Author.add(self, title: Str, minutes: Int, skills: Str) {
+  @client.send(Server.drafting.add_lesson(@course_id, details_of(title, minutes, skills)))
+}
+
+pub fn Author.outline(self) -> Outline {
+  @client.send(Server.drafting.workbench(@course_id)).outline
+}
+
+pub fn Author.titles(self) -> List<Text> { @outline().lessons.map(lesson => Text(lesson.title)) }
+
+pub fn Author.lesson(self, title: Str) -> Lesson {
+  @outline().lessons.first_where(lesson => lesson.title == title) else panic("it isn't drafted")
+}
+
+pub fn Author.remove(self, title: Str) {
+  @client.send(Server.drafting.remove_lesson(@course_id, Seen.of(@lesson(title))))
+}
+
+test "an author adds, moves and removes lessons, and can start over" with scenarios {
+  play(() => {
+    ann = start_course("ann")
+    for title in ["A", "B", "C"] { ann.add(title, 10, "Tamping") }
+    ann.client.send(
+      Server.drafting.move_lesson(ann.course_id, ann.lesson("A").id, ann.lesson("C").id)
+    )
+    expect ann.titles() == ["B", "A", "C"]
+    ann.client.send(Server.drafting.move_lesson(ann.course_id, ann.lesson("B").id, none))
+    ann.remove("C")
+    expect ann.titles() == ["A", "B"]
+    ann.client.send(Server.drafting.discard(Seen.of(ann.outline())))
+    expect ann.titles().is_empty()
+  })
+}
+
+test "an edit keeps the lesson's id, and the spelling that other lessons use" with scenarios {
+  play(() => {
+    ann = start_course("ann")
+    ann.add("A", 10, "Tamping")
+    ann.add("B", 10, "dosing")
+    was = ann.lesson("B")
+    typed = Lesson { ..was, id: ann.lesson("A").id, skills: ["TAMPING", "Dosing"] }
+    _ = ann.client.send(Server.drafting.update_lesson(ann.course_id, was.id, Edit.of(was, typed)))
+    expect ann.lesson("B") == Lesson { ..was, skills: ["Tamping", "Dosing"] }
+  })
+}
+
+test "a screen that's behind can't edit, remove or discard what it hasn't shown" with scenarios {
+  play(() => {
+    ann = start_course("ann")
+    ann.add("A", 10, "Tamping")
+    (was, old_outline) = (ann.lesson("A"), ann.outline())
+    lengthen = Server.drafting.update_lesson(ann.course_id, was.id, Edit.of(was, Lesson {
+      ..was,
+      minutes: 20,
+    }))
+
+    shorten = Server.drafting.update_lesson(ann.course_id, was.id, Edit.of(was, Lesson {
+      ..was,
+      minutes: 5,
+    }))
+
+    _ = ann.client.send(lengthen)
+    expect ann.client.send(shorten) fails e and e.code == "changed_elsewhere"
+    expect ann.client.send(Server.drafting.remove_lesson(ann.course_id, Seen.of(was))) fails e
+      and e.code == "changed_elsewhere"
+    expect ann.client.send(Server.drafting.discard(Seen.of(old_outline))) fails e
+      and e.code == "changed_elsewhere"
+    ann.remove("A")
+    expect ann.client.send(shorten) fails e
+      and e.message == "That lesson is no longer in the draft."
+  })
+}
+
+test "an edition can have 200 lessons, and no more" with scenarios {
+  set_time_limit(120s)
+  play(() => {
+    ann = start_course("ann")
+    for number in 1..=200 { ann.add("{number}", 10, "Tamping") }
+    expect ann.add("201", 10, "Tamping") fails e
+      and e.message == "An edition can have up to 200 lessons."
+  })
+}
