@@ -31,3 +31,13 @@ pub fn total_minutes(lessons: [Lesson]) -> Int { lessons.sum(lesson => lesson.mi
 pub fn skills_of(lessons: [Lesson]) -> List<Skill> {
   Set.of(lessons.flat_map(lesson => lesson.skills)).into_list()
 }
+
+// Puts the lesson at `from` just before the one with `next_id`, or last if there's no such lesson.
+pub fn move_lesson(edit lessons: List<Lesson>, from: Int, next_id: Text?) {
+  require 0 <= from < lessons.size
+  claim is_permutation(lessons, old lessons)
+
+  moved = lessons.remove(from)
+  to = lessons.find_where(lesson => lesson.id == next_id) else lessons.size
+  lessons.insert(to, moved)
+}

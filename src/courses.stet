@@ -1,17 +1,49 @@
 // An author's courses.
+import calls { Edit }
 import server/backend { Tx, User }
 import ../share/syllabus { CourseDetails }
 import ./access
 import ./state { Course, State }
 
-pub data OwnCourse { key id: Text, details: CourseDetails }
+// `edition` is 0 until the course is published.
+pub data OwnCourse { key id: Text, details: CourseDetails, edition: Int }
+
+fn shown(db: State, saved: Course) -> OwnCourse {
+  OwnCourse { id: saved.id, details: saved.details, edition: db.current_number(saved.id) }
+}
 
 export query mine(user: User, db: State) -> List<OwnCourse> {
-  access.own_courses(db, user).map(saved => OwnCourse { id: saved.id, details: saved.details })
+  access.own_courses(db, user).map(saved => shown(db, saved))
+}
+
+export query one(user: User, db: State, id: Text) -> OwnCourse {
+  shown(db, access.own_course(db, user, id))
 }
 
 export mutation create(edit db: State, edit tx: Tx, details: CourseDetails) -> Text {
   id = tx.new_id()
   db.courses.insert(id, Course { id, author_id: tx.user_id, details })
   id
+}
+
+export mutation update(
+  user: User,
+  edit db: State,
+  id: Text,
+  change: Edit<CourseDetails>,
+) -> CourseDetails {
+  var course = access.own_course(db, user, id)
+  course.details = change.over(course.details)
+  db.courses.put(id, course)
+  course.details
+}
+
+export mutation delete(user: User, edit db: State, id: Text) {
+  _ = access.own_course(db, user, id)
+  if db.current_number(id) != 0 {
+    fail calls.invalid("This course has been published, so it can't be deleted.")
+  }
+
+  db.drafts.remove(id)
+  db.courses.remove(id)
 }

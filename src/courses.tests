@@ -1,6 +1,7 @@
 import test_tabs { css, open_tab }
 import server/scenarios { anonymous }
 import ./account { join_by_form, joined }
+import ./drafting { start_course }
 import ./main { play }
 
 test "an author starts a course, and only she has it in her list" with scenarios, test_tabs {
@@ -18,5 +19,19 @@ test "an author starts a course, and only she has it in her list" with scenarios
     expect tab.texts(css(".course-card h3")) == ["Espresso"]
     expect joined("bo").send(Server.courses.mine()).is_empty()
     expect anonymous().send(Server.courses.mine()) fails e and e.kind is :signed_out
+  })
+}
+
+test "an author renames a course, and deletes it" with scenarios, test_tabs {
+  play(() => {
+    tab = start_course("ann").client.open_tab("/teach")
+    tab.click("Barista basics")
+    tab.click("Edit details")
+    tab.type("Title", "Coffee")
+    tab.click("Save")
+    expect tab.texts(css("h1")) == ["Coffee"]
+    tab.click("Delete course")
+    tab.click("Delete")
+    expect tab.is_visible("You haven't written a course yet")
   })
 }

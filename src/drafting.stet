@@ -71,7 +71,7 @@ export mutation remove_lesson(user: User, edit db: State, course_id: Text, seen:
 export mutation move_lesson(user: User, edit db: State, course_id: Text, id: Text, next_id: Text?) {
   var lessons = access.draft(db, user, course_id)
   from = position_of(lessons, id)
-  revising.move(edit lessons, from, next_id)
+  syllabus.move_lesson(edit lessons, from, next_id)
   save(edit db, user, course_id, lessons)
 }
 

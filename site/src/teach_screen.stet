@@ -1,7 +1,9 @@
 // The courses that someone has written.
 import icons { Icon }
+import router
 import ../../src/courses { OwnCourse }
 import ./layout { Field, FormButtons, FormDialog, Shell }
+import ./studio { EditionBadge }
 
 view TeachScreen() at "/teach" in Shell {
   live own_courses = await Server.courses.mine()
@@ -32,8 +34,9 @@ view TeachScreen() at "/teach" in Shell {
 
 view OwnCourseCard(course: OwnCourse) {
   <li class="card course-card">
-    <h3>{course.details.title}</h3>
+    <h3><a href="/teach/{course.id}/draft">{course.details.title}</a></h3>
     <p class="muted summary">{course.details.summary}</p>
+    <div class="row"><EditionBadge number={course.edition}/></div>
   </li>
 }
 
@@ -41,8 +44,8 @@ view NewCourseDialog(on.close) {
   <FormDialog title="Start a course" on.close={on.close()}>
     <form
       on.submit={
-        _ = await Server.courses.create(form)
-        on.close()
+        id = await Server.courses.create(form)
+        router.push("/teach/{id}/draft")
       }
     >
       <Field label="Title" name="title" required autocomplete="off" autofocus/>

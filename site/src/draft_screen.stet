@@ -1,0 +1,133 @@
+// Where an author arranges the lessons of her course's next edition.
+import calls
+import icons { Icon }
+import extra/sortable { Sortable }
+import widgets/dialog
+import widgets/menus { Menu, MenuItem }
+import ../../share/syllabus { Lesson, Skill, skills_of }
+import ../../src/drafting { Outline, Workbench }
+import ./lesson_forms { EditLessonDialog, NewLessonDialog }
+import ./parts { SkillList, size_of, study_time }
+import ./studio { Studio }
+
+view DraftScreen(id: Text) at "/teach/{id}/draft" in Studio {
+  live bench = await Server.drafting.workbench(id)
+  live outline = @bench.outline
+  var is_adding = false
+
+  <div class="toolbar">
+    <hgroup>
+      <h2>"Draft of edition {@outline.number}"</h2>
+      <p>"{size_of(@outline.lessons)} · Only you can see this"</p>
+    </hgroup>
+    if @outline.lessons != @bench.current_lessons { <DiscardButton outline={@outline}/> }
+    <button class="primary" on.click={@is_adding = true}>
+      <Icon name={icons.plus}/>"Add lesson"
+    </button>
+  </div>
+  if @outline.lessons.is_empty() {
+    <p class="empty">
+      "Add a lesson, with the skills that it teaches and the minutes that it takes."
+    </p>
+  } else {
+    <Lessons bench={@bench}/>
+  }
+  if @is_adding {
+    <NewLessonDialog course_id={id} known={known_skills(@bench)} on.close={@is_adding = false}/>
+  }
+}
+
+fn known_skills(bench: Workbench) -> List<Skill> {
+  Set.of(bench.published_skills + skills_of(bench.outline.lessons)).into_list().sorted()
+}
+
+view Lessons(bench: Workbench) {
+  live course_id = bench.outline.course_id
+
+  // A lesson stays where it was dropped while the move is being saved.
+  live lessons = {
+    var arranged = copy bench.outline.lessons
+    for call in Server.drafting.move_lesson.pending {
+      from = arranged.find_where(lesson => lesson.id == call.args.id) else continue
+      syllabus.move_lesson(edit arranged, from, call.args.next_id)
+    }
+
+    arranged
+  }
+
+  <Sortable
+    class="draft-lessons"
+    label="Lessons"
+    items={@lessons}
+    id={lesson => lesson.id}
+    name={lesson => lesson.title}
+    by_handle_only={true}
+    on.move={Server.drafting.move_lesson(@course_id, value.id, value.before)}
+  >
+    view row(lesson) { <LessonRow lesson={lesson} bench={bench}/> }
+  </Sortable>
+}
+
+view LessonRow(lesson: Lesson, bench: Workbench) {
+  live course_id = bench.outline.course_id
+  live published = bench.current_lessons.first_where(other => other.id == lesson.id)
+  live decision = calls.deciding_on(lesson)
+  var is_editing = false
+
+  action remove() {
+    skip if running
+
+    if await dialog.confirm(
+      "Remove {lesson.title} from the draft?",
+      accept: "Remove",
+      is_destructive: true,
+    ) {
+      await Server.drafting.remove_lesson(@course_id, @decision.seen)
+    }
+  }
+
+  <div class="lesson">
+    <div class="lesson-heading">
+      <h3>{lesson.title}</h3>
+      if bench.outline.number > 1 and @published != lesson {
+        <span class="badge warning">
+          if @published is none { "New" } else { "Edited" }
+        </span>
+      }
+      <span class="minutes">{study_time(lesson.minutes)}</span>
+    </div>
+    <SkillList skills={lesson.skills}/>
+  </div>
+  <Menu class="ghost icon" aria-label="Change {lesson.title}">
+    view label() { <Icon name={icons.ellipsis}/> }
+    <MenuItem on.click={@is_editing = true}><Icon name={icons.pencil}/>"Edit…"</MenuItem>
+    <MenuItem on.click={remove()}><Icon name={icons.trash}/>"Remove…"</MenuItem>
+  </Menu>
+  if @is_editing {
+    <EditLessonDialog
+      course_id={@course_id}
+      lesson={lesson}
+      known={known_skills(bench)}
+      on.close={@is_editing = false}
+    />
+  }
+}
+
+view DiscardButton(outline: Outline) {
+  live decision = calls.deciding_on(outline)
+
+  <button
+    class="ghost"
+    on.click={
+      if await dialog.confirm(
+        "Discard every change in this draft?",
+        accept: "Discard",
+        is_destructive: true,
+      ) {
+        await Server.drafting.discard(@decision.seen)
+      }
+    }
+  >
+    "Discard changes"
+  </button>
+}

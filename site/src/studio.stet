@@ -1,0 +1,78 @@
+// The frame around an author's screens for one course.
+import editing { Draft }
+import icons { Icon }
+import router
+import widgets/dialog
+import ../../src/courses { OwnCourse }
+import ./layout { Field, FormButtons, FormDialog, Shell }
+
+pub view Studio(id: Text, children: view()) at "/teach/{id}" in Shell {
+  live course = await Server.courses.one(id)
+  var is_editing = false
+
+  <title>{@course.details.title}</title>
+  <header>
+    <hgroup>
+      <h1>{@course.details.title}</h1>
+      <p>{@course.details.summary}</p>
+    </hgroup>
+    <div class="row">
+      <EditionBadge number={@course.edition}/>
+      <button class="ghost" on.click={@is_editing = true}>
+        <Icon name={icons.pencil}/>"Edit details"
+      </button>
+      if @course.edition == 0 { <DeleteButton course={@course}/> }
+    </div>
+  </header>
+  children()
+  if @is_editing {
+    <DetailsDialog course={@course} on.close={@is_editing = false}/>
+  }
+}
+
+pub view EditionBadge(number: Int) {
+  if number == 0 {
+    <span class="badge">"Not published"</span>
+  } else {
+    <span class="badge success">"Edition {number} is live"</span>
+  }
+}
+
+view DeleteButton(course: OwnCourse) {
+  <button
+    class="ghost"
+    on.click={
+      if await dialog.confirm(
+        "Delete {course.details.title}?",
+        detail: "All of its draft goes with it.",
+        accept: "Delete",
+        is_destructive: true,
+      ) {
+        await Server.courses.delete(course.id)
+        router.replace("/teach")
+      }
+    }
+  >
+    <Icon name={icons.trash}/>
+    "Delete course"
+  </button>
+}
+
+view DetailsDialog(course: OwnCourse, on.close) {
+  var draft = Draft.of(course.details)
+
+  <FormDialog title="Course details" on.close={on.close()}>
+    <form
+      edits={edit @draft}
+      key={course.id}
+      on.submit={
+        await Server.courses.update(course.id, form)
+        on.close()
+      }
+    >
+      <Field label="Title" value={edit @draft.title} required autofocus/>
+      <div><label>"Summary" <textarea rows="3" value={edit @draft.summary}></textarea></label></div>
+      <FormButtons accept="Save" on.cancel={on.close()}/>
+    </form>
+  </FormDialog>
+}

@@ -1,0 +1,73 @@
+import test_tabs { BrowserTab, css }
+import server/scenarios { wait }
+import ./drafting { start_course }
+import ./main { play }
+
+with scenarios
+
+fn add_skill(tab: BrowserTab, name: Str) {
+  tab.type("Skills it teaches", name)
+  tab.press("enter")
+}
+
+test "an author adds a lesson, edits it and removes it" with test_tabs {
+  play(() => {
+    ann = start_course("ann")
+    ann.add("Espresso", 50, "Tamping")
+    tab = ann.client.open_tab("/teach/{ann.course_id}/draft")
+    tab.click("Add lesson")
+    tab.type("Title", "Milk")
+    tab.type("Minutes", "25")
+    for name in ["Steaming", "tamping"] { add_skill(tab, name) }
+    tab.click("Add to draft")
+    expect tab.texts(css(".lesson .skill")) == ["Tamping", "Steaming", "Tamping"]
+    expect tab.is_visible("2 lessons · 1 h 15 min · Only you can see this")
+
+    tab.click("Change Milk")
+    tab.click("Edit…")
+    tab.type("Minutes", "120")
+    add_skill(tab, "Pouring")
+    tab.click("Save")
+    expect tab.texts(css(".lesson .minutes")) == ["50 min", "2 h"]
+    expect ann.lesson("Milk").skills == ["Steaming", "Tamping", "Pouring"]
+
+    tab.click("Change Milk")
+    tab.click("Remove…")
+    tab.click("Remove")
+    expect tab.texts(css(".lesson h3")) == ["Espresso"]
+    tab.click("Discard changes")
+    tab.click("Discard")
+    expect ann.titles().is_empty()
+  })
+}
+
+test "a lesson needs a skill and a length, and the form says so" with test_tabs {
+  play(() => {
+    ann = start_course("ann")
+    tab = ann.client.open_tab("/teach/{ann.course_id}/draft")
+    tab.click("Add lesson")
+    tab.type("Title", "Milk")
+    tab.type("Minutes", "0")
+    tab.click("Add to draft")
+    expect tab.is_visible("Enter from 1 to 6,000 minutes.")
+    expect tab.is_visible("List from 1 to 30 skills.")
+    add_skill(tab, "x".repeat(61))
+    tab.click("Add to draft")
+    expect tab.has_text(css("dialog"), "Name each skill in up to 60 characters.")
+    expect tab.value("Title") == "Milk" and ann.titles().is_empty()
+  })
+}
+
+test "a lesson that's moved shows in its new place at once" with test_tabs {
+  play(() => {
+    ann = start_course("ann")
+    for title in ["A", "B", "C"] { ann.add(title, 10, title) }
+    tab = ann.client.open_tab("/teach/{ann.course_id}/draft")
+    tab.set_network(:late_request(3s))
+    tab.focus("Move A")
+    for key in ["space", "arrowdown", "space"] { tab.press(key) }
+    expect tab.texts(css(".lesson h3")) == ["B", "A", "C"]
+    wait(5s)
+    expect ann.titles() == ["B", "A", "C"]
+  })
+}
