@@ -1,0 +1,44 @@
+// Making a draft the course's current edition.
+import calls { Seen }
+import server/backend { Now, User }
+import ../share/syllabus { Edition, Summary }
+import ./credit { Work }
+import ./drafting { Outline }
+import ./standing { has_finished }
+import ./state { State }
+
+// Returns why the outline can't be published, or none if it can.
+pub fn obstacle(db: State, outline: Outline) -> Text? {
+  if outline.lessons.is_empty() { return "The draft has no lessons yet." }
+  if outline.lessons == db.current_lessons(outline.course_id) {
+    return "The draft is the same as the current edition."
+  }
+
+  none
+}
+
+// `seen` has only the lessons, so learners can carry on while the author thinks it over.
+export mutation publish(user: User, edit db: State, now: Now, seen: Seen<Outline>, note: Summary) {
+  // Nobody's work is touched, and whatever work had finished the course still has.
+  claim identical(db.work, old db.work)
+  claim every work: List<Work> {
+    if has_finished(old db.editions_of(seen.value.course_id), work) {
+      has_finished(db.editions_of(seen.value.course_id), work)
+    }
+  }
+
+  claim if succeeds {
+    db.editions.row((seen.value.course_id, seen.value.number))?.lessons == seen.value.lessons
+  }
+
+  outline = drafting.outline_of(db, user, seen.value.course_id)
+  seen.check_unchanged(
+    outline,
+    message: "The draft has changed since you previewed it. Please look at it again.",
+  )
+  if obstacle(db, outline) is some(reason) { fail calls.invalid(reason) }
+
+  Outline { course_id, number, lessons } = outline
+  db.editions.insert((course_id, number), Edition { number, lessons, note, published_at: now })
+  db.drafts.remove(course_id)
+}
