@@ -3,10 +3,32 @@
 import calls
 import server/backend { User }
 import server/private_rows
-import ../share/syllabus { Lesson }
+import ../share/syllabus { Edition, Lesson }
+import ./credit { Work }
 import ./state { Course, State }
 
 const no_such_course = "That course doesn't exist, or isn't open to you."
+
+// ## What's open to everyone who is signed in
+
+// Gives the newest first.
+pub fn published_courses(db: State) -> List<Course> {
+  db.courses.all().reversed().values().filter(course => db.current_number(course.id) > 0)
+}
+
+pub fn published_course(db: State, course_id: Str) -> Course {
+  if db.courses.get(course_id) is some(course) and db.current_number(course_id) > 0 {
+    return course
+  }
+
+  fail calls.not_found(no_such_course)
+}
+
+pub fn current_edition(db: State, course_id: Str) -> Edition {
+  db.current_edition(course_id) else fail calls.not_found(no_such_course)
+}
+
+// ## Authors
 
 // The courses that the user has written, newest first.
 pub fn own_courses(db: State, user: User) -> List<Course> {
@@ -27,4 +49,36 @@ pub fn draft(db: State, user: User, course_id: Str) -> List<Lesson> {
   _ = own_course(db, user, course_id)
   stored = db.drafts.get(course_id) else return db.current_lessons(course_id)
   stored.read(private_rows.read_as(user.id))?.lessons else panic("a draft belongs to its author")
+}
+
+// ## Learners
+
+pub fn is_enrolled(db: State, user: User, course_id: Str) -> Bool {
+  db.enrollments.has((course_id, user.id))
+}
+
+pub fn edition_to_take(db: State, user: User, course_id: Str) -> Edition {
+  current = current_edition(db, course_id)
+  if not is_enrolled(db, user, course_id) {
+    fail calls.forbidden("Enroll in this course to check off its lessons.")
+  }
+
+  current
+}
+
+// All that a learner has checked off in a course, in any of its editions.
+pub fn work(db: State, user: User, course_id: Str, learner_id: Str) -> List<Work> {
+  claim succeeds
+    == (learner_id == user.id
+      or (db.courses.row(course_id)?.author_id == user.id
+        and db.enrollments.row((course_id, learner_id)) is not none))
+
+  teaches_them = db.is_author(user.id, course_id) and db.enrollments.has((course_id, learner_id))
+  if learner_id != user.id and not teaches_them {
+    fail calls.not_found("That person isn't one of your learners.")
+  }
+
+  reader = private_rows.read_as(learner_id)
+  rows = db.work.all().under((course_id, learner_id)).values()
+  rows.map(stored => copy (stored.read(reader) else panic("work belongs to its learner")))
 }

@@ -13,6 +13,8 @@ test "each route keeps users apart" with scenarios {
   access_test.run(play, set_up_users, [
     :shared("/_calls/account/join"),
     :shared("/_calls/reset/*"),
+    // A published course is open to everyone.
+    :shared("/_calls/learning/*"),
   ])
 }
 

@@ -4,10 +4,17 @@ import ../share/syllabus { Edition, Lesson, Skill }
 // A lesson that a learner has checked off, as it was in the edition where they took it.
 pub data Work { edition: Int, lesson_id: Text, title: Text, skills: List<Skill>, done_at: Moment }
 
+// What a screen shows of a piece of work.
+pub data FinishedLesson { edition: Int, title: Text, done_at: Moment }
+
+pub fn Work.shown(self) -> FinishedLesson {
+  FinishedLesson { edition: @edition, title: @title, done_at: @done_at }
+}
+
 pub type Status = done | credited | to_do
 
 // A finished lesson, with the skills that it supplies to another.
-pub data Source { work: Work, skills: List<Skill> }
+pub data Source { lesson: FinishedLesson, skills: List<Skill> }
 
 // A lesson on a learner's path. `missing` has the skills that none of their work covers.
 pub data Step { lesson: Lesson, status: Status, sources: List<Source>, missing: List<Skill> }
@@ -66,8 +73,10 @@ pub fn path(edition: Edition, work: [Work]) -> List<Step> {
 fn step(lesson: Lesson, status: Status, work: [Work]) -> Step {
   // A source is a lesson that the learner really finished, and that taught what it's named for.
   claim every source in result.sources {
-    work.has(source.work) and not source.skills.is_empty() and every skill in source.skills {
-      source.work.skills.has(skill) and lesson.skills.has(skill)
+    any finished in work {
+      source.lesson == finished.shown()
+        and not source.skills.is_empty()
+        and every skill in source.skills { finished.skills.has(skill) and lesson.skills.has(skill) }
     }
   }
 
@@ -82,7 +91,7 @@ fn step(lesson: Lesson, status: Status, work: [Work]) -> Step {
   for finished in work {
     supplied = missing.filter(skill => finished.skills.has(skill))
     if supplied.is_empty() { continue }
-    sources.push(Source { work: finished, skills: supplied })
+    sources.push(Source { lesson: finished.shown(), skills: supplied })
     missing = missing.filter(skill => not finished.skills.has(skill))
   }
 

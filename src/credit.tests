@@ -21,7 +21,7 @@ pub fn finished(taken: Lesson, edition: Int = 1, on_day: Int = 11) -> Work {
 }
 
 fn explained(shown: Step) -> List<Text> {
-  shown.sources.map(source => "{source.work.title}: {source.skills.join(" ")}")
+  shown.sources.map(source => "{source.lesson.title}: {source.skills.join(" ")}")
 }
 
 test "both halves of a split lesson are credited to the whole" {

@@ -5,6 +5,7 @@ import ./account
 import ./account_mail
 import ./courses
 import ./drafting
+import ./learning
 import ./people
 import ./publishing
 import ./reset
@@ -22,6 +23,7 @@ pub fn add(edit router: backend.Router) {
   account.add_routes(edit router)
   courses.add_routes(edit router)
   drafting.add_routes(edit router)
+  learning.add_routes(edit router)
   people.add_routes(edit router)
   publishing.add_routes(edit router)
   reset.add_routes(edit router)

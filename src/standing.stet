@@ -52,7 +52,7 @@ pub fn finish(editions: [Edition], work: [Work]) -> Finish? {
 // That's when the last skill was covered, unless all of them were before the edition came out.
 fn completed_at(edition: Edition, work: [Work]) -> Moment {
   sources = credit.path(edition, work).flat_map(step => step.sources)
-  last_work = sources.map(source => source.work.done_at).max() else edition.published_at
+  last_work = sources.map(source => source.lesson.done_at).max() else edition.published_at
   max(last_work, edition.published_at)
 }
 

@@ -1,0 +1,110 @@
+// What a learner sees and does.
+import calls
+import server/backend { Now, User }
+import server/private_rows { Private }
+import ../share/syllabus { CourseDetails, total_minutes }
+import ./access
+import ./account
+import ./credit { FinishedLesson, Step, Work }
+import ./standing { Progress }
+import ./state { Course, Enrollment, State }
+
+// A published course, with the user's own progress in it.
+pub data Listing {
+  key id: Text,
+  details: CourseDetails,
+  author: Text,
+  edition: Int,
+  lessons: Int,
+  minutes: Int,
+  is_enrolled: Bool,
+  progress: Progress,
+}
+
+// `note` and `published_at` are the current edition's, and `history` has the newest first.
+pub data Journey {
+  course: Listing,
+  note: Text,
+  published_at: Moment,
+  steps: List<Step>,
+  history: List<FinishedLesson>,
+}
+
+fn listing(db: State, user: User, course: Course) -> Listing {
+  current = access.current_edition(db, course.id)
+  Listing {
+    id: course.id,
+    details: course.details,
+    author: account.name_of(db, course.author_id),
+    edition: current.number,
+    lessons: current.lessons.size,
+    minutes: total_minutes(current.lessons),
+    is_enrolled: access.is_enrolled(db, user, course.id),
+    progress: standing.progress(
+      db.editions_of(course.id),
+      access.work(db, user, course.id, user.id),
+    ),
+  }
+}
+
+export query catalog(user: User, db: State) -> List<Listing> {
+  access.published_courses(db).map(course => listing(db, user, course))
+}
+
+export query journey(user: User, db: State, course_id: Text) -> Journey {
+  course = access.published_course(db, course_id)
+  current = access.current_edition(db, course_id)
+  work = access.work(db, user, course_id, user.id)
+  Journey {
+    course: listing(db, user, course),
+    note: current.note,
+    published_at: current.published_at,
+    steps: credit.path(current, work),
+    history: work.map(finished => finished.shown()).sorted_by(it => it.done_at).reversed(),
+  }
+}
+
+export mutation enroll(user: User, edit db: State, now: Now, course_id: Text) {
+  _ = access.published_course(db, course_id)
+  if access.is_enrolled(db, user, course_id) { return }
+  db.enrollments.insert((course_id, user.id), Enrollment { enrolled_at: now })
+}
+
+// The learner's work stays, in case they come back.
+export mutation leave(user: User, edit db: State, course_id: Text) {
+  db.enrollments.remove((course_id, user.id))
+}
+
+// `edition` is the one on the learner's screen. In a later one the same lesson may teach other
+// skills, which they mustn't be given unseen.
+export mutation set_done(
+  user: User,
+  edit db: State,
+  now: Now,
+  lesson_id: Text,
+  course_id: Text,
+  edition: Int,
+  is_done: Bool,
+) {
+  claim db.work.differs_only_at(old db.work, (course_id, user.id, edition, lesson_id))
+  claim if succeeds {
+    (db.work.row((course_id, user.id, edition, lesson_id)) is not none) == is_done
+  }
+
+  current = access.edition_to_take(db, user, course_id)
+  if edition != current.number {
+    fail calls.invalid(
+      "This course has a new edition, so that wasn't saved. Please look at your updated path."
+    )
+  }
+
+  lesson = current.lessons.first_where(it => it.id == lesson_id)
+    else fail calls.not_found("That lesson isn't in this course.")
+  key: (Text, Text, Int, Text) = (course_id, user.id, edition, lesson_id)
+  if not is_done {
+    db.work.remove(key)
+  } else if not db.work.has(key) {
+    work = Work { edition, lesson_id, title: lesson.title, skills: lesson.skills, done_at: now }
+    db.work.insert(key, Private(user.id, work))
+  }
+}

@@ -1,0 +1,118 @@
+import calls { ExportCall }
+import server/scenarios { TestClient, wait }
+import ./account { joined }
+import ./credit { Status }
+import ./drafting { Author, start_course }
+import ./main { play }
+import ./publishing { publish_draft, reorganize, running_course }
+
+with scenarios
+
+pub data Learner { client: TestClient, course_id: Text }
+
+pub const every_lesson: List<Text> = ["Pulling espresso", "Steaming milk", "Latte art", "The till"]
+
+// Returns someone who has enrolled, and has checked off the lessons with these titles.
+pub fn enrolled(name: Str, author: Author, titles: List<Text>) -> Learner {
+  learner = Learner { client: joined(name), course_id: author.course_id }
+  learner.client.send(Server.learning.enroll(author.course_id))
+  for title in titles { learner.check_off(title) }
+  learner
+}
+
+pub fn Learner.journey(self) -> Journey { @client.send(Server.learning.journey(@course_id)) }
+pub fn Learner.progress(self) -> Progress { @journey().course.progress }
+pub fn Learner.statuses(self) -> List<Status> { @journey().steps.map(step => step.status) }
+
+// Makes the call that their screen would, as it is now.
+pub fn Learner.tick(self, title: Str, is_done: Bool) -> ExportCall<()> {
+  shown = @journey()
+  step =
+    shown.steps.first_where(it => it.lesson.title == title) else panic("it isn't on their path")
+  Server.learning.set_done(step.lesson.id, @course_id, shown.course.edition, is_done)
+}
+
+pub fn Learner.check_off(self, title: Str) { @client.send(@tick(title, true)) }
+pub fn Learner.uncheck(self, title: Str) { @client.send(@tick(title, false)) }
+
+test "learners keep to the current edition until the draft is published" {
+  play(() => {
+    ann = running_course()
+    bo = enrolled("bo", ann, ["Pulling espresso"])
+    reorganize(ann)
+    bo.check_off("Steaming milk")
+    expect bo.statuses() == [:done, :done, :to_do, :to_do] and bo.progress().minutes_left == 45
+    publish_draft(ann)
+    expect bo.statuses() == [:credited, :credited, :to_do, :to_do]
+    expect bo.progress().minutes_left == 70
+  })
+}
+
+test "a skill stays covered through an edition that doesn't teach it" {
+  play(() => {
+    ann = running_course()
+    bo = enrolled("bo", ann, ["The till"])
+    reorganize(ann)
+    publish_draft(ann)
+    ann.add("Closing time", 10, "cashing UP")
+    publish_draft(ann)
+    expect bo.statuses() == [:to_do, :to_do, :to_do, :to_do, :credited]
+  })
+}
+
+test "work counts only for its own learner, in its own course" {
+  play(() => {
+    (ann, amy) = (running_course(), running_course(name: "amy"))
+    bo = enrolled("bo", ann, every_lesson)
+    expect enrolled("cy", ann, []).progress().minutes_left == 130
+    bo.client.send(Server.learning.enroll(amy.course_id))
+    expect Learner { ..bo, course_id: amy.course_id }.progress().minutes_left == 130
+    elsewhere = Server.learning.set_done(ann.lesson("The till").id, amy.course_id, 1, true)
+    expect bo.client.send(elsewhere) fails e and e.message == "That lesson isn't in this course."
+  })
+}
+
+test "a learner can undo a slip, and a second tick changes nothing" {
+  play(() => {
+    bo = enrolled("bo", running_course(), every_lesson)
+    finish = bo.progress().finish
+    wait(1h)
+    bo.check_off("The till")
+    expect finish is not none and bo.progress().finish == finish
+    bo.uncheck("The till")
+    expect bo.progress().finish is none and bo.progress().minutes_left == 15
+  })
+}
+
+test "unchecking an optional lesson doesn't cost a graduate their standing" {
+  play(() => {
+    ann = running_course()
+    bo = enrolled("bo", ann, every_lesson)
+    finish = bo.progress().finish
+    reorganize(ann)
+    publish_draft(ann)
+    bo.check_off("Plant milks")
+    bo.uncheck("Plant milks")
+    expect finish is not none and bo.progress().finish == finish
+  })
+}
+
+test "someone who leaves can't check lessons off, and finds their work when they're back" {
+  play(() => {
+    bo = enrolled("bo", running_course(), ["Latte art"])
+    bo.client.send(Server.learning.leave(bo.course_id))
+    expect bo.check_off("The till") fails e
+      and e.message == "Enroll in this course to check off its lessons."
+    bo.client.send(Server.learning.enroll(bo.course_id))
+    expect bo.statuses() == [:to_do, :to_do, :done, :to_do]
+  })
+}
+
+test "a course isn't listed or open until it's published" {
+  play(() => {
+    (ann, bo) = (start_course("ann"), joined("bo"))
+    expect bo.send(Server.learning.catalog()).is_empty()
+    expect bo.send(Server.learning.journey(ann.course_id)) fails e and e.kind is :not_found
+    expect bo.send(Server.learning.enroll(ann.course_id)) fails e and e.kind is :not_found
+  })
+}
