@@ -8,6 +8,8 @@
 .account-link { display: flex; align-items: center; gap: .5rem; color: inherit; text-decoration: none }
 .toolbar { display: flex; flex-wrap: wrap; align-items: center; gap: .5rem }
 .toolbar hgroup { flex: 1 1 18rem }
+.with-aside { display: grid; gap: 2rem; align-items: start }
+@media (min-width: 56rem) { .with-aside { grid-template-columns: minmax(0, 1fr) 18rem } }
 .form-dialog { width: 36rem }
 .short-form { max-width: 30rem }
 
@@ -27,6 +29,27 @@
 .minutes { margin-inline-start: auto; color: var(--muted-foreground); font-variant-numeric: tabular-nums; white-space: nowrap }
 .skills { display: flex; flex-wrap: wrap; gap: .3rem; margin: 0; padding: 0; list-style: none }
 .skill { display: inline-flex; align-items: center; gap: .25rem; margin: 0; padding: .05rem .55rem; border: 1px solid var(--border); border-radius: 1rem; background: var(--muted); font-size: .82rem }
+
+/* Progress */
+.done { --tone: light-dark(#1f7a4d, #5cc48f) }
+.credited { --tone: var(--primary-text) }
+.progress-bar { display: flex; height: .5rem; overflow: hidden; border-radius: 1rem; background: var(--border) }
+.progress-bar span { background: var(--tone) }
+
+/* A learner's path */
+.path { display: grid; gap: .75rem; margin: 0; padding: 0; list-style: none }
+.step { position: relative; display: flex; align-items: start; gap: .75rem; margin: 0 }
+.step:not(:last-child)::before { content: ""; position: absolute; inset-block: 2.75rem -1.5rem; inset-inline-start: calc(1rem - 1px); width: 2px; background: var(--tone, var(--border)) }
+.step .card { padding: 1rem }
+.step.next .card, .step.next .marker { border-color: var(--foreground) }
+.marker { display: grid; flex: none; place-items: center; width: 2rem; height: 2rem; margin-top: .75rem; border: 2px solid var(--tone, var(--border)); border-radius: 50%; background: var(--tone, var(--card)); font-weight: 600 }
+:is(.done, .credited) > .marker { color: var(--background) }
+.notes { white-space: pre-line; overflow-wrap: anywhere }
+.skill.missing { border-style: dashed; border-color: var(--muted-foreground); background: none }
+.skill svg { width: .9em; height: .9em }
+.skills-and-control { display: flex; align-items: center; justify-content: space-between; gap: 1rem }
+.done-box { flex: none; padding: .3rem .7rem; border: 1px solid var(--border); border-radius: var(--radius); cursor: pointer }
+.sources { display: grid; gap: .15rem; margin-top: .2rem; padding: .5rem .75rem; border-radius: var(--radius); background: color-mix(in srgb, var(--tone, gray) 9%, transparent); font-size: .875rem }
 
 /* The draft */
 .draft-lessons > li { padding-block: .75rem }

@@ -4,6 +4,7 @@ import icons { Icon }
 import site
 import ./layout { Layout }
 import ./account_screen
+import ./course_screen
 import ./draft_screen
 import ./learn_screen
 import ./people_screen

@@ -33,6 +33,10 @@ pub view Shell(children: view()) in Layout {
     <header>
       <a class="brand" href="/"><Icon name={icons.route}/>"Carryover"</a>
       <nav>
+        <a href="/" aria-current={if @section == "courses" { "page" }}>
+          <Icon name={icons.graduation_cap}/>
+          "Learn"
+        </a>
         <a href="/teach" aria-current={if @section == "teach" { "page" }}>
           <Icon name={icons.pencil_ruler}/>
           "Teach"

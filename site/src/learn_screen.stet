@@ -1,7 +1,60 @@
-// The first screen.
+// The first screen has the courses that someone is taking, and those that they could.
+import icons { Icon }
+import ../../src/learning { Listing }
+import ../../src/standing { Progress }
 import ./layout { Shell }
+import ./parts { lesson_count, study_time }
+import ./progress_views { ProgressBar, covered_lessons }
 
 view LearnScreen() at "/" in Shell {
-  <h1>"Learn"</h1>
-  <p class="empty">"No course has been published yet."</p>
+  live catalog = await Server.learning.catalog()
+  live taking = @catalog.filter(course => course.is_enrolled)
+  live others = @catalog.filter(course => not course.is_enrolled)
+
+  <title>"Your courses"</title>
+  <h1>"Your courses"</h1>
+  if @catalog.is_empty() {
+    <div class="empty">
+      <Icon name={icons.graduation_cap}/>
+      <h2>"No course has been published yet"</h2>
+      <a class="button" href="/teach">"Write the first"</a>
+    </div>
+  } else if @taking.is_empty() {
+    <p class="muted">"You aren't taking a course yet. Choose one below."</p>
+  } else {
+    <ul class="course-cards taking">
+      for course in @taking { <CourseCard course={course}/> }
+    </ul>
+  }
+  if not @others.is_empty() {
+    <section>
+      <h2>"Open to enroll"</h2>
+      <ul class="course-cards others">
+        for course in @others { <CourseCard course={course}/> }
+      </ul>
+    </section>
+  }
+}
+
+view CourseCard(course: Listing) {
+  <li class="card course-card">
+    <h3><a href="/courses/{course.id}">{course.details.title}</a></h3>
+    <small class="muted">
+      "By {course.author} · {lesson_count(course.lessons)} · {study_time(course.minutes)}"
+    </small>
+    <p class="summary">{course.details.summary}</p>
+    if course.is_enrolled { <CardProgress progress={course.progress}/> }
+  </li>
+}
+
+view CardProgress(progress: Progress) {
+  <ProgressBar progress={progress}/>
+  <div class="row figures">
+    <span>"{covered_lessons(progress)} covered"</span>
+    if progress.finish is none {
+      <strong class="end">"{study_time(progress.minutes_left)} left"</strong>
+    } else {
+      <span class="badge success end">"Finished"</span>
+    }
+  </div>
 }

@@ -1,0 +1,123 @@
+// A course as a learner sees it.
+import icons { Icon }
+import locale
+import widgets/dialog
+import ../../share/syllabus { Lesson }
+import ../../src/credit { FinishedLesson }
+import ../../src/learning { Journey, Listing }
+import ./layout { Shell }
+import ./parts { lesson_count, study_time }
+import ./path { LessonPath }
+import ./progress_views { ProgressSummary }
+
+view CourseScreen(id: Text) at "/courses/{id}" in Shell {
+  live journey = await Server.learning.journey(id)
+  live course = @journey.course
+
+  <title>{@course.details.title}</title>
+  <header>
+    <hgroup>
+      <h1>{@course.details.title}</h1>
+      <p>
+        "By {@course.author} · Edition {@course.edition} · {lesson_count(@course.lessons)} · {study_time(@course.minutes)}"
+      </p>
+    </hgroup>
+    <EnrollmentButton course={@course}/>
+  </header>
+  if not @course.details.summary.is_blank() { <p class="notes">{@course.details.summary}</p> }
+  if @course.is_enrolled {
+    <ProgressSummary progress={@course.progress}/>
+  } else {
+    <p class="alert">
+      "Enroll to check off lessons. {@course.author} will see your name and your progress."
+    </p>
+  }
+  if @journey.history.any(finished => finished.edition < @course.edition) {
+    <EditionNotice journey={@journey}/>
+  }
+  <div class="with-aside">
+    <div class="stack">
+      <h2>"Your path"</h2>
+      <LessonPath steps={@journey.steps} has_finished={@course.progress.finish is not none}>
+        view control(step) {
+          if @course.is_enrolled {
+            <DoneBox course={@course} lesson={step.lesson} is_done={step.status is :done}/>
+          }
+        }
+      </LessonPath>
+    </div>
+    <History history={@journey.history}/>
+  </div>
+}
+
+view EnrollmentButton(course: Listing) {
+  if course.is_enrolled {
+    <button
+      class="ghost"
+      on.click={
+        detail =
+          "{course.author} will no longer see your progress. It's kept in case you come back."
+        if await dialog.confirm("Leave this course?", detail: detail, accept: "Leave") {
+          await Server.learning.leave(course.id)
+        }
+      }
+    >
+      "Leave course"
+    </button>
+  } else {
+    <button class="primary" on.click={await Server.learning.enroll(course.id)}>"Enroll"</button>
+  }
+}
+
+view EditionNotice(journey: Journey) {
+  <div class="alert primary edition-notice" role="status">
+    <Icon name={icons.sparkles}/>
+    <div>
+      <p>
+        <strong>
+          "Edition {journey.course.edition} came out on {locale.moment_date(journey.published_at)}. "
+        </strong>
+        if journey.course.progress.finish is none {
+          "Every skill that you'd covered still counts."
+        } else {
+          "You've finished this course, and no new edition changes that."
+        }
+      </p>
+      if not journey.note.is_blank() {
+        <p class="notes">"{journey.course.author}: “{journey.note}”"</p>
+      }
+    </div>
+  </div>
+}
+
+// The box shows the value that's being saved until the server replies.
+view DoneBox(course: Listing, lesson: Lesson, is_done: Bool) {
+  <label class="done-box">
+    <input
+      type="checkbox"
+      aria-label="Done: {lesson.title}"
+      checked={Server.learning.set_done.pending_for(lesson.id)?.is_done else is_done}
+      on.change={Server.learning.set_done(lesson.id, course.id, course.edition, checked)}
+    />
+    "Done"
+  </label>
+}
+
+view History(history: [FinishedLesson]) {
+  <aside class="stack">
+    <h2>"Lessons you've finished"</h2>
+    if history.is_empty() {
+      <p class="muted">"What you check off is kept here, whatever happens to the course."</p>
+    }
+    <ul class="list history">
+      for i, finished in history key i {
+        <li>
+          <div>
+            <span>{finished.title}</span>
+            <small>"Edition {finished.edition} · {locale.moment_date(finished.done_at)}"</small>
+          </div>
+        </li>
+      }
+    </ul>
+  </aside>
+}

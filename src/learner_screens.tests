@@ -1,0 +1,116 @@
+import test_tabs { css }
+import server/scenarios { wait }
+import ./account { joined }
+import ./learning { enrolled, every_lesson }
+import ./main { play }
+import ./publishing { publish_draft, reorganize, running_course }
+
+with scenarios
+
+test "a learner finds a course, enrolls, checks off a lesson and leaves" with test_tabs {
+  play(() => {
+    tab = joined("bo").open_tab("/")
+    expect tab.is_visible("No course has been published yet")
+    _ = running_course()
+    wait(5s)
+    expect tab.texts(css(".others small")) == ["By ann · 4 lessons · 2 h 10 min"]
+    tab.click("Barista basics")
+    expect not tab.is_visible("Done: Latte art")
+    tab.click("Enroll")
+    for title in ["Latte art", "The till", "The till"] { tab.click("Done: {title}") }
+    expect tab.texts(css(".stats dd"))
+      == ["Studying", "1 of 4", "0 credited, 1 checked off", "1 h 40 min"]
+    tab.click("Learn")
+    expect tab.texts(css(".taking .figures > *")) == ["1 of 4 covered", "1 h 40 min left"]
+    tab.click("Barista basics")
+    tab.click("Leave course")
+    tab.click("Leave")
+    expect tab.is_visible("Enroll")
+  })
+}
+
+test "the updated path names the finished lessons behind each credit" with test_tabs {
+  play(() => {
+    ann = running_course()
+    bo = enrolled("bo", ann, ["Pulling espresso"])
+    wait(24h)
+    bo.check_off("Steaming milk")
+    tab = bo.client.open_tab("/courses/{ann.course_id}")
+    reorganize(ann)
+    publish_draft(ann, note: "Shorter lessons.")
+    wait(5s)
+    expect tab.texts(css(".edition-notice p")) == [
+      "Edition 2 came out on Mar 2, 2027. Every skill that you'd covered still counts.",
+      "ann: “Shorter lessons.”",
+    ]
+    expect tab.texts(css(".step.credited h3")) == ["Dialing in", "The perfect shot"]
+    expect tab.texts(css(".step.next h3")) == ["Milk drinks"]
+    expect tab.texts(css(".skill.missing")) == ["Pouring", "Oat milk"]
+    expect tab.texts(css(".sources p")) == [
+      "Pulling espresso covered Grinding and Dosing (edition 1)",
+      "Pulling espresso covered Tamping (edition 1)",
+      "Steaming milk covered Steaming (edition 1)",
+      "Still to learn: Pouring",
+    ]
+
+    tab.click("Done: Plant milks")
+    expect tab.texts(css(".stats dd"))
+      == ["Studying", "3 of 4", "2 credited, 1 checked off", "50 min"]
+    expect tab.texts(css(".history span")) == ["Plant milks", "Steaming milk", "Pulling espresso"]
+    expect tab.texts(css(".history small"))
+      == ["Edition 2 · Mar 2, 2027", "Edition 1 · Mar 2, 2027", "Edition 1 · Mar 1, 2027"]
+
+    whole = tab.bounding_box(css(".progress-bar")).width
+    parts = tab.bounding_boxes(css(".progress-bar span"))
+    expect parts.map(part => (part.width / whole * 135.0).round()) == [65.0, 20.0, 50.0]
+  })
+}
+
+test "a graduate stays finished, and a new lesson is optional" with test_tabs {
+  play(() => {
+    ann = running_course()
+    bo = enrolled("bo", ann, every_lesson)
+    wait(48h)
+    reorganize(ann)
+    publish_draft(ann)
+    tab = bo.client.open_tab("/")
+    expect tab.texts(css(".figures > *")) == ["3 of 4 covered", "Finished"]
+    tab.click("Barista basics")
+    expect tab.texts(css(".step .badge")) == ["Credited", "Credited", "Credited", "Optional"]
+    expect tab.texts(css(".stats dd")) == [
+      "Finished",
+      "Edition 1, Mar 1, 2027",
+      "3 of 4",
+      "3 credited, 0 checked off",
+      "0 min",
+      "20 min optional",
+    ]
+  })
+}
+
+test "a tick that a new edition overtakes is refused, and the learner is told" with test_tabs {
+  play(() => {
+    ann = running_course()
+    bo = enrolled("bo", ann, [])
+    ann.remove("The till")
+    tab = bo.client.open_tab("/courses/{ann.course_id}")
+    tab.set_network(:late_request(5s))
+    tab.click("Done: Latte art")
+    expect tab.is_checked("Done: Latte art")
+    publish_draft(ann)
+    wait(15s)
+    expect tab.has_text(css("body"), "This course has a new edition, so that wasn't saved.")
+    expect not tab.is_checked("Done: Latte art") and bo.journey().history.is_empty()
+  })
+}
+
+test "a tick is saved once, whatever the network does" with test_tabs {
+  play(() => {
+    bo = enrolled("bo", running_course(), [])
+    tab = bo.client.open_tab("/courses/{bo.course_id}")
+    tab.set_network(each(:lost_request(1), :lost_reply(1), :repeat(5s)))
+    tab.click("Done: Latte art")
+    wait(45s)
+    expect tab.is_checked("Done: Latte art") and bo.journey().history.size == 1
+  })
+}
