@@ -51,6 +51,13 @@ pub fn draft(db: State, user: User, course_id: Str) -> List<Lesson> {
   stored.read(private_rows.read_as(user.id))?.lessons else panic("a draft belongs to its author")
 }
 
+pub fn learner_ids(db: State, user: User, course_id: Str) -> List<Text> {
+  claim succeeds == (db.courses.row(course_id)?.author_id == user.id)
+
+  _ = own_course(db, user, course_id)
+  db.enrollments.all().under(course_id).keys().map(((_, learner_id)) => learner_id)
+}
+
 // ## Learners
 
 pub fn is_enrolled(db: State, user: User, course_id: Str) -> Bool {

@@ -3,6 +3,7 @@ import server/backend
 import server/http
 import ./account
 import ./account_mail
+import ./cohort
 import ./courses
 import ./drafting
 import ./learning
@@ -21,6 +22,7 @@ pub fn config() -> http.Config {
 // A file's add_routes serves its queries and mutations.
 pub fn add(edit router: backend.Router) {
   account.add_routes(edit router)
+  cohort.add_routes(edit router)
   courses.add_routes(edit router)
   drafting.add_routes(edit router)
   learning.add_routes(edit router)
