@@ -33,6 +33,7 @@
 /* Progress */
 .done { --tone: light-dark(#1f7a4d, #5cc48f) }
 .credited { --tone: var(--primary-text) }
+.progress-figures { display: grid; gap: .3rem; min-width: 13rem }
 .progress-bar { display: flex; height: .5rem; overflow: hidden; border-radius: 1rem; background: var(--border) }
 .progress-bar span { background: var(--tone) }
 
@@ -55,6 +56,13 @@
 .draft-lessons > li { padding-block: .75rem }
 .title-and-minutes { display: grid; grid-template-columns: 1fr 7rem; gap: .75rem }
 .skills-field { display: grid; gap: .35rem }
+
+/* An author's view of her learners */
+.studio { --gap: 1.25rem }
+.learner { display: inline-flex; align-items: center; gap: .6rem; color: var(--primary-text); font-weight: 500 }
+.learner:hover .name { text-decoration: underline }
+td .progress-figures { padding-block: .4rem }
+.comparison { width: 66rem }
 
 /* Signing in */
 .welcome { display: grid; grid-template-columns: repeat(auto-fit, minmax(min(20rem, 100%), 1fr)); gap: 2rem 4rem; place-content: center; align-items: center; max-width: 62rem; min-height: 100dvh; margin-inline: auto; padding: 1.5rem }

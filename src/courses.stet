@@ -6,10 +6,15 @@ import ./access
 import ./state { Course, State }
 
 // `edition` is 0 until the course is published.
-pub data OwnCourse { key id: Text, details: CourseDetails, edition: Int }
+pub data OwnCourse { key id: Text, details: CourseDetails, edition: Int, learners: Int }
 
 fn shown(db: State, saved: Course) -> OwnCourse {
-  OwnCourse { id: saved.id, details: saved.details, edition: db.current_number(saved.id) }
+  OwnCourse {
+    id: saved.id,
+    details: saved.details,
+    edition: db.current_number(saved.id),
+    learners: db.enrollments.count_under(saved.id),
+  }
 }
 
 export query mine(user: User, db: State) -> List<OwnCourse> {

@@ -7,6 +7,7 @@ import ./account_screen
 import ./course_screen
 import ./draft_screen
 import ./learn_screen
+import ./members_screen
 import ./people_screen
 import ./reset_screens
 import ./sign_in { SignInForm }

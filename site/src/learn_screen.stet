@@ -1,10 +1,9 @@
 // The first screen has the courses that someone is taking, and those that they could.
 import icons { Icon }
 import ../../src/learning { Listing }
-import ../../src/standing { Progress }
 import ./layout { Shell }
 import ./parts { lesson_count, study_time }
-import ./progress_views { ProgressBar, covered_lessons }
+import ./progress_views { ProgressFigures }
 
 view LearnScreen() at "/" in Shell {
   live catalog = await Server.learning.catalog()
@@ -43,18 +42,6 @@ view CourseCard(course: Listing) {
       "By {course.author} · {lesson_count(course.lessons)} · {study_time(course.minutes)}"
     </small>
     <p class="summary">{course.details.summary}</p>
-    if course.is_enrolled { <CardProgress progress={course.progress}/> }
+    if course.is_enrolled { <ProgressFigures progress={course.progress}/> }
   </li>
-}
-
-view CardProgress(progress: Progress) {
-  <ProgressBar progress={progress}/>
-  <div class="row figures">
-    <span>"{covered_lessons(progress)} covered"</span>
-    if progress.finish is none {
-      <strong class="end">"{study_time(progress.minutes_left)} left"</strong>
-    } else {
-      <span class="badge success end">"Finished"</span>
-    }
-  </div>
 }

@@ -3,13 +3,13 @@ import locale
 import ../../src/standing { Progress }
 import ./parts { study_time }
 
-pub fn covered_lessons(progress: Progress) -> Text {
+fn covered_lessons(progress: Progress) -> Text {
   covered = progress.done.lessons + progress.credited.lessons
   "{covered} of {covered + progress.to_do.lessons}"
 }
 
 // Each part is as wide as its share of the edition's minutes.
-pub view ProgressBar(progress: Progress) {
+view ProgressBar(progress: Progress) {
   Progress { credited, done, to_do, .. } = progress
 
   <div
@@ -20,6 +20,20 @@ pub view ProgressBar(progress: Progress) {
     <span class="credited" style.flex-grow="{credited.minutes}"></span>
     <span class="done" style.flex-grow="{done.minutes}"></span>
     <span style.flex-grow="{to_do.minutes}"></span>
+  </div>
+}
+
+pub view ProgressFigures(progress: Progress) {
+  <div class="progress-figures">
+    <ProgressBar progress={progress}/>
+    <div class="row figures">
+      <span>"{covered_lessons(progress)} covered"</span>
+      if progress.finish is none {
+        <strong class="end">"{study_time(progress.minutes_left)} left"</strong>
+      } else {
+        <strong class="success end">"Finished"</strong>
+      }
+    </div>
   </div>
 }
 

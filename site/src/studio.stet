@@ -3,11 +3,18 @@ import editing { Draft }
 import icons { Icon }
 import router
 import widgets/dialog
+import widgets/tabs
 import ../../src/courses { OwnCourse }
 import ./layout { Field, FormButtons, FormDialog, Shell }
 
+table Section | label: Str {
+  learners    | "Learners"
+  draft       | "Draft"
+}
+
 pub view Studio(id: Text, children: view()) at "/teach/{id}" in Shell {
   live course = await Server.courses.one(id)
+  live section = Section.from_name(router.segments().get(2) else "") else :learners
   var is_editing = false
 
   <title>{@course.details.title}</title>
@@ -24,7 +31,22 @@ pub view Studio(id: Text, children: view()) at "/teach/{id}" in Shell {
       if @course.edition == 0 { <DeleteButton course={@course}/> }
     </div>
   </header>
-  children()
+  <tabs.Tabs
+    id="studio"
+    aria-label="This course"
+    items={Section.all}
+    selected={@section}
+    on.select={
+      if value is :learners {
+        router.push("/teach/{id}")
+      } else {
+        router.push("/teach/{id}/{value.name}")
+      }
+    }
+  >
+    view label(tab) { {tab.label} }
+  </tabs.Tabs>
+  <tabs.Panel id="studio" class="stack studio">children()</tabs.Panel>
   if @is_editing {
     <DetailsDialog course={@course} on.close={@is_editing = false}/>
   }

@@ -33,10 +33,19 @@ view TeachScreen() at "/teach" in Shell {
 }
 
 view OwnCourseCard(course: OwnCourse) {
+  address: Href = if course.edition == 0 {
+    "/teach/{course.id}/draft"
+  } else {
+    "/teach/{course.id}"
+  }
+
   <li class="card course-card">
-    <h3><a href="/teach/{course.id}/draft">{course.details.title}</a></h3>
+    <h3><a href={address}>{course.details.title}</a></h3>
     <p class="muted summary">{course.details.summary}</p>
-    <div class="row"><EditionBadge number={course.edition}/></div>
+    <div class="row">
+      <EditionBadge number={course.edition}/>
+      <span class="end">{course.learners.with_noun("learner", "learners")}</span>
+    </div>
   </li>
 }
 

@@ -1,0 +1,95 @@
+// How far each of a course's learners has come.
+import fields
+import icons { Icon }
+import locale
+import extra/data_table { column }
+import widgets/relative_time { RelativeTime }
+import ../../src/cohort { Member }
+import ./comparison_dialog { ComparisonDialog, LearnerButton }
+import ./progress_views { ProgressFigures }
+import ./studio { Studio }
+
+// What the table sorts and searches by.
+data MemberRow {
+  id: Text,
+  name: Text,
+  minutes_left: Int,
+  last_active: Moment?,
+  finished_at: Moment?,
+}
+
+MemberRow is fields.Fields
+
+fn row_for(member: Member) -> MemberRow {
+  Member { id, name, progress, last_active } = member
+  MemberRow {
+    id,
+    name,
+    minutes_left: progress.minutes_left,
+    last_active,
+    finished_at: progress.finish?.at,
+  }
+}
+
+view MembersScreen(id: Text, edit learner: Text = "") at "/teach/{id}" in Studio {
+  live members = await Server.cohort.members(id)
+  live finished = @members.count(member => member.progress.finish is not none)
+  live not_started = @members.count(member => member.last_active is none)
+
+  if @members.is_empty() {
+    <div class="empty">
+      <Icon name={icons.users}/>
+      <h2>"Nobody has enrolled yet"</h2>
+      <p>"Once a course is published, everyone who signs in finds it on their first screen."</p>
+    </div>
+  } else {
+    <dl class="stats">
+      <div><dt>"Enrolled"</dt><dd>"{@members.size}"</dd></div>
+      <div><dt>"Not started"</dt><dd>"{@not_started}"</dd></div>
+      <div><dt>"Studying"</dt><dd>"{@members.size - @not_started - @finished}"</dd></div>
+      <div><dt>"Finished"</dt><dd>"{@finished}"</dd></div>
+    </dl>
+    <MemberTable members={@members} on.open={@learner = value}/>
+  }
+  if @members.first_where(member => member.id == @learner) is some(chosen) {
+    <ComparisonDialog
+      course_id={id}
+      learner_id={chosen.id}
+      name={chosen.name}
+      on.close={@learner = ""}
+    />
+  }
+}
+
+view MemberTable(members: [Member], on.open: Text) {
+  live by_id = Map.of(members, member => (member.id, member))
+  live columns = [
+    column("name", "Learner"),
+    column("minutes_left", "Progress", searchable: false),
+    column("last_active", "Last checked off", searchable: false),
+    column("finished_at", "Finished", searchable: false),
+  ]
+  live table = data_table.table(members.map(row_for), row => row.id, @columns, default_sort: "name")
+
+  <data_table.Search table={@table} label="Find a learner"/>
+  <data_table.Table table={@table} label="Learners">
+    view cell(row, field) {
+      member = @by_id.get(row.id) else return
+      match field {
+        "name" => <LearnerButton name={member.name} on.click={on.open(member.id)}/>
+        "minutes_left" => <ProgressFigures progress={member.progress}/>
+        "last_active" => if member.last_active is some(at) {
+          <RelativeTime at={at} is_past={true}/>
+        } else {
+          "Nothing yet"
+        }
+        else => if member.progress.finish is some(finish) {
+          "Edition {finish.edition}, {locale.moment_date(finish.at)}"
+        } else {
+          "Not yet"
+        }
+      }
+    }
+  </data_table.Table>
+  <data_table.Footer table={@table}/>
+}
