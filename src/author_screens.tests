@@ -55,3 +55,73 @@ test "an author compares a learner's paths under both editions" with test_tabs {
     expect not tab.is_visible(css("dialog"))
   })
 }
+
+test "the preview has each learner's credit and time left under both editions" with test_tabs {
+  play(() => {
+    ann = course_with_class()
+    reorganize(ann)
+    tab = ann.client.open_tab("/teach/{ann.course_id}")
+    tab.click("Preview")
+    expect tab.texts(css("td .name")) == ["bo", "flo", "di", "ed", "cy"]
+    expect tab.texts(css("td:nth-child(2) .figures span"))
+      == ["2 of 4 covered", "3 of 4 covered", "0 of 4 covered", "3 of 4 covered", "4 of 4 covered"]
+    expect tab.texts(css("td:nth-child(2) .end"))
+      == ["45 min left", "1 h left", "2 h 10 min left", "15 min left", "Finished"]
+    expect tab.texts(css("td:nth-child(3) .figures span"))
+      == ["2 of 4 covered", "1 of 4 covered", "0 of 4 covered", "3 of 4 covered", "3 of 4 covered"]
+    expect tab.texts(css("td:nth-child(3) .end"))
+      == ["1 h 10 min left", "1 h 25 min left", "2 h 15 min left", "20 min left", "Finished"]
+    expect tab.texts(css("td .badge"))
+      == ["25 min more", "25 min more", "5 min more", "5 min more", "Stays finished"]
+    expect tab.texts(css(".stats dd")) == ["4", "0", "0", "0", "1"]
+  })
+}
+
+test "the preview says who would finish if a lesson were dropped" with test_tabs {
+  play(() => {
+    ann = course_with_class()
+    tab = ann.client.open_tab("/teach/{ann.course_id}/preview")
+    expect tab.is_visible("The draft is the same as the current edition.")
+    expect not tab.is_visible("Publish…")
+    ann.remove("The till")
+    wait(5s)
+    expect tab.texts(css("td .name")) == ["cy", "flo", "bo", "di", "ed"]
+    expect tab.texts(css("td .badge"))
+      == ["Stays finished", "No change", "15 min less", "15 min less", "Would finish"]
+    expect tab.texts(css(".stats dd")) == ["0", "2", "1", "1", "1"]
+  })
+}
+
+test "a learner finishes while the author is writing her note, and stays finished" with test_tabs {
+  play(() => {
+    ann = running_course()
+    learner = enrolled("ed", ann, every_lesson[..3]).client.open_tab("/courses/{ann.course_id}")
+    reorganize(ann)
+    author = ann.client.open_tab("/teach/{ann.course_id}/preview")
+    expect author.texts(css("td .badge")) == ["5 min more"]
+    author.click("Publish…")
+    author.type("Note to learners", "Now with oat milk.")
+    learner.click("Done: The till")
+    author.set_network(each(:ok, :lost_reply(1)))
+    author.click("Publish")
+    wait(45s)
+    expect author.is_visible("Edition 2 is live") and author.texts(css("td .end")) == ["Finished"]
+    expect learner.has_text(css(".edition-notice"), "You've finished this course")
+    expect learner.is_visible("ann: “Now with oat milk.”")
+  })
+}
+
+test "Publish is stopped once if the draft changes in another tab" with test_tabs {
+  play(() => {
+    ann = running_course()
+    ann.remove("The till")
+    tab = ann.client.open_tab("/teach/{ann.course_id}/preview")
+    tab.click("Publish…")
+    ann.remove("Latte art")
+    wait(5s)
+    tab.click("Publish")
+    expect tab.has_text(css("body"), "has changed since") and ann.outline().number == 2
+    tab.click("Publish")
+    expect ann.outline().number == 3
+  })
+}

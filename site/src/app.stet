@@ -9,6 +9,7 @@ import ./draft_screen
 import ./learn_screen
 import ./members_screen
 import ./people_screen
+import ./preview_screen
 import ./reset_screens
 import ./sign_in { SignInForm }
 import ./teach_screen

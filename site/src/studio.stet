@@ -10,6 +10,7 @@ import ./layout { Field, FormButtons, FormDialog, Shell }
 table Section | label: Str {
   learners    | "Learners"
   draft       | "Draft"
+  preview     | "Preview"
 }
 
 pub view Studio(id: Text, children: view()) at "/teach/{id}" in Shell {

@@ -1,0 +1,84 @@
+// Where an author sees what her draft would do, and publishes it.
+import calls
+import icons { Icon }
+import router
+import widgets/toasts
+import ../../src/drafting { Outline }
+import ./comparison_dialog { ComparisonDialog }
+import ./forecast_views { ForecastTable, OutcomeCounts }
+import ./layout { FormButtons, FormDialog }
+import ./studio { Studio }
+import ../../src/cohort
+import ../../src/publishing
+
+view PreviewScreen(id: Text, edit learner: Text = "") at "/teach/{id}/preview" in Studio {
+  live preview = await Server.cohort.preview(id)
+
+  if @preview.obstacle is some(reason) {
+    <div class="empty">
+      <Icon name={icons.eye}/>
+      <h2>"There's nothing to publish"</h2>
+      <p>{reason}</p>
+      <a class="button" href="/teach/{id}/draft">"Work on the draft"</a>
+    </div>
+  } else {
+    <PublishBar outline={@preview.outline}/>
+    if @preview.forecasts.is_empty() {
+      <p class="alert">"Nobody is enrolled, so there's no progress to carry over."</p>
+    } else {
+      <OutcomeCounts forecasts={@preview.forecasts}/>
+      <ForecastTable
+        forecasts={@preview.forecasts}
+        drafted_number={@preview.outline.number}
+        on.open={@learner = value}
+      />
+    }
+  }
+  if @preview.forecasts.first_where(forecast => forecast.id == @learner) is some(chosen) {
+    <ComparisonDialog
+      course_id={id}
+      learner_id={chosen.id}
+      name={chosen.name}
+      on.close={@learner = ""}
+    />
+  }
+}
+
+view PublishBar(outline: Outline) {
+  live decision = calls.deciding_on(outline)
+  var is_asking = false
+
+  <div class="toolbar">
+    <hgroup>
+      <h2>"Preview of edition {outline.number}"</h2>
+      <p>
+        "These figures follow your learners as they work. Choose a name to compare their paths."
+      </p>
+    </hgroup>
+    <button class="primary" on.click={@is_asking = true}>
+      <Icon name={icons.send}/>"Publish…"
+    </button>
+  </div>
+  if @is_asking {
+    <FormDialog title="Publish edition {outline.number}?" on.close={@is_asking = false}>
+      <form
+        on.submit={
+          await Server.publishing.publish(@decision.seen, form)
+          toasts.show("Your new edition is live.", kind: :success)
+          router.push("/teach/{outline.course_id}")
+        }
+      >
+        <p>
+          "Every learner moves to it at once, with all that they've checked off by then. Anyone who has finished stays finished. A published edition can't be changed, only followed by another."
+        </p>
+        <div>
+          <label>
+            "Note to learners"
+            <textarea name="note" rows="3" placeholder="What has changed, and why"></textarea>
+          </label>
+        </div>
+        <FormButtons accept="Publish" on.cancel={@is_asking = false}/>
+      </form>
+    </FormDialog>
+  }
+}
