@@ -1,7 +1,9 @@
 import test_tabs { BrowserTab, css }
 import server/scenarios { wait }
 import ./drafting { start_course }
+import ./learning { enrolled }
 import ./main { play }
+import ./publishing { publish_draft, running_course }
 
 with scenarios
 
@@ -69,5 +71,33 @@ test "a lesson that's moved shows in its new place at once" with test_tabs {
     expect tab.texts(css(".lesson h3")) == ["B", "A", "C"]
     wait(5s)
     expect ann.titles() == ["B", "A", "C"]
+  })
+}
+
+test "an author splits one lesson and merges two, and a learner's credit follows" with test_tabs {
+  play(() => {
+    ann = running_course()
+    bo = enrolled("bo", ann, ["Pulling espresso", "Steaming milk"])
+    tab = ann.client.open_tab("/teach/{ann.course_id}/draft")
+    tab.click("Change Pulling espresso")
+    tab.click("Split in two…")
+    tab.type("Second lesson", "The perfect shot")
+    tab.type("Its minutes", "20")
+    tab.click("Split")
+    expect tab.is_visible("Choose a skill for the second lesson.")
+    tab.click("Tamping")
+    tab.click("Split")
+
+    tab.click("Change Steaming milk")
+    tab.click("Merge with the next…")
+    tab.type("Title", "Milk drinks")
+    tab.click("Merge")
+    expect tab.texts(css(".lesson h3"))
+      == ["Pulling espresso", "The perfect shot", "Milk drinks", "The till"]
+    expect tab.texts(css(".lesson .minutes")) == ["40 min", "20 min", "55 min", "15 min"]
+    expect tab.texts(css(".lesson .badge")) == ["Edited", "New", "Edited"]
+    expect ann.lesson("The perfect shot").skills == ["Tamping"]
+    publish_draft(ann)
+    expect bo.statuses() == [:credited, :credited, :to_do, :to_do]
   })
 }

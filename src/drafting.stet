@@ -4,7 +4,7 @@ import server/backend { Tx, User }
 import server/private_rows { Private }
 import ../share/syllabus { Lesson, Minutes, Notes, Skill, Skills, Title, max_lessons, skills_of }
 import ./access
-import ./revising
+import ./revising { Split }
 import ./state { Draft, State }
 
 pub data LessonDetails { title: Title, minutes: Minutes, skills: Skills, notes: Notes = "" }
@@ -72,6 +72,41 @@ export mutation move_lesson(user: User, edit db: State, course_id: Text, id: Tex
   var lessons = access.draft(db, user, course_id)
   from = position_of(lessons, id)
   syllabus.move_lesson(edit lessons, from, next_id)
+  save(edit db, user, course_id, lessons)
+}
+
+export mutation split_lesson(
+  user: User,
+  edit db: State,
+  edit tx: Tx,
+  course_id: Text,
+  seen: Seen<Lesson>,
+  plan: Split,
+) {
+  var lessons = access.draft(db, user, course_id)
+  at = position_if_unchanged(lessons, seen)
+  (first, second) = revising.split(lessons[at], plan, tx.new_id())
+  lessons[at] = first
+  lessons.insert(at + 1, second)
+  save(edit db, user, course_id, lessons)
+}
+
+export mutation merge_lessons(
+  user: User,
+  edit db: State,
+  course_id: Text,
+  seen: Seen<(Lesson, Lesson)>,
+  title: Title,
+) {
+  var lessons = access.draft(db, user, course_id)
+  at = position_of(lessons, seen.value.0.id)
+  if position_of(lessons, seen.value.1.id) != at + 1 {
+    fail calls.invalid("Those lessons are no longer next to each other.")
+  }
+
+  second = lessons.remove(at + 1)
+  seen.check_unchanged((lessons[at], second))
+  lessons[at] = revising.merged(lessons[at], second, title)
   save(edit db, user, course_id, lessons)
 }
 

@@ -101,3 +101,13 @@ test "an edition can have 200 lessons, and no more" with scenarios {
       and e.message == "An edition can have up to 200 lessons."
   })
 }
+
+test "a lesson is merged only with the one that still follows it" with scenarios {
+  play(() => {
+    ann = start_course("ann")
+    for title in ["A", "B", "C"] { ann.add(title, 10, title) }
+    pair = Seen.of((ann.lesson("A"), ann.lesson(each("A", "C"))))
+    expect ann.client.send(Server.drafting.merge_lessons(ann.course_id, pair, "AC")) fails e
+      and e.message == "Those lessons are no longer next to each other."
+  })
+}

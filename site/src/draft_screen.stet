@@ -8,6 +8,7 @@ import ../../share/syllabus { Lesson, Skill, skills_of }
 import ../../src/drafting { Outline, Workbench }
 import ./lesson_forms { EditLessonDialog, NewLessonDialog }
 import ./parts { SkillList, size_of, study_time }
+import ./reshaping_forms { MergeDialog, SplitDialog }
 import ./studio { Studio }
 
 view DraftScreen(id: Text) at "/teach/{id}/draft" in Studio {
@@ -69,22 +70,7 @@ view Lessons(bench: Workbench) {
 }
 
 view LessonRow(lesson: Lesson, bench: Workbench) {
-  live course_id = bench.outline.course_id
   live published = bench.current_lessons.first_where(other => other.id == lesson.id)
-  live decision = calls.deciding_on(lesson)
-  var is_editing = false
-
-  action remove() {
-    skip if running
-
-    if await dialog.confirm(
-      "Remove {lesson.title} from the draft?",
-      accept: "Remove",
-      is_destructive: true,
-    ) {
-      await Server.drafting.remove_lesson(@course_id, @decision.seen)
-    }
-  }
 
   <div class="lesson">
     <div class="lesson-heading">
@@ -98,19 +84,58 @@ view LessonRow(lesson: Lesson, bench: Workbench) {
     </div>
     <SkillList skills={lesson.skills}/>
   </div>
+  <LessonMenu lesson={lesson} bench={bench}/>
+}
+
+type Revision = editing | splitting | merging
+
+view LessonMenu(lesson: Lesson, bench: Workbench) {
+  live course_id = bench.outline.course_id
+  live following = lesson_after(bench.outline.lessons, lesson.id)
+  live decision = calls.deciding_on(lesson)
+  var revision: Revision? = none
+
+  action remove() {
+    skip if running
+
+    question = "Remove {lesson.title} from the draft?"
+    if await dialog.confirm(question, accept: "Remove", is_destructive: true) {
+      await Server.drafting.remove_lesson(@course_id, @decision.seen)
+    }
+  }
+
   <Menu class="ghost icon" aria-label="Change {lesson.title}">
     view label() { <Icon name={icons.ellipsis}/> }
-    <MenuItem on.click={@is_editing = true}><Icon name={icons.pencil}/>"Edit…"</MenuItem>
+    <MenuItem on.click={@revision = :editing}><Icon name={icons.pencil}/>"Edit…"</MenuItem>
+    if lesson.skills.size > 1 {
+      <MenuItem on.click={@revision = :splitting}>
+        <Icon name={icons.split}/>"Split in two…"
+      </MenuItem>
+    }
+    if @following is not none {
+      <MenuItem on.click={@revision = :merging}>
+        <Icon name={icons.merge}/>"Merge with the next…"
+      </MenuItem>
+    }
     <MenuItem on.click={remove()}><Icon name={icons.trash}/>"Remove…"</MenuItem>
   </Menu>
-  if @is_editing {
+  if @revision is some(:editing) {
     <EditLessonDialog
       course_id={@course_id}
       lesson={lesson}
       known={known_skills(bench)}
-      on.close={@is_editing = false}
+      on.close={@revision = none}
     />
+  } else if @revision is some(:splitting) {
+    <SplitDialog course_id={@course_id} lesson={lesson} on.close={@revision = none}/>
+  } else if @revision is some(:merging) and @following is some(second) {
+    <MergeDialog course_id={@course_id} first={lesson} second={second} on.close={@revision = none}/>
   }
+}
+
+fn lesson_after(lessons: [Lesson], id: Str) -> Lesson? {
+  at = try lessons.find_where(lesson => lesson.id == id)
+  lessons.get(at + 1)
 }
 
 view DiscardButton(outline: Outline) {
