@@ -55,7 +55,9 @@
 /* The draft */
 .draft-lessons > li { padding-block: .75rem }
 .title-and-minutes { display: grid; grid-template-columns: 1fr 7rem; gap: .75rem }
-.skills-field { display: grid; gap: .35rem }
+.skills-field, .skill-group { display: grid; gap: .35rem }
+.added .skill { border-color: transparent; background: light-dark(#fbecc8, #4a3a12) }
+.dropped .skill { background: none; color: var(--muted-foreground); text-decoration: line-through }
 
 /* An author's view of her learners */
 .studio { --gap: 1.25rem }

@@ -3,7 +3,7 @@ import server/scenarios { wait }
 import ./drafting { start_course }
 import ./learning { enrolled }
 import ./main { play }
-import ./publishing { publish_draft, running_course }
+import ./publishing { publish_draft, reorganize, running_course }
 
 with scenarios
 
@@ -99,5 +99,28 @@ test "an author splits one lesson and merges two, and a learner's credit follows
     expect ann.lesson("The perfect shot").skills == ["Tamping"]
     publish_draft(ann)
     expect bo.statuses() == [:credited, :credited, :to_do, :to_do]
+  })
+}
+
+test "the draft says which skills are new, dropped or only repeated" with test_tabs {
+  play(() => {
+    ann = running_course()
+    reorganize(ann)
+    ann.add("Review", 10, "Tamping,Pouring")
+    ann.add("Cocoa", 10, "Steaming,Whisking")
+    tab = ann.client.open_tab("/teach/{ann.course_id}/draft")
+    expect tab.texts(css(".skill-check h3"))
+      == ["New (2)", "No longer taught (1)", "Carried over (5)"]
+    expect tab.texts(css(".added .skill")) == ["Oat milk", "Whisking"]
+    expect tab.texts(css(".dropped .skill")) == ["Cashing up"]
+    expect tab.texts(css(".skill-check .alert")) == [
+      "The lessons before “Review” teach all of its skills, so it will be credited without being taken.",
+    ]
+
+    // A skill that comes back isn't new, since some learners have it.
+    publish_draft(ann)
+    ann.add("Closing time", 10, "Cashing up")
+    wait(5s)
+    expect tab.texts(css(".skill-check h3")) == ["Carried over (8)"]
   })
 }

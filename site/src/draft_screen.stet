@@ -9,6 +9,7 @@ import ../../src/drafting { Outline, Workbench }
 import ./lesson_forms { EditLessonDialog, NewLessonDialog }
 import ./parts { SkillList, size_of, study_time }
 import ./reshaping_forms { MergeDialog, SplitDialog }
+import ./skill_check { SkillCheck }
 import ./studio { Studio }
 
 view DraftScreen(id: Text) at "/teach/{id}/draft" in Studio {
@@ -21,18 +22,26 @@ view DraftScreen(id: Text) at "/teach/{id}/draft" in Studio {
       <h2>"Draft of edition {@outline.number}"</h2>
       <p>"{size_of(@outline.lessons)} · Only you can see this"</p>
     </hgroup>
-    if @outline.lessons != @bench.current_lessons { <DiscardButton outline={@outline}/> }
+    if @outline.lessons != @bench.current_lessons {
+      <DiscardButton outline={@outline}/>
+      <a class="button" href="/teach/{id}/preview"><Icon name={icons.eye}/>"Preview and publish"</a>
+    }
     <button class="primary" on.click={@is_adding = true}>
       <Icon name={icons.plus}/>"Add lesson"
     </button>
   </div>
-  if @outline.lessons.is_empty() {
-    <p class="empty">
-      "Add a lesson, with the skills that it teaches and the minutes that it takes."
-    </p>
-  } else {
-    <Lessons bench={@bench}/>
-  }
+  <div class="with-aside">
+    <div>
+      if @outline.lessons.is_empty() {
+        <p class="empty">
+          "Add a lesson, with the skills that it teaches and the minutes that it takes."
+        </p>
+      } else {
+        <Lessons bench={@bench}/>
+      }
+    </div>
+    <SkillCheck bench={@bench}/>
+  </div>
   if @is_adding {
     <NewLessonDialog course_id={id} known={known_skills(@bench)} on.close={@is_adding = false}/>
   }
