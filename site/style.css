@@ -64,6 +64,7 @@
 .learner { display: inline-flex; align-items: center; gap: .6rem; color: var(--primary-text); font-weight: 500 }
 .learner:hover .name { text-decoration: underline }
 td .progress-figures { padding-block: .4rem }
+.edition + .edition { padding-top: 1.25rem; border-top: 1px solid var(--border) }
 .comparison { width: 66rem }
 
 /* Signing in */

@@ -1,9 +1,9 @@
 import test_tabs { css }
 import server/scenarios { wait }
-import ./drafting { Author }
+import ./drafting { Author, start_course }
 import ./learning { enrolled, every_lesson }
 import ./main { play }
-import ./publishing { reorganize, running_course }
+import ./publishing { publish_draft, reorganize, running_course }
 
 with scenarios
 
@@ -123,5 +123,50 @@ test "Publish is stopped once if the draft changes in another tab" with test_tab
     expect tab.has_text(css("body"), "has changed since") and ann.outline().number == 2
     tab.click("Publish")
     expect ann.outline().number == 3
+  })
+}
+
+test "the map joins the lessons that share skills, before and after publishing" with test_tabs {
+  play(() => {
+    ann = running_course()
+    reorganize(ann)
+    tab = ann.client.open_tab("/teach/{ann.course_id}/preview")
+    if each(false, true) {
+      publish_draft(ann)
+      tab.click("Editions")
+      expect tab.texts(css(".edition hgroup p")) == [
+        "Published Mar 1, 2027 · 4 lessons · 2 h 15 min",
+        "Published Mar 1, 2027 · 4 lessons · 2 h 10 min",
+      ]
+    }
+
+    ribbons =
+      List.filled_by(tab.count(css(".ribbons path")), i => css(".ribbons path:nth-child({i + 1})"))
+    expect ribbons.filter_map(ribbon => tab.attribute(ribbon, "d")) == [
+      "M0 5 C50 5 50 5 100 5",
+      "M0 5 C50 5 50 15 100 15",
+      "M0 15 C50 15 50 25 100 25",
+      "M0 25 C50 25 50 25 100 25",
+    ]
+    expect ribbons.filter_map(ribbon => tab.attribute(ribbon, "stroke-width"))
+      == ["14", "7", "7", "7"]
+    expect tab.texts(css(".edition-map .badge")) == ["Dropped", "Added"]
+    expect tab.texts(css(".edition-map li:nth-child(4) .badge")) == ["Dropped", "Added"]
+  })
+}
+
+test "an author previews and publishes a first edition" with test_tabs {
+  play(() => {
+    ann = start_course("ann")
+    ann.add("Latte art", 30, "Pouring")
+    tab = ann.client.open_tab("/teach/{ann.course_id}/draft")
+    tab.click("Preview and publish")
+    expect tab.texts(css(".lesson h3")) == ["Latte art"]
+    tab.click("Publish…")
+    tab.click("Publish")
+    expect tab.is_visible("Edition 1 is live") and tab.is_visible("Nobody has enrolled yet")
+    expect not tab.is_visible("Delete course")
+    tab.click("Learner's view")
+    expect tab.is_visible("Enroll")
   })
 }

@@ -1,11 +1,28 @@
 // Making a draft the course's current edition.
 import calls { Seen }
 import server/backend { Now, User }
-import ../share/syllabus { Edition, Summary }
+import ../share/syllabus { Edition, Lesson, Summary }
+import ./access
 import ./credit { Work }
 import ./drafting { Outline }
 import ./standing { has_finished }
 import ./state { State }
+
+pub data PublishedEdition {
+  key number: Int,
+  lessons: List<Lesson>,
+  note: Text,
+  published_at: Moment,
+}
+
+// Gives the oldest first.
+export query history(user: User, db: State, course_id: Text) -> List<PublishedEdition> {
+  _ = access.own_course(db, user, course_id)
+  db.editions_of(course_id).map(edition => {
+    Edition { number, lessons, note, published_at } = edition
+    PublishedEdition { number, lessons, note, published_at }
+  })
+}
 
 // Returns why the outline can't be published, or none if it can.
 pub fn obstacle(db: State, outline: Outline) -> Text? {

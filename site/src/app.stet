@@ -6,6 +6,7 @@ import ./layout { Layout }
 import ./account_screen
 import ./course_screen
 import ./draft_screen
+import ./editions_screen
 import ./learn_screen
 import ./members_screen
 import ./people_screen

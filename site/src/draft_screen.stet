@@ -7,7 +7,7 @@ import widgets/menus { Menu, MenuItem }
 import ../../share/syllabus { Lesson, Skill, skills_of }
 import ../../src/drafting { Outline, Workbench }
 import ./lesson_forms { EditLessonDialog, NewLessonDialog }
-import ./parts { SkillList, size_of, study_time }
+import ./parts { LessonSummary, size_of }
 import ./reshaping_forms { MergeDialog, SplitDialog }
 import ./skill_check { SkillCheck }
 import ./studio { Studio }
@@ -81,18 +81,13 @@ view Lessons(bench: Workbench) {
 view LessonRow(lesson: Lesson, bench: Workbench) {
   live published = bench.current_lessons.first_where(other => other.id == lesson.id)
 
-  <div class="lesson">
-    <div class="lesson-heading">
-      <h3>{lesson.title}</h3>
-      if bench.outline.number > 1 and @published != lesson {
-        <span class="badge warning">
-          if @published is none { "New" } else { "Edited" }
-        </span>
-      }
-      <span class="minutes">{study_time(lesson.minutes)}</span>
-    </div>
-    <SkillList skills={lesson.skills}/>
-  </div>
+  <LessonSummary lesson={lesson}>
+    if bench.outline.number > 1 and @published != lesson {
+      <span class="badge warning">
+        if @published is none { "New" } else { "Edited" }
+      </span>
+    }
+  </LessonSummary>
   <LessonMenu lesson={lesson} bench={bench}/>
 }
 

@@ -18,3 +18,23 @@ pub view SkillList(skills: [Skill], ...ul) {
     for skill in skills { <li class="skill">{skill}</li> }
   </ul>
 }
+
+pub view LessonList(lessons: [Lesson]) {
+  <ol class="list">
+    for lesson in lessons {
+      <li><LessonSummary lesson={lesson}/></li>
+    }
+  </ol>
+}
+
+// `children` is for a badge beside the title.
+pub view LessonSummary(lesson: Lesson, children: view()) {
+  <div class="lesson">
+    <div class="lesson-heading">
+      <h3>{lesson.title}</h3>
+      children()
+      <span class="minutes">{study_time(lesson.minutes)}</span>
+    </div>
+    <SkillList skills={lesson.skills}/>
+  </div>
+}

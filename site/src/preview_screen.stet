@@ -3,10 +3,13 @@ import calls
 import icons { Icon }
 import router
 import widgets/toasts
+import ../../share/syllabus { Lesson }
 import ../../src/drafting { Outline }
 import ./comparison_dialog { ComparisonDialog }
+import ./edition_map { EditionMap }
 import ./forecast_views { ForecastTable, OutcomeCounts }
 import ./layout { FormButtons, FormDialog }
+import ./parts { LessonList }
 import ./studio { Studio }
 import ../../src/cohort
 import ../../src/publishing
@@ -33,6 +36,7 @@ view PreviewScreen(id: Text, edit learner: Text = "") at "/teach/{id}/preview" i
         on.open={@learner = value}
       />
     }
+    <Changes before={@preview.current_lessons} outline={@preview.outline}/>
   }
   if @preview.forecasts.first_where(forecast => forecast.id == @learner) is some(chosen) {
     <ComparisonDialog
@@ -41,6 +45,15 @@ view PreviewScreen(id: Text, edit learner: Text = "") at "/teach/{id}/preview" i
       name={chosen.name}
       on.close={@learner = ""}
     />
+  }
+}
+
+view Changes(before: [Lesson], outline: Outline) {
+  if before.is_empty() {
+    <LessonList lessons={outline.lessons}/>
+  } else {
+    <h2>"Where the skills go"</h2>
+    <EditionMap before={before} after={outline.lessons} number={outline.number}/>
   }
 }
 

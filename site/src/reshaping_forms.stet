@@ -42,6 +42,7 @@ pub view SplitDialog(course_id: Text, lesson: Lesson, on.close) {
 
 pub view MergeDialog(course_id: Text, first: Lesson, second: Lesson, on.close) {
   live decision = calls.deciding_on((first, second))
+  live skills = skills_of([copy first, copy second])
 
   <FormDialog title="Merge two lessons" on.close={on.close()}>
     <form
@@ -53,7 +54,7 @@ pub view MergeDialog(course_id: Text, first: Lesson, second: Lesson, on.close) {
       <p class="muted">
         "{first.title} and {second.title} become one lesson of {study_time(first.minutes + second.minutes)}. A learner is credited with it only if they've covered all of these skills."
       </p>
-      <SkillList skills={skills_of([first, second])}/>
+      <SkillList skills={@skills}/>
       <Field label="Title" name="title" value={first.title} required autofocus/>
       <FormButtons accept="Merge" on.cancel={on.close()}/>
     </form>

@@ -11,6 +11,7 @@ table Section | label: Str {
   learners    | "Learners"
   draft       | "Draft"
   preview     | "Preview"
+  editions    | "Editions"
 }
 
 pub view Studio(id: Text, children: view()) at "/teach/{id}" in Shell {
@@ -29,7 +30,13 @@ pub view Studio(id: Text, children: view()) at "/teach/{id}" in Shell {
       <button class="ghost" on.click={@is_editing = true}>
         <Icon name={icons.pencil}/>"Edit details"
       </button>
-      if @course.edition == 0 { <DeleteButton course={@course}/> }
+      if @course.edition == 0 {
+        <DeleteButton course={@course}/>
+      } else {
+        <a class="button ghost" href="/courses/{id}">
+          <Icon name={icons.graduation_cap}/>"Learner's view"
+        </a>
+      }
     </div>
   </header>
   <tabs.Tabs

@@ -1,0 +1,28 @@
+// A course's published editions, and what each one changed.
+import locale
+import ../../src/publishing
+import ./edition_map { EditionMap }
+import ./parts { LessonList, size_of }
+import ./studio { Studio }
+
+view EditionsScreen(id: Text) at "/teach/{id}/editions" in Studio {
+  live editions = await Server.publishing.history(id)
+
+  if @editions.is_empty() {
+    <p class="empty">"Each edition that you publish is kept here."</p>
+  }
+  for edition in @editions.reversed() {
+    <section class="stack edition">
+      <hgroup>
+        <h2>"Edition {edition.number}"</h2>
+        <p>"Published {locale.moment_date(edition.published_at)} · {size_of(edition.lessons)}"</p>
+      </hgroup>
+      if not edition.note.is_blank() { <p class="notes">"“{edition.note}”"</p> }
+      if @editions.first_where(it => it.number == edition.number - 1) is some(previous) {
+        <EditionMap before={previous.lessons} after={edition.lessons} number={edition.number}/>
+      } else {
+        <LessonList lessons={edition.lessons}/>
+      }
+    </section>
+  }
+}
