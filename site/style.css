@@ -3,12 +3,15 @@
 @palette { color: #3d4fb5; gray: warm }
 
 :root { --font-heading: "Iowan Old Style", Charter, "Bitstream Charter", Georgia, serif }
+h2 { font-size: 1.15rem }
+:is(.course-card, .lesson, .skill-group, .edition-notice, .edition-map, .form-dialog) :is(h3, p) { margin: 0 }
 
 /* The frame and its forms */
 .account-link { display: flex; align-items: center; gap: .5rem; color: inherit; text-decoration: none }
 .toolbar { display: flex; flex-wrap: wrap; align-items: center; gap: .5rem }
 .toolbar hgroup { flex: 1 1 18rem }
 .with-aside { display: grid; gap: 2rem; align-items: start }
+main > .with-aside { margin-top: 2rem }
 @media (min-width: 56rem) { .with-aside { grid-template-columns: minmax(0, 1fr) 18rem } }
 .form-dialog { width: 36rem }
 .short-form { max-width: 30rem }
@@ -25,7 +28,7 @@
 /* Lessons and skills */
 .lesson { display: grid; flex: 1; gap: .4rem; min-width: 0; overflow-wrap: anywhere }
 .lesson-heading { display: flex; flex-wrap: wrap; align-items: baseline; gap: .25rem .6rem }
-.lesson-heading h3 { font-size: 1.08rem }
+.lesson-heading h3 { font-size: 1rem }
 .minutes { margin-inline-start: auto; color: var(--muted-foreground); font-variant-numeric: tabular-nums; white-space: nowrap }
 .skills { display: flex; flex-wrap: wrap; gap: .3rem; margin: 0; padding: 0; list-style: none }
 .skill { display: inline-flex; align-items: center; gap: .25rem; margin: 0; padding: .05rem .55rem; border: 1px solid var(--border); border-radius: 1rem; background: var(--muted); font-size: .82rem }
@@ -36,6 +39,9 @@
 .progress-figures { display: grid; gap: .3rem; min-width: 13rem }
 .progress-bar { display: flex; height: .5rem; overflow: hidden; border-radius: 1rem; background: var(--border) }
 .progress-bar span { background: var(--tone) }
+.progress-key { display: flex; gap: 1rem; margin: 0; padding: 0; list-style: none; color: var(--muted-foreground); font-size: .82rem }
+.progress-key li { margin: 0 }
+.progress-key li::before { content: ""; display: inline-block; width: .6rem; height: .6rem; margin-inline-end: .35rem; border-radius: 50%; background: var(--tone, var(--border)) }
 
 /* A learner's path */
 .path { display: grid; gap: .75rem; margin: 0; padding: 0; list-style: none }
@@ -48,8 +54,9 @@
 .notes { white-space: pre-line; overflow-wrap: anywhere }
 .skill.missing { border-style: dashed; border-color: var(--muted-foreground); background: none }
 .skill svg { width: .9em; height: .9em }
-.skills-and-control { display: flex; align-items: center; justify-content: space-between; gap: 1rem }
+.skills-and-control { display: flex; flex-wrap: wrap; align-items: center; justify-content: space-between; gap: .5rem 1rem }
 .done-box { flex: none; padding: .3rem .7rem; border: 1px solid var(--border); border-radius: var(--radius); cursor: pointer }
+.credited .done-box { border-color: transparent; color: var(--muted-foreground) }
 .sources { display: grid; gap: .15rem; margin-top: .2rem; padding: .5rem .75rem; border-radius: var(--radius); background: color-mix(in srgb, var(--tone, gray) 9%, transparent); font-size: .875rem }
 
 /* The draft */
@@ -61,6 +68,7 @@
 
 /* An author's view of her learners */
 .studio { --gap: 1.25rem }
+.table-tools { display: flex; flex-wrap: wrap; align-items: center; justify-content: space-between; gap: .75rem }
 .learner { display: inline-flex; align-items: center; gap: .6rem; color: var(--primary-text); font-weight: 500 }
 .learner:hover .name { text-decoration: underline }
 td .progress-figures { padding-block: .4rem }

@@ -34,7 +34,7 @@ test "an author sees how far each learner has come" with test_tabs {
     expect tab.texts(css("td:nth-child(3)"))
       == ["5 hours ago", "5 hours ago", "Nothing yet", "5 hours ago", "2 hours ago"]
     expect tab.texts(css("td:nth-child(4)"))[..2] == ["Not yet", "Edition 1, Mar 1, 2027"]
-    tab.click("Progress")
+    tab.click("Time left")
     expect tab.texts(css("td .name")) == ["cy", "ed", "bo", "flo", "di"]
     tab.type("Find a learner", "fl")
     expect tab.texts(css("td .name")) == ["flo"]

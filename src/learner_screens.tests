@@ -63,6 +63,8 @@ test "the updated path names the finished lessons behind each credit" with test_
     whole = tab.bounding_box(css(".progress-bar")).width
     parts = tab.bounding_boxes(css(".progress-bar span"))
     expect parts.map(part => (part.width / whole * 135.0).round()) == [65.0, 20.0, 50.0]
+    tab.click("Learn")
+    expect tab.texts(css(".up-next")) == ["Up next Milk drinks"]
   })
 }
 
@@ -85,6 +87,8 @@ test "a graduate stays finished, and a new lesson is optional" with test_tabs {
       "0 min",
       "20 min optional",
     ]
+    tab.click("Took it anyway: Dialing in")
+    expect tab.is_visible("2 credited, 1 checked off")
   })
 }
 

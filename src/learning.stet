@@ -19,6 +19,7 @@ pub data Listing {
   minutes: Int,
   is_enrolled: Bool,
   progress: Progress,
+  next_lesson: Text?,
 }
 
 // `note` and `published_at` are the current edition's, and `history` has the newest first.
@@ -32,6 +33,8 @@ pub data Journey {
 
 fn listing(db: State, user: User, course: Course) -> Listing {
   current = access.current_edition(db, course.id)
+  work = access.work(db, user, course.id, user.id)
+  next = credit.statuses(current, work).find(:to_do)
   Listing {
     id: course.id,
     details: course.details,
@@ -40,10 +43,8 @@ fn listing(db: State, user: User, course: Course) -> Listing {
     lessons: current.lessons.size,
     minutes: total_minutes(current.lessons),
     is_enrolled: access.is_enrolled(db, user, course.id),
-    progress: standing.progress(
-      db.editions_of(course.id),
-      access.work(db, user, course.id, user.id),
-    ),
+    progress: standing.progress(db.editions_of(course.id), work),
+    next_lesson: next.map(at => Text(current.lessons[at].title)),
   }
 }
 

@@ -2,8 +2,7 @@
 import icons { Icon }
 import locale
 import widgets/dialog
-import ../../share/syllabus { Lesson }
-import ../../src/credit { FinishedLesson }
+import ../../src/credit { FinishedLesson, Step }
 import ../../src/learning { Journey, Listing }
 import ./layout { Shell }
 import ./parts { lesson_count, study_time }
@@ -22,7 +21,9 @@ view CourseScreen(id: Text) at "/courses/{id}" in Shell {
         "By {@course.author} · Edition {@course.edition} · {lesson_count(@course.lessons)} · {study_time(@course.minutes)}"
       </p>
     </hgroup>
-    <EnrollmentButton course={@course}/>
+    if not @course.is_enrolled {
+      <button class="primary" on.click={await Server.learning.enroll(id)}>"Enroll"</button>
+    }
   </header>
   if not @course.details.summary.is_blank() { <p class="notes">{@course.details.summary}</p> }
   if @course.is_enrolled {
@@ -41,32 +42,30 @@ view CourseScreen(id: Text) at "/courses/{id}" in Shell {
       <LessonPath steps={@journey.steps} has_finished={@course.progress.finish is not none}>
         view control(step) {
           if @course.is_enrolled {
-            <DoneBox course={@course} lesson={step.lesson} is_done={step.status is :done}/>
+            <DoneBox course={@course} step={step}/>
           }
         }
       </LessonPath>
     </div>
-    <History history={@journey.history}/>
+    <aside class="stack">
+      <History history={@journey.history}/>
+      if @course.is_enrolled { <LeaveButton course={@course}/> }
+    </aside>
   </div>
 }
 
-view EnrollmentButton(course: Listing) {
-  if course.is_enrolled {
-    <button
-      class="ghost"
-      on.click={
-        detail =
-          "{course.author} will no longer see your progress. It's kept in case you come back."
-        if await dialog.confirm("Leave this course?", detail: detail, accept: "Leave") {
-          await Server.learning.leave(course.id)
-        }
+view LeaveButton(course: Listing) {
+  <button
+    class="small"
+    on.click={
+      detail = "{course.author} will no longer see your progress. It's kept in case you come back."
+      if await dialog.confirm("Leave this course?", detail: detail, accept: "Leave") {
+        await Server.learning.leave(course.id)
       }
-    >
-      "Leave course"
-    </button>
-  } else {
-    <button class="primary" on.click={await Server.learning.enroll(course.id)}>"Enroll"</button>
-  }
+    }
+  >
+    "Leave course"
+  </button>
 }
 
 view EditionNotice(journey: Journey) {
@@ -91,33 +90,34 @@ view EditionNotice(journey: Journey) {
 }
 
 // The box shows the value that's being saved until the server replies.
-view DoneBox(course: Listing, lesson: Lesson, is_done: Bool) {
+view DoneBox(course: Listing, step: Step) {
+  live id = step.lesson.id
+  live label = if step.status is :credited { "Took it anyway" } else { "Done" }
+
   <label class="done-box">
     <input
       type="checkbox"
-      aria-label="Done: {lesson.title}"
-      checked={Server.learning.set_done.pending_for(lesson.id)?.is_done else is_done}
-      on.change={Server.learning.set_done(lesson.id, course.id, course.edition, checked)}
+      aria-label="{@label}: {step.lesson.title}"
+      checked={Server.learning.set_done.pending_for(@id)?.is_done else (step.status is :done)}
+      on.change={Server.learning.set_done(@id, course.id, course.edition, checked)}
     />
-    "Done"
+    {@label}
   </label>
 }
 
 view History(history: [FinishedLesson]) {
-  <aside class="stack">
-    <h2>"Lessons you've finished"</h2>
-    if history.is_empty() {
-      <p class="muted">"What you check off is kept here, whatever happens to the course."</p>
+  <h2>"Lessons you've finished"</h2>
+  if history.is_empty() {
+    <p class="muted">"What you check off is kept here, whatever happens to the course."</p>
+  }
+  <ul class="list history">
+    for i, finished in history key i {
+      <li>
+        <div>
+          <span>{finished.title}</span>
+          <small>"Edition {finished.edition} · {locale.moment_date(finished.done_at)}"</small>
+        </div>
+      </li>
     }
-    <ul class="list history">
-      for i, finished in history key i {
-        <li>
-          <div>
-            <span>{finished.title}</span>
-            <small>"Edition {finished.edition} · {locale.moment_date(finished.done_at)}"</small>
-          </div>
-        </li>
-      }
-    </ul>
-  </aside>
+  </ul>
 }

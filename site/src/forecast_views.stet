@@ -4,7 +4,7 @@ import extra/data_table { column }
 import ../../src/cohort { Forecast }
 import ./comparison_dialog { LearnerButton }
 import ./parts { study_time }
-import ./progress_views { ProgressFigures }
+import ./progress_views { ProgressFigures, ProgressKey }
 
 table Outcome    | heading: Str {
   more_to_study  | "More to study"
@@ -64,7 +64,10 @@ pub view ForecastTable(forecasts: [Forecast], drafted_number: Int, on.open: Text
   live table =
     data_table.table(forecasts.map(row_for), row => row.id, @columns, default_sort: "-added,name")
 
-  <data_table.Search table={@table} label="Find a learner"/>
+  <div class="table-tools">
+    <div><data_table.Search table={@table} label="Find a learner"/></div>
+    <ProgressKey/>
+  </div>
   <data_table.Table table={@table} label="Each learner under both editions">
     view cell(row, field) {
       forecast = @by_id.get(row.id) else return

@@ -42,6 +42,11 @@ view CourseCard(course: Listing) {
       "By {course.author} · {lesson_count(course.lessons)} · {study_time(course.minutes)}"
     </small>
     <p class="summary">{course.details.summary}</p>
-    if course.is_enrolled { <ProgressFigures progress={course.progress}/> }
+    if course.is_enrolled {
+      if course.progress.finish is none and course.next_lesson is some(title) {
+        <p class="up-next"><span class="badge warning">"Up next"</span>" {title}"</p>
+      }
+      <ProgressFigures progress={course.progress}/>
+    }
   </li>
 }

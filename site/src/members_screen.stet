@@ -6,7 +6,7 @@ import extra/data_table { column }
 import widgets/relative_time { RelativeTime }
 import ../../src/cohort { Member }
 import ./comparison_dialog { ComparisonDialog, LearnerButton }
-import ./progress_views { ProgressFigures }
+import ./progress_views { ProgressFigures, ProgressKey }
 import ./studio { Studio }
 
 // What the table sorts and searches by.
@@ -65,13 +65,16 @@ view MemberTable(members: [Member], on.open: Text) {
   live by_id = Map.of(members, member => (member.id, member))
   live columns = [
     column("name", "Learner"),
-    column("minutes_left", "Progress", searchable: false),
+    column("minutes_left", "Time left", searchable: false),
     column("last_active", "Last checked off", searchable: false),
     column("finished_at", "Finished", searchable: false),
   ]
   live table = data_table.table(members.map(row_for), row => row.id, @columns, default_sort: "name")
 
-  <data_table.Search table={@table} label="Find a learner"/>
+  <div class="table-tools">
+    <div><data_table.Search table={@table} label="Find a learner"/></div>
+    <ProgressKey/>
+  </div>
   <data_table.Table table={@table} label="Learners">
     view cell(row, field) {
       member = @by_id.get(row.id) else return

@@ -23,6 +23,14 @@ view ProgressBar(progress: Progress) {
   </div>
 }
 
+pub view ProgressKey() {
+  <ul class="progress-key" aria-label="The bars' colors">
+    <li class="credited">"Credited"</li>
+    <li class="done">"Checked off"</li>
+    <li>"Not covered"</li>
+  </ul>
+}
+
 pub view ProgressFigures(progress: Progress) {
   <div class="progress-figures">
     <ProgressBar progress={progress}/>

@@ -8,7 +8,7 @@ import ./parts { SkillList, study_time }
 pub view SplitDialog(course_id: Text, lesson: Lesson, on.close) {
   live decision = calls.deciding_on(lesson)
 
-  <FormDialog title="Split {lesson.title}" on.close={on.close()}>
+  <FormDialog title="Split “{lesson.title}”" on.close={on.close()}>
     <form
       on.submit={
         await Server.drafting.split_lesson(course_id, @decision.seen, form)

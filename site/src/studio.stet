@@ -27,13 +27,13 @@ pub view Studio(id: Text, children: view()) at "/teach/{id}" in Shell {
     </hgroup>
     <div class="row">
       <EditionBadge number={@course.edition}/>
-      <button class="ghost" on.click={@is_editing = true}>
+      <button class="ghost small" on.click={@is_editing = true}>
         <Icon name={icons.pencil}/>"Edit details"
       </button>
       if @course.edition == 0 {
         <DeleteButton course={@course}/>
       } else {
-        <a class="button ghost" href="/courses/{id}">
+        <a class="button ghost small" href="/courses/{id}">
           <Icon name={icons.graduation_cap}/>"Learner's view"
         </a>
       }
@@ -70,7 +70,7 @@ pub view EditionBadge(number: Int) {
 
 view DeleteButton(course: OwnCourse) {
   <button
-    class="ghost"
+    class="ghost small"
     on.click={
       if await dialog.confirm(
         "Delete {course.details.title}?",
