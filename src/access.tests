@@ -1,13 +1,20 @@
+import calls { Edit, Seen }
 import server/access_test { Customer }
-import server/scenarios { anonymous }
+import server/scenarios { Reply, TestClient, anonymous }
 import server/two_worlds
+import ../share/syllabus { CourseDetails }
 import ./account { joined, signed_in }
+import ./cohort
+import ./courses
+import ./drafting { Author, details_of }
+import ./learning { Learner, enrolled }
 import ./main { play }
 import ./people { invited }
+import ./publishing { publish_draft, running_course }
+import ./revising { Split }
 
 // This fails if a user can see or change what's another's, or use what's only for staff. It finds
-// each export by itself, so keep it when you replace the example. If the app is meant to share
-// something, list that here.
+// each export by itself. What the app is meant to share is listed here.
 test "each route keeps users apart" with scenarios {
   set_time_limit(5m)
   access_test.run(play, set_up_users, [
@@ -19,8 +26,7 @@ test "each route keeps users apart" with scenarios {
 }
 
 // The test above lets a `:shared` route send anything. This one plays a scene twice, changing only
-// a secret, and fails if any route then sends an outsider something different. Copy it for each
-// thing that your app hides, such as a private title or a bid.
+// a secret, and fails if any route then sends an outsider something different.
 test "only staff can tell what a member's email address is" with scenarios {
   set_time_limit(5m)
   two_worlds.run(play, worlds => {
@@ -32,6 +38,71 @@ test "only staff can tell what a member's email address is" with scenarios {
       () => admin.post_call(Server.people.invite("Ann", "amy@example.com", :member)),
     )
   })
+}
+
+test "a learner or an admin can't tell that there's a draft" with scenarios {
+  set_time_limit(5m)
+  two_worlds.run(play, worlds => {
+    ann = running_course()
+    outsiders = [enrolled("bo", ann, ["Latte art"]).client, signed_in("admin"), anonymous()]
+    adding = Server.drafting.add_lesson(ann.course_id, details_of("Plant milks", 20, "Oat milk"))
+    _ = worlds.secretly(owner: ann.client, outsiders: outsiders, () => ann.client.post_call(adding))
+  })
+}
+
+test "a classmate, another author or an admin can't tell what a learner has done" with scenarios {
+  set_time_limit(5m)
+  two_worlds.run(play, worlds => {
+    (ann, amy) = (running_course(), running_course(name: "amy"))
+    (bo, cy) = (enrolled("bo", ann, []), enrolled("cy", ann, []))
+    bo.client.send(Server.learning.enroll(amy.course_id))
+    _ = amy.client.send(Server.cohort.members(amy.course_id))  // This gives outsiders Bo's id.
+    tick = bo.tick("Latte art", true)
+    outsiders = [cy.client, amy.client, signed_in("admin")]
+    _ = worlds.secretly(owner: bo.client, outsiders: outsiders, () => bo.client.post_call(tick))
+  })
+}
+
+test "a learner or an admin is refused everything that's for the course's author" with scenarios {
+  play(() => {
+    ann = running_course()
+    ann.remove("The till")
+    for stranger in [enrolled("bo", ann, []).client, signed_in("admin")] {
+      for reply in try_as_author(stranger, ann) { expect reply.contains(no_such_course) }
+    }
+  })
+}
+
+const halves = Split {
+  first_title: "First half",
+  second_title: "Second half",
+  skills: ["Tamping"],
+  minutes: 5,
+}
+
+fn try_as_author(caller: TestClient, author: Author) -> List<Reply> {
+  (id, outline) = (author.course_id, author.outline())
+  (first, second) = (outline.lessons[0], outline.lessons[1])
+  details = author.client.send(Server.courses.one(id)).details
+  learner_id = copy author.client.send(Server.cohort.members(id))[0].id
+  [
+    caller.post_call(Server.courses.one(id)),
+    caller.post_call(Server.courses.update(id, Edit.of(details, details))),
+    caller.post_call(Server.courses.delete(id)),
+    caller.post_call(Server.drafting.workbench(id)),
+    caller.post_call(Server.drafting.add_lesson(id, details_of("Tea", 5, "Steeping"))),
+    caller.post_call(Server.drafting.update_lesson(id, first.id, Edit.of(first, second))),
+    caller.post_call(Server.drafting.remove_lesson(id, Seen.of(first))),
+    caller.post_call(Server.drafting.move_lesson(id, first.id, none)),
+    caller.post_call(Server.drafting.split_lesson(id, Seen.of(first), halves)),
+    caller.post_call(Server.drafting.merge_lessons(id, Seen.of((first, second)), "Both")),
+    caller.post_call(Server.drafting.discard(Seen.of(outline))),
+    caller.post_call(Server.publishing.publish(Seen.of(outline), "")),
+    caller.post_call(Server.publishing.history(id)),
+    caller.post_call(Server.cohort.members(id)),
+    caller.post_call(Server.cohort.preview(id)),
+    caller.post_call(Server.cohort.comparison(id, learner_id)),
+  ]
 }
 
 // List what a lower role may use after `except`, so that a route that's added later is refused too.
@@ -47,11 +118,30 @@ fn set_up_users(name: Str) -> Customer {
   expect signed_out.post("/_calls/sign_out", "").status() == 204
   ((clerk, _), (leaver, leaver_id)) =
     (invited("clerk-{name}", :staff), invited("left-{name}", :staff))
+  write_and_take_course(user, name)
   Customer {
     people: [user],
-    staff: [copy admin, copy clerk],  // They may see every user's data.
+    staff: [copy admin, copy clerk],  // They may see every user's account.
     staff_only: ["/_calls/people/*"],
     refused: [(signed_out, "/_calls/account/my_name"), (clerk, only_for_admins)],
     leavers: [(leaver, admin.new_call(Server.people.set_disabled(leaver_id, true)))],
   }
+}
+
+// This sends the calls that the access test can't make up by itself.
+fn write_and_take_course(client: TestClient, name: Str) {
+  course_id = client.send(Server.courses.create(CourseDetails { title: name, summary: "" }))
+  author = Author { client, course_id }
+  for title in [name, "Spare"] { author.add(title, 30, "Grinding,Tamping") }
+  publish_draft(author)
+  client.send(Server.learning.enroll(course_id))
+  Learner { client, course_id }.check_off(name)
+
+  spare = author.lesson("Spare")
+  client.send(Server.drafting.move_lesson(course_id, spare.id, author.lesson(name).id))
+  _ = client.send(Server.drafting.update_lesson(course_id, spare.id, Edit.of(spare, spare)))
+  client.send(Server.drafting.split_lesson(course_id, Seen.of(spare), halves))
+  pair = Seen.of((author.lesson("First half"), author.lesson("Second half")))
+  client.send(Server.drafting.merge_lessons(course_id, pair, "Spare"))
+  author.remove("Spare")
 }
