@@ -24,11 +24,16 @@ pub fn add(edit router: backend.Router) {
   account.add_routes(edit router)
   cohort.add_routes(edit router)
   courses.add_routes(edit router)
-  drafting.add_routes(edit router)
   learning.add_routes(edit router)
   people.add_routes(edit router)
-  publishing.add_routes(edit router)
   reset.add_routes(edit router)
+
+  // Publishing or discarding sends the whole draft that the author saw, which can take 5 MB.
+  router.with(http.Options { max_body: 8_000_000 }, group => {
+    drafting.add_routes(edit group)
+    publishing.add_routes(edit group)
+  })
+
   backend.add_sign_out(edit router, database)
   router.background(() => account_mail.send_codes(database))
   router.background(() => account_mail.send_links(database))
