@@ -61,6 +61,11 @@ table status_of(is_covered: Bool, is_checked_off: Bool) -> Status {
 }
 
 pub fn path(edition: Edition, work: [Work]) -> List<Step> {
+  claim result.size == edition.lessons.size
+  claim every i, lesson in edition.lessons {
+    result[i].lesson == lesson and (result[i].status is not :to_do) == has_learned_all(work, lesson)
+  }
+
   oldest_first = work.sorted_by(finished => (finished.edition, finished.done_at))
   lesson_statuses = statuses(edition, work)
   List.filled_by(
@@ -71,6 +76,8 @@ pub fn path(edition: Edition, work: [Work]) -> List<Step> {
 
 // Each skill goes to the first piece of work that taught it.
 fn step(lesson: Lesson, status: Status, work: [Work]) -> Step {
+  claim identical(result.lesson, lesson) and result.status == status
+
   // A source is a lesson that the learner really finished, and that taught what it's named for.
   claim every source in result.sources {
     any finished in work {

@@ -93,7 +93,7 @@ export mutation set_done(
   }
 
   current = access.edition_to_take(db, user, course_id)
-  if edition != current.number {
+  if edition != db.current_number(course_id) {
     fail calls.invalid(
       "This course has a new edition, so that wasn't saved. Please look at your updated path."
     )
@@ -105,7 +105,14 @@ export mutation set_done(
   if not is_done {
     db.work.remove(key)
   } else if not db.work.has(key) {
-    work = Work { edition, lesson_id, title: lesson.title, skills: lesson.skills, done_at: now }
+    work = Work {
+      edition: current.number,
+      lesson_id,
+      title: lesson.title,
+      skills: lesson.skills,
+      done_at: now,
+    }
+
     db.work.insert(key, Private(user.id, work))
   }
 }

@@ -34,6 +34,17 @@ pub spec fn has_finished(editions: [Edition], work: [Work]) -> Bool {
   any edition in editions { has_completed(edition, work) }
 }
 
+// However lessons are split, merged or reordered, someone who completed an edition is sent back
+// over none of its skills.
+pub proof fn reorganizing_costs_nothing(completed: Edition, work: [Work], new_lesson: Lesson) {
+  require has_completed(completed, work)
+  require every skill in new_lesson.skills {
+    any lesson in completed.lessons { lesson.skills.has(skill) }
+  }
+
+  claim has_learned_all(work, new_lesson)
+}
+
 fn completes(edition: Edition, work: [Work]) -> Bool {
   claim result == has_completed(edition, work)
 

@@ -40,6 +40,13 @@ pub fn State.editions_of(self, course_id: Str) -> List<Edition> {
   @editions.all().under(course_id).values()
 }
 
+// If an old edition were left out, its graduates would lose their standing.
+pub proof fn no_edition_is_left_out(db: State, course_id: Text, number: Int) {
+  claim if db.editions.row((course_id, number)) is some(edition) {
+    db.editions_of(course_id).has(edition)
+  }
+}
+
 // This is 0 until the course is published.
 pub fn State.current_number(self, course_id: Str) -> Int { @editions.count_under(course_id) }
 
