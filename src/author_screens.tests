@@ -38,6 +38,12 @@ test "an author sees how far each learner has come" with test_tabs {
     expect tab.texts(css("td .name")) == ["cy", "ed", "bo", "flo", "di"]
     tab.type("Find a learner", "fl")
     expect tab.texts(css("td .name")) == ["flo"]
+
+    // Someone whose work is all in an earlier edition has still started.
+    reorganize(ann)
+    publish_draft(ann)
+    tab.reload()
+    expect tab.texts(css(".stats dd")) == ["5", "1", "3", "1"]
   })
 }
 
@@ -150,6 +156,8 @@ test "the map joins the lessons that share skills, before and after publishing" 
     ]
     expect ribbons.filter_map(ribbon => tab.attribute(ribbon, "stroke-width"))
       == ["14", "7", "7", "7"]
+    expect tab.texts(css(".edition-map > p > *"))
+      == ["Edition 1", "4 lessons · 2 h 10 min", "Edition 2", "4 lessons · 2 h 15 min"]
     expect tab.texts(css(".edition-map .badge")) == ["Dropped", "Added"]
     expect tab.texts(css(".edition-map li:nth-child(4) .badge")) == ["Dropped", "Added"]
   })

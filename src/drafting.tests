@@ -111,3 +111,16 @@ test "a lesson is merged only with the one that still follows it" with scenarios
       and e.message == "Those lessons are no longer next to each other."
   })
 }
+
+test "a screen that's behind can't split or merge a lesson that has changed" with scenarios {
+  play(() => {
+    ann = start_course("ann")
+    for title in ["A", "B"] { ann.add(title, 10, "Dosing,Tamping") }
+    stale = Lesson { ..ann.lesson("B"), minutes: 30 }
+    plan = Split { first_title: "B", second_title: "C", skills: ["Tamping"], minutes: 5 }
+    splitting = Server.drafting.split_lesson(ann.course_id, Seen.of(stale), plan)
+    merging = Server.drafting.merge_lessons(ann.course_id, Seen.of((ann.lesson("A"), stale)), "AB")
+    expect ann.client.send(splitting) fails e and e.code == "changed_elsewhere"
+    expect ann.client.send(merging) fails e and e.code == "changed_elsewhere"
+  })
+}

@@ -20,6 +20,7 @@ test "a learner finds a course, enrolls, checks off a lesson and leaves" with te
     for title in ["Latte art", "The till", "The till"] { tab.click("Done: {title}") }
     expect tab.texts(css(".stats dd"))
       == ["Studying", "1 of 4", "0 credited, 1 checked off", "1 h 40 min"]
+    expect not tab.is_visible(css(".edition-notice"))
     tab.click("Learn")
     expect tab.texts(css(".taking .figures > *")) == ["1 of 4 covered", "1 h 40 min left"]
     tab.click("Barista basics")
@@ -44,6 +45,7 @@ test "the updated path names the finished lessons behind each credit" with test_
       "ann: “Shorter lessons.”",
     ]
     expect tab.texts(css(".step.credited h3")) == ["Dialing in", "The perfect shot"]
+    expect tab.texts(css(".step .minutes")) == ["35 min", "30 min", "50 min", "20 min"]
     expect tab.texts(css(".step.next h3")) == ["Milk drinks"]
     expect tab.texts(css(".skill.missing")) == ["Pouring", "Oat milk"]
     expect tab.texts(css(".sources p")) == [
@@ -77,6 +79,7 @@ test "a graduate stays finished, and a new lesson is optional" with test_tabs {
     publish_draft(ann)
     tab = bo.client.open_tab("/")
     expect tab.texts(css(".figures > *")) == ["3 of 4 covered", "Finished"]
+    expect not tab.is_visible("Up next")
     tab.click("Barista basics")
     expect tab.texts(css(".step .badge")) == ["Credited", "Credited", "Credited", "Optional"]
     expect tab.texts(css(".stats dd")) == [
