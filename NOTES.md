@@ -18,7 +18,7 @@ Credit and standing:
 Who may do what:
 - Only its author can change a course, draft its lessons or publish them.
 - A published edition is never changed or removed.
-- Only the learner can enroll themselves, leave, or check their lessons off and on.
+- Only the learner can enroll themselves, leave, or check and uncheck their lessons.
 - Work is recorded only for a lesson of the current edition, with the skills that this lesson teaches.
 
 Who may see what:
@@ -37,6 +37,8 @@ Who may see what:
 - A tick from a screen that still shows an earlier edition is refused, and the learner is told why.
 - Learners' progress never holds up publishing. The preview follows it as it happens.
 - Someone who leaves a course keeps their work and their standing, and finds them again if they come back.
+- A split leaves the notes with the first lesson, and a merge keeps both lessons' notes.
+- An author may enroll in her own course, and then counts as one of its learners.
 - A draft can't be published if it's empty, or the same as the current edition.
 - A course's title and summary change at once, with no new edition. A course can be deleted only until it's first published.
 - An edition has up to 200 lessons. A lesson teaches 1 to 30 skills, and takes 1 to 6,000 minutes.
