@@ -47,6 +47,7 @@ test "a learner or an admin can't tell that there's a draft" with scenarios {
     outsiders = [enrolled("bo", ann, ["Latte art"]).client, signed_in("admin"), anonymous()]
     adding = Server.drafting.add_lesson(ann.course_id, details_of("Plant milks", 20, "Oat milk"))
     _ = worlds.secretly(owner: ann.client, outsiders: outsiders, () => ann.client.post_call(adding))
+    for outsider in outsiders { _ = try_as_author(outsider, ann) }
   })
 }
 
