@@ -18,6 +18,7 @@ main > .with-aside { margin-top: 2rem }
 
 /* Lists of courses */
 .course-cards { display: grid; grid-template-columns: repeat(auto-fill, minmax(min(19rem, 100%), 1fr)); gap: 1rem; padding: 0; list-style: none }
+section:has(> .course-cards) { border-top: 1px solid var(--border) }
 .course-card { position: relative; display: flex; flex-direction: column; gap: .6rem; margin: 0; overflow-wrap: anywhere }
 .course-card:hover { border-color: var(--primary) }
 .course-card h3 { font-size: 1.2rem }
