@@ -2,8 +2,10 @@
 //
 // A standing is never saved. It's worked out from the course's editions and the learner's work, so
 // publishing has no learners to convert, and can't miss one who finished a moment ago.
+part proofs/standing
+
 import ../share/syllabus { Edition, Lesson }
-import ./credit { Work, has_learned_all }
+import ./credit { Status, Step, Work, due_status, earns, has_learned_all }
 
 // The first edition that a learner completed, and when.
 pub data Finish { edition: Int, at: Moment }
@@ -34,6 +36,59 @@ pub spec fn has_finished(editions: [Edition], work: [Work]) -> Bool {
   any edition in editions { has_completed(edition, work) }
 }
 
+// That's when its last skill was earned, unless all of them were before the edition came out.
+pub spec fn is_completion_date(at: Moment, edition: Edition, work: [Work]) -> Bool {
+  edition.published_at <= at
+    and (every finished in work {
+      if counts_toward(edition, finished, work) { finished.done_at <= at }
+    })
+    and (at == edition.published_at or any finished in work {
+      counts_toward(edition, finished, work) and finished.done_at == at
+    })
+}
+
+pub spec fn counts_toward(edition: Edition, finished: Work, work: [Work]) -> Bool {
+  any lesson in edition.lessons {
+    any skill in lesson.skills { earns(finished, skill, work) }
+  }
+}
+
+// A finish is in the first edition that was completed, and is none if there's no such edition.
+pub spec fn is_finish(reached: Finish?, editions: [Edition], work: [Work]) -> Bool {
+  Finish { edition: number, at } = reached else return not has_finished(editions, work)
+  any i, edition in editions {
+    edition.number == number
+      and has_completed(edition, work)
+      and is_completion_date(at, edition, work)
+      and every earlier in 0..i { not has_completed(editions[earlier], work) }
+  }
+}
+
+pub spec fn is_portion(
+  portion: Portion,
+  status: Status,
+  edition: Edition,
+  lessons: [Lesson],
+  work: [Work],
+) -> Bool {
+  portion.lessons == lessons.count(lesson => due_status(edition, lesson, work) == status)
+    and portion.minutes == lessons.sum(lesson => if due_status(edition, lesson, work) == status {
+      lesson.minutes
+    } else {
+      0
+    })
+}
+
+// The figures that someone with this work has to be shown, in the last of `editions`.
+pub spec fn is_progress(shown: Progress, editions: [Edition], work: [Work]) -> Bool {
+  editions.last() is some(current)
+    and is_portion(shown.done, :done, current, current.lessons, work)
+    and is_portion(shown.credited, :credited, current, current.lessons, work)
+    and is_portion(shown.to_do, :to_do, current, current.lessons, work)
+    and is_finish(shown.finish, editions, work)
+    and shown.minutes_left == if has_finished(editions, work) { 0 } else { shown.to_do.minutes }
+}
+
 // However lessons are split, merged or reordered, someone who completed an edition is sent back
 // over none of its skills.
 pub proof fn reorganizing_costs_nothing(completed: Edition, work: [Work], new_lesson: Lesson) {
@@ -43,6 +98,48 @@ pub proof fn reorganizing_costs_nothing(completed: Edition, work: [Work], new_le
   }
 
   claim has_learned_all(work, new_lesson)
+}
+
+pub spec fn is_numbered(editions: [Edition]) -> Bool {
+  every i, edition in editions { edition.number == i + 1 }
+}
+
+pub spec fn is_same_work_through(number: Int, work: [Work], other: [Work]) -> Bool {
+  (every finished in work {
+    if finished.edition <= number { other.has(finished) }
+  })
+    and every finished in other {
+      if finished.edition <= number { work.has(finished) }
+    }
+}
+
+// A finish keeps its edition and its date, whatever editions follow and whatever is done in them.
+pub proof fn a_finish_is_final(
+  reached: Finish,
+  editions: [Edition],
+  work: [Work],
+  later: Finish?,
+  later_editions: [Edition],
+  later_work: [Work],
+) {
+  require is_finish(reached, editions, work), is_finish(later, later_editions, later_work)
+  require is_numbered(editions), editions.size <= later_editions.size
+  require every i, edition in editions { identical(later_editions[i], edition) }
+  require is_same_work_through(reached.edition, work, later_work)
+  claim later == reached
+
+  completed = editions[reached.edition - 1]
+  prove every i in 0..reached.edition {
+    has_completed(editions[i], work) == has_completed(editions[i], later_work)
+  } by {
+    later_work_completes_nothing(editions[i], work, later_work)
+  }
+
+  prove has_completed(later_editions[reached.edition - 1], later_work)
+  if later is some(found) {
+    prove found.edition == reached.edition
+    later_work_moves_no_date(completed, reached.at, work, found.at, later_work)
+  }
 }
 
 fn completes(edition: Edition, work: [Work]) -> Bool {
@@ -55,14 +152,34 @@ fn completes(edition: Edition, work: [Work]) -> Bool {
 // `editions` has the oldest first.
 pub fn finish(editions: [Edition], work: [Work]) -> Finish? {
   claim (result is not none) == has_finished(editions, work)
+  claim is_finish(result, editions, work)
 
   completed = try editions.first_where(edition => completes(edition, work))
   Finish { edition: completed.number, at: completed_at(completed, work) }
 }
 
-// That's when the last skill was covered, unless all of them were before the edition came out.
 fn completed_at(edition: Edition, work: [Work]) -> Moment {
-  sources = credit.path(edition, work).flat_map(step => step.sources)
+  claim is_completion_date(result, edition, work)
+
+  steps = credit.path(edition, work)
+  sources = steps.flat_map(step => step.sources)
+  proof sources_are_what_counts(steps, edition, work)
+  prove every source in sources {
+    any step in steps { step.sources.has(source) }
+  }
+
+  prove every source in sources {
+    any finished in work {
+      counts_toward(edition, finished, work) and finished.done_at == source.lesson.done_at
+    }
+  }
+
+  prove every finished in work {
+    if counts_toward(edition, finished, work) {
+      any source in sources { source.lesson.done_at == finished.done_at }
+    }
+  }
+
   last_work = sources.map(source => source.lesson.done_at).max() else edition.published_at
   max(last_work, edition.published_at)
 }
@@ -70,18 +187,16 @@ fn completed_at(edition: Edition, work: [Work]) -> Moment {
 // Gives a learner's progress in the last of `editions`.
 pub fn progress(editions: [Edition], work: [Work]) -> Progress {
   require not editions.is_empty()
-  spec lessons = editions[editions.size - 1].lessons
-  claim (result.finish is not none) == has_finished(editions, work)
-  claim result.to_do.minutes
-    == lessons.sum(lesson => if has_learned_all(work, lesson) { 0 } else { lesson.minutes })
-  claim result.done.lessons + result.credited.lessons
-    == lessons.count(lesson => has_learned_all(work, lesson))
-  claim result.minutes_left == if has_finished(editions, work) { 0 } else { result.to_do.minutes }
+  claim is_progress(result, editions, work)
 
   current = editions[editions.size - 1]
   statuses = credit.statuses(current, work)
   var done = Portion {}, credited = Portion {}, to_do = Portion {}
   for i, lesson in current.lessons {
+    invariant is_portion(done, :done, current, current.lessons[..i], work)
+    invariant is_portion(credited, :credited, current, current.lessons[..i], work)
+    invariant is_portion(to_do, :to_do, current, current.lessons[..i], work)
+
     match statuses[i] {
       :done => done.add(lesson)
       :credited => credited.add(lesson)
