@@ -1,5 +1,7 @@
 // What the server saves, and the rules that it follows. Rows are held in memory, and each change is
 // synced to a log on disk before the reply is sent.
+part validity
+
 import server/members
 import server/private_rows { Private }
 import server/saved_state
@@ -37,14 +39,35 @@ pub State is store.Tables
 
 // Gives the oldest first.
 pub fn State.editions_of(self, course_id: Str) -> List<Edition> {
-  @editions.all().under(course_id).values()
-}
+  claim result.size == @current_number(course_id)
 
-// If an old edition were left out, its graduates would lose their standing.
-pub proof fn no_edition_is_left_out(db: State, course_id: Text, number: Int) {
-  claim if db.editions.row((course_id, number)) is some(edition) {
-    db.editions_of(course_id).has(edition)
+  // If an old edition were left out, its graduates would lose their standing.
+  claim every number: Int {
+    if @editions.row((course_id, number)) is some(edition) { result.has(edition) }
   }
+
+  claim every edition in result {
+    any number: Int { identical(@editions.row((course_id, number)), some(edition)) }
+  }
+
+  // With the size, this makes the last one the current edition.
+  claim if @has_valid_editions() {
+    every i, edition in result { identical(@editions.row((course_id, i + 1)), some(edition)) }
+  }
+
+  keys = @editions.keys_in(:under(course_id))
+  prove every key in keys { key.0 == course_id }
+  prove every number: Int {
+    if @editions.row((course_id, number)) is not none { keys.has((course_id, number)) }
+  }
+
+  prove if @has_valid_editions() {
+    every i in 0..keys.size { keys[i].1 == i + 1 }
+  } by {
+    counts_from_one(keys.map(key => key.1), keys.size)
+  }
+
+  keys.map(((_, number)) => @editions.get((course_id, number)) else panic("its key was listed"))
 }
 
 // This is 0 until the course is published.
@@ -149,7 +172,7 @@ pub State is saved_state.Stored {
         and is_taught_in(edition, finished)
     })
 
-    kept_real = tx.keeps_rule("work has just the skills that its lesson teaches", work_is_real)
+    kept_real = tx.keeps_rule("work has just the title and the skills of its lesson", work_is_real)
     proved require kept_real
 
     only_own_place = enrollments.all_changes(before.enrollments, ((_, learner_id), _, _) => {
@@ -159,9 +182,54 @@ pub State is saved_state.Stored {
     kept_places = tx.keeps_rule("only a learner can enroll themselves, or leave", only_own_place)
     proved require kept_places
   }
+
+  // These are true of every row, so a start tests them too, if another build saved the rows.
+  fn invariants(before: State, after: State, edit checks: saved_state.Checks) {
+    State { names: _, courses, drafts: _, editions, enrollments: _, work } = after
+
+    courses_fit = courses.all_changes(before.courses, (id, _, course) => {
+      saved = course else return true
+      saved.id == id
+    })
+
+    checks.guard_rule("a course is saved under its id", courses_fit)
+
+    editions_fit = editions.all_changes(before.editions, (key, _, edition) => {
+      edition is some(saved) and after.edition_fits(key, saved)
+    })
+
+    checks.guard_rule("an edition follows another, and repeats no lesson id", editions_fit)
+
+    work_fits = work.all_changes(before.work, (key, _, stored) => {
+      row = stored else return true
+      after.work_fits(key, row)
+    })
+
+    checks.guard_rule("work matches its key and its lesson", work_fits)
+
+    prove if checks.have_passed() {
+      every key: (Text, Int) {
+        if before.editions.row(key) is not none { editions.row(key) is not none }
+      }
+    }
+
+    prove if checks.have_passed() {
+      every key: (Text, Int) {
+        if editions.row(key) is some(edition) {
+          identical(before.editions.row(key), some(edition)) or after.is_valid_edition(key, edition)
+        }
+      }
+    }
+
+    prove if before.is_valid() and checks.have_passed() { after.has_valid_courses() }
+    prove if before.is_valid() and checks.have_passed() { after.has_valid_editions() }
+    prove if before.is_valid() and checks.have_passed() { after.has_valid_work() }
+    proved require if before.is_valid() and checks.have_passed() { after.is_valid() }
+  }
 }
 
 fn is_taught_in(edition: Edition, work: Work) -> Bool {
-  work.edition == edition.number
-    and edition.lessons.any(lesson => lesson.id == work.lesson_id and lesson.skills == work.skills)
+  work.edition == edition.number and edition.lessons.any(lesson => {
+    lesson.id == work.lesson_id and lesson.title == work.title and lesson.skills == work.skills
+  })
 }

@@ -1,5 +1,5 @@
-// These tests break each rule in `State.rules` on purpose. The mutations never do, so nothing else
-// would notice if a rule were weakened or removed. The same works for a rule that you add.
+// These tests break each rule and invariant of State on purpose. The mutations never do, so nothing
+// else would notice if one were weakened or removed. The same works for a rule that you add.
 import ./credit { edition, finished, lesson }
 
 // Ann's coffee course is in its second edition, and Bo took its lesson in the first. Her course on
@@ -78,8 +78,9 @@ test "only a learner can change their work, and only in the current edition" {
   expect not is_allowed(each("ann", "bo"), db => db.work.remove(("coffee", "bo", 1, "Milk")))
 }
 
-test "work has just the skills that its lesson teaches" {
-  invented = each(lesson("Milk", "steam oat"), lesson("Foam", "steam"))
+test "work has just the title and the skills of its lesson" {
+  invented =
+    each(lesson("Milk", "steam oat"), lesson("Foam", "steam"), Lesson { ..milk(), title: "Foam" })
   expect not is_allowed("bo", db => put_work(edit db, finished(invented, edition: 2)))
 }
 
@@ -87,4 +88,15 @@ test "only a learner can enroll themselves, or leave" {
   place = Enrollment { enrolled_at: Moment.epoch() }
   expect is_allowed("bo", db => db.enrollments.put(("coffee", "bo"), place))
   expect not is_allowed("ann", db => db.enrollments.put(("coffee", "bo"), place))
+}
+
+test "a course is saved under its id" {
+  expect not is_allowed("bo", db => db.courses.put("tea", course_by("bo", id: "coffee")))
+}
+
+test "an edition's lessons have different ids" {
+  foam = lesson("Foam", "foam")
+  expect is_allowed("ann", db => db.editions.put(("coffee", 3), edition(3, [milk(), foam])))
+  twins = edition(3, [milk(), foam, Lesson { ..lesson("Oat", "oat"), id: each("Milk", "Foam") }])
+  expect not is_allowed("ann", db => db.editions.put(("coffee", 3), twins))
 }
