@@ -13,6 +13,12 @@ const no_such_course = "That course doesn't exist, or isn't open to you."
 
 // Gives the newest first.
 pub fn published_courses(db: State) -> List<Course> {
+  claim if db.is_valid() {
+    every course in result {
+      db.courses.row(course.id) is not none and db.current_number(course.id) > 0
+    }
+  }
+
   db.courses.all().reversed().values().filter(course => db.current_number(course.id) > 0)
 }
 
@@ -53,6 +59,11 @@ pub fn draft(db: State, user: User, course_id: Str) -> List<Lesson> {
 
 pub fn learner_ids(db: State, user: User, course_id: Str) -> List<Text> {
   claim succeeds == (db.courses.row(course_id)?.author_id == user.id)
+  claim if succeeds {
+    every id: Text {
+      result.has(id) == (db.enrollments.row((course_id, id)) is not none)
+    }
+  }
 
   _ = own_course(db, user, course_id)
   db.enrollments.all().under(course_id).keys().map(((_, learner_id)) => learner_id)
@@ -79,6 +90,7 @@ pub fn work(db: State, user: User, course_id: Str, learner_id: Str) -> List<Work
     == (learner_id == user.id
       or (db.courses.row(course_id)?.author_id == user.id
         and db.enrollments.row((course_id, learner_id)) is not none))
+  claim if succeeds and db.is_valid() { db.is_work_of(course_id, learner_id, result) }
 
   teaches_them = db.is_author(user.id, course_id) and db.enrollments.has((course_id, learner_id))
   if learner_id != user.id and not teaches_them {

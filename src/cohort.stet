@@ -3,10 +3,10 @@ import server/backend { Now, User }
 import ../share/syllabus { Edition, Lesson }
 import ./access
 import ./account
-import ./credit { Step, Work }
+import ./credit { Step, Work, is_path }
 import ./drafting { Outline }
 import ./publishing
-import ./standing { Progress }
+import ./standing { Progress, is_progress }
 import ./state { State }
 
 pub data Member { key id: Text, name: Text, progress: Progress, last_active: Moment? }
@@ -26,7 +26,49 @@ pub data EditionPath { edition: Int, progress: Progress, steps: List<Step> }
 // `drafted` is none if there's nothing to publish.
 pub data Comparison { current: EditionPath, drafted: EditionPath? }
 
+// There's one for each learner, from their own work.
+pub spec fn are_forecasts(
+  forecasts: [Forecast],
+  db: State,
+  user: User,
+  outline: Outline,
+  now: Moment,
+) -> Bool {
+  access.learner_ids(db, user, outline.course_id) returns ids
+    and db.editions_of(outline.course_id) returns _
+    and editions_if_published(db, outline, now) returns _
+    and forecasts.size == ids.size
+    and every i, forecast in forecasts {
+      forecast.id == ids[i]
+        and access.work(db, user, outline.course_id, forecast.id) returns work
+        and is_progress(forecast.current, db.editions_of(outline.course_id), work)
+        and is_progress(forecast.drafted, editions_if_published(db, outline, now), work)
+    }
+}
+
+pub spec fn is_path_in_last(shown: EditionPath, editions: [Edition], work: [Work]) -> Bool {
+  editions.last() is some(last)
+    and shown.edition == last.number
+    and is_progress(shown.progress, editions, work)
+    and is_path(shown.steps, last, work)
+}
+
 export query members(user: User, db: State, course_id: Text) -> List<Member> {
+  claim succeeds == (db.courses.row(course_id)?.author_id == user.id)
+  claim if succeeds {
+    result.map(member => member.id) == access.learner_ids(db, user, course_id)
+  }
+
+  claim if succeeds {
+    every member in result {
+      is_progress(
+        member.progress,
+        db.editions_of(course_id),
+        access.work(db, user, course_id, member.id),
+      )
+    }
+  }
+
   editions = db.editions_of(course_id)
   access.learner_ids(db, user, course_id).map(id => {
     work = access.work(db, user, course_id, id)
@@ -40,6 +82,12 @@ export query members(user: User, db: State, course_id: Text) -> List<Member> {
 }
 
 export query preview(user: User, db: State, now: Now, course_id: Text) -> Preview {
+  claim succeeds == (db.courses.row(course_id)?.author_id == user.id)
+  claim if succeeds { result.outline == drafting.outline_of(db, user, course_id) }
+  claim if succeeds and result.obstacle is none {
+    are_forecasts(result.forecasts, db, user, result.outline, now)
+  }
+
   outline = drafting.outline_of(db, user, course_id)
   obstacle = publishing.obstacle(db, outline)
   forecasts = if obstacle is none { forecasts_for(db, user, outline, now) } else { [] }
@@ -53,6 +101,22 @@ export query comparison(
   course_id: Text,
   learner_id: Text,
 ) -> Comparison {
+  claim if succeeds {
+    is_path_in_last(
+      result.current,
+      db.editions_of(course_id),
+      access.work(db, user, course_id, learner_id),
+    )
+  }
+
+  claim if succeeds and result.drafted is some(drafted) {
+    is_path_in_last(
+      drafted,
+      editions_if_published(db, drafting.outline_of(db, user, course_id), now),
+      access.work(db, user, course_id, learner_id),
+    )
+  }
+
   outline = drafting.outline_of(db, user, course_id)
   _ = access.published_course(db, course_id)
   work = access.work(db, user, course_id, learner_id)
@@ -62,6 +126,9 @@ export query comparison(
 }
 
 fn forecasts_for(db: State, user: User, outline: Outline, now: Moment) -> List<Forecast> {
+  claim succeeds == (db.courses.row(outline.course_id)?.author_id == user.id)
+  claim if succeeds { are_forecasts(result, db, user, outline, now) }
+
   (before, after) = (db.editions_of(outline.course_id), editions_if_published(db, outline, now))
   access.learner_ids(db, user, outline.course_id).map(id => {
     work = access.work(db, user, outline.course_id, id)
@@ -87,6 +154,8 @@ fn editions_if_published(db: State, outline: Outline, now: Moment) -> List<Editi
 }
 
 fn path_in_last(editions: [Edition], work: [Work]) -> EditionPath {
+  claim is_path_in_last(result, editions, work)
+
   last = editions.last() else panic("the course has been published")
   EditionPath {
     edition: last.number,

@@ -5,8 +5,8 @@ import server/private_rows { Private }
 import ../share/syllabus { CourseDetails, total_minutes }
 import ./access
 import ./account
-import ./credit { FinishedLesson, Step, Work }
-import ./standing { Progress }
+import ./credit { FinishedLesson, Step, Work, is_path }
+import ./standing { Progress, is_progress }
 import ./state { Course, Enrollment, State }
 
 // A published course, with the user's own progress in it.
@@ -31,7 +31,19 @@ pub data Journey {
   history: List<FinishedLesson>,
 }
 
+// A listing's figures come from all of its course's editions, and the user's own work there.
+pub spec fn is_true_listing(shown: Listing, db: State, user: User) -> Bool {
+  shown.edition == db.current_number(shown.id)
+    and access.work(db, user, shown.id, user.id) returns work
+    and db.editions_of(shown.id) returns _
+    and is_progress(shown.progress, db.editions_of(shown.id), work)
+}
+
 fn listing(db: State, user: User, course: Course) -> Listing {
+  claim succeeds == (db.current_edition(course.id) is not none)
+  claim if succeeds { result.id == course.id }
+  claim if succeeds and db.is_valid() { is_true_listing(result, db, user) }
+
   current = access.current_edition(db, course.id)
   work = access.work(db, user, course.id, user.id)
   next = credit.statuses(current, work).find(:to_do)
@@ -49,10 +61,26 @@ fn listing(db: State, user: User, course: Course) -> Listing {
 }
 
 export query catalog(user: User, db: State) -> List<Listing> {
+  claim if succeeds and db.is_valid() {
+    every shown in result {
+      db.is_published(shown.id) and is_true_listing(shown, db, user)
+    }
+  }
+
   access.published_courses(db).map(course => listing(db, user, course))
 }
 
 export query journey(user: User, db: State, course_id: Text) -> Journey {
+  claim if db.is_valid() { succeeds == db.is_published(course_id) }
+  claim if succeeds and db.is_valid() {
+    result.course.id == course_id and is_true_listing(result.course, db, user)
+  }
+
+  claim if succeeds {
+    db.current_edition(course_id) is some(current)
+      and is_path(result.steps, current, access.work(db, user, course_id, user.id))
+  }
+
   course = access.published_course(db, course_id)
   current = access.current_edition(db, course_id)
   work = access.work(db, user, course_id, user.id)

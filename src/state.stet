@@ -50,10 +50,11 @@ pub fn State.editions_of(self, course_id: Str) -> List<Edition> {
     any number: Int { identical(@editions.row((course_id, number)), some(edition)) }
   }
 
-  // With the size, this makes the last one the current edition.
   claim if @has_valid_editions() {
     every i, edition in result { identical(@editions.row((course_id, i + 1)), some(edition)) }
   }
+
+  claim if @has_valid_editions() { result.last() == @current_edition(course_id) }
 
   keys = @editions.keys_in(:under(course_id))
   prove every key in keys { key.0 == course_id }
@@ -83,6 +84,29 @@ pub fn State.current_lessons(self, course_id: Str) -> List<Lesson> {
 
 pub fn State.is_author(self, user_id: Str, course_id: Str) -> Bool {
   @courses.get(course_id) is some(course) and course.author_id == user_id
+}
+
+pub spec fn State.is_published(self, course_id: Str) -> Bool {
+  @courses.row(course_id) is not none and @current_edition(course_id) is not none
+}
+
+// Whether `work` has all that this learner has saved in this course, and nothing else.
+pub spec fn State.is_work_of(self, course_id: Str, learner_id: Str, work: [Work]) -> Bool {
+  (every finished in work {
+    @saved_work((course_id, learner_id, finished.edition, finished.lesson_id)) == finished
+  })
+    and every number: Int {
+      every lesson_id: Text {
+        if @saved_work((course_id, learner_id, number, lesson_id)) is some(finished) {
+          work.has(finished)
+        }
+      }
+    }
+}
+
+pub spec fn State.saved_work(self, key: (Text, Text, Int, Text)) -> Work? {
+  stored = try @work.row(key)
+  stored.read(private_rows.read_as(key.1))
 }
 
 pub const database = saved_state.Database<State>.new()
