@@ -51,6 +51,7 @@ pub fn own_course(db: State, user: User, course_id: Str) -> Course {
 // The lessons of the course's next edition, which start out as those of the current one.
 pub fn draft(db: State, user: User, course_id: Str) -> List<Lesson> {
   claim succeeds == (db.courses.row(course_id)?.author_id == user.id)
+  claim if succeeds { result == db.drafted_lessons(course_id) }
 
   _ = own_course(db, user, course_id)
   stored = db.drafts.get(course_id) else return db.current_lessons(course_id)

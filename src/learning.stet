@@ -94,6 +94,11 @@ export query journey(user: User, db: State, course_id: Text) -> Journey {
 }
 
 export mutation enroll(user: User, edit db: State, now: Now, course_id: Text) {
+  claim succeeds
+    == (old db.courses.row(course_id) is not none and old db.current_number(course_id) > 0)
+  claim if succeeds { db.enrollments.row((course_id, user.id)) is not none }
+  claim identical(db, State { ..old db, enrollments: db.enrollments })
+
   _ = access.published_course(db, course_id)
   if access.is_enrolled(db, user, course_id) { return }
   db.enrollments.insert((course_id, user.id), Enrollment { enrolled_at: now })
@@ -101,6 +106,9 @@ export mutation enroll(user: User, edit db: State, now: Now, course_id: Text) {
 
 // The learner's work stays, in case they come back.
 export mutation leave(user: User, edit db: State, course_id: Text) {
+  claim db.enrollments.row((course_id, user.id)) is none
+  claim identical(db, State { ..old db, enrollments: db.enrollments })
+
   db.enrollments.remove((course_id, user.id))
 }
 
@@ -115,9 +123,23 @@ export mutation set_done(
   edition: Int,
   is_done: Bool,
 ) {
-  claim db.work.differs_only_at(old db.work, (course_id, user.id, edition, lesson_id))
-  claim if succeeds {
-    (db.work.row((course_id, user.id, edition, lesson_id)) is not none) == is_done
+  spec place = (course_id, user.id, edition, lesson_id)
+  claim succeeds
+    == (old db.enrollments.row((course_id, user.id)) is not none
+      and edition == old db.current_number(course_id)
+      and old db.editions.row((course_id, edition)) is some(shown)
+      and any taught in shown.lessons { taught.id == lesson_id })
+  claim identical(db, State { ..old db, work: db.work })
+  claim db.work.differs_only_at(old db.work, place)
+  claim if succeeds { (db.work.row(place) is not none) == is_done }
+
+  // A second tick keeps the first one's date.
+  claim if succeeds and is_done {
+    if old db.work.row(place) is none {
+      db.saved_work(place)?.done_at == now
+    } else {
+      identical(db, old db)
+    }
   }
 
   current = access.edition_to_take(db, user, course_id)

@@ -36,16 +36,28 @@ pub fn obstacle(db: State, outline: Outline) -> Text? {
 
 // `seen` has only the lessons, so learners can carry on while the author thinks it over.
 export mutation publish(user: User, edit db: State, now: Now, seen: Seen<Outline>, note: Summary) {
+  spec shown = seen.value
+
+  // Nothing that a learner does is among the reasons to refuse.
+  claim succeeds
+    == (old db.courses.row(shown.course_id)?.author_id == user.id
+      and shown.number == old db.current_number(shown.course_id) + 1
+      and shown.lessons == old db.drafted_lessons(shown.course_id)
+      and not shown.lessons.is_empty()
+      and shown.lessons != old db.current_lessons(shown.course_id))
+
   // Nobody's work is touched, and whatever work had finished the course still has.
-  claim identical(db.work, old db.work)
+  claim identical(db, State { ..old db, editions: db.editions, drafts: db.drafts })
   claim every work: List<Work> {
-    if has_finished(old db.editions_of(seen.value.course_id), work) {
-      has_finished(db.editions_of(seen.value.course_id), work)
+    if has_finished(old db.editions_of(shown.course_id), work) {
+      has_finished(db.editions_of(shown.course_id), work)
     }
   }
 
   claim if succeeds {
-    db.editions.row((seen.value.course_id, seen.value.number))?.lessons == seen.value.lessons
+    db.editions.count_in(:under(shown.course_id)) == shown.number
+      and db.editions.row((shown.course_id, shown.number))
+        == Edition { number: shown.number, lessons: shown.lessons, note, published_at: now }
   }
 
   outline = drafting.outline_of(db, user, seen.value.course_id)

@@ -90,6 +90,12 @@ pub spec fn State.is_published(self, course_id: Str) -> Bool {
   @courses.row(course_id) is not none and @current_edition(course_id) is not none
 }
 
+// These are the current edition's until the author changes something.
+pub spec fn State.drafted_lessons(self, course_id: Str) -> [Lesson] {
+  stored = @drafts.row(course_id) else return @current_edition(course_id)?.lessons else []
+  stored.read(private_rows.read_as(stored.owner))?.lessons else []
+}
+
 // Whether `work` has all that this learner has saved in this course, and nothing else.
 pub spec fn State.is_work_of(self, course_id: Str, learner_id: Str, work: [Work]) -> Bool {
   (every finished in work {
