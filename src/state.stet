@@ -115,6 +115,26 @@ pub spec fn State.saved_work(self, key: (Text, Text, Int, Text)) -> Work? {
   stored.read(private_rows.read_as(key.1))
 }
 
+// What a change by this user has to leave in place: every published course, every edition, and all
+// work but their own in a current edition. promises.stet proves that this keeps a finish.
+pub spec fn State.keeps_past_of(self, before: State, user_id: Str) -> Bool {
+  (every id: Text {
+    if before.courses.row(id) is not none and before.editions.count_in(:under(id)) > 0 {
+      @courses.row(id) is not none
+    }
+  })
+    and (every key: (Text, Int) {
+      if before.editions.row(key) is not none {
+        identical(@editions.row(key), before.editions.row(key))
+      }
+    })
+    and every key: (Text, Text, Int, Text) {
+      (course_id, learner_id, number, _) = key
+      identical(@work.row(key), before.work.row(key))
+        or (learner_id == user_id and number == before.editions.count_in(:under(course_id)))
+    }
+}
+
 pub const database = saved_state.Database<State>.new()
 
 // Users sign in with an email address that they've shown is theirs. Their session is in a cookie.
@@ -211,6 +231,10 @@ pub State is saved_state.Stored {
 
     kept_places = tx.keeps_rule("only a learner can enroll themselves, or leave", only_own_place)
     proved require kept_places
+
+    if not tx.skips_proof {
+      proved require after.keeps_past_of(before, tx.user_id)
+    }
   }
 
   // These are true of every row, so a start tests them too, if another build saved the rows.
