@@ -2,7 +2,8 @@
 // test the user themselves.
 import calls
 import server/backend { User }
-import server/private_rows
+import server/private_rows { Private, Reader }
+import server/store
 import ../share/syllabus { Edition, Lesson }
 import ./credit { Work }
 import ./state { Course, State }
@@ -92,13 +93,24 @@ pub fn work(db: State, user: User, course_id: Str, learner_id: Str) -> List<Work
       or (db.courses.row(course_id)?.author_id == user.id
         and db.enrollments.row((course_id, learner_id)) is not none))
   claim if succeeds and db.is_valid() { db.is_work_of(course_id, learner_id, result) }
+  claim if succeeds {
+    identical(result, read_work(db.work, course_id, private_rows.read_as(learner_id)))
+  }
 
   teaches_them = db.is_author(user.id, course_id) and db.enrollments.has((course_id, learner_id))
   if learner_id != user.id and not teaches_them {
     fail calls.not_found("That person isn't one of your learners.")
   }
 
-  reader = private_rows.read_as(learner_id)
-  rows = db.work.all().under((course_id, learner_id)).values()
+  read_work(db.work, course_id, private_rows.read_as(learner_id))
+}
+
+// This takes just the one table, so a proof knows that no other can affect it.
+fn read_work(
+  table: store.Table<(Text, Text, Int, Text), Private<Work>>,
+  course_id: Str,
+  reader: Reader,
+) -> List<Work> {
+  rows = table.all().under((course_id, reader.owner)).values()
   rows.map(stored => copy (stored.read(reader) else panic("work belongs to its learner")))
 }

@@ -84,6 +84,10 @@ export query members(user: User, db: State, course_id: Text) -> List<Member> {
 export query preview(user: User, db: State, now: Now, course_id: Text) -> Preview {
   claim succeeds == (db.courses.row(course_id)?.author_id == user.id)
   claim if succeeds { result.outline == drafting.outline_of(db, user, course_id) }
+  claim if succeeds {
+    (result.obstacle is none) == db.has_draft_to_publish(course_id)
+  }
+
   claim if succeeds and result.obstacle is none {
     are_forecasts(result.forecasts, db, user, result.outline, now)
   }
@@ -101,6 +105,11 @@ export query comparison(
   course_id: Text,
   learner_id: Text,
 ) -> Comparison {
+  claim if succeeds { db.courses.row(course_id)?.author_id == user.id }
+  claim if succeeds {
+    (result.drafted is not none) == db.has_draft_to_publish(course_id)
+  }
+
   claim if succeeds {
     is_path_in_last(
       result.current,
@@ -142,7 +151,7 @@ fn forecasts_for(db: State, user: User, outline: Outline, now: Moment) -> List<F
 }
 
 // A preview treats the draft as one more edition, so it's worked out just as the real thing is.
-fn editions_if_published(db: State, outline: Outline, now: Moment) -> List<Edition> {
+pub fn editions_if_published(db: State, outline: Outline, now: Moment) -> List<Edition> {
   drafted = Edition {
     number: outline.number,
     lessons: outline.lessons,

@@ -1,8 +1,14 @@
 // Promises that compare what people are shown before and after a change. Nothing calls these
 // functions. Each calls the page's own queries, and is proved to return true.
-import server/backend { User }
+import calls { Seen }
+import server/backend { Now, User }
+import ../share/syllabus { Edition, Summary }
 import ./access
+import ./cohort
+import ./credit
+import ./drafting
 import ./learning
+import ./publishing
 import ./standing
 import ./state { State }
 
@@ -33,7 +39,114 @@ pub fn no_change_moves_a_finish(
   prove editions.size <= later_editions.size
   prove standing.is_same_work_through(reached.edition, work, later_work)
 
+  // The course is still open to them.
+  current = after.current_edition(course_id)
+  prove current is not none and after.courses.row(course_id) is not none
+  prove after.is_published(course_id)
   later = learning.journey(learner, after, course_id).course.progress.finish
   proof standing.a_finish_is_final(reached, editions, work, later, later_editions, later_work)
   later == reached
+}
+
+// A preview with no obstacle can be published, and each learner then gets the figures that it
+// showed. If it's publishing that finishes them, their finish is dated then.
+pub fn the_preview_comes_true(
+  edit db: State,
+  author: User,
+  learner: User,
+  course_id: Text,
+  previewed_at: Now,
+  published_at: Now,
+  note: Summary,
+) -> ProofOnly<Bool> {
+  proved require db.is_valid()
+  claim succeeds and result
+
+  preview = cohort.preview(author, db, previewed_at, course_id) catch _ { return proof_only(true) }
+  if preview.obstacle is not none or not db.enrollments.has((course_id, learner.id)) {
+    return proof_only(true)
+  }
+
+  forecast = preview.forecasts.first_where(it => it.id == learner.id) else return proof_only(false)
+  earlier = db.editions_of(course_id)
+  planned = cohort.editions_if_published(db, preview.outline, previewed_at)
+  work = access.work(db, author, course_id, learner.id)
+  prove preview.outline.course_id == course_id and preview.outline.number == earlier.size + 1
+  prove preview.outline.lessons == db.drafted_lessons(course_id)
+  prove planned.size == earlier.size + 1
+    and planned[earlier.size].number == planned.size
+    and planned[earlier.size].lessons == preview.outline.lessons
+  prove every i, edition in earlier { identical(planned[i], edition) }
+  prove standing.is_numbered(planned)
+  prove standing.is_progress(forecast.drafted, planned, work)
+
+  publishing.publish(author, edit db, published_at, Seen.of(preview.outline), note)
+
+  // If the State isn't valid now, the change isn't saved.
+  journey = learning.journey(learner, db, course_id) catch _ {
+    return proof_only(not db.is_valid())
+  }
+
+  editions = db.editions_of(course_id)
+  own_work = access.work(db, learner, course_id, learner.id)
+  prove identical(work, own_work)
+  prove editions.size == planned.size
+  prove if db.is_valid() {
+    standing.is_as_forecast(journey.course.progress, forecast.drafted, preview.outline.number)
+  } by {
+    standing.a_draft_counts_as_its_edition(
+      forecast.drafted, planned, journey.course.progress, editions, work,
+    )
+  }
+
+  proof_only(
+    if db.is_valid() {
+      standing.is_as_forecast(journey.course.progress, forecast.drafted, preview.outline.number)
+    }
+  )
+}
+
+// The path that an author is shown for a learner under her draft is the one that they then get.
+pub fn the_previewed_path_comes_true(
+  edit db: State,
+  author: User,
+  learner: User,
+  course_id: Text,
+  previewed_at: Now,
+  published_at: Now,
+  note: Summary,
+) -> ProofOnly<Bool> {
+  proved require db.is_valid()
+  claim succeeds and result
+
+  compared = cohort.comparison(author, db, previewed_at, course_id, learner.id) catch _ {
+    return proof_only(true)
+  }
+
+  drafted = compared.drafted else return proof_only(true)
+  outline = drafting.outline_of(db, author, course_id)
+  planned = Edition {
+    number: outline.number,
+    lessons: outline.lessons,
+    note: "",
+    published_at: previewed_at,
+  }
+
+  work = access.work(db, author, course_id, learner.id)
+  planned_steps = credit.path(planned, work)
+  prove drafted.steps == planned_steps
+
+  publishing.publish(author, edit db, published_at, Seen.of(outline), note)
+  published = access.current_edition(db, course_id)
+  journey = learning.journey(learner, db, course_id) catch _ {
+    return proof_only(not db.is_valid())
+  }
+
+  own_work = access.work(db, learner, course_id, learner.id)
+  prove identical(work, own_work)
+  prove published.number == planned.number and identical(published.lessons, planned.lessons)
+  steps = credit.path(published, work)
+  prove journey.steps == steps
+  prove steps == planned_steps
+  proof_only(journey.steps == drafted.steps)
 }

@@ -48,6 +48,7 @@ export mutation publish(user: User, edit db: State, now: Now, seen: Seen<Outline
 
   // Nobody's work is touched, and whatever work had finished the course still has.
   claim identical(db, State { ..old db, editions: db.editions, drafts: db.drafts })
+  claim db.editions.differs_only_at(old db.editions, (shown.course_id, shown.number))
   claim every work: List<Work> {
     if has_finished(old db.editions_of(shown.course_id), work) {
       has_finished(db.editions_of(shown.course_id), work)

@@ -142,6 +142,42 @@ pub proof fn a_finish_is_final(
   }
 }
 
+// All that may differ is the date of a finish in the new edition, which wasn't out yet.
+pub spec fn is_as_forecast(real: Progress, forecast: Progress, new_number: Int) -> Bool {
+  real == Progress { ..forecast, finish: real.finish }
+    and real.finish?.edition == forecast.finish?.edition
+    and (real.finish == forecast.finish or real.finish?.edition == new_number)
+}
+
+pub proof fn a_draft_counts_as_its_edition(
+  forecast: Progress,
+  planned: [Edition],
+  real: Progress,
+  editions: [Edition],
+  work: [Work],
+) {
+  require is_progress(forecast, planned, work), is_progress(real, editions, work)
+  require is_numbered(planned), is_numbered(editions), planned.size == editions.size
+  require every i in 0..editions.size - 1 { identical(planned[i], editions[i]) }
+  require every i, edition in editions { planned[i].lessons == edition.lessons }
+  claim is_as_forecast(real, forecast, editions.size)
+
+  (drafted, published) = (planned[editions.size - 1], editions[editions.size - 1])
+  prove every i, edition in editions {
+    has_completed(planned[i], work) == has_completed(edition, work)
+  }
+
+  prove every lesson: Lesson {
+    due_status(drafted, lesson, work) == due_status(published, lesson, work)
+  }
+
+  prove has_finished(planned, work) == has_finished(editions, work)
+  prove real.done == forecast.done
+    and real.credited == forecast.credited
+    and real.to_do == forecast.to_do
+  prove real.finish?.edition == forecast.finish?.edition
+}
+
 fn completes(edition: Edition, work: [Work]) -> Bool {
   claim result == has_completed(edition, work)
 

@@ -96,6 +96,11 @@ pub spec fn State.drafted_lessons(self, course_id: Str) -> [Lesson] {
   stored.read(private_rows.read_as(stored.owner))?.lessons else []
 }
 
+pub spec fn State.has_draft_to_publish(self, course_id: Str) -> Bool {
+  lessons = @drafted_lessons(course_id)
+  not lessons.is_empty() and lessons != @current_lessons(course_id)
+}
+
 // Whether `work` has all that this learner has saved in this course, and nothing else.
 pub spec fn State.is_work_of(self, course_id: Str, learner_id: Str, work: [Work]) -> Bool {
   (every finished in work {
