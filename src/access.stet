@@ -10,6 +10,10 @@ import ./state { Course, State }
 
 const no_such_course = "That course doesn't exist, or isn't open to you."
 
+pub spec fn is_no_such_course(refusal: calls.CallError) -> Bool {
+  identical(refusal, calls.not_found(no_such_course))
+}
+
 // ## What's open to everyone who is signed in
 
 // Gives the newest first.
@@ -24,6 +28,8 @@ pub fn published_courses(db: State) -> List<Course> {
 }
 
 pub fn published_course(db: State, course_id: Str) -> Course {
+  claim if fails calls.CallError(refusal) { is_no_such_course(refusal) }
+
   if db.courses.get(course_id) is some(course) and db.current_number(course_id) > 0 {
     return course
   }
@@ -43,6 +49,7 @@ pub fn own_courses(db: State, user: User) -> List<Course> {
 }
 
 pub fn own_course(db: State, user: User, course_id: Str) -> Course {
+  claim if fails calls.CallError(refusal) { is_no_such_course(refusal) }
   claim succeeds == (db.courses.row(course_id)?.author_id == user.id)
 
   if db.courses.get(course_id) is some(course) and course.author_id == user.id { return course }
