@@ -1,4 +1,5 @@
 import calls { Edit, Seen }
+import json
 import server/access_test { Customer }
 import server/scenarios { Reply, TestClient, anonymous }
 import server/two_worlds
@@ -6,8 +7,8 @@ import ../share/syllabus { CourseDetails }
 import ./account { joined, signed_in }
 import ./cohort
 import ./courses
-import ./drafting { Author, details_of }
-import ./learning { Learner, enrolled }
+import ./drafting { Author, Outline, details_of }
+import ./learning { Learner, enrolled, every_lesson }
 import ./main { play }
 import ./people { invited }
 import ./publishing { publish_draft, running_course }
@@ -47,7 +48,7 @@ test "a learner or an admin can't tell that there's a draft" with scenarios {
     outsiders = [enrolled("bo", ann, ["Latte art"]).client, signed_in("admin"), anonymous()]
     adding = Server.drafting.add_lesson(ann.course_id, details_of("Plant milks", 20, "Oat milk"))
     _ = worlds.secretly(owner: ann.client, outsiders: outsiders, () => ann.client.post_call(adding))
-    for outsider in outsiders { _ = try_as_author(outsider, ann) }
+    for outsider in outsiders { _ = try_as_author(outsider, ann, ann.course_id) }
   })
 }
 
@@ -64,12 +65,62 @@ test "a classmate, another author or an admin can't tell what a learner has done
   })
 }
 
+test "nobody but its author can tell that there's an unpublished course" with scenarios {
+  set_time_limit(5m)
+  two_worlds.run(play, worlds => {
+    ann = running_course()
+    outsiders = [enrolled("bo", ann, []).client, signed_in("admin")]
+    created = worlds.secretly(owner: ann.client, outsiders: outsiders, () => {
+      reply =
+        ann.client.post_call(Server.courses.create(CourseDetails { title: "Cocoa", summary: "" }))
+      Author { ..ann, course_id: id_in(reply) }.add("Roasting", 20, "Roasting")
+      reply
+    })
+
+    // Their calls name the secret course, and take their other arguments from the published one.
+    secret_id = id_in(created)
+    for outsider in outsiders {
+      _ = try_as_author(outsider, ann, secret_id)
+      _ = outsider.post_call(Server.learning.journey(secret_id))
+      _ = outsider.post_call(Server.learning.enroll(secret_id))
+      _ = outsider.post_call(Server.learning.set_done("", secret_id, 0, true))
+      _ = outsider.post_call(Server.learning.leave(secret_id))
+    }
+  })
+}
+
+fn id_in(reply: Reply) -> Text { json.decode<Text>(reply.body) }
+
+test "an author can't tell someone who has left from someone who never enrolled" with scenarios {
+  set_time_limit(5m)
+  two_worlds.run(play, worlds => {
+    ann = running_course()
+    _ = enrolled("cy", ann, ["The till"])
+    (client, bo_id) = invited("bo")
+    bo = Learner { client, course_id: ann.course_id }
+    _ = worlds.secretly(owner: bo.client, outsiders: [ann.client], () => {
+      bo.client.send(Server.learning.enroll(bo.course_id))
+      for title in every_lesson { bo.check_off(title) }
+      bo.client.post_call(Server.learning.leave(bo.course_id))
+    })
+
+    // She tries with a draft, so that there are forecasts, both before and after a new edition.
+    ann.remove("The till")
+    _ = ann.client.post_call(Server.cohort.preview(ann.course_id))
+    _ = ann.client.post_call(Server.cohort.comparison(ann.course_id, bo_id))
+    publish_draft(ann)
+    ann.remove("Latte art")
+  })
+}
+
 test "a learner or an admin is refused everything that's for the course's author" with scenarios {
   play(() => {
     ann = running_course()
     ann.remove("The till")
     for stranger in [enrolled("bo", ann, []).client, signed_in("admin")] {
-      for reply in try_as_author(stranger, ann) { expect reply.contains(no_such_course) }
+      for reply in try_as_author(stranger, ann, ann.course_id) {
+        expect reply.contains(no_such_course)
+      }
     }
   })
 }
@@ -81,11 +132,11 @@ const halves = Split {
   minutes: 5,
 }
 
-fn try_as_author(caller: TestClient, author: Author) -> List<Reply> {
-  (id, outline) = (author.course_id, author.outline())
+fn try_as_author(caller: TestClient, author: Author, id: Text) -> List<Reply> {
+  outline = Outline { ..author.outline(), course_id: id }
   (first, second) = (outline.lessons[0], outline.lessons[1])
-  details = author.client.send(Server.courses.one(id)).details
-  learner_id = copy author.client.send(Server.cohort.members(id))[0].id
+  details = author.client.send(Server.courses.one(author.course_id)).details
+  learner_id = copy author.client.send(Server.cohort.members(author.course_id))[0].id
   [
     caller.post_call(Server.courses.one(id)),
     caller.post_call(Server.courses.update(id, Edit.of(details, details))),
