@@ -1,0 +1,276 @@
+// Drawn histories of one course, played on the real server and on a plain model. After each event,
+// all that the learners and the author are shown has to agree with the model.
+import calls { Edit, Seen }
+import server/scenarios { kill, start, wait }
+import ../share/syllabus { Lesson }
+import ./cohort
+import ./credit { Status, Step }
+import ./drafting { Author, Outline, details_of, start_course }
+import ./learning { Learner, enrolled }
+import ./main { play }
+import ./publishing { publish_draft }
+import ./revising { Split }
+import ./standing { Progress }
+
+with scenarios
+
+// ## The model
+// It works the other way from the server, by noting each finish as it happens.
+
+data Tick { edition: Int, lesson: Lesson, hour: Int }
+data Noted { edition: Int, hour: Int }
+data Release { number: Int, lessons: List<Lesson>, hour: Int }
+
+// `ticks` has the oldest first.
+data Transcript { is_enrolled: Bool = true, ticks: List<Tick> = [], finish: Noted? = none }
+
+fn covers(ticks: [Tick], lesson: Lesson) -> Bool {
+  lesson.skills.all(skill => ticks.any(tick => tick.lesson.skills.has(skill)))
+}
+
+fn Transcript.note_finish(edit self, current: Release) {
+  if @finish is not none { return }
+  for i, tick in @ticks {
+    if current.lessons.all(lesson => covers(@ticks[..i + 1], lesson)) {
+      @finish = Noted { edition: current.number, hour: max(tick.hour, current.hour) }
+      return
+    }
+  }
+}
+
+fn Transcript.find_tick(self, current: Release, lesson: Lesson) -> Int? {
+  @ticks.find_where(tick => tick.edition == current.number and tick.lesson == lesson)
+}
+
+fn Transcript.set_done(edit self, current: Release, lesson: Lesson, is_done: Bool, hour: Int) {
+  found = @find_tick(current, lesson)
+  if is_done and found is none { @ticks.push(Tick { edition: current.number, lesson, hour }) }
+  if not is_done and found is some(at) {
+    _ = @ticks.remove(at)
+    if @finish?.edition == current.number { @finish = none }
+  }
+
+  @note_finish(current)
+}
+
+fn Transcript.expect_progress(self, shown: Progress, current: Release) {
+  left = current.lessons.filter(lesson => not covers(@ticks, lesson)).sum(lesson => lesson.minutes)
+  expect shown.finish.map(it => Noted { edition: it.edition, hour: hour_of(it.at) }) == @finish
+  expect shown.done.lessons == @ticks.count(tick => tick.edition == current.number)
+  expect shown.to_do.minutes == left
+  expect shown.minutes_left == if @finish is none { left } else { 0 }
+}
+
+fn Transcript.expect_path(self, steps: [Step], current: Release) {
+  expect steps.map(step => step.lesson) == current.lessons
+  for step in steps {
+    expect (step.status is :done) == (@find_tick(current, step.lesson) is not none)
+    expect (step.status is not :to_do) == covers(@ticks, step.lesson)
+    for skill in step.lesson.skills {
+      named = step.sources
+        .filter(source => source.skills.has(skill))
+        .map(source => (source.lesson.edition, source.lesson.title, hour_of(source.lesson.done_at)))
+      expect step.missing.has(skill) == named.is_empty()
+      match @ticks.first_where(tick => tick.lesson.skills.has(skill)) {
+        some(first) => expect named == [(first.edition, Text(first.lesson.title), first.hour)]
+        none => expect named.is_empty()
+      }
+    }
+  }
+}
+
+// A scene starts just after the hour, and each event comes an hour after the last.
+fn hour_of(moment: Moment) -> Int { moment.ms() / 1h.ms() }
+
+// ## The events
+
+type Who = bo | cy
+
+// With only three skills, lessons often overlap and learners often finish.
+table Topic | skills: Str {
+  grinding  | "Grinding"
+  pouring   | "Pouring"
+  espresso  | "Grinding,Tamping"
+  latte     | "Tamping,Pouring"
+}
+
+// A u8 picks a lesson.
+type Revision = add(Topic) | remove(u8) | reteach(u8, Topic) | split(u8) | merge_first_two
+
+type Event =
+  | check_off(Who, u8)
+  | uncheck(Who, u8)
+  | check_off_all(Who)
+  | leave(Who)
+  | enroll(Who)
+  | revise(Revision)
+  | publish
+  | revise_and_publish(Revision)
+  | restart
+
+type Events = List<Event> where it.size <= 16
+
+// `previewed` is the outline as the author saw it after her last change, before any later ticks.
+data Scene {
+  author: Author,
+  learners: List<Learner>,
+  transcripts: List<Transcript>,
+  current: Release,
+  previewed: Outline,
+}
+
+fn Scene.new() -> Scene {
+  author = start_course("ann")
+  for topic in [Topic.espresso, :pouring] { author.add(topic.name, 40, topic.skills) }
+  current = Release { number: 1, lessons: author.outline().lessons, hour: hour_of(Clock.now()) }
+  publish_draft(author)
+  learners = Who.all.map(who => enrolled(who.name, author, []))
+  previewed = author.outline()
+  Scene { author, learners, transcripts: Who.all.map(_ => Transcript {}), current, previewed }
+}
+
+fn Scene.apply(edit self, event: Event) {
+  match event {
+    :check_off(who, choice) => @set_done(who, choice, true)
+    :uncheck(who, choice) => @set_done(who, choice, false)
+    :check_off_all(who) => for choice in 0..@current.lessons.size { @set_done(who, choice, true) }
+    :leave(who) => {
+      @learners[Int(who)].client.send(Server.learning.leave(@author.course_id))
+      @transcripts[Int(who)].is_enrolled = false
+    }
+    :enroll(who) => {
+      @learners[Int(who)].client.send(Server.learning.enroll(@author.course_id))
+      @transcripts[Int(who)].is_enrolled = true
+    }
+    :revise(revision) => @revise(revision)
+    :publish => @publish()
+    :revise_and_publish(revision) => {
+      @revise(revision)
+      @publish()
+    }
+    :restart => {
+      kill()
+      start([])
+    }
+  }
+}
+
+fn Scene.set_done(edit self, who: Who, choice: Int, is_done: Bool) {
+  lesson = @current.lessons[choice % @current.lessons.size]
+  call = Server.learning.set_done(lesson.id, @author.course_id, @current.number, is_done)
+  status = @learners[Int(who)].client.post_call(call).status()
+  edit transcript = @transcripts[Int(who)]
+  expect status == if transcript.is_enrolled { 200 } else { 403 }
+  if transcript.is_enrolled {
+    transcript.set_done(@current, lesson, is_done, hour_of(Clock.now()))
+  }
+}
+
+fn Scene.revise(edit self, revision: Revision) {
+  (client, id, lessons) = (@author.client, @author.course_id, @previewed.lessons)
+  title = "Hour {hour_of(Clock.now()) % 24}"
+  match revision {
+    :add(topic) => @author.add(title, 25, topic.skills)
+    :remove(choice) => if lessons.size > 1 {
+      client.send(Server.drafting.remove_lesson(id, Seen.of(lessons[choice % lessons.size])))
+    }
+    :reteach(choice, topic) => {
+      was = lessons[choice % lessons.size]
+      typed = Lesson { ..was, title, skills: details_of(title, 1, topic.skills).skills }
+      _ = client.send(Server.drafting.update_lesson(id, was.id, Edit.of(was, typed)))
+    }
+    :split(choice) => {
+      whole = lessons[choice % lessons.size]
+      if whole.skills.size == 1 { return }
+      plan = Split {
+        first_title: whole.title,
+        second_title: title,
+        skills: [whole.skills[0]],
+        minutes: 1,
+      }
+
+      client.send(Server.drafting.split_lesson(id, Seen.of(whole), plan))
+    }
+    :merge_first_two => if lessons is [first, second, ..] {
+      client.send(Server.drafting.merge_lessons(id, Seen.of((first, second)), title))
+    }
+  }
+
+  @previewed = client.send(Server.cohort.preview(id)).outline
+}
+
+fn Scene.drafted(self) -> Release? {
+  if @previewed.lessons == @current.lessons { return none }
+  Release { number: @current.number + 1, lessons: @previewed.lessons, hour: hour_of(Clock.now()) }
+}
+
+fn Scene.publish(edit self) {
+  status = @author.client.post_call(Server.publishing.publish(Seen.of(@previewed), "")).status()
+  expect status == if @drafted() is none { 400 } else { 200 }
+  @current = @drafted() else return
+  @previewed = @author.outline()
+  for edit transcript in @transcripts { transcript.note_finish(@current) }
+}
+
+// ## What everyone is shown
+
+fn Scene.expect_own_screens(self, who: Who) {
+  (learner, transcript) = (@learners[Int(who)], @transcripts[Int(who)])
+  journey = learner.journey()
+  transcript.expect_progress(journey.course.progress, @current)
+  transcript.expect_path(journey.steps, @current)
+  expect journey.history.map(it => it.title)
+    == transcript.ticks.reversed().map(tick => Text(tick.lesson.title))
+  next = @current.lessons.first_where(lesson => not covers(transcript.ticks, lesson))
+  expect journey.course.next_lesson == next.map(lesson => Text(lesson.title))
+  expect journey.course.is_enrolled == transcript.is_enrolled
+  expect learner.client.send(Server.learning.catalog()) == [journey.course]
+}
+
+fn Scene.expect_authors_screens(self) {
+  (client, id) = (@author.client, @author.course_id)
+  members = client.send(Server.cohort.members(id)).sorted_by(it => it.name)
+  forecasts = client.send(Server.cohort.preview(id)).forecasts.sorted_by(it => it.name)
+  present = Who.all.filter(who => @transcripts[Int(who)].is_enrolled)
+  expect members.map(it => it.name) == present.map(who => Text(who.name))
+  expect forecasts.size == if @drafted() is none { 0 } else { present.size }
+  for i, who in present {
+    var transcript = copy @transcripts[Int(who)]
+    compared = client.send(Server.cohort.comparison(id, members[i].id))
+    transcript.expect_progress(members[i].progress, @current)
+    transcript.expect_path(compared.current.steps, @current)
+    expect members[i].last_active.map(hour_of) == transcript.ticks.last()?.hour
+
+    drafted = @drafted() else continue
+    transcript.expect_progress(forecasts[i].current, @current)
+    transcript.note_finish(drafted)
+    transcript.expect_progress(forecasts[i].drafted, drafted)
+    transcript.expect_path(compared.drafted?.steps else [], drafted)
+  }
+}
+
+fn play_history(events: [Event]) {
+  play(() => {
+    var scene = Scene()
+    for event in events {
+      wait(1h)
+      scene.apply(event)
+      for who in Who.all { scene.expect_own_screens(who) }
+      scene.expect_authors_screens()
+    }
+  })
+}
+
+test "in any history, the server shows everyone what a plain model does" (events: Events) {
+  set_time_limit(5m)
+  play_history(events)
+}
+
+test "a graduate who unchecks, leaves and comes back in later editions keeps their first finish" {
+  play_history([
+    :revise(:split(0)), :check_off_all(:bo), :check_off(:cy, 0), :publish,
+    :check_off_all(:bo), :uncheck(:bo, 0), :leave(:bo),
+    :revise_and_publish(:remove(2)), :restart, :enroll(:bo), :uncheck(:bo, 1),
+    :revise_and_publish(:add(:latte)), :check_off(:cy, 2), :uncheck(:cy, 2),
+  ])
+}
