@@ -191,6 +191,15 @@ pub State is saved_state.Stored {
     kept_drafts = tx.keeps_rule("only its author can draft a course", only_own_drafts)
     proved require kept_drafts
 
+    // This is only guarded, since a proof doesn't know that a new id differs from earlier ones.
+    drafts_have_own_ids = drafts.all_changes(before.drafts, (_, _, stored) => {
+      row = stored else return true
+      row.read(private_rows.read_as(tx.user_id)) is some(draft)
+        and have_different_ids(draft.lessons)
+    })
+
+    tx.guard_rule("a draft's lessons have different ids", drafts_have_own_ids)
+
     only_next_edition = editions.all_changes(before.editions, ((course_id, number), _, edition) => {
       before.is_author(tx.user_id, course_id)
         and number == before.current_number(course_id) + 1
@@ -236,6 +245,13 @@ pub State is saved_state.Stored {
 
     kept_places = tx.keeps_rule("only a learner can enroll themselves, or leave", only_own_place)
     proved require kept_places
+
+    only_if_published = enrollments.all_changes(before.enrollments, ((course_id, _), _, place) => {
+      place is none or before.current_number(course_id) > 0
+    })
+
+    kept_closed = tx.keeps_rule("nobody enrolls in an unpublished course", only_if_published)
+    proved require kept_closed
 
     if not tx.skips_proof {
       proved require after.keeps_past_of(before, tx.user_id)

@@ -90,6 +90,19 @@ test "only a learner can enroll themselves, or leave" {
   expect not is_allowed("ann", db => db.enrollments.put(("coffee", "bo"), place))
 }
 
+test "nobody enrolls in an unpublished course" {
+  (learner_id, place) = (each("ann", "bo"), Enrollment { enrolled_at: Moment.epoch() })
+  expect not is_allowed(learner_id, db => db.enrollments.put(("cocoa", learner_id), place))
+}
+
+test "a draft's lessons have different ids" {
+  foam = lesson("Foam", "foam")
+  draft = Draft { lessons: [milk(), foam] }
+  expect is_allowed("ann", db => db.drafts.put("coffee", Private("ann", draft)))
+  twins = Draft { lessons: [milk(), Lesson { ..foam, id: "Milk" }] }
+  expect not is_allowed("ann", db => db.drafts.put("coffee", Private("ann", twins)))
+}
+
 test "a course is saved under its id" {
   expect not is_allowed("bo", db => db.courses.put("tea", course_by("bo", id: "coffee")))
 }
