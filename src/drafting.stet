@@ -69,10 +69,24 @@ export mutation remove_lesson(user: User, edit db: State, course_id: Text, seen:
 }
 
 export mutation move_lesson(user: User, edit db: State, course_id: Text, id: Text, next_id: Text?) {
+  claim if succeeds {
+    is_permutation(db.drafted_lessons(course_id), old db.drafted_lessons(course_id))
+  }
+
   var lessons = access.draft(db, user, course_id)
   from = position_of(lessons, id)
   syllabus.move_lesson(edit lessons, from, next_id)
   save(edit db, user, course_id, lessons)
+}
+
+// Both lists teach the same skills, in the same time.
+pub spec fn is_regrouped(lessons: [Lesson], earlier: [Lesson]) -> Bool {
+  lessons.sum(lesson => lesson.minutes) == earlier.sum(lesson => lesson.minutes)
+    and every skill: Skill { teaches(lessons, skill) == teaches(earlier, skill) }
+}
+
+pub spec fn teaches(lessons: [Lesson], skill: Skill) -> Bool {
+  any lesson in lessons { lesson.skills.has(skill) }
 }
 
 export mutation split_lesson(
@@ -83,6 +97,10 @@ export mutation split_lesson(
   seen: Seen<Lesson>,
   plan: Split,
 ) {
+  claim if succeeds {
+    is_regrouped(db.drafted_lessons(course_id), old db.drafted_lessons(course_id))
+  }
+
   var lessons = access.draft(db, user, course_id)
   at = position_if_unchanged(lessons, seen)
   (first, second) = revising.split(lessons[at], plan, tx.new_id())
@@ -98,6 +116,10 @@ export mutation merge_lessons(
   seen: Seen<(Lesson, Lesson)>,
   title: Title,
 ) {
+  claim if succeeds {
+    is_regrouped(db.drafted_lessons(course_id), old db.drafted_lessons(course_id))
+  }
+
   var lessons = access.draft(db, user, course_id)
   at = position_of(lessons, seen.value.0.id)
   if position_of(lessons, seen.value.1.id) != at + 1 {
@@ -117,6 +139,8 @@ export mutation discard(user: User, edit db: State, seen: Seen<Outline>) {
 }
 
 fn save(edit db: State, user: User, course_id: Str, take lessons: List<Lesson>) {
+  claim if succeeds { identical(db.drafted_lessons(course_id), old lessons) }
+
   if lessons.size > max_lessons {
     fail calls.invalid("An edition can have up to {max_lessons} lessons.")
   }
