@@ -81,6 +81,8 @@ pub fn the_preview_comes_true(
   prove standing.is_progress(forecast.drafted, planned, work)
 
   publishing.publish(author, edit db, published_at, Seen.of(preview.outline), note)
+  _ = access.current_edition(db, course_id)
+  prove db.is_published(course_id)
 
   // If the State isn't valid now, the change isn't saved.
   journey = learning.journey(learner, db, course_id) catch _ {

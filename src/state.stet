@@ -128,16 +128,20 @@ pub spec fn State.keeps_past_of(self, before: State, user_id: Str) -> Bool {
       @courses.row(id) is not none
     }
   })
-    and (every key: (Text, Int) {
-      if before.editions.row(key) is not none {
-        identical(@editions.row(key), before.editions.row(key))
-      }
-    })
+    and @keeps_editions_of(before)
     and every key: (Text, Text, Int, Text) {
       (course_id, learner_id, number, _) = key
       identical(@work.row(key), before.work.row(key))
         or (learner_id == user_id and number == before.editions.count_in(:under(course_id)))
     }
+}
+
+pub spec fn State.keeps_editions_of(self, before: State) -> Bool {
+  every key: (Text, Int) {
+    if before.editions.row(key) is not none {
+      identical(@editions.row(key), before.editions.row(key))
+    }
+  }
 }
 
 pub const database = saved_state.Database<State>.new()
@@ -260,45 +264,22 @@ pub State is saved_state.Stored {
 
   // These are true of every row, so a start tests them too, if another build saved the rows.
   fn invariants(before: State, after: State, edit checks: saved_state.Checks) {
-    State { names: _, courses, drafts: _, editions, enrollments: _, work } = after
-
-    courses_fit = courses.all_changes(before.courses, (id, _, course) => {
-      saved = course else return true
-      saved.id == id
-    })
-
+    courses_fit = after.changed_courses_fit(before)
     checks.guard_rule("a course is saved under its id", courses_fit)
 
-    editions_fit = editions.all_changes(before.editions, (key, _, edition) => {
-      edition is some(saved) and after.edition_fits(key, saved)
-    })
+    editions_fit = after.changed_editions_fit(before)
+    checks.guard_rule("an edition is new, in order, and repeats no lesson id", editions_fit)
 
-    checks.guard_rule("an edition follows another, and repeats no lesson id", editions_fit)
-
-    work_fits = work.all_changes(before.work, (key, _, stored) => {
-      row = stored else return true
-      after.work_fits(key, row)
-    })
-
+    work_fits = after.changed_work_fits(before)
     checks.guard_rule("work matches its key and its lesson", work_fits)
 
-    prove if checks.have_passed() {
-      every key: (Text, Int) {
-        if before.editions.row(key) is not none { editions.row(key) is not none }
-      }
+    // These steps have the proof use the claims of those tests, whatever the mutation did.
+    prove if checks.have_passed() { courses_fit and editions_fit and work_fits }
+    prove if checks.have_passed() { after.editions.has_same_origin(before.editions) }
+    prove if checks.have_passed() and before.has_valid_editions() {
+      after.has_valid_editions() and after.keeps_editions_of(before)
     }
 
-    prove if checks.have_passed() {
-      every key: (Text, Int) {
-        if editions.row(key) is some(edition) {
-          identical(before.editions.row(key), some(edition)) or after.is_valid_edition(key, edition)
-        }
-      }
-    }
-
-    prove if before.is_valid() and checks.have_passed() { after.has_valid_courses() }
-    prove if before.is_valid() and checks.have_passed() { after.has_valid_editions() }
-    prove if before.is_valid() and checks.have_passed() { after.has_valid_work() }
     proved require if before.is_valid() and checks.have_passed() { after.is_valid() }
   }
 }

@@ -47,7 +47,41 @@ pub spec fn State.is_valid_work(self, key: (Text, Text, Int, Text), stored: Priv
     }
 }
 
-// ## The same, as tests that run
+// ## The tests that run
+// These read only the rows that have changed. `has_same_origin` says that `before` is from earlier
+// in the same change.
+
+fn State.changed_courses_fit(self, before: State) -> Bool {
+  claim if result and @courses.has_same_origin(before.courses) and before.has_valid_courses() {
+    @has_valid_courses()
+  }
+
+  @courses.all_changes(before.courses, (id, _, course) => {
+    saved = course else return true
+    saved.id == id
+  })
+}
+
+fn State.changed_editions_fit(self, before: State) -> Bool {
+  claim if result and @editions.has_same_origin(before.editions) and before.has_valid_editions() {
+    @keeps_editions_of(before) and @has_valid_editions()
+  }
+
+  @editions.all_changes(before.editions, (key, was, edition) => {
+    was is none and edition is some(added) and @edition_fits(key, added)
+  })
+}
+
+fn State.changed_work_fits(self, before: State) -> Bool {
+  claim if result and @work.has_same_origin(before.work) and @keeps_editions_of(before) {
+    if before.has_valid_work() { @has_valid_work() }
+  }
+
+  @work.all_changes(before.work, (key, _, stored) => {
+    row = stored else return true
+    @work_fits(key, row)
+  })
+}
 
 fn State.edition_fits(self, key: (Text, Int), edition: Edition) -> Bool {
   claim result == @is_valid_edition(key, edition)
