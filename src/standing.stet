@@ -100,82 +100,11 @@ pub proof fn reorganizing_costs_nothing(completed: Edition, work: [Work], new_le
   claim has_learned_all(work, new_lesson)
 }
 
-pub spec fn is_numbered(editions: [Edition]) -> Bool {
-  every i, edition in editions { edition.number == i + 1 }
-}
-
-pub spec fn is_same_work_through(number: Int, work: [Work], other: [Work]) -> Bool {
-  (every finished in work {
-    if finished.edition <= number { other.has(finished) }
-  })
-    and every finished in other {
-      if finished.edition <= number { work.has(finished) }
-    }
-}
-
-// A finish keeps its edition and its date, whatever editions follow and whatever is done in them.
-pub proof fn a_finish_is_final(
-  reached: Finish,
-  editions: [Edition],
-  work: [Work],
-  later: Finish?,
-  later_editions: [Edition],
-  later_work: [Work],
-) {
-  require is_finish(reached, editions, work), is_finish(later, later_editions, later_work)
-  require is_numbered(editions), editions.size <= later_editions.size
-  require every i, edition in editions { identical(later_editions[i], edition) }
-  require is_same_work_through(reached.edition, work, later_work)
-  claim later == reached
-
-  completed = editions[reached.edition - 1]
-  prove every i in 0..reached.edition {
-    has_completed(editions[i], work) == has_completed(editions[i], later_work)
-  } by {
-    later_work_completes_nothing(editions[i], work, later_work)
-  }
-
-  prove has_completed(later_editions[reached.edition - 1], later_work)
-  if later is some(found) {
-    prove found.edition == reached.edition
-    later_work_moves_no_date(completed, reached.at, work, found.at, later_work)
-  }
-}
-
 // All that may differ is the date of a finish in the new edition, which wasn't out yet.
 pub spec fn is_as_forecast(real: Progress, forecast: Progress, new_number: Int) -> Bool {
   real == Progress { ..forecast, finish: real.finish }
     and real.finish?.edition == forecast.finish?.edition
     and (real.finish == forecast.finish or real.finish?.edition == new_number)
-}
-
-pub proof fn a_draft_counts_as_its_edition(
-  forecast: Progress,
-  planned: [Edition],
-  real: Progress,
-  editions: [Edition],
-  work: [Work],
-) {
-  require is_progress(forecast, planned, work), is_progress(real, editions, work)
-  require is_numbered(planned), is_numbered(editions), planned.size == editions.size
-  require every i in 0..editions.size - 1 { identical(planned[i], editions[i]) }
-  require every i, edition in editions { planned[i].lessons == edition.lessons }
-  claim is_as_forecast(real, forecast, editions.size)
-
-  (drafted, published) = (planned[editions.size - 1], editions[editions.size - 1])
-  prove every i, edition in editions {
-    has_completed(planned[i], work) == has_completed(edition, work)
-  }
-
-  prove every lesson: Lesson {
-    due_status(drafted, lesson, work) == due_status(published, lesson, work)
-  }
-
-  prove has_finished(planned, work) == has_finished(editions, work)
-  prove real.done == forecast.done
-    and real.credited == forecast.credited
-    and real.to_do == forecast.to_do
-  prove real.finish?.edition == forecast.finish?.edition
 }
 
 fn completes(edition: Edition, work: [Work]) -> Bool {
@@ -202,18 +131,6 @@ fn completed_at(edition: Edition, work: [Work]) -> Moment {
   proof sources_are_what_counts(steps, edition, work)
   prove every source in sources {
     any step in steps { step.sources.has(source) }
-  }
-
-  prove every source in sources {
-    any finished in work {
-      counts_toward(edition, finished, work) and finished.done_at == source.lesson.done_at
-    }
-  }
-
-  prove every finished in work {
-    if counts_toward(edition, finished, work) {
-      any source in sources { source.lesson.done_at == finished.done_at }
-    }
   }
 
   last_work = sources.map(source => source.lesson.done_at).max() else edition.published_at

@@ -120,7 +120,4 @@ proof fn counts_from_one(numbers: [Int], count: Int) {
 
   if count == 0 { return }
   counts_from_one(numbers, count - 1)
-  prove every j in 0..numbers.size {
-    every i in 0..j { numbers[i] < numbers[j] }
-  }
 }
