@@ -272,5 +272,6 @@ test "a graduate who unchecks, leaves and comes back in later editions keeps the
     :check_off_all(:bo), :uncheck(:bo, 0), :leave(:bo),
     :revise_and_publish(:remove(2)), :restart, :enroll(:bo), :uncheck(:bo, 1),
     :revise_and_publish(:add(:latte)), :check_off(:cy, 2), :uncheck(:cy, 2),
+    :revise(:add(:pouring)),
   ])
 }
