@@ -12,6 +12,7 @@ Credit and standing:
 - A lesson is credited when, and only when, the lessons that the learner has checked off cover all of its skills.
 - Each credit names the finished lessons that earned it.
 - Publishing never takes away the standing of someone who has finished, even if they finished after the author opened her preview.
+- A finish keeps its edition and its date, whatever is published or done in later editions.
 - Publishing never changes or removes anyone's completed work.
 - What's published is the draft that the author previewed.
 
@@ -19,7 +20,8 @@ Who may do what:
 - Only its author can change a course, draft its lessons or publish them.
 - A published edition is never changed or removed.
 - Only the learner can enroll themselves, leave, or check and uncheck their lessons.
-- Work is recorded only for a lesson of the current edition, with the skills that this lesson teaches.
+- Work is recorded only for a lesson of the current edition, with that lesson's title and skills.
+- No two lessons of a draft or an edition share an id, since work is kept by that.
 
 Who may see what:
 - Only its author sees a draft, or a course that has never been published.

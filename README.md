@@ -15,28 +15,48 @@ To try it, create an account with the code that's printed, and start a course un
 Anyone can join, with a code that's mailed to them, unless share/joining.stet says otherwise. Staff can invite members and disable them. Admins give roles, and can demote or disable each other. NOTES.md has the rules, and the open questions.
 
 ## What's proved
-- A lesson counts as checked off or credited exactly when the learner's work covers all of its skills. Their time left is the length of the other lessons, or nothing once they've finished.
-- Publishing changes nobody's work, and any work that had finished the course before still has. What it saves is the list of lessons that the author was shown.
+What the server sends to the page:
+- A learner's figures and path, whether they or the author ask, come from all of that learner's work in that course, and no other, and from all of its editions. The author's list and preview cover just those who are enrolled.
+- A lesson is still to do unless that work covers all of its skills. It's then done if they checked it off in this edition, and credited otherwise. Time left is the length of the lessons to do, or nothing once they've finished.
+- Each skill on a path is shown as missing, if it is, or else with the first finished lesson that taught it.
+- A finish is in the first edition that the learner completed. It's dated when they covered its last skill, or when it came out, if that was later.
+
+Publishing and standing:
+- No change by anyone takes away a finish, or moves its edition or its date. That includes publishing, leaving, and checking or unchecking a lesson in a later edition. The one exception is a learner's own change while the edition that they finished is current, and even then enrolling and leaving touch no work.
+- Publishing is accepted exactly when the author sends the draft as it stands, and that's neither empty nor the same as the current edition. So learners can't hold it up. It saves those lessons, and changes nobody's work.
+- If nothing changes in between, a preview with no obstacle can be published, and each learner then gets the figures and the path that it showed. Only the date of a finish that publishing itself brings can differ.
+- Checking or unchecking is accepted exactly when an enrolled learner names a lesson of the current edition, and changes nothing else. A second tick keeps the first one's date.
 - Someone who completed an edition has covered any lesson that's made only of that edition's skills.
-- The function that explains a credit names only work that it was given, for skills which that work taught, and leaves no skill unexplained.
-- Splitting or merging lessons keeps their skills and their total minutes.
-- No mutation can change a published edition, delete a published course, or change a course or its draft for anyone but its author. None can change someone else's enrollment or work, change work from an earlier edition, or record skills that a lesson doesn't teach.
+- Splitting, merging or moving lessons keeps the draft's skills and its total minutes.
+
+Who may do and see what:
+- No mutation can change a published edition, delete a published course, or change a course or its draft for anyone but its author. None can change someone else's enrollment or work, enroll anyone in an unpublished course, change work from an earlier edition, or record work with a title or skills other than its lesson's.
+- No reply or refusal from the nine queries on courses depends on someone else's draft. Asking one of them for someone else's unpublished course gets the same refusal as asking for one that doesn't exist. src/privacy.stet lists those queries by hand.
 - A query can only open a draft through a function that refuses all but its author, and a learner's work through one that refuses all but them and, while they're enrolled, the author.
 
-The proofs take Stet's store at its word.
+The proofs stop at the queries and mutations, so they don't cover signing in, the network or the page. They take Stet's store at its word, and say nothing of a call that panics. A change that's "accepted" can still fail to be saved, if the disk is full or it fails a check below.
+
+## What's checked at run time
+A change that breaks one of these saves nothing.
+- The lessons of a draft or an edition have different ids. A proof can't tell that a new id is really new.
+- Editions count up from 1, and each course and piece of work matches its key. These, and an edition's ids, are also checked at a start on rows that another build saved. It's proved that rows which pass are as the proofs above assume.
+- Only staff can set someone else's name.
 
 ## What's only tested
-- That each query passes the right learner's work to those rules, and that the preview matches what learners then get.
-- That a valid change is accepted, the date of a finish, which of several lessons earns a skill, the difference between checked off and credited, and how typed skills are matched with existing ones.
-- That no reply gives away a draft or a learner's progress in some other way.
+- That no reply gives away a learner's progress, or tells an author of someone who has left. Also that no list of courses gives away an unpublished one, and no mutation's reply gives away that or a draft. How long a reply takes isn't tested.
+- That the catalog lists every published course, and a learner's history, next lesson and last activity.
+- That a valid edit of a course or a draft is accepted and does what was asked, and how typed skills are matched with existing ones.
 - Screens that are out of date, ticks that race with publishing, lost replies, crashes, and the largest allowed course.
 - Accounts, and everything that the page shows.
+
+src/histories.tests also plays drawn histories of ticking, unticking, leaving, revising, publishing and restarting on the whole server, and compares each person's figures and paths with a plain model's.
 
 ## Reading the code
 Start with src/credit.stet and src/standing.stet. Neither a credit nor a standing is ever saved. Both are worked out from editions that never change and the lessons that each learner has checked off, so publishing only adds an edition, and can't miss someone who finished a moment ago.
 
 - src/state.stet has the saved data and its rules, and src/access.stet says who may see and do what.
 - The page calls src/courses, drafting, publishing, cohort and learning.stet.
+- src/validity.stet says what's always true of the rows. src/promises.stet and src/privacy.stet prove the rules that compare two replies, and never run.
 - site/ is the page, which starts in site/src/app.stet, and share/ has what both sides need.
 - package.stet limits what the server and the page can access.
 

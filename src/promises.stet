@@ -49,7 +49,7 @@ pub fn no_change_moves_a_finish(
 }
 
 // A preview with no obstacle can be published, and each learner then gets the figures that it
-// showed. If it's publishing that finishes them, their finish is dated then.
+// showed, apart from the date of a finish that publishing itself brings.
 pub fn the_preview_comes_true(
   edit db: State,
   author: User,
