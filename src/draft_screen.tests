@@ -1,6 +1,6 @@
 import test_tabs { BrowserTab, css }
 import server/scenarios { wait }
-import ./drafting { start_course }
+import ./drafting { Author, start_course }
 import ./learning { enrolled }
 import ./main { play }
 import ./publishing { publish_draft, reorganize, running_course }
@@ -10,6 +10,14 @@ with scenarios
 fn add_skill(tab: BrowserTab, name: Str) {
   tab.type("Skills it teaches", name)
   tab.press("enter")
+}
+
+fn begin_lesson(author: Author, title: Str) -> BrowserTab {
+  tab = author.client.open_tab("/teach/{author.course_id}/draft")
+  tab.click("Add lesson")
+  tab.type("Title", title)
+  tab.type("Minutes", "25")
+  tab
 }
 
 test "an author adds a lesson, edits it and removes it" with test_tabs {
@@ -40,6 +48,18 @@ test "an author adds a lesson, edits it and removes it" with test_tabs {
     tab.click("Discard changes")
     tab.click("Discard")
     expect ann.titles().is_empty()
+  })
+}
+
+test "a new skill whose name is part of an old one's earns nobody credit" with test_tabs {
+  play(() => {
+    ann = running_course()
+    bo = enrolled("bo", ann, ["Steaming milk"])
+    tab = begin_lesson(ann, "Loose leaf")
+    add_skill(tab, "Tea")
+    tab.click("Add to draft")
+    publish_draft(ann)
+    expect bo.statuses() == [:to_do, :credited, :to_do, :to_do, :to_do]
   })
 }
 
