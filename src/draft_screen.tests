@@ -1,5 +1,6 @@
 import test_tabs { BrowserTab, css }
 import server/scenarios { wait }
+import ../share/syllabus { Skill }
 import ./drafting { Author, start_course }
 import ./learning { enrolled }
 import ./main { play }
@@ -60,6 +61,28 @@ test "a new skill whose name is part of an old one's earns nobody credit" with t
     tab.click("Add to draft")
     publish_draft(ann)
     expect bo.statuses() == [:to_do, :credited, :to_do, :to_do, :to_do]
+  })
+}
+
+test "a lesson gets just the skills that were typed, however like others they are" with test_tabs {
+  set_time_limit(120s)
+  play(() => {
+    ann = start_course("ann")
+    ann.add("Drinks", 50, "Mint,Iced mint")
+    var typed: List<Skill> = ["Mint tea", "Mínt"]
+    for from in 0..4 {
+      for to in from + 1..=4 { typed.push("Mint"[from..to]) }
+    }
+
+    tab = begin_lesson(ann, "Herbs")
+    ending = each("enter", "tab", ",")
+    for name in typed {
+      tab.type("Skills it teaches", name)
+      tab.press(ending)
+    }
+
+    tab.click("Add to draft")
+    expect ann.lesson("Herbs").skills == typed
   })
 }
 
