@@ -76,13 +76,24 @@ test "a lesson gets just the skills that were typed, however like others they ar
 
     tab = begin_lesson(ann, "Herbs")
     ending = each("enter", "tab", ",")
-    for name in typed {
+    for name in typed + typed {  // Typing a name again adds nothing.
       tab.type("Skills it teaches", name)
       tab.press(ending)
     }
 
     tab.click("Add to draft")
     expect ann.lesson("Herbs").skills == typed
+  })
+}
+
+test "an existing skill can be picked from the suggestions with the keyboard" with test_tabs {
+  play(() => {
+    ann = running_course()
+    tab = begin_lesson(ann, "Froth")
+    tab.type("Skills it teaches", "tea")
+    for key in ["arrowdown", "enter"] { tab.press(key) }
+    tab.click("Add to draft")
+    expect ann.lesson("Froth").skills == ["Steaming"]
   })
 }
 

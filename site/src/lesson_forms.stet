@@ -55,7 +55,11 @@ view TitleAndMinutes(edit title: Draft<Title>, edit minutes: Draft<Minutes>) {
 
 view SkillsField(edit skills: Draft<Skills>, known: [Skill]) {
   var search = ""
-  live offered = known.filter(skill => text_search.contains(skill, @search))
+  live typed = Text(@search.trim())
+  live is_chosen = @skills.any(skill => skill.text() == @typed)
+
+  // The list would leave out a name that's already chosen, and Enter would pick the next one.
+  live offered = if @is_chosen { List<Text>() } else { suggestions(@typed, known) }
 
   fn choose(options: [Option]) {
     @skills.clear()
@@ -68,7 +72,9 @@ view SkillsField(edit skills: Draft<Skills>, known: [Skill]) {
       id="skills"
       form-part={edit @skills}
       allows_custom={true}
-      no_options="Press Enter to add this as a new skill"
+      no_options={
+        if @is_chosen { "This lesson has that skill" } else { "Press Enter to add this as a new skill" }
+      }
       chosen={@skills.map(skill => option_for(skill.text()))}
       options={@offered.map(skill => option_for(skill))}
       on.search={@search = value}
@@ -78,6 +84,13 @@ view SkillsField(edit skills: Draft<Skills>, known: [Skill]) {
       "Credit goes by a skill's name, so pick the existing one where it fits."
     </small>
   </div>
+}
+
+// Enter picks the first, so that has to be what was typed. Otherwise "Tea" would add Steaming.
+fn suggestions(typed: Str, known: [Skill]) -> List<Text> {
+  similar = known.filter(skill => text_search.contains(skill, typed)).map(skill => Text(skill))
+  if typed.is_empty() or similar.is_empty() { return similar }
+  [Text(typed)] + similar.filter(name => name != typed)
 }
 
 fn option_for(name: Str) -> Option { Option { value: name, label: name } }
