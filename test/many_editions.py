@@ -1,0 +1,21 @@
+#!/usr/bin/env python3
+"""Publishes more of the largest course than would fit in one request's memory."""
+from built_server import Member, check_off, draft_largest_course, publish, running
+
+EDITIONS = 64  # Each takes 4.7 MB, and a request may use 268 MB.
+
+with running():
+    author, graduate, bystander = Member("ann"), Member("bo"), Member("cy")
+    course_id = draft_largest_course(author)
+    lessons = publish(author, course_id)
+    graduate.call("learning/enroll", course_id=course_id)
+    check_off(graduate, course_id, lessons)
+    for number in range(2, EDITIONS + 1):
+        author.call("drafting/move_lesson", course_id=course_id, id=lessons[0]["id"], next_id=None)
+        lessons.append(lessons.pop(0))
+        outline = {"course_id": course_id, "number": number, "lessons": lessons}
+        author.call("publishing/publish", seen=outline, note="")
+
+    bystander.call("learning/catalog")
+    progress = graduate.call("learning/journey", course_id=course_id)["course"]["progress"]
+    assert progress["finish"]["edition"] == 1, progress
