@@ -11,6 +11,7 @@ import urllib.request
 
 URL = os.environ["URL"]
 LOG = pathlib.Path("server.log")
+SOURCE = pathlib.Path(__file__).resolve().parent.parent / "src"
 
 
 def wait_for_log(pattern):
@@ -79,3 +80,18 @@ def publish(author, course_id):
 def check_off(learner, course_id, lessons, edition=1):
     for lesson in lessons:
         learner.call("learning/set_done", lesson_id=lesson["id"], course_id=course_id, edition=edition, is_done=True)
+
+
+def course_queries():
+    """Gives the module, the name and the parameters of each query that isn't about accounts."""
+    for file in sorted(SOURCE.glob("*.stet")):
+        if file.stem not in ("account", "people"):
+            for name, parameters in re.findall(r"export query (\w+)\(([^)]*)\)", file.read_text()):
+                yield file.stem, name, re.findall(r"(\w+):", parameters)
+
+
+def ask_every_query(author, course_id):
+    learner_id = author.call("cohort/members", course_id=course_id)[0]["id"]
+    ids = {"id": course_id, "course_id": course_id, "learner_id": learner_id}
+    for module, name, parameters in course_queries():
+        author.call(f"{module}/{name}", **{key: ids[key] for key in parameters if key in ids})

@@ -1,6 +1,6 @@
 #!/usr/bin/env python3
 """Publishes more of the largest course than would fit in one request's memory."""
-from built_server import Member, check_off, draft_largest_course, publish, running
+from built_server import Member, ask_every_query, check_off, draft_largest_course, publish, running
 
 EDITIONS = 64  # Each takes 4.7 MB, and a request may use 268 MB.
 
@@ -19,3 +19,12 @@ with running():
     bystander.call("learning/catalog")
     progress = graduate.call("learning/journey", course_id=course_id)["course"]["progress"]
     assert progress["finish"]["edition"] == 1, progress
+
+    # The author can still do all of her work.
+    details = {"title": "One more", "minutes": 5, "skills": ["Something new"], "notes": ""}
+    author.call("drafting/remove_lesson", course_id=course_id, seen=lessons[0])
+    author.call("drafting/add_lesson", course_id=course_id, details=details)
+    change = {"was": lessons[1], "now": {**lessons[1], "minutes": 5}}
+    author.call("drafting/update_lesson", course_id=course_id, id=lessons[1]["id"], change=change)
+    ask_every_query(author, course_id)
+    publish(author, course_id)
