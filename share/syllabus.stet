@@ -23,7 +23,8 @@ pub type Notes = Text where it.char_count() <= 4_000, "Keep the notes to 4,000 c
 pub data Lesson { key id: Text, title: Title, minutes: Minutes, skills: Skills, notes: Notes = "" }
 
 // A course's editions are numbered from 1. `note` is what the author told learners about this one.
-pub data Edition { key number: Int, lessons: List<Lesson>, note: Summary, published_at: Moment }
+// A standing comes from every edition, so the lessons are Frozen, and reading them copies nothing.
+pub data Edition { key number: Int, lessons: Frozen<List<Lesson>>, note: Summary, published_at: Moment }
 
 pub fn total_minutes(lessons: [Lesson]) -> Int { lessons.sum(lesson => lesson.minutes) }
 

@@ -150,7 +150,7 @@ fn try_as_author(caller: TestClient, author: Author, id: Text) -> List<Reply> {
     caller.post_call(Server.drafting.merge_lessons(id, Seen.of((first, second)), "Both")),
     caller.post_call(Server.drafting.discard(Seen.of(outline))),
     caller.post_call(Server.publishing.publish(Seen.of(outline), "")),
-    caller.post_call(Server.publishing.history(id)),
+    caller.post_call(Server.publishing.history(id, none)),
     caller.post_call(Server.cohort.members(id)),
     caller.post_call(Server.cohort.preview(id)),
     caller.post_call(Server.cohort.comparison(id, learner_id)),

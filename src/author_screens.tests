@@ -163,6 +163,25 @@ test "the map joins the lessons that share skills, before and after publishing" 
   })
 }
 
+test "editions are shown five at a time, each beside the one before it" with test_tabs {
+  play(() => {
+    ann = running_course()
+    for number in 2..=7 {
+      ann.add("Part {number}", 10, "Pouring")
+      publish_draft(ann)
+    }
+
+    tab = ann.client.open_tab("/teach/{ann.course_id}/editions")
+    expect tab.texts(css(".edition-map > p strong"))
+      == [6, 7, 5, 6, 4, 5, 3, 4, 2, 3].map(number => "Edition {number}")
+    tab.click("Earlier editions")
+    expect tab.texts(css(".edition h2")) == ["Edition 2", "Edition 1"]
+    expect not tab.is_visible("Earlier editions")
+    tab.click("Latest editions")
+    expect tab.count(css(".edition")) == 5
+  })
+}
+
 test "an author previews and publishes a first edition" with test_tabs {
   play(() => {
     ann = start_course("ann")

@@ -154,7 +154,7 @@ fn forecasts_for(db: State, user: User, outline: Outline, now: Moment) -> List<F
 pub fn editions_if_published(db: State, outline: Outline, now: Moment) -> List<Edition> {
   drafted = Edition {
     number: outline.number,
-    lessons: outline.lessons,
+    lessons: Frozen.of(outline.lessons),
     note: "",
     published_at: now,
   }

@@ -7,7 +7,7 @@ pub fn day(number: Int) -> Moment { Moment.epoch() + 24h * number }
 
 // Editions come out every ten days.
 pub fn edition(number: Int, lessons: [Lesson]) -> Edition {
-  Edition { number, lessons, note: "", published_at: day(number * 10) }
+  Edition { number, lessons: Frozen.of(copy lessons), note: "", published_at: day(number * 10) }
 }
 
 pub fn finished(taken: Lesson, edition: Int = 1, on_day: Int = 11) -> Work {

@@ -160,7 +160,12 @@ fn position_if_unchanged(lessons: [Lesson], seen: Seen<Lesson>) -> Int {
 }
 
 fn published_skills(db: State, course_id: Str) -> List<Skill> {
-  skills_of(db.editions_of(course_id).flat_map(edition => edition.lessons))
+  var skills = Set<Skill>()
+  for edition in db.editions_of(course_id) {
+    for lesson in edition.lessons { skills.extend(lesson.skills) }
+  }
+
+  skills.into_list()
 }
 
 // Matches typed names with the skills of earlier editions, and of the draft's other lessons.

@@ -22,7 +22,7 @@ pub type Query =
   | own_courses
   | own_course
   | workbench
-  | history
+  | history(through: Int?)
   | members
   | preview
   | comparison(learner_id: Text)
@@ -33,7 +33,7 @@ type Reply =
   | own_courses(List<courses.OwnCourse>)
   | own_course(courses.OwnCourse)
   | workbench(drafting.Workbench)
-  | history(List<publishing.PublishedEdition>)
+  | history(publishing.History)
   | members(List<cohort.Member>)
   | preview(cohort.Preview)
   | comparison(cohort.Comparison)
@@ -47,7 +47,7 @@ fn reply_to(query: Query, user: User, db: State, now: Now, id: Text) -> Reply {
     :own_courses => :own_courses(courses.mine(user, db))
     :own_course => :own_course(courses.one(user, db, id))
     :workbench => :workbench(drafting.workbench(user, db, id))
-    :history => :history(publishing.history(user, db, id))
+    :history(through) => :history(publishing.history(user, db, id, through))
     :members => :members(cohort.members(user, db, id))
     :preview => :preview(cohort.preview(user, db, now, id))
     :comparison(learner_id) => :comparison(cohort.comparison(user, db, now, id, learner_id))

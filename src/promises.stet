@@ -129,7 +129,7 @@ pub fn the_previewed_path_comes_true(
   outline = drafting.outline_of(db, author, course_id)
   planned = Edition {
     number: outline.number,
-    lessons: outline.lessons,
+    lessons: Frozen.of(outline.lessons),
     note: "",
     published_at: previewed_at,
   }

@@ -15,13 +15,26 @@ pub data PublishedEdition {
   published_at: Moment,
 }
 
-// Gives the oldest first.
-export query history(user: User, db: State, course_id: Text) -> List<PublishedEdition> {
+fn published(edition: Edition) -> PublishedEdition {
+  Edition { number, lessons, note, published_at } = edition
+  PublishedEdition { number, lessons, note, published_at }
+}
+
+// `editions` has the oldest first, and `previous` is the one before those.
+pub data History { editions: List<PublishedEdition>, previous: PublishedEdition? }
+
+const editions_per_page = 5
+
+// Gives the last few editions, or those that end with number `through`.
+export query history(user: User, db: State, course_id: Text, through: Int?) -> History {
   _ = access.own_course(db, user, course_id)
-  db.editions_of(course_id).map(edition => {
-    Edition { number, lessons, note, published_at } = edition
-    PublishedEdition { number, lessons, note, published_at }
-  })
+  last = through else db.current_number(course_id)
+  editions = db.editions_of(course_id).filter(edition => edition.number <= last)
+  start = max(editions.size - editions_per_page, 0)
+  History {
+    editions: editions[start..].map(published),
+    previous: editions[..start].last().map(published),
+  }
 }
 
 // Returns why the outline can't be published, or none if it can.
@@ -58,7 +71,7 @@ export mutation publish(user: User, edit db: State, now: Now, seen: Seen<Outline
   claim if succeeds {
     db.editions.count_in(:under(shown.course_id)) == shown.number
       and db.editions.row((shown.course_id, shown.number))
-        == Edition { number: shown.number, lessons: shown.lessons, note, published_at: now }
+        == Edition { number: shown.number, lessons: Frozen.of(shown.lessons), note, published_at: now }
   }
 
   outline = drafting.outline_of(db, user, seen.value.course_id)
@@ -69,6 +82,7 @@ export mutation publish(user: User, edit db: State, now: Now, seen: Seen<Outline
   if obstacle(db, outline) is some(reason) { fail calls.invalid(reason) }
 
   Outline { course_id, number, lessons } = outline
-  db.editions.insert((course_id, number), Edition { number, lessons, note, published_at: now })
+  edition = Edition { number, lessons: Frozen.of(lessons), note, published_at: now }
+  db.editions.insert((course_id, number), edition)
   db.drafts.remove(course_id)
 }
