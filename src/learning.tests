@@ -1,6 +1,7 @@
 import calls { ExportCall }
 import server/scenarios { TestClient, wait }
 import ./account { joined }
+import ./courses
 import ./credit { Status }
 import ./drafting { Author, start_course }
 import ./main { play }
@@ -114,5 +115,25 @@ test "a course isn't listed or open until it's published" {
     expect bo.send(Server.learning.catalog()).is_empty()
     expect bo.send(Server.learning.journey(ann.course_id)) fails e and e.kind is :not_found
     expect bo.send(Server.learning.enroll(ann.course_id)) fails e and e.kind is :not_found
+  })
+}
+
+// Their titles count up from `first`.
+pub fn publish_courses(author: TestClient, count: Int, first: Int = 1) {
+  for number in first..first + count {
+    details = CourseDetails { title: "{number}", summary: "" }
+    course = Author { client: author, course_id: author.send(Server.courses.create(details)) }
+    course.add("Latte art", 30, "Pouring")
+    publish_draft(course)
+  }
+}
+
+test "the catalog stops growing, however many courses someone else publishes" {
+  play(() => {
+    (ann, bo) = (joined("ann"), joined("bo"))
+    publish_courses(ann, 40, first: 100)
+    size = bo.post_call(Server.learning.catalog()).body.size
+    publish_courses(ann, 10, first: 200)
+    expect bo.post_call(Server.learning.catalog()).body.size == size
   })
 }
