@@ -16,15 +16,16 @@ pub spec fn is_no_such_course(refusal: calls.CallError) -> Bool {
 
 // ## What's open to everyone who is signed in
 
-// Gives the newest first.
-pub fn published_courses(db: State) -> List<Course> {
-  claim if db.is_valid() {
-    every course in result {
-      db.courses.row(course.id) is not none and db.current_number(course.id) > 0
-    }
+// Gives up to `limit` that the user isn't taking, newest first, from those older than `before`.
+pub fn other_course_ids(db: State, user: User, before: Text?, limit: Int) -> List<Text> {
+  var ids = List<Text>()
+  for row in db.editions.all_by(it => it.course_id).before(before).reversed() {
+    if ids.size >= limit { break }
+    (course_id, _) = row.key()
+    if not is_enrolled(db, user, course_id) { ids.push(course_id) }
   }
 
-  db.courses.all().reversed().values().filter(course => db.current_number(course.id) > 0)
+  ids
 }
 
 pub fn published_course(db: State, course_id: Str) -> Course {
@@ -45,7 +46,7 @@ pub fn current_edition(db: State, course_id: Str) -> Edition {
 
 // The courses that the user has written, newest first.
 pub fn own_courses(db: State, user: User) -> List<Course> {
-  db.courses.all().reversed().values().filter(course => course.author_id == user.id)
+  db.courses.all_with_key(it => it.author_id, user.id).reversed().values()
 }
 
 pub fn own_course(db: State, user: User, course_id: Str) -> Course {
@@ -82,6 +83,12 @@ pub fn learner_ids(db: State, user: User, course_id: Str) -> List<Text> {
 
 pub fn is_enrolled(db: State, user: User, course_id: Str) -> Bool {
   db.enrollments.has((course_id, user.id))
+}
+
+// Gives the newest first.
+pub fn enrolled_course_ids(db: State, user: User) -> List<Text> {
+  keys = db.enrollments.all_with_key(it => it.learner_id, user.id).reversed().keys()
+  keys.map(((course_id, _)) => course_id)
 }
 
 pub fn edition_to_take(db: State, user: User, course_id: Str) -> Edition {

@@ -224,7 +224,9 @@ fn Scene.expect_own_screens(self, who: Who) {
   next = @current.lessons.first_where(lesson => not covers(transcript.ticks, lesson))
   expect journey.course.next_lesson == next.map(lesson => Text(lesson.title))
   expect journey.course.is_enrolled == transcript.is_enrolled
-  expect learner.client.send(Server.learning.catalog()) == [journey.course]
+  catalog = learner.client.send(Server.learning.catalog(none))
+  expect catalog.taking + catalog.others == [journey.course]
+  expect catalog.others.is_empty() == transcript.is_enrolled
 }
 
 fn Scene.expect_authors_screens(self) {

@@ -1,7 +1,7 @@
 import test_tabs { css }
 import server/scenarios { wait }
 import ./account { joined }
-import ./learning { enrolled, every_lesson }
+import ./learning { enrolled, every_lesson, publish_courses }
 import ./main { play }
 import ./publishing { publish_draft, reorganize, running_course }
 
@@ -27,6 +27,27 @@ test "a learner finds a course, enrolls, checks off a lesson and leaves" with te
     tab.click("Leave course")
     tab.click("Leave")
     expect tab.is_visible("Enroll")
+  })
+}
+
+test "a learner's own courses are always listed, and the others 30 at a time" with test_tabs {
+  play(() => {
+    ann = running_course()
+    bo = enrolled("bo", ann, [])
+    publish_courses(ann.client, 30)
+    tab = bo.client.open_tab("/")
+    expect tab.count(css(".others h3")) == 30 and not tab.is_visible("Older courses")
+
+    amy = running_course(name: "amy")
+    reorganize(amy)
+    publish_draft(amy)
+    wait(5s)
+    expect tab.texts(css(".taking small")) == ["By ann · 4 lessons · 2 h 10 min"]
+    expect tab.texts(css(".others h3")) == ["Barista basics"] + List.filled_by(29, i => "{30 - i}")
+    tab.click("Older courses")
+    expect tab.texts(css(".others h3")) == ["1"] and not tab.is_visible("Older courses")
+    tab.click("Newest courses")
+    expect tab.count(css(".others h3")) == 30
   })
 }
 

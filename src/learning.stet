@@ -22,6 +22,9 @@ pub data Listing {
   next_lesson: Text?,
 }
 
+// `others` is one page of the rest. If there are older ones, pass `next_page` as `before`.
+pub data Catalog { taking: List<Listing>, others: List<Listing>, next_page: Text? }
+
 // `note` and `published_at` are the current edition's, and `history` has the newest first.
 pub data Journey {
   course: Listing,
@@ -37,6 +40,12 @@ pub spec fn is_true_listing(shown: Listing, db: State, user: User) -> Bool {
     and access.work(db, user, shown.id, user.id) returns work
     and db.editions_of(shown.id) returns _
     and is_progress(shown.progress, db.editions_of(shown.id), work)
+}
+
+pub spec fn are_true_listings(shown: [Listing], db: State, user: User) -> Bool {
+  every course in shown {
+    db.is_published(course.id) and is_true_listing(course, db, user)
+  }
 }
 
 fn listing(db: State, user: User, course: Course) -> Listing {
@@ -60,14 +69,29 @@ fn listing(db: State, user: User, course: Course) -> Listing {
   }
 }
 
-export query catalog(user: User, db: State) -> List<Listing> {
+fn listings(db: State, user: User, course_ids: [Text]) -> List<Listing> {
+  claim if succeeds { result.size == course_ids.size }
+  claim if succeeds and db.is_valid() { are_true_listings(result, db, user) }
+
+  course_ids.map(id => listing(db, user, access.published_course(db, id)))
+}
+
+const courses_per_page = 30
+
+export query catalog(user: User, db: State, before: Text?) -> Catalog {
+  claim if succeeds { result.others.size <= courses_per_page }
   claim if succeeds and db.is_valid() {
-    every shown in result {
-      db.is_published(shown.id) and is_true_listing(shown, db, user)
-    }
+    are_true_listings(result.taking, db, user) and are_true_listings(result.others, db, user)
   }
 
-  access.published_courses(db).map(course => listing(db, user, course))
+  var other_ids = access.other_course_ids(db, user, before, courses_per_page + 1)
+  has_older = other_ids.size > courses_per_page
+  other_ids.truncate(courses_per_page)
+  Catalog {
+    taking: listings(db, user, access.enrolled_course_ids(db, user)),
+    others: listings(db, user, other_ids),
+    next_page: if has_older { other_ids.last() } else { none },
+  }
 }
 
 export query journey(user: User, db: State, course_id: Text) -> Journey {

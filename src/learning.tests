@@ -112,7 +112,8 @@ test "someone who leaves can't check lessons off, and finds their work when they
 test "a course isn't listed or open until it's published" {
   play(() => {
     (ann, bo) = (start_course("ann"), joined("bo"))
-    expect bo.send(Server.learning.catalog()).is_empty()
+    expect bo.send(Server.learning.catalog(none))
+      == Catalog { taking: [], others: [], next_page: none }
     expect bo.send(Server.learning.journey(ann.course_id)) fails e and e.kind is :not_found
     expect bo.send(Server.learning.enroll(ann.course_id)) fails e and e.kind is :not_found
   })
@@ -132,8 +133,8 @@ test "the catalog stops growing, however many courses someone else publishes" {
   play(() => {
     (ann, bo) = (joined("ann"), joined("bo"))
     publish_courses(ann, 40, first: 100)
-    size = bo.post_call(Server.learning.catalog()).body.size
+    size = bo.post_call(Server.learning.catalog(none)).body.size
     publish_courses(ann, 10, first: 200)
-    expect bo.post_call(Server.learning.catalog()).body.size == size
+    expect bo.post_call(Server.learning.catalog(none)).body.size == size
   })
 }

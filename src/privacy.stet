@@ -17,7 +17,7 @@ import ./state { Draft, State }
 
 // Every query that reads courses. Add a case for each new one.
 pub type Query =
-  | catalog
+  | catalog(before: Text?)
   | journey
   | own_courses
   | own_course
@@ -28,7 +28,7 @@ pub type Query =
   | comparison(learner_id: Text)
 
 type Reply =
-  | catalog(List<learning.Listing>)
+  | catalog(learning.Catalog)
   | journey(learning.Journey)
   | own_courses(List<courses.OwnCourse>)
   | own_course(courses.OwnCourse)
@@ -42,7 +42,7 @@ type Reply =
 
 fn reply_to(query: Query, user: User, db: State, now: Now, id: Text) -> Reply {
   match query {
-    :catalog => Reply.catalog(learning.catalog(user, db))
+    :catalog(before) => Reply.catalog(learning.catalog(user, db, before))
     :journey => :journey(learning.journey(user, db, id))
     :own_courses => :own_courses(courses.mine(user, db))
     :own_course => :own_course(courses.one(user, db, id))
@@ -87,7 +87,7 @@ pub fn an_unpublished_course_is_not_found(
 ) -> ProofOnly<Bool> fails nothing {
   claim result
 
-  if query is :catalog | :own_courses { return proof_only(true) }
+  if query is :catalog(_) | :own_courses { return proof_only(true) }
   is_theirs = db.courses.get(course_id)?.author_id == user.id
   if is_theirs or db.editions.count_under(course_id) > 0 { return proof_only(true) }
   reply = reply_to(query, user, db, now, course_id)

@@ -24,18 +24,43 @@ pub data Enrollment { enrolled_at: Moment }
 pub type State {
   // By user id. Show these to others, and not email addresses.
   pub names: store.Table<Text, UserName> = store.Table(),
-  pub courses: store.Table<Text, Course> = store.Table(),  // by id
+  pub courses: store.Table<Text, Course, store.InMemory, CourseIndexes> = store.Table(),  // by id
 
   // By course. There's no row until the author changes something.
   pub drafts: store.Table<Text, Private<Draft>> = store.Table(),
-  pub editions: store.Table<(Text, Int), Edition> = store.Table(),         // by course and number
-  pub enrollments: store.Table<(Text, Text), Enrollment> = store.Table(),  // by course and learner
+
+  // By course and number.
+  pub editions: store.Table<(Text, Int), Edition, store.InMemory, EditionIndexes> = store.Table(),
+
+  // By course and learner.
+  pub enrollments: store.Table<(Text, Text), Enrollment, store.InMemory, EnrollmentIndexes> = store.Table(),
 
   // By course, learner, edition and lesson.
   pub work: store.Table<(Text, Text, Int, Text), Private<Work>> = store.Table(),
 }
 
 pub State is store.Tables
+
+pub data CourseIndexes { author_id: store.Index<Text> }
+
+pub CourseIndexes is store.Indexes<Text, Course> {
+  fn add_keys(edit self, _id: Text, course: Course) { @author_id.add(course.author_id) }
+}
+
+// This has each published course once.
+pub data EditionIndexes { course_id: store.Index<Text> }
+
+pub EditionIndexes is store.Indexes<(Text, Int), Edition> {
+  fn add_keys(edit self, key: (Text, Int), _edition: Edition) {
+    if key is (course_id, 1) { @course_id.add(course_id) }
+  }
+}
+
+pub data EnrollmentIndexes { learner_id: store.Index<Text> }
+
+pub EnrollmentIndexes is store.Indexes<(Text, Text), Enrollment> {
+  fn add_keys(edit self, key: (Text, Text), _enrollment: Enrollment) { @learner_id.add(key.1) }
+}
 
 // Gives the oldest first.
 pub fn State.editions_of(self, course_id: Str) -> List<Edition> {

@@ -5,14 +5,14 @@ import ./layout { Shell }
 import ./parts { lesson_count, study_time }
 import ./progress_views { ProgressFigures }
 
-view LearnScreen() at "/" in Shell {
-  live catalog = await Server.learning.catalog()
-  live taking = @catalog.filter(course => course.is_enrolled)
-  live others = @catalog.filter(course => not course.is_enrolled)
+view LearnScreen(before: Text?) at "/" in Shell {
+  live catalog = await Server.learning.catalog(before)
+  live taking = @catalog.taking
+  live others = @catalog.others
 
   <title>"Your courses"</title>
   <h1>"Your courses"</h1>
-  if @catalog.is_empty() {
+  if @taking.is_empty() and @others.is_empty() and before is none {
     <div class="empty">
       <Icon name={icons.graduation_cap}/>
       <h2>"No course has been published yet"</h2>
@@ -25,12 +25,16 @@ view LearnScreen() at "/" in Shell {
       for course in @taking { <CourseCard course={course}/> }
     </ul>
   }
-  if not @others.is_empty() {
+  if not @others.is_empty() or before is not none {
     <section>
       <h2>"Open to enroll"</h2>
       <ul class="course-cards others">
         for course in @others { <CourseCard course={course}/> }
       </ul>
+      <div class="row">
+        if before is not none { <a href="/">"Newest courses"</a> }
+        if @catalog.next_page is some(last_id) { <a href="/?before={last_id}">"Older courses"</a> }
+      </div>
     </section>
   }
 }
