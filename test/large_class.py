@@ -1,0 +1,41 @@
+#!/usr/bin/env python3
+"""Compares how long an author waits for her learners' figures, in courses with the most skills."""
+import time
+
+from built_server import Member, check_off, publish, running
+
+
+def running_course(author, learners, lessons_done):
+    course_id = author.call("courses/create", details={"title": "Everything", "summary": ""})
+    for number in range(200):
+        skills = [f"Skill {number:03}.{i:02}" for i in range(30)]
+        details = {"title": f"Lesson {number}", "minutes": 5, "skills": skills, "notes": ""}
+        author.call("drafting/add_lesson", course_id=course_id, details=details)
+
+    lessons = publish(author, course_id)
+    for learner in learners:
+        learner.call("learning/enroll", course_id=course_id)
+        check_off(learner, course_id, lessons[:lessons_done])
+
+    author.call("drafting/move_lesson", course_id=course_id, id=lessons[1]["id"], next_id=lessons[0]["id"])
+    return course_id
+
+
+def seconds_for(author, course_id):
+    start = time.perf_counter()
+    author.call("cohort/preview", course_id=course_id)
+    return time.perf_counter() - start
+
+
+with running():
+    author, learners = Member("ann"), [Member(f"learner{number}") for number in range(12)]
+    courses = {
+        "one lesson left": running_course(author, learners, 199),
+        "finished": running_course(author, learners, 200),
+    }
+
+    # The courses take turns, and each keeps its best time, so a busy machine doesn't skew this.
+    rounds = [{name: seconds_for(author, course_id) for name, course_id in courses.items()} for _ in range(7)]
+    best = {name: round(min(times[name] for times in rounds), 3) for name in courses}
+    print(best)
+    assert max(best.values()) < 3 * best["one lesson left"], best
