@@ -4,8 +4,8 @@
 // publishing has no learners to convert, and can't miss one who finished a moment ago.
 part proofs/standing
 
-import ../share/syllabus { Edition, Lesson }
-import ./credit { Status, Step, Work, due_status, earns, has_learned_all }
+import ../share/syllabus { Edition, Lesson, Skill }
+import ./credit { Status, Work, due_status, earns, has_learned, has_learned_all }
 
 // The first edition that a learner completed, and when.
 pub data Finish { edition: Int, at: Moment }
@@ -107,11 +107,65 @@ pub spec fn is_as_forecast(real: Progress, forecast: Progress, new_number: Int) 
     and (real.finish == forecast.finish or real.finish?.edition == new_number)
 }
 
-fn completes(edition: Edition, work: [Work]) -> Bool {
-  claim result == has_completed(edition, work)
+// The edition and the date of the work that earned a skill.
+data Earned { edition: Int, at: Moment }
 
-  covered = credit.covered_skills(work.filter(finished => finished.edition <= edition.number))
-  edition.lessons.all(lesson => credit.is_covered(lesson, covered))
+spec fn is_earned_by(earned: Map<Skill, Earned>, work: [Work]) -> Bool {
+  every skill: Skill {
+    if earned.get(skill) is some(first) {
+      any finished in work {
+        earns(finished, skill, work)
+          and finished.edition == first.edition
+          and finished.done_at == first.at
+      }
+    } else {
+      not has_learned(work, skill)
+    }
+  }
+}
+
+fn earned_skills(work: [Work]) -> Map<Skill, Earned> {
+  claim is_earned_by(result, work)
+
+  oldest_first = work.sorted_by(finished => (finished.edition, finished.done_at))
+  var earned = Map<Skill, Earned>()
+  for i, finished in oldest_first {
+    invariant is_earned_by(earned, oldest_first[..i])
+
+    add_new_skills(edit earned, finished)
+  }
+
+  earned
+}
+
+fn add_new_skills(edit earned: Map<Skill, Earned>, finished: Work) {
+  claim every skill: Skill {
+    if finished.skills.has(skill) and not (old earned).has(skill) {
+      earned.get(skill) == Earned { edition: finished.edition, at: finished.done_at }
+    } else {
+      earned.get(skill) == (old earned).get(skill)
+    }
+  }
+
+  for skill in finished.skills {
+    if earned.has(skill) { continue }
+    earned[skill] = Earned { edition: finished.edition, at: finished.done_at }
+  }
+}
+
+fn completes(edition: Edition, earned: Map<Skill, Earned>) -> Bool {
+  claim every work: List<Work> {
+    if is_earned_by(earned, work) { result == has_completed(edition, work) }
+  }
+
+  // Most learners lack the last lessons, so it's quickest to begin there.
+  lacking = edition.lessons.find_last_where(lesson => {
+    not lesson.skills.all(
+      skill => earned.get(skill) is some(first) and first.edition <= edition.number
+    )
+  })
+
+  lacking is none
 }
 
 // `editions` has the oldest first.
@@ -119,22 +173,19 @@ pub fn finish(editions: [Edition], work: [Work]) -> Finish? {
   claim (result is not none) == has_finished(editions, work)
   claim is_finish(result, editions, work)
 
-  completed = try editions.first_where(edition => completes(edition, work))
-  Finish { edition: completed.number, at: completed_at(completed, work) }
+  earned = earned_skills(work)
+  completed = try editions.first_where(edition => completes(edition, earned))
+  Finish { edition: completed.number, at: completed_at(completed, earned) }
 }
 
-fn completed_at(edition: Edition, work: [Work]) -> Moment {
-  claim is_completion_date(result, edition, work)
-
-  steps = credit.path(edition, work)
-  sources = steps.flat_map(step => step.sources)
-  proof sources_are_what_counts(steps, edition, work)
-  prove every source in sources {
-    any step in steps { step.sources.has(source) }
+fn completed_at(edition: Edition, earned: Map<Skill, Earned>) -> Moment {
+  claim every work: List<Work> {
+    if is_earned_by(earned, work) { is_completion_date(result, edition, work) }
   }
 
-  last_work = sources.map(source => source.lesson.done_at).max() else edition.published_at
-  max(last_work, edition.published_at)
+  skills = edition.lessons.flat_map(lesson => lesson.skills)
+  dates = skills.map(skill => earned.get(skill)?.at else panic("the edition was completed"))
+  max(dates.max() else edition.published_at, edition.published_at)
 }
 
 // Gives a learner's progress in the last of `editions`.

@@ -1,25 +1,6 @@
 // Lemmas for the claims in standing.stet and promises.stet.
 part of standing
 
-proof fn sources_are_what_counts(steps: [Step], edition: Edition, work: [Work]) {
-  require credit.is_path(steps, edition, work)
-  claim every step in steps {
-    every source in step.sources {
-      any finished in work {
-        counts_toward(edition, finished, work) and finished.done_at == source.lesson.done_at
-      }
-    }
-  }
-
-  claim every finished in work {
-    if counts_toward(edition, finished, work) {
-      any step in steps {
-        any source in step.sources { source.lesson.done_at == finished.done_at }
-      }
-    }
-  }
-}
-
 proof fn later_work_moves_no_date(
   edition: Edition,
   at: Moment,
