@@ -124,3 +124,16 @@ test "a screen that's behind can't split or merge a lesson that has changed" wit
     expect ann.client.send(merging) fails e and e.code == "changed_elsewhere"
   })
 }
+
+test "a lesson isn't moved to the end when the one that it was put before has gone" with scenarios {
+  play(() => {
+    ann = start_course("ann")
+    for title in ["A", "B", "C"] { ann.add(title, 10, title) }
+    moving =
+      Server.drafting.move_lesson(ann.course_id, ann.lesson("B").id, ann.lesson(each("A", "B")).id)
+    ann.remove("A")
+    reply = ann.client.post_call(moving)
+    expect ann.titles() == ["B", "C"]
+    expect reply.contains("The draft has changed, so that lesson wasn't moved.")
+  })
+}
