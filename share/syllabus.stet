@@ -24,7 +24,12 @@ pub data Lesson { key id: Text, title: Title, minutes: Minutes, skills: Skills, 
 
 // A course's editions are numbered from 1. `note` is what the author told learners about this one.
 // A standing comes from every edition, so the lessons are Frozen, and reading them copies nothing.
-pub data Edition { key number: Int, lessons: Frozen<List<Lesson>>, note: Summary, published_at: Moment }
+pub data Edition {
+  key number: Int,
+  lessons: Frozen<List<Lesson>>,
+  note: Summary,
+  published_at: Moment,
+}
 
 pub fn total_minutes(lessons: [Lesson]) -> Int { lessons.sum(lesson => lesson.minutes) }
 

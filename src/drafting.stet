@@ -68,10 +68,17 @@ export mutation remove_lesson(user: User, edit db: State, course_id: Text, seen:
   save(edit db, user, course_id, lessons)
 }
 
+// The last lesson is just before none.
+pub spec fn is_just_before(lessons: [Lesson], id: Text, next_id: Text?) -> Bool {
+  any i, lesson in lessons { lesson.id == id and lessons.get(i + 1)?.id == next_id }
+}
+
 export mutation move_lesson(user: User, edit db: State, course_id: Text, id: Text, next_id: Text?) {
   claim if succeeds {
     is_permutation(db.drafted_lessons(course_id), old db.drafted_lessons(course_id))
   }
+
+  claim if succeeds { is_just_before(db.drafted_lessons(course_id), id, next_id) }
 
   var lessons = access.draft(db, user, course_id)
   from = position_of(lessons, id)

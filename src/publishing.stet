@@ -70,8 +70,12 @@ export mutation publish(user: User, edit db: State, now: Now, seen: Seen<Outline
 
   claim if succeeds {
     db.editions.count_in(:under(shown.course_id)) == shown.number
-      and db.editions.row((shown.course_id, shown.number))
-        == Edition { number: shown.number, lessons: Frozen.of(shown.lessons), note, published_at: now }
+      and db.editions.row((shown.course_id, shown.number)) == Edition {
+        number: shown.number,
+        lessons: Frozen.of(shown.lessons),
+        note,
+        published_at: now,
+      }
   }
 
   outline = drafting.outline_of(db, user, seen.value.course_id)

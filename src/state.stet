@@ -33,7 +33,8 @@ pub type State {
   pub editions: store.Table<(Text, Int), Edition, store.InMemory, EditionIndexes> = store.Table(),
 
   // By course and learner.
-  pub enrollments: store.Table<(Text, Text), Enrollment, store.InMemory, EnrollmentIndexes> = store.Table(),
+  pub enrollments: store.Table<(Text, Text), Enrollment, store.InMemory, EnrollmentIndexes> =
+    store.Table(),
 
   // By course, learner, edition and lesson.
   pub work: store.Table<(Text, Text, Int, Text), Private<Work>> = store.Table(),

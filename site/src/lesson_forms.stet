@@ -73,7 +73,11 @@ view SkillsField(edit skills: Draft<Skills>, known: [Skill]) {
       form-part={edit @skills}
       allows_custom={true}
       no_options={
-        if @is_chosen { "This lesson has that skill" } else { "Press Enter to add this as a new skill" }
+        if @is_chosen {
+          "This lesson has that skill"
+        } else {
+          "Press Enter to add this as a new skill"
+        }
       }
       chosen={@skills.map(skill => option_for(skill.text()))}
       options={@offered.map(skill => option_for(skill))}
