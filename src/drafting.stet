@@ -82,6 +82,10 @@ export mutation move_lesson(user: User, edit db: State, course_id: Text, id: Tex
 
   var lessons = access.draft(db, user, course_id)
   from = position_of(lessons, id)
+  if next_id is some(next) and (next == id or not lessons.any(lesson => lesson.id == next)) {
+    fail calls.invalid("The draft has changed, so that lesson wasn't moved.")
+  }
+
   syllabus.move_lesson(edit lessons, from, next_id)
   save(edit db, user, course_id, lessons)
 }
