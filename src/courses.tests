@@ -1,5 +1,5 @@
 import test_tabs { css, open_tab }
-import server/scenarios { anonymous }
+import server/scenarios { anonymous, wait }
 import ./account { join_by_form, joined }
 import ./drafting { start_course }
 import ./main { play }
@@ -33,5 +33,19 @@ test "an author renames a course, and deletes it" with scenarios, test_tabs {
     tab.click("Delete course")
     tab.click("Delete")
     expect tab.is_visible("You haven't written a course yet")
+  })
+}
+
+test "a Delete that arrives late doesn't take a lesson that was added since"
+    with scenarios, test_tabs {
+  play(() => {
+    ann = start_course("ann")
+    tab = ann.client.open_tab("/teach/{ann.course_id}/draft")
+    tab.click("Delete course")
+    tab.set_network(:late_request(5s))
+    tab.click("Delete")
+    ann.add("Latte art", 30, "Pouring")
+    wait(15s)
+    expect ann.titles() == ["Latte art"] and tab.has_text(css("body"), "has changed since")
   })
 }
