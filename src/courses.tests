@@ -1,5 +1,6 @@
 import test_tabs { css, open_tab }
 import server/scenarios { anonymous, wait }
+import ../share/syllabus { Lesson }
 import ./account { join_by_form, joined }
 import ./drafting { start_course }
 import ./main { play }
@@ -47,5 +48,34 @@ test "a Delete that arrives late doesn't take a lesson that was added since"
     ann.add("Latte art", 30, "Pouring")
     wait(15s)
     expect ann.titles() == ["Latte art"] and tab.has_text(css("body"), "has changed since")
+  })
+}
+
+// Each has the clicks that lead to the question, and the one that answers it.
+const ways_to_drop_a_lesson: List<(List<Text>, Text)> = [
+  (["Change Latte art", "Remove…"], "Remove"),
+  (["Discard changes"], "Discard"),
+  (["Delete course"], "Delete"),
+]
+
+test "nothing drops a lesson that's been edited since it asked, until it's told again"
+    with scenarios, test_tabs {
+  play(() => {
+    ann = start_course("ann")
+    ann.add("Latte art", 30, "Pouring")
+    tab = ann.client.open_tab("/teach/{ann.course_id}/draft")
+    (clicks, answer) = ways_to_drop_a_lesson[each(0..3)]
+    for label in clicks { tab.click(label) }
+
+    was = ann.lesson("Latte art")
+    edited = Lesson { ..was, notes: "Bring a jug." }
+    _ = ann.client.send(Server.drafting.update_lesson(ann.course_id, was.id, Edit.of(was, edited)))
+    wait(each(0s, 5s))
+    tab.click(answer)
+    wait(5s)
+    expect ann.outline().lessons == [edited]
+
+    for label in clicks + [answer] { tab.click(label) }
+    expect not ann.client.post_call(Server.drafting.workbench(ann.course_id)).contains("Latte art")
   })
 }
