@@ -109,6 +109,10 @@ test "an author can't tell someone who has left from someone who never enrolled"
     _ = ann.client.post_call(Server.cohort.preview(ann.course_id))
     _ = ann.client.post_call(Server.cohort.comparison(ann.course_id, bo_id))
     publish_draft(ann)
+    whole = Seen.of(ann.lesson("Pulling espresso"))
+    ann.client.send(Server.drafting.split_lesson(ann.course_id, whole, halves))
+    pair = Seen.of((ann.lesson("First half"), ann.lesson("Second half")))
+    ann.client.send(Server.drafting.merge_lessons(ann.course_id, pair, "Espresso"))
     ann.remove("Latte art")
   })
 }
@@ -140,7 +144,7 @@ fn try_as_author(caller: TestClient, author: Author, id: Text) -> List<Reply> {
   [
     caller.post_call(Server.courses.one(id)),
     caller.post_call(Server.courses.update(id, Edit.of(details, details))),
-    caller.post_call(Server.courses.delete(id)),
+    caller.post_call(Server.courses.delete(Seen.of(outline))),
     caller.post_call(Server.drafting.workbench(id)),
     caller.post_call(Server.drafting.add_lesson(id, details_of("Tea", 5, "Steeping"))),
     caller.post_call(Server.drafting.update_lesson(id, first.id, Edit.of(first, second))),

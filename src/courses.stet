@@ -1,8 +1,9 @@
 // An author's courses.
-import calls { Edit }
+import calls { Edit, Seen }
 import server/backend { Tx, User }
 import ../share/syllabus { CourseDetails }
 import ./access
+import ./drafting { Outline }
 import ./state { Course, State }
 
 // `edition` is 0 until the course is published.
@@ -43,12 +44,15 @@ export mutation update(
   course.details
 }
 
-export mutation delete(user: User, edit db: State, id: Text) {
-  _ = access.own_course(db, user, id)
+// `seen` is the draft that goes with the course.
+export mutation delete(user: User, edit db: State, seen: Seen<Outline>) {
+  id = seen.value.course_id
+  outline = drafting.outline_of(db, user, id)
   if db.current_number(id) != 0 {
     fail calls.invalid("This course has been published, so it can't be deleted.")
   }
 
+  seen.check_unchanged(outline)
   db.drafts.remove(id)
   db.courses.remove(id)
 }

@@ -23,10 +23,13 @@ test "an author starts a course, and only she has it in her list" with scenarios
   })
 }
 
-test "an author renames a course, and deletes it" with scenarios, test_tabs {
+test "an author revises and renames a course, and deletes it" with scenarios, test_tabs {
   play(() => {
-    tab = start_course("ann").client.open_tab("/teach")
+    ann = start_course("ann")
+    ann.add("Latte art", 30, "Pouring")
+    tab = ann.client.open_tab("/teach")
     tab.click("Barista basics")
+    for label in ["Change Latte art", "Remove…", "Remove"] { tab.click(label) }
     tab.click("Edit details")
     tab.type("Title", "Coffee")
     tab.click("Save")

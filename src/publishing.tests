@@ -77,7 +77,7 @@ test "an edition is published once, even if that's sent again after a restart" {
 test "a published course can't be deleted" {
   play(() => {
     ann = running_course()
-    expect ann.client.send(Server.courses.delete(ann.course_id)) fails e
+    expect ann.client.send(Server.courses.delete(Seen.of(ann.outline()))) fails e
       and e.message == "This course has been published, so it can't be deleted."
   })
 }

@@ -23,13 +23,13 @@ pub fn config() -> http.Config {
 pub fn add(edit router: backend.Router) {
   account.add_routes(edit router)
   cohort.add_routes(edit router)
-  courses.add_routes(edit router)
   learning.add_routes(edit router)
   people.add_routes(edit router)
   reset.add_routes(edit router)
 
-  // Publishing or discarding sends the whole draft that the author saw, which can take 5 MB.
+  // Publishing, discarding and deleting send the whole draft that was seen, which can take 5 MB.
   router.with(http.Options { max_body: 8_000_000 }, group => {
+    courses.add_routes(edit group)
     drafting.add_routes(edit group)
     publishing.add_routes(edit group)
   })

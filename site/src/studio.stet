@@ -1,10 +1,12 @@
 // The frame around an author's screens for one course.
+import calls
 import editing { Draft }
 import icons { Icon }
 import router
 import widgets/dialog
 import widgets/tabs
 import ../../src/courses { OwnCourse }
+import ../../src/drafting { Outline }
 import ./layout { Field, FormButtons, FormDialog, Shell }
 
 table Section | label: Str {
@@ -31,7 +33,7 @@ pub view Studio(id: Text, children: view()) at "/teach/{id}" in Shell {
         <Icon name={icons.pencil}/>"Edit details"
       </button>
       if @course.edition == 0 {
-        <DeleteButton course={@course}/>
+        <DeleteCourse course={@course}/>
       } else {
         <a class="button ghost small" href="/courses/{id}">
           <Icon name={icons.graduation_cap}/>"Learner's view"
@@ -68,17 +70,25 @@ pub view EditionBadge(number: Int) {
   }
 }
 
-view DeleteButton(course: OwnCourse) {
+view DeleteCourse(course: OwnCourse) {
+  live bench = Server.drafting.workbench(course.id)
+
+  if @bench is some(bench) { <DeleteButton title={course.details.title} outline={bench.outline}/> }
+}
+
+view DeleteButton(title: Str, outline: Outline) {
+  live decision = calls.deciding_on(outline)
+
   <button
     class="ghost small"
     on.click={
       if await dialog.confirm(
-        "Delete {course.details.title}?",
+        "Delete {title}?",
         detail: "All of its draft goes with it.",
         accept: "Delete",
         is_destructive: true,
       ) {
-        await Server.courses.delete(course.id)
+        await Server.courses.delete(@decision.seen)
         router.replace("/teach")
       }
     }
