@@ -91,6 +91,17 @@ test "the updated path names the finished lessons behind each credit" with test_
   })
 }
 
+test "a learner who hasn't begun gets the author's note on a new edition" with test_tabs {
+  play(() => {
+    ann = running_course()
+    bo = enrolled("bo", ann, [])
+    reorganize(ann)
+    publish_draft(ann, note: "Bring oat milk.")
+    expect bo.client.open_tab("/courses/{ann.course_id}").texts(css(".edition-notice p"))
+      == ["Edition 2 came out on Mar 1, 2027.", "ann: “Bring oat milk.”"]
+  })
+}
+
 test "a graduate stays finished, and a new lesson is optional" with test_tabs {
   play(() => {
     ann = running_course()
