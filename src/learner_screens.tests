@@ -1,6 +1,7 @@
 import test_tabs { css }
 import server/scenarios { wait }
 import ./account { joined }
+import ./drafting { start_course }
 import ./learning { enrolled, every_lesson, publish_courses }
 import ./main { play }
 import ./publishing { publish_draft, reorganize, running_course }
@@ -99,6 +100,22 @@ test "a learner who hasn't begun gets the author's note on a new edition" with t
     publish_draft(ann, note: "Bring oat milk.")
     expect bo.client.open_tab("/courses/{ann.course_id}").texts(css(".edition-notice p"))
       == ["Edition 2 came out on Mar 1, 2027.", "ann: “Bring oat milk.”"]
+  })
+}
+
+test "every learner gets the current edition's note, whatever they've done" with test_tabs {
+  play(() => {
+    ann = start_course("ann")
+    for title in every_lesson[..2] { ann.add(title, 10, title) }
+    publish_draft(ann, note: "Note 1")
+    bo = enrolled("bo", ann, every_lesson[..each(0..=2)])
+    edition = each(1, 2)
+    if edition == 2 {
+      reorganize(ann)
+      publish_draft(ann, note: "Note 2")
+    }
+
+    expect bo.client.open_tab("/courses/{ann.course_id}").is_visible("ann: “Note {edition}”")
   })
 }
 
