@@ -33,7 +33,7 @@ view CourseScreen(id: Text) at "/courses/{id}" in Shell {
       "Enroll to check off lessons. {@course.author} will see your name and your progress."
     </p>
   }
-  if @journey.history.any(finished => finished.edition < @course.edition) {
+  if has_earlier_work(@journey) or not @journey.note.is_blank() {
     <EditionNotice journey={@journey}/>
   }
   <div class="with-aside">
@@ -68,6 +68,10 @@ view LeaveButton(course: Listing) {
   </button>
 }
 
+fn has_earlier_work(journey: Journey) -> Bool {
+  journey.history.any(finished => finished.edition < journey.course.edition)
+}
+
 view EditionNotice(journey: Journey) {
   <div class="alert primary edition-notice" role="status">
     <Icon name={icons.sparkles}/>
@@ -76,10 +80,10 @@ view EditionNotice(journey: Journey) {
         <strong>
           "Edition {journey.course.edition} came out on {locale.moment_date(journey.published_at)}. "
         </strong>
-        if journey.course.progress.finish is none {
-          "Every skill that you'd covered still counts."
-        } else {
+        if journey.course.progress.finish is not none {
           "You've finished this course, and no new edition changes that."
+        } else if has_earlier_work(journey) {
+          "Every skill that you'd covered still counts."
         }
       </p>
       if not journey.note.is_blank() {
