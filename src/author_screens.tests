@@ -163,6 +163,22 @@ test "the map joins the lessons that share skills, before and after publishing" 
   })
 }
 
+test "the keyboard can read a lesson that the map cuts short" with test_tabs {
+  play(() => {
+    ann = running_course()
+    reorganize(ann)
+    publish_draft(ann)
+    tab = ann.client.open_tab("/teach/{ann.course_id}/editions")
+    tab.focus("Editions")
+    for _ in 0..3 {
+      if not tab.is_focused(css(".earlier li:first-child")) { tab.press("tab") }
+    }
+
+    wait(1s)
+    expect tab.is_visible("Pulling espresso: Grinding, Dosing, and Tamping")
+  })
+}
+
 test "editions are shown five at a time, each beside the one before it" with test_tabs {
   play(() => {
     ann = running_course()
