@@ -179,6 +179,22 @@ test "the keyboard can read a lesson that the map cuts short" with test_tabs {
   })
 }
 
+test "on every screen of a course, whatever has a tooltip can take the focus" with test_tabs {
+  play(() => {
+    ann = course_with_class()
+    ann.remove("The till")
+    publish_draft(ann)
+    reorganize(ann)
+    id = ann.course_id
+    studio = ["", "/draft", "/preview", "/editions"].map(section => "/teach/{id}{section}")
+    for path in studio + ["/", "/teach", "/courses/{id}"] {
+      tab = ann.client.open_tab(path)
+      expect tab.count(css("[data-tip]:not(a):not(button):not([tabindex='0'])")) == 0
+      tab.close()
+    }
+  })
+}
+
 test "editions are shown five at a time, each beside the one before it" with test_tabs {
   play(() => {
     ann = running_course()
