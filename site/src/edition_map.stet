@@ -67,7 +67,7 @@ pub view EditionMap(before: [Lesson], after: [Lesson], number: Int) {
 }
 
 view MapLesson(lesson: Lesson, children: view()) {
-  <li data-tip="{lesson.title}: {locale.list(lesson.skills)}">
+  <li tabindex="0" data-tip="{lesson.title}: {locale.list(lesson.skills)}">
     <div>
       <strong>{lesson.title}</strong>
       <small>"{study_time(lesson.minutes)} · {lesson.skills.join(", ")}"</small>
