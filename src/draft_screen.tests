@@ -114,6 +114,17 @@ test "a lesson needs a skill and a length, and the form says so" with test_tabs 
   })
 }
 
+test "a new lesson's skills outlast a reload" with test_tabs {
+  play(() => {
+    tab = begin_lesson(start_course("ann"), "Loose leaf")
+    add_skill(tab, "Steeping")
+    wait(3s)
+    tab.reload()
+    tab.click("Add lesson")
+    expect tab.has_text(css("body"), "Steeping")
+  })
+}
+
 test "a lesson that's moved shows in its new place at once" with test_tabs {
   play(() => {
     ann = start_course("ann")
