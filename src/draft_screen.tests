@@ -125,6 +125,45 @@ test "a new lesson's skills outlast a reload" with test_tabs {
   })
 }
 
+type Interruption = reload | escape | cancel
+
+test "all that's entered in a lesson's form is kept until it's saved or canceled" with test_tabs {
+  set_time_limit(120s)
+  play(() => {
+    ann = start_course("ann")
+    ann.add("Tea", 10, "Boiling")
+    tab = ann.client.open_tab("/teach/{ann.course_id}/draft")
+    is_new = each(true, false)
+    opening: List<Text> = if is_new { ["Add lesson"] } else { ["Change Tea", "Edit…"] }
+    for label in opening { tab.click(label) }
+    tab.type("Title", "Loose leaf")
+    tab.type("Minutes", "25")
+    add_skill(tab, "Steeping")
+    tab.type("Notes for learners", "Bring a pot.")
+
+    interruption = each(Interruption.reload, :escape, :cancel)
+    match interruption {
+      :reload => tab.reload()
+      :escape => tab.press("escape")
+      :cancel => tab.click("Cancel")
+    }
+
+    for label in opening { tab.click(label) }
+    if interruption is :cancel {
+      expect tab.value("Title") == if is_new { "" } else { "Tea" }
+      return
+    }
+
+    tab.click(if is_new { "Add to draft" } else { "Save" })
+    saved = ann.lesson("Loose leaf")
+    expect saved.minutes == 25
+      and saved.skills.last() == "Steeping"
+      and saved.notes == "Bring a pot."
+    tab.click("Add lesson")
+    expect tab.value("Title") == ""
+  })
+}
+
 test "a lesson that's moved shows in its new place at once" with test_tabs {
   play(() => {
     ann = start_course("ann")
