@@ -1,5 +1,6 @@
 // What the screens share.
 import avatar { Avatar }
+import drafts
 import icons { Icon }
 import router
 import widgets/dialog
@@ -51,7 +52,7 @@ pub view Shell(children: view()) in Layout {
         <button class="ghost small" on.click={Server.sign_out("/")}>"Sign out"</button>
       </div>
     </header>
-    <main class="flow">children()</main>
+    <main class="flow">children()<drafts.UnsavedDrafts/></main>
   </div>
   <dialog.ConfirmDialog/>
   <toasts.ToastList/>
@@ -72,7 +73,7 @@ pub view FormDialog(title: Str, on.close, children: view()) {
 
 pub view FormButtons(accept: Str, on.cancel) {
   <footer>
-    <button type="button" on.click={on.cancel()}>"Cancel"</button>
+    <button type="button" on.click={form.reset(); on.cancel()}>"Cancel"</button>
     <button class="primary">{accept}</button>
   </footer>
 }

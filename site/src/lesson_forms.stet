@@ -1,4 +1,5 @@
 // The dialogs that add a lesson to the draft, and edit one.
+import drafts
 import editing { Draft }
 import text_search
 import widgets/combobox { MultiSelect, Option }
@@ -21,6 +22,7 @@ pub view NewLessonDialog(course_id: Text, known: [Skill], on.close) {
       <TitleAndMinutes title={edit @draft.title} minutes={edit @draft.minutes}/>
       <SkillsField skills={edit @draft.skills} known={known}/>
       <NotesField notes={edit @draft.notes}/>
+      <drafts.Autosave name="new lesson"/>
       <FormButtons accept="Add to draft" on.cancel={on.close()}/>
     </form>
   </FormDialog>
@@ -41,6 +43,7 @@ pub view EditLessonDialog(course_id: Text, lesson: Lesson, known: [Skill], on.cl
       <TitleAndMinutes title={edit @draft.title} minutes={edit @draft.minutes}/>
       <SkillsField skills={edit @draft.skills} known={known}/>
       <NotesField notes={edit @draft.notes}/>
+      <drafts.Autosave name="lesson {lesson.id}"/>
       <FormButtons accept="Save" on.cancel={on.close()}/>
     </form>
   </FormDialog>
