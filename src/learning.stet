@@ -122,6 +122,7 @@ export mutation enroll(user: User, edit db: State, now: Now, course_id: Text) {
     == (old db.courses.row(course_id) is not none and old db.current_number(course_id) > 0)
   claim if succeeds { db.enrollments.row((course_id, user.id)) is not none }
   claim identical(db, State { ..old db, enrollments: db.enrollments })
+  claim db.enrollments.differs_only_at(old db.enrollments, (course_id, user.id))
 
   _ = access.published_course(db, course_id)
   if access.is_enrolled(db, user, course_id) { return }
@@ -132,6 +133,7 @@ export mutation enroll(user: User, edit db: State, now: Now, course_id: Text) {
 export mutation leave(user: User, edit db: State, course_id: Text) {
   claim db.enrollments.row((course_id, user.id)) is none
   claim identical(db, State { ..old db, enrollments: db.enrollments })
+  claim db.enrollments.differs_only_at(old db.enrollments, (course_id, user.id))
 
   db.enrollments.remove((course_id, user.id))
 }
