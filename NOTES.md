@@ -1,9 +1,13 @@
 # Notes
 
 ## Open questions
-- **Should work in the current edition earn credit too?** The brief says "completed work", so it does. A review lesson whose skills were all taught earlier is therefore credited without being taken. The draft points out such lessons, and a skill of its own makes one required.
+Please answer the first three before a release, since each allows a harm that can't be undone.
+- **Should there be a limit on what one account stores, and may staff take a course down?** There's neither. Anyone can join and publish tens of MB a second, which nobody can delete, until the server's memory is full and nobody can save. Each edit of a course with tens of thousands of skills also holds up everyone's saves a little. The alternatives are a quota, authors whom staff approve, or joining by invitation only.
+- **Should publishing finish someone for good?** It does, if it drops the last skill that they lacked, even if that was a slip and the next edition puts the skill back. The preview warns of this only for those who are enrolled, but it also happens to those who have left. The alternative is that only a learner's own tick finishes them.
+- **May a learner give up a finish?** Only to correct a slip, by unchecking a lesson of the edition that they finished while it's still the current one. Nothing asks first, and if a new edition comes out before they tick it again, they have to finish that one instead. The alternatives are to ask first, or to make a finish final.
+- **Should work in the current edition earn credit too?** The brief says "completed work", so it does. A review lesson whose skills were all taught earlier is therefore credited without being taken. The draft points out such lessons, and a skill of its own makes one required. Lessons can be checked off in any order, so one tick on a recap that lists every skill finishes the course.
 - **May a skill be renamed?** Not for now. A skill is its name, so a new name is a new skill that nobody has covered. Otherwise an author could change what someone's finished lesson had taught.
-- **May a learner give up a finish?** Only to correct a slip, by unchecking a lesson of the edition that they finished while it's still the current one.
+- **Which names are the same skill?** Capitals are ignored, so work on "CO" earns credit for "Co". Spaces inside a name aren't, so a doubled one makes a new skill that looks like the old. The alternative is to ask the author whenever two names are that close.
 
 ## Rules that always hold
 Anyone who is signed in may write a course, and is its author. Anyone who is signed in may enroll in a published course, and is one of its learners. Staff and admins look after accounts, and have no more rights over a course than anyone else. A visitor sees only the sign-in form.
@@ -29,6 +33,8 @@ Who may see what:
 
 ## Other rules
 - Skills whose names differ only in capitals, or in the spaces around them, are the same skill. The course keeps the spelling that it already has.
+- In a lesson's form, Enter adds the skill that was typed, and never a longer one that's suggested. A comma or a semicolon ends a name, unless it's in double quotes.
+- A half-written lesson stays on the device until it's saved or canceled, or its author's session ends. Escape keeps it, though it cancels any other form.
 - Time left is the full length of every lesson that's neither checked off nor credited. A partly covered lesson counts in full.
 - A learner has finished once every lesson of an edition is checked off or credited while that edition is current. So publishing can finish someone, by dropping the last skill that they lacked.
 - Someone who has finished has no time left. Lessons that are added later are optional for them.
@@ -42,5 +48,8 @@ Who may see what:
 - A split leaves the notes with the first lesson, and a merge keeps both lessons' notes.
 - An author may enroll in her own course, and then counts as one of its learners.
 - A draft can't be published if it's empty, or the same as the current edition.
+- Removing a lesson, discarding a draft or deleting a course is refused once if what it would drop has changed elsewhere. A move is refused if the lesson that it goes before has gone.
+- Everyone who opens a course sees the current edition's note, and no earlier one.
+- The first screen has all the courses that someone is taking, and the others 30 at a time, the last to be started first. An author sees her editions five at a time.
 - A course's title and summary change at once, with no new edition. A course can be deleted only until it's first published.
 - An edition has up to 200 lessons. A lesson teaches 1 to 30 skills, and takes 1 to 6,000 minutes.

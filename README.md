@@ -23,18 +23,19 @@ What the server sends to the page:
 
 Publishing and standing:
 - No change by anyone takes away a finish, or moves its edition or its date. That includes publishing, leaving, and checking or unchecking a lesson in a later edition. The one exception is a learner's own change while the edition that they finished is current, and even then enrolling and leaving touch no work.
-- Publishing is accepted exactly when the author sends the draft as it stands, and that's neither empty nor the same as the current edition. So learners can't hold it up. It saves those lessons, and changes nobody's work.
+- Publishing is accepted exactly when the author sends the draft as it stands, and that's neither empty nor the same as the current edition. So nothing that a learner does gets it refused. It saves those lessons, and changes nobody's work.
 - If nothing changes in between, a preview with no obstacle can be published, and each learner then gets the figures and the path that it showed. Only the date of a finish that publishing itself brings can differ.
 - Checking or unchecking is accepted exactly when an enrolled learner names a lesson of the current edition, and changes nothing else. A second tick keeps the first one's date.
 - Someone who completed an edition has covered any lesson that's made only of that edition's skills.
-- Splitting, merging or moving lessons keeps the draft's skills and its total minutes.
+- Splitting, merging or moving lessons keeps the draft's skills and its total minutes. A moved lesson lands just before the one that was named.
+- Enrolling and leaving change only that learner's place in that course.
 
 Who may do and see what:
 - No mutation can change a published edition, delete a published course, or change a course or its draft for anyone but its author. None can change someone else's enrollment or work, enroll anyone in an unpublished course, change work from an earlier edition, or record work with a title or skills other than its lesson's.
-- No reply or refusal from the nine queries on courses depends on someone else's draft. Asking one of them for someone else's unpublished course gets the same refusal as asking for one that doesn't exist. src/privacy.stet lists those queries by hand.
-- A query can only open a draft through a function that refuses all but its author, and a learner's work through one that refuses all but them and, while they're enrolled, the author.
+- No reply or refusal from the nine queries on courses depends on someone else's draft. Asking one of them for someone else's unpublished course gets the same refusal as asking for one that doesn't exist. src/privacy.stet lists those queries, and a script checks that none is left out.
+- A query can only open a draft through a function that refuses all but its author, and a learner's work through one that refuses all but them and, while they're enrolled, the author. That doesn't cover the rows' keys, which say who has checked off which lesson.
 
-The proofs stop at the queries and mutations, so they don't cover signing in, the network or the page. They take Stet's store at its word, and say nothing of a call that panics. A change that's "accepted" can still fail to be saved, if the disk is full or it fails a check below.
+The proofs stop at the queries and mutations, so they don't cover signing in, the network or the page. They take Stet's store at its word, and say nothing of a call that panics, or runs out of time or memory. A change that's "accepted" can still fail to be saved, if the disk is full or it fails a check below.
 
 ## What's checked at run time
 A change that breaks one of these saves nothing.
@@ -44,9 +45,11 @@ A change that breaks one of these saves nothing.
 
 ## What's only tested
 - That no reply gives away a learner's progress, or tells an author of someone who has left. Also that no list of courses gives away an unpublished one, and no mutation's reply gives away that or a draft. How long a reply takes isn't tested.
-- That the catalog lists every published course, and a learner's history, next lesson and last activity.
+- That the catalog lists every published course, and the Editions tab every edition. Also the name beside each learner's figures, and their history, next lesson and last activity.
 - That a valid edit of a course or a draft is accepted and does what was asked, and how typed skills are matched with existing ones.
-- Screens that are out of date, ticks that race with publishing, lost replies, crashes, and the largest allowed course.
+- Screens that are out of date, ticks that race with publishing, lost replies and crashes.
+- Size. The scripts in test/ ask every query about 64 editions of the largest allowed course, and check that graduates and old editions don't slow them down. The preview, which is the only way to publish, takes about 1.4 ms for each learner in a course with 6,000 skills.
+- That 100,000 courses by one account break nobody else's screens. That takes two minutes, so run slow/many_courses.py by hand, from an empty folder, with PROGRAM, PORT and URL set as `stet doc TESTS.scripts` says.
 - Accounts, and everything that the page shows.
 
 src/histories.tests also plays drawn histories of ticking, unticking, leaving, revising, publishing and restarting on the whole server, and compares each person's figures and paths with a plain model's.
