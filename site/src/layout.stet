@@ -73,7 +73,15 @@ pub view FormDialog(title: Str, on.close, children: view()) {
 
 pub view FormButtons(accept: Str, on.cancel) {
   <footer>
-    <button type="button" on.click={form.reset(); on.cancel()}>"Cancel"</button>
+    <button
+      type="button"
+      on.click={
+        form.reset()
+        on.cancel()
+      }
+    >
+      "Cancel"
+    </button>
     <button class="primary">{accept}</button>
   </footer>
 }

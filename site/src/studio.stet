@@ -73,7 +73,9 @@ pub view EditionBadge(number: Int) {
 view DeleteCourse(course: OwnCourse) {
   live bench = Server.drafting.workbench(course.id)
 
-  if @bench is some(bench) { <DeleteButton title={course.details.title} outline={bench.outline}/> }
+  if @bench is some(bench) {
+    <DeleteButton title={course.details.title} outline={bench.outline}/>
+  }
 }
 
 view DeleteButton(title: Str, outline: Outline) {
