@@ -49,7 +49,7 @@ A change that breaks one of these saves nothing.
 - That a valid edit of a course or a draft is accepted and does what was asked, and how typed skills are matched with existing ones.
 - Screens that are out of date, ticks that race with publishing, lost replies and crashes.
 - Size. The scripts in test/ ask every query about 64 editions of the largest allowed course, and check that graduates and old editions don't slow them down. The preview, which is the only way to publish, takes about 1.4 ms for each learner in a course with 6,000 skills.
-- That 100,000 courses by one account break nobody else's screens. That takes two minutes, so run slow/many_courses.py by hand, from an empty folder, with PROGRAM, PORT and URL set as `stet doc TESTS.scripts` says.
+- That 100,000 courses by one account break nobody else's screens. That takes a few minutes, so run slow/many_courses.py by hand, from an empty folder, with PROGRAM, PORT and URL set as `stet doc TESTS.scripts` says.
 - Accounts, and everything that the page shows.
 
 src/histories.tests also plays drawn histories of ticking, unticking, leaving, revising, publishing and restarting on the whole server, and compares each person's figures and paths with a plain model's.

@@ -1,5 +1,5 @@
 #!/usr/bin/env python3
-"""One account starts more courses than would fit in a request's memory. This takes two minutes."""
+"""One account starts more courses than would fit in a request's memory. This takes a few minutes."""
 import pathlib
 import sys
 from concurrent.futures import ThreadPoolExecutor

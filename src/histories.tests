@@ -189,7 +189,13 @@ fn Scene.revise(edit self, revision: Revision) {
         minutes: 1,
       }
 
-      client.send(Server.drafting.split_lesson(id, Seen.of(whole), plan))
+      splitting = Server.drafting.split_lesson(id, Seen.of(whole), plan)
+      if whole.minutes > 1 {
+        client.send(splitting)
+      } else {
+        expect client.send(splitting) fails e
+          and e.message == "Leave some time for the first lesson."
+      }
     }
     :merge_first_two => if lessons is [first, second, ..] {
       client.send(Server.drafting.merge_lessons(id, Seen.of((first, second)), title))
@@ -276,4 +282,8 @@ test "a graduate who unchecks, leaves and comes back in later editions keeps the
     :revise_and_publish(:add(:latte)), :check_off(:cy, 2), :uncheck(:cy, 2),
     :revise(:add(:pouring)),
   ])
+}
+
+test "a lesson of one minute can't be split, and the draft can still be published" {
+  play_history([:revise(:split(0)), :revise(:reteach(1, :latte)), :revise_and_publish(:split(1))])
 }
