@@ -37,6 +37,14 @@ pub fn Author.remove(self, title: Str) {
   @client.send(Server.drafting.remove_lesson(@course_id, Seen.of(@lesson(title))))
 }
 
+// Replaces the lesson that has `edited`'s id.
+pub fn Author.update(self, edited: Lesson) {
+  was = @outline().lessons.first_where(it => it.id == edited.id) else panic("it isn't drafted")
+  _ = @client.send(Server.drafting.update_lesson(@course_id, was.id, Edit.of(was, edited)))
+}
+
+pub fn Author.discard(self) { @client.send(Server.drafting.discard(Seen.of(@outline()))) }
+
 test "an author adds, moves and removes lessons, and can start over" with scenarios {
   play(() => {
     ann = start_course("ann")

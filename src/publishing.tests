@@ -20,6 +20,15 @@ pub fn running_course(name: Str = "ann") -> Author {
   author
 }
 
+// The first edition takes 2 h, and its lessons' sizes are 206 and 210.
+pub fn first_aid() -> Author {
+  author = start_course("ann", title: "First aid")
+  author.add("CPR", 90, "CPR")
+  author.add("Burns", 30, "Burns")
+  publish_draft(author)
+  author
+}
+
 // This splits one lesson, merges two, drops one and adds one. The draft takes 2 h 15 min.
 pub fn reorganize(author: Author) {
   for title in author.titles() { author.remove(title) }
