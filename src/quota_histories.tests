@@ -1,0 +1,186 @@
+// Drawn histories of two accounts that write courses under small limits. Before and after each
+// event, a plain model adds up what the author's own screens show.
+import calls { CallError, Seen }
+import server/scenarios { TestClient, kill, start }
+import ../share/syllabus { CourseDetails, Lesson }
+import ./account { joined }
+import ./cohort
+import ./courses
+import ./drafting { Author, LessonDetails }
+import ./main { play }
+import ./publishing { publish_draft }
+import ./revising { Split }
+
+with scenarios
+
+// ## The model
+
+fn written_size(lessons: [Lesson]) -> Int {
+  lessons.sum(lesson => 200 + "{lesson.title}{lesson.notes}{lesson.skills.join("")}".char_count())
+}
+
+fn courses_of(client: TestClient) -> List<Author> {
+  client.send(Server.courses.mine()).map(course => Author { client, course_id: course.id })
+}
+
+fn shown_size(client: TestClient) -> Int {
+  var total = 0
+  for course in courses_of(client) {
+    outline = course.outline()
+    total += written_size(outline.lessons)
+    for number in 1..outline.number {
+      editions = client.send(Server.publishing.history(course.course_id, number)).editions
+      total += 600 + written_size(editions[editions.size - 1].lessons)
+    }
+  }
+
+  total
+}
+
+// ## The events
+
+table Plan | courses: Int | size: Int {
+  tiny     | 1            | 1_000
+  small    | 2            | 2_000
+  roomy    | 3            | 4_000
+}
+
+// A u8 is the length of the notes. A revision is to the draft's first lesson, where it needs one.
+type Action = add(u8) | write_notes(u8) | remove | split | merge | move | discard | publish | delete
+
+// `by_bo` is for the second account, and `course` picks one of its courses.
+type Event =
+  | start_course(by_bo: Bool)
+  | act(by_bo: Bool, course: u8, action: Action)
+  | restart(Plan)
+
+type Events = List<Event> where it.size <= 16
+
+// This has a size of 206, and its notes.
+fn sample_lesson(note_length: Int) -> LessonDetails {
+  LessonDetails { title: "Café", minutes: 600, skills: ["A", "é"], notes: "🎓".repeat(note_length) }
+}
+
+// Returns how much the action would add, or none if it can't be done whatever the limits are.
+fn growth_from(action: Action, course: Author) -> Int? {
+  bench = course.client.send(Server.drafting.workbench(course.course_id))
+  (lessons, current) = (bench.outline.lessons, bench.current_lessons)
+  match (action, lessons) {
+    (:add(length), _) => 206 + Int(length)
+    (:discard, _) => written_size(current) - written_size(lessons)
+    (:delete, _) if current.is_empty() => -written_size(lessons)
+    (:publish, [_, ..]) if lessons != current => 600 + written_size(lessons)
+    (:write_notes(length), [first, ..]) => Int(length) - first.notes.char_count()
+    (:remove, [_, ..]) => -written_size(lessons[..1])
+    (:move, [_, ..]) => 0
+    (:split, [first, ..]) if first.skills.size == 2 => 204
+    (:merge, [first, second, ..]) => {
+      blank_line = if first.notes.is_empty() or second.notes.is_empty() { 0 } else { 2 }
+      blank_line - 204 - second.skills.count(skill => first.skills.has(skill))
+    }
+    else => none
+  }
+}
+
+fn carry_out(action: Action, course: Author) {
+  (client, id, outline) = (course.client, course.course_id, course.outline())
+  lessons = outline.lessons
+  match action {
+    :add(length) => client.send(Server.drafting.add_lesson(id, sample_lesson(length)))
+    :write_notes(length) => course.update(Lesson { ..lessons[0], notes: "é".repeat(length) })
+    :remove => client.send(Server.drafting.remove_lesson(id, Seen.of(lessons[0])))
+    :split => {
+      plan = Split { first_title: "Café", second_title: "Thés", skills: ["A"], minutes: 1 }
+      client.send(Server.drafting.split_lesson(id, Seen.of(lessons[0]), plan))
+    }
+    :merge => {
+      pair = Seen.of((lessons[0], lessons[1]))
+      client.send(Server.drafting.merge_lessons(id, pair, "Café"))
+    }
+    :move => client.send(Server.drafting.move_lesson(id, lessons[0].id, none))
+    :discard => course.discard()
+    :publish => publish_draft(course)
+    :delete => client.send(Server.courses.delete(Seen.of(outline)))
+  }
+}
+
+fn expect_action(action: Action, course: Author, plan: Plan) {
+  growth = growth_from(action, course) else return
+  used = shown_size(course.client)
+  fits = growth <= 0 or used + growth <= plan.size or action is :discard
+  figures = "{plan.size.with_commas()}. You've used {used.with_commas()},"
+  if action is :publish {
+    expect course.client.post_call(Server.cohort.preview(course.course_id)).contains(figures)
+      != fits
+  }
+
+  if fits {
+    carry_out(action, course)
+  } else {
+    expect carry_out(action, course) fails CallError(refusal) and refusal.message.contains(figures)
+  }
+
+  expect shown_size(course.client) == if fits { used + growth } else { used }
+}
+
+fn expect_new_course(client: TestClient, plan: Plan) {
+  count = courses_of(client).size
+  reply = client.post_call(Server.courses.create(CourseDetails { title: "Tea", summary: "" }))
+  expect reply.status() == if count < plan.courses { 200 } else { 400 }
+  expect courses_of(client).size == if count < plan.courses { count + 1 } else { count }
+}
+
+fn restart_with(plan: Plan) {
+  kill()
+  start(["MAX_COURSES={plan.courses}", "MAX_ACCOUNT_SIZE={plan.size}"])
+}
+
+fn play_history(events: [Event]) {
+  play(() => {
+    var plan = Plan.small
+    restart_with(plan)
+    (ann, bo) = (joined("ann"), joined("bo"))
+
+    // Each account begins near the limit, with a lesson that's published and another that's
+    // drafted.
+    for client in [copy ann, copy bo] {
+      expect_new_course(client, plan)
+      for action in [Action.add(100), :publish, :add(255)] {
+        expect_action(action, courses_of(client)[0], plan)
+      }
+    }
+
+    for event in events {
+      match event {
+        :start_course(by_bo) => expect_new_course(if by_bo { bo } else { ann }, plan)
+        :act(by_bo, choice, action) => {
+          own = courses_of(if by_bo { bo } else { ann })
+          expect_action(action, own[choice % own.size], plan)
+        }
+        :restart(next) => {
+          plan = next
+          restart_with(plan)
+        }
+      }
+    }
+  })
+}
+
+test "in any history, a change is refused just when it would grow an account past a limit" (
+  events: Events,
+) {
+  set_time_limit(5m)
+  play_history(events)
+}
+
+test "a discard may take an account over its limit, and a delete gives room back" {
+  newest = [Action.add(255), :add(255), :split, :add(0), :publish]
+  oldest = [Action.remove, :remove, :discard, :add(0), :move]
+  play_history(
+    [Event.restart(:roomy), :act(false, 0, :publish), :start_course(false)]
+      + oldest[..2].map(action => Event.act(false, 1, action))
+      + newest.map(action => Event.act(false, 0, action))
+      + oldest[2..].map(action => Event.act(false, 1, action))
+      + [:act(false, 0, :merge), :act(false, 0, :delete), :act(false, 0, :add(0))]
+  )
+}
