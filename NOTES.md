@@ -1,8 +1,7 @@
 # Notes
 
 ## Open questions
-Please answer the first three before a release, since each allows a harm that can't be undone.
-- **Should there be a limit on what one account stores, and may staff take a course down?** There's neither. Anyone can join and publish tens of MB a second, which nobody can delete, until the server's memory is full and nobody can save. Each edit of a course with tens of thousands of skills also holds up everyone's saves a little. The alternatives are a quota, authors whom staff approve, or joining by invitation only.
+Please answer the first two before a release, since each allows a harm that can't be undone.
 - **Should publishing finish someone for good?** It does, if it drops the last skill that they lacked, even if that was a slip and the next edition puts the skill back. The preview warns of this only for those who are enrolled, but it also happens to those who have left. The alternative is that only a learner's own tick finishes them.
 - **May a learner give up a finish?** Only to correct a slip, by unchecking a lesson of the edition that they finished while it's still the current one. Nothing asks first, and if a new edition comes out before they tick it again, they have to finish that one instead. The alternatives are to ask first, or to make a finish final.
 - **Should work in the current edition earn credit too?** The brief says "completed work", so it does. A review lesson whose skills were all taught earlier is therefore credited without being taken. The draft points out such lessons, and a skill of its own makes one required. Lessons can be checked off in any order, so one tick on a recap that lists every skill finishes the course.
@@ -26,6 +25,11 @@ Who may do what:
 - Only the learner can enroll themselves, leave, or check and uncheck their lessons.
 - Work is recorded only for a lesson of the current edition, with that lesson's title and skills.
 - No two lessons of a draft or an edition share an id, since work is kept by that.
+
+What an account stores:
+- Apart from discarding a draft, no change grows an account past a limit, even when several come at once.
+- An account that's already over a limit keeps everything, and may make any change that doesn't add to that total.
+- No limit affects what learners do.
 
 Who may see what:
 - Only its author sees a draft, or a course that has never been published.
@@ -52,4 +56,6 @@ Who may see what:
 - Everyone who opens a course sees the current edition's note, and no earlier one.
 - The first screen has all the courses that someone is taking, and the others 30 at a time, the last to be started first. An author sees her editions five at a time.
 - A course's title and summary change at once, with no new edition. A course can be deleted only until it's first published.
+- A change that's refused for a limit gives the limit and how much is used. If there's no room to publish, the preview says so, and still shows its figures.
+- The characters in a size are Unicode code points, so "é" and "🎓" are one each, and a letter with a separate accent is two.
 - An edition has up to 200 lessons. A lesson teaches 1 to 30 skills, and takes 1 to 6,000 minutes.

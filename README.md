@@ -14,6 +14,14 @@ To try it, create an account with the code that's printed, and start a course un
 
 Anyone can join, with a code that's mailed to them, unless share/joining.stet says otherwise. Staff can invite members and disable them. Admins give roles, and can demote or disable each other. NOTES.md has the rules, and the open questions.
 
+## Limits
+An account may have 100 courses, with a total size of 10,000,000. The settings MAX_COURSES and MAX_ACCOUNT_SIZE change those.
+- A lesson's size is 200, plus the characters in its title, notes and skills.
+- A course's size is that of its draft's lessons, as the Draft tab shows them, plus every edition's lessons, plus 600 for each edition.
+- A change is refused if it would raise either total and leave it over its limit. Discarding a draft never is.
+
+Nobody can take a published course down, not even staff. **Only joining by invitation limits the number of accounts,** so anyone who can join can get more room by joining again. To require an invitation, set `anyone_may_join` to false in share/joining.stet.
+
 ## What's proved
 What the server sends to the page:
 - A learner's figures and path, whether they or the author ask, come from all of that learner's work in that course, and no other, and from all of its editions. The author's list and preview cover just those who are enrolled.
@@ -73,4 +81,5 @@ For a hosting service, run `stet release --verify --target x86_64-linux-gnu` and
 - STET_BEHIND_PROXY=https says that a proxy in front of it handles TLS. With no proxy, as on a local network, set it to `none`. Passwords and cookies then travel unencrypted.
 - DATA is the folder that it saves in, which has to be on a disk that lasts. After the first start, set DATA_THERE=1, so that it won't start empty if that disk is missing. Back it up with `out/backup --from FOLDER --to NEW_FOLDER`, and never with cp.
 - ADMIN_EMAIL and ADMIN_PASSWORD add an admin. Use an address that's yours, since its mail can reset the password. If no admin can sign in, a new address adds another.
+- MAX_COURSES and MAX_ACCOUNT_SIZE set the limits above, from the next start on.
 - SMTP is the mail relay's HOST:PORT, and SMTP_LOGIN is user:password@HOST if it needs a login. MAIL_FROM is the sender's address, and SITE_URL is where a mail's links lead.

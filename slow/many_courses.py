@@ -20,7 +20,7 @@ def start_course(author, is_published):
     return course_id
 
 
-with running(), ThreadPoolExecutor(4) as pool:
+with running(MAX_COURSES=COURSES, MAX_ACCOUNT_SIZE=100_000_000), ThreadPoolExecutor(4) as pool:
     author, flooder = Member("ann"), Member("bo")
     course_id = start_course(author, True)
     author.call("learning/enroll", course_id=course_id)

@@ -6,6 +6,7 @@ import ./account
 import ./credit { Step, Work, is_path }
 import ./drafting { Outline }
 import ./publishing
+import ./quota
 import ./standing { Progress, is_progress }
 import ./state { State }
 
@@ -13,11 +14,13 @@ pub data Member { key id: Text, name: Text, progress: Progress, last_active: Mom
 
 pub data Forecast { key id: Text, name: Text, current: Progress, drafted: Progress }
 
-// If there's an `obstacle` to publishing, there are no forecasts.
+// An `obstacle` means that there's nothing to publish, and there are then no forecasts. With a
+// `size_refusal` there are, but the author has no room for the edition.
 pub data Preview {
   outline: Outline,
   current_lessons: List<Lesson>,
   obstacle: Text?,
+  size_refusal: Text?,
   forecasts: List<Forecast>,
 }
 
@@ -88,6 +91,11 @@ export query preview(user: User, db: State, now: Now, course_id: Text) -> Previe
     (result.obstacle is none) == db.has_draft_to_publish(course_id)
   }
 
+  claim if succeeds {
+    (result.size_refusal is none)
+      == quota.has_room(db, user, quota.edition_size(result.outline.lessons))
+  }
+
   claim if succeeds and result.obstacle is none {
     are_forecasts(result.forecasts, db, user, result.outline, now)
   }
@@ -95,7 +103,9 @@ export query preview(user: User, db: State, now: Now, course_id: Text) -> Previe
   outline = drafting.outline_of(db, user, course_id)
   obstacle = publishing.obstacle(db, outline)
   forecasts = if obstacle is none { forecasts_for(db, user, outline, now) } else { [] }
-  Preview { outline, current_lessons: db.current_lessons(course_id), obstacle, forecasts }
+  size_refusal = publishing.size_refusal(db, user, outline)
+  current_lessons = db.current_lessons(course_id)
+  Preview { outline, current_lessons, obstacle, size_refusal, forecasts }
 }
 
 export query comparison(

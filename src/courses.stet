@@ -4,6 +4,7 @@ import server/backend { Tx, User }
 import ../share/syllabus { CourseDetails }
 import ./access
 import ./drafting { Outline }
+import ./quota
 import ./state { Course, State }
 
 // `edition` is 0 until the course is published.
@@ -27,6 +28,7 @@ export query one(user: User, db: State, id: Text) -> OwnCourse {
 }
 
 export mutation create(edit db: State, edit tx: Tx, details: CourseDetails) -> Text {
+  if quota.course_refusal(db, tx.user_id) is some(reason) { fail calls.invalid(reason) }
   id = tx.new_id()
   db.courses.insert(id, Course { id, author_id: tx.user_id, details })
   id

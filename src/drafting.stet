@@ -4,6 +4,7 @@ import server/backend { Tx, User }
 import server/private_rows { Private }
 import ../share/syllabus { Lesson, Minutes, Notes, Skill, Skills, Title, max_lessons, skills_of }
 import ./access
+import ./quota
 import ./revising { Split }
 import ./state { Draft, State }
 
@@ -156,6 +157,8 @@ fn save(edit db: State, user: User, course_id: Str, take lessons: List<Lesson>) 
     fail calls.invalid("An edition can have up to {max_lessons} lessons.")
   }
 
+  growth = quota.size_of(lessons) - quota.size_of(access.draft(db, user, course_id))
+  if quota.size_refusal(db, user, growth) is some(reason) { fail calls.invalid(reason) }
   db.drafts.put(course_id, Private(user.id, Draft { lessons }))
 }
 

@@ -1,5 +1,6 @@
 // Starts the server, which embeds the built page. Its settings are HOST, PORT, HOSTS, DATA,
-// STET_BEHIND_PROXY, ADMIN_EMAIL, ADMIN_PASSWORD and those in mail_settings.stet.
+// STET_BEHIND_PROXY, ADMIN_EMAIL, ADMIN_PASSWORD, MAX_COURSES, MAX_ACCOUNT_SIZE and those in
+// mail_settings.stet.
 
 import cores
 import settings
@@ -11,11 +12,13 @@ import server/config
 import server/earlier_pages
 import server/http
 import server/private_rows
+import server/rules
 import server/saved_state
 import ./access
 import ./people
 import ./privacy
 import ./promises
+import ./quota
 import ./routes
 import ./state { database }
 
@@ -23,6 +26,7 @@ import ./state { database }
 claim never uses private_rows.read_as except [
   access.draft,
   access.work,
+  quota.draft_size,
   state.State.rules,
   state.State.invariants,
 ]
@@ -31,12 +35,18 @@ fn main() {
   system.private_file_modes()  // so that this machine's other users can't read what it saves
   host = settings.host("HOST") else "127.0.0.1"
   port = settings.port("PORT") else 8080
+  limits = quota.limits_from_settings()
   routes.config().validate(host)  // so that a bad setting stops it before it upgrades the data
   var page = built_page.load()
   with saved_state.Store = database.open(state.store_options) {
     // After a deploy, a returning visitor then downloads only what has changed in the scripts.
     earlier_pages.remember(edit page, database.upload_folder().path)
     people.add_first_admin()
+    database.change(rules.no_caller(), (db, tx) => {
+      tx.allow_when_full()  // so that a server that has been filled still starts
+      db.limits = limits
+      quota.count_sizes(edit db)
+    })
 
     // Up to four cores serve requests. They share what's provided above, and each has its own
     // copy of anything that's created inside this call (stet doc SERVICE.cores).

@@ -5,6 +5,7 @@ import ../share/syllabus { Edition, Lesson, Summary }
 import ./access
 import ./credit { Work }
 import ./drafting { Outline }
+import ./quota
 import ./standing { has_finished }
 import ./state { State }
 
@@ -37,7 +38,7 @@ export query history(user: User, db: State, course_id: Text, through: Int?) -> H
   }
 }
 
-// Returns why the outline can't be published, or none if it can.
+// Returns why the outline has nothing to publish, or none if it has.
 pub fn obstacle(db: State, outline: Outline) -> Text? {
   if outline.lessons.is_empty() { return "The draft has no lessons yet." }
   if outline.lessons == db.current_lessons(outline.course_id) {
@@ -45,6 +46,10 @@ pub fn obstacle(db: State, outline: Outline) -> Text? {
   }
 
   none
+}
+
+pub fn size_refusal(db: State, user: User, outline: Outline) -> Text? {
+  quota.size_refusal(db, user, quota.edition_size(outline.lessons))
 }
 
 // `seen` has only the lessons, so learners can carry on while the author thinks it over.
@@ -57,7 +62,8 @@ export mutation publish(user: User, edit db: State, now: Now, seen: Seen<Outline
       and shown.number == old db.current_number(shown.course_id) + 1
       and shown.lessons == old db.drafted_lessons(shown.course_id)
       and not shown.lessons.is_empty()
-      and shown.lessons != old db.current_lessons(shown.course_id))
+      and shown.lessons != old db.current_lessons(shown.course_id)
+      and quota.has_room(old db, user, quota.edition_size(shown.lessons)))
 
   // Nobody's work is touched, and whatever work had finished the course still has.
   claim identical(db, State { ..old db, editions: db.editions, drafts: db.drafts })
@@ -84,6 +90,7 @@ export mutation publish(user: User, edit db: State, now: Now, seen: Seen<Outline
     message: "The draft has changed since you previewed it. Please look at it again.",
   )
   if obstacle(db, outline) is some(reason) { fail calls.invalid(reason) }
+  if size_refusal(db, user, outline) is some(reason) { fail calls.invalid(reason) }
 
   Outline { course_id, number, lessons } = outline
   edition = Edition { number, lessons: Frozen.of(lessons), note, published_at: now }

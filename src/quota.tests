@@ -4,7 +4,7 @@ import test_tabs { css }
 import server/scenarios { TestClient, kill, start }
 import ../share/syllabus { CourseDetails, Lesson }
 import ./account { joined }
-import ./drafting { Author, details_of }
+import ./drafting { Author, LessonDetails, details_of }
 import ./learning { enrolled }
 import ./main { play }
 import ./publishing { first_aid, publish_draft }
@@ -67,6 +67,39 @@ test "an account can have only so many courses, even if it starts two at once" {
     expect replies.map(reply => reply.status()).sorted() == [200, 400]
     expect ann.send(Server.courses.mine()).size == 2
   })
+}
+
+test "lessons and an edition that come at once don't take an account past its size limit" {
+  play(() => {
+    start(["MAX_ACCOUNT_SIZE=2650"])
+    ann = first_aid()
+    ann.remove("Burns")
+    other = another_course(ann.client)
+
+    // There's room for 1,428. The edition needs 806, and each lesson 706.
+    aed = LessonDetails { ..details_of("AED", 20, "AED"), notes: "x".repeat(500) }
+    adding = Server.drafting.add_lesson(other.course_id, aed)
+    racers = [copy adding, Server.publishing.publish(Seen.of(ann.outline()), ""), copy adding]
+    _ = simulate(only: [], () => tasks.map_index(3, i => ann.client.post_call(racers[i])))
+    expect (ann.outline().number, other.titles().size) is (3, 0) | (2, 2)
+  })
+}
+
+test "a failing disk or a crash leaves an account with just the room that it should have" {
+  set_time_limit(120s)
+  play(() => {
+    start(["MAX_ACCOUNT_SIZE=1700"])
+    ann = first_aid()
+    adding = Server.drafting.add_lesson(ann.course_id, details_of("AED", 20, "AED"))
+    same_call = ann.client.with_header("idempotency-key", "k1")
+    _ = simulate(() => same_call.post_call(adding))
+    same_call.send(adding)
+    expect ann.add("AED", 20, "AED") fails e and e.message == over_size("1,700", "1,638", "206")
+  })
+}
+
+test "unless they're set, the limits are 100 courses and a size of 10,000,000" {
+  expect limits_from_settings() == Limits { courses: 100, size: 10_000_000 }
 }
 
 test "an account that's over its limits keeps everything, and its learners carry on" {

@@ -8,6 +8,7 @@ import server/saved_state
 import server/store
 import ../share/syllabus { CourseDetails, Edition, Lesson }
 import ./credit { Work }
+import ./quota { Limits }
 import ./roles { Role }
 
 // A form shows the message that follows each `where`.
@@ -38,6 +39,12 @@ pub type State {
 
   // By course, learner, edition and lesson.
   pub work: store.Table<(Text, Text, Int, Text), Private<Work>> = store.Table(),
+
+  // Each start copies these from the settings, since a rule can only read the State.
+  pub limits: Limits = Limits {},
+
+  // The total size of each author's courses, which quota.stet works out from the rows above.
+  pub sizes: store.Table<Text, Int, store.Unsaved> = store.Table(),
 }
 
 pub State is store.Tables
@@ -110,6 +117,10 @@ pub fn State.current_lessons(self, course_id: Str) -> List<Lesson> {
 
 pub fn State.is_author(self, user_id: Str, course_id: Str) -> Bool {
   @courses.get(course_id) is some(course) and course.author_id == user_id
+}
+
+pub fn State.course_count(self, author_id: Str) -> Int {
+  @courses.count_by(it => it.author_id, author_id)
 }
 
 pub spec fn State.is_published(self, course_id: Str) -> Bool {
@@ -188,11 +199,15 @@ pub State is saved_state.Stored {
   keeps_jobs = true
   staff_role = Role.staff.rank()  // The lowest rank for an export that takes `Staff`.
 
+  fn add_to_change(before: State, edit after: State, edit tx: saved_state.Tx) {
+    quota.count_change(before, edit after, tx.user_id)
+  }
+
   // This runs after every change, whichever mutation, job or sign-up made it. If a rule is broken,
   // nothing is saved.
   fn rules(before: State, after: State, edit tx: saved_state.Tx) {
     // A new table won't compile until it's listed here. Give it a rule, or write `name: _`.
-    State { names, courses, drafts, editions, enrollments, work } = after
+    State { names, courses, drafts, editions, enrollments, work, sizes, limits: _ } = after
 
     only_own_name = names.all_changes(before.names, (member_id, _, _) => member_id == tx.user_id)
     tx.guard_rule(
@@ -282,6 +297,23 @@ pub State is saved_state.Stored {
 
     kept_closed = tx.keeps_rule("nobody enrolls in an unpublished course", only_if_published)
     proved require kept_closed
+
+    within_count = courses.all_new_values(
+      before.courses,
+      course => course.author_id,
+      id => after.course_count(id) <= before.limits.courses,
+    )
+
+    tx.guard_rule("no account starts more courses than its limit", within_count)
+
+    // Discarding a draft brings back the current edition's lessons, which may be larger.
+    only_discards = drafts.all_changes(before.drafts, (_, _, draft) => draft is none)
+      and editions.all_changes(before.editions, (_, _, _) => false)
+    within_size = sizes.all_changes(before.sizes, (_, was, size) => {
+      (size else 0) <= max(was else 0, before.limits.size)
+    })
+
+    tx.guard_rule("no account grows past its size limit", within_size or only_discards)
 
     if not tx.skips_proof {
       proved require after.keeps_past_of(before, tx.user_id)

@@ -12,6 +12,7 @@ fn sample_state() -> State {
   }
 
   put_work(edit sample, finished(milk()))
+  quota.count_sizes(edit sample)
   sample
 }
 
@@ -21,10 +22,16 @@ fn put_work(edit db: State, work: Work) {
   db.work.put(("coffee", "bo", work.edition, work.lesson_id), Private("bo", work))
 }
 
-fn is_allowed(user_id: Str, role: Int = 0, make_edit: fn(edit State)) -> Bool {
-  before = sample_state()
+fn is_allowed(
+  user_id: Str,
+  role: Int = 0,
+  limits: Limits = Limits {},
+  make_edit: fn(edit State),
+) -> Bool {
+  before = State { ..sample_state(), limits }
   var after = copy before, tx = saved_state.fake_tx(user_id, Moment.epoch(), role)
   make_edit(edit after)
+  quota.count_change(before, edit after, user_id)
   saved_state.run_rules(before, after, edit tx)
   tx.broken_rule is none  // It's an Error, whose text() is the rule's message, or else its name.
 }
@@ -101,6 +108,27 @@ test "a draft's lessons have different ids" {
   expect is_allowed("ann", db => db.drafts.put("coffee", Private("ann", draft)))
   twins = Draft { lessons: [milk(), Lesson { ..foam, id: "Milk" }] }
   expect not is_allowed("ann", db => db.drafts.put("coffee", Private("ann", twins)))
+}
+
+test "no account starts more courses than its limit" {
+  (author_id, courses) = each(("ann", 3), ("bo", 1))
+  tea = course_by(author_id, id: "tea")
+  expect is_allowed(author_id, limits: Limits { courses }, db => db.courses.put("tea", tea))
+  fewer = Limits { courses: courses - 1 }
+  expect not is_allowed(author_id, limits: fewer, db => db.courses.put("tea", tea))
+}
+
+// Ann has used 1,827, since her lesson's size is 209.
+test "no account grows past its size limit" {
+  draft = Private("ann", Draft { lessons: [milk()] })
+  expect is_allowed("ann", limits: Limits { size: 2_036 }, db => db.drafts.put("cocoa", draft))
+  expect not is_allowed("ann", limits: Limits { size: 2_035 }, db => db.drafts.put("cocoa", draft))
+  expect is_allowed("ann", limits: Limits { size: 0 }, db => db.drafts.put("coffee", draft))
+  third = edition(3, [milk()])
+  for size in [2_635, 2_636] {
+    expect is_allowed("ann", limits: Limits { size }, db => db.editions.put(("coffee", 3), third))
+      == (size == 2_636)
+  }
 }
 
 test "a course is saved under its id" {

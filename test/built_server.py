@@ -23,8 +23,8 @@ def wait_for_log(pattern):
 
 
 @contextlib.contextmanager
-def running():
-    settings = {**os.environ, "SMTP": "log"}
+def running(**limits):
+    settings = {**os.environ, "SMTP": "log", **{name: str(limit) for name, limit in limits.items()}}
     with LOG.open("w") as log, subprocess.Popen([os.environ["PROGRAM"]], env=settings, stderr=log) as server:
         try:
             wait_for_log("listening on")

@@ -4,7 +4,7 @@ from built_server import Member, ask_every_query, check_off, draft_largest_cours
 
 EDITIONS = 64  # Each takes 4.7 MB, and a request may use 268 MB.
 
-with running():
+with running(MAX_ACCOUNT_SIZE=100_000_000):
     author, graduate, bystander = Member("ann"), Member("bo"), Member("cy")
     course_id = draft_largest_course(author)
     lessons = publish(author, course_id)

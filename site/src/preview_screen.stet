@@ -11,7 +11,7 @@ import ./forecast_views { ForecastTable, OutcomeCounts }
 import ./layout { FormButtons, FormDialog }
 import ./parts { LessonList }
 import ./studio { Studio }
-import ../../src/cohort
+import ../../src/cohort { Preview }
 import ../../src/publishing
 
 view PreviewScreen(id: Text, edit learner: Text = "") at "/teach/{id}/preview" in Studio {
@@ -25,7 +25,7 @@ view PreviewScreen(id: Text, edit learner: Text = "") at "/teach/{id}/preview" i
       <a class="button" href="/teach/{id}/draft">"Work on the draft"</a>
     </div>
   } else {
-    <PublishBar outline={@preview.outline}/>
+    <PublishBar preview={@preview}/>
     if @preview.forecasts.is_empty() {
       <p class="alert">"Nobody is enrolled, so there's no progress to carry over."</p>
     } else {
@@ -57,28 +57,36 @@ view Changes(before: [Lesson], outline: Outline) {
   }
 }
 
-view PublishBar(outline: Outline) {
-  live decision = calls.deciding_on(outline)
+view PublishBar(preview: Preview) {
+  live outline = preview.outline
+  live decision = calls.deciding_on(@outline)
   var is_asking = false
 
   <div class="toolbar">
     <hgroup>
-      <h2>"Preview of edition {outline.number}"</h2>
+      <h2>"Preview of edition {@outline.number}"</h2>
       <p>
         "These figures follow your learners as they work. Choose a name to compare their paths."
       </p>
     </hgroup>
-    <button class="primary" on.click={@is_asking = true}>
+    <button
+      class="primary"
+      disabled={preview.size_refusal is not none}
+      on.click={@is_asking = true}
+    >
       <Icon name={icons.send}/>"Publish…"
     </button>
   </div>
+  if preview.size_refusal is some(reason) {
+    <p class="alert warning" role="status">"This draft can't be published. {reason}"</p>
+  }
   if @is_asking {
-    <FormDialog title="Publish edition {outline.number}?" on.close={@is_asking = false}>
+    <FormDialog title="Publish edition {@outline.number}?" on.close={@is_asking = false}>
       <form
         on.submit={
           await Server.publishing.publish(@decision.seen, form)
           toasts.show("Your new edition is live.", kind: :success)
-          router.push("/teach/{outline.course_id}")
+          router.push("/teach/{@outline.course_id}")
         }
       >
         <p>
