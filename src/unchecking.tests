@@ -1,0 +1,70 @@
+// What a learner is asked when they uncheck a lesson.
+import test_tabs { BrowserTab, css }
+import server/scenarios { wait }
+import ./learning { Learner, enrolled }
+import ./main { play }
+import ./publishing { first_aid, publish_draft }
+
+with scenarios
+
+fn open_course(learner: Learner) -> BrowserTab {
+  learner.client.open_tab("/courses/{learner.course_id}")
+}
+
+fn is_asking(tab: BrowserTab) -> Bool { tab.is_visible(css("dialog")) }
+
+test "a graduate is asked before an untick takes their finish, and can cancel" with test_tabs {
+  play(() => {
+    bo = enrolled("bo", first_aid(), ["CPR", "Burns"])
+    finish = bo.progress().finish
+    wait(24h)
+    tab = open_course(bo)
+    tab.click("Done: Burns")
+    expect bo.progress().finish == finish
+    expect tab.texts(css("dialog :is(h2, p)")) == [
+      "Uncheck Burns?",
+      "You'll no longer have finished this course. If a new edition comes out before you finish again, it may ask more of you.",
+    ]
+    if each(true, false) { tab.click("Cancel") } else { tab.press("escape") }
+    expect tab.is_checked("Done: Burns") and tab.is_visible("Edition 1, Mar 1, 2027")
+    expect bo.progress().finish == finish
+
+    tab.click("Done: Burns")
+    tab.click("Uncheck")
+    expect not tab.is_checked("Done: Burns")
+    expect tab.texts(css(".stats dd"))
+      == ["Studying", "1 of 2", "0 credited, 1 checked off", "30 min"]
+    tab.click("Done: CPR")
+    expect not is_asking(tab) and bo.progress().minutes_left == 120
+  })
+}
+
+test "a screen that doesn't yet show the finish asks too" with test_tabs {
+  play(() => {
+    bo = enrolled("bo", first_aid(), ["CPR"])
+    phone = open_course(bo)
+    phone.set_network(:offline)
+    bo.check_off("Burns")
+    finish = bo.progress().finish
+    expect phone.is_visible("Studying")
+    phone.click("Done: CPR")
+    phone.set_network(:ok)
+    wait(1m)
+    expect finish is not none and bo.progress().finish == finish
+    phone.click("Uncheck")
+    expect bo.progress().finish is none and bo.progress().minutes_left == 90
+  })
+}
+
+test "an untick in a later edition asks nothing, since the finish stays" with test_tabs {
+  play(() => {
+    ann = first_aid()
+    bo = enrolled("bo", ann, ["CPR", "Burns"])
+    ann.add("AED", 20, "AED")
+    publish_draft(ann)
+    tab = open_course(bo)
+    for _ in 0..2 { tab.click("Done: AED") }
+    expect not is_asking(tab) and not tab.is_checked("Done: AED")
+    expect bo.journey().history.size == 2 and bo.progress().finish?.edition == 1
+  })
+}
