@@ -6,7 +6,7 @@ import ../share/syllabus { CourseDetails, total_minutes }
 import ./access
 import ./account
 import ./credit { FinishedLesson, Step, Work, is_path }
-import ./standing { Progress, is_progress }
+import ./standing { Progress, has_finished, is_progress }
 import ./state { Course, Enrollment, State }
 
 // A published course, with the user's own progress in it.
@@ -46,6 +46,11 @@ pub spec fn are_true_listings(shown: [Listing], db: State, user: User) -> Bool {
   every course in shown {
     db.is_published(course.id) and is_true_listing(course, db, user)
   }
+}
+
+pub spec fn is_graduate(db: State, user: User, course_id: Str) -> Bool {
+  access.work(db, user, course_id, user.id) returns work
+    and has_finished(db.editions_of(course_id), work)
 }
 
 fn listing(db: State, user: User, course: Course) -> Listing {
@@ -158,6 +163,9 @@ export mutation set_done(
   claim identical(db, State { ..old db, work: db.work })
   claim db.work.differs_only_at(old db.work, place)
   claim if succeeds { (db.work.row(place) is not none) == is_done }
+
+  // Nobody loses a finish without having agreed to it, and so far there's no way to agree.
+  claim if succeeds and is_graduate(old db, user, course_id) { is_graduate(db, user, course_id) }
 
   // A second tick keeps the first one's date.
   claim if succeeds and is_done {
