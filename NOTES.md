@@ -1,9 +1,8 @@
 # Notes
 
 ## Open questions
-Please answer the first two before a release, since each allows a harm that can't be undone.
+Please answer the first before a release, since it allows a harm that can't be undone.
 - **Should publishing finish someone for good?** It does, if it drops the last skill that they lacked, even if that was a slip and the next edition puts the skill back. The preview warns of this only for those who are enrolled, but it also happens to those who have left. The alternative is that only a learner's own tick finishes them.
-- **May a learner give up a finish?** Only to correct a slip, by unchecking a lesson of the edition that they finished while it's still the current one. Nothing asks first, and if a new edition comes out before they tick it again, they have to finish that one instead. The alternatives are to ask first, or to make a finish final.
 - **Should work in the current edition earn credit too?** The brief says "completed work", so it does. A review lesson whose skills were all taught earlier is therefore credited without being taken. The draft points out such lessons, and a skill of its own makes one required. Lessons can be checked off in any order, so one tick on a recap that lists every skill finishes the course.
 - **May a skill be renamed?** Not for now. A skill is its name, so a new name is a new skill that nobody has covered. Otherwise an author could change what someone's finished lesson had taught.
 - **Which names are the same skill?** Capitals are ignored, so work on "CO" earns credit for "Co". Spaces inside a name aren't, so a doubled one makes a new skill that looks like the old. The alternative is to ask the author whenever two names are that close.
@@ -15,6 +14,7 @@ Credit and standing:
 - A lesson is credited when, and only when, the lessons that the learner has checked off cover all of its skills.
 - Each credit names the finished lessons that earned it.
 - Publishing never takes away the standing of someone who has finished, even if they finished after the author opened her preview.
+- Nobody loses a finish without having agreed to it.
 - A finish keeps its edition and its date, whatever is published or done in later editions.
 - Publishing never changes or removes anyone's completed work.
 - What's published is the draft that the author previewed.
@@ -45,6 +45,8 @@ Who may see what:
 - A skill stays covered if one edition drops it and a later one brings it back.
 - If several finished lessons taught a skill, the first one that the learner finished gets the credit.
 - A credited lesson can still be taken and checked off.
+- A learner may undo a finish while its edition is current, by unchecking a lesson. They're asked first, even on a screen that doesn't yet show the finish, and Cancel keeps the tick, the finish and its date.
+- An untick that takes no finish away asks nothing. If a later tick in the same edition covers those skills too, the finish then has that tick's date.
 - Work from an earlier edition can't be unchecked.
 - A tick from a screen that still shows an earlier edition is refused, and the learner is told why.
 - Learners' progress never holds up publishing. The preview follows it as it happens.

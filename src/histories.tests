@@ -100,6 +100,7 @@ type Revision = add(Topic) | remove(u8) | reteach(u8, Topic) | split(u8) | merge
 type Event =
   | check_off(Who, u8)
   | uncheck(Who, u8)
+  | agree_to_uncheck(Who, u8)
   | check_off_all(Who)
   | leave(Who)
   | enroll(Who)
@@ -133,6 +134,7 @@ fn Scene.apply(edit self, event: Event) {
   match event {
     :check_off(who, choice) => @set_done(who, choice, true)
     :uncheck(who, choice) => @set_done(who, choice, false)
+    :agree_to_uncheck(who, choice) => @set_done(who, choice, false, agrees: true)
     :check_off_all(who) => for choice in 0..@current.lessons.size { @set_done(who, choice, true) }
     :leave(who) => {
       @learners[Int(who)].client.send(Server.learning.leave(@author.course_id))
@@ -155,15 +157,16 @@ fn Scene.apply(edit self, event: Event) {
   }
 }
 
-fn Scene.set_done(edit self, who: Who, choice: Int, is_done: Bool) {
+fn Scene.set_done(edit self, who: Who, choice: Int, is_done: Bool, agrees: Bool = false) {
   lesson = @current.lessons[choice % @current.lessons.size]
-  call = Server.learning.set_done(lesson.id, @author.course_id, @current.number, is_done)
+  call = Server.learning.set_done(lesson.id, @author.course_id, @current.number, is_done, agrees)
   status = @learners[Int(who)].client.post_call(call).status()
   edit transcript = @transcripts[Int(who)]
-  expect status == if transcript.is_enrolled { 200 } else { 403 }
-  if transcript.is_enrolled {
-    transcript.set_done(@current, lesson, is_done, hour_of(Clock.now()))
-  }
+  var changed = copy transcript
+  changed.set_done(@current, lesson, is_done, hour_of(Clock.now()))
+  has_to_ask = transcript.finish is not none and changed.finish is none and not agrees
+  expect status == if not transcript.is_enrolled { 403 } else if has_to_ask { 400 } else { 200 }
+  if status == 200 { transcript = changed }
 }
 
 fn Scene.revise(edit self, revision: Revision) {
@@ -286,4 +289,11 @@ test "a graduate who unchecks, leaves and comes back in later editions keeps the
 
 test "a lesson of one minute can't be split, and the draft can still be published" {
   play_history([:revise(:split(0)), :revise(:reteach(1, :latte)), :revise_and_publish(:split(1))])
+}
+
+test "an untick needs agreement just when no other work would keep the finish" {
+  play_history([
+    :revise_and_publish(:add(:latte)), :check_off_all(:bo),
+    :uncheck(:bo, 1), :uncheck(:bo, 2), :agree_to_uncheck(:bo, 2), :uncheck(:bo, 0),
+  ])
 }

@@ -2,6 +2,7 @@
 import calls
 import server/backend { Now, User }
 import server/private_rows { Private }
+import ../share/refusals
 import ../share/syllabus { CourseDetails, total_minutes }
 import ./access
 import ./account
@@ -143,8 +144,19 @@ export mutation leave(user: User, edit db: State, course_id: Text) {
   db.enrollments.remove((course_id, user.id))
 }
 
+// Whether the user has finished, but wouldn't have without their tick on this lesson.
+fn finish_rests_on(db: State, user: User, course_id: Str, edition: Int, lesson_id: Str) -> Bool {
+  editions = db.editions_of(course_id)
+  work = access.work(db, user, course_id, user.id)
+  if standing.finish(editions, work) is none { return false }
+  rest = work.filter(it => it.edition != edition or it.lesson_id != lesson_id)
+  standing.finish(editions, rest) is none
+}
+
 // `edition` is the one on the learner's screen. In a later one the same lesson may teach other
-// skills, which they mustn't be given unseen.
+// skills, which they mustn't be given unseen. `gives_up_finish` says that they've been asked, and
+// have agreed. It's the server that decides when to ask, since a screen may not show the finish
+// yet.
 export mutation set_done(
   user: User,
   edit db: State,
@@ -153,19 +165,25 @@ export mutation set_done(
   course_id: Text,
   edition: Int,
   is_done: Bool,
+  gives_up_finish: Bool = false,
 ) {
   spec place = (course_id, user.id, edition, lesson_id)
   claim succeeds
     == (old db.enrollments.row((course_id, user.id)) is not none
       and edition == old db.current_number(course_id)
       and old db.editions.row((course_id, edition)) is some(shown)
-      and any taught in shown.lessons { taught.id == lesson_id })
+      and any taught in shown.lessons { taught.id == lesson_id }
+      and (is_done
+        or gives_up_finish
+        or not finish_rests_on(old db, user, course_id, edition, lesson_id)))
   claim identical(db, State { ..old db, work: db.work })
   claim db.work.differs_only_at(old db.work, place)
   claim if succeeds { (db.work.row(place) is not none) == is_done }
 
-  // Nobody loses a finish without having agreed to it, and so far there's no way to agree.
-  claim if succeeds and is_graduate(old db, user, course_id) { is_graduate(db, user, course_id) }
+  // Nobody loses a finish without having agreed to it.
+  claim if succeeds and not gives_up_finish and (old db).is_valid() and db.is_valid() {
+    if is_graduate(old db, user, course_id) { is_graduate(db, user, course_id) }
+  }
 
   // A second tick keeps the first one's date.
   claim if succeeds and is_done {
@@ -187,6 +205,12 @@ export mutation set_done(
     else fail calls.not_found("That lesson isn't in this course.")
   key: (Text, Text, Int, Text) = (course_id, user.id, edition, lesson_id)
   if not is_done {
+    if not gives_up_finish and finish_rests_on(db, user, course_id, edition, lesson_id) {
+      refusal =
+        calls.invalid("{lesson.title} is still checked off, since your finish depends on it.")
+      fail refusal.with_code(refusals.would_lose_finish)
+    }
+
     db.work.remove(key)
   } else if not db.work.has(key) {
     work = Work {

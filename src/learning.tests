@@ -26,11 +26,11 @@ pub fn Learner.progress(self) -> Progress { @journey().course.progress }
 pub fn Learner.statuses(self) -> List<Status> { @journey().steps.map(step => step.status) }
 
 // Makes the call that their screen would, as it is now.
-pub fn Learner.tick(self, title: Str, is_done: Bool) -> ExportCall<()> {
+pub fn Learner.tick(self, title: Str, is_done: Bool, agrees: Bool = false) -> ExportCall<()> {
   shown = @journey()
   step =
     shown.steps.first_where(it => it.lesson.title == title) else panic("it isn't on their path")
-  Server.learning.set_done(step.lesson.id, @course_id, shown.course.edition, is_done)
+  Server.learning.set_done(step.lesson.id, @course_id, shown.course.edition, is_done, agrees)
 }
 
 pub fn Learner.check_off(self, title: Str) { @client.send(@tick(title, true)) }
@@ -80,7 +80,8 @@ test "a learner can undo a slip, and a second tick changes nothing" {
     wait(1h)
     bo.check_off("The till")
     expect finish is not none and bo.progress().finish == finish
-    bo.uncheck("The till")
+    expect bo.uncheck("The till") fails e and e.code == refusals.would_lose_finish
+    bo.client.send(bo.tick("The till", false, agrees: true))
     expect bo.progress().finish is none and bo.progress().minutes_left == 15
   })
 }

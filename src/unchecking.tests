@@ -1,4 +1,5 @@
 // What a learner is asked when they uncheck a lesson.
+import tasks
 import test_tabs { BrowserTab, css }
 import server/scenarios { wait }
 import ./learning { Learner, enrolled }
@@ -66,5 +67,52 @@ test "an untick in a later edition asks nothing, since the finish stays" with te
     for _ in 0..2 { tab.click("Done: AED") }
     expect not is_asking(tab) and not tab.is_checked("Done: AED")
     expect bo.journey().history.size == 2 and bo.progress().finish?.edition == 1
+  })
+}
+
+test "an answer that a new edition has overtaken changes nothing" with test_tabs {
+  play(() => {
+    ann = first_aid()
+    bo = enrolled("bo", ann, ["CPR", "Burns"])
+    tab = open_course(bo)
+    tab.click("Done: Burns")
+    ann.add("AED", 20, "AED")
+    publish_draft(ann)
+    wait(5s)
+    tab.click("Uncheck")
+    expect tab.has_text(css("body"), "This course has a new edition, so that wasn't saved.")
+    expect bo.progress().finish?.edition == 1
+  })
+}
+
+test "quick clicks on a slow network take no finish unasked" with test_tabs {
+  play(() => {
+    bo = enrolled("bo", first_aid(), ["CPR", "Burns"])
+    finish = bo.progress().finish
+    tab = open_course(bo)
+    tab.set_network(:late_request(1s))
+    tab.click("Done: Burns")
+    second = each("Burns", "CPR")
+    tab.click("Done: {second}")
+    wait(10s)
+
+    // Someone who has checked the box again has nothing to decide.
+    expect is_asking(tab) == (second == "CPR")
+    while is_asking(tab) { tab.click("Cancel") }
+    expect tab.is_checked("Done: Burns") and tab.is_checked("Done: CPR")
+    expect bo.progress().finish == finish
+  })
+}
+
+test "of two unticks at once that only take the finish together, one is refused" {
+  play(() => {
+    ann = first_aid()
+    ann.add("Recap", 10, "CPR,Burns")
+    publish_draft(ann)
+    bo = enrolled("bo", ann, ["CPR", "Burns", "Recap"])
+    racers = ["CPR", "Recap"].map(title => bo.tick(title, false))
+    replies = simulate(only: [], () => tasks.map_index(2, i => bo.client.post_call(racers[i])))
+    expect replies.map(reply => reply.status()).sorted() == [200, 400]
+    expect bo.progress().finish?.edition == 2
   })
 }

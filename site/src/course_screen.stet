@@ -2,6 +2,7 @@
 import icons { Icon }
 import locale
 import widgets/dialog
+import ../../share/refusals
 import ../../src/credit { FinishedLesson, Step }
 import ../../src/learning { Journey, Listing }
 import ./layout { Shell }
@@ -98,12 +99,30 @@ view DoneBox(course: Listing, step: Step) {
   live id = step.lesson.id
   live label = if step.status is :credited { "Took it anyway" } else { "Done" }
 
+  action set_done(is_done: Bool) {
+    restart if running
+
+    // A new edition may come out while they decide, and their answer wasn't about that one.
+    edition = course.edition
+    await Server.learning.set_done(@id, course.id, edition, is_done) catch refusal {
+      if refusal.code != refusals.would_lose_finish { fail refusal }
+      if await dialog.confirm(
+        "Uncheck {step.lesson.title}?",
+        detail: "You'll no longer have finished this course. If a new edition comes out before you finish again, it may ask more of you.",
+        accept: "Uncheck",
+        is_destructive: true,
+      ) {
+        await Server.learning.set_done(@id, course.id, edition, false, gives_up_finish: true)
+      }
+    }
+  }
+
   <label class="done-box">
     <input
       type="checkbox"
       aria-label="{@label}: {step.lesson.title}"
       checked={Server.learning.set_done.pending_for(@id)?.is_done else (step.status is :done)}
-      on.change={Server.learning.set_done(@id, course.id, course.edition, checked)}
+      on.change={set_done(checked)}
     />
     {@label}
   </label>
