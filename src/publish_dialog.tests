@@ -4,7 +4,7 @@ import server/scenarios
 import ./drafting { Author }
 import ./learning { Learner, enrolled }
 import ./main { play }
-import ./publishing { first_aid }
+import ./publishing { first_aid, publish_draft }
 
 with scenarios
 
@@ -45,5 +45,74 @@ test "Publish gives no warning if the lessons have only been moved" with test_ta
     ann.client.send(Server.drafting.move_lesson(ann.course_id, ann.lesson("CPR").id, none))
     tab = open_dialog(ann)
     expect tab.is_visible("Publish edition 2?") and warning_in(tab).is_empty()
+  })
+}
+
+table Topic | skills: Str {
+  cpr       | "CPR"
+  burns     | "Burns"
+  both      | "Burns,CPR"
+  aed       | "AED"
+}
+
+type Topics = List<Topic> where 1 <= it.size <= 3
+
+data Person { did_cpr: Bool, did_burns: Bool, has_left: Bool }
+
+type Class = List<Person> where it.size <= 3
+
+fn has_finished(learner: Learner) -> Bool { learner.progress().finish is not none }
+
+test "whatever the draft and the class, nobody is finished without a true warning" (
+  topics: Topics,
+  class: Class,
+) with test_tabs {
+  set_time_limit(5m)
+  play(() => {
+    ann = first_aid()
+    var studying = List<(Learner, Bool)>()
+    for i, person in class {
+      learner = enrolled("learner{i}", ann, [])
+      if person.did_cpr { learner.check_off("CPR") }
+      if person.did_burns { learner.check_off("Burns") }
+      if person.has_left { learner.client.send(Server.learning.leave(ann.course_id)) }
+      if not has_finished(learner) { studying.push((learner, person.has_left)) }
+    }
+
+    for title in ann.titles() { ann.remove(title) }
+    for topic in topics { ann.add(topic.name, 10, topic.skills) }
+    tab = open_dialog(ann)
+    warning = warning_in(tab)
+    tab.click("Publish")
+
+    dropped = ["CPR", "Burns"].filter(skill => not topics.any(it => it.skills.contains(skill)))
+    finishers = studying.filter(((learner, _)) => has_finished(learner))
+    if dropped.is_empty() {
+      expect warning.is_empty() and finishers.is_empty()
+    } else {
+      count = finishers.count(((_, has_left)) => not has_left)
+      expect warning.join("|")
+        == [
+          "This edition drops {dropped.size.with_noun("skill", "skills")}:",
+          dropped.join("|"),
+          "{count.with_noun("enrolled learner", "enrolled learners")} would finish.",
+          finality,
+        ].join("|")
+    }
+  })
+}
+
+test "Publish names the first ten dropped skills, and counts the rest" with test_tabs {
+  play(() => {
+    ann = first_aid()
+    (count, rest) = each((10, ""), (11, "and 1 more"), (30, "and 20 more"))
+    skills = List.filled_by(count, i => "Knot {count - i}")
+    ann.add("Knots", 10, skills.join(","))
+    publish_draft(ann)
+    ann.remove("Knots")
+    tab = open_dialog(ann)
+    expect tab.texts(css("dialog .skill")) == skills[..10]
+    expect tab.texts(css("dialog .more")).join("") == rest
+    expect tab.is_visible("0 enrolled learners would finish.")
   })
 }
