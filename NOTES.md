@@ -1,8 +1,6 @@
 # Notes
 
 ## Open questions
-Please answer the first before a release, since it allows a harm that can't be undone.
-- **Should publishing finish someone for good?** It does, if it drops the last skill that they lacked, even if that was a slip and the next edition puts the skill back. The preview warns of this only for those who are enrolled, but it also happens to those who have left. The alternative is that only a learner's own tick finishes them.
 - **Should work in the current edition earn credit too?** The brief says "completed work", so it does. A review lesson whose skills were all taught earlier is therefore credited without being taken. The draft points out such lessons, and a skill of its own makes one required. Lessons can be checked off in any order, so one tick on a recap that lists every skill finishes the course.
 - **May a skill be renamed?** Not for now. A skill is its name, so a new name is a new skill that nobody has covered. Otherwise an author could change what someone's finished lesson had taught.
 - **Which names are the same skill?** Capitals are ignored, so work on "CO" earns credit for "Co". Spaces inside a name aren't, so a doubled one makes a new skill that looks like the old. The alternative is to ask the author whenever two names are that close.
@@ -41,6 +39,7 @@ Who may see what:
 - A half-written lesson stays on the device until it's saved or canceled, or its author's session ends. Escape keeps it, though it cancels any other form.
 - Time left is the full length of every lesson that's neither checked off nor credited. A partly covered lesson counts in full.
 - A learner has finished once every lesson of an edition is checked off or credited while that edition is current. So publishing can finish someone, by dropping the last skill that they lacked.
+- Such a finish is final. So whenever a draft drops skills of the current edition, the Publish dialog names the first ten, counts the rest, and says how many enrolled learners would finish, even if none. It adds that those finishes are final and that people who have left can finish too, in the same words whether or not anyone has left.
 - Someone who has finished has no time left. Lessons that are added later are optional for them.
 - A skill stays covered if one edition drops it and a later one brings it back.
 - If several finished lessons taught a skill, the first one that the learner finished gets the credit.

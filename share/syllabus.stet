@@ -38,6 +38,12 @@ pub fn skills_of(lessons: [Lesson]) -> List<Skill> {
   Set.of(lessons.flat_map(lesson => lesson.skills)).into_list()
 }
 
+// Gives the skills that `before` teaches and `after` doesn't, in the order that they're first taught.
+pub fn dropped_skills(before: [Lesson], after: [Lesson]) -> List<Skill> {
+  kept = Set.of(after.flat_map(lesson => lesson.skills))
+  skills_of(before).filter(skill => not kept.has(skill))
+}
+
 // Puts the lesson at `from` just before the one with `next_id`, or last if there's no such lesson.
 pub fn move_lesson(edit lessons: List<Lesson>, from: Int, next_id: Text?) {
   require 0 <= from < lessons.size

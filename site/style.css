@@ -74,6 +74,7 @@ section:has(> .course-cards) { border-top: 1px solid var(--border) }
 .learner:hover .name { text-decoration: underline }
 td .progress-figures { padding-block: .4rem }
 .edition + .edition { padding-top: 1.25rem; border-top: 1px solid var(--border) }
+.finish-warning { display: grid; gap: .5rem; overflow-wrap: anywhere }
 .comparison { width: 66rem }
 
 /* Signing in */

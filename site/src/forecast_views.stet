@@ -25,6 +25,8 @@ fn outcome_of(forecast: Forecast) -> Outcome {
   if added > 0 { :more_to_study } else if added < 0 { :less_to_study } else { :no_change }
 }
 
+pub fn would_finish(forecast: Forecast) -> Bool { outcome_of(forecast) is :finishes }
+
 pub view OutcomeCounts(forecasts: [Forecast]) {
   <dl class="stats">
     for outcome in Outcome.all {

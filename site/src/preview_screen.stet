@@ -3,13 +3,13 @@ import calls
 import icons { Icon }
 import router
 import widgets/toasts
-import ../../share/syllabus { Lesson }
+import ../../share/syllabus { Lesson, dropped_skills }
 import ../../src/drafting { Outline }
 import ./comparison_dialog { ComparisonDialog }
 import ./edition_map { EditionMap }
-import ./forecast_views { ForecastTable, OutcomeCounts }
+import ./forecast_views { ForecastTable, OutcomeCounts, would_finish }
 import ./layout { FormButtons, FormDialog }
-import ./parts { LessonList }
+import ./parts { LessonList, SkillList }
 import ./studio { Studio }
 import ../../src/cohort { Preview }
 import ../../src/publishing
@@ -92,6 +92,7 @@ view PublishBar(preview: Preview) {
         <p>
           "Every learner moves to it at once, with all that they've checked off by then. Anyone who has finished stays finished. A published edition can't be changed, only followed by another."
         </p>
+        <FinishWarning preview={preview}/>
         <div>
           <label>
             "Note to learners"
@@ -101,5 +102,30 @@ view PublishBar(preview: Preview) {
         <FormButtons accept="Publish" on.cancel={@is_asking = false}/>
       </form>
     </FormDialog>
+  }
+}
+
+const most_skills_named = 10
+
+// The author mustn't learn whether anyone has left, so the last sentence is always there.
+view FinishWarning(preview: Preview) {
+  live dropped = dropped_skills(preview.current_lessons, preview.outline.lessons)
+  live named = min(@dropped.size, most_skills_named)
+  live finishers = preview.forecasts.count(would_finish)
+
+  if not @dropped.is_empty() {
+    <div class="alert warning finish-warning" role="status">
+      <p>"This edition drops {@dropped.size.with_noun("skill", "skills")}:"</p>
+      <SkillList skills={@dropped[..@named]}/>
+      if @dropped.size > @named {
+        <p class="more">"and {(@dropped.size - @named).with_commas()} more"</p>
+      }
+      <p>
+        <strong>"{@finishers.with_noun("enrolled learner", "enrolled learners")} would finish."</strong>
+      </p>
+      <p>
+        "Those finishes are final, even if a later edition brings a skill back. People who have left the course can finish this way too."
+      </p>
+    </div>
   }
 }

@@ -1,6 +1,6 @@
 // Points out what a draft does to the course's skills, so that a slip is seen before it costs
 // anyone their credit.
-import ../../share/syllabus { Lesson, Skill, skills_of }
+import ../../share/syllabus { Lesson, Skill, dropped_skills, skills_of }
 import ../../src/drafting { Workbench }
 import ./parts { SkillList }
 
@@ -8,7 +8,7 @@ pub view SkillCheck(bench: Workbench) {
   live drafted = skills_of(bench.outline.lessons)
   live kept = @drafted.filter(skill => bench.published_skills.has(skill))
   live added = @drafted.filter(skill => not bench.published_skills.has(skill))
-  live dropped = skills_of(bench.current_lessons).filter(skill => not @drafted.has(skill))
+  live dropped = dropped_skills(bench.current_lessons, bench.outline.lessons)
 
   <aside class="card stack skill-check">
     <h2>"Skill check"</h2>
