@@ -163,6 +163,26 @@ test "the map joins the lessons that share skills, before and after publishing" 
   })
 }
 
+test "on a phone, the map marks what's dropped and added" with test_tabs {
+  play(() => {
+    ann = running_course()
+    reorganize(ann)
+    tab = ann.client.open_tab("/teach/{ann.course_id}/preview")
+    tab.resize(390, 800)
+    _ = tab.bounding_box(css(".edition-map"))  // so that this runs in a browser with layout
+    expect tab.texts(css(".edition-map .badge")) == ["Dropped", "Added"]
+  })
+}
+
+test "the preview's headings have no sort ranks" with test_tabs {
+  play(() => {
+    ann = course_with_class()
+    reorganize(ann)
+    tab = ann.client.open_tab("/teach/{ann.course_id}/preview")
+    expect tab.texts(css("th")) == ["Learner", "Now, in edition 1", "In edition 2", "Change"]
+  })
+}
+
 test "the keyboard can read a lesson that the map cuts short" with test_tabs {
   play(() => {
     ann = running_course()
