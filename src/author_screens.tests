@@ -215,6 +215,40 @@ test "on every screen of a course, whatever has a tooltip can take the focus" wi
   })
 }
 
+test "every screen of a course has the same badges on a phone, and each fits" with test_tabs {
+  set_time_limit(120s)
+  play(() => {
+    ann = course_with_class()
+    ann.remove("The till")
+    publish_draft(ann)
+    reorganize(ann)
+    id = ann.course_id
+    tab = ann.client.open_tab("/")
+    for section in ["", "/draft", "/preview", "/editions"] {
+      tab.visit("/teach/{id}{section}")
+      tab.resize(1280, 800)
+      badges = tab.texts(css(".badge"))
+      tab.resize(320, 700)
+      expect tab.texts(css(".badge")) == badges
+      expect tab.bounding_boxes(css(".badge")).all(box => box.x + box.width <= 320.0)
+    }
+  })
+}
+
+test "however a table of learners is sorted, its headings have just their labels" with test_tabs {
+  play(() => {
+    ann = course_with_class()
+    reorganize(ann)
+    section = each("", "/preview")
+    tab = ann.client.open_tab("/teach/{ann.course_id}{section}")
+    tab.key_down("shift")
+    for number in 1..=4 {
+      tab.click(css("th:nth-child({number}) button"))
+      expect tab.texts(css("th")) == tab.texts(css("th span"))
+    }
+  })
+}
+
 test "editions are shown five at a time, each beside the one before it" with test_tabs {
   play(() => {
     ann = running_course()
