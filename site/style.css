@@ -72,6 +72,7 @@ section:has(> .course-cards) { border-top: 1px solid var(--border) }
 .table-tools { display: flex; flex-wrap: wrap; align-items: center; justify-content: space-between; gap: .75rem }
 .learner { display: inline-flex; align-items: center; gap: .6rem; color: var(--primary-text); font-weight: 500 }
 .learner:hover .name { text-decoration: underline }
+th button small { display: none }  /* A sort's rank would read like a count. */
 td .progress-figures { padding-block: .4rem }
 .edition + .edition { padding-top: 1.25rem; border-top: 1px solid var(--border) }
 .finish-warning { display: grid; gap: .5rem; overflow-wrap: anywhere }

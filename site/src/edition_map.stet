@@ -33,7 +33,7 @@ pub view EditionMap(before: [Lesson], after: [Lesson], number: Int) {
       for i, lesson in before {
         <MapLesson lesson={lesson}>
           if not @ribbons.any(it => it.from == i) {
-            <span class="badge warning wide-only">"Dropped"</span>
+            <span class="badge warning">"Dropped"</span>
           }
         </MapLesson>
       }
@@ -58,7 +58,7 @@ pub view EditionMap(before: [Lesson], after: [Lesson], number: Int) {
       for i, lesson in after {
         <MapLesson lesson={lesson}>
           if not @ribbons.any(it => it.to == i) {
-            <span class="badge warning wide-only">"Added"</span>
+            <span class="badge warning">"Added"</span>
           }
         </MapLesson>
       }
