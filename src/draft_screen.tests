@@ -4,7 +4,7 @@ import ../share/syllabus { Skill }
 import ./drafting { Author, start_course }
 import ./learning { enrolled }
 import ./main { play }
-import ./publishing { publish_draft, reorganize, running_course }
+import ./publishing { first_aid, publish_draft, reorganize, running_course }
 
 with scenarios
 
@@ -83,6 +83,26 @@ test "a lesson gets just the skills that were typed, however like others they ar
 
     tab.click("Add to draft")
     expect ann.lesson("Herbs").skills == typed
+  })
+}
+
+test "a stray space in a skill's name costs nobody their credit" with test_tabs {
+  set_time_limit(120s)
+  play(() => {
+    ann = first_aid()
+    ann.add("Compressions", 15, "Chest compressions")
+    publish_draft(ann)
+    _ = enrolled("bo", ann, ["Compressions"])
+    ann.remove("Compressions")
+    tab = begin_lesson(ann, "Hands only")
+    add_skill(tab, each("chest  compressions", "chest\u{a0}compressions"))
+    tab.click("Add to draft")
+    expect ann.lesson("Hands only").skills == ["Chest compressions"]
+    tab.click("Preview")
+    expect tab.texts(css("td:nth-child(3) .figures span")) == ["1 of 3 covered"]
+
+    ann.add("Breathing", 15, "Rescue   breaths,Chestcompressions")
+    expect ann.lesson("Breathing").skills == ["Rescue breaths", "Chestcompressions"]
   })
 }
 
