@@ -1,9 +1,7 @@
 # Notes
 
 ## Open questions
-- **Should work in the current edition earn credit too?** The brief says "completed work", so it does. A review lesson whose skills were all taught earlier is therefore credited without being taken. The draft points out such lessons, and a skill of its own makes one required. Lessons can be checked off in any order, so one tick on a recap that lists every skill finishes the course.
-- **May a skill be renamed?** Not for now. A skill is its name, so a new name is a new skill that nobody has covered. Otherwise an author could change what someone's finished lesson had taught.
-- **Which names are the same skill?** Capitals are ignored, so work on "CO" earns credit for "Co". Spaces inside a name aren't, so a doubled one makes a new skill that looks like the old. The alternative is to ask the author whenever two names are that close.
+None.
 
 ## Rules that always hold
 Anyone who is signed in may write a course, and is its author. Anyone who is signed in may enroll in a published course, and is one of its learners. Staff and admins look after accounts, and have no more rights over a course than anyone else. A visitor sees only the sign-in form.
@@ -34,9 +32,12 @@ Who may see what:
 - A learner's progress is seen only by them and, while they're enrolled, by the course's author.
 
 ## Other rules
-- Skills whose names differ only in capitals, or in the spaces around them, are the same skill. The course keeps the spelling that it already has.
+- A typed name gets the course's spelling of a skill if they differ only in capitals or in white space. Any run of that inside a name counts as one space, and a new skill is saved with single spaces. A name's 60 characters are counted as it's typed.
+- Look-alikes that a course already has stay separate. A name gets the one that's spaced as it is, or else the one that was published first, or else the first in the draft. Editing a lesson keeps the spacing of the skills that it has.
+- A skill can't be renamed. It's known by its name, so a new name is a new skill that nobody has covered.
 - In a lesson's form, Enter adds the skill that was typed, and never a longer one that's suggested. A comma or a semicolon ends a name, unless it's in double quotes.
 - A half-written lesson stays on the device until it's saved or canceled, or its author's session ends. Escape keeps it, though it cancels any other form.
+- Work in the current edition earns credit too. So a review lesson whose skills were all taught earlier is credited without being taken, which the draft points out, and one tick on a recap of every skill finishes the course.
 - Time left is the full length of every lesson that's neither checked off nor credited. A partly covered lesson counts in full.
 - A learner has finished once every lesson of an edition is checked off or credited while that edition is current. So publishing can finish someone, by dropping the last skill that they lacked.
 - Such a finish is final. So whenever a draft drops skills of the current edition, the Publish dialog names the first ten, counts the rest, and says how many enrolled learners would finish, even if none. It adds that those finishes are final and that people who have left can finish too, in the same words whether or not anyone has left.

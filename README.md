@@ -12,7 +12,9 @@ It's written in Stet, and its tests and `stet run --watch` need Node 22.15 or la
 
 To try it, create an account with the code that's printed, and start a course under Teach. Publish a few lessons, enroll from "Learner's view", and check some off. Then split or merge them in the draft, and open the preview.
 
-Anyone can join, with a code that's mailed to them, unless share/joining.stet says otherwise. Staff can invite members and disable them. Admins give roles, and can demote or disable each other. NOTES.md has the rules, and the open questions.
+A skill is known by its name. Capitals are ignored, so "CO" is "Co", and any run of white space counts as one space.
+
+Anyone can join, with a code that's mailed to them, unless share/joining.stet says otherwise. Staff can invite members and disable them. Admins give roles, and can demote or disable each other. NOTES.md has the rules.
 
 ## Limits
 An account may have 100 courses, with a total size of 10,000,000. The settings MAX_COURSES and MAX_ACCOUNT_SIZE change those.

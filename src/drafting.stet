@@ -56,8 +56,10 @@ export mutation update_lesson(
 ) -> Lesson {
   var lessons = access.draft(db, user, course_id)
   at = position_of(lessons, id)
-  typed = change.over(lessons.remove(at))
-  updated = Lesson { ..typed, id, skills: course_skills(db, course_id, lessons, typed.skills) }
+  was = lessons.remove(at)
+  typed = change.over(was)
+  skills = course_skills(db, course_id, lessons, typed.skills, own: was.skills)
+  updated = Lesson { ..typed, id, skills }
   lessons.insert(at, updated)
   save(edit db, user, course_id, lessons)
   updated
@@ -183,7 +185,14 @@ fn published_skills(db: State, course_id: Str) -> List<Skill> {
 }
 
 // Matches typed names with the skills of earlier editions, and of the draft's other lessons.
-fn course_skills(db: State, course_id: Str, others: [Lesson], typed: [Skill]) -> Skills {
+fn course_skills(
+  db: State,
+  course_id: Str,
+  others: [Lesson],
+  typed: [Skill],
+  own: [Skill] = [],
+) -> Skills {
   known = published_skills(db, course_id) + skills_of(others)
-  Skills.of(revising.respelled(typed, known)) else fail calls.invalid("List at least one skill.")
+  Skills.of(revising.respelled(typed, known, own))
+    else fail calls.invalid("List at least one skill.")
 }

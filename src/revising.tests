@@ -42,6 +42,20 @@ test "look-alikes stay separate, and any other spacing gets the first of them" (
   expect respelled([copy name], known) == [if known.has(name) { copy name } else { copy first }]
 }
 
+test "a name that has been saved is the same skill when it's typed again" (name: Skill) {
+  saved = respelled([copy name], [])
+  expect respelled([copy name], saved) == saved and respelled(saved, saved) == saved
+}
+
+test "editing a lesson doesn't merge its look-alike with another, until that's retyped" {
+  (one, two) = (Skill("Chest compressions"), Skill("Chest  compressions"))
+  expect respelled([copy two], [copy one], own: [copy two]) == [copy two]
+  expect respelled([copy one], [copy two], own: [copy one]) == [copy one]
+  expect respelled([copy one], [copy one], own: [copy two]) == [copy one]
+  expect respelled([copy one], [], own: [copy two]) == [copy one]
+  expect respelled([copy one, copy two], [], own: [copy two]) == [copy two]
+}
+
 test "a name that trimming would empty isn't a skill" {
   expect Skill.of(each(" ", "\u{a0}", "\u{feff}")) is none
 }

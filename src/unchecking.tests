@@ -26,6 +26,7 @@ test "a graduate is asked before an untick takes their finish, and can cancel" w
       "Uncheck Burns?",
       "You'll no longer have finished this course. If a new edition comes out before you finish again, it may ask more of you.",
     ]
+    expect tab.is_focused("Cancel")  // so that a second slip of the keyboard doesn't agree
     if each(true, false) { tab.click("Cancel") } else { tab.press("escape") }
     expect tab.is_checked("Done: Burns") and tab.is_visible("Edition 1, Mar 1, 2027")
     expect bo.progress().finish == finish
