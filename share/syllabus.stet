@@ -38,8 +38,15 @@ pub fn skills_of(lessons: [Lesson]) -> List<Skill> {
   Set.of(lessons.flat_map(lesson => lesson.skills)).into_list()
 }
 
-// Gives the skills that `before` teaches and `after` doesn't, in the order that they're first taught.
+// Gives the skills that `before` teaches and `after` doesn't, in the order that they're first
+// taught.
 pub fn dropped_skills(before: [Lesson], after: [Lesson]) -> List<Skill> {
+  claim every skill: Skill {
+    result.has(skill)
+      == ((any lesson in before { lesson.skills.has(skill) })
+        and not any lesson in after { lesson.skills.has(skill) })
+  }
+
   kept = Set.of(after.flat_map(lesson => lesson.skills))
   skills_of(before).filter(skill => not kept.has(skill))
 }

@@ -154,6 +154,13 @@ export mutation discard(user: User, edit db: State, seen: Seen<Outline>) {
 
 fn save(edit db: State, user: User, course_id: Str, take lessons: List<Lesson>) {
   claim if succeeds { identical(db.drafted_lessons(course_id), old lessons) }
+  claim if succeeds {
+    quota.has_room(
+      old db,
+      user,
+      quota.size_of(old lessons) - quota.size_of(old db.drafted_lessons(course_id)),
+    )
+  }
 
   if lessons.size > max_lessons {
     fail calls.invalid("An edition can have up to {max_lessons} lessons.")

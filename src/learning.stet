@@ -7,7 +7,7 @@ import ../share/syllabus { CourseDetails, total_minutes }
 import ./access
 import ./account
 import ./credit { FinishedLesson, Step, Work, is_path }
-import ./standing { Progress, has_finished, is_progress }
+import ./standing { Progress, is_progress }
 import ./state { Course, Enrollment, State }
 
 // A published course, with the user's own progress in it.
@@ -47,11 +47,6 @@ pub spec fn are_true_listings(shown: [Listing], db: State, user: User) -> Bool {
   every course in shown {
     db.is_published(course.id) and is_true_listing(course, db, user)
   }
-}
-
-pub spec fn is_graduate(db: State, user: User, course_id: Str) -> Bool {
-  access.work(db, user, course_id, user.id) returns work
-    and has_finished(db.editions_of(course_id), work)
 }
 
 fn listing(db: State, user: User, course: Course) -> Listing {
@@ -144,13 +139,9 @@ export mutation leave(user: User, edit db: State, course_id: Text) {
   db.enrollments.remove((course_id, user.id))
 }
 
-// Whether the user has finished, but wouldn't have without their tick on this lesson.
 fn finish_rests_on(db: State, user: User, course_id: Str, edition: Int, lesson_id: Str) -> Bool {
-  editions = db.editions_of(course_id)
   work = access.work(db, user, course_id, user.id)
-  if standing.finish(editions, work) is none { return false }
-  rest = work.filter(it => it.edition != edition or it.lesson_id != lesson_id)
-  standing.finish(editions, rest) is none
+  standing.rests_on(db.editions_of(course_id), work, edition, lesson_id)
 }
 
 // `edition` is the one on the learner's screen. In a later one the same lesson may teach other
@@ -179,11 +170,6 @@ export mutation set_done(
   claim identical(db, State { ..old db, work: db.work })
   claim db.work.differs_only_at(old db.work, place)
   claim if succeeds { (db.work.row(place) is not none) == is_done }
-
-  // Nobody loses a finish without having agreed to it.
-  claim if succeeds and not gives_up_finish and (old db).is_valid() and db.is_valid() {
-    if is_graduate(old db, user, course_id) { is_graduate(db, user, course_id) }
-  }
 
   // A second tick keeps the first one's date.
   claim if succeeds and is_done {

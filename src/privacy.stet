@@ -67,12 +67,15 @@ pub fn a_draft_changes_no_reply(
   asked_id: Text,
   course_id: Text,
   draft: Private<Draft>?,
+  author_size: Int,
 ) -> ProofOnly<Bool> fails nothing {
   claim result
 
-  if db.courses.get(course_id)?.author_id == user.id { return proof_only(true) }
+  author_id = db.courses.get(course_id)?.author_id
+  if author_id == user.id { return proof_only(true) }
   before = reply_to(query, user, db, now, asked_id)
   if draft is some(row) { db.drafts.put(course_id, row) } else { db.drafts.remove(course_id) }
+  if author_id is some(id) { db.sizes.put(id, author_size) }  // A draft counts toward that too.
   after = reply_to(query, user, db, now, asked_id)
   proof_only(identical(before, after))
 }

@@ -5,7 +5,7 @@ import server/backend { Now, User }
 import ../share/syllabus { Edition, Summary }
 import ./access
 import ./cohort
-import ./credit
+import ./credit { Work }
 import ./drafting
 import ./learning
 import ./publishing
@@ -48,8 +48,69 @@ pub fn no_change_moves_a_finish(
   later == reached
 }
 
-// A preview with no obstacle can be published, and each learner then gets the figures that it
-// showed, apart from the date of a finish that publishing itself brings.
+// That leaves a learner's own ticks and unticks, which only take a finish that they give up.
+pub fn no_finish_goes_unasked(
+  edit db: State,
+  learner: User,
+  now: Now,
+  lesson_id: Text,
+  course_id: Text,
+  edition: Int,
+  is_done: Bool,
+) -> ProofOnly<Bool> {
+  proved require db.is_valid()
+  claim succeeds and result
+
+  was = learning.journey(learner, db, course_id) catch _ { return proof_only(true) }
+  if was.course.progress.finish is none { return proof_only(true) }
+  editions = db.editions_of(course_id)
+  work = access.work(db, learner, course_id, learner.id)
+  prove standing.has_finished(editions, work)
+  rests_on_it = standing.rests_on(editions, work, edition, lesson_id)
+
+  learning.set_done(learner, edit db, now, lesson_id, course_id, edition, is_done) catch _ {
+    return proof_only(true)
+  }
+
+  prove is_done or not rests_on_it
+  later = learning.journey(learner, db, course_id) catch _ { return proof_only(not db.is_valid()) }
+  later_editions = db.editions_of(course_id)
+  later_work = access.work(db, learner, course_id, learner.id)
+  prove identical(later_editions, editions)
+  prove if db.is_valid() and is_done {
+    every it in work { later_work.has(it) }
+  }
+
+  prove if db.is_valid() and not is_done {
+    standing.is_rest_of(later_work, work, edition, lesson_id)
+  } by {
+    an_untick_leaves_the_rest(
+      old db,
+      db,
+      (course_id, learner.id, edition, lesson_id),
+      work,
+      later_work,
+    )
+  }
+
+  prove if db.is_valid() { standing.has_finished(editions, later_work) }
+  proof_only(if db.is_valid() { later.course.progress.finish is not none })
+}
+
+proof fn an_untick_leaves_the_rest(
+  before: State,
+  after: State,
+  key: (Text, Text, Int, Text),
+  work: [Work],
+  left: [Work],
+) {
+  require before.is_work_of(key.0, key.1, work), after.is_work_of(key.0, key.1, left)
+  require after.work.differs_only_at(before.work, key), after.work.row(key) is none
+  claim standing.is_rest_of(left, work, key.2, key.3)
+}
+
+// A preview with no obstacle or refusal can be published, and each learner then gets the figures
+// that it showed, apart from the date of a finish that publishing itself brings.
 pub fn the_preview_comes_true(
   edit db: State,
   author: User,
@@ -63,9 +124,8 @@ pub fn the_preview_comes_true(
   claim succeeds and result
 
   preview = cohort.preview(author, db, previewed_at, course_id) catch _ { return proof_only(true) }
-  if preview.obstacle is not none or not db.enrollments.has((course_id, learner.id)) {
-    return proof_only(true)
-  }
+  if preview.obstacle is not none or preview.size_refusal is not none { return proof_only(true) }
+  if not db.enrollments.has((course_id, learner.id)) { return proof_only(true) }
 
   forecast = preview.forecasts.first_where(it => it.id == learner.id) else return proof_only(false)
   earlier = db.editions_of(course_id)
@@ -108,7 +168,8 @@ pub fn the_preview_comes_true(
   )
 }
 
-// The path that an author is shown for a learner under her draft is the one that they then get.
+// The path that an author is shown for a learner under her draft is the one that they then get,
+// if she has room to publish it.
 pub fn the_previewed_path_comes_true(
   edit db: State,
   author: User,
@@ -127,6 +188,7 @@ pub fn the_previewed_path_comes_true(
 
   drafted = compared.drafted else return proof_only(true)
   outline = drafting.outline_of(db, author, course_id)
+  if publishing.size_refusal(db, author, outline) is not none { return proof_only(true) }
   planned = Edition {
     number: outline.number,
     lessons: Frozen.of(outline.lessons),

@@ -4,7 +4,7 @@
 // publishing has no learners to convert, and can't miss one who finished a moment ago.
 part proofs/standing
 
-import ../share/syllabus { Edition, Lesson, Skill }
+import ../share/syllabus { Edition, Lesson, Skill, dropped_skills }
 import ./credit { Status, Work, due_status, earns, has_learned, has_learned_all }
 
 // The first edition that a learner completed, and when.
@@ -100,6 +100,13 @@ pub proof fn reorganizing_costs_nothing(completed: Edition, work: [Work], new_le
   claim has_learned_all(work, new_lesson)
 }
 
+// The Publish dialog only warns if a skill is dropped, since no other edition finishes anyone.
+pub proof fn only_dropping_finishes(current: Edition, next: Edition, work: [Work]) {
+  require dropped_skills(current.lessons, next.lessons).is_empty()
+  require every finished in work { finished.edition <= current.number }
+  claim if has_completed(next, work) { has_completed(current, work) }
+}
+
 // All that may differ is the date of a finish in the new edition, which wasn't out yet.
 pub spec fn is_as_forecast(real: Progress, forecast: Progress, new_number: Int) -> Bool {
   real == Progress { ..forecast, finish: real.finish }
@@ -176,6 +183,31 @@ pub fn finish(editions: [Edition], work: [Work]) -> Finish? {
   earned = earned_skills(work)
   completed = try editions.first_where(edition => completes(edition, earned))
   Finish { edition: completed.number, at: completed_at(completed, earned) }
+}
+
+// Whether this work has finished the course, but wouldn't have without the tick on that lesson.
+pub fn rests_on(editions: [Edition], work: [Work], edition: Int, lesson_id: Str) -> Bool {
+  claim if result { has_finished(editions, work) }
+  claim every left: List<Work> {
+    if has_finished(editions, work) and is_rest_of(left, work, edition, lesson_id) {
+      result == not has_finished(editions, left)
+    }
+  }
+
+  if finish(editions, work) is none { return false }
+  rest = work.filter(it => it.edition != edition or it.lesson_id != lesson_id)
+  prove is_rest_of(rest, work, edition, lesson_id)
+  finish(editions, rest) is none
+}
+
+// `left` has all of `work` but that one tick, in any order.
+pub spec fn is_rest_of(left: [Work], work: [Work], edition: Int, lesson_id: Str) -> Bool {
+  (every it in work {
+    left.has(it) or (it.edition == edition and it.lesson_id == lesson_id)
+  })
+    and every it in left {
+      work.has(it) and (it.edition != edition or it.lesson_id != lesson_id)
+    }
 }
 
 fn completed_at(edition: Edition, earned: Map<Skill, Earned>) -> Moment {

@@ -304,7 +304,8 @@ pub State is saved_state.Stored {
       id => after.course_count(id) <= before.limits.courses,
     )
 
-    tx.guard_rule("no account starts more courses than its limit", within_count)
+    kept_count = tx.keeps_rule("no account starts more courses than its limit", within_count)
+    proved require kept_count
 
     // Discarding a draft brings back the current edition's lessons, which may be larger.
     only_discards = drafts.all_changes(before.drafts, (_, _, draft) => draft is none)

@@ -121,7 +121,9 @@ view FinishWarning(preview: Preview) {
         <p class="more">"and {(@dropped.size - @named).with_commas()} more"</p>
       }
       <p>
-        <strong>"{@finishers.with_noun("enrolled learner", "enrolled learners")} would finish."</strong>
+        <strong>
+          "{@finishers.with_noun("enrolled learner", "enrolled learners")} would finish."
+        </strong>
       </p>
       <p>
         "Those finishes are final, even if a later edition brings a skill back. People who have left the course can finish this way too."
