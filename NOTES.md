@@ -1,7 +1,7 @@
 # Notes
 
 ## Open questions
-None.
+- **Should an account's rate of saving be limited too?** It isn't. The server keeps its reply to each save for a day, so that a repeat isn't saved twice, and those replies count toward no limit. One account that saves its longest lesson over and over takes about 8 MB more memory a second, and if that fills the server, nobody can save until they expire. The alternative is a limit on calls, which would apply to learners too unless it left out their routes.
 
 ## Rules that always hold
 Anyone who is signed in may write a course, and is its author. Anyone who is signed in may enroll in a published course, and is one of its learners. Staff and admins look after accounts, and have no more rights over a course than anyone else. A visitor sees only the sign-in form.

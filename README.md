@@ -14,7 +14,7 @@ To try it, create an account with the code that's printed, and start a course un
 
 A skill is known by its name. Capitals are ignored, so "CO" is "Co", and any run of white space counts as one space.
 
-Anyone can join, with a code that's mailed to them, unless share/joining.stet says otherwise. Staff can invite members and disable them. Admins give roles, and can demote or disable each other. NOTES.md has the rules.
+Anyone can join, with a code that's mailed to them, unless share/joining.stet says otherwise. Staff can invite members and disable them. Admins give roles, and can demote or disable each other. NOTES.md has the rules, and an open question.
 
 ## Limits
 An account may have 100 courses, with a total size of 10,000,000. The settings MAX_COURSES and MAX_ACCOUNT_SIZE change those.
@@ -33,17 +33,23 @@ What the server sends to the page:
 
 Publishing and standing:
 - No change by anyone takes away a finish, or moves its edition or its date. That includes publishing, leaving, and checking or unchecking a lesson in a later edition. The one exception is a learner's own change while the edition that they finished is current, and even then enrolling and leaving touch no work.
-- Publishing is accepted exactly when the author sends the draft as it stands, and that's neither empty nor the same as the current edition. So nothing that a learner does gets it refused. It saves those lessons, and changes nobody's work.
-- If nothing changes in between, a preview with no obstacle can be published, and each learner then gets the figures and the path that it showed. Only the date of a finish that publishing itself brings can differ.
-- Checking or unchecking is accepted exactly when an enrolled learner names a lesson of the current edition, and changes nothing else. A second tick keeps the first one's date.
+- A learner's own tick or untick leaves them finished, unless it says that they've agreed to give that up. That the page only says so after asking them is tested.
+- An edition that drops none of the current one's skills finishes nobody new, and the skills that count as dropped are just those that it no longer teaches. What the Publish dialog says of them is only tested.
+- Publishing is accepted exactly when the author sends the draft as it stands, that's neither empty nor the same as the current edition, and her account's total leaves room for it. So nothing that a learner does gets it refused. It saves those lessons, and changes nobody's work.
+- If nothing changes in between, a draft can be published unless its preview says that it can't, and each learner then gets the figures and the path that it showed. Only the date of a finish that publishing itself brings can differ.
+- Checking or unchecking is accepted exactly when an enrolled learner names a lesson of the current edition, apart from an untick that would take their finish without their agreement. It changes nothing else. A second tick keeps the first one's date.
 - Someone who completed an edition has covered any lesson that's made only of that edition's skills.
 - Splitting, merging or moving lessons keeps the draft's skills and its total minutes. A moved lesson lands just before the one that was named.
 - Enrolling and leaving change only that learner's place in that course.
 
+Limits:
+- No mutation can start a course that takes an account over its limit on courses.
+- The preview says that there's no room exactly when the edition's size would take the account's total over its limit. Working out sizes and totals is only tested.
+
 Who may do and see what:
 - No mutation can change a published edition, delete a published course, or change a course or its draft for anyone but its author. None can change someone else's enrollment or work, enroll anyone in an unpublished course, change work from an earlier edition, or record work with a title or skills other than its lesson's.
 - No reply or refusal from the nine queries on courses depends on someone else's draft. Asking one of them for someone else's unpublished course gets the same refusal as asking for one that doesn't exist. src/privacy.stet lists those queries, and a script checks that none is left out.
-- A query can only open a draft through a function that refuses all but its author, and a learner's work through one that refuses all but them and, while they're enrolled, the author. That doesn't cover the rows' keys, which say who has checked off which lesson.
+- A query can only open a draft through a function that refuses all but its author, and a learner's work through one that refuses all but them and, while they're enrolled, the author. That doesn't cover the rows' keys, which say who has checked off which lesson, or a draft's size, which is read for its author's total.
 
 The proofs stop at the queries and mutations, so they don't cover signing in, the network or the page. They take Stet's store at its word, and say nothing of a call that panics, or runs out of time or memory. A change that's "accepted" can still fail to be saved, if the disk is full or it fails a check below.
 
@@ -51,23 +57,25 @@ The proofs stop at the queries and mutations, so they don't cover signing in, th
 A change that breaks one of these saves nothing.
 - The lessons of a draft or an edition have different ids. A proof can't tell that a new id is really new.
 - Editions count up from 1, and each course and piece of work matches its key. These, and an edition's ids, are also checked at a start on rows that another build saved. It's proved that rows which pass are as the proofs above assume.
+- No change but a discard raises an account's total size and leaves it over the limit.
 - Only staff can set someone else's name.
 
 ## What's only tested
 - That no reply gives away a learner's progress, or tells an author of someone who has left. Also that no list of courses gives away an unpublished one, and no mutation's reply gives away that or a draft. How long a reply takes isn't tested.
 - That the catalog lists every published course, and the Editions tab every edition. Also the name beside each learner's figures, and their history, next lesson and last activity.
 - That a valid edit of a course or a draft is accepted and does what was asked, and how typed skills are matched with existing ones.
-- Screens that are out of date, ticks that race with publishing, lost replies and crashes.
-- Size. The scripts in test/ ask every query about 64 editions of the largest allowed course, and check that graduates and old editions don't slow them down. The preview, which is the only way to publish, takes about 1.4 ms for each learner in a course with 6,000 skills.
+- That each account's total is the size of its courses, and that a new course or an edit is accepted if there's room for it.
+- Screens that are out of date, changes that race for an account's last room, ticks that race with publishing, lost replies and crashes.
+- Size. The scripts in test/ fill an account to the default limits. With the size limit raised, they ask every query about 64 editions of the largest allowed course, and check that graduates and old editions don't slow them down. The preview, which is the only way to publish, takes about 1.4 ms for each learner in a course with 6,000 skills.
 - That 100,000 courses by one account break nobody else's screens. That takes a few minutes, so run slow/many_courses.py by hand, from an empty folder, with PROGRAM, PORT and URL set as `stet doc TESTS.scripts` says.
 - Accounts, and everything that the page shows.
 
-src/histories.tests also plays drawn histories of ticking, unticking, leaving, revising, publishing and restarting on the whole server, and compares each person's figures and paths with a plain model's.
+src/histories.tests also plays drawn histories of ticking, unticking, leaving, revising, publishing and restarting on the whole server, and compares each person's figures and paths with a plain model's. src/quota_histories.tests does the same for the limits.
 
 ## Reading the code
 Start with src/credit.stet and src/standing.stet. Neither a credit nor a standing is ever saved. Both are worked out from editions that never change and the lessons that each learner has checked off, so publishing only adds an edition, and can't miss someone who finished a moment ago.
 
-- src/state.stet has the saved data and its rules, and src/access.stet says who may see and do what.
+- src/state.stet has the saved data and its rules, and src/access.stet says who may see and do what. src/quota.stet has the sizes and the limits.
 - The page calls src/courses, drafting, publishing, cohort and learning.stet.
 - src/validity.stet says what's always true of the rows. src/promises.stet and src/privacy.stet prove the rules that compare two replies, and never run.
 - site/ is the page, which starts in site/src/app.stet, and share/ has what both sides need.
@@ -83,5 +91,5 @@ For a hosting service, run `stet release --verify --target x86_64-linux-gnu` and
 - STET_BEHIND_PROXY=https says that a proxy in front of it handles TLS. With no proxy, as on a local network, set it to `none`. Passwords and cookies then travel unencrypted.
 - DATA is the folder that it saves in, which has to be on a disk that lasts. After the first start, set DATA_THERE=1, so that it won't start empty if that disk is missing. Back it up with `out/backup --from FOLDER --to NEW_FOLDER`, and never with cp.
 - ADMIN_EMAIL and ADMIN_PASSWORD add an admin. Use an address that's yours, since its mail can reset the password. If no admin can sign in, a new address adds another.
-- MAX_COURSES and MAX_ACCOUNT_SIZE set the limits above, from the next start on.
+- MAX_COURSES and MAX_ACCOUNT_SIZE set the limits above, from the next start on. Once either has been set to another value, a release from before the limits only starts on that data if you follow the `go-back` line in its log.
 - SMTP is the mail relay's HOST:PORT, and SMTP_LOGIN is user:password@HOST if it needs a login. MAIL_FROM is the sender's address, and SITE_URL is where a mail's links lead.
