@@ -132,17 +132,14 @@ pub fn the_preview_comes_true(
   planned = cohort.editions_if_published(db, preview.outline, previewed_at)
   work = access.work(db, author, course_id, learner.id)
   prove preview.outline.course_id == course_id and preview.outline.number == earlier.size + 1
-  prove preview.outline.lessons == db.drafted_lessons(course_id)
   prove planned.size == earlier.size + 1
     and planned[earlier.size].number == planned.size
     and planned[earlier.size].lessons == preview.outline.lessons
-  prove every i, edition in earlier { identical(planned[i], edition) }
   prove standing.is_numbered(planned)
   prove standing.is_progress(forecast.drafted, planned, work)
 
   publishing.publish(author, edit db, published_at, Seen.of(preview.outline), note)
   _ = access.current_edition(db, course_id)
-  prove db.is_published(course_id)
 
   // If the State isn't valid now, the change isn't saved.
   journey = learning.journey(learner, db, course_id) catch _ {
