@@ -1,19 +1,22 @@
 # Notes
 
 ## Open questions
-- **Should an account's rate of saving be limited too?** It isn't. The server keeps its reply to each save for a day, so that a repeat isn't saved twice, and those replies count toward no limit. One account that saves its longest lesson over and over takes about 8 MB more memory a second, and if that fills the server, nobody can save until they expire. The alternative is a limit on calls, which would apply to learners too unless it left out their routes.
+- **Can a draft be published if its only difference is its changes to skills,** as after renaming a skill and renaming it back? It can, since changes are part of the draft, and only a discard removes one. The alternative is to call that draft the same as the current edition.
 
 ## Rules that always hold
 Anyone who is signed in may write a course, and is its author. Anyone who is signed in may enroll in a published course, and is one of its learners. Staff and admins look after accounts, and have no more rights over a course than anyone else. A visitor sees only the sign-in form.
 
 Credit and standing:
 - A lesson is credited when, and only when, the lessons that the learner has checked off cover all of its skills.
+- Whoever covered a skill has covered its new name, or each part that it's split into. Only someone who covered all of the skills that are combined has covered the result. That holds through any number of changes and editions.
+- No chain of changes credits anyone with something that their finished lessons didn't teach.
+- Changing skills, with no other edit, leaves every learner the same lessons to do, the same time left, and the same finish and date.
 - Each credit names the finished lessons that earned it.
 - Publishing never takes away the standing of someone who has finished, even if they finished after the author opened her preview.
 - Nobody loses a finish without having agreed to it.
 - A finish keeps its edition and its date, whatever is published or done in later editions.
 - Publishing never changes or removes anyone's completed work.
-- What's published is the draft that the author previewed.
+- What's published is the draft that the author previewed, with the same changes to skills.
 
 Who may do what:
 - Only its author can change a course, draft its lessons or publish them.
@@ -28,13 +31,21 @@ What an account stores:
 - No limit affects what learners do.
 
 Who may see what:
-- Only its author sees a draft, or a course that has never been published.
+- Only its author sees a draft and its changes to skills, or a course that has never been published.
 - A learner's progress is seen only by them and, while they're enrolled, by the course's author.
 
 ## Other rules
 - A typed name gets the course's spelling of a skill if they differ only in capitals or in white space. Any run of that inside a name counts as one space, and a new skill is saved with single spaces. A name's 60 characters are counted as it's typed.
 - Look-alikes that a course already has stay separate. A name gets the one that's spaced as it is, or else the one that was published first, or else the first in the draft. Editing a lesson keeps the spacing of the skills that it has.
-- A skill can't be renamed. It's known by its name, so a new name is a new skill that nobody has covered.
+- Retyping a skill in a lesson's form makes a new skill that nobody has covered. Only a rename, a split or a combine carries credit to a new name.
+- Those three changes are for skills that the draft teaches. Each rewrites every lesson that has them, with the new names where that lesson's first old one stood. They take effect when the draft is published, and a discard drops them.
+- A split has 2 to 10 parts, and is refused if a lesson would have over 30 skills. A combine has 2 to 10 skills, and is refused, naming the lesson, if a lesson of the draft teaches just some of them.
+- A change's new names differ from each other, and from every name in the course's editions, draft and changes. But a rename may change just the capitals or the spacing, or go back to a name that this skill had through renames alone. A field that takes one name takes it whole, with any commas.
+- A replaced name isn't suggested. Typing it is refused, with up to ten of the names that it has become by now. A new name keeps its credit and its spelling while no lesson teaches it.
+- If none of a change's old skills has been published, or comes from one that has, the lessons are rewritten and no change is kept. It then counts toward no limit on changes, and the old names are free again.
+- A path gives the name that a skill had in the lesson that earned it, if that differs, and names the lesson that earned each part of a combined skill. With only some parts covered, the skill is missing and no lesson is named. Splitting it again doesn't bring those parts back.
+- Earlier editions and finished work keep their names.
+- A skill isn't shown as new if it comes only from published ones. A changed skill is dropped only if the draft doesn't teach all that it became, and is then named as it is in the current edition. The map joins a lesson to those that teach anything that its skills became.
 - In a lesson's form, Enter adds the skill that was typed, and never a longer one that's suggested. A comma or a semicolon ends a name, unless it's in double quotes.
 - A half-written lesson stays on the device until it's saved or canceled, or its author's session ends. Escape keeps it, though it cancels any other form.
 - Work in the current edition earns credit too. So a review lesson whose skills were all taught earlier is credited without being taken, which the draft points out, and one tick on a recap of every skill finishes the course.
@@ -59,5 +70,6 @@ Who may see what:
 - The first screen has all the courses that someone is taking, and the others 30 at a time, the last to be started first. An author sees her editions five at a time.
 - A course's title and summary change at once, with no new edition. A course can be deleted only until it's first published.
 - A change that's refused for a limit gives the limit and how much is used. If there's no room to publish, the preview says so, and still shows its figures.
+- There's no limit on how often an account saves.
 - The characters in a size are Unicode code points, so "é" and "🎓" are one each, and a letter with a separate accent is two.
-- An edition has up to 200 lessons. A lesson teaches 1 to 30 skills, and takes 1 to 6,000 minutes.
+- An edition has up to 200 lessons, and up to 200 changes to skills. A lesson teaches 1 to 30 skills, and takes 1 to 6,000 minutes.

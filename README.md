@@ -22,7 +22,7 @@ An account may have 100 courses, with a total size of 10,000,000. The settings M
 - A course's size is that of its draft's lessons, as the Draft tab shows them, plus every edition's lessons, plus 600 for each edition.
 - A change is refused if it would raise either total and leave it over its limit. Discarding a draft never is.
 
-Nobody can take a published course down, not even staff. **Only joining by invitation limits the number of accounts,** so anyone who can join can get more room by joining again. To require an invitation, set `anyone_may_join` to false in share/joining.stet.
+Nobody can take a published course down, not even staff. **Only joining by invitation limits the number of accounts,** so anyone who can join can get more room by joining again. Nor is there a limit on the rate of saving. The server keeps its reply to each save for a day, and those replies count toward no limit. So one account that saves its longest lesson over and over takes about 8 MB more memory a second, and if that fills the server, nobody can save until they expire. To require an invitation, set `anyone_may_join` to false in share/joining.stet.
 
 ## What's proved
 What the server sends to the page:
