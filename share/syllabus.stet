@@ -22,13 +22,22 @@ pub type Notes = Text where it.char_count() <= 4_000, "Keep the notes to 4,000 c
 // A lesson keeps its id from one edition to the next, but credit never goes by that.
 pub data Lesson { key id: Text, title: Title, minutes: Minutes, skills: Skills, notes: Notes = "" }
 
+pub type ChangedSkills = List<Skill> where 1 <= it.size <= 10
+
+// A rename has one name on each side, a split has several in `to`, and a combine several in `from`.
+// Whoever covered all of `from` has covered each of `to`.
+pub data SkillChange { from: ChangedSkills, to: ChangedSkills }
+
 // A course's editions are numbered from 1. `note` is what the author told learners about this one.
-// A standing comes from every edition, so the lessons are Frozen, and reading them copies nothing.
+// A standing comes from every edition, so its lists are Frozen, and reading them copies nothing.
 pub data Edition {
   key number: Int,
   lessons: Frozen<List<Lesson>>,
   note: Summary,
   published_at: Moment,
+
+  // These lead from the skills of the edition before to this one's, in order.
+  changes: Frozen<List<SkillChange>> = Frozen.of([]),
 }
 
 pub fn total_minutes(lessons: [Lesson]) -> Int { lessons.sum(lesson => lesson.minutes) }

@@ -53,7 +53,7 @@ pub spec fn is_path_in_last(shown: EditionPath, editions: [Edition], work: [Work
   editions.last() is some(last)
     and shown.edition == last.number
     and is_progress(shown.progress, editions, work)
-    and is_path(shown.steps, last, work)
+    and is_path(shown.steps, editions, work)
 }
 
 export query members(user: User, db: State, course_id: Text) -> List<Member> {
@@ -179,6 +179,6 @@ fn path_in_last(editions: [Edition], work: [Work]) -> EditionPath {
   EditionPath {
     edition: last.number,
     progress: standing.progress(editions, work),
-    steps: credit.path(last, work),
+    steps: credit.path(editions, work),
   }
 }

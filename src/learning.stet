@@ -56,7 +56,8 @@ fn listing(db: State, user: User, course: Course) -> Listing {
 
   current = access.current_edition(db, course.id)
   work = access.work(db, user, course.id, user.id)
-  next = credit.statuses(current, work).find(:to_do)
+  editions = db.editions_of(course.id)
+  next = credit.statuses(editions, work).find(:to_do)
   Listing {
     id: course.id,
     details: course.details,
@@ -65,7 +66,7 @@ fn listing(db: State, user: User, course: Course) -> Listing {
     lessons: current.lessons.size,
     minutes: total_minutes(current.lessons),
     is_enrolled: access.is_enrolled(db, user, course.id),
-    progress: standing.progress(db.editions_of(course.id), work),
+    progress: standing.progress(editions, work),
     next_lesson: next.map(at => Text(current.lessons[at].title)),
   }
 }
@@ -102,8 +103,7 @@ export query journey(user: User, db: State, course_id: Text) -> Journey {
   }
 
   claim if succeeds {
-    db.current_edition(course_id) is some(current)
-      and is_path(result.steps, current, access.work(db, user, course_id, user.id))
+    is_path(result.steps, db.editions_of(course_id), access.work(db, user, course_id, user.id))
   }
 
   course = access.published_course(db, course_id)
@@ -113,7 +113,7 @@ export query journey(user: User, db: State, course_id: Text) -> Journey {
     course: listing(db, user, course),
     note: current.note,
     published_at: current.published_at,
-    steps: credit.path(current, work),
+    steps: credit.path(db.editions_of(course_id), work),
     history: work.map(finished => finished.shown()).sorted_by(it => it.done_at).reversed(),
   }
 }

@@ -186,26 +186,19 @@ pub fn the_previewed_path_comes_true(
   drafted = compared.drafted else return proof_only(true)
   outline = drafting.outline_of(db, author, course_id)
   if publishing.size_refusal(db, author, outline) is not none { return proof_only(true) }
-  planned = Edition {
-    number: outline.number,
-    lessons: Frozen.of(outline.lessons),
-    note: "",
-    published_at: previewed_at,
-  }
-
+  planned = cohort.editions_if_published(db, outline, previewed_at)
   work = access.work(db, author, course_id, learner.id)
   planned_steps = credit.path(planned, work)
   prove drafted.steps == planned_steps
 
   publishing.publish(author, edit db, published_at, Seen.of(outline), note)
-  published = access.current_edition(db, course_id)
+  published = db.editions_of(course_id)
   journey = learning.journey(learner, db, course_id) catch _ {
     return proof_only(not db.is_valid())
   }
 
   own_work = access.work(db, learner, course_id, learner.id)
   prove identical(work, own_work)
-  prove published.number == planned.number and identical(published.lessons, planned.lessons)
   steps = credit.path(published, work)
   prove journey.steps == steps
   prove steps == planned_steps

@@ -1,7 +1,7 @@
 // Making a draft the course's current edition.
 import calls { Seen }
 import server/backend { Now, User }
-import ../share/syllabus { Edition, Lesson, Summary }
+import ../share/syllabus { Edition, Lesson, SkillChange, Summary }
 import ./access
 import ./credit { Work }
 import ./drafting { Outline }
@@ -14,11 +14,12 @@ pub data PublishedEdition {
   lessons: List<Lesson>,
   note: Text,
   published_at: Moment,
+  changes: List<SkillChange>,
 }
 
 fn published(edition: Edition) -> PublishedEdition {
-  Edition { number, lessons, note, published_at } = edition
-  PublishedEdition { number, lessons, note, published_at }
+  Edition { number, lessons, note, published_at, changes } = edition
+  PublishedEdition { number, lessons, note, published_at, changes }
 }
 
 // `editions` has the oldest first, and `previous` is the one before those.

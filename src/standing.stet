@@ -5,7 +5,8 @@
 part proofs/standing
 
 import ../share/syllabus { Edition, Lesson, Skill, dropped_skills }
-import ./credit { Status, Work, due_status, earns, has_learned, has_learned_all }
+import ./coverage { are_dates, comes_from, earns, has_learned }
+import ./credit { Status, Work, due_status, has_learned_all }
 
 // The first edition that a learner completed, and when.
 pub data Finish { edition: Int, at: Moment }
@@ -21,35 +22,34 @@ pub data Progress {
   finish: Finish?,
 }
 
-// Work that was done after an edition was replaced doesn't count toward finishing that edition.
-pub spec fn has_completed(edition: Edition, work: [Work]) -> Bool {
-  every lesson in edition.lessons {
-    every skill in lesson.skills {
-      any finished in work {
-        finished.edition <= edition.number and finished.skills.has(skill)
-      }
-    }
-  }
+// This is about the last of `editions`. Work that was done after an edition was replaced doesn't
+// count toward finishing that edition.
+pub spec fn has_completed(editions: [Edition], work: [Work]) -> Bool {
+  editions.last() is some(last)
+    and every lesson in last.lessons { has_learned_all(editions, work, lesson) }
 }
 
 pub spec fn has_finished(editions: [Edition], work: [Work]) -> Bool {
-  any edition in editions { has_completed(edition, work) }
+  any i in 0..editions.size { has_completed(editions[..i + 1], work) }
 }
 
 // That's when its last skill was earned, unless all of them were before the edition came out.
-pub spec fn is_completion_date(at: Moment, edition: Edition, work: [Work]) -> Bool {
-  edition.published_at <= at
+pub spec fn is_completion_date(at: Moment, editions: [Edition], work: [Work]) -> Bool {
+  editions.last() is some(last)
+    and last.published_at <= at
     and (every finished in work {
-      if counts_toward(edition, finished, work) { finished.done_at <= at }
+      if counts_toward(editions, finished, work) { finished.done_at <= at }
     })
-    and (at == edition.published_at or any finished in work {
-      counts_toward(edition, finished, work) and finished.done_at == at
+    and (at == last.published_at or any finished in work {
+      counts_toward(editions, finished, work) and finished.done_at == at
     })
 }
 
-pub spec fn counts_toward(edition: Edition, finished: Work, work: [Work]) -> Bool {
-  any lesson in edition.lessons {
-    any skill in lesson.skills { earns(finished, skill, work) }
+pub spec fn counts_toward(editions: [Edition], finished: Work, work: [Work]) -> Bool {
+  editions.last() is some(last) and any lesson in last.lessons {
+    any skill in lesson.skills {
+      any name: Skill { earns(finished, name, skill, editions, work) }
+    }
   }
 }
 
@@ -58,21 +58,21 @@ pub spec fn is_finish(reached: Finish?, editions: [Edition], work: [Work]) -> Bo
   Finish { edition: number, at } = reached else return not has_finished(editions, work)
   any i, edition in editions {
     edition.number == number
-      and has_completed(edition, work)
-      and is_completion_date(at, edition, work)
-      and every earlier in 0..i { not has_completed(editions[earlier], work) }
+      and has_completed(editions[..i + 1], work)
+      and is_completion_date(at, editions[..i + 1], work)
+      and every earlier in 0..i { not has_completed(editions[..earlier + 1], work) }
   }
 }
 
 pub spec fn is_portion(
   portion: Portion,
   status: Status,
-  edition: Edition,
+  editions: [Edition],
   lessons: [Lesson],
   work: [Work],
 ) -> Bool {
-  portion.lessons == lessons.count(lesson => due_status(edition, lesson, work) == status)
-    and portion.minutes == lessons.sum(lesson => if due_status(edition, lesson, work) == status {
+  portion.lessons == lessons.count(lesson => due_status(editions, lesson, work) == status)
+    and portion.minutes == lessons.sum(lesson => if due_status(editions, lesson, work) == status {
       lesson.minutes
     } else {
       0
@@ -82,29 +82,39 @@ pub spec fn is_portion(
 // The figures that someone with this work has to be shown, in the last of `editions`.
 pub spec fn is_progress(shown: Progress, editions: [Edition], work: [Work]) -> Bool {
   editions.last() is some(current)
-    and is_portion(shown.done, :done, current, current.lessons, work)
-    and is_portion(shown.credited, :credited, current, current.lessons, work)
-    and is_portion(shown.to_do, :to_do, current, current.lessons, work)
+    and is_portion(shown.done, :done, editions, current.lessons, work)
+    and is_portion(shown.credited, :credited, editions, current.lessons, work)
+    and is_portion(shown.to_do, :to_do, editions, current.lessons, work)
     and is_finish(shown.finish, editions, work)
     and shown.minutes_left == if has_finished(editions, work) { 0 } else { shown.to_do.minutes }
 }
 
-// However lessons are split, merged or reordered, someone who completed an edition is sent back
-// over none of its skills.
-pub proof fn reorganizing_costs_nothing(completed: Edition, work: [Work], new_lesson: Lesson) {
-  require has_completed(completed, work)
+// However lessons and skills are split, merged or reordered, someone who completed an edition is
+// sent back over nothing that comes only from its skills. The last of `editions` is the next one.
+pub proof fn reorganizing_costs_nothing(editions: [Edition], work: [Work], new_lesson: Lesson) {
+  require editions.size >= 2, has_completed(editions[..editions.size - 1], work)
   require every skill in new_lesson.skills {
-    any lesson in completed.lessons { lesson.skills.has(skill) }
+    every origin: Skill {
+      if comes_from(skill, origin, editions[editions.size - 1].changes) {
+        any lesson in editions[editions.size - 2].lessons { lesson.skills.has(origin) }
+      }
+    }
   }
 
-  claim has_learned_all(work, new_lesson)
+  claim has_learned_all(editions, work, new_lesson)
 }
 
 // The Publish dialog only warns if a skill is dropped, since no other edition finishes anyone.
-pub proof fn only_dropping_finishes(current: Edition, next: Edition, work: [Work]) {
-  require dropped_skills(current.lessons, next.lessons).is_empty()
-  require every finished in work { finished.edition <= current.number }
-  claim if has_completed(next, work) { has_completed(current, work) }
+pub proof fn only_dropping_finishes(editions: [Edition], work: [Work]) {
+  require editions.size >= 2
+
+  spec current = editions[editions.size - 2]
+  spec next = editions[editions.size - 1]
+
+  require next.changes.is_empty(), dropped_skills(current.lessons, next.lessons).is_empty()
+  require every finished in work { finished.edition != next.number }
+
+  claim if has_completed(editions, work) { has_completed(editions[..editions.size - 1], work) }
 }
 
 // All that may differ is the date of a finish in the new edition, which wasn't out yet.
@@ -114,64 +124,10 @@ pub spec fn is_as_forecast(real: Progress, forecast: Progress, new_number: Int) 
     and (real.finish == forecast.finish or real.finish?.edition == new_number)
 }
 
-// The edition and the date of the work that earned a skill.
-data Earned { edition: Int, at: Moment }
-
-spec fn is_earned_by(earned: Map<Skill, Earned>, work: [Work]) -> Bool {
-  every skill: Skill {
-    if earned.get(skill) is some(first) {
-      any finished in work {
-        earns(finished, skill, work)
-          and finished.edition == first.edition
-          and finished.done_at == first.at
-      }
-    } else {
-      not has_learned(work, skill)
-    }
-  }
-}
-
-fn earned_skills(work: [Work]) -> Map<Skill, Earned> {
-  claim is_earned_by(result, work)
-
-  oldest_first = work.sorted_by(finished => (finished.edition, finished.done_at))
-  var earned = Map<Skill, Earned>()
-  for i, finished in oldest_first {
-    invariant is_earned_by(earned, oldest_first[..i])
-
-    add_new_skills(edit earned, finished)
-  }
-
-  earned
-}
-
-fn add_new_skills(edit earned: Map<Skill, Earned>, finished: Work) {
-  claim every skill: Skill {
-    if finished.skills.has(skill) and not (old earned).has(skill) {
-      earned.get(skill) == Earned { edition: finished.edition, at: finished.done_at }
-    } else {
-      earned.get(skill) == (old earned).get(skill)
-    }
-  }
-
-  for skill in finished.skills {
-    if earned.has(skill) { continue }
-    earned[skill] = Earned { edition: finished.edition, at: finished.done_at }
-  }
-}
-
-fn completes(edition: Edition, earned: Map<Skill, Earned>) -> Bool {
-  claim every work: List<Work> {
-    if is_earned_by(earned, work) { result == has_completed(edition, work) }
-  }
-
+fn completes(edition: Edition, dates: Map<Skill, Moment>) -> Bool {
   // Most learners lack the last lessons, so it's quickest to begin there.
-  lacking = edition.lessons.find_last_where(lesson => {
-    not lesson.skills.all(
-      skill => earned.get(skill) is some(first) and first.edition <= edition.number
-    )
-  })
-
+  lacking =
+    edition.lessons.find_last_where(lesson => not lesson.skills.all(skill => dates.has(skill)))
   lacking is none
 }
 
@@ -180,9 +136,16 @@ pub fn finish(editions: [Edition], work: [Work]) -> Finish? {
   claim (result is not none) == has_finished(editions, work)
   claim is_finish(result, editions, work)
 
-  earned = earned_skills(work)
-  completed = try editions.first_where(edition => completes(edition, earned))
-  Finish { edition: completed.number, at: completed_at(completed, earned) }
+  in_order = coverage.oldest_first(work)
+  var dates = Map<Skill, Moment>()
+  for edition in editions {
+    coverage.advance(edit dates, edition, in_order)
+    if completes(edition, dates) {
+      return Finish { edition: edition.number, at: completed_at(edition, dates) }
+    }
+  }
+
+  none
 }
 
 // Whether this work has finished the course, but wouldn't have without the tick on that lesson.
@@ -210,14 +173,10 @@ pub spec fn is_rest_of(left: [Work], work: [Work], edition: Int, lesson_id: Str)
     }
 }
 
-fn completed_at(edition: Edition, earned: Map<Skill, Earned>) -> Moment {
-  claim every work: List<Work> {
-    if is_earned_by(earned, work) { is_completion_date(result, edition, work) }
-  }
-
+fn completed_at(edition: Edition, dates: Map<Skill, Moment>) -> Moment {
   skills = edition.lessons.flat_map(lesson => lesson.skills)
-  dates = skills.map(skill => earned.get(skill)?.at else panic("the edition was completed"))
-  max(dates.max() else edition.published_at, edition.published_at)
+  earned = skills.map(skill => dates.get(skill) else panic("the edition was completed"))
+  max(earned.max() else edition.published_at, edition.published_at)
 }
 
 // Gives a learner's progress in the last of `editions`.
@@ -226,12 +185,12 @@ pub fn progress(editions: [Edition], work: [Work]) -> Progress {
   claim is_progress(result, editions, work)
 
   current = editions[editions.size - 1]
-  statuses = credit.statuses(current, work)
+  statuses = credit.statuses(editions, work)
   var done = Portion {}, credited = Portion {}, to_do = Portion {}
   for i, lesson in current.lessons {
-    invariant is_portion(done, :done, current, current.lessons[..i], work)
-    invariant is_portion(credited, :credited, current, current.lessons[..i], work)
-    invariant is_portion(to_do, :to_do, current, current.lessons[..i], work)
+    invariant is_portion(done, :done, editions, current.lessons[..i], work)
+    invariant is_portion(credited, :credited, editions, current.lessons[..i], work)
+    invariant is_portion(to_do, :to_do, editions, current.lessons[..i], work)
 
     match statuses[i] {
       :done => done.add(lesson)

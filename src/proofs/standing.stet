@@ -2,14 +2,15 @@
 part of standing
 
 proof fn later_work_moves_no_date(
-  edition: Edition,
+  number: Int,
+  editions: [Edition],
   at: Moment,
   work: [Work],
   other_at: Moment,
   other: [Work],
 ) {
-  require is_same_work_through(edition.number, work, other), has_completed(edition, work)
-  require is_completion_date(at, edition, work), is_completion_date(other_at, edition, other)
+  require is_same_work_through(number, work, other), has_completed(editions, work)
+  require is_completion_date(at, editions, work), is_completion_date(other_at, editions, other)
   claim at == other_at
 }
 
@@ -41,13 +42,13 @@ pub proof fn a_finish_is_final(
   require is_same_work_through(reached.edition, work, later_work)
   claim later == reached
 
-  completed = editions[reached.edition - 1]
+  completed = editions[..reached.edition]
   prove every i in 0..reached.edition {
-    has_completed(editions[i], work) == has_completed(editions[i], later_work)
+    has_completed(editions[..i + 1], work) == has_completed(editions[..i + 1], later_work)
   }
 
   if later is some(found) {
-    later_work_moves_no_date(completed, reached.at, work, found.at, later_work)
+    later_work_moves_no_date(reached.edition, completed, reached.at, work, found.at, later_work)
   }
 }
 
