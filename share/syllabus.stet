@@ -60,6 +60,25 @@ pub fn dropped_skills(before: [Lesson], after: [Lesson]) -> List<Skill> {
   skills_of(before).filter(skill => not kept.has(skill))
 }
 
+// Gives the skills that these are after the changes, or are a part of.
+pub fn became(take skills: Set<Skill>, changes: [SkillChange]) -> Set<Skill> {
+  for change in changes {
+    if not change.from.any(skill => skills.has(skill)) { continue }
+    for skill in change.from { _ = skills.swap_remove(skill) }
+    skills.extend(change.to)
+  }
+
+  skills
+}
+
+// Lists up to ten skills in a sentence, and counts the rest.
+pub fn quoted(skills: [Skill]) -> Text {
+  var parts = skills[..min(skills.size, 10)].map(skill => "“{skill}”")
+  if skills.size > parts.size { parts.push("{(skills.size - parts.size).with_commas()} more") }
+  last = parts.pop() else return ""
+  if parts.is_empty() { last } else { "{parts.join(", ")} and {last}" }
+}
+
 // Puts the lesson at `from` just before the one with `next_id`, or last if there's no such lesson.
 pub fn move_lesson(edit lessons: List<Lesson>, from: Int, next_id: Text?) {
   require 0 <= from < lessons.size

@@ -31,7 +31,7 @@ pub fn respelled(typed: [Skill], known: [Skill], own: [Skill] = []) -> List<Skil
   skills.into_list()
 }
 
-fn single_spaced(name: Str) -> Text { unicode.words(name).join(" ") }
+pub fn single_spaced(name: Str) -> Text { unicode.words(name).join(" ") }
 
 // The second lesson gets these skills and minutes, and the first keeps the rest.
 pub data Split { first_title: Title, second_title: Title, skills: List<Skill>, minutes: Minutes }

@@ -1,0 +1,125 @@
+// The names that a course has given its skills, and which of them a typed name may be.
+//
+// Credit goes by names, so a name never comes to mean another skill, even once it's been replaced.
+import calls
+import unicode
+import ../share/syllabus { ChangedSkills, Edition, Skill, SkillChange, Skills, became, quoted }
+import ./revising { single_spaced }
+
+pub type Names {
+  // Those that an edition has taught, or that come only from such skills.
+  published: Set<Skill> = Set(),
+  made: Set<Skill> = Set(),  // by a change
+  replaced: Set<Skill> = Set(),
+  changes: List<Frozen<List<SkillChange>>> = [],  // by edition, with the draft's last
+}
+
+// `drafted` has the draft's changes.
+pub fn Names.new(editions: [Edition], drafted: [SkillChange]) -> Names {
+  var names = Names {}
+  for edition in editions {
+    names.add_changes(edition.changes)
+    for lesson in edition.lessons { names.published.extend(lesson.skills) }
+  }
+
+  names.add_changes(Frozen.of(copy drafted))
+  names
+}
+
+fn Names.add_changes(edit self, changes: Frozen<List<SkillChange>>) {
+  for change in changes {
+    if change.from.all(skill => @published.has(skill)) { @published.extend(change.to) }
+    @made.extend(change.to)
+    @replaced.extend(change.from)
+    for skill in change.to { _ = @replaced.swap_remove(skill) }
+  }
+
+  @changes.push(changes)
+}
+
+// The skills that learners may have covered, by the names that the draft has for them.
+pub fn Names.published_skills(self) -> List<Skill> {
+  @published.keys().filter(skill => not @replaced.has(skill))
+}
+
+// Whether the skill has been published, or comes at least partly from one that has.
+pub fn Names.has_past(self, skill: Skill) -> Bool { @published.has(skill) or @made.has(skill) }
+
+// `drafted` has the skills of the draft's lessons. Replaced names come last, so that a skill whose
+// capitals were changed is found by its new ones.
+fn Names.all(self, drafted: [Skill]) -> List<Skill> {
+  others = @made.keys().filter(skill => not @published.has(skill) and not @replaced.has(skill))
+  @published_skills() + others + drafted + @replaced.keys()
+}
+
+// Matches the names in a lesson's form with the course's. `drafted` has the skills of the draft's
+// other lessons, and `own` those that this one had.
+pub fn Names.for_lesson(self, typed: [Skill], drafted: [Skill], own: [Skill] = []) -> Skills {
+  skills = revising.respelled(typed, @all(drafted), own)
+  if skills.first_where(skill => @replaced.has(skill)) is some(gone) { fail @refusal(gone) }
+  Skills.of(skills) else fail calls.invalid("List at least one skill.")
+}
+
+// Gives the typed names as they're saved, if they may replace the skills in `from`.
+pub fn Names.for_change(
+  self,
+  from: [Skill],
+  typed: ChangedSkills,
+  drafted: [Skill],
+) -> ChangedSkills {
+  own = if from is [skill] and typed.size == 1 { @names_of(skill) } else { Set<Skill>() }
+  own_keys = Set.of(own.keys().map(name => unicode.name_key(name)))
+  others = @all(drafted).filter(name => not own.has(name))
+  var taken = Map<Text, Skill>()
+  for name in others { _ = taken.get_or_insert(key_of(name), name) }
+
+  var names = List<Skill>()
+  for entry in typed {
+    name = Skill.of(unicode.trim(entry)) else fail calls.invalid("Enter a name for each skill.")
+
+    // A skill's own name keeps its spacing, which may be all that tells it from a look-alike.
+    if own_keys.has(unicode.name_key(name)) and not others.has(name) {
+      names.push(name)
+      continue
+    }
+
+    as_new = Skill(single_spaced(name))
+    if taken.get(key_of(as_new)) is some(other) { fail @refusal(other) }
+    if names.any(earlier => key_of(earlier) == key_of(as_new)) {
+      fail calls.invalid("Give each new skill a different name.")
+    }
+
+    names.push(as_new)
+  }
+
+  if names == from { fail calls.invalid("That's already its name.") }
+  ChangedSkills(names)
+}
+
+fn key_of(name: Str) -> Text { single_spaced(unicode.name_key(name)) }
+
+// A skill's name, and its former ones. What it was split or combined from was another skill.
+fn Names.names_of(self, skill: Skill) -> Set<Skill> {
+  var names = Set.of([copy skill]), earliest: Skill = skill
+  for changes in reverse @changes {
+    for change in reverse changes {
+      if not change.to.has(earliest) { continue }
+      if change.from.size > 1 or change.to.size > 1 { return names }
+      earliest = change.from[0]
+      names.add(earliest)
+    }
+  }
+
+  names
+}
+
+// Says that the name is in use, or else what it has become by now.
+fn Names.refusal(self, name: Skill) -> calls.CallError {
+  if not @replaced.has(name) {
+    return calls.invalid("This course already has a skill called “{name}”.")
+  }
+
+  var current = Set.of([copy name])
+  for changes in @changes { current = became(current, changes) }
+  calls.invalid("“{name}” can't be used, since it became {quoted(current.into_list())}.")
+}
