@@ -8,6 +8,7 @@ pub type Summary = Text where it.char_count() <= 600, "Keep this to 600 characte
 pub data CourseDetails { title: Title, summary: Summary }
 
 pub const max_lessons = 200
+pub const max_changes = 200
 
 // A skill is known by its name.
 pub type Skill = Text
@@ -21,6 +22,9 @@ pub type Notes = Text where it.char_count() <= 4_000, "Keep the notes to 4,000 c
 
 // A lesson keeps its id from one edition to the next, but credit never goes by that.
 pub data Lesson { key id: Text, title: Title, minutes: Minutes, skills: Skills, notes: Notes = "" }
+
+// What a skill is split into, or combined from.
+pub type Parts = List<Skill> where 2 <= it.size <= 10, "List from 2 to 10 skills."
 
 pub type ChangedSkills = List<Skill> where 1 <= it.size <= 10
 

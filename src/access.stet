@@ -4,9 +4,9 @@ import calls
 import server/backend { User }
 import server/private_rows { Private, Reader }
 import server/store
-import ../share/syllabus { Edition, Lesson }
+import ../share/syllabus { Edition }
 import ./credit { Work }
-import ./state { Course, State }
+import ./state { Course, Draft, State }
 
 const no_such_course = "That course doesn't exist, or isn't open to you."
 
@@ -57,14 +57,16 @@ pub fn own_course(db: State, user: User, course_id: Str) -> Course {
   fail calls.not_found(no_such_course)
 }
 
-// The lessons of the course's next edition, which start out as those of the current one.
-pub fn draft(db: State, user: User, course_id: Str) -> List<Lesson> {
+// The course's next edition, which starts out with the lessons of the current one.
+pub fn draft(db: State, user: User, course_id: Str) -> Draft {
   claim succeeds == (db.courses.row(course_id)?.author_id == user.id)
-  claim if succeeds { result == db.drafted_lessons(course_id) }
+  claim if succeeds {
+    result.lessons == db.drafted_lessons(course_id) and result.changes == db.drafted_changes(course_id)
+  }
 
   _ = own_course(db, user, course_id)
-  stored = db.drafts.get(course_id) else return db.current_lessons(course_id)
-  stored.read(private_rows.read_as(user.id))?.lessons else panic("a draft belongs to its author")
+  stored = db.drafts.get(course_id) else return Draft { lessons: db.current_lessons(course_id) }
+  stored.read(private_rows.read_as(user.id)) else panic("a draft belongs to its author")
 }
 
 pub fn learner_ids(db: State, user: User, course_id: Str) -> List<Text> {

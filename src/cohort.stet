@@ -167,6 +167,7 @@ pub fn editions_if_published(db: State, outline: Outline, now: Moment) -> List<E
     lessons: Frozen.of(outline.lessons),
     note: "",
     published_at: now,
+    changes: Frozen.of(outline.changes),
   }
 
   db.editions_of(outline.course_id) + [drafted]

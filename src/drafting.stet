@@ -2,18 +2,27 @@
 import calls { Edit, Seen }
 import server/backend { Tx, User }
 import server/private_rows { Private }
-import ../share/syllabus { Lesson, Minutes, Notes, Skill, Skills, Title, max_lessons, skills_of }
+import ../share/syllabus {
+  ChangedSkills, Lesson, Minutes, Notes, Parts, Skill, SkillChange, Skills, Title, max_changes,
+  max_lessons, skills_of,
+}
 import ./access
+import ./naming { Names }
 import ./quota
 import ./revising { Split }
 import ./state { Draft, State }
 
 pub data LessonDetails { title: Title, minutes: Minutes, skills: Skills, notes: Notes = "" }
 
-// The lessons that would become edition `number`.
-pub data Outline { course_id: Text, number: Int, lessons: List<Lesson> }
+// The lessons and the changes to skills that would become edition `number`.
+pub data Outline {
+  course_id: Text,
+  number: Int,
+  lessons: List<Lesson>,
+  changes: List<SkillChange> = [],
+}
 
-// `published_skills` are those of every edition so far, which learners may have covered.
+// `published_skills` are those that learners may have covered, by the names that the draft has.
 pub data Workbench {
   outline: Outline,
   current_lessons: List<Lesson>,
@@ -21,16 +30,14 @@ pub data Workbench {
 }
 
 pub fn outline_of(db: State, user: User, course_id: Str) -> Outline {
-  lessons = access.draft(db, user, course_id)
-  Outline { course_id, number: db.current_number(course_id) + 1, lessons }
+  Draft { lessons, changes } = access.draft(db, user, course_id)
+  Outline { course_id, number: db.current_number(course_id) + 1, lessons, changes }
 }
 
 export query workbench(user: User, db: State, course_id: Text) -> Workbench {
-  Workbench {
-    outline: outline_of(db, user, course_id),
-    current_lessons: db.current_lessons(course_id),
-    published_skills: published_skills(db, course_id),
-  }
+  outline = outline_of(db, user, course_id)
+  published_skills = Names(db.editions_of(course_id), outline.changes).published_skills()
+  Workbench { outline, current_lessons: db.current_lessons(course_id), published_skills }
 }
 
 export mutation add_lesson(
@@ -40,11 +47,11 @@ export mutation add_lesson(
   course_id: Text,
   details: LessonDetails,
 ) {
-  var lessons = access.draft(db, user, course_id)
+  var draft = access.draft(db, user, course_id)
   LessonDetails { title, minutes, notes, .. } = details
-  skills = course_skills(db, course_id, lessons, details.skills)
-  lessons.push(Lesson { id: tx.new_id(), title, minutes, skills, notes })
-  save(edit db, user, course_id, lessons)
+  skills = course_skills(db, course_id, draft, details.skills)
+  draft.lessons.push(Lesson { id: tx.new_id(), title, minutes, skills, notes })
+  save(edit db, user, course_id, draft)
 }
 
 export mutation update_lesson(
@@ -54,21 +61,21 @@ export mutation update_lesson(
   id: Text,
   change: Edit<Lesson>,
 ) -> Lesson {
-  var lessons = access.draft(db, user, course_id)
-  at = position_of(lessons, id)
-  was = lessons.remove(at)
+  var draft = access.draft(db, user, course_id)
+  at = position_of(draft.lessons, id)
+  was = draft.lessons.remove(at)
   typed = change.over(was)
-  skills = course_skills(db, course_id, lessons, typed.skills, own: was.skills)
+  skills = course_skills(db, course_id, draft, typed.skills, own: was.skills)
   updated = Lesson { ..typed, id, skills }
-  lessons.insert(at, updated)
-  save(edit db, user, course_id, lessons)
+  draft.lessons.insert(at, updated)
+  save(edit db, user, course_id, draft)
   updated
 }
 
 export mutation remove_lesson(user: User, edit db: State, course_id: Text, seen: Seen<Lesson>) {
-  var lessons = access.draft(db, user, course_id)
-  _ = lessons.remove(position_if_unchanged(lessons, seen))
-  save(edit db, user, course_id, lessons)
+  var draft = access.draft(db, user, course_id)
+  _ = draft.lessons.remove(position_if_unchanged(draft.lessons, seen))
+  save(edit db, user, course_id, draft)
 }
 
 // The last lesson is just before none.
@@ -83,14 +90,14 @@ export mutation move_lesson(user: User, edit db: State, course_id: Text, id: Tex
 
   claim if succeeds { is_just_before(db.drafted_lessons(course_id), id, next_id) }
 
-  var lessons = access.draft(db, user, course_id)
-  from = position_of(lessons, id)
-  if next_id is some(next) and (next == id or not lessons.any(lesson => lesson.id == next)) {
+  var draft = access.draft(db, user, course_id)
+  from = position_of(draft.lessons, id)
+  if next_id is some(next) and (next == id or not draft.lessons.any(lesson => lesson.id == next)) {
     fail calls.invalid("The draft has changed, so that lesson wasn't moved.")
   }
 
-  syllabus.move_lesson(edit lessons, from, next_id)
-  save(edit db, user, course_id, lessons)
+  syllabus.move_lesson(edit draft.lessons, from, next_id)
+  save(edit db, user, course_id, draft)
 }
 
 // Both lists teach the same skills, in the same time.
@@ -115,12 +122,12 @@ export mutation split_lesson(
     is_regrouped(db.drafted_lessons(course_id), old db.drafted_lessons(course_id))
   }
 
-  var lessons = access.draft(db, user, course_id)
-  at = position_if_unchanged(lessons, seen)
-  (first, second) = revising.split(lessons[at], plan, tx.new_id())
-  lessons[at] = first
-  lessons.insert(at + 1, second)
-  save(edit db, user, course_id, lessons)
+  var draft = access.draft(db, user, course_id)
+  at = position_if_unchanged(draft.lessons, seen)
+  (first, second) = revising.split(draft.lessons[at], plan, tx.new_id())
+  draft.lessons[at] = first
+  draft.lessons.insert(at + 1, second)
+  save(edit db, user, course_id, draft)
 }
 
 export mutation merge_lessons(
@@ -134,16 +141,69 @@ export mutation merge_lessons(
     is_regrouped(db.drafted_lessons(course_id), old db.drafted_lessons(course_id))
   }
 
-  var lessons = access.draft(db, user, course_id)
-  at = position_of(lessons, seen.value.0.id)
-  if position_of(lessons, seen.value.1.id) != at + 1 {
+  var draft = access.draft(db, user, course_id)
+  at = position_of(draft.lessons, seen.value.0.id)
+  if position_of(draft.lessons, seen.value.1.id) != at + 1 {
     fail calls.invalid("Those lessons are no longer next to each other.")
   }
 
-  second = lessons.remove(at + 1)
-  seen.check_unchanged((lessons[at], second))
-  lessons[at] = revising.merged(lessons[at], second, title)
-  save(edit db, user, course_id, lessons)
+  second = draft.lessons.remove(at + 1)
+  seen.check_unchanged((draft.lessons[at], second))
+  draft.lessons[at] = revising.merged(draft.lessons[at], second, title)
+  save(edit db, user, course_id, draft)
+}
+
+export mutation rename_skill(
+  user: User,
+  edit db: State,
+  course_id: Text,
+  skill: Skill,
+  name: Skill,
+) {
+  change_skills(edit db, user, course_id, [skill], [name])
+}
+
+export mutation split_skill(
+  user: User,
+  edit db: State,
+  course_id: Text,
+  skill: Skill,
+  parts: Parts,
+) {
+  change_skills(edit db, user, course_id, [skill], parts)
+}
+
+export mutation combine_skills(
+  user: User,
+  edit db: State,
+  course_id: Text,
+  parts: Parts,
+  name: Skill,
+) {
+  change_skills(edit db, user, course_id, parts, [name])
+}
+
+fn change_skills(
+  edit db: State,
+  user: User,
+  course_id: Str,
+  from: ChangedSkills,
+  typed: ChangedSkills,
+) {
+  var draft = access.draft(db, user, course_id)
+  taught = skills_of(draft.lessons)
+  if from.first_where(skill => not taught.has(skill)) is some(absent) {
+    fail calls.invalid("The draft doesn't teach “{absent}”.")
+  }
+
+  if Set.of(from).size < from.size { fail calls.invalid("Choose each skill once.") }
+  names = Names(db.editions_of(course_id), draft.changes)
+  change = SkillChange { from, to: names.for_change(from, typed, taught) }
+  draft.lessons = draft.lessons.map(lesson => revising.rewritten(lesson, change))
+
+  // Otherwise nobody can have covered those skills, so there's no credit to carry.
+  if from.any(skill => names.has_past(skill)) { draft.changes.push(change) }
+  save(edit db, user, course_id, draft)
 }
 
 export mutation discard(user: User, edit db: State, seen: Seen<Outline>) {
@@ -152,23 +212,31 @@ export mutation discard(user: User, edit db: State, seen: Seen<Outline>) {
   db.drafts.remove(course_id)
 }
 
-fn save(edit db: State, user: User, course_id: Str, take lessons: List<Lesson>) {
-  claim if succeeds { identical(db.drafted_lessons(course_id), old lessons) }
+fn save(edit db: State, user: User, course_id: Str, take draft: Draft) {
+  claim if succeeds {
+    identical(db.drafted_lessons(course_id), old draft.lessons)
+      and identical(db.drafted_changes(course_id), old draft.changes)
+  }
+
   claim if succeeds {
     quota.has_room(
       old db,
       user,
-      quota.size_of(old lessons) - quota.size_of(old db.drafted_lessons(course_id)),
+      quota.size_of_draft(old draft) - quota.size_of_draft(access.draft(old db, user, course_id)),
     )
   }
 
-  if lessons.size > max_lessons {
+  if draft.lessons.size > max_lessons {
     fail calls.invalid("An edition can have up to {max_lessons} lessons.")
   }
 
-  growth = quota.size_of(lessons) - quota.size_of(access.draft(db, user, course_id))
+  if draft.changes.size > max_changes {
+    fail calls.invalid("An edition can have up to {max_changes} changes to skills.")
+  }
+
+  growth = quota.size_of_draft(draft) - quota.size_of_draft(access.draft(db, user, course_id))
   if quota.size_refusal(db, user, growth) is some(reason) { fail calls.invalid(reason) }
-  db.drafts.put(course_id, Private(user.id, Draft { lessons }))
+  db.drafts.put(course_id, Private(user.id, draft))
 }
 
 fn position_of(lessons: [Lesson], id: Str) -> Int {
@@ -182,24 +250,14 @@ fn position_if_unchanged(lessons: [Lesson], seen: Seen<Lesson>) -> Int {
   at
 }
 
-fn published_skills(db: State, course_id: Str) -> List<Skill> {
-  var skills = Set<Skill>()
-  for edition in db.editions_of(course_id) {
-    for lesson in edition.lessons { skills.extend(lesson.skills) }
-  }
-
-  skills.into_list()
-}
-
-// Matches typed names with the skills of earlier editions, and of the draft's other lessons.
+// Matches typed names with the skills of earlier editions and of the draft, which doesn't have the
+// lesson that they were typed in.
 fn course_skills(
   db: State,
   course_id: Str,
-  others: [Lesson],
+  draft: Draft,
   typed: [Skill],
   own: [Skill] = [],
 ) -> Skills {
-  known = published_skills(db, course_id) + skills_of(others)
-  Skills.of(revising.respelled(typed, known, own))
-    else fail calls.invalid("List at least one skill.")
+  Names(db.editions_of(course_id), draft.changes).for_lesson(typed, skills_of(draft.lessons), own)
 }

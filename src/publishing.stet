@@ -42,7 +42,7 @@ export query history(user: User, db: State, course_id: Text, through: Int?) -> H
 // Returns why the outline has nothing to publish, or none if it has.
 pub fn obstacle(db: State, outline: Outline) -> Text? {
   if outline.lessons.is_empty() { return "The draft has no lessons yet." }
-  if outline.lessons == db.current_lessons(outline.course_id) {
+  if outline.lessons == db.current_lessons(outline.course_id) and outline.changes.is_empty() {
     return "The draft is the same as the current edition."
   }
 
@@ -53,7 +53,7 @@ pub fn size_refusal(db: State, user: User, outline: Outline) -> Text? {
   quota.size_refusal(db, user, quota.edition_size(outline.lessons))
 }
 
-// `seen` has only the lessons, so learners can carry on while the author thinks it over.
+// `seen` has only the draft, so learners can carry on while the author thinks it over.
 export mutation publish(user: User, edit db: State, now: Now, seen: Seen<Outline>, note: Summary) {
   spec shown = seen.value
 
@@ -62,8 +62,9 @@ export mutation publish(user: User, edit db: State, now: Now, seen: Seen<Outline
     == (old db.courses.row(shown.course_id)?.author_id == user.id
       and shown.number == old db.current_number(shown.course_id) + 1
       and shown.lessons == old db.drafted_lessons(shown.course_id)
+      and shown.changes == old db.drafted_changes(shown.course_id)
       and not shown.lessons.is_empty()
-      and shown.lessons != old db.current_lessons(shown.course_id)
+      and (shown.lessons != old db.current_lessons(shown.course_id) or not shown.changes.is_empty())
       and quota.has_room(old db, user, quota.edition_size(shown.lessons)))
 
   // Nobody's work is touched, and whatever work had finished the course still has.
@@ -82,6 +83,7 @@ export mutation publish(user: User, edit db: State, now: Now, seen: Seen<Outline
         lessons: Frozen.of(shown.lessons),
         note,
         published_at: now,
+        changes: Frozen.of(shown.changes),
       }
   }
 
@@ -93,8 +95,8 @@ export mutation publish(user: User, edit db: State, now: Now, seen: Seen<Outline
   if obstacle(db, outline) is some(reason) { fail calls.invalid(reason) }
   if size_refusal(db, user, outline) is some(reason) { fail calls.invalid(reason) }
 
-  Outline { course_id, number, lessons } = outline
-  edition = Edition { number, lessons: Frozen.of(lessons), note, published_at: now }
+  Outline { course_id, number, lessons, changes } = outline
+  edition = Edition { number, lessons: Frozen.of(lessons), note, published_at: now, changes: Frozen.of(changes) }
   db.editions.insert((course_id, number), edition)
   db.drafts.remove(course_id)
 }

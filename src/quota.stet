@@ -2,8 +2,8 @@
 import settings
 import server/backend { User }
 import server/private_rows
-import ../share/syllabus { Lesson }
-import ./state { State }
+import ../share/syllabus { Edition, Lesson, SkillChange }
+import ./state { Draft, State }
 
 // These are for each account. `size` is the total for all of its courses.
 pub data Limits { courses: Int = 100, size: Int = 10_000_000 }
@@ -25,14 +25,27 @@ fn lesson_size(lesson: Lesson) -> Int {
   200 + title.char_count() + notes.char_count() + skills.sum(skill => skill.char_count())
 }
 
-// Publishing adds just this, since the next draft begins with the same lessons.
+fn size_of_changes(changes: [SkillChange]) -> Int {
+  changes.sum(change => {
+    200 + change.from.sum(name => name.char_count()) + change.to.sum(name => name.char_count())
+  })
+}
+
+pub fn size_of_draft(draft: Draft) -> Int { size_of(draft.lessons) + size_of_changes(draft.changes) }
+
+// Publishing adds just this, since the next draft begins with the same lessons, and the changes
+// move from the draft to the edition.
 pub fn edition_size(lessons: [Lesson]) -> Int { 600 + size_of(lessons) }
+
+fn published_size(edition: Edition) -> Int {
+  edition_size(edition.lessons) + size_of_changes(edition.changes)
+}
 
 // A draft counts as the Draft tab shows it, so it has a size even if it has no row.
 fn draft_size(db: State, course_id: Str) -> Int {
   db.drafts.read(course_id, stored => {
     reader = private_rows.read_as(stored.owner)
-    size_of(stored.read(reader)?.lessons else panic("its owner can read it"))
+    size_of_draft(stored.read(reader) else panic("its owner can read it"))
   }) else size_of(db.current_edition(course_id)?.lessons else [])
 }
 
@@ -46,7 +59,7 @@ pub fn count_sizes(edit db: State) {
   var totals = Map<Text, Int>()
   for row in db.courses.all() {
     course = row.value()
-    published = db.editions_of(course.id).sum(edition => edition_size(edition.lessons))
+    published = db.editions_of(course.id).sum(published_size)
     totals.get_or_insert(course.author_id, 0) += draft_size(db, course.id) + published
   }
 
@@ -67,7 +80,7 @@ pub fn count_change(before: State, edit after: State, user_id: Str) {
   })
 
   if changed_ids.is_empty() { return }
-  var growth = Int(after.editions.total_change(before.editions, it => edition_size(it.lessons)))
+  var growth = Int(after.editions.total_change(before.editions, published_size))
   for id in changed_ids { growth += draft_size(after, id) - draft_size(before, id) }
   after.sizes.put(user_id, size_used(before, user_id) + growth)
 }

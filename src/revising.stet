@@ -1,7 +1,7 @@
 // The changes that an author makes to her lessons.
 import calls
 import unicode
-import ../share/syllabus { Lesson, Minutes, Notes, Skill, Skills, Title }
+import ../share/syllabus { Lesson, Minutes, Notes, Skill, SkillChange, Skills, Title }
 
 // Gives each skill once, spelled as the course already has it. Credit compares names exactly, so
 // without this a stray capital or space would cost learners their credit.
@@ -74,4 +74,21 @@ pub fn merged(first: Lesson, second: Lesson, title: Title) -> Lesson {
     else fail calls.invalid("Together their notes are too long for one lesson.")
 
   Lesson { id: first.id, title, minutes, skills, notes }
+}
+
+// Puts the new names where the first old one stood.
+pub fn rewritten(lesson: Lesson, change: SkillChange) -> Lesson {
+  first = lesson.skills.find_where(skill => change.from.has(skill)) else return lesson
+
+  // The lesson would otherwise earn the combined skill without teaching all of it.
+  if not change.from.all(skill => lesson.skills.has(skill)) {
+    fail calls.invalid(
+      "“{lesson.title}” teaches only some of those skills. A lesson has to teach all of them or none."
+    )
+  }
+
+  rest = lesson.skills[first..].filter(skill => not change.from.has(skill))
+  skills = Skills.of(lesson.skills[..first] + change.to + rest)
+    else fail calls.invalid("“{lesson.title}” would have over 30 skills.")
+  Lesson { ..lesson, skills }
 }

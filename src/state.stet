@@ -6,7 +6,7 @@ import server/members
 import server/private_rows { Private }
 import server/saved_state
 import server/store
-import ../share/syllabus { CourseDetails, Edition, Lesson }
+import ../share/syllabus { CourseDetails, Edition, Lesson, SkillChange }
 import ./credit { Work }
 import ./quota { Limits }
 import ./roles { Role }
@@ -17,8 +17,8 @@ pub type UserName = Text
 
 pub data Course { id: Text, author_id: Text, details: CourseDetails }
 
-// The lessons of a course's next edition.
-pub data Draft { lessons: List<Lesson> }
+// The lessons of a course's next edition, and the changes that lead to their skills.
+pub data Draft { lessons: List<Lesson>, changes: List<SkillChange> = [] }
 
 pub data Enrollment { enrolled_at: Moment }
 
@@ -133,9 +133,15 @@ pub spec fn State.drafted_lessons(self, course_id: Str) -> [Lesson] {
   stored.read(private_rows.read_as(stored.owner))?.lessons else []
 }
 
+pub spec fn State.drafted_changes(self, course_id: Str) -> [SkillChange] {
+  stored = @drafts.row(course_id) else return []
+  stored.read(private_rows.read_as(stored.owner))?.changes else []
+}
+
 pub spec fn State.has_draft_to_publish(self, course_id: Str) -> Bool {
   lessons = @drafted_lessons(course_id)
-  not lessons.is_empty() and lessons != @current_lessons(course_id)
+  not lessons.is_empty() 
+    and (lessons != @current_lessons(course_id) or not @drafted_changes(course_id).is_empty())
 }
 
 // Whether `work` has all that this learner has saved in this course, and nothing else.
