@@ -51,16 +51,33 @@ pub fn skills_of(lessons: [Lesson]) -> List<Skill> {
   Set.of(lessons.flat_map(lesson => lesson.skills)).into_list()
 }
 
-// Gives the skills that `before` teaches and `after` doesn't, in the order that they're first
-// taught.
-pub fn dropped_skills(before: [Lesson], after: [Lesson]) -> List<Skill> {
+// Whether the lessons teach all that the skill becomes by these changes.
+pub spec fn still_teaches(lessons: [Lesson], changes: [SkillChange], skill: Skill) -> Bool {
+  change = changes.first() else return any lesson in lessons { lesson.skills.has(skill) }
+  if change.from.has(skill) {
+    return every part in change.to { still_teaches(lessons, changes[1..], part) }
+  }
+
+  // A name that a change gives means the new skill from then on.
+  not change.to.has(skill) and still_teaches(lessons, changes[1..], skill)
+}
+
+// Gives the skills of `before` that `after` no longer teaches in full, once the changes are made.
+// They're in the order that they're first taught.
+pub fn dropped_skills(before: [Lesson], changes: [SkillChange], after: [Lesson]) -> List<Skill> {
   claim every skill: Skill {
     result.has(skill)
       == ((any lesson in before { lesson.skills.has(skill) })
-        and not any lesson in after { lesson.skills.has(skill) })
+        and not still_teaches(after, changes, skill))
   }
 
-  kept = Set.of(after.flat_map(lesson => lesson.skills))
+  var kept = Set.of(after.flat_map(lesson => lesson.skills))
+  for change in reverse changes {
+    is_whole = change.to.all(skill => kept.has(skill))
+    for skill in change.from + change.to { _ = kept.swap_remove(skill) }
+    if is_whole { kept.extend(change.from) }
+  }
+
   skills_of(before).filter(skill => not kept.has(skill))
 }
 

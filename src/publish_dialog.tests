@@ -8,13 +8,13 @@ import ./publishing { first_aid, publish_draft }
 
 with scenarios
 
-fn open_dialog(author: Author) -> BrowserTab {
+pub fn open_dialog(author: Author) -> BrowserTab {
   tab = author.client.open_tab("/teach/{author.course_id}/preview")
   tab.click("Publish…")
   tab
 }
 
-fn warning_in(tab: BrowserTab) -> List<Text> { tab.texts(css("dialog .alert :is(p, li)")) }
+pub fn warning_in(tab: BrowserTab) -> List<Text> { tab.texts(css("dialog .alert :is(p, li)")) }
 
 const finality = "Those finishes are final, even if a later edition brings a skill back. People who have left the course can finish this way too."
 

@@ -111,7 +111,7 @@ pub proof fn only_dropping_finishes(editions: [Edition], work: [Work]) {
   spec current = editions[editions.size - 2]
   spec next = editions[editions.size - 1]
 
-  require next.changes.is_empty(), dropped_skills(current.lessons, next.lessons).is_empty()
+  require dropped_skills(current.lessons, next.changes, next.lessons).is_empty()
   require every finished in work { finished.edition != next.number }
 
   claim if has_completed(editions, work) { has_completed(editions[..editions.size - 1], work) }

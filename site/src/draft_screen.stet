@@ -22,7 +22,7 @@ view DraftScreen(id: Text) at "/teach/{id}/draft" in Studio {
       <h2>"Draft of edition {@outline.number}"</h2>
       <p>"{size_of(@outline.lessons)} · Only you can see this"</p>
     </hgroup>
-    if @outline.lessons != @bench.current_lessons {
+    if @outline.lessons != @bench.current_lessons or not @outline.changes.is_empty() {
       <DiscardButton outline={@outline}/>
       <a class="button" href="/teach/{id}/preview"><Icon name={icons.eye}/>"Preview and publish"</a>
     }

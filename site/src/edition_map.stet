@@ -1,15 +1,15 @@
 // A drawing of two editions side by side, with a ribbon wherever their lessons share skills.
 import locale
-import ../../share/syllabus { Lesson }
+import ../../share/syllabus { Lesson, SkillChange, became }
 import ./parts { size_of, study_time }
 
 // `from` is a lesson's position in the earlier edition, and `to` one's in the later.
 data Ribbon { from: Int, to: Int, shared_skills: Int }
 
-fn ribbons_between(before: [Lesson], after: [Lesson]) -> List<Ribbon> {
+fn ribbons_between(before: [Lesson], changes: [SkillChange], after: [Lesson]) -> List<Ribbon> {
   var ribbons = List<Ribbon>()
   for from, earlier in before {
-    taught = Set.of(earlier.skills)
+    taught = became(Set.of(earlier.skills), changes)
     for to, later in after {
       shared_skills = later.skills.count(skill => taught.has(skill))
       if shared_skills > 0 { ribbons.push(Ribbon { from, to, shared_skills }) }
@@ -19,9 +19,9 @@ fn ribbons_between(before: [Lesson], after: [Lesson]) -> List<Ribbon> {
   ribbons
 }
 
-// `after` has the lessons of edition `number`.
-pub view EditionMap(before: [Lesson], after: [Lesson], number: Int) {
-  live ribbons = ribbons_between(before, after)
+// `after` has the lessons of edition `number`, and `changes` lead to its skills.
+pub view EditionMap(before: [Lesson], changes: [SkillChange], after: [Lesson], number: Int) {
+  live ribbons = ribbons_between(before, changes, after)
 
   // Each lesson's row is 10 units high in the drawing.
   live height = max(before.size, after.size) * 10

@@ -2,7 +2,7 @@
 import locale
 import ../../src/publishing
 import ./edition_map { EditionMap }
-import ./parts { LessonList, size_of }
+import ./parts { ChangeList, LessonList, size_of }
 import ./studio { Studio }
 
 view EditionsScreen(id: Text, through: Int?) at "/teach/{id}/editions" in Studio {
@@ -22,7 +22,8 @@ view EditionsScreen(id: Text, through: Int?) at "/teach/{id}/editions" in Studio
       </hgroup>
       if not edition.note.is_blank() { <p class="notes">"“{edition.note}”"</p> }
       if earlier is some(previous) {
-        <EditionMap before={previous.lessons} after={edition.lessons} number={edition.number}/>
+        <ChangeList changes={edition.changes}/>
+        <EditionMap before={previous.lessons} changes={edition.changes} after={edition.lessons} number={edition.number}/>
       } else {
         <LessonList lessons={edition.lessons}/>
       }

@@ -1,5 +1,5 @@
 // Small pieces that several screens draw.
-import ../../share/syllabus { Lesson, Skill, total_minutes }
+import ../../share/syllabus { Lesson, Skill, SkillChange, quoted, total_minutes }
 
 pub fn study_time(minutes: Int) -> Text {
   (hours, rest) = (minutes / 60, minutes % 60)
@@ -17,6 +17,23 @@ pub view SkillList(skills: [Skill], ...ul) {
   <ul class="skills" ...>
     for skill in skills { <li class="skill">{skill}</li> }
   </ul>
+}
+
+pub view ChangeList(changes: [SkillChange]) {
+  if not changes.is_empty() {
+    <div class="skill-group skill-changes">
+      <h3>"Changes to skills ({changes.size})"</h3>
+      <ol>
+        for i, change in changes key i { <li>{described(change)}</li> }
+      </ol>
+    </div>
+  }
+}
+
+fn described(change: SkillChange) -> Text {
+  (from, to) = (quoted(change.from), quoted(change.to))
+  if change.to.size > 1 { return "Split {from} into {to}" }
+  if change.from.size > 1 { "Combined {from} into {to}" } else { "Renamed {from} to {to}" }
 }
 
 pub view LessonList(lessons: [Lesson]) {

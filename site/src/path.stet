@@ -1,6 +1,7 @@
 // A learner's path through an edition, with the finished lessons that earned each credit.
 import icons { Icon }
 import locale
+import ../../share/syllabus { Skill }
 import ../../src/credit { Step }
 import ./parts { study_time }
 
@@ -59,10 +60,21 @@ view Sources(step: Step) {
     for i, source in step.sources key i {
       <p>
         <strong>{source.lesson.title}</strong>
-        " covered {locale.list(source.skills)} "
-        <span class="muted">"(edition {source.lesson.edition})"</span>
+        " covered {locale.list(source.skills.map(skill => share_of(skill, step)))} "
+        <span class="muted">
+          if source.former_name is some(name) {
+            "(edition {source.lesson.edition}, as “{name}”)"
+          } else {
+            "(edition {source.lesson.edition})"
+          }
+        </span>
       </p>
     }
     if not step.missing.is_empty() { <p>"Still to learn: {locale.list(step.missing)}"</p> }
   </div>
+}
+
+// Only a combined skill, or one that comes from it, has more than one source.
+fn share_of(skill: Skill, step: Step) -> Text {
+  if step.sources.count(source => source.skills.has(skill)) > 1 { "part of {skill}" } else { skill }
 }

@@ -9,7 +9,7 @@ import ./comparison_dialog { ComparisonDialog }
 import ./edition_map { EditionMap }
 import ./forecast_views { ForecastTable, OutcomeCounts, would_finish }
 import ./layout { FormButtons, FormDialog }
-import ./parts { LessonList, SkillList }
+import ./parts { ChangeList, LessonList, SkillList }
 import ./studio { Studio }
 import ../../src/cohort { Preview }
 import ../../src/publishing
@@ -53,7 +53,8 @@ view Changes(before: [Lesson], outline: Outline) {
     <LessonList lessons={outline.lessons}/>
   } else {
     <h2>"Where the skills go"</h2>
-    <EditionMap before={before} after={outline.lessons} number={outline.number}/>
+    <ChangeList changes={outline.changes}/>
+    <EditionMap before={before} changes={outline.changes} after={outline.lessons} number={outline.number}/>
   }
 }
 
@@ -109,7 +110,7 @@ const most_skills_named = 10
 
 // The author mustn't learn whether anyone has left, so the last sentence is always there.
 view FinishWarning(preview: Preview) {
-  live dropped = dropped_skills(preview.current_lessons, preview.outline.lessons)
+  live dropped = dropped_skills(preview.current_lessons, preview.outline.changes, preview.outline.lessons)
   live named = min(@dropped.size, most_skills_named)
   live finishers = preview.forecasts.count(would_finish)
 

@@ -2,13 +2,13 @@
 // anyone their credit.
 import ../../share/syllabus { Lesson, Skill, dropped_skills, skills_of }
 import ../../src/drafting { Workbench }
-import ./parts { SkillList }
+import ./parts { ChangeList, SkillList }
 
 pub view SkillCheck(bench: Workbench) {
   live drafted = skills_of(bench.outline.lessons)
   live kept = @drafted.filter(skill => bench.published_skills.has(skill))
   live added = @drafted.filter(skill => not bench.published_skills.has(skill))
-  live dropped = dropped_skills(bench.current_lessons, bench.outline.lessons)
+  live dropped = dropped_skills(bench.current_lessons, bench.outline.changes, bench.outline.lessons)
 
   <aside class="card stack skill-check">
     <h2>"Skill check"</h2>
@@ -17,6 +17,7 @@ pub view SkillCheck(bench: Workbench) {
         "Skills are what carry a learner's progress from one edition to the next."
       </p>
     }
+    <ChangeList changes={bench.outline.changes}/>
     <SkillGroup class="added" title="New" skills={@added}>
       "Nobody has covered these yet."
     </SkillGroup>

@@ -1,0 +1,305 @@
+// What the author and her learners are shown when she renames, splits and combines skills.
+import calls { Seen }
+import test_tabs { BrowserTab, css }
+import server/scenarios { kill, start, wait }
+import ../share/syllabus { Lesson }
+import ./drafting { Author, start_course }
+import ./learning { Learner, enrolled }
+import ./main { play }
+import ./publish_dialog { open_dialog, warning_in }
+import ./publishing { publish_draft }
+import ./revising { Split }
+import ./standing { Finish }
+import ./cohort
+
+with scenarios
+
+pub fn misspelled_course() -> Author {
+  ann = start_course("ann", title: "First aid")
+  ann.add("CPR", 90, "Compresions")
+  ann.add("Airway", 30, "Head tilt")
+  ann.add("Breaths", 20, "Rescue breaths")
+  publish_draft(ann)
+  ann
+}
+
+data Class { ann: Author, a: Learner, b: Learner, c: Learner }
+
+// Plays a scene, through which a fourth learner has to keep their finish in edition 1.
+fn with_class(scene: fn(Class)) {
+  play(() => {
+    ann = misspelled_course()
+    (a, b) = (enrolled("a", ann, ["CPR"]), enrolled("b", ann, ["Airway"]))
+    c = enrolled("c", ann, ["Airway"])
+    wait(1h)
+    c.check_off("Breaths")
+    graduate = enrolled("d", ann, ["CPR", "Airway", "Breaths"])
+    finish = graduate.progress().finish
+    wait(1h)
+    scene(Class { ann, a, b, c })
+    expect finish?.edition == 1 and graduate.progress().finish == finish
+  })
+}
+
+fn Class.minutes_left(self) -> List<Int> {
+  [@a.progress().minutes_left, @b.progress().minutes_left, @c.progress().minutes_left]
+}
+
+// Gives each learner's time left, now and under the draft.
+fn Class.forecasts(self) -> List<(Int, Int)> {
+  forecasts = @ann.client.send(Server.cohort.preview(@ann.course_id)).forecasts
+  forecasts.sorted_by(it => it.name).map(it => (it.current.minutes_left, it.drafted.minutes_left))
+}
+
+fn Class.tab(self, section: Str) -> BrowserTab {
+  @ann.client.open_tab("/teach/{@ann.course_id}/{section}")
+}
+
+fn on_path(learner: Learner, selector: Str) -> List<Text> {
+  tab = learner.client.open_tab("/courses/{learner.course_id}")
+  texts = tab.texts(css(selector))
+  tab.close()
+  texts
+}
+
+fn sources(learner: Learner) -> List<Text> { on_path(learner, ".sources p") }
+fn changes_in(tab: BrowserTab) -> List<Text> { tab.texts(css(".skill-changes li")) }
+
+test "a rename carries everyone's credit, even what's earned after the preview" with test_tabs {
+  set_time_limit(120s)
+  with_class(class => {
+    Class { ann, a, b, .. } = class
+    before = a.journey()
+    ann.rename("Compresions", "Compressions")
+    expect a.journey() == before
+
+    renamed: List<Text> = ["Renamed “Compresions” to “Compressions”"]
+    draft = class.tab("draft")
+    expect changes_in(draft) == renamed and draft.count(css(".added, .dropped")) == 0
+    expect draft.texts(css(".kept .skill")) == ["Compressions", "Head tilt", "Rescue breaths"]
+    expect class.forecasts() == [(50, 50), (110, 110), (90, 90), (0, 0)]
+    preview = open_dialog(ann)
+    expect changes_in(preview) == renamed and warning_in(preview).is_empty()
+    expect preview.count(css(".edition-map .badge")) == 0
+    expect preview.count(css(".ribbons path")) == 3
+
+    b.check_off("CPR")
+    a.client.send(Server.learning.leave(a.course_id))
+    preview.click("Publish")
+    a.client.send(Server.learning.enroll(a.course_id))
+    for _ in 0..2 {
+      expect class.minutes_left() == [50, 20, 90]
+      expect sources(b) == [
+        "CPR covered Compressions (edition 1, as “Compresions”)",
+        "Airway covered Head tilt (edition 1)",
+      ]
+
+      editions = class.tab("editions")
+      expect editions.texts(css(".edition:first-child .skill-changes li")) == renamed
+      expect editions.texts(css(".edition:last-child .skill"))
+        == ["Compresions", "Head tilt", "Rescue breaths"]
+      expect changes_in(editions) == renamed and editions.count(css(".edition-map .badge")) == 0
+      kill()
+      start([])
+    }
+  })
+}
+
+test "a split credits the whole with every part, and no part with another" with test_tabs {
+  with_class(class => {
+    Class { ann, a, c, .. } = class
+    ann.split_skill("Compresions", ["Adult CPR", "Child CPR"])
+    plan = Split {
+      first_title: "Adults",
+      second_title: "Children",
+      skills: ["Child CPR"],
+      minutes: 30,
+    }
+
+    ann.client.send(Server.drafting.split_lesson(ann.course_id, Seen.of(ann.lesson("CPR")), plan))
+    preview = class.tab("preview")
+    expect changes_in(preview) == ["Split “Compresions” into “Adult CPR” and “Child CPR”"]
+    expect preview.count(css(".ribbons path")) == 4
+
+    publish_draft(ann)
+    expect sources(a) == [
+      "CPR covered Adult CPR (edition 1, as “Compresions”)",
+      "CPR covered Child CPR (edition 1, as “Compresions”)",
+    ]
+
+    c.check_off("Adults")
+    expect class.minutes_left() == [50, 110, 30]
+    expect ann.rename("Child CPR", "Compresions") fails e
+      and e.message == "“Compresions” can't be used, since it became “Adult CPR” and “Child CPR”."
+    ann.rename("Child CPR", "Infant CPR")
+    publish_draft(ann)
+    expect class.minutes_left() == [50, 110, 30]
+    expect on_path(c, ".to_do h3") == ["Children"]
+  })
+}
+
+fn merge_and_combine(ann: Author) {
+  pair = Seen.of((ann.lesson("Airway"), ann.lesson("Breaths")))
+  ann.client.send(Server.drafting.merge_lessons(ann.course_id, pair, "Breathing"))
+  ann.combine(["Head tilt", "Rescue breaths"], "Ventilation")
+}
+
+test "a combined skill is only covered by someone who covered all of its parts" with test_tabs {
+  with_class(class => {
+    Class { ann, b, c, .. } = class
+    expect ann.combine(["Head tilt", "Rescue breaths"], "Ventilation") fails e
+      and e.message.starts_with("“Airway” teaches only some of those skills.")
+    merge_and_combine(ann)
+    expect changes_in(class.tab("draft"))
+      == ["Combined “Head tilt” and “Rescue breaths” into “Ventilation”"]
+    publish_draft(ann)
+    expect class.minutes_left() == [50, 140, 90]
+    expect sources(c) == [
+      "Airway covered part of Ventilation (edition 1, as “Head tilt”)",
+      "Breaths covered part of Ventilation (edition 1, as “Rescue breaths”)",
+    ]
+    expect on_path(b, ".skill.missing") == ["Compresions", "Ventilation"] and sources(b).is_empty()
+
+    ann.split_skill("Ventilation", ["Opening", "Blowing"])
+    publish_draft(ann)
+    expect on_path(c, ".skill.covered") == ["Opening", "Blowing"]
+    expect on_path(b, ".skill.missing") == ["Compresions", "Opening", "Blowing"]
+  })
+}
+
+test "Publish names a removed skill as the current edition has it, and none that were combined"
+    with test_tabs {
+  with_class(class => {
+    merge_and_combine(class.ann)
+    if each(false, true) { class.ann.rename("Compresions", "Compressions") }
+    class.ann.remove("CPR")
+    tab = open_dialog(class.ann)
+    expect warning_in(tab)[..3]
+      == ["This edition drops 1 skill:", "Compresions", "1 enrolled learner would finish."]
+    expect tab.texts(css(".edition-map li:has(.badge) strong")) == ["CPR"]
+    tab.click("Publish")
+    expect class.c.progress().finish == Finish { edition: 2, at: class.c.journey().published_at }
+  })
+}
+
+test "a part that no lesson teaches for a while keeps its credit" with test_tabs {
+  with_class(class => {
+    ann = class.ann
+    ann.split_skill("Compresions", ["Adult CPR", "Child CPR"])
+    ann.update(Lesson { ..ann.lesson("CPR"), skills: ["Adult CPR"] })
+    expect class.tab("draft").texts(css(".dropped .skill")) == ["Compresions"]
+    tab = open_dialog(ann)
+    expect warning_in(tab)[..3]
+      == ["This edition drops 1 skill:", "Compresions", "0 enrolled learners would finish."]
+    tab.click("Publish")
+
+    ann.add("Children", 30, "child cpr")
+    expect class.tab("draft").count(css(".added")) == 0
+    publish_draft(ann)
+    expect sources(class.a)[1] == "CPR covered Child CPR (edition 1, as “Compresions”)"
+    expect class.minutes_left() == [50, 140, 120]
+  })
+}
+
+test "a skill that's combined with a new one is new, and drops nothing" with test_tabs {
+  with_class(class => {
+    ann = class.ann
+    ann.update(Lesson { ..ann.lesson("CPR"), skills: ["Compresions", "AED"] })
+    ann.combine(["Compresions", "AED"], "Reviving")
+    tab = class.tab("draft")
+    expect tab.texts(css(".added .skill")) == ["Reviving"] and tab.count(css(".dropped")) == 0
+    expect class.forecasts() == [(50, 140), (110, 110), (90, 90), (0, 0)]
+  })
+}
+
+test "a name is never given to a second skill, but the first may have it back" {
+  with_class(class => {
+    ann = class.ann
+    expect ann.rename("Compresions", "head  TILT") fails e
+      and e.message == "This course already has a skill called “Head tilt”."
+    expect ann.split_skill("Compresions", ["Adult", "adult"]) fails e
+      and e.message == "Give each new skill a different name."
+    expect ann.split_skill("Compresions", ["Compresions", "Child CPR"]) fails e
+      and e.message == "This course already has a skill called “Compresions”."
+    ann.rename("Head tilt", "Head Tilt")
+    ann.update(Lesson { ..ann.lesson("Airway"), skills: ["head tilt"] })
+    expect ann.lesson("Airway").skills == ["Head Tilt"]
+
+    ann.rename("Compresions", "Compressions")
+    replaced = "“Compresions” can't be used, since it became “Compressions”."
+    expect ann.add("More", 10, "Compresions") fails e and e.message == replaced
+    expect ann.rename("Rescue breaths", "Compresions") fails e and e.message == replaced
+    publish_draft(ann)
+    class.b.check_off("CPR")
+    ann.rename("Compressions", "Compresions")
+    publish_draft(ann)
+    expect class.minutes_left() == [50, 20, 90]
+  })
+}
+
+test "a draft isn't published if its changes aren't the ones that were previewed" with test_tabs {
+  with_class(class => {
+    ann = class.ann
+    ann.rename("Compresions", "Compressions")
+    previewed = ann.client.send(Server.cohort.preview(ann.course_id)).outline
+    ann.discard()
+    ann.update(Lesson { ..ann.lesson("CPR"), skills: ["Compressions"] })
+    expect ann.outline().lessons == previewed.lessons
+    expect ann.client.send(Server.publishing.publish(Seen.of(previewed), "")) fails e
+      and e.message.starts_with("The draft has changed since you previewed it.")
+    expect class.forecasts()[0] == (50, 140)
+    expect warning_in(open_dialog(ann))[..2] == ["This edition drops 1 skill:", "Compresions"]
+  })
+}
+
+test "changes that leave the lessons as they were can be published or discarded" with test_tabs {
+  with_class(class => {
+    class.ann.rename("Compresions", "Compressions")
+    class.ann.rename("Compressions", "Compresions")
+    expect class.forecasts() == [(50, 50), (110, 110), (90, 90), (0, 0)]
+    tab = class.tab("draft")
+    expect changes_in(tab).size == 2
+    steps: List<Text> =
+      each(["Discard changes", "Discard"], ["Preview and publish", "Publish…", "Publish"])
+    for step in steps { tab.click(step) }
+    expect class.ann.outline().changes.is_empty() and class.minutes_left() == [50, 110, 90]
+  })
+}
+
+// The size that she has used, which a refusal gives.
+fn size_used(ann: Author) -> Text {
+  start(["MAX_ACCOUNT_SIZE=0"])
+  ann.add("More", 10, "More") catch e { return e.message.words().list()[11].replace(",", "") }
+  panic("there's no room")
+}
+
+test "a change adds its size once, in the draft and then in its edition" {
+  play(() => {
+    ann = misspelled_course()
+    start(["MAX_ACCOUNT_SIZE=2123"])
+    expect ann.rename("Compresions", "Compressions") fails e
+      and e.message.ends_with("You've used 1,900, and this needs 224 more.")
+    start(["MAX_ACCOUNT_SIZE=2124"])
+    ann.rename("Compresions", "Compressions")
+    expect size_used(ann) == "2124"
+
+    start(["MAX_ACCOUNT_SIZE=3375"])
+    publishes = each(true, false)
+    if publishes { publish_draft(ann) } else { ann.discard() }
+    expect size_used(ann) == if publishes { "3375" } else { "1900" }
+  })
+}
+
+test "renaming a skill that was never published keeps no change" with test_tabs {
+  play(() => {
+    ann = misspelled_course()
+    ann.add("Heat", 10, "Bruns")
+    ann.rename("Bruns", "Burns")
+    tab = ann.client.open_tab("/teach/{ann.course_id}/draft")
+    expect changes_in(tab).is_empty() and tab.texts(css(".added .skill")) == ["Burns"]
+    expect size_used(ann) == "2109"
+    start(["MAX_ACCOUNT_SIZE=3000"])
+    ann.add("Again", 10, "Bruns")
+    expect ann.lesson("Again").skills == ["Bruns"]
+  })
+}
