@@ -64,7 +64,8 @@ section:has(> .course-cards) { border-top: 1px solid var(--border) }
 .draft-lessons > li { padding-block: .75rem }
 .title-and-minutes { display: grid; grid-template-columns: 1fr 7rem; gap: .75rem }
 .skills-field, .skill-group { display: grid; gap: .35rem }
-.skill-changes ol { margin: 0; padding-inline-start: 2em; font-size: .875rem; overflow-wrap: anywhere }
+#skill { width: 100% }
+.skill-changes ol { margin: 0; padding-inline-start: 2.5em; font-size: .875rem; overflow-wrap: anywhere }
 .added .skill { border-color: transparent; background: light-dark(#fbecc8, #4a3a12) }
 .dropped .skill { background: none; color: var(--muted-foreground); text-decoration: line-through }
 

@@ -10,6 +10,7 @@ import ./lesson_forms { EditLessonDialog, NewLessonDialog }
 import ./parts { LessonSummary, size_of }
 import ./reshaping_forms { MergeDialog, SplitDialog }
 import ./skill_check { SkillCheck }
+import ./skill_forms { CombineSkillsDialog, RenameSkillDialog, SplitSkillDialog }
 import ./studio { Studio }
 
 view DraftScreen(id: Text) at "/teach/{id}/draft" in Studio {
@@ -26,6 +27,7 @@ view DraftScreen(id: Text) at "/teach/{id}/draft" in Studio {
       <DiscardButton outline={@outline}/>
       <a class="button" href="/teach/{id}/preview"><Icon name={icons.eye}/>"Preview and publish"</a>
     }
+    if not @outline.lessons.is_empty() { <SkillsMenu outline={@outline}/> }
     <button class="primary" on.click={@is_adding = true}>
       <Icon name={icons.plus}/>"Add lesson"
     </button>
@@ -49,6 +51,27 @@ view DraftScreen(id: Text) at "/teach/{id}/draft" in Studio {
 
 fn known_skills(bench: Workbench) -> List<Skill> {
   Set.of(bench.published_skills + skills_of(bench.outline.lessons)).into_list().sorted()
+}
+
+type SkillForm = renaming | splitting | combining
+
+view SkillsMenu(outline: Outline) {
+  live taught = skills_of(outline.lessons)
+  var form_shown: SkillForm? = none
+
+  <Menu>
+    view label() { <Icon name={icons.tags}/>"Change skills" }
+    <MenuItem on.click={@form_shown = :renaming}><Icon name={icons.pencil}/>"Rename a skill…"</MenuItem>
+    <MenuItem on.click={@form_shown = :splitting}><Icon name={icons.split}/>"Split a skill…"</MenuItem>
+    <MenuItem on.click={@form_shown = :combining}><Icon name={icons.merge}/>"Combine skills…"</MenuItem>
+  </Menu>
+  if @form_shown is some(:renaming) {
+    <RenameSkillDialog course_id={outline.course_id} taught={@taught} on.close={@form_shown = none}/>
+  } else if @form_shown is some(:splitting) {
+    <SplitSkillDialog course_id={outline.course_id} taught={@taught} on.close={@form_shown = none}/>
+  } else if @form_shown is some(:combining) {
+    <CombineSkillsDialog course_id={outline.course_id} taught={@taught} on.close={@form_shown = none}/>
+  }
 }
 
 view Lessons(bench: Workbench) {
@@ -91,7 +114,7 @@ view LessonRow(lesson: Lesson, bench: Workbench) {
   <LessonMenu lesson={lesson} bench={bench}/>
 }
 
-type Revision = editing | splitting | merging
+type Revision = editing | splitting | splitting_skill | merging
 
 view LessonMenu(lesson: Lesson, bench: Workbench) {
   live course_id = bench.outline.course_id
@@ -115,6 +138,10 @@ view LessonMenu(lesson: Lesson, bench: Workbench) {
       <MenuItem on.click={@revision = :splitting}>
         <Icon name={icons.split}/>"Split in two…"
       </MenuItem>
+    } else {
+      <MenuItem on.click={@revision = :splitting_skill}>
+        <Icon name={icons.split}/>"Split its skill…"
+      </MenuItem>
     }
     if @following is not none {
       <MenuItem on.click={@revision = :merging}>
@@ -132,6 +159,13 @@ view LessonMenu(lesson: Lesson, bench: Workbench) {
     />
   } else if @revision is some(:splitting) {
     <SplitDialog course_id={@course_id} lesson={lesson} on.close={@revision = none}/>
+  } else if @revision is some(:splitting_skill) {
+    <SplitSkillDialog
+      course_id={@course_id}
+      taught={skills_of(bench.outline.lessons)}
+      initial={lesson.skills[0]}
+      on.close={@revision = none}
+    />
   } else if @revision is some(:merging) and @following is some(second) {
     <MergeDialog course_id={@course_id} first={lesson} second={second} on.close={@revision = none}/>
   }

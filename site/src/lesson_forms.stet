@@ -88,7 +88,7 @@ view SkillsField(edit skills: Draft<Skills>, known: [Skill]) {
       on.change={choose(value)}
     />
     <small class="muted">
-      "Credit goes by a skill's name, so pick the existing one where it fits."
+      "Credit goes by a skill's name, so pick the existing one where it fits. To rename one, use “Change skills”."
     </small>
   </div>
 }
@@ -100,7 +100,7 @@ fn suggestions(typed: Str, known: [Skill]) -> List<Text> {
   [Text(typed)] + similar.filter(name => name != typed)
 }
 
-fn option_for(name: Str) -> Option { Option { value: name, label: name } }
+pub fn option_for(name: Str) -> Option { Option { value: name, label: name } }
 
 view NotesField(edit notes: Draft<Notes>) {
   <div>

@@ -1,0 +1,118 @@
+// The dialogs that rename, split and combine the skills that the draft teaches.
+import text_search
+import widgets/combobox { MultiSelect, Option, SearchableSelect }
+import ../../share/syllabus { Skill }
+import ../../src/drafting
+import ./layout { Field, FormButtons, FormDialog }
+import ./lesson_forms { option_for }
+
+pub view RenameSkillDialog(course_id: Text, taught: [Skill], on.close) {
+  <FormDialog title="Rename a skill" on.close={on.close()}>
+    <form
+      on.submit={
+        await Server.drafting.rename_skill(course_id, form)
+        on.close()
+      }
+    >
+      <p class="muted">
+        "Every lesson that teaches it gets the new name. Whoever has covered it keeps their credit."
+      </p>
+      <SkillField taught={taught}/>
+      <Field label="New name" name="name" required autocomplete="off"/>
+      <FormButtons accept="Rename" on.cancel={on.close()}/>
+    </form>
+  </FormDialog>
+}
+
+pub view SplitSkillDialog(course_id: Text, taught: [Skill], initial: Skill? = none, on.close) {
+  var parts = List<Option>()
+
+  <FormDialog title="Split a skill" on.close={on.close()}>
+    <form
+      on.submit={
+        await Server.drafting.split_skill(course_id, form)
+        on.close()
+      }
+    >
+      <p class="muted">
+        "Every lesson that teaches it gets all of its parts. Whoever has covered it has covered each one."
+      </p>
+      <SkillField taught={taught} initial={initial}/>
+      <div class="skills-field">
+        <label for="parts">"Its parts"</label>
+        <MultiSelect
+          id="parts"
+          name="parts"
+          autofocus={initial is not none}
+          allows_custom={true}
+          no_options="Press Enter to add this part"
+          chosen={@parts}
+          options={[]}
+          on.change={@parts = value}
+        />
+        <small class="muted">"Type 2 to 10 new names."</small>
+      </div>
+      <FormButtons accept="Split" on.cancel={on.close()}/>
+    </form>
+  </FormDialog>
+}
+
+pub view CombineSkillsDialog(course_id: Text, taught: [Skill], on.close) {
+  var parts = List<Option>()
+  var search = ""
+
+  <FormDialog title="Combine skills" on.close={on.close()}>
+    <form
+      on.submit={
+        await Server.drafting.combine_skills(course_id, form)
+        on.close()
+      }
+    >
+      <p class="muted">
+        "Only someone who has covered them all has covered the new skill. Each lesson has to teach all of them or none."
+      </p>
+      <div class="skills-field">
+        <label for="parts">"Skills to combine"</label>
+        <MultiSelect
+          id="parts"
+          name="parts"
+          autofocus
+          no_options="The draft has no such skill"
+          chosen={@parts}
+          options={matching(taught, @search)}
+          on.search={@search = value}
+          on.change={@parts = value}
+        />
+        <small class="muted">"Choose 2 to 10."</small>
+      </div>
+      <Field label="New name" name="name" required autocomplete="off"/>
+      <FormButtons accept="Combine" on.cancel={on.close()}/>
+    </form>
+  </FormDialog>
+}
+
+view SkillField(taught: [Skill], initial: Skill? = none) {
+  var search = ""
+
+  <div class="skills-field">
+    <label for="skill">"Skill"</label>
+    <SearchableSelect
+      id="skill"
+      name="skill"
+      required
+      autofocus={initial is none}
+      no_options="The draft has no such skill"
+      initial={initial.map(skill => option_for(skill))}
+      options={matching(taught, @search)}
+      on.search={@search = value}
+    />
+  </div>
+}
+
+// Enter may pick the first, so a skill that was typed in full comes before longer ones.
+fn matching(taught: [Skill], typed: Str) -> List<Option> {
+  name = typed.trim()
+  similar = taught.filter(skill => text_search.contains(skill, name))
+  in_order = similar.sorted_by(skill => (skill != name, not text_search.contains(name, skill)))
+  in_order.map(skill => option_for(skill))
+}
