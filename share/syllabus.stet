@@ -95,7 +95,10 @@ pub fn became(take skills: Set<Skill>, changes: [SkillChange]) -> Set<Skill> {
 // Lists up to ten skills in a sentence, and counts the rest.
 pub fn quoted(skills: [Skill]) -> Text {
   var parts = skills[..min(skills.size, 10)].map(skill => "“{skill}”")
-  if skills.size > parts.size { parts.push("{(skills.size - parts.size).with_commas()} more") }
+  if skills.size > parts.size {
+    parts.push("{(skills.size - parts.size).with_commas()} more")
+  }
+
   last = parts.pop() else return ""
   if parts.is_empty() { last } else { "{parts.join(", ")} and {last}" }
 }

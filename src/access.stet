@@ -61,7 +61,8 @@ pub fn own_course(db: State, user: User, course_id: Str) -> Course {
 pub fn draft(db: State, user: User, course_id: Str) -> Draft {
   claim succeeds == (db.courses.row(course_id)?.author_id == user.id)
   claim if succeeds {
-    result.lessons == db.drafted_lessons(course_id) and result.changes == db.drafted_changes(course_id)
+    result.lessons == db.drafted_lessons(course_id)
+      and result.changes == db.drafted_changes(course_id)
   }
 
   _ = own_course(db, user, course_id)

@@ -41,13 +41,18 @@ test "only staff can tell what a member's email address is" with scenarios {
   })
 }
 
-test "a learner or an admin can't tell that there's a draft" with scenarios {
+test "a learner or an admin can't tell that there's a draft, or a change to a skill"
+    with scenarios {
   set_time_limit(5m)
   two_worlds.run(play, worlds => {
     ann = running_course()
     outsiders = [enrolled("bo", ann, ["Latte art"]).client, signed_in("admin"), anonymous()]
     adding = Server.drafting.add_lesson(ann.course_id, details_of("Plant milks", 20, "Oat milk"))
-    _ = worlds.secretly(owner: ann.client, outsiders: outsiders, () => ann.client.post_call(adding))
+    _ = worlds.secretly(owner: ann.client, outsiders: outsiders, () => {
+      ann.rename("Pouring", "Free pouring")
+      ann.client.post_call(adding)
+    })
+
     for outsider in outsiders { _ = try_as_author(outsider, ann, ann.course_id) }
   })
 }
@@ -114,6 +119,9 @@ test "an author can't tell someone who has left from someone who never enrolled"
     pair = Seen.of((ann.lesson("First half"), ann.lesson("Second half")))
     ann.client.send(Server.drafting.merge_lessons(ann.course_id, pair, "Espresso"))
     ann.remove("Latte art")
+    ann.split_skill("Steaming", ["Stretching", "Rolling"])
+    ann.combine(["Stretching", "Rolling"], "Frothing")
+    ann.rename("Frothing", "Foaming")
   })
 }
 
@@ -152,6 +160,9 @@ fn try_as_author(caller: TestClient, author: Author, id: Text) -> List<Reply> {
     caller.post_call(Server.drafting.move_lesson(id, first.id, none)),
     caller.post_call(Server.drafting.split_lesson(id, Seen.of(first), halves)),
     caller.post_call(Server.drafting.merge_lessons(id, Seen.of((first, second)), "Both")),
+    caller.post_call(Server.drafting.rename_skill(id, "Steaming", "Frothing")),
+    caller.post_call(Server.drafting.split_skill(id, "Steaming", ["Stretching", "Rolling"])),
+    caller.post_call(Server.drafting.combine_skills(id, ["Grinding", "Dosing"], "Dialing in")),
     caller.post_call(Server.drafting.discard(Seen.of(outline))),
     caller.post_call(Server.publishing.publish(Seen.of(outline), "")),
     caller.post_call(Server.publishing.history(id, none)),
@@ -200,4 +211,7 @@ fn write_and_take_course(client: TestClient, name: Str) {
   pair = Seen.of((author.lesson("First half"), author.lesson("Second half")))
   client.send(Server.drafting.merge_lessons(course_id, pair, "Spare"))
   author.remove("Spare")
+  author.split_skill("Grinding", ["Weighing", "Milling"])
+  author.combine(["Weighing", "Milling"], "Dosing")
+  author.rename("Dosing", "Dialing in")
 }

@@ -1,9 +1,10 @@
 // What the author and her learners are shown when she renames, splits and combines skills.
 import calls { Seen }
+import tasks
 import test_tabs { BrowserTab, css }
 import server/scenarios { kill, start, wait }
 import ../share/syllabus { Lesson }
-import ./drafting { Author, start_course }
+import ./drafting { Author, details_of, start_course }
 import ./learning { Learner, enrolled }
 import ./main { play }
 import ./publish_dialog { open_dialog, warning_in }
@@ -263,6 +264,27 @@ test "changes that leave the lessons as they were can be published or discarded"
       each(["Discard changes", "Discard"], ["Preview and publish", "Publish…", "Publish"])
     for step in steps { tab.click(step) }
     expect class.ann.outline().changes.is_empty() and class.minutes_left() == [50, 110, 90]
+  })
+}
+
+test "a rename that races with a new lesson and a publish leaves one name for the skill" {
+  set_time_limit(120s)
+  play(() => {
+    ann = misspelled_course()
+    bo = enrolled("bo", ann, ["CPR"])
+    ann.remove("Breaths")
+    racers = [
+      Server.drafting.rename_skill(ann.course_id, "Compresions", "Compressions"),
+      Server.drafting.add_lesson(ann.course_id, details_of("Review", 10, "Compresions")),
+      Server.publishing.publish(Seen.of(ann.outline()), ""),
+    ]
+
+    replies = simulate(only: [], () => tasks.map_index(3, i => ann.client.post_call(racers[i])))
+    expect replies[0].status() == 200
+    expect ann.titles().has("Review") == (replies[1].status() == 200)
+    expect ann.outline().lessons.all(lesson => not lesson.skills.has("Compresions"))
+    publish_draft(ann)
+    expect bo.progress().minutes_left == 30
   })
 }
 

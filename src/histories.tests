@@ -2,9 +2,9 @@
 // all that the learners and the author are shown has to agree with the model.
 import calls { Edit, Seen }
 import server/scenarios { kill, start, wait }
-import ../share/syllabus { Lesson }
-import ./cohort
-import ./credit { Status, Step }
+import ../share/syllabus { Lesson, Skill }
+import ./cohort { Forecast }
+import ./credit { FinishedLesson, Status, Step }
 import ./drafting { Author, Outline, details_of, start_course }
 import ./learning { Learner, enrolled }
 import ./main { play }
@@ -15,23 +15,87 @@ import ./standing { Progress }
 with scenarios
 
 // ## The model
-// It works the other way from the server, by noting each finish as it happens.
+// It works the other way from the server, by noting each finish as it happens, and by tracing each
+// skill back to what it was made from.
 
 data Tick { edition: Int, lesson: Lesson, hour: Int }
 data Noted { edition: Int, hour: Int }
-data Release { number: Int, lessons: List<Lesson>, hour: Int }
+data Release { number: Int, lessons: List<Lesson>, hour: Int, lineage: Lineage }
+
+// The model knows a skill by the first name that it had, however often it's renamed.
+data Lineage {
+  first_names: Map<Skill, Skill> = Map(),  // for each name that a rename gave
+  parents: Map<Skill, List<Skill>> = Map(),  // for each skill that a split or a combine made
+  with_past: Set<Skill> = Set(),  // the names that were published, or come from one that was
+  replaced: Set<Skill> = Set(),
+  changes: List<(List<Skill>, List<Skill>)> = [],  // since the last edition
+}
+
+fn Lineage.identify(self, name: Skill) -> Skill { @first_names.get(name) else name }
+
+// Gives the position of each tick that earned the skill or a part, with the name that it had there.
+fn Lineage.earners(self, skill: Skill, ticks: [Tick]) -> List<(Int, Skill)> {
+  by_part = (@parents.get(skill) else []).map(part => @earners(part, ticks))
+  if not by_part.is_empty() and by_part.all(found => not found.is_empty()) {
+    return Set.of(by_part.flat_map(found => found)).into_list().sorted()
+  }
+
+  for i, tick in ticks {
+    for name in tick.lesson.skills {
+      if @identify(name) == skill { return [(i, name)] }
+    }
+  }
+
+  []
+}
+
+fn Lineage.allows(self, from: [Skill], to: [Skill], lessons: [Lesson]) -> Bool {
+  is_rename = from.size == 1 and to.size == 1
+  is_used = to.any(name => {
+    @with_past.has(name) or @replaced.has(name) or lessons.any(lesson => lesson.skills.has(name))
+  })
+
+  goes_back = is_rename and from != to and @identify(from[0]) == @identify(to[0])
+  fits = lessons.all(lesson => [0, from.size].has(lesson.skills.count(name => from.has(name))))
+  fits and Set.of(to).size == to.size and (goes_back or not is_used)
+}
+
+fn Lineage.change(edit self, from: [Skill], to: [Skill]) {
+  if not from.any(name => @with_past.has(name)) { return }
+  sources = from.map(name => @identify(name))
+  for name in to {
+    if from.size == 1 and to.size == 1 {
+      @first_names[name] = sources[0]
+    } else {
+      @parents[name] = sources
+    }
+  }
+
+  @with_past.extend(to)
+  @replaced = Set.of(@replaced.keys() + from).filter(name => not to.has(name))
+  @changes.push((from, to))
+}
+
+fn Lineage.publish(edit self, lessons: [Lesson]) {
+  for lesson in lessons { @with_past.extend(lesson.skills) }
+  @changes.clear()
+}
 
 // `ticks` has the oldest first.
 data Transcript { is_enrolled: Bool = true, ticks: List<Tick> = [], finish: Noted? = none }
 
-fn covers(ticks: [Tick], lesson: Lesson) -> Bool {
-  lesson.skills.all(skill => ticks.any(tick => tick.lesson.skills.has(skill)))
+fn Release.earners(self, name: Skill, ticks: [Tick]) -> List<(Int, Skill)> {
+  @lineage.earners(@lineage.identify(name), ticks)
+}
+
+fn Release.covers(self, ticks: [Tick], lesson: Lesson) -> Bool {
+  lesson.skills.all(skill => not @earners(skill, ticks).is_empty())
 }
 
 fn Transcript.note_finish(edit self, current: Release) {
   if @finish is not none { return }
   for i, tick in @ticks {
-    if current.lessons.all(lesson => covers(@ticks[..i + 1], lesson)) {
+    if current.lessons.all(lesson => current.covers(@ticks[..i + 1], lesson)) {
       @finish = Noted { edition: current.number, hour: max(tick.hour, current.hour) }
       return
     }
@@ -54,7 +118,9 @@ fn Transcript.set_done(edit self, current: Release, lesson: Lesson, is_done: Boo
 }
 
 fn Transcript.expect_progress(self, shown: Progress, current: Release) {
-  left = current.lessons.filter(lesson => not covers(@ticks, lesson)).sum(lesson => lesson.minutes)
+  left = current.lessons
+    .filter(lesson => not current.covers(@ticks, lesson))
+    .sum(lesson => lesson.minutes)
   expect shown.finish.map(it => Noted { edition: it.edition, hour: hour_of(it.at) }) == @finish
   expect shown.done.lessons == @ticks.count(tick => tick.edition == current.number)
   expect shown.to_do.minutes == left
@@ -65,16 +131,20 @@ fn Transcript.expect_path(self, steps: [Step], current: Release) {
   expect steps.map(step => step.lesson) == current.lessons
   for step in steps {
     expect (step.status is :done) == (@find_tick(current, step.lesson) is not none)
-    expect (step.status is not :to_do) == covers(@ticks, step.lesson)
+    expect (step.status is not :to_do) == current.covers(@ticks, step.lesson)
     for skill in step.lesson.skills {
-      named = step.sources
-        .filter(source => source.skills.has(skill))
-        .map(source => (source.lesson.edition, source.lesson.title, hour_of(source.lesson.done_at)))
+      named = step.sources.filter(source => source.skills.has(skill)).map(source => {
+        FinishedLesson { edition, title, done_at } = source.lesson
+        (edition, title, hour_of(done_at), source.former_name)
+      })
+
+      due = current.earners(skill, @ticks).map(((i, name)) => {
+        Tick { edition, lesson, hour } = @ticks[i]
+        (edition, Text(lesson.title), hour, if name == skill { none } else { some(name) })
+      })
+
       expect step.missing.has(skill) == named.is_empty()
-      match @ticks.first_where(tick => tick.lesson.skills.has(skill)) {
-        some(first) => expect named == [(first.edition, Text(first.lesson.title), first.hour)]
-        none => expect named.is_empty()
-      }
+      expect named.size == due.size and due.all(source => named.has(source))
     }
   }
 }
@@ -94,8 +164,18 @@ table Topic | skills: Str {
   latte     | "Tamping,Pouring"
 }
 
-// A u8 picks a lesson.
-type Revision = add(Topic) | remove(u8) | reteach(u8, Topic) | split(u8) | merge_first_two
+// A u8 picks a lesson, or else one of the names so far. Where a name is none, it's a new one.
+type Revision =
+  | add(Topic)
+  | remove(u8)
+  | reteach(u8, Topic)
+  | split(u8)
+  | merge_first_two
+  | add_named(u8)
+  | rename_skill(u8, u8?)
+  | split_skill(u8, u8?)
+  | combine_skills(u8, u8?)
+  | discard
 
 type Event =
   | check_off(Who, u8)
@@ -112,22 +192,36 @@ type Event =
 type Events = List<Event> where it.size <= 16
 
 // `previewed` is the outline as the author saw it after her last change, before any later ticks.
+// `lineage` is the draft's, and `is_edited` says that she has done more to it than change skills.
 data Scene {
   author: Author,
   learners: List<Learner>,
   transcripts: List<Transcript>,
   current: Release,
   previewed: Outline,
+  lineage: Lineage,
+  names: List<Skill> = ["Grinding", "Tamping", "Pouring"],
+  is_edited: Bool = false,
 }
 
 fn Scene.new() -> Scene {
   author = start_course("ann")
   for topic in [Topic.espresso, :pouring] { author.add(topic.name, 40, topic.skills) }
-  current = Release { number: 1, lessons: author.outline().lessons, hour: hour_of(Clock.now()) }
+  lessons = author.outline().lessons
+  var lineage = Lineage {}
+  lineage.publish(lessons)
+  current = Release { number: 1, lessons, hour: hour_of(Clock.now()), lineage }
   publish_draft(author)
   learners = Who.all.map(who => enrolled(who.name, author, []))
   previewed = author.outline()
-  Scene { author, learners, transcripts: Who.all.map(_ => Transcript {}), current, previewed }
+  Scene {
+    author,
+    learners,
+    transcripts: Who.all.map(_ => Transcript {}),
+    current,
+    previewed,
+    lineage,
+  }
 }
 
 fn Scene.apply(edit self, event: Event) {
@@ -171,16 +265,23 @@ fn Scene.set_done(edit self, who: Who, choice: Int, is_done: Bool, agrees: Bool 
 
 fn Scene.revise(edit self, revision: Revision) {
   (client, id, lessons) = (@author.client, @author.course_id, @previewed.lessons)
+  skills = lessons.flat_map(lesson => lesson.skills)
   title = "Hour {hour_of(Clock.now()) % 24}"
+  if revision is not :rename_skill(_, _) | :split_skill(_, _) | :combine_skills(_, _) {
+    @is_edited = true
+  }
+
   match revision {
-    :add(topic) => @author.add(title, 25, topic.skills)
+    :add(topic) => @add(title, topic.skills)
+    :add_named(choice) => @add(title, @names[choice % @names.size])
     :remove(choice) => if lessons.size > 1 {
       client.send(Server.drafting.remove_lesson(id, Seen.of(lessons[choice % lessons.size])))
     }
     :reteach(choice, topic) => {
       was = lessons[choice % lessons.size]
       typed = Lesson { ..was, title, skills: details_of(title, 1, topic.skills).skills }
-      _ = client.send(Server.drafting.update_lesson(id, was.id, Edit.of(was, typed)))
+      reply = client.post_call(Server.drafting.update_lesson(id, was.id, Edit.of(was, typed)))
+      expect reply.status() == @status_of_typing(typed.skills)
     }
     :split(choice) => {
       whole = lessons[choice % lessons.size]
@@ -203,14 +304,61 @@ fn Scene.revise(edit self, revision: Revision) {
     :merge_first_two => if lessons is [first, second, ..] {
       client.send(Server.drafting.merge_lessons(id, Seen.of((first, second)), title))
     }
+    :rename_skill(choice, name) => @change([copy skills[choice % skills.size]], [@name(name)])
+    :split_skill(choice, name) => {
+      @change([copy skills[choice % skills.size]], [@name(name), @name(none)])
+    }
+    :combine_skills(choice, name) => {
+      parts =
+        Set.of([copy skills[choice % skills.size], copy skills[(Int(choice) + 1) % skills.size]])
+      if parts.size == 2 { @change(parts.into_list(), [@name(name)]) }
+    }
+    :discard => {
+      @author.discard()
+      @lineage = @current.lineage
+      @is_edited = false
+    }
   }
 
   @previewed = client.send(Server.cohort.preview(id)).outline
+  expect @previewed.changes.map(it => (it.from[..], it.to[..]))
+    == @lineage.changes.map(it => (it.0[..], it.1[..]))
+}
+
+fn Scene.status_of_typing(self, skills: [Skill]) -> Int {
+  if skills.any(skill => @lineage.replaced.has(skill)) { 400 } else { 200 }
+}
+
+fn Scene.add(self, title: Str, skills: Str) {
+  details = details_of(title, 25, skills)
+  reply = @author.client.post_call(Server.drafting.add_lesson(@author.course_id, details))
+  expect reply.status() == @status_of_typing(details.skills)
+}
+
+fn Scene.name(edit self, choice: u8?) -> Skill {
+  if choice is some(at) { return @names[at % @names.size] }
+  @names.push("Skill {@names.size}")
+  @names[@names.size - 1]
+}
+
+fn Scene.change(edit self, from: List<Skill>, to: List<Skill>) {
+  call = match (from, to) {
+    ([skill], [name]) => Server.drafting.rename_skill(@author.course_id, skill, name)
+    ([skill], _) => Server.drafting.split_skill(@author.course_id, skill, to)
+    else => Server.drafting.combine_skills(@author.course_id, from, to[0])
+  }
+
+  is_allowed = @lineage.allows(from, to, @previewed.lessons)
+  expect @author.client.post_call(call).status() == if is_allowed { 200 } else { 400 }
+  if is_allowed { @lineage.change(from, to) }
 }
 
 fn Scene.drafted(self) -> Release? {
-  if @previewed.lessons == @current.lessons { return none }
-  Release { number: @current.number + 1, lessons: @previewed.lessons, hour: hour_of(Clock.now()) }
+  if @previewed.lessons == @current.lessons and @lineage.changes.is_empty() { return none }
+  var lineage = copy @lineage
+  lineage.publish(@previewed.lessons)
+  hour = hour_of(Clock.now())
+  Release { number: @current.number + 1, lessons: @previewed.lessons, hour, lineage }
 }
 
 fn Scene.publish(edit self) {
@@ -218,6 +366,8 @@ fn Scene.publish(edit self) {
   expect status == if @drafted() is none { 400 } else { 200 }
   @current = @drafted() else return
   @previewed = @author.outline()
+  @lineage = @current.lineage
+  @is_edited = false
   for edit transcript in @transcripts { transcript.note_finish(@current) }
 }
 
@@ -230,7 +380,7 @@ fn Scene.expect_own_screens(self, who: Who) {
   transcript.expect_path(journey.steps, @current)
   expect journey.history.map(it => it.title)
     == transcript.ticks.reversed().map(tick => Text(tick.lesson.title))
-  next = @current.lessons.first_where(lesson => not covers(transcript.ticks, lesson))
+  next = @current.lessons.first_where(lesson => not @current.covers(transcript.ticks, lesson))
   expect journey.course.next_lesson == next.map(lesson => Text(lesson.title))
   expect journey.course.is_enrolled == transcript.is_enrolled
   catalog = learner.client.send(Server.learning.catalog(none))
@@ -257,6 +407,12 @@ fn Scene.expect_authors_screens(self) {
     transcript.note_finish(drafted)
     transcript.expect_progress(forecasts[i].drafted, drafted)
     transcript.expect_path(compared.drafted?.steps else [], drafted)
+
+    // Whatever the model says, changes to skills alone give nobody more or less to do.
+    if @is_edited { continue }
+    Forecast { current: before, drafted: after, .. } = forecasts[i]
+    expect (after.to_do, after.minutes_left, after.finish)
+      == (before.to_do, before.minutes_left, before.finish)
   }
 }
 
@@ -275,6 +431,23 @@ fn play_history(events: [Event]) {
 test "in any history, the server shows everyone what a plain model does" (events: Events) {
   set_time_limit(5m)
   play_history(events)
+}
+
+// These events mostly get credit through several changes, which the test above seldom does.
+data Round { first: Revision, split: u8, combined: u8, renamed: (u8, u8?), ticks: (u8, u8) }
+
+test "in editions that each change several skills, the server agrees with the model" (
+  rounds: (Round, Round),
+) {
+  set_time_limit(5m)
+  play_history([copy rounds.0, copy rounds.1].flat_map(round => [
+    Event.check_off(:bo, round.ticks.0),
+    :revise(:split_skill(round.split, none)),
+    :revise(round.first),
+    :revise(:combine_skills(round.combined, none)),
+    :revise_and_publish(:rename_skill(round.renamed.0, round.renamed.1)),
+    :check_off(:cy, round.ticks.1),
+  ]))
 }
 
 test "a graduate who unchecks, leaves and comes back in later editions keeps their first finish" {

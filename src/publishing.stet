@@ -96,7 +96,14 @@ export mutation publish(user: User, edit db: State, now: Now, seen: Seen<Outline
   if size_refusal(db, user, outline) is some(reason) { fail calls.invalid(reason) }
 
   Outline { course_id, number, lessons, changes } = outline
-  edition = Edition { number, lessons: Frozen.of(lessons), note, published_at: now, changes: Frozen.of(changes) }
+  edition = Edition {
+    number,
+    lessons: Frozen.of(lessons),
+    note,
+    published_at: now,
+    changes: Frozen.of(changes),
+  }
+
   db.editions.insert((course_id, number), edition)
   db.drafts.remove(course_id)
 }

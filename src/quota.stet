@@ -31,7 +31,9 @@ fn size_of_changes(changes: [SkillChange]) -> Int {
   })
 }
 
-pub fn size_of_draft(draft: Draft) -> Int { size_of(draft.lessons) + size_of_changes(draft.changes) }
+pub fn size_of_draft(draft: Draft) -> Int {
+  size_of(draft.lessons) + size_of_changes(draft.changes)
+}
 
 // Publishing adds just this, since the next draft begins with the same lessons, and the changes
 // move from the draft to the edition.

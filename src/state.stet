@@ -140,7 +140,7 @@ pub spec fn State.drafted_changes(self, course_id: Str) -> [SkillChange] {
 
 pub spec fn State.has_draft_to_publish(self, course_id: Str) -> Bool {
   lessons = @drafted_lessons(course_id)
-  not lessons.is_empty() 
+  not lessons.is_empty()
     and (lessons != @current_lessons(course_id) or not @drafted_changes(course_id).is_empty())
 }
 

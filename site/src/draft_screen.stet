@@ -61,16 +61,30 @@ view SkillsMenu(outline: Outline) {
 
   <Menu>
     view label() { <Icon name={icons.tags}/>"Change skills" }
-    <MenuItem on.click={@form_shown = :renaming}><Icon name={icons.pencil}/>"Rename a skill…"</MenuItem>
-    <MenuItem on.click={@form_shown = :splitting}><Icon name={icons.split}/>"Split a skill…"</MenuItem>
-    <MenuItem on.click={@form_shown = :combining}><Icon name={icons.merge}/>"Combine skills…"</MenuItem>
+    <MenuItem on.click={@form_shown = :renaming}>
+      <Icon name={icons.pencil}/>"Rename a skill…"
+    </MenuItem>
+    <MenuItem on.click={@form_shown = :splitting}>
+      <Icon name={icons.split}/>"Split a skill…"
+    </MenuItem>
+    <MenuItem on.click={@form_shown = :combining}>
+      <Icon name={icons.merge}/>"Combine skills…"
+    </MenuItem>
   </Menu>
   if @form_shown is some(:renaming) {
-    <RenameSkillDialog course_id={outline.course_id} taught={@taught} on.close={@form_shown = none}/>
+    <RenameSkillDialog
+      course_id={outline.course_id}
+      taught={@taught}
+      on.close={@form_shown = none}
+    />
   } else if @form_shown is some(:splitting) {
     <SplitSkillDialog course_id={outline.course_id} taught={@taught} on.close={@form_shown = none}/>
   } else if @form_shown is some(:combining) {
-    <CombineSkillsDialog course_id={outline.course_id} taught={@taught} on.close={@form_shown = none}/>
+    <CombineSkillsDialog
+      course_id={outline.course_id}
+      taught={@taught}
+      on.close={@form_shown = none}
+    />
   }
 }
 

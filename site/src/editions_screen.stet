@@ -23,7 +23,12 @@ view EditionsScreen(id: Text, through: Int?) at "/teach/{id}/editions" in Studio
       if not edition.note.is_blank() { <p class="notes">"“{edition.note}”"</p> }
       if earlier is some(previous) {
         <ChangeList changes={edition.changes}/>
-        <EditionMap before={previous.lessons} changes={edition.changes} after={edition.lessons} number={edition.number}/>
+        <EditionMap
+          before={previous.lessons}
+          changes={edition.changes}
+          after={edition.lessons}
+          number={edition.number}
+        />
       } else {
         <LessonList lessons={edition.lessons}/>
       }

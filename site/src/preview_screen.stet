@@ -54,7 +54,12 @@ view Changes(before: [Lesson], outline: Outline) {
   } else {
     <h2>"Where the skills go"</h2>
     <ChangeList changes={outline.changes}/>
-    <EditionMap before={before} changes={outline.changes} after={outline.lessons} number={outline.number}/>
+    <EditionMap
+      before={before}
+      changes={outline.changes}
+      after={outline.lessons}
+      number={outline.number}
+    />
   }
 }
 
@@ -110,7 +115,8 @@ const most_skills_named = 10
 
 // The author mustn't learn whether anyone has left, so the last sentence is always there.
 view FinishWarning(preview: Preview) {
-  live dropped = dropped_skills(preview.current_lessons, preview.outline.changes, preview.outline.lessons)
+  live dropped =
+    dropped_skills(preview.current_lessons, preview.outline.changes, preview.outline.lessons)
   live named = min(@dropped.size, most_skills_named)
   live finishers = preview.forecasts.count(would_finish)
 

@@ -8,6 +8,7 @@ import ./lesson_forms { option_for }
 
 pub view RenameSkillDialog(course_id: Text, taught: [Skill], on.close) {
   <FormDialog title="Rename a skill" on.close={on.close()}>
+    // allow(unchecked-edit): it's refused if an old name has been replaced in the meantime.
     <form
       on.submit={
         await Server.drafting.rename_skill(course_id, form)
@@ -28,6 +29,7 @@ pub view SplitSkillDialog(course_id: Text, taught: [Skill], initial: Skill? = no
   var parts = List<Option>()
 
   <FormDialog title="Split a skill" on.close={on.close()}>
+    // allow(unchecked-edit): it's refused if an old name has been replaced in the meantime.
     <form
       on.submit={
         await Server.drafting.split_skill(course_id, form)
@@ -62,6 +64,7 @@ pub view CombineSkillsDialog(course_id: Text, taught: [Skill], on.close) {
   var search = ""
 
   <FormDialog title="Combine skills" on.close={on.close()}>
+    // allow(unchecked-edit): it's refused if an old name has been replaced in the meantime.
     <form
       on.submit={
         await Server.drafting.combine_skills(course_id, form)
