@@ -65,16 +65,23 @@ pub spec fn is_first_to_teach(finished: Work, skill: Skill, number: Int, work: [
   }
 }
 
-pub spec fn is_oldest_first(work: [Work]) -> Bool {
-  every j in 0..work.size {
-    every i in 0..j {
-      work[i].done_at <= work[j].done_at or work[i].edition < work[j].edition
+// `order` has each position in `work`, and has an edition's work in the order that it was done.
+pub spec fn is_oldest_first(order: [Int], work: [Work]) -> Bool {
+  (every position in order { 0 <= position < work.size })
+    and (every position in 0..work.size { order.has(position) })
+    and every j in 0..order.size {
+      every i in 0..j {
+        work[order[i]].edition != work[order[j]].edition
+          or work[order[i]].done_at <= work[order[j]].done_at
+      }
     }
-  }
 }
 
-pub fn oldest_first(work: [Work]) -> List<Work> {
-  work.sorted_by(finished => (finished.edition, finished.done_at))
+// Gives the work's positions, since sorting the work itself would copy every skill's name.
+pub fn oldest_first(work: [Work]) -> List<Int> {
+  claim is_oldest_first(result, work)
+
+  List.filled_by(work.size, i => i).sorted_by(i => (work[i].edition, work[i].done_at))
 }
 
 // ## When each skill was earned
@@ -104,21 +111,22 @@ pub spec fn are_dates(dates: Map<Skill, Moment>, editions: [Edition], work: [Wor
 pub fn dates_earned(editions: [Edition], work: [Work]) -> Map<Skill, Moment> {
   claim are_dates(result, editions, work)
 
-  in_order = oldest_first(work)
+  order = oldest_first(work)
   var dates = Map<Skill, Moment>()
-  for edition in editions { advance(edit dates, edition, in_order) }
+  for edition in editions { advance(edit dates, edition, work, order) }
   dates
 }
 
-// Takes `dates` from the edition before to this one. `work` has the oldest first.
-pub fn advance(edit dates: Map<Skill, Moment>, edition: Edition, work: [Work]) {
+// Takes `dates` from the edition before to this one.
+pub fn advance(edit dates: Map<Skill, Moment>, edition: Edition, work: [Work], order: [Int]) {
   for change in edition.changes {
     parts = change.from.filter_map(part => dates.get(part))
     latest = if parts.size == change.from.size { parts.max() } else { none }
     set_all(edit dates, change.to, latest)
   }
 
-  for finished in work {
+  for position in order {
+    finished = work[position]
     if finished.edition != edition.number { continue }
     for skill in finished.skills { _ = dates.get_or_insert(skill, finished.done_at) }
   }
@@ -139,15 +147,16 @@ pub data Credit { position: Int, name: Skill }
 // The parts of a split share one list.
 pub type Credits = Frozen<List<Credit>>
 
-// `work` has the oldest first.
 pub fn credits_earned(editions: [Edition], work: [Work]) -> Map<Skill, Credits> {
+  order = oldest_first(work)
   var credits = Map<Skill, Credits>()
   for edition in editions {
     for change in edition.changes {
       set_all(edit credits, change.to, joined(credits, change.from))
     }
 
-    for position, finished in work {
+    for position in order {
+      finished = work[position]
       if finished.edition != edition.number { continue }
       for name in finished.skills {
         if not credits.has(name) { credits[name] = Frozen.of([Credit { position, name }]) }

@@ -110,10 +110,9 @@ pub fn path(editions: [Edition], work: [Work]) -> List<Step> {
   claim is_path(result, editions, work)
 
   lessons = editions[editions.size - 1].lessons
-  in_order = coverage.oldest_first(work)
-  credits = coverage.credits_earned(editions, in_order)
+  credits = coverage.credits_earned(editions, work)
   lesson_statuses = statuses(editions, work)
-  List.filled_by(lessons.size, i => step(lessons[i], lesson_statuses[i], credits, in_order))
+  List.filled_by(lessons.size, i => step(lessons[i], lesson_statuses[i], credits, work))
 }
 
 fn step(lesson: Lesson, status: Status, credits: Map<Skill, Credits>, work: [Work]) -> Step {
@@ -126,7 +125,8 @@ fn step(lesson: Lesson, status: Status, credits: Map<Skill, Credits>, work: [Wor
     }
   }
 
-  sources = supplied.keys().sorted_by(key => key.0).map(key => {
+  oldest_first = supplied.keys().sorted_by(((at, _)) => (work[at].edition, work[at].done_at, at))
+  sources = oldest_first.map(key => {
     Source { lesson: work[key.0].shown(), skills: supplied[key], former_name: key.1 }
   })
 

@@ -39,7 +39,9 @@ fn Names.add_changes(edit self, changes: Frozen<List<SkillChange>>) {
 
 // The skills that learners may have covered, by the names that the draft has for them.
 pub fn Names.published_skills(self) -> List<Skill> {
-  @published.keys().filter(skill => not @replaced.has(skill))
+  var skills = @published.keys()
+  skills.retain(skill => not @replaced.has(skill))
+  skills
 }
 
 // Whether the skill has been published, or comes at least partly from one that has.

@@ -136,10 +136,10 @@ pub fn finish(editions: [Edition], work: [Work]) -> Finish? {
   claim (result is not none) == has_finished(editions, work)
   claim is_finish(result, editions, work)
 
-  in_order = coverage.oldest_first(work)
+  order = coverage.oldest_first(work)
   var dates = Map<Skill, Moment>()
   for edition in editions {
-    coverage.advance(edit dates, edition, in_order)
+    coverage.advance(edit dates, edition, work, order)
     if completes(edition, dates) {
       return Finish { edition: edition.number, at: completed_at(edition, dates) }
     }
