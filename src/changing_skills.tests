@@ -168,6 +168,18 @@ test "a combined skill is only covered by someone who covered all of its parts" 
   })
 }
 
+test "a lesson that taught every part of a combined skill is named once" with test_tabs {
+  with_class(class => {
+    class.ann.split_skill("Compresions", ["Depth", "Rate"])
+    publish_draft(class.ann)
+    class.b.check_off("CPR")
+    class.ann.combine(["Depth", "Rate"], "Pushing")
+    publish_draft(class.ann)
+    expect sources(class.a) == ["CPR covered Pushing (edition 1, as “Compresions”)"]
+    expect sources(class.b)[0] == "CPR covered Pushing (edition 2, as “Depth” and “Rate”)"
+  })
+}
+
 test "Publish names a removed skill as the current edition has it, and none that were combined"
     with test_tabs {
   with_class(class => {

@@ -13,7 +13,8 @@ fn changed(number: Int, changes: [SkillChange], skills: Str) -> Edition {
 
 fn sources(editions: [Edition], work: [Work]) -> List<Text> {
   path(editions, work)[0].sources.map(source => {
-    "{source.lesson.title}: {source.skills.join(" ")} as {source.former_name else "itself"}"
+    names = if source.former_names.is_empty() { "itself" } else { source.former_names.join(" ") }
+    "{source.lesson.title}: {source.skills.join(" ")} as {names}"
   })
 }
 
@@ -48,6 +49,8 @@ test "a combined skill needs every part, even if it's split again" {
   expect sources(editions, [first, second]) == ["B: c d as b", "A: c d as a"]
   expect missing(editions[..2], [first]) == ["both"] and sources(editions[..2], [first]).is_empty()
   expect missing(editions, [first]) == ["c", "d"]
+
+  expect sources(editions, [finished(lesson("AB", "a b"))]) == ["AB: c d as a b"]
 
   // Someone with only a part earns the rest from the lesson that they then take.
   again = finished(lesson("Again", "both"), edition: 2, on_day: 21)

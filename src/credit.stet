@@ -1,6 +1,6 @@
 // How a learner's completed work earns credit for lessons.
 import ../share/syllabus { Edition, Lesson, Skill }
-import ./coverage { Credits, earns, has_learned }
+import ./coverage { Credit, Credits, earns, has_learned }
 
 // A lesson that a learner has checked off, as it was in the edition where they took it.
 pub data Work { edition: Int, lesson_id: Text, title: Text, skills: List<Skill>, done_at: Moment }
@@ -15,8 +15,8 @@ pub fn Work.shown(self) -> FinishedLesson {
 pub type Status = done | credited | to_do
 
 // A finished lesson, with the skills that it supplies to another, in whole or in part. It taught
-// them as `former_name`, or under their own names if that's none.
-pub data Source { lesson: FinishedLesson, skills: List<Skill>, former_name: Skill? = none }
+// each of them as `former_names`, or under its own name if there are none.
+pub data Source { lesson: FinishedLesson, skills: List<Skill>, former_names: List<Skill> }
 
 // A lesson on a learner's path. `missing` has the skills that none of their work covers.
 pub data Step { lesson: Lesson, status: Status, sources: List<Source>, missing: List<Skill> }
@@ -45,8 +45,11 @@ pub spec fn is_true_source(
       and not source.skills.is_empty()
       and every skill in source.skills {
         lesson.skills.has(skill)
-          and source.former_name != skill
-          and earns(finished, source.former_name else skill, skill, editions, work)
+          and if source.former_names.is_empty() {
+            earns(finished, skill, skill, editions, work)
+          } else {
+            every name in source.former_names { earns(finished, name, skill, editions, work) }
+          }
       }
   }
 }
@@ -116,19 +119,25 @@ pub fn path(editions: [Edition], work: [Work]) -> List<Step> {
 }
 
 fn step(lesson: Lesson, status: Status, credits: Map<Skill, Credits>, work: [Work]) -> Step {
-  // By the work's position, and the skills' former name.
-  var supplied = Map<(Int, Skill?), List<Skill>>()
+  // By the work's position, and the skills' former names.
+  var supplied = Map<(Int, List<Skill>), List<Skill>>()
   for skill in lesson.skills {
-    for credit in credits.get(skill) else continue {
-      former_name = if credit.name == skill { none } else { some(credit.name) }
-      supplied.get_or_insert((credit.position, former_name), []).push(skill)
+    for position, names in names_by_position(credits.get(skill) else continue) {
+      former_names: List<Skill> = if names == [skill] { [] } else { names }
+      supplied.get_or_insert((position, former_names), []).push(skill)
     }
   }
 
   oldest_first = supplied.keys().sorted_by(((at, _)) => (work[at].edition, work[at].done_at, at))
   sources = oldest_first.map(key => {
-    Source { lesson: work[key.0].shown(), skills: supplied[key], former_name: key.1 }
+    Source { lesson: work[key.0].shown(), skills: supplied[key], former_names: key.1 }
   })
 
   Step { lesson, status, sources, missing: lesson.skills.filter(skill => not credits.has(skill)) }
+}
+
+fn names_by_position(credits: [Credit]) -> Map<Int, List<Skill>> {
+  var names = Map<Int, List<Skill>>()
+  for credit in credits { names.get_or_insert(credit.position, []).push(credit.name) }
+  names
 }

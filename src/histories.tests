@@ -133,14 +133,21 @@ fn Transcript.expect_path(self, steps: [Step], current: Release) {
     expect (step.status is :done) == (@find_tick(current, step.lesson) is not none)
     expect (step.status is not :to_do) == current.covers(@ticks, step.lesson)
     for skill in step.lesson.skills {
-      named = step.sources.filter(source => source.skills.has(skill)).map(source => {
+      named = step.sources.filter(source => source.skills.has(skill)).flat_map(source => {
         FinishedLesson { edition, title, done_at } = source.lesson
-        (edition, title, hour_of(done_at), source.former_name)
+        expect source.former_names != [skill]
+        names: List<Skill> = if source.former_names.is_empty() {
+          [skill]
+        } else {
+          source.former_names
+        }
+
+        names.map(name => (edition, title, hour_of(done_at), name))
       })
 
       due = current.earners(skill, @ticks).map(((i, name)) => {
         Tick { edition, lesson, hour } = @ticks[i]
-        (edition, Text(lesson.title), hour, if name == skill { none } else { some(name) })
+        (edition, Text(lesson.title), hour, name)
       })
 
       expect step.missing.has(skill) == named.is_empty()

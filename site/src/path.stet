@@ -62,10 +62,10 @@ view Sources(step: Step) {
         <strong>{source.lesson.title}</strong>
         " covered {locale.list(source.skills.map(skill => share_of(skill, step)))} "
         <span class="muted">
-          if source.former_name is some(name) {
-            "(edition {source.lesson.edition}, as “{name}”)"
-          } else {
+          if source.former_names.is_empty() {
             "(edition {source.lesson.edition})"
+          } else {
+            "(edition {source.lesson.edition}, as {locale.list(source.former_names.map(name => "“{name}”"))})"
           }
         </span>
       </p>
