@@ -34,11 +34,14 @@ def running(**limits):
 
 
 class Member:
-    """Someone who has just joined, and is signed in."""
+    """Someone who is signed in, and has just joined if they're new."""
 
-    def __init__(self, name):
+    def __init__(self, name, is_new=True):
         self.browser = urllib.request.build_opener(urllib.request.HTTPCookieProcessor())
         account = {"name": name, "email": f"{name}@example.com", "password": "a-password"}
+        if not is_new:
+            self.call("account/sign_in", email=account["email"], password=account["password"])
+            return
         self.call("account/join", **account, code=None)
         code = wait_for_log(rf'to "{name}@example\.com".*?mail: +(\S+)\n')[1]
         self.call("account/join", **account, code=code)
@@ -61,14 +64,18 @@ def longest(prefix, characters):
 
 def draft_largest_course(author):
     course_id = author.call("courses/create", details={"title": "Everything", "summary": ""})
-    for number in range(200):
+    add_longest_lessons(author, course_id, range(200))
+    return course_id
+
+
+def add_longest_lessons(author, course_id, numbers):
+    for number in numbers:
         author.call("drafting/add_lesson", course_id=course_id, details={
             "title": longest(f"Lesson {number}", 120),
             "minutes": 6000,
             "skills": [longest(f"Skill {number}.{i}", 60) for i in range(30)],
             "notes": longest("Notes", 4000),
         })
-    return course_id
 
 
 def publish(author, course_id):
