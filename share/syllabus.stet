@@ -72,9 +72,11 @@ pub fn dropped_skills(before: [Lesson], changes: [SkillChange], after: [Lesson])
   }
 
   var kept = Set.of(after.flat_map(lesson => lesson.skills))
-  for change in reverse changes {
+  for i, change in reverse changes {
+    invariant every skill: Skill { kept.has(skill) == still_teaches(after, changes[i..], skill) }
+
     is_whole = change.to.all(skill => kept.has(skill))
-    for skill in change.from + change.to { _ = kept.swap_remove(skill) }
+    remove_all(edit kept, change.from + change.to)
     if is_whole { kept.extend(change.from) }
   }
 
@@ -85,11 +87,19 @@ pub fn dropped_skills(before: [Lesson], changes: [SkillChange], after: [Lesson])
 pub fn became(take skills: Set<Skill>, changes: [SkillChange]) -> Set<Skill> {
   for change in changes {
     if not change.from.any(skill => skills.has(skill)) { continue }
-    for skill in change.from { _ = skills.swap_remove(skill) }
+    remove_all(edit skills, change.from)
     skills.extend(change.to)
   }
 
   skills
+}
+
+pub fn remove_all(edit skills: Set<Skill>, unwanted: [Skill]) {
+  claim every skill: Skill {
+    skills.has(skill) == ((old skills).has(skill) and not unwanted.has(skill))
+  }
+
+  for skill in unwanted { _ = skills.swap_remove(skill) }
 }
 
 // Lists up to ten skills in a sentence, and counts the rest.

@@ -3,7 +3,9 @@
 // Work keeps the names of its own edition. So these functions go through `editions`, which has the
 // oldest first, making each one's changes and then adding its work. A `skill` has its name in the
 // last of them.
-import ../share/syllabus { Edition, Skill, SkillChange }
+part proofs/coverage
+
+import ../share/syllabus { ChangedSkills, Edition, Lesson, Skill, SkillChange, still_teaches }
 import ./credit { Work }
 
 // Whether the changes make `skill` from `origin`, or from a part of it. A skill that they leave
@@ -65,6 +67,44 @@ pub spec fn is_first_to_teach(finished: Work, skill: Skill, number: Int, work: [
   }
 }
 
+// `topic` has the name of each skill that includes some piece of knowledge. A change only regroups
+// skills, so a new one includes it only if an old one did.
+pub spec fn adds_nothing_to(topic: Set<Skill>, change: SkillChange) -> Bool {
+  if any skill in change.to { topic.has(skill) } {
+    any skill in change.from { topic.has(skill) }
+  }
+}
+
+// No chain of changes credits anyone with knowledge that none of their finished lessons taught.
+pub proof fn all_credit_was_taught(
+  topic: Set<Skill>,
+  editions: [Edition],
+  work: [Work],
+  skill: Skill,
+) {
+  require every edition in editions {
+    every change in edition.changes { adds_nothing_to(topic, change) }
+  }
+
+  require topic.has(skill), has_learned(editions, work, skill)
+  claim any finished in work {
+    any taught in finished.skills { topic.has(taught) }
+  }
+
+  last = editions.last() else return
+  earlier = editions[..editions.size - 1]
+  a_topic_has_an_origin(topic, skill, last.changes)
+  prove every origin: Skill {
+    if topic.has(origin) and has_learned(earlier, work, origin) {
+      any finished in work {
+        any taught in finished.skills { topic.has(taught) }
+      }
+    }
+  } by {
+    all_credit_was_taught(topic, earlier, work, origin)
+  }
+}
+
 // `order` has each position in `work`, and has an edition's work in the order that it was done.
 pub spec fn is_oldest_first(order: [Int], work: [Work]) -> Bool {
   (every position in order { 0 <= position < work.size })
@@ -86,13 +126,15 @@ pub fn oldest_first(work: [Work]) -> List<Int> {
 
 // ## When each skill was earned
 
-// A combined skill is earned when the last of its parts is.
-pub spec fn is_earned_at(at: Moment, skill: Skill, editions: [Edition], work: [Work]) -> Bool {
-  (any finished in work {
-    any name: Skill {
-      earns(finished, name, skill, editions, work) and finished.done_at == at
-    }
-  })
+// A skill that's been learned has a date, which for a combined skill is that of its last part.
+pub spec fn is_date(date: Moment?, skill: Skill, editions: [Edition], work: [Work]) -> Bool {
+  at = date else return not has_learned(editions, work, skill)
+  has_learned(editions, work, skill)
+    and (any finished in work {
+      any name: Skill {
+        earns(finished, name, skill, editions, work) and finished.done_at == at
+      }
+    })
     and every finished in work {
       every name: Skill {
         if earns(finished, name, skill, editions, work) { finished.done_at <= at }
@@ -101,10 +143,7 @@ pub spec fn is_earned_at(at: Moment, skill: Skill, editions: [Edition], work: [W
 }
 
 pub spec fn are_dates(dates: Map<Skill, Moment>, editions: [Edition], work: [Work]) -> Bool {
-  every skill: Skill {
-    dates.has(skill) == has_learned(editions, work, skill)
-      and if dates.get(skill) is some(at) { is_earned_at(at, skill, editions, work) }
-  }
+  every skill: Skill { is_date(dates.get(skill), skill, editions, work) }
 }
 
 // Gives each skill that the work covers, with when it was earned.
@@ -113,28 +152,92 @@ pub fn dates_earned(editions: [Edition], work: [Work]) -> Map<Skill, Moment> {
 
   order = oldest_first(work)
   var dates = Map<Skill, Moment>()
-  for edition in editions { advance(edit dates, edition, work, order) }
+  for i in 0..editions.size {
+    invariant are_dates(dates, editions[..i], work)
+
+    advance(edit dates, editions[..i + 1], work, order)
+  }
+
   dates
 }
 
-// Takes `dates` from the edition before to this one.
-pub fn advance(edit dates: Map<Skill, Moment>, edition: Edition, work: [Work], order: [Int]) {
-  for change in edition.changes {
-    parts = change.from.filter_map(part => dates.get(part))
-    latest = if parts.size == change.from.size { parts.max() } else { none }
-    set_all(edit dates, change.to, latest)
-  }
+// Takes `dates` on to the last of `editions`, from the one before.
+pub fn advance(edit dates: Map<Skill, Moment>, editions: [Edition], work: [Work], order: [Int]) {
+  proved require not editions.is_empty() and is_oldest_first(order, work)
+  proved require are_dates(dates, editions[..editions.size - 1], work)
+  claim are_dates(dates, editions, work)
 
-  for position in order {
-    finished = work[position]
-    if finished.edition != edition.number { continue }
-    for skill in finished.skills { _ = dates.get_or_insert(skill, finished.done_at) }
+  edition = editions[editions.size - 1]
+  carry_dates(edit dates, edition.changes)
+  spec carried = dates
+  add_dates(edit dates, edition.number, work, order)
+  prove every skill: Skill { is_date(dates.get(skill), skill, editions, work) } by {
+    date_advances(skill, old dates, carried, dates.get(skill), editions, work)
   }
 }
 
+fn carry_dates(edit dates: Map<Skill, Moment>, changes: [SkillChange]) {
+  claim every skill: Skill { is_carried_date(dates.get(skill), skill, old dates, changes) }
+
+  for i, change in changes {
+    invariant every skill: Skill {
+      is_carried_date(dates.get(skill), skill, old dates, changes[..i])
+    }
+
+    spec before = dates
+    date = latest(dates, change.from)
+    set_all(edit dates, change.to, date)
+    prove every skill: Skill {
+      is_carried_date(dates.get(skill), skill, old dates, changes[..i + 1])
+    } by {
+      date_is_carried(dates.get(skill), skill, old dates, before, changes[..i + 1])
+    }
+  }
+}
+
+fn latest(dates: Map<Skill, Moment>, parts: ChangedSkills) -> Moment? {
+  claim is_latest(result, dates, parts)
+
+  if not parts.all(part => dates.has(part)) { return none }
+  parts.map(part => dates[part]).max()
+}
+
 fn set_all<T: Copy + Owned>(edit covered: Map<Skill, T>, skills: [Skill], value: T?) {
+  claim every skill: Skill {
+    identical(covered.get(skill), if skills.has(skill) { value } else { (old covered).get(skill) })
+  }
+
   for skill in skills {
     if value is some(given) { covered[skill] = given } else { _ = covered.swap_remove(skill) }
+  }
+}
+
+fn add_dates(edit dates: Map<Skill, Moment>, number: Int, work: [Work], order: [Int]) {
+  proved require is_oldest_first(order, work)
+  claim every skill: Skill {
+    is_added_date(dates.get(skill), skill, old dates, number, work)
+  }
+
+  for i, position in order {
+    invariant every skill: Skill {
+      if dates.has(skill) {
+        is_added_date(dates.get(skill), skill, old dates, number, work)
+      } else {
+        not (old dates).has(skill)
+          and every j in 0..i { not teaches_in(number, work[order[j]], skill) }
+      }
+    }
+
+    finished = work[position]
+    if finished.edition == number {
+      set_missing(edit dates, finished.skills, _ => finished.done_at)
+    }
+  }
+}
+
+fn set_missing<T: Owned>(edit covered: Map<Skill, T>, skills: [Skill], value: fn(Skill) -> T) {
+  for skill in skills {
+    if not covered.has(skill) { covered[skill] = value(skill) }
   }
 }
 
@@ -147,30 +250,108 @@ pub data Credit { position: Int, name: Skill }
 // The parts of a split share one list.
 pub type Credits = Frozen<List<Credit>>
 
+// A skill that's been learned has only true credits, with one for each of its parts.
+pub spec fn is_credited(
+  credits: Credits?,
+  skill: Skill,
+  editions: [Edition],
+  work: [Work],
+) -> Bool {
+  listed = credits else return not has_learned(editions, work, skill)
+  has_learned(editions, work, skill)
+    and not listed.is_empty()
+    and (every credit in listed {
+      0 <= credit.position < work.size
+        and earns(work[credit.position], credit.name, skill, editions, work)
+    })
+    and every finished in work {
+      every name: Skill {
+        if earns(finished, name, skill, editions, work) {
+          any credit in listed { credit.name == name }
+        }
+      }
+    }
+}
+
 pub fn credits_earned(editions: [Edition], work: [Work]) -> Map<Skill, Credits> {
+  claim every skill: Skill { is_credited(result.get(skill), skill, editions, work) }
+
   order = oldest_first(work)
   var credits = Map<Skill, Credits>()
-  for edition in editions {
-    for change in edition.changes {
-      set_all(edit credits, change.to, joined(credits, change.from))
-    }
+  for i, edition in editions {
+    invariant every skill: Skill { is_credited(credits.get(skill), skill, editions[..i], work) }
 
-    for position in order {
-      finished = work[position]
-      if finished.edition != edition.number { continue }
-      for name in finished.skills {
-        if not credits.has(name) { credits[name] = Frozen.of([Credit { position, name }]) }
-      }
+    spec before = credits
+    carry_credits(edit credits, edition.changes)
+    spec carried = credits
+    add_credits(edit credits, edition.number, work, order)
+    prove every skill: Skill {
+      is_credited(credits.get(skill), skill, editions[..i + 1], work)
+    } by {
+      credit_advances(skill, before, carried, credits.get(skill), editions[..i + 1], work)
     }
   }
 
   credits
 }
 
+fn carry_credits(edit credits: Map<Skill, Credits>, changes: [SkillChange]) {
+  claim every skill: Skill {
+    is_carried_credit(credits.get(skill), skill, old credits, changes)
+  }
+
+  for i, change in changes {
+    invariant every skill: Skill {
+      is_carried_credit(credits.get(skill), skill, old credits, changes[..i])
+    }
+
+    spec before = credits
+    all = joined(credits, change.from)
+    set_all(edit credits, change.to, all)
+    prove every skill: Skill {
+      is_carried_credit(credits.get(skill), skill, old credits, changes[..i + 1])
+    } by {
+      credit_is_carried(credits.get(skill), skill, old credits, before, changes[..i + 1])
+    }
+  }
+}
+
 // Gives each credit once, or else splitting and combining a skill would multiply them.
-fn joined(credits: Map<Skill, Credits>, parts: [Skill]) -> Credits? {
+fn joined(credits: Map<Skill, Credits>, parts: ChangedSkills) -> Credits? {
+  claim is_joined(result, credits, parts)
+
   if parts is [only] { return credits.get(only) }
   var all = Set<Credit>()
-  for part in parts { all.extend(try credits.get(part)) }
+  for i, part in parts {
+    invariant every earlier in parts[..i] { credits.has(earlier) }
+    invariant every credit: Credit {
+      all.has(credit) == any earlier in parts[..i] { has_credit(credits.get(earlier), credit) }
+    }
+
+    all.extend(try credits.get(part))
+  }
+
   Frozen.of(all.into_list())
+}
+
+fn add_credits(edit credits: Map<Skill, Credits>, number: Int, work: [Work], order: [Int]) {
+  proved require is_oldest_first(order, work)
+  claim every skill: Skill {
+    is_added_credit(credits.get(skill), skill, old credits, number, work)
+  }
+
+  for i, position in order {
+    invariant every skill: Skill {
+      if credits.has(skill) {
+        is_added_credit(credits.get(skill), skill, old credits, number, work)
+      } else {
+        not (old credits).has(skill)
+          and every j in 0..i { not teaches_in(number, work[order[j]], skill) }
+      }
+    }
+
+    finished = work[position]
+    if finished.edition != number { continue }
+    set_missing(edit credits, finished.skills, name => Frozen.of([Credit { position, name }]))
+  }
 }

@@ -1,6 +1,8 @@
 // How a learner's completed work earns credit for lessons.
+part proofs/credit
+
 import ../share/syllabus { Edition, Lesson, Skill }
-import ./coverage { Credit, Credits, earns, has_learned }
+import ./coverage { Credit, Credits, earns, has_learned, is_credited }
 
 // A lesson that a learner has checked off, as it was in the edition where they took it.
 pub data Work { edition: Int, lesson_id: Text, title: Text, skills: List<Skill>, done_at: Moment }
@@ -31,6 +33,10 @@ pub spec fn has_checked_off(work: [Work], edition: Edition, lesson: Lesson) -> B
   }
 }
 
+pub spec fn is_name_for(skill: Skill, name: Skill, former_names: [Skill]) -> Bool {
+  if former_names.is_empty() { name == skill } else { former_names.has(name) }
+}
+
 // A source is a lesson that the learner really finished, and that earned what it's named for.
 pub spec fn is_true_source(
   source: Source,
@@ -44,21 +50,42 @@ pub spec fn is_true_source(
       and source.lesson.done_at == finished.done_at
       and not source.skills.is_empty()
       and every skill in source.skills {
-        lesson.skills.has(skill)
-          and if source.former_names.is_empty() {
-            earns(finished, skill, skill, editions, work)
-          } else {
-            every name in source.former_names { earns(finished, name, skill, editions, work) }
+        lesson.skills.has(skill) and every name: Skill {
+          if is_name_for(skill, name, source.former_names) {
+            earns(finished, name, skill, editions, work)
           }
+        }
       }
   }
 }
 
-// Each skill of the step's lesson has a source if it's been learned, and is missing otherwise.
+// A skill's sources include one for each part that it was combined from.
+pub spec fn names_each_part(
+  sources: [Source],
+  skill: Skill,
+  editions: [Edition],
+  work: [Work],
+) -> Bool {
+  (any source in sources { source.skills.has(skill) }) and every finished in work {
+    every name: Skill {
+      if earns(finished, name, skill, editions, work) {
+        any source in sources {
+          source.skills.has(skill) and is_name_for(skill, name, source.former_names)
+        }
+      }
+    }
+  }
+}
+
+// Each skill of the step's lesson has its sources if it's been learned, and is missing otherwise.
 pub spec fn is_explained(shown: Step, editions: [Edition], work: [Work]) -> Bool {
   (every source in shown.sources { is_true_source(source, shown.lesson, editions, work) })
     and (every skill in shown.lesson.skills {
-      shown.missing.has(skill) or any source in shown.sources { source.skills.has(skill) }
+      if has_learned(editions, work, skill) {
+        names_each_part(shown.sources, skill, editions, work)
+      } else {
+        shown.missing.has(skill) and not any source in shown.sources { source.skills.has(skill) }
+      }
     })
     and every skill in shown.missing {
       shown.lesson.skills.has(skill) and not has_learned(editions, work, skill)
@@ -94,6 +121,12 @@ pub fn statuses(editions: [Edition], work: [Work]) -> List<Status> {
     every status in result { status is :to_do }
   }
 
+  prove every skill: Skill {
+    if work.is_empty() { not has_learned(editions, work, skill) }
+  } by {
+    coverage.no_work_covers_nothing(editions, work, skill)
+  }
+
   current = editions[editions.size - 1]
   covered = coverage.dates_earned(editions, work)
   taken = Set.of(work.filter(it => it.edition == current.number).map(it => it.lesson_id))
@@ -119,25 +152,80 @@ pub fn path(editions: [Edition], work: [Work]) -> List<Step> {
 }
 
 fn step(lesson: Lesson, status: Status, credits: Map<Skill, Credits>, work: [Work]) -> Step {
-  // By the work's position, and the skills' former names.
-  var supplied = Map<(Int, List<Skill>), List<Skill>>()
-  for skill in lesson.skills {
-    for position, names in names_by_position(credits.get(skill) else continue) {
-      former_names: List<Skill> = if names == [skill] { [] } else { names }
-      supplied.get_or_insert((position, former_names), []).push(skill)
+  claim identical(result.lesson, lesson) and result.status == status
+  claim every editions: List<Edition> {
+    if every skill: Skill { is_credited(credits.get(skill), skill, editions, work) } {
+      is_explained(result, editions, work)
     }
   }
 
-  oldest_first = supplied.keys().sorted_by(((at, _)) => (work[at].edition, work[at].done_at, at))
-  sources = oldest_first.map(key => {
-    Source { lesson: work[key.0].shown(), skills: supplied[key], former_names: key.1 }
-  })
+  shares = shares_in(lesson, credits)
+  sources = sources_of(shares, work)
+  shown = Step {
+    lesson,
+    status,
+    sources,
+    missing: lesson.skills.filter(skill => not credits.has(skill)),
+  }
 
-  Step { lesson, status, sources, missing: lesson.skills.filter(skill => not credits.has(skill)) }
+  prove every editions: List<Edition> {
+    if every skill: Skill { is_credited(credits.get(skill), skill, editions, work) } {
+      is_explained(shown, editions, work)
+    }
+  } by {
+    shares_explain(shown, shares, credits, editions, work)
+  }
+
+  shown
 }
 
-fn names_by_position(credits: [Credit]) -> Map<Int, List<Skill>> {
-  var names = Map<Int, List<Skill>>()
-  for credit in credits { names.get_or_insert(credit.position, []).push(credit.name) }
-  names
+// All that the work at `position` supplies to one skill.
+data Share { skill: Skill, position: Int, former_names: List<Skill> }
+
+fn shares_in(lesson: Lesson, credits: Map<Skill, Credits>) -> List<Share> {
+  claim are_shares(result, lesson.skills, credits)
+
+  var shares = List<Share>()
+  for i, skill in lesson.skills {
+    invariant are_shares(shares, lesson.skills[..i], credits)
+
+    if credits.get(skill) is some(listed) { shares.append(shares_of(skill, listed)) }
+  }
+
+  shares
+}
+
+fn shares_of(skill: Skill, credits: [Credit]) -> List<Share> {
+  claim every share in result { share.skill == skill and is_true_share(share, credits) }
+  claim every credit in credits { has_share(result, skill, credit.name) }
+
+  credits.group_by(credit => credit.position).map((position, group) => {
+    names = group.map(credit => credit.name)
+    Share { skill, position, former_names: if names == [skill] { [] } else { names } }
+  })
+}
+
+// Skills that one lesson taught under the same names go together. The oldest lesson comes first.
+fn sources_of(shares: [Share], work: [Work]) -> List<Source> {
+  claim are_sources(result, shares, work)
+
+  oldest_first =
+    shares.sorted_by(it => (work[it.position].edition, work[it.position].done_at, it.position))
+  groups = oldest_first.group_by(share => (share.position, share.former_names))
+  sources = groups.map((key, group) => {
+    skills = group.map(share => share.skill)
+    Source { lesson: work[key.0].shown(), skills, former_names: key.1 }
+  })
+
+  prove every i, key in groups.keys() { is_source_at(key.0, sources[i], shares, work) }
+  prove every share in shares {
+    groups.get((share.position, share.former_names)) is some(group) and group.has(share)
+  }
+
+  prove every i, key in groups.keys() {
+    sources[i].former_names == key.1
+      and every share in groups[key] { sources[i].skills.has(share.skill) }
+  }
+
+  sources
 }

@@ -1,4 +1,6 @@
 // An author's work on a course's next edition. Learners see none of it until it's published.
+part proofs/drafting
+
 import calls { Edit, Seen }
 import server/backend { Tx, User }
 import server/private_rows { Private }
@@ -7,9 +9,11 @@ import ../share/syllabus {
   max_lessons, skills_of,
 }
 import ./access
+import ./coverage { comes_from }
 import ./naming { Names }
 import ./quota
-import ./revising { Split }
+import ./revising { Split, is_rewritten }
+import ./standing { only_skills_differ }
 import ./state { Draft, State }
 
 pub data LessonDetails { title: Title, minutes: Minutes, skills: Skills, notes: Notes = "" }
@@ -153,6 +157,20 @@ export mutation merge_lessons(
   save(edit db, user, course_id, draft)
 }
 
+// The author has at most changed skills, so `standing.changing_skills_costs_nothing` applies.
+pub spec fn only_changes_skills(db: State, course_id: Str) -> Bool {
+  only_skills_differ(
+    db.current_lessons(course_id),
+    db.drafted_changes(course_id),
+    db.drafted_lessons(course_id),
+  )
+}
+
+pub proof fn a_new_draft_only_changes_skills(db: State, course_id: Str) {
+  require db.drafts.row(course_id) is none
+  claim only_changes_skills(db, course_id)
+}
+
 export mutation rename_skill(
   user: User,
   edit db: State,
@@ -160,6 +178,10 @@ export mutation rename_skill(
   skill: Skill,
   name: Skill,
 ) {
+  claim if succeeds and only_changes_skills(old db, course_id) {
+    only_changes_skills(db, course_id)
+  }
+
   change_skills(edit db, user, course_id, [skill], [name])
 }
 
@@ -170,6 +192,10 @@ export mutation split_skill(
   skill: Skill,
   parts: Parts,
 ) {
+  claim if succeeds and only_changes_skills(old db, course_id) {
+    only_changes_skills(db, course_id)
+  }
+
   change_skills(edit db, user, course_id, [skill], parts)
 }
 
@@ -180,6 +206,10 @@ export mutation combine_skills(
   parts: Parts,
   name: Skill,
 ) {
+  claim if succeeds and only_changes_skills(old db, course_id) {
+    only_changes_skills(db, course_id)
+  }
+
   change_skills(edit db, user, course_id, parts, [name])
 }
 
@@ -190,6 +220,10 @@ fn change_skills(
   from: ChangedSkills,
   typed: ChangedSkills,
 ) {
+  claim if succeeds and only_changes_skills(old db, course_id) {
+    only_changes_skills(db, course_id)
+  }
+
   var draft = access.draft(db, user, course_id)
   taught = skills_of(draft.lessons)
   if from.first_where(skill => not taught.has(skill)) is some(absent) {
@@ -199,7 +233,16 @@ fn change_skills(
   if Set.of(from).size < from.size { fail calls.invalid("Choose each skill once.") }
   names = Names(db.editions_of(course_id), draft.changes)
   change = SkillChange { from, to: names.for_change(from, typed, taught) }
-  draft.lessons = draft.lessons.map(lesson => revising.rewritten(lesson, change))
+  lessons = draft.lessons.map(lesson => revising.rewritten(lesson, change))
+  spec current = db.current_lessons(course_id)
+  prove if only_changes_skills(db, course_id) {
+    names.has_past(from[0]) and only_skills_differ(current, draft.changes + [change], lessons)
+  } by {
+    is_taught_or_made(current, draft.changes, draft.lessons, from[0])
+    a_change_only_changes_skills(current, draft.changes, draft.lessons, change, lessons)
+  }
+
+  draft.lessons = lessons
 
   // Otherwise nobody can have covered those skills, so there's no credit to carry.
   if from.any(skill => names.has_past(skill)) { draft.changes.push(change) }

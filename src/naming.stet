@@ -3,7 +3,9 @@
 // Credit goes by names, so a name never comes to mean another skill, even once it's been replaced.
 import calls
 import unicode
-import ../share/syllabus { ChangedSkills, Edition, Skill, SkillChange, Skills, became, quoted }
+import ../share/syllabus {
+  ChangedSkills, Edition, Lesson, Skill, SkillChange, Skills, became, quoted,
+}
 import ./revising { single_spaced }
 
 pub type Names {
@@ -16,22 +18,55 @@ pub type Names {
 
 // `drafted` has the draft's changes.
 pub fn Names.new(editions: [Edition], drafted: [SkillChange]) -> Names {
+  claim every edition in editions {
+    every lesson in edition.lessons {
+      every skill in lesson.skills { result.has_past(skill) }
+    }
+  }
+
+  claim every change in drafted {
+    every skill in change.to { result.has_past(skill) }
+  }
+
   var names = Names {}
-  for edition in editions {
+  for i, edition in editions {
+    invariant every earlier in editions[..i] {
+      every lesson in earlier.lessons {
+        every skill in lesson.skills { names.published.has(skill) }
+      }
+    }
+
     names.add_changes(edition.changes)
-    for lesson in edition.lessons { names.published.extend(lesson.skills) }
+    names.add_lessons(edition.lessons)
   }
 
   names.add_changes(Frozen.of(copy drafted))
   names
 }
 
+fn Names.add_lessons(edit self, lessons: [Lesson]) {
+  claim every skill: Skill {
+    @published.has(skill)
+      == ((old @published).has(skill) or any lesson in lessons { lesson.skills.has(skill) })
+  }
+
+  for lesson in lessons { @published.extend(lesson.skills) }
+}
+
 fn Names.add_changes(edit self, changes: Frozen<List<SkillChange>>) {
+  claim every skill: Skill {
+    if (old @published).has(skill) { @published.has(skill) }
+  }
+
+  claim every change in changes {
+    every skill in change.to { @made.has(skill) }
+  }
+
   for change in changes {
     if change.from.all(skill => @published.has(skill)) { @published.extend(change.to) }
     @made.extend(change.to)
     @replaced.extend(change.from)
-    for skill in change.to { _ = @replaced.swap_remove(skill) }
+    syllabus.remove_all(edit @replaced, change.to)
   }
 
   @changes.push(changes)

@@ -1,4 +1,3 @@
-import ../share/syllabus { Lesson }
 import ./coverage { change }
 import ./credit { edition, lesson }
 

@@ -5,6 +5,7 @@ import server/backend { Now, User }
 import ../share/syllabus { Edition, Summary }
 import ./access
 import ./cohort
+import ./coverage
 import ./credit { Work }
 import ./drafting
 import ./learning
@@ -93,6 +94,10 @@ pub fn no_finish_goes_unasked(
     )
   }
 
+  prove if db.is_valid() and is_done { standing.has_finished(editions, later_work) } by {
+    standing.more_work_keeps_a_finish(editions, work, later_work)
+  }
+
   prove if db.is_valid() { standing.has_finished(editions, later_work) }
   proof_only(if db.is_valid() { later.course.progress.finish is not none })
 }
@@ -135,6 +140,7 @@ pub fn the_preview_comes_true(
   prove planned.size == earlier.size + 1
     and planned[earlier.size].number == planned.size
     and planned[earlier.size].lessons == preview.outline.lessons
+    and planned[earlier.size].changes == preview.outline.changes
   prove standing.is_numbered(planned)
   prove standing.is_progress(forecast.drafted, planned, work)
 
@@ -201,6 +207,10 @@ pub fn the_previewed_path_comes_true(
   prove identical(work, own_work)
   steps = credit.path(published, work)
   prove journey.steps == steps
-  prove steps == planned_steps
-  proof_only(journey.steps == drafted.steps)
+  prove if db.is_valid() { steps == planned_steps } by {
+    prove coverage.change_alike(published, planned)
+    credit.paths_come_alike(published, planned, work)
+  }
+
+  proof_only(if db.is_valid() { journey.steps == drafted.steps })
 }

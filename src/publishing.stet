@@ -71,7 +71,9 @@ export mutation publish(user: User, edit db: State, now: Now, seen: Seen<Outline
   claim identical(db, State { ..old db, editions: db.editions, drafts: db.drafts })
   claim db.editions.differs_only_at(old db.editions, (shown.course_id, shown.number))
   claim every work: List<Work> {
-    if has_finished(old db.editions_of(shown.course_id), work) {
+    if (old db).is_valid()
+        and db.is_valid()
+        and has_finished(old db.editions_of(shown.course_id), work) {
       has_finished(db.editions_of(shown.course_id), work)
     }
   }
@@ -106,4 +108,15 @@ export mutation publish(user: User, edit db: State, now: Now, seen: Seen<Outline
 
   db.editions.insert((course_id, number), edition)
   db.drafts.remove(course_id)
+  prove every work: List<Work> {
+    if (old db).is_valid() and db.is_valid() and has_finished(old db.editions_of(course_id), work) {
+      has_finished(db.editions_of(course_id), work)
+    }
+  } by {
+    standing.later_editions_keep_a_finish(
+      old db.editions_of(course_id),
+      db.editions_of(course_id),
+      work,
+    )
+  }
 }

@@ -4,8 +4,8 @@
 // publishing has no learners to convert, and can't miss one who finished a moment ago.
 part proofs/standing
 
-import ../share/syllabus { Edition, Lesson, Skill, dropped_skills }
-import ./coverage { are_dates, comes_from, earns, has_learned }
+import ../share/syllabus { Edition, Lesson, Skill, SkillChange, dropped_skills }
+import ./coverage { are_dates, change_alike, comes_from, earns, has_learned, has_work_in }
 import ./credit { Status, Work, due_status, has_learned_all }
 
 // The first edition that a learner completed, and when.
@@ -115,6 +115,67 @@ pub proof fn only_dropping_finishes(editions: [Edition], work: [Work]) {
   require every finished in work { finished.edition != next.number }
 
   claim if has_completed(editions, work) { has_completed(editions[..editions.size - 1], work) }
+
+  prove every lesson in current.lessons {
+    every skill in lesson.skills {
+      any later in next.lessons {
+        any heir in later.skills { comes_from(heir, skill, next.changes) }
+      }
+    }
+  } by {
+    coverage.a_kept_skill_has_an_heir(next.lessons, next.changes, 0, skill, skill)
+  }
+}
+
+// Each lesson is an earlier one, with just the skills that the changes make from that one's.
+pub spec fn only_skills_differ(
+  earlier: [Lesson],
+  changes: [SkillChange],
+  lessons: [Lesson],
+) -> Bool {
+  lessons.size == earlier.size and every i, lesson in lessons {
+    lesson.id == earlier[i].id and lesson.minutes == earlier[i].minutes and every origin: Skill {
+      earlier[i].skills.has(origin)
+        == any skill in lesson.skills { comes_from(skill, origin, changes) }
+    }
+  }
+}
+
+// An edition that only changes skills leaves everyone the same lessons to do, the same time left,
+// and the same finish and date. drafting.stet proves that changes alone make such an edition.
+pub proof fn changing_skills_costs_nothing(
+  before: Progress,
+  after: Progress,
+  editions: [Edition],
+  work: [Work],
+) {
+  require editions.size >= 2
+
+  spec earlier = editions[..editions.size - 1]
+  spec current = editions[editions.size - 2]
+  spec next = editions[editions.size - 1]
+
+  require only_skills_differ(current.lessons, next.changes, next.lessons)
+  require is_numbered(editions), every finished in work { finished.edition != next.number }
+  require is_progress(before, earlier, work), is_progress(after, editions, work)
+
+  claim every i, lesson in next.lessons {
+    has_learned_all(editions, work, lesson) == has_learned_all(earlier, work, current.lessons[i])
+  }
+
+  claim after.to_do == before.to_do and after.minutes_left == before.minutes_left
+  claim after.finish == before.finish
+
+  prove every i, lesson in next.lessons {
+    has_learned_all(editions, work, lesson) == has_learned_all(earlier, work, current.lessons[i])
+  }
+
+  prove has_completed(editions, work) == has_completed(earlier, work)
+  prove every i in 0..earlier.size { identical(earlier[..i + 1], editions[..i + 1]) }
+  prove has_finished(editions, work) == has_finished(earlier, work)
+  if before.finish is some(reached) {
+    a_finish_is_final(reached, earlier, work, after.finish, editions, work)
+  }
 }
 
 // All that may differ is the date of a finish in the new edition, which wasn't out yet.
@@ -125,6 +186,10 @@ pub spec fn is_as_forecast(real: Progress, forecast: Progress, new_number: Int) 
 }
 
 fn completes(edition: Edition, dates: Map<Skill, Moment>) -> Bool {
+  claim result == every lesson in edition.lessons {
+    every skill in lesson.skills { dates.has(skill) }
+  }
+
   // Most learners lack the last lessons, so it's quickest to begin there.
   lacking =
     edition.lessons.find_last_where(lesson => not lesson.skills.all(skill => dates.has(skill)))
@@ -138,10 +203,13 @@ pub fn finish(editions: [Edition], work: [Work]) -> Finish? {
 
   order = coverage.oldest_first(work)
   var dates = Map<Skill, Moment>()
-  for edition in editions {
-    coverage.advance(edit dates, edition, work, order)
+  for i, edition in editions {
+    invariant are_dates(dates, editions[..i], work)
+    invariant every earlier in 0..i { not has_completed(editions[..earlier + 1], work) }
+
+    coverage.advance(edit dates, editions[..i + 1], work, order)
     if completes(edition, dates) {
-      return Finish { edition: edition.number, at: completed_at(edition, dates) }
+      return Finish { edition: edition.number, at: completed_at(editions[..i + 1], dates) }
     }
   }
 
@@ -160,6 +228,15 @@ pub fn rests_on(editions: [Edition], work: [Work], edition: Int, lesson_id: Str)
   if finish(editions, work) is none { return false }
   rest = work.filter(it => it.edition != edition or it.lesson_id != lesson_id)
   prove is_rest_of(rest, work, edition, lesson_id)
+  prove every left: List<Work> {
+    if is_rest_of(left, work, edition, lesson_id) {
+      has_finished(editions, left) == has_finished(editions, rest)
+    }
+  } by {
+    more_work_keeps_a_finish(editions, left, rest)
+    more_work_keeps_a_finish(editions, rest, left)
+  }
+
   finish(editions, rest) is none
 }
 
@@ -173,7 +250,13 @@ pub spec fn is_rest_of(left: [Work], work: [Work], edition: Int, lesson_id: Str)
     }
 }
 
-fn completed_at(edition: Edition, dates: Map<Skill, Moment>) -> Moment {
+// Gives when the last of `editions` was completed.
+fn completed_at(editions: [Edition], dates: Map<Skill, Moment>) -> Moment {
+  claim every work: List<Work> {
+    if are_dates(dates, editions, work) { is_completion_date(result, editions, work) }
+  }
+
+  edition = editions[editions.size - 1]
   skills = edition.lessons.flat_map(lesson => lesson.skills)
   earned = skills.map(skill => dates.get(skill) else panic("the edition was completed"))
   max(earned.max() else edition.published_at, edition.published_at)
