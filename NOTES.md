@@ -2,6 +2,7 @@
 
 ## Open questions
 - **Can a draft be published if its only difference is its changes to skills,** as after renaming a skill and renaming it back? It can, since changes are part of the draft, and only a discard removes one. The alternative is to call that draft the same as the current edition.
+- **Should a path cut short its list of what earned a skill?** It doesn't, since the ticket asks for each part. So an author who combines 3,000 skills with the longest names into one, and splits that into 800, makes the path too large to send for a learner who covered them all. That course's page then fails for them, though their figures and other courses still work. With 1,000 skills it's sent. The alternative is to name the first few parts and count the rest.
 
 ## Rules that always hold
 Anyone who is signed in may write a course, and is its author. Anyone who is signed in may enroll in a published course, and is one of its learners. Staff and admins look after accounts, and have no more rights over a course than anyone else. A visitor sees only the sign-in form.
@@ -64,7 +65,7 @@ Who may see what:
 - Someone who leaves a course keeps their work and their standing, and finds them again if they come back.
 - A split leaves the notes with the first lesson, and a merge keeps both lessons' notes.
 - An author may enroll in her own course, and then counts as one of its learners.
-- A draft can't be published if it's empty, or the same as the current edition.
+- A draft can't be published if it's empty, or if it has the current edition's lessons and no changes to skills.
 - Removing a lesson, discarding a draft or deleting a course is refused once if what it would drop has changed elsewhere. A move is refused if the lesson that it goes before has gone.
 - Everyone who opens a course sees the current edition's note, and no earlier one.
 - The first screen has all the courses that someone is taking, and the others 30 at a time, the last to be started first. An author sees her editions five at a time.

@@ -1,6 +1,6 @@
 # Carryover
 
-A course tracker that lets an author reorganize a course while people are taking it. She drafts the next edition, splitting, merging and reordering lessons, and previews each learner's credit and time left under both editions. When she publishes, progress carries over by the skills that each learner has covered, and their path shows which finished lessons earned each credit.
+A course tracker that lets an author reorganize a course while people are taking it. She drafts the next edition, splitting, merging and reordering lessons, and renaming, splitting and combining skills. She previews each learner's credit and time left under both editions. When she publishes, progress carries over by the skills that each learner has covered, and their path shows which finished lessons earned each credit.
 
 It's written in Stet, and its tests and `stet run --watch` need Node 22.15 or later.
 
@@ -10,16 +10,17 @@ It's written in Stet, and its tests and `stet run --watch` need Node 22.15 or la
     stet accept         # records the stored types, after they change
     stet release        # writes a release of the server, with the page in it, to out/
 
-To try it, create an account with the code that's printed, and start a course under Teach. Publish a few lessons, enroll from "Learner's view", and check some off. Then split or merge them in the draft, and open the preview.
+To try it, create an account with the code that's printed, and start a course under Teach. Publish a few lessons, enroll from "Learner's view", and check some off. Then split or merge them in the draft, or use "Change skills", and open the preview.
 
-A skill is known by its name. Capitals are ignored, so "CO" is "Co", and any run of white space counts as one space.
+A skill is known by its name. Capitals are ignored, so "CO" is "Co", and any run of white space counts as one space. Renaming, splitting or combining skills carries their credit to the new names once that's published. Retyping a name in a lesson doesn't.
 
-Anyone can join, with a code that's mailed to them, unless share/joining.stet says otherwise. Staff can invite members and disable them. Admins give roles, and can demote or disable each other. NOTES.md has the rules, and an open question.
+Anyone can join, with a code that's mailed to them, unless share/joining.stet says otherwise. Staff can invite members and disable them. Admins give roles, and can demote or disable each other. NOTES.md has the rules, and two open questions.
 
 ## Limits
 An account may have 100 courses, with a total size of 10,000,000. The settings MAX_COURSES and MAX_ACCOUNT_SIZE change those.
 - A lesson's size is 200, plus the characters in its title, notes and skills.
-- A course's size is that of its draft's lessons, as the Draft tab shows them, plus every edition's lessons, plus 600 for each edition.
+- The size of a change to skills is 200, plus the characters in its old and new names. An edition can have 200 of them.
+- A course's size is that of its draft's lessons and changes, as the Draft tab shows them, plus every edition's, plus 600 for each edition.
 - A change is refused if it would raise either total and leave it over its limit. Discarding a draft never is.
 
 Nobody can take a published course down, not even staff. **Only joining by invitation limits the number of accounts,** so anyone who can join can get more room by joining again. Nor is there a limit on the rate of saving. The server keeps its reply to each save for a day, and those replies count toward no limit. So one account that saves its longest lesson over and over takes about 8 MB more memory a second, and if that fills the server, nobody can save until they expire. To require an invitation, set `anyone_may_join` to false in share/joining.stet.
@@ -28,17 +29,22 @@ Nobody can take a published course down, not even staff. **Only joining by invit
 What the server sends to the page:
 - A learner's figures and path, whether they or the author ask, come from all of that learner's work in that course, and no other, and from all of its editions. The author's list and preview cover just those who are enrolled.
 - A lesson is still to do unless that work covers all of its skills. It's then done if they checked it off in this edition, and credited otherwise. Time left is the length of the lessons to do, or nothing once they've finished.
-- Each skill on a path is shown as missing, if it is, or else with the first finished lesson that taught it.
+- Work covers a skill if it taught it, or if earlier work covered all that the skill was renamed, split or combined from, through any number of changes and editions.
+- Each skill on a path is shown as missing, if it is, or else with the first finished lesson that taught it and the name that it had there. A combined skill has such a lesson for each part.
 - A finish is in the first edition that the learner completed. It's dated when they covered its last skill, or when it came out, if that was later.
+
+Changing skills:
+- If the author has only renamed, split and combined skills, her draft leaves every learner the same lessons to do, the same time left, and the same finish and date. That no lesson already teaches a new name is checked on every call.
+- No chain of changes credits anyone with something that their finished lessons didn't teach, so long as each name keeps one meaning and a new skill holds no more than its old ones did. That a name is never given to a second skill is only tested.
 
 Publishing and standing:
 - No change by anyone takes away a finish, or moves its edition or its date. That includes publishing, leaving, and checking or unchecking a lesson in a later edition. The one exception is a learner's own change while the edition that they finished is current, and even then enrolling and leaving touch no work.
 - A learner's own tick or untick leaves them finished, unless it says that they've agreed to give that up. That the page only says so after asking them is tested.
-- An edition that drops none of the current one's skills finishes nobody new, and the skills that count as dropped are just those that it no longer teaches. What the Publish dialog says of them is only tested.
-- Publishing is accepted exactly when the author sends the draft as it stands, that's neither empty nor the same as the current edition, and her account's total leaves room for it. So nothing that a learner does gets it refused. It saves those lessons, and changes nobody's work.
+- An edition that drops none of the current one's skills finishes nobody new, and the skills that count as dropped are just those that it no longer teaches, or of which it doesn't teach all that they became. What the Publish dialog says of them is only tested.
+- Publishing is accepted exactly when the author sends the draft's lessons and changes as they stand, the draft isn't empty, it has changes or other lessons than the current edition, and her account's total leaves room for it. So nothing that a learner does gets it refused. It saves those lessons and changes, and changes nobody's work.
 - If nothing changes in between, a draft can be published unless its preview says that it can't, and each learner then gets the figures and the path that it showed. Only the date of a finish that publishing itself brings can differ.
 - Checking or unchecking is accepted exactly when an enrolled learner names a lesson of the current edition, apart from an untick that would take their finish without their agreement. It changes nothing else. A second tick keeps the first one's date.
-- Someone who completed an edition has covered any lesson that's made only of that edition's skills.
+- Someone who completed an edition has covered any lesson of the next one whose skills come only from that edition's.
 - Splitting, merging or moving lessons keeps the draft's skills and its total minutes. A moved lesson lands just before the one that was named.
 - Enrolling and leaving change only that learner's place in that course.
 
@@ -48,13 +54,14 @@ Limits:
 
 Who may do and see what:
 - No mutation can change a published edition, delete a published course, or change a course or its draft for anyone but its author. None can change someone else's enrollment or work, enroll anyone in an unpublished course, change work from an earlier edition, or record work with a title or skills other than its lesson's.
-- No reply or refusal from the nine queries on courses depends on someone else's draft. Asking one of them for someone else's unpublished course gets the same refusal as asking for one that doesn't exist. src/privacy.stet lists those queries, and a script checks that none is left out.
+- No reply or refusal from the nine queries on courses depends on someone else's draft, or its changes to skills. Asking one of them for someone else's unpublished course gets the same refusal as asking for one that doesn't exist. src/privacy.stet lists those queries, and a script checks that none is left out.
 - A query can only open a draft through a function that refuses all but its author, and a learner's work through one that refuses all but them and, while they're enrolled, the author. That doesn't cover the rows' keys, which say who has checked off which lesson, or a draft's size, which is read for its author's total.
 
 The proofs stop at the queries and mutations, so they don't cover signing in, the network or the page. They take Stet's store at its word, and say nothing of a call that panics, or runs out of time or memory. A change that's "accepted" can still fail to be saved, if the disk is full or it fails a check below.
 
 ## What's checked at run time
 A change that breaks one of these saves nothing.
+- A change to skills gives no lesson a name that it already teaches, other than one that's being replaced.
 - The lessons of a draft or an edition have different ids. A proof can't tell that a new id is really new.
 - Editions count up from 1, and each course and piece of work matches its key. These, and an edition's ids, are also checked at a start on rows that another build saved. It's proved that rows which pass are as the proofs above assume.
 - No change but a discard raises an account's total size and leaves it over the limit.
@@ -64,24 +71,26 @@ A change that breaks one of these saves nothing.
 - That no reply gives away a learner's progress, or tells an author of someone who has left. Also that no list of courses gives away an unpublished one, and no mutation's reply gives away that or a draft. How long a reply takes isn't tested.
 - That the catalog lists every published course, and the Editions tab every edition. Also the name beside each learner's figures, and their history, next lesson and last activity.
 - That a valid edit of a course or a draft is accepted and does what was asked, and how typed skills are matched with existing ones.
+- Which new names a change to skills may have, when else it's refused, and when it isn't kept. Also that a replaced name is refused in a lesson, which skills are shown as new, and the map.
+- That data from before skills could be changed still opens. test/old_data.py starts on some.
 - That each account's total is the size of its courses, and that a new course or an edit is accepted if there's room for it.
 - Screens that are out of date, changes that race for an account's last room, ticks that race with publishing, lost replies and crashes.
-- Size. The scripts in test/ fill an account to the default limits. With the size limit raised, they ask every query about 64 editions of the largest allowed course, and check that graduates and old editions don't slow them down. The preview, which is the only way to publish, takes about 1.4 ms for each learner in a course with 6,000 skills.
+- Size. The scripts in test/ fill an account to the default limits. With the size limit raised, they ask every query about 64 editions of the largest allowed course, and check that graduates and old editions don't slow them down. The preview, which is the only way to publish, takes about 1.4 ms for each learner in a course with 6,000 skills. They also give the largest course an edition with 200 of the largest changes. Each change that a course has ever had adds up to about 2 µs for each learner, and NOTES.md has a case whose path is too large to send.
 - That 100,000 courses by one account break nobody else's screens. That takes a few minutes, so run slow/many_courses.py by hand, from an empty folder, with PROGRAM, PORT and URL set as `stet doc TESTS.scripts` says.
 - Accounts, and everything that the page shows.
 
-src/histories.tests also plays drawn histories of ticking, unticking, leaving, revising, publishing and restarting on the whole server, and compares each person's figures and paths with a plain model's. src/quota_histories.tests does the same for the limits.
+src/histories.tests also plays drawn histories of ticking, unticking, leaving, revising, changing skills, publishing and restarting on the whole server, and compares each person's figures and paths with a plain model's. src/quota_histories.tests does the same for the limits.
 
 ## Reading the code
-Start with src/credit.stet and src/standing.stet. Neither a credit nor a standing is ever saved. Both are worked out from editions that never change and the lessons that each learner has checked off, so publishing only adds an edition, and can't miss someone who finished a moment ago.
+Start with src/coverage.stet, src/credit.stet and src/standing.stet. Neither a credit nor a standing is ever saved. Both are worked out from editions that never change and the lessons that each learner has checked off, so publishing only adds an edition, and can't miss someone who finished a moment ago.
 
-- src/state.stet has the saved data and its rules, and src/access.stet says who may see and do what. src/quota.stet has the sizes and the limits.
+- src/state.stet has the saved data and its rules, and src/access.stet says who may see and do what. src/quota.stet has the sizes and the limits, and src/naming.stet the rules for skills' names.
 - The page calls src/courses, drafting, publishing, cohort and learning.stet.
-- src/validity.stet says what's always true of the rows. src/promises.stet and src/privacy.stet prove the rules that compare two replies, and never run.
+- src/validity.stet says what's always true of the rows. src/promises.stet and src/privacy.stet prove the rules that compare two replies, and never run. src/proofs/ has lemmas.
 - site/ is the page, which starts in site/src/app.stet, and share/ has what both sides need.
 - package.stet limits what the server and the page can access.
 
-The page uses Stet's look, data tables, sortable list, dialogs, menus, tabs, toasts, tooltips and MultiSelect. It leaves out extra/diff_view, which compares words, since editions are compared by their skills. It leaves out extra/panes, since the two paths that are compared have to stack on a phone, and don't need resizing.
+The page uses Stet's look, data tables, sortable list, dialogs, menus, tabs, toasts, tooltips, MultiSelect and SearchableSelect. It leaves out extra/diff_view, which compares words, since editions are compared by their skills. It leaves out extra/panes, since the two paths that are compared have to stack on a phone, and don't need resizing.
 
 ## Putting it online
 Stet's pages are experimental, and `stet doc KNOWN.pages` lists their known bugs.
@@ -92,4 +101,5 @@ For a hosting service, run `stet release --verify --target x86_64-linux-gnu` and
 - DATA is the folder that it saves in, which has to be on a disk that lasts. After the first start, set DATA_THERE=1, so that it won't start empty if that disk is missing. Back it up with `out/backup --from FOLDER --to NEW_FOLDER`, and never with cp.
 - ADMIN_EMAIL and ADMIN_PASSWORD add an admin. Use an address that's yours, since its mail can reset the password. If no admin can sign in, a new address adds another.
 - MAX_COURSES and MAX_ACCOUNT_SIZE set the limits above, from the next start on. Once either has been set to another value, a release from before the limits only starts on that data if you follow the `go-back` line in its log.
+- Once this release has saved a draft or an edition, an earlier one may refuse that data, since it knows nothing of changes to skills. Forcing it to start would cost learners the credit that those carry, so go back with a backup.
 - SMTP is the mail relay's HOST:PORT, and SMTP_LOGIN is user:password@HOST if it needs a login. MAIL_FROM is the sender's address, and SITE_URL is where a mail's links lead.
