@@ -1,8 +1,7 @@
 # Notes
 
 ## Open questions
-- **Can a draft be published if its only difference is its changes to skills,** as after renaming a skill and renaming it back? It can, since changes are part of the draft, and only a discard removes one. The alternative is to call that draft the same as the current edition.
-- **Should a path cut short its list of what earned a skill?** It doesn't, since the ticket asks for each part. So an author who combines 3,000 skills with the longest names into one, and splits that into 800, makes the path too large to send for a learner who covered them all. That course's page then fails for them, though their figures and other courses still work. With 1,000 skills it's sent. The alternative is to name the first few parts and count the rest.
+- **What should "Add to draft" do with a lesson that taught only some of the skills that have since been combined?** It's refused, and she's told which are missing. The ticket would give it the combined skill, but checking it off would then credit a learner with parts that it never taught, which the rules below forbid. So that lesson's notes can't be had back. The alternative is to open it in the "New lesson" form, where she'd choose its skills herself.
 
 ## Rules that always hold
 Anyone who is signed in may write a course, and is its author. Anyone who is signed in may enroll in a published course, and is one of its learners. Staff and admins look after accounts, and have no more rights over a course than anyone else. A visitor sees only the sign-in form.
@@ -18,6 +17,10 @@ Credit and standing:
 - A finish keeps its edition and its date, whatever is published or done in later editions.
 - Publishing never changes or removes anyone's completed work.
 - What's published is the draft that the author previewed, with the same changes to skills.
+
+Bringing a lesson back:
+- It adds that one lesson to the draft, and changes nothing else.
+- No lesson comes back with a name that has been replaced.
 
 Who may do what:
 - Only its author can change a course, draft its lessons or publish them.
@@ -44,8 +47,10 @@ Who may see what:
 - A change's new names differ from each other, and from every name in the course's editions, draft and changes. But a rename may change just the capitals or the spacing, or go back to a name that this skill had through renames alone. A field that takes one name takes it whole, with any commas.
 - A replaced name isn't suggested. Typing it is refused, with up to ten of the names that it has become by now. A new name keeps its credit and its spelling while no lesson teaches it.
 - If none of a change's old skills has been published, or comes from one that has, the lessons are rewritten and no change is kept. It then counts toward no limit on changes, and the old names are free again.
-- A path gives the name that a skill had in the lesson that earned it, if that differs, and names the lesson that earned each part of a combined skill. With only some parts covered, the skill is missing and no lesson is named. Splitting it again doesn't bring those parts back.
+- A path gives the name that a skill had in the lesson that earned it, if that differs, and names the lesson that earned each part of a combined skill. With only some parts covered, the skill is missing and no lesson is named. Splitting it again doesn't bring those parts back. A path's list is never cut short.
 - Earlier editions and finished work keep their names.
+- On the Editions tab, each lesson has "Add to draft" under its own edition, the current one too. That puts a new lesson at the end of the draft, with that edition's title, minutes and notes, even if the draft still has that lesson. It counts toward the limits as any new lesson does. She stays on the tab, and is told every skill that it teaches, or why it was refused.
+- Its skills are what they've become by the changes of later editions and of the draft. The new names stand where the first old one stood, and each is listed once. It's refused if it would end up with over 30, however many it had along the way, or if it taught only some of the skills of a combine.
 - A skill isn't shown as new if it comes only from published ones. A changed skill is dropped only if the draft doesn't teach all that it became, and is then named as it is in the current edition. The map joins a lesson to those that teach anything that its skills became.
 - In a lesson's form, Enter adds the skill that was typed, and never a longer one that's suggested. A comma or a semicolon ends a name, unless it's in double quotes.
 - A half-written lesson stays on the device until it's saved or canceled, or its author's session ends. Escape keeps it, though it cancels any other form.
@@ -65,9 +70,9 @@ Who may see what:
 - Someone who leaves a course keeps their work and their standing, and finds them again if they come back.
 - A split leaves the notes with the first lesson, and a merge keeps both lessons' notes.
 - An author may enroll in her own course, and then counts as one of its learners.
-- A draft can't be published if it's empty, or if it has the current edition's lessons and no changes to skills.
+- A draft can't be published if it's empty, or if it has the current edition's lessons and no changes to skills. One whose only difference is its changes, as after a rename and a rename back, can be.
 - Removing a lesson, discarding a draft or deleting a course is refused once if what it would drop has changed elsewhere. A move is refused if the lesson that it goes before has gone.
-- Everyone who opens a course sees the current edition's note, and no earlier one.
+- Everyone who opens a course sees the current edition's note, and no earlier one. A learner who has work from an earlier edition, and hasn't finished, also reads "Your path shows what your finished lessons count toward."
 - The first screen has all the courses that someone is taking, and the others 30 at a time, the last to be started first. An author sees her editions five at a time.
 - A course's title and summary change at once, with no new edition. A course can be deleted only until it's first published.
 - A change that's refused for a limit gives the limit and how much is used. If there's no room to publish, the preview says so, and still shows its figures.

@@ -14,7 +14,7 @@ To try it, create an account with the code that's printed, and start a course un
 
 A skill is known by its name. Capitals are ignored, so "CO" is "Co", and any run of white space counts as one space. Renaming, splitting or combining skills carries their credit to the new names once that's published. Retyping a name in a lesson doesn't.
 
-Anyone can join, with a code that's mailed to them, unless share/joining.stet says otherwise. Staff can invite members and disable them. Admins give roles, and can demote or disable each other. NOTES.md has the rules, and two open questions.
+Anyone can join, with a code that's mailed to them, unless share/joining.stet says otherwise. Staff can invite members and disable them. Admins give roles, and can demote or disable each other. NOTES.md has the rules, and an open question.
 
 ## Limits
 An account may have 100 courses, with a total size of 10,000,000. The settings MAX_COURSES and MAX_ACCOUNT_SIZE change those.
