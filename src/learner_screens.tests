@@ -63,7 +63,7 @@ test "the updated path names the finished lessons behind each credit" with test_
     publish_draft(ann, note: "Shorter lessons.")
     wait(5s)
     expect tab.texts(css(".edition-notice p")) == [
-      "Edition 2 came out on Mar 2, 2027. Every skill that you'd covered still counts.",
+      "Edition 2 came out on Mar 2, 2027. Your path shows what your finished lessons count toward.",
       "ann: “Shorter lessons.”",
     ]
     expect tab.texts(css(".step.credited h3")) == ["Dialing in", "The perfect shot"]

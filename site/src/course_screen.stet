@@ -84,7 +84,7 @@ view EditionNotice(journey: Journey) {
         if journey.course.progress.finish is not none {
           "You've finished this course, and no new edition changes that."
         } else if has_earlier_work(journey) {
-          "Every skill that you'd covered still counts."
+          "Your path shows what your finished lessons count toward."
         }
       </p>
       if not journey.note.is_blank() {
