@@ -1,7 +1,7 @@
 // The changes that an author makes to her lessons.
 import calls
 import unicode
-import ../share/syllabus { Lesson, Minutes, Notes, Skill, SkillChange, Skills, Title }
+import ../share/syllabus { Lesson, Minutes, Notes, Skill, SkillChange, Skills, Title, quoted }
 
 // Gives each skill once, spelled as the course already has it. Credit compares names exactly, so
 // without this a stray capital or space would cost learners their credit.
@@ -110,4 +110,48 @@ pub fn rewritten(lesson: Lesson, change: SkillChange) -> Lesson {
   skills = Skills.of(lesson.skills[..first] + change.to + rest)
     else fail calls.invalid("“{lesson.title}” would have over 30 skills.")
   Lesson { ..lesson, skills }
+}
+
+// Gives what the skills of a published lesson have become, by the changes since its edition. Unlike
+// a lesson in the draft, it may have over 30 along the way.
+pub fn skills_after(lesson: Lesson, changes: [SkillChange]) -> Skills {
+  var taught = Set.of(lesson.skills)
+  for change in changes {
+    if change.to.any(skill => taught.has(skill) and not change.from.has(skill)) {
+      panic("a name is never given to a second skill")
+    }
+
+    if not change.from.any(skill => taught.has(skill)) { continue }
+
+    // The lesson would otherwise earn the combined skill without teaching all of it.
+    missing = change.from.filter(skill => not taught.has(skill))
+    if not missing.is_empty() {
+      fail calls.invalid(
+        "“{lesson.title}” can't be added, since it teaches only part of what was combined into {quoted(change.to)}. It lacks {quoted(missing)}."
+      )
+    }
+
+    syllabus.remove_all(edit taught, change.from)
+    taught.extend(change.to)
+  }
+
+  skills = Skills.of(taught.into_list())
+    else fail calls.invalid("“{lesson.title}” can't be added, since it would have over 30 skills.")
+  in_place_of(lesson.skills, changes, skills)
+}
+
+// Orders the skills that `earlier` became, with each change's new names where its first old one
+// stood. Rewriting a list for each change would be too slow, since splits can make that very long.
+fn in_place_of(earlier: [Skill], changes: [SkillChange], skills: Skills) -> Skills {
+  // This goes back in time, with the positions in `skills` of what each name becomes.
+  var becomes = Map<Skill, List<Int>>()
+  for position, skill in skills { becomes[skill] = [position] }
+  for change in reverse changes {
+    positions = Set.of(change.to.flat_map(name => becomes.swap_remove(name) else [])).into_list()
+    if positions.is_empty() { continue }
+    for name in change.from { becomes[name] = positions }
+  }
+
+  order = Set.of(earlier.flat_map(name => becomes[name])).into_list().map(at => skills[at])
+  Skills(skills.sorted_by(skill => order.find(skill) else panic("it comes from an earlier one")))
 }
