@@ -122,6 +122,7 @@ test "an author can't tell someone who has left from someone who never enrolled"
     ann.split_skill("Steaming", ["Stretching", "Rolling"])
     ann.combine(["Stretching", "Rolling"], "Frothing")
     ann.rename("Frothing", "Foaming")
+    _ = ann.bring_back("The till", 1)
   })
 }
 
@@ -155,6 +156,7 @@ fn try_as_author(caller: TestClient, author: Author, id: Text) -> List<Reply> {
     caller.post_call(Server.courses.delete(Seen.of(outline))),
     caller.post_call(Server.drafting.workbench(id)),
     caller.post_call(Server.drafting.add_lesson(id, details_of("Tea", 5, "Steeping"))),
+    caller.post_call(Server.drafting.bring_back_lesson(id, 1, first.id)),
     caller.post_call(Server.drafting.update_lesson(id, first.id, Edit.of(first, second))),
     caller.post_call(Server.drafting.remove_lesson(id, Seen.of(first))),
     caller.post_call(Server.drafting.move_lesson(id, first.id, none)),
@@ -214,4 +216,5 @@ fn write_and_take_course(client: TestClient, name: Str) {
   author.split_skill("Grinding", ["Weighing", "Milling"])
   author.combine(["Weighing", "Milling"], "Dosing")
   author.rename("Dosing", "Dialing in")
+  _ = author.bring_back("Spare", 1)
 }

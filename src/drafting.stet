@@ -58,6 +58,26 @@ export mutation add_lesson(
   save(edit db, user, course_id, draft)
 }
 
+// Adds a copy of a lesson of edition `number`, and gives the skills that it now teaches.
+export mutation bring_back_lesson(
+  user: User,
+  edit db: State,
+  edit tx: Tx,
+  course_id: Text,
+  number: Int,
+  id: Text,
+) -> Skills {
+  var draft = access.draft(db, user, course_id)
+  edition = db.editions.get((course_id, number)) else fail calls.not_found("There's no such edition.")
+  lesson = edition.lessons.first_where(it => it.id == id)
+    else fail calls.not_found("That lesson isn't in edition {number}.")
+  later = db.editions_of(course_id)[number..].flat_map(it => it.changes)
+  skills = revising.skills_after(lesson, later + draft.changes)
+  draft.lessons.push(Lesson { ..lesson, id: tx.new_id(), skills })
+  save(edit db, user, course_id, draft)
+  skills
+}
+
 export mutation update_lesson(
   user: User,
   edit db: State,

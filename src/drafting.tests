@@ -56,6 +56,16 @@ pub fn Author.combine(self, parts: Parts, name: Skill) {
   @client.send(Server.drafting.combine_skills(@course_id, parts, name))
 }
 
+// Gives a lesson as it is in edition `number`.
+pub fn Author.published(self, title: Str, number: Int) -> Lesson {
+  edition = @client.send(Server.publishing.history(@course_id, number)).editions.last()
+  edition?.lessons.first_where(lesson => lesson.title == title) else panic("it wasn't published")
+}
+
+pub fn Author.bring_back(self, title: Str, number: Int) -> Skills {
+  @client.send(Server.drafting.bring_back_lesson(@course_id, number, @published(title, number).id))
+}
+
 pub fn Author.discard(self) { @client.send(Server.drafting.discard(Seen.of(@outline()))) }
 
 test "an author adds, moves and removes lessons, and can start over" with scenarios {

@@ -1,0 +1,254 @@
+// What happens when an author adds a lesson of a published edition to her draft.
+import calls { Seen }
+import tasks
+import test_tabs { css }
+import server/scenarios { kill, start }
+import ../share/syllabus { Lesson, Skill }
+import ./account { signed_in }
+import ./drafting { Author, LessonDetails, details_of, start_course }
+import ./learning { Learner, enrolled }
+import ./main { play }
+import ./publish_dialog { open_dialog, warning_in }
+import ./publishing { publish_draft }
+import ./cohort
+
+with scenarios
+
+// A has 70 minutes left, and B has 110.
+data Class { ann: Author, a: Learner, b: Learner }
+
+fn Class.new() -> Class {
+  ann = start_course("ann", title: "First aid")
+  cpr = LessonDetails { ..details_of("CPR", 90, "Compresions"), notes: "Push hard." }
+  ann.client.send(Server.drafting.add_lesson(ann.course_id, cpr))
+  ann.add("Breathing", 50, "Head tilt,Rescue breaths")
+  ann.add("Burns", 20, "Cooling")
+  publish_draft(ann)
+  (a, b) = (enrolled("a", ann, ["CPR"]), enrolled("b", ann, ["Breathing"]))
+  Class { ann, a, b }
+}
+
+fn Class.minutes_left(self) -> (Int, Int) {
+  (@a.progress().minutes_left, @b.progress().minutes_left)
+}
+
+// Gives each learner's time left, now and under the draft.
+fn Class.forecasts(self) -> List<(Int, Int)> {
+  forecasts = @ann.client.send(Server.cohort.preview(@ann.course_id)).forecasts
+  forecasts.sorted_by(it => it.name).map(it => (it.current.minutes_left, it.drafted.minutes_left))
+}
+
+test "a removed lesson comes back last, with its notes, and costs nobody anything" with test_tabs {
+  play(() => {
+    class = Class()
+    Class { ann, a, b } = class
+    (was, of_a, of_b) = (ann.lesson("CPR"), a.journey(), b.journey())
+    ann.remove("CPR")
+    expect ann.bring_back("CPR", 1) == ["Compresions"]
+    expect ann.titles() == ["Breathing", "Burns", "CPR"]
+    Lesson { id, minutes, skills, notes, .. } = ann.lesson("CPR")
+    expect id != was.id and minutes == 90 and skills == ["Compresions"] and notes == "Push hard."
+    expect class.forecasts() == [(70, 70), (110, 110)]
+    expect warning_in(open_dialog(ann)).is_empty()
+    expect a.journey() == of_a and b.journey() == of_b
+  })
+}
+
+test "a lesson comes back under its skill's new name, and earlier work is credited" with test_tabs {
+  play(() => {
+    class = Class()
+    Class { ann, a, .. } = class
+    ann.rename("Compresions", "Compressions")
+    ann.remove("CPR")
+    publish_draft(ann)
+    for _ in 0..2 {
+      expect class.minutes_left() == (70, 20)
+      tab = a.client.open_tab("/courses/{a.course_id}")
+      expect tab.texts(css(".edition-notice p")) == [
+        "Edition 2 came out on Mar 1, 2027. Your path shows what your finished lessons count toward.",
+      ]
+      tab.close()
+      kill()
+      start([])
+    }
+
+    expect ann.bring_back("CPR", 1) == ["Compressions"]
+    publish_draft(ann)
+    for _ in 0..2 {
+      expect class.minutes_left() == (70, 110)
+      tab = a.client.open_tab("/courses/{a.course_id}")
+      expect tab.texts(css(".step.credited h3")) == ["CPR"]
+      expect tab.texts(css(".sources p"))
+        == ["CPR covered Compressions (edition 1, as “Compresions”)"]
+      tab.close()
+      kill()
+      start([])
+    }
+  })
+}
+
+test "a lesson follows the changes of later editions and of the draft, and is a lesson apart" {
+  play(() => {
+    class = Class()
+    ann = class.ann
+    ann.split_skill("Head tilt", ["Tilt", "Chin lift"])
+    publish_draft(ann)
+    published = ann.outline()
+    ann.rename("Tilt", "Tilt back")
+    before = ann.outline()
+    names: List<Skill> = ["Tilt back", "Chin lift", "Rescue breaths"]
+    expect ann.bring_back("Breathing", each(1, 2)) == names
+
+    after = ann.outline()
+    expect after.lessons.size == 4 and after.lessons[..3] == before.lessons
+    expect after.changes.size == 1 and after.changes == before.changes
+    (first, second) = (after.lessons[1], after.lessons[3])
+    expect first.skills == names and second == Lesson { ..first, id: second.id }
+    expect class.forecasts() == [(70, 120), (110, 110)]
+
+    (edited, other) = each((1, 3), (3, 1))
+    ann.update(Lesson { ..after.lessons[edited], minutes: 5, skills: ["Chin lift"] })
+    lessons = ann.outline().lessons
+    expect lessons[edited].minutes == 5 and lessons[other] == after.lessons[other]
+    ann.discard()
+    expect ann.outline() == published
+  })
+}
+
+test "a lesson comes back as it was in the edition that she chose" {
+  play(() => {
+    ann = Class().ann
+    first = ann.lesson("CPR")
+    second = Lesson { ..first, title: "Reviving", minutes: 5, skills: ["AED"], notes: "Shock." }
+    ann.update(second)
+    publish_draft(ann)
+    ann.update(Lesson { ..second, notes: "Stand clear." })
+    (number, due) = each((1, copy first), (2, copy second))
+    _ = ann.client.send(Server.drafting.bring_back_lesson(ann.course_id, number, first.id))
+    expect Lesson { ..ann.outline().lessons[3], id: first.id } == due
+  })
+}
+
+test "a lesson that taught all of a combined skill comes back with just that" {
+  play(() => {
+    class = Class()
+    class.ann.combine(["Head tilt", "Rescue breaths"], "Ventilation")
+    class.ann.remove("Breathing")
+    publish_draft(class.ann)
+    expect class.minutes_left() == (20, 110)
+    expect class.ann.bring_back("Breathing", 1) == ["Ventilation"]
+    expect class.ann.lesson("Breathing").skills == ["Ventilation"]
+    expect class.forecasts() == [(20, 70), (110, 110)]
+  })
+}
+
+test "a lesson that taught only part of a combined skill is refused" {
+  play(() => {
+    ann = Class().ann
+    ann.update(Lesson { ..ann.lesson("CPR"), skills: ["Compresions", "AED"] })
+    ann.combine(["Compresions", "AED"], "Reviving")
+    if each(false, true) { publish_draft(ann) }
+    before = ann.outline()
+    expect ann.bring_back("CPR", 1) fails e
+      and e.message
+        == "“CPR” can't be added, since it teaches only part of what was combined into “Reviving”. It lacks “AED”."
+    expect ann.outline() == before
+  })
+}
+
+test "a lesson that comes back needs room in the account" {
+  play(() => {
+    ann = Class().ann
+    start(["MAX_ACCOUNT_SIZE=2159"])
+    expect ann.bring_back("CPR", 1) fails e
+      and e.message
+        == "Your courses can have a total size of 2,159. You've used 1,936, and this needs 224 more."
+    expect ann.titles().size == 3
+    start(["MAX_ACCOUNT_SIZE=2160"])
+    _ = ann.bring_back("CPR", 1)
+    expect ann.bring_back("Burns", 1) fails e and e.message.contains("You've used 2,160,")
+  })
+}
+
+test "a lesson can come back as the draft's 200th, but not as its 201st" {
+  set_time_limit(120s)
+  play(() => {
+    ann = Class().ann
+    for number in 4..=199 { ann.add("Part {number}", 1, "Cooling") }
+    _ = ann.bring_back("CPR", 1)
+    full = ann.outline()
+    expect full.lessons.size == 200
+    expect ann.bring_back("CPR", 1) fails e
+      and e.message == "An edition can have up to 200 lessons."
+    expect ann.outline() == full
+  })
+}
+
+// Edition 2 has "Kit", with 30 skills, one of which the draft has split.
+fn course_with_kit() -> Author {
+  ann = Class().ann
+  ann.add("Kit", 10, List.filled_by(30, i => "Item {i}").join(","))
+  publish_draft(ann)
+  kit = ann.lesson("Kit")
+  ann.update(Lesson { ..kit, skills: kit.skills[..29] })
+  ann.split_skill("Item 0", ["Gauze", "Tape"])
+  ann
+}
+
+test "a lesson that would have 31 skills is refused" {
+  play(() => {
+    ann = course_with_kit()
+    before = ann.outline()
+    expect ann.bring_back("Kit", 2) fails e
+      and e.message == "“Kit” can't be added, since it would have over 30 skills."
+    expect ann.outline() == before
+  })
+}
+
+test "only the author can bring a lesson back, and only from an edition of that course" {
+  play(() => {
+    Class { ann, a, .. } = Class()
+    other = start_course("amy")
+    other.add("Tea", 5, "Steeping")
+    publish_draft(other)
+    ann.add("AED", 20, "AED")
+    (before, cpr) = (ann.outline(), ann.lesson("CPR").id)
+    for stranger in [a.client, signed_in("admin"), other.client] {
+      call = Server.drafting.bring_back_lesson(ann.course_id, 1, cpr)
+      expect stranger.post_call(call).status() == 404
+    }
+
+    for id in [ann.lesson("AED").id, other.lesson("Tea").id] {
+      expect ann.client.send(Server.drafting.bring_back_lesson(ann.course_id, 1, id)) fails e
+        and e.message == "That lesson isn't in edition 1."
+    }
+
+    for number in [-1, 0, 2, Int.max_value()] {
+      call = Server.drafting.bring_back_lesson(ann.course_id, number, cpr)
+      expect ann.client.send(call) fails e and e.message == "There's no such edition."
+    }
+
+    expect ann.outline() == before
+  })
+}
+
+test "a lesson that races with a rename and a publish is added once, under the new name" {
+  set_time_limit(120s)
+  play(() => {
+    ann = Class().ann
+    ann.remove("Burns")
+    racers = [
+      Server.drafting.rename_skill(ann.course_id, "Compresions", "Compressions"),
+      Server.publishing.publish(Seen.of(ann.outline()), ""),
+    ]
+
+    adding = Server.drafting.bring_back_lesson(ann.course_id, 1, ann.lesson("CPR").id)
+    _ = simulate(only: [], () => tasks.map_index(3, i => {
+      if i < 2 { ann.client.post_call(racers[i]) } else { ann.client.post_call(adding) }
+    }))
+
+    lessons = ann.outline().lessons
+    expect ann.titles() == ["CPR", "Breathing", "CPR"]
+    expect lessons[0].skills == ["Compressions"] and lessons[2].skills == ["Compressions"]
+  })
+}
