@@ -15,6 +15,7 @@ main > .with-aside { margin-top: 2rem }
 @media (min-width: 56rem) { .with-aside { grid-template-columns: minmax(0, 1fr) 18rem } }
 .form-dialog { width: 36rem }
 .short-form { max-width: 30rem }
+.notices [data-kind] { max-height: 60dvh; overflow-y: auto; align-items: safe center; overflow-wrap: anywhere }  /* One may name 30 skills. */
 
 /* Lists of courses */
 .course-cards { display: grid; grid-template-columns: repeat(auto-fill, minmax(min(19rem, 100%), 1fr)); gap: 1rem; padding: 0; list-style: none }
@@ -76,6 +77,7 @@ section:has(> .course-cards) { border-top: 1px solid var(--border) }
 .learner:hover .name { text-decoration: underline }
 th button small { display: none }  /* A sort's rank would read like a count. */
 td .progress-figures { padding-block: .4rem }
+.edition { --control-height: 2.5rem }
 .edition + .edition { padding-top: 1.25rem; border-top: 1px solid var(--border) }
 .finish-warning { display: grid; gap: .5rem; overflow-wrap: anywhere }
 .comparison { width: 66rem }

@@ -1,8 +1,8 @@
 // What happens when an author adds a lesson of a published edition to her draft.
 import calls { Seen }
 import tasks
-import test_tabs { css }
-import server/scenarios { kill, start }
+import test_tabs { BrowserTab, becomes_true, css }
+import server/scenarios { kill, start, wait }
 import ../share/syllabus { Lesson, Skill }
 import ./account { signed_in }
 import ./drafting { Author, LessonDetails, details_of, start_course }
@@ -250,5 +250,96 @@ test "a lesson that races with a rename and a publish is added once, under the n
     lessons = ann.outline().lessons
     expect ann.titles() == ["CPR", "Breathing", "CPR"]
     expect lessons[0].skills == ["Compressions"] and lessons[2].skills == ["Compressions"]
+  })
+}
+
+// ## The Editions tab
+
+fn open_editions(ann: Author) -> BrowserTab {
+  ann.client.open_tab("/teach/{ann.course_id}/editions")
+}
+
+fn notices(tab: BrowserTab) -> List<Text> {
+  tab.texts(css(".notices [data-kind=success] > :not(button)"))
+}
+
+test "each lesson of each edition offers to be added, on whichever page it is" with test_tabs {
+  play(() => {
+    ann = Class().ann
+    ann.remove("CPR")
+    for number in 2..=7 {
+      ann.update(Lesson { ..ann.lesson("Burns"), minutes: number })
+      publish_draft(ann)
+    }
+
+    tab = open_editions(ann)
+    expect tab.texts(css(".edition button")) == List.filled(10, Text("Add to draft"))
+    for number in [7, 3] { tab.click("Add to draft: Burns, edition {number}") }
+    tab.click("Earlier editions")
+    expect tab.count(css(".edition button")) == 5
+    for number in [2, 1] { tab.click("Add to draft: Burns, edition {number}") }
+    expect ann.outline().lessons[2..].map(lesson => Int(lesson.minutes)) == [7, 3, 2, 20]
+
+    ann.remove("Breathing")
+    tab.click("Preview")
+    expect tab.count(css(".edition-map")) == 1 and tab.count(css(".edition-map button")) == 0
+  })
+}
+
+test "she stays on the tab and is told what the lesson teaches, even if a reply is lost"
+    with test_tabs {
+  play(() => {
+    ann = Class().ann
+    ann.rename("Compresions", "Compressions")
+    ann.remove("CPR")
+    publish_draft(ann)
+    tab = open_editions(ann)
+    tab.set_network(each(:ok, :lost_reply(1)))
+    tab.click("Add to draft: CPR, edition 1")
+    expect becomes_true(45s, () => not notices(tab).is_empty())
+    expect notices(tab) == ["Added “CPR” to the draft. It teaches “Compressions”."]
+    expect tab.address() == "/teach/{ann.course_id}/editions"
+    wait(45s)
+    tab.click("Draft")
+    expect tab.texts(css(".draft-lessons h3")) == ["Breathing", "Burns", "CPR"]
+    expect tab.texts(css(".draft-lessons li:last-child .badge")) == ["New"]
+  })
+}
+
+test "she's told why a lesson is refused, or else all 30 of its skills" with test_tabs {
+  play(() => {
+    ann = course_with_kit()
+    tab = open_editions(ann)
+    tab.click("Add to draft: Kit, edition 2")
+    expect tab.is_visible("“Kit” can't be added, since it would have over 30 skills.")
+    expect notices(tab).is_empty() and ann.titles().size == 4
+
+    ann.discard()
+    tab.click("Add to draft: Kit, edition 2")
+    wait(20s)
+    all_but_last = List.filled_by(29, i => "“Item {i}”").join(", ")
+    expect notices(tab) == ["Added “Kit” to the draft. It teaches {all_but_last}, and “Item 29”."]
+  })
+}
+
+test "on a phone, each button is inside its lesson, and the longest notice fits" with test_tabs {
+  set_time_limit(120s)
+  play(() => {
+    ann = Class().ann
+    title = "w".repeat(120)
+    ann.add(title, 10, List.filled_by(30, i => "{i}".pad_end(60, 'w')).join(","))
+    publish_draft(ann)
+    tab = open_editions(ann)
+    tab.resize(320, 700)
+    rows = tab.bounding_boxes(css(".later > li"))
+    for i, button in tab.bounding_boxes(css(".later button")) {
+      expect button.x + button.width <= rows[i].x + rows[i].width
+      expect button.y + button.height <= rows[i].y + rows[i].height
+    }
+
+    tab.click("Add to draft: {title}, edition 2")
+    for box in tab.bounding_boxes(css(".notices [data-kind], .notices button")) {
+      expect box.y >= 0.0 and box.x + box.width <= 320.0
+    }
   })
 }

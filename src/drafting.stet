@@ -68,7 +68,8 @@ export mutation bring_back_lesson(
   id: Text,
 ) -> Skills {
   var draft = access.draft(db, user, course_id)
-  edition = db.editions.get((course_id, number)) else fail calls.not_found("There's no such edition.")
+  edition =
+    db.editions.get((course_id, number)) else fail calls.not_found("There's no such edition.")
   lesson = edition.lessons.first_where(it => it.id == id)
     else fail calls.not_found("That lesson isn't in edition {number}.")
   later = db.editions_of(course_id)[number..].flat_map(it => it.changes)

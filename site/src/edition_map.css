@@ -16,8 +16,8 @@ path { fill: none; stroke: var(--primary-text); opacity: .35; vector-effect: non
 @media (max-width: 40rem) {
   .edition-map { grid-template-columns: minmax(0, 1fr) 3rem minmax(0, 1fr) }
 
-  /* A badge goes under its lesson, where it leaves room for the title. */
-  ol { grid-auto-rows: 5.5rem }
+  /* A badge or a control goes under its lesson, where it leaves room for the title. */
+  ol { grid-auto-rows: calc(5.5rem + var(--control-height, 0rem)) }
   li { flex-direction: column; align-items: start; justify-content: center; gap: .15rem }
   li > div { flex: none; max-width: 100% }
 }

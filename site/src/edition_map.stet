@@ -19,8 +19,15 @@ fn ribbons_between(before: [Lesson], changes: [SkillChange], after: [Lesson]) ->
   ribbons
 }
 
-// `after` has the lessons of edition `number`, and `changes` lead to its skills.
-pub view EditionMap(before: [Lesson], changes: [SkillChange], after: [Lesson], number: Int) {
+// `after` has the lessons of edition `number`, and `changes` lead to its skills. `control` draws
+// what the viewer can do with one of those lessons, if anything.
+pub view EditionMap(
+  before: [Lesson],
+  changes: [SkillChange],
+  after: [Lesson],
+  number: Int,
+  control: view(Lesson),
+) {
   live ribbons = ribbons_between(before, changes, after)
 
   // Each lesson's row is 10 units high in the drawing.
@@ -60,6 +67,7 @@ pub view EditionMap(before: [Lesson], changes: [SkillChange], after: [Lesson], n
           if not @ribbons.any(it => it.to == i) {
             <span class="badge warning">"Added"</span>
           }
+          control(lesson)
         </MapLesson>
       }
     </ol>

@@ -1,5 +1,8 @@
 // A course's published editions, and what each one changed.
 import locale
+import widgets/toasts
+import ../../share/syllabus { Lesson }
+import ../../src/drafting
 import ../../src/publishing
 import ./edition_map { EditionMap }
 import ./parts { ChangeList, LessonList, size_of }
@@ -28,13 +31,39 @@ view EditionsScreen(id: Text, through: Int?) at "/teach/{id}/editions" in Studio
           changes={edition.changes}
           after={edition.lessons}
           number={edition.number}
-        />
+        >
+          view control(lesson) {
+            <AddToDraft course_id={id} number={edition.number} lesson={lesson}/>
+          }
+        </EditionMap>
       } else {
-        <LessonList lessons={edition.lessons}/>
+        <LessonList lessons={edition.lessons}>
+          view control(lesson) {
+            <AddToDraft course_id={id} number={edition.number} lesson={lesson}/>
+          }
+        </LessonList>
       }
     </section>
   }
   if @history.previous is some(previous) {
     <p><a href="/teach/{id}/editions?through={previous.number}">"Earlier editions"</a></p>
   }
+}
+
+view AddToDraft(course_id: Text, number: Int, lesson: Lesson) {
+  <button
+    class="small"
+    aria-label="Add to draft: {lesson.title}, edition {number}"
+    on.click={
+      skills = await Server.drafting.bring_back_lesson(course_id, number, lesson.id)
+      names = locale.list(skills.map(skill => "“{skill}”"))
+      toasts.show(
+        "Added “{lesson.title}” to the draft. It teaches {names}.",
+        kind: :success,
+        duration: 5s + 1s * skills.size,  // so that there's time to read them all
+      )
+    }
+  >
+    "Add to draft"
+  </button>
 }

@@ -55,7 +55,7 @@ pub view Shell(children: view()) in Layout {
     <main class="flow">children()<drafts.UnsavedDrafts/></main>
   </div>
   <dialog.ConfirmDialog/>
-  <toasts.ToastList/>
+  <toasts.ToastList class="notices"/>
   <tooltips.Tooltips/>
 }
 

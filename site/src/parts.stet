@@ -36,10 +36,11 @@ fn described(change: SkillChange) -> Text {
   if change.from.size > 1 { "Combined {from} into {to}" } else { "Renamed {from} to {to}" }
 }
 
-pub view LessonList(lessons: [Lesson]) {
+// `control` draws what the viewer can do with a lesson, if anything.
+pub view LessonList(lessons: [Lesson], control: view(Lesson)) {
   <ol class="list">
     for lesson in lessons {
-      <li><LessonSummary lesson={lesson}/></li>
+      <li><LessonSummary lesson={lesson}/>control(lesson)</li>
     }
   </ol>
 }
