@@ -49,6 +49,16 @@ fn Lineage.earners(self, skill: Skill, ticks: [Tick]) -> List<(Int, Skill)> {
   []
 }
 
+type Share = nothing | part | all
+
+// How much of a skill is in a lesson that teaches the skills in `taught`.
+fn Lineage.share(self, skill: Skill, taught: [Skill]) -> Share {
+  if taught.has(skill) { return :all }
+  shares = (@parents.get(skill) else []).map(part => @share(part, taught))
+  if shares.all(it => it is :nothing) { return :nothing }
+  if shares.all(it => it is :all) { :all } else { :part }
+}
+
 fn Lineage.allows(self, from: [Skill], to: [Skill], lessons: [Lesson]) -> Bool {
   is_rename = from.size == 1 and to.size == 1
   is_used = to.any(name => {
@@ -179,6 +189,7 @@ type Revision =
   | split(u8)
   | merge_first_two
   | add_named(u8)
+  | bring_back(u8)
   | rename_skill(u8, u8?)
   | split_skill(u8, u8?)
   | combine_skills(u8, u8?)
@@ -209,6 +220,7 @@ data Scene {
   lineage: Lineage,
   names: List<Skill> = ["Grinding", "Tamping", "Pouring"],
   is_edited: Bool = false,
+  published: List<(Int, Lesson)>,  // each lesson of each edition, with that edition's number
 }
 
 fn Scene.new() -> Scene {
@@ -228,6 +240,7 @@ fn Scene.new() -> Scene {
     current,
     previewed,
     lineage,
+    published: lessons.map(lesson => (1, copy lesson)),
   }
 }
 
@@ -281,6 +294,7 @@ fn Scene.revise(edit self, revision: Revision) {
   match revision {
     :add(topic) => @add(title, topic.skills)
     :add_named(choice) => @add(title, @names[choice % @names.size])
+    :bring_back(choice) => @bring_back(choice)
     :remove(choice) => if lessons.size > 1 {
       client.send(Server.drafting.remove_lesson(id, Seen.of(lessons[choice % lessons.size])))
     }
@@ -342,6 +356,27 @@ fn Scene.add(self, title: Str, skills: Str) {
   expect reply.status() == @status_of_typing(details.skills)
 }
 
+fn Scene.bring_back(self, choice: Int) {
+  (number, was) = @published[choice % @published.size]
+  taught = was.skills.map(name => @lineage.identify(name))
+  due = @names.filter(name => {
+    not @lineage.replaced.has(name)
+      and @lineage.share(@lineage.identify(name), taught) is not :nothing
+  })
+
+  call = Server.drafting.bring_back_lesson(@author.course_id, number, was.id)
+  if due.any(name => @lineage.share(@lineage.identify(name), taught) is :part) {
+    expect @author.client.post_call(call).status() == 400 and @author.outline() == @previewed
+    return
+  }
+
+  skills = @author.client.send(call)
+  var outline = @author.outline()
+  added = outline.lessons.pop() else panic("one was added")
+  expect outline == @previewed and added == Lesson { ..was, id: added.id, skills }
+  expect skills.sorted() == due.sorted()
+}
+
 fn Scene.name(edit self, choice: u8?) -> Skill {
   if choice is some(at) { return @names[at % @names.size] }
   @names.push("Skill {@names.size}")
@@ -372,6 +407,7 @@ fn Scene.publish(edit self) {
   status = @author.client.post_call(Server.publishing.publish(Seen.of(@previewed), "")).status()
   expect status == if @drafted() is none { 400 } else { 200 }
   @current = @drafted() else return
+  @published.extend(@current.lessons.map(lesson => (@current.number, copy lesson)))
   @previewed = @author.outline()
   @lineage = @current.lineage
   @is_edited = false
@@ -455,6 +491,36 @@ test "in editions that each change several skills, the server agrees with the mo
     :revise_and_publish(:rename_skill(round.renamed.0, round.renamed.1)),
     :check_off(:cy, round.ticks.1),
   ]))
+}
+
+test "lessons that come back after drawn changes teach what the model says" (
+  revisions: (Revision, Revision),
+  choices: (u8, u8, u8, u8),
+) {
+  set_time_limit(5m)
+  play_history([
+    :check_off(:bo, 0),
+    :revise(:split_skill(choices.0, none)),
+    :revise_and_publish(revisions.0),
+    :revise(:merge_first_two),
+    :revise(:combine_skills(choices.1, none)),
+    :revise(revisions.1),
+    :revise(:bring_back(choices.2)),
+    :revise_and_publish(:bring_back(choices.3)),
+    :check_off_all(:cy),
+  ])
+}
+
+test "a lesson comes back only if it taught all or none of a combined skill" {
+  play_history([
+    :revise(:merge_first_two),
+    :revise_and_publish(:combine_skills(1, none)),
+    :revise(:bring_back(0)),
+    :revise(:bring_back(1)),
+    :revise(:rename_skill(1, none)),
+    :revise_and_publish(:bring_back(2)),
+    :check_off(:bo, 1),
+  ])
 }
 
 test "a graduate who unchecks, leaves and comes back in later editions keeps their first finish" {

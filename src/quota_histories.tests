@@ -50,7 +50,8 @@ table Plan | courses: Int | size: Int {
   roomy    | 3            | 4_000
 }
 
-// A u8 is the length of the notes. A revision is to the draft's first lesson, where it needs one.
+// A u8 is the length of the notes. A revision is to the draft's first lesson, where it needs one,
+// and what's brought back is the current edition's first.
 type Action =
   | add(u8)
   | write_notes(u8)
@@ -64,6 +65,7 @@ type Action =
   | rename_skill
   | split_skill
   | combine_skills
+  | bring_back
 
 // `by_bo` is for the second account, and `course` picks one of its courses.
 type Event =
@@ -109,6 +111,18 @@ fn growth_from_change(change: SkillChange, bench: Workbench) -> Int? {
     + if is_kept { changes_size([copy change]) } else { 0 }
 }
 
+fn growth_from_return(lesson: Lesson, changes: [SkillChange]) -> Int? {
+  var names: List<Skill> = copy lesson.skills
+  for change in changes {
+    rest = names.filter(name => not change.from.has(name))
+    if rest.size == names.size { continue }
+    if rest.size + change.from.size > names.size { return none }
+    names = rest + change.to
+  }
+
+  written_size([Lesson { ..lesson, skills: try Skills.of(names) }])
+}
+
 // Returns how much the action would add, or none if it can't be done whatever the limits are.
 fn growth_from(action: Action, course: Author) -> Int? {
   bench = course.client.send(Server.drafting.workbench(course.course_id))
@@ -117,6 +131,7 @@ fn growth_from(action: Action, course: Author) -> Int? {
   if change_for(action, bench.outline) is some(change) { return growth_from_change(change, bench) }
   match (action, lessons) {
     (:add(length), _) => 204 + Int(length) + sample_lesson(0, bench).skills.join("").char_count()
+    (:bring_back, _) => growth_from_return(try current.first(), changes)
     (:discard, _) => written_size(current) - written_size(lessons) - changes_size(changes)
     (:delete, _) if current.is_empty() => -written_size(lessons)
     (:publish, [_, ..]) if lessons != current or not changes.is_empty() =>
@@ -158,6 +173,10 @@ fn carry_out(action: Action, course: Author) {
       client.send(Server.drafting.merge_lessons(id, pair, "Café"))
     }
     :move => client.send(Server.drafting.move_lesson(id, lessons[0].id, none))
+    :bring_back => {
+      first_id = bench.current_lessons[0].id
+      _ = client.send(Server.drafting.bring_back_lesson(id, outline.number - 1, first_id))
+    }
     :discard => course.discard()
     :publish => publish_draft(course)
     :delete => client.send(Server.courses.delete(Seen.of(outline)))
@@ -258,4 +277,9 @@ test "changes to skills count in the draft and in their edition, until they're d
       + actions.map(action => Event.act(false, 0, action))
       + [:restart(:roomy), :act(false, 0, :split_skill), :act(false, 0, :publish)]
   )
+}
+
+test "a lesson that comes back counts with the names that it has now" {
+  actions = [Action.split_skill, :bring_back, :publish, :rename_skill, :bring_back, :bring_back]
+  play_history([Event.restart(:roomy)] + actions.map(action => Event.act(false, 0, action)))
 }
