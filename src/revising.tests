@@ -169,3 +169,17 @@ test "after any changes, an old lesson has the skills that rewriting it would gi
     }
   }
 }
+
+// An account has room for about this many changes.
+test "an old lesson follows 40,000 changes, through which it has 180,000 skills" {
+  set_time_limit(120s)
+  var splits = List<SkillChange>(), combines = List<SkillChange>()
+  for i in 0..20_000 {
+    rest = List.filled_by(9, j => "{i}.{j}").join(" ")
+    splits.push(change("s{i}", "{rest} s{i + 1}"))
+    combines.push(change("{rest} c{i + 1}", "c{i}"))
+  }
+
+  changes = splits + [change("s20000", "c20000")] + combines.reversed()
+  expect skills_after(lesson("Old", "a s0 z"), changes) == ["a", "c0", "z"]
+}

@@ -31,3 +31,9 @@ with running():
     assert journey["course"]["progress"]["credited"]["lessons"] == 200, journey["course"]
     sources = [source for source in journey["steps"][0]["sources"] if "Renamed" in source["skills"]]
     assert [source["former_names"] for source in sources] == [originals], sources
+
+    # The first lesson comes back through all of those changes.
+    drafted = author.call("drafting/workbench", course_id=course_id)["outline"]["lessons"]
+    author.call("drafting/remove_lesson", course_id=course_id, seen=drafted[0])
+    skills = author.call("drafting/bring_back_lesson", course_id=course_id, number=1, id=lessons[0]["id"])
+    assert skills == ["Renamed", "One", "Two"] + lessons[0]["skills"][10:], skills

@@ -24,6 +24,8 @@ with running(MAX_ACCOUNT_SIZE=100_000_000):
     details = {"title": "One more", "minutes": 5, "skills": ["Something new"], "notes": ""}
     author.call("drafting/remove_lesson", course_id=course_id, seen=lessons[0])
     author.call("drafting/add_lesson", course_id=course_id, details=details)
+    author.call("drafting/remove_lesson", course_id=course_id, seen=lessons[2])
+    author.call("drafting/bring_back_lesson", course_id=course_id, number=1, id=lessons[2]["id"])
     change = {"was": lessons[1], "now": {**lessons[1], "minutes": 5}}
     author.call("drafting/update_lesson", course_id=course_id, id=lessons[1]["id"], change=change)
     ask_every_query(author, course_id)
