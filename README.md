@@ -25,6 +25,15 @@ An account may have 100 courses, with a total size of 10,000,000. The settings M
 
 Nobody can take a published course down, not even staff. **Only joining by invitation limits the number of accounts,** so anyone who can join can get more room by joining again. Nor is there a limit on the rate of saving. The server keeps its reply to each save for a day, and those replies count toward no limit. So one account that saves its longest lesson over and over takes about 8 MB more memory a second, and if that fills the server, nobody can save until they expire. To require an invitation, set `anyone_may_join` to false in share/joining.stet.
 
+**A learner's path is never cut short, and fails once it would take about 100 MB to send.** Each lesson on it names every part of a combined skill, and the finished lesson that earned it. That course's page then fails for that learner, with 507, though their figures and other courses still work. With the longest names and titles, it takes this many lessons that all teach parts of one combined skill:
+
+| It was combined from | Each lesson teaches | Sent with | Fails with |
+|-|-|-|-|
+| 3,000 skills, from 100 finished lessons | 1 part | 140 lessons | 160 lessons |
+| 3,000 skills, from 100 finished lessons | 30 parts | 60 lessons | 80 lessons |
+| 70 skills, each from its own lesson | 30 parts | 200 lessons | |
+| 80 skills, each from its own lesson | 30 parts | | 200 lessons |
+
 ## What's proved
 What the server sends to the page:
 - A learner's figures and path, whether they or the author ask, come from all of that learner's work in that course, and no other, and from all of its editions. The author's list and preview cover just those who are enrolled.
@@ -75,8 +84,8 @@ A change that breaks one of these saves nothing.
 - That data from before skills could be changed still opens. test/old_data.py starts on some.
 - That each account's total is the size of its courses, and that a new course or an edit is accepted if there's room for it.
 - Screens that are out of date, changes that race for an account's last room, ticks that race with publishing, lost replies and crashes.
-- Size. The scripts in test/ fill an account to the default limits. With the size limit raised, they ask every query about 64 editions of the largest allowed course, and check that graduates and old editions don't slow them down. The preview, which is the only way to publish, takes about 1.4 ms for each learner in a course with 6,000 skills. They also give the largest course an edition with 200 of the largest changes. Each change that a course has ever had adds up to about 2 µs for each learner, and NOTES.md has a case whose path is too large to send.
-- That 100,000 courses by one account break nobody else's screens. That takes a few minutes, so run slow/many_courses.py by hand, from an empty folder, with PROGRAM, PORT and URL set as `stet doc TESTS.scripts` says.
+- Size. The scripts in test/ fill an account to the default limits. With the size limit raised, they ask every query about 64 editions of the largest allowed course, and check that graduates and old editions don't slow them down. The preview, which is the only way to publish, takes about 1.4 ms for each learner in a course with 6,000 skills. They also give the largest course an edition with 200 of the largest changes. Each change that a course has ever had adds up to about 2 µs for each learner.
+- That 100,000 courses by one account break nobody else's screens. That takes a few minutes, so run slow/many_courses.py by hand, from an empty folder, with PROGRAM, PORT and URL set as `stet doc TESTS.scripts` says. slow/largest_path.py is run the same way, and checks the sizes above at which a path fails.
 - Accounts, and everything that the page shows.
 
 src/histories.tests also plays drawn histories of ticking, unticking, leaving, revising, changing skills, publishing and restarting on the whole server, and compares each person's figures and paths with a plain model's. src/quota_histories.tests does the same for the limits.
