@@ -10,7 +10,7 @@ It's written in Stet, and its tests and `stet run --watch` need Node 22.15 or la
     stet accept         # records the stored types, after they change
     stet release        # writes a release of the server, with the page in it, to out/
 
-To try it, create an account with the code that's printed, and start a course under Teach. Publish a few lessons, enroll from "Learner's view", and check some off. Then split or merge them in the draft, or use "Change skills", and open the preview.
+To try it, create an account with the code that's printed, and start a course under Teach. Publish a few lessons, enroll from "Learner's view", and check some off. Then split or merge them in the draft, or use "Change skills", and open the preview. On the Editions tab, "Add to draft" brings back any published lesson, with its notes, and its skills under today's names.
 
 A skill is known by its name. Capitals are ignored, so "CO" is "Co", and any run of white space counts as one space. Renaming, splitting or combining skills carries their credit to the new names once that's published. Retyping a name in a lesson doesn't.
 
@@ -46,6 +46,11 @@ Changing skills:
 - If the author has only renamed, split and combined skills, her draft leaves every learner the same lessons to do, the same time left, and the same finish and date. That no lesson already teaches a new name is checked on every call.
 - No chain of changes credits anyone with something that their finished lessons didn't teach, so long as each name keeps one meaning and a new skill holds no more than its old ones did. That a name is never given to a second skill is only tested.
 
+Bringing a lesson back:
+- It adds one lesson at the end of that draft, with the title, minutes and notes of the published one, and changes no other lesson, change to skills or row, apart from the account's total size. A refusal changes nothing.
+- The lesson teaches all that its skills have become, by the changes of later editions and of the draft, and no skill unless it taught all that the skill comes from. Her page is sent just those skills.
+- It has no name that those changes have replaced. That an edition never has a name that was replaced before it came out is only tested.
+
 Publishing and standing:
 - No change by anyone takes away a finish, or moves its edition or its date. That includes publishing, leaving, and checking or unchecking a lesson in a later edition. The one exception is a learner's own change while the edition that they finished is current, and even then enrolling and leaving touch no work.
 - A learner's own tick or untick leaves them finished, unless it says that they've agreed to give that up. That the page only says so after asking them is tested.
@@ -70,7 +75,7 @@ The proofs stop at the queries and mutations, so they don't cover signing in, th
 
 ## What's checked at run time
 A change that breaks one of these saves nothing.
-- A change to skills gives no lesson a name that it already teaches, other than one that's being replaced.
+- A change to skills gives no lesson a name that it already teaches, other than one that's being replaced. That includes a lesson that's brought back.
 - The lessons of a draft or an edition have different ids. A proof can't tell that a new id is really new.
 - Editions count up from 1, and each course and piece of work matches its key. These, and an edition's ids, are also checked at a start on rows that another build saved. It's proved that rows which pass are as the proofs above assume.
 - No change but a discard raises an account's total size and leaves it over the limit.
@@ -81,14 +86,15 @@ A change that breaks one of these saves nothing.
 - That the catalog lists every published course, and the Editions tab every edition. Also the name beside each learner's figures, and their history, next lesson and last activity.
 - That a valid edit of a course or a draft is accepted and does what was asked, and how typed skills are matched with existing ones.
 - Which new names a change to skills may have, when else it's refused, and when it isn't kept. Also that a replaced name is refused in a lesson, which skills are shown as new, and the map.
+- That a lesson is brought back unless NOTES.md gives a reason to refuse it, and that its skills are in the right order, each once.
 - That data from before skills could be changed still opens. test/old_data.py starts on some.
 - That each account's total is the size of its courses, and that a new course or an edit is accepted if there's room for it.
 - Screens that are out of date, changes that race for an account's last room, ticks that race with publishing, lost replies and crashes.
-- Size. The scripts in test/ fill an account to the default limits. With the size limit raised, they ask every query about 64 editions of the largest allowed course, and check that graduates and old editions don't slow them down. The preview, which is the only way to publish, takes about 1.4 ms for each learner in a course with 6,000 skills. They also give the largest course an edition with 200 of the largest changes. Each change that a course has ever had adds up to about 2 µs for each learner.
+- Size. The scripts in test/ fill an account to the default limits. With the size limit raised, they ask every query about 64 editions of the largest allowed course, and check that graduates and old editions don't slow them down. The preview, which is the only way to publish, takes about 1.4 ms for each learner in a course with 6,000 skills. They also give the largest course an edition with 200 of the largest changes. Each change that a course has ever had adds up to about 2 µs for each learner. Bringing a lesson back through 3,600 of the largest took 24 ms.
 - That 100,000 courses by one account break nobody else's screens. That takes a few minutes, so run slow/many_courses.py by hand, from an empty folder, with PROGRAM, PORT and URL set as `stet doc TESTS.scripts` says. slow/largest_path.py is run the same way, and checks the sizes above at which a path fails.
 - Accounts, and everything that the page shows.
 
-src/histories.tests also plays drawn histories of ticking, unticking, leaving, revising, changing skills, publishing and restarting on the whole server, and compares each person's figures and paths with a plain model's. src/quota_histories.tests does the same for the limits.
+src/histories.tests also plays drawn histories of ticking, unticking, leaving, revising, changing skills, bringing lessons back, publishing and restarting on the whole server, and compares each person's figures and paths with a plain model's. src/quota_histories.tests does the same for the limits.
 
 ## Reading the code
 Start with src/coverage.stet, src/credit.stet and src/standing.stet. Neither a credit nor a standing is ever saved. Both are worked out from editions that never change and the lessons that each learner has checked off, so publishing only adds an edition, and can't miss someone who finished a moment ago.
@@ -110,5 +116,5 @@ For a hosting service, run `stet release --verify --target x86_64-linux-gnu` and
 - DATA is the folder that it saves in, which has to be on a disk that lasts. After the first start, set DATA_THERE=1, so that it won't start empty if that disk is missing. Back it up with `out/backup --from FOLDER --to NEW_FOLDER`, and never with cp.
 - ADMIN_EMAIL and ADMIN_PASSWORD add an admin. Use an address that's yours, since its mail can reset the password. If no admin can sign in, a new address adds another.
 - MAX_COURSES and MAX_ACCOUNT_SIZE set the limits above, from the next start on. Once either has been set to another value, a release from before the limits only starts on that data if you follow the `go-back` line in its log.
-- Once this release has saved a draft or an edition, an earlier one may refuse that data, since it knows nothing of changes to skills. Forcing it to start would cost learners the credit that those carry, so go back with a backup.
+- Once this release has saved a draft or an edition, one from before skills could be changed may refuse that data, since it knows nothing of those changes. Forcing it to start would cost learners the credit that those carry, so go back with a backup.
 - SMTP is the mail relay's HOST:PORT, and SMTP_LOGIN is user:password@HOST if it needs a login. MAIL_FROM is the sender's address, and SITE_URL is where a mail's links lead.

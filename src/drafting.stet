@@ -12,7 +12,7 @@ import ./access
 import ./coverage { comes_from }
 import ./naming { Names }
 import ./quota
-import ./revising { Split, is_rewritten }
+import ./revising { Split, is_brought_forward, is_rewritten }
 import ./standing { only_skills_differ }
 import ./state { Draft, State }
 
@@ -58,6 +58,11 @@ export mutation add_lesson(
   save(edit db, user, course_id, draft)
 }
 
+// The changes to skills that have been made since edition `number`, in order.
+pub spec fn changes_since(db: State, course_id: Str, number: Int) -> [SkillChange] {
+  db.editions_of(course_id)[number..].flat_map(it => it.changes) + db.drafted_changes(course_id)
+}
+
 // Adds a copy of a lesson of edition `number`, and gives the skills that it now teaches.
 export mutation bring_back_lesson(
   user: User,
@@ -67,6 +72,21 @@ export mutation bring_back_lesson(
   number: Int,
   id: Text,
 ) -> Skills {
+  claim if fails { identical(db, old db) }
+  claim identical(db, State { ..old db, drafts: db.drafts })
+  claim db.drafts.differs_only_at(old db.drafts, course_id)
+  claim db.drafted_changes(course_id) == old db.drafted_changes(course_id)
+  claim if succeeds {
+    db.drafted_lessons(course_id).last() is some(added)
+      and db.drafted_lessons(course_id) == old db.drafted_lessons(course_id) + [added]
+      and db.editions.row((course_id, number)) is some(source)
+      and any was in source.lessons {
+        was.id == id
+          and added == Lesson { ..was, id: added.id, skills: result }
+          and is_brought_forward(added, was, changes_since(old db, course_id, number))
+      }
+  }
+
   var draft = access.draft(db, user, course_id)
   edition =
     db.editions.get((course_id, number)) else fail calls.not_found("There's no such edition.")
