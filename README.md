@@ -10,11 +10,11 @@ It's written in Stet, and its tests and `stet run --watch` need Node 22.15 or la
     stet accept         # records the stored types, after they change
     stet release        # writes a release of the server, with the page in it, to out/
 
-To try it, create an account with the code that's printed, and start a course under Teach. Publish a few lessons, enroll from "Learner's view", and check some off. Then split or merge them in the draft, or use "Change skills", and open the preview. On the Editions tab, "Add to draft" brings back any published lesson, with its notes, and its skills under today's names.
+To try it, create an account with the code that's printed, and start a course under Teach. Publish a few lessons, enroll from "Learner's view", and check some off. Then split or merge them in the draft, or use "Change skills", and open the preview. On the Editions tab, "Add to draft" brings back a published lesson, with its notes, and its skills under today's names. It refuses one that would have over 30 skills, or that taught only some of the skills that have since been combined.
 
 A skill is known by its name. Capitals are ignored, so "CO" is "Co", and any run of white space counts as one space. Renaming, splitting or combining skills carries their credit to the new names once that's published. Retyping a name in a lesson doesn't.
 
-Anyone can join, with a code that's mailed to them, unless share/joining.stet says otherwise. Staff can invite members and disable them. Admins give roles, and can demote or disable each other. NOTES.md has the rules, and an open question.
+Anyone can join, with a code that's mailed to them, unless share/joining.stet says otherwise. Staff can invite members and disable them. Admins give roles, and can demote or disable each other. NOTES.md has the rules, and an open question. REVIEWS.md has what reviewers found.
 
 ## Limits
 An account may have 100 courses, with a total size of 10,000,000. The settings MAX_COURSES and MAX_ACCOUNT_SIZE change those.
@@ -35,27 +35,29 @@ Nobody can take a published course down, not even staff. **Only joining by invit
 | 80 skills, each from its own lesson | 30 parts | | 200 lessons |
 
 ## What's proved
-What the server sends to the page:
+These rules are proved of the server. They go by the skills that it's sent, and **nothing is proved about the page,** such as that a form sends the skills that were typed. Nor do they cover signing in, the network, or a request that panics or runs out of time or memory. They trust Stet's store, and a change that's "accepted" can still fail to be saved, if the disk is full or it fails a check at run time.
+
+A learner's progress:
 - A learner's figures and path, whether they or the author ask, come from all of that learner's work in that course, and no other, and from all of its editions. The author's list and preview cover just those who are enrolled.
 - A lesson is still to do unless that work covers all of its skills. It's then done if they checked it off in this edition, and credited otherwise. Time left is the length of the lessons to do, or nothing once they've finished.
 - Work covers a skill if it taught it, or if earlier work covered all that the skill was renamed, split or combined from, through any number of changes and editions.
 - Each skill on a path is shown as missing, if it is, or else with the first finished lesson that taught it and the name that it had there. A combined skill has such a lesson for each part.
-- A finish is in the first edition that the learner completed. It's dated when they covered its last skill, or when it came out, if that was later.
+- A learner finishes in the first edition that they complete. The date is when they covered its last skill, or when that edition came out, if that was later.
 
 Changing skills:
-- If the author has only renamed, split and combined skills, her draft leaves every learner the same lessons to do, the same time left, and the same finish and date. That no lesson already teaches a new name is checked on every call.
-- No chain of changes credits anyone with something that their finished lessons didn't teach, so long as each name keeps one meaning and a new skill holds no more than its old ones did. That a name is never given to a second skill is only tested.
+- If the author has only renamed, split and combined skills, her draft leaves every learner the same lessons to do, the same time left, and the same finish and date. If the draft has other edits too, it's only tested that each change to skills is saved as she made it, and that later edits keep it.
+- No chain of changes credits anyone with something that their finished lessons didn't teach. That trusts the author not to rename, split or combine skills into something that means more. It also needs each name to stay with one skill, which is only tested.
 
 Bringing a lesson back:
-- It adds one lesson at the end of that draft, with the title, minutes and notes of the published one, and changes no other lesson, change to skills or row, apart from the account's total size. A refusal changes nothing.
-- The lesson teaches all that its skills have become, by the changes of later editions and of the draft, and no skill unless it taught all that the skill comes from. Her page is sent just those skills.
-- It has no name that those changes have replaced. That an edition never has a name that was replaced before it came out is only tested.
+- If it's accepted, it adds one lesson at the end of the draft, with the title, minutes and notes of the published one. Nothing else changes but the account's total size. If it's refused, nothing changes at all. When it's accepted is only tested.
+- The lesson teaches just what its skills have become, in later editions and in the draft. It gets a combined skill only if it taught every part. The reply lists those same skills.
+- It has no name that has been replaced since its edition. That it has none that was replaced earlier is only tested.
 
 Publishing and standing:
-- No change by anyone takes away a finish, or moves its edition or its date. That includes publishing, leaving, and checking or unchecking a lesson in a later edition. The one exception is a learner's own change while the edition that they finished is current, and even then enrolling and leaving touch no work.
-- A learner's own tick or untick leaves them finished, unless it says that they've agreed to give that up. That the page only says so after asking them is tested.
-- An edition that drops none of the current one's skills finishes nobody new, and the skills that count as dropped are just those that it no longer teaches, or of which it doesn't teach all that they became. What the Publish dialog says of them is only tested.
-- Publishing is accepted exactly when the author sends the draft's lessons and changes as they stand, the draft isn't empty, it has changes or other lessons than the current edition, and her account's total leaves room for it. So nothing that a learner does gets it refused. It saves those lessons and changes, and changes nobody's work.
+- Nothing that anyone else does, publishing included, takes away a learner's finish, or moves its edition or its date. Once a later edition is out, nothing that the learner does can either.
+- Until then, a tick or an untick takes their finish only if the request says that they've agreed. An untick that leaves them finished may still move the date.
+- Publishing finishes nobody new unless it drops one of the current edition's skills. A skill counts as dropped exactly when the draft no longer teaches it, or doesn't teach all that it became.
+- Publishing is accepted exactly when the author sends the draft as it stands, the draft isn't empty, its lessons differ from the current edition's or it has changes to skills, and her account has room. So nothing that a learner does gets it refused. It saves that draft as the next edition, and changes nobody's work.
 - If nothing changes in between, a draft can be published unless its preview says that it can't, and each learner then gets the figures and the path that it showed. Only the date of a finish that publishing itself brings can differ.
 - Checking or unchecking is accepted exactly when an enrolled learner names a lesson of the current edition, apart from an untick that would take their finish without their agreement. It changes nothing else. A second tick keeps the first one's date.
 - Someone who completed an edition has covered any lesson of the next one whose skills come only from that edition's.
@@ -63,15 +65,13 @@ Publishing and standing:
 - Enrolling and leaving change only that learner's place in that course.
 
 Limits:
-- No mutation can start a course that takes an account over its limit on courses.
+- No request can start a course that takes an account over its limit on courses.
 - The preview says that there's no room exactly when the edition's size would take the account's total over its limit. Working out sizes and totals is only tested.
 
 Who may do and see what:
-- No mutation can change a published edition, delete a published course, or change a course or its draft for anyone but its author. None can change someone else's enrollment or work, enroll anyone in an unpublished course, change work from an earlier edition, or record work with a title or skills other than its lesson's.
-- No reply or refusal from the nine queries on courses depends on someone else's draft, or its changes to skills. Asking one of them for someone else's unpublished course gets the same refusal as asking for one that doesn't exist. src/privacy.stet lists those queries, and a script checks that none is left out.
-- A query can only open a draft through a function that refuses all but its author, and a learner's work through one that refuses all but them and, while they're enrolled, the author. That doesn't cover the rows' keys, which say who has checked off which lesson, or a draft's size, which is read for its author's total.
-
-The proofs stop at the queries and mutations, so they don't cover signing in, the network or the page. They take Stet's store at its word, and say nothing of a call that panics, or runs out of time or memory. A change that's "accepted" can still fail to be saved, if the disk is full or it fails a check below.
+- No request can change a published edition or delete a published course, and only its author can change a course or its draft. No request can change someone else's enrollment or work, enroll anyone in an unpublished course, change work from an earlier edition, or record work with a title or skills other than its lesson's.
+- Nothing that someone can look up about courses depends on another author's draft, or its changes to skills. Asking for her unpublished course gets the same refusal as asking for one that doesn't exist. src/privacy.stet lists the nine queries that this covers, and a script checks that none is left out.
+- A learner's saved work can only be opened for them and, while they're enrolled, for the author. But the server can tell which lessons they've checked off without opening it, so it's only tested that their progress stays private.
 
 ## What's checked at run time
 A change that breaks one of these saves nothing.
