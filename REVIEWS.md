@@ -36,3 +36,30 @@ A path still fails at the sizes that README.md gives, which the owner has accept
 - **The page:** a double click on "Add to draft"; lost, late and offline requests across a restart; a half-written lesson after a split, a merge, a change to skills, another course and signing out; a draft that changes under the Publish dialog; and an edition that comes out while a learner is being asked about an untick.
 - **Small things:** The Editions tab took 7 seconds with five editions of 200 lessons that all share a skill. Signing out with a half-written lesson says "A change made by the previous account may or may not have been saved", though none was sent.
 - I didn't try invitations, password resets or backups.
+
+## 2027-01-08, of fdf5b42
+
+I looked where the review above didn't. The code hasn't changed since, so its bugs and questions still stand. I found two more bugs, both small, and both in the page's fields for skills. I saw them in Chromium, on the built server, and found none in the server or in accounts.
+
+### Bug 1: A half-written lesson comes back without the skill that she was typing
+- **Input:** In "First aid", as above, Bo has checked off "Burns". The author clicks "Add lesson", and enters "Scalds", 10 minutes and some notes. Under "Skills it teaches" she types `Cooling`, Enter, and `Dressing`. Three seconds later she reloads the page, or presses Escape twice, which closes the list and then the form. She clicks "Add lesson" again, and then "Add to draft".
+- **Right answer:** "Scalds" teaches "Cooling" and "Dressing", and the preview gives Bo 150 minutes left. That's what she gets if she saves without the interruption. NOTES.md says that a half-written lesson stays until it's saved or canceled, and that Escape keeps it.
+- **What it did:** The form came back with everything but "Dressing", and nothing said that it was lost. "Scalds" was saved with just "Cooling", so the preview credited Bo with it, and gave him 140. The Skill check does say that "Scalds" will be credited without being taken.
+
+### Bug 2: After an inch mark, commas no longer end a skill's name
+- **Input:** "Woodwork" has "Fixing" (30 minutes, `2" nails` and `Glue`), "Cutting" (20, `Sawing`) and "Finish" (10, `Sanding`). Bo has checked off the first two. The author adds "A box", of 45 minutes, types `2" nails, Glue, Sawing` as its skills, presses Enter, saves and publishes.
+- **Right answer:** It teaches those three skills, so Bo is credited with it, and has 10 minutes left. NOTES.md says that a comma ends a name unless it's in double quotes, and there's only one quote mark here. Typing `Glue, Sawing, 2" nails` does give that answer.
+- **What it did:** It saved one new skill called `2" nails, Glue, Sawing`. Bo got no credit for the lesson, and had 55 minutes left. The Skill check lists that name as new, but Publish has no warning.
+- **Also seen** when that text is pasted, and in "Split a skill", where `By hand, 5" disc, Belt` made two parts, `By hand` and `5" disc, Belt`.
+
+### For the owner to decide
+1. **Should disabling an admin end the invitations that they sent?** An admin invited another address as an admin, and was then disabled. The link still worked, and made a working admin. Links last a week, so an admin who expects to be removed can keep a way back in. The People screen lists the invitation, but not who sent it.
+2. **Should the Skill check say that a partly kept skill earns nothing?** She splits "Compresions" into "Depth" and "Rate", and takes "Rate" out of "CPR". The Skill check lists "Compresions" as dropped, as NOTES.md says, but under "These won't earn any credit in this edition." It does earn credit: the preview credits "CPR" from it. The figures are right, and only that sentence is wrong.
+
+### What I tried
+- **Accounts:** inviting someone twice, over a higher rank or at a member's address; joining at an invited address; used, replaced and withdrawn links; a reset link across a disable; an invitation and a password change in the browser; two admins demoting each other at once, 200 times; and ADMIN_EMAIL set to a member's address.
+- **A class of 5,000,** in a course of 40 lessons and 200 skills. The preview took 157 ms, and publishing from the page took 165 ms while learners ticked. The People screen took 3 seconds. I didn't try that class with 6,000 skills, so question 7 above stands.
+- **The data folder:** a second server on it, a link to it, and a log that was emptied, cut short or had a bit flipped. The second server, the empty log and the flipped bit were refused. With a log that's cut short, the server starts without the later saves, even with DATA_THERE=1, and logs a warning.
+- **The author's page:** odd numbers as minutes; texts at and over their limits; commas, quotes and accents in names through Edit, Split, Rename and Combine; dragging and keyboard moves; edits and merges while the draft changes elsewhere; two half-written lessons in two tabs; Back with a dialog open; and searching the learners. With 200 lessons, 6,000 skills and 200 changes, the Draft tab took about 2 seconds, and a skill field up to a quarter of a second for each key.
+- **The learner's page:** ticks that are delayed, undone at once, overtaken by an edition, or followed by leaving the screen or signing out; 3 seconds of latency; nine tabs at once; and a session that ends under an open form.
+- **I couldn't try backups.** `stet release` passed, but `stet deploy docker`, which writes out/backup, needs Stet's extra tools, and those weren't installed.
