@@ -89,3 +89,134 @@ test "erasing a skill's text and pressing Enter just removes it" with test_tabs 
     expect ann.lesson("Breathing").skills == ["Rescue breaths"]
   })
 }
+
+// ## Drawn entries
+// Whatever she does in a field, the form has to save the names that she typed or picked and didn't
+// take back, in that order, and no others.
+
+// "Tea" is a part of "Steaming", and only the last two are new to the course.
+table Name | text: Str {
+  tea      | "Tea"
+  steaming | "Steaming"
+  brewing  | "Brewing"
+  steam    | "Steam"
+  mint_tea | "Mint tea"
+}
+
+fn tea_course() -> Author {
+  ann = start_course("ann")
+  ann.add("Drinks", 20, "Tea,Steaming,Brewing")
+  ann.add("Milk", 10, "Steaming")
+  ann
+}
+
+// Keys that end a name, and that add nothing if there's none.
+table Ending      | keys: Str {
+  enter           | "enter"
+  tab             | "tab"
+  comma           | ","
+  comma_enter     | ", enter"
+  semicolon_enter | "; space enter"
+  enter_twice     | "enter space enter"
+}
+
+// A u8 chooses among the suggestions, or among the names so far.
+type Step =
+  | write(Name, Ending)
+  | paste(Name, Name)
+  | click_and_enter
+  | arrow_to(u8)
+  | click_on(u8)
+  | remove(u8)
+  | erase(u8, Ending)
+  | correct(u8, Name)
+
+type Steps = List<Step> where it.size <= 6
+
+// `meant` has the names that she has given so far.
+data Typist { tab: BrowserTab, field: Text, meant: List<Text> }
+
+fn Typist.write(self, text: Str, ending: Ending) {
+  @tab.type(@field, text)
+  for key in ending.keys.split(' ') { @tab.press(key) }
+}
+
+fn Typist.mean(edit self, name: Str) {
+  if not @meant.has(name) { @meant.push(name) }
+}
+
+fn Typist.one_meant(self, choice: u8) -> Int? {
+  if @meant.is_empty() { none } else { Int(choice) % @meant.size }
+}
+
+fn Typist.take_step(edit self, step: Step) {
+  match step {
+    :write(name, ending) => {
+      @write(name.text, ending)
+      @mean(name.text)
+    }
+    :paste(first, second) => {
+      @tab.click(@field)
+      @tab.paste(@field, "{first.text}\n{second.text},")
+      for name in [first, second] { @mean(name.text) }
+    }
+    :click_and_enter => {
+      @tab.click(@field)
+      @tab.press("enter")
+    }
+    :arrow_to(choice) => {
+      @tab.click(@field)
+      for _ in 0..=choice % 2 { @tab.press("arrowdown") }
+      active = @tab.texts(css("[role=option][aria-selected=true]"))
+      @tab.press("enter")
+      for name in active { @mean(name) }
+    }
+    :click_on(choice) => {
+      @tab.click(@field)
+      offered = @tab.texts(css("[role=option]"))
+      if offered.is_empty() { return }
+      name = offered[Int(choice) % offered.size]
+      @tab.click(css("[role=option]", text: name))
+      @mean(name)
+    }
+    :remove(choice) => {
+      name = @meant.remove(@one_meant(choice) else return)
+      @tab.click("Remove: {name}")
+    }
+    :erase(choice, ending) => {
+      @tab.click(@meant.remove(@one_meant(choice) else return))
+      @write("", ending)
+    }
+    :correct(choice, name) => {
+      at = @one_meant(choice) else return
+      @tab.click(@meant[at])
+      @write(name.text, :enter)
+      @meant[at] = name.text
+      @meant = Set.of(@meant).into_list()
+    }
+  }
+}
+
+test "a lesson's form saves just the skills that she gave" (is_new: Bool, steps: Steps)
+    with test_tabs {
+  set_time_limit(5m)
+  play(() => {
+    ann = tea_course()
+    var typist = if is_new {
+      Typist { tab: begin_lesson(ann, "Herbs"), field: lesson_field, meant: [] }
+    } else {
+      tab = open_draft(ann, ["Change Milk", "Edit…"])
+      tab.type("Title", "Herbs")
+      Typist { tab, field: lesson_field, meant: ["Steaming"] }
+    }
+
+    for step in steps { typist.take_step(step) }
+    typist.tab.focus("Title")
+    typist.tab.click(if is_new { "Add to draft" } else { "Save" })
+    if typist.meant.is_empty() {
+      expect typist.tab.is_visible("List from 1 to 30 skills.") and not ann.titles().has("Herbs")
+    } else {
+      expect ann.lesson("Herbs").skills == typist.meant
+    }
+  })
+}
