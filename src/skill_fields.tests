@@ -90,6 +90,36 @@ test "erasing a skill's text and pressing Enter just removes it" with test_tabs 
   })
 }
 
+test "a name isn't cut short by a visit to another window, and doesn't move Save from under a click"
+    with test_tabs {
+  set_time_limit(120s)
+  play(() => {
+    (ann, _) = first_aid_under_way()
+    tab = open_draft(ann, ["Change Breathing", "Edit…"])
+    name = "Looking and listening and feeling for normal breathing"
+    tab.type(lesson_field, name)
+    tab.fire_event(lesson_field, "blur")
+    expect tab.value(lesson_field) == name
+    tab.point_at("Save", 10.0, 5.0)
+    tab.pointer_down()
+    tab.pointer_up()
+    expect ann.lesson("Breathing").skills == ["Head tilt", "Rescue breaths", name]
+  })
+}
+
+test "the keys move among a lesson's skills, and remove or correct one" with test_tabs {
+  play(() => {
+    (ann, _) = first_aid_under_way()
+    tab = open_draft(ann, ["Change Breathing", "Edit…"])
+    tab.focus(lesson_field)
+    for key in ["arrowleft", "arrowleft", "delete", "backspace"] { tab.press(key) }
+    expect tab.value(lesson_field) == "Rescue breaths"
+    tab.type(lesson_field, "Rescue")
+    for key in ["escape", "escape", "enter"] { tab.press(key) }
+    expect ann.lesson("Breathing").skills == ["Rescue breaths"]
+  })
+}
+
 // ## Drawn entries
 // Whatever she does in a field, the form has to save the names that she typed or picked and didn't
 // take back, in that order, and no others.

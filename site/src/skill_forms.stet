@@ -4,7 +4,6 @@ import widgets/combobox { MultiSelect, Option, SearchableSelect }
 import ../../share/syllabus { Skill }
 import ../../src/drafting
 import ./layout { Field, FormButtons, FormDialog }
-import ./lesson_forms { option_for }
 
 pub view RenameSkillDialog(course_id: Text, taught: [Skill], on.close) {
   <FormDialog title="Rename a skill" on.close={on.close()}>
@@ -119,3 +118,5 @@ fn matching(taught: [Skill], typed: Str) -> List<Option> {
   in_order = similar.sorted_by(skill => (skill != name, not text_search.contains(name, skill)))
   in_order.map(skill => option_for(skill))
 }
+
+fn option_for(name: Str) -> Option { Option { value: name, label: name } }

@@ -1,0 +1,203 @@
+// A field for a list of skills, which shows each as a chip. README.md says why it isn't a
+// MultiSelect.
+import text_search
+import widgets/combobox { Listbox }
+import widgets/list_keys
+import ../../share/syllabus { Skill }
+import ./name_lists { ended_names, is_separator, names_in }
+
+// What's in the field. If `corrected` is one of the chosen names, the text stands in its place.
+data Entry { chosen: List<Text>, text: Text = "", corrected: Text? = none }
+
+fn Entry.chips(self) -> List<Text> { @chosen.filter(name => name != @corrected) }
+
+// A name that's put back in the field stays whole until she changes it.
+fn Entry.typed(self) -> List<Text> {
+  if @corrected is some(name) and @text == name { [name] } else { names_in(@text) }
+}
+
+// Gives all of the field's names, with these in place of its text.
+fn Entry.names_with(self, names: [Text]) -> List<Text> {
+  at = @chosen.find_where(name => name == @corrected) else return once_each(@chosen + names)
+  once_each(@chosen[..at] + names + @chosen[at + 1..])
+}
+
+fn once_each(names: [Text]) -> List<Text> { Set.of(names).into_list() }
+
+// `known` has the skills to suggest, and `children` is a hint.
+pub view SkillsField(
+  id: HtmlName,
+  label: Str,
+  names: [Text],
+  known: [Skill],
+  on.change: List<Text>,
+  children: view(),
+  ...input,
+) {
+  var text = "", corrected: Text? = none
+  var news = ""  // for a screen reader
+  live entry = Entry { chosen: names, text: @text, corrected: @corrected }
+  live chips = @entry.chips()
+  live typed = @entry.typed()
+
+  // Enter takes the active option, so none starts out active unless it's what she typed.
+  live list = combobox.choices(
+    options_for(@entry, known),
+    mode: if @typed.is_empty() { :suggest } else { :auto_highlight },
+    on.pick: enter(value),
+  )
+
+  fn change(next: Entry) {
+    (added, removed) = (without(next.chosen, @entry.chosen), without(@entry.chosen, next.chosen))
+    if not removed.is_empty() { @news = "Removed {removed.join(", ")}" }
+    if not added.is_empty() { @news = "Added {added.join(", ")}" }
+    (@text, @corrected) = (next.text, next.corrected)
+    if next.chosen != names { on.change(next.chosen) }
+  }
+
+  fn enter(entered: [Text]) {
+    change(Entry { chosen: @entry.names_with(entered) })
+    @list.close()
+  }
+
+  fn write(text: Str) {
+    (ended, rest) = ended_names(text)
+    if ended.is_empty() {
+      change(Entry { ..@entry, text: rest })
+    } else {
+      change(Entry { chosen: @entry.names_with(ended), text: rest })
+    }
+
+    @list.start_over()
+  }
+
+  // An input would turn the line breaks into spaces.
+  fn paste(event: TextEvent) {
+    if not event.text.chars.any(is_separator) { return }
+    event.prevent_default()
+    (from, to) = event.selection else (@text.size, @text.size)
+    change(Entry { chosen: @entry.names_with(names_in(@text[..from] + event.text + @text[to..])) })
+    @list.start_over()
+  }
+
+  action leave() {
+    restart if running
+
+    @list.close()
+
+    // A new chip can move the button that's being pressed.
+    if not Window.find(":active", "id").is_empty() { await Window.wait_for(["mouseup"]) }
+
+    // The input keeps the focus while she's in another window, and she may not have finished.
+    if Window.find("#{id}", "id") is [(_, false)] { enter(@typed) }
+  }
+
+  fn correct(name: Str) {
+    change(Entry { chosen: @entry.names_with(@typed), text: name, corrected: name })
+    @list.close()
+    Window.focus(id)
+  }
+
+  fn remove(name: Str) {
+    change(Entry { ..@entry, chosen: without(@entry.chosen, [name]) })
+    Window.focus(id)
+  }
+
+  // The input comes after the last chip.
+  fn move_from(position: Size, event: KeyEvent) {
+    move = list_keys.move_for(event.key, :row) else return
+    to = list_keys.item_after(move, position, @chips.size + 1, :stop, _ => true) else return
+    event.prevent_default()
+    Window.focus_match(".multi-select:has(#{id}) :is(.chip-remove, input)", to)
+  }
+
+  // Enter only sends the form once there's nothing in the input and the list has closed.
+  fn press(event: KeyEvent) {
+    was_open = @list.is_open
+    if @list.press(event) { return }
+    is_idle = @text.is_empty() and @corrected is none
+    match event.key {
+      "Enter" if was_open or not is_idle => enter(@typed)
+      "Escape" if @corrected is not none => change(Entry { chosen: @entry.chosen })
+      "Backspace" if is_idle and not event.repeat => correct(@chips.last() else return)
+      "ArrowLeft" if @text.is_empty() => move_from(@chips.size, event)
+      else => return
+    }
+
+    event.prevent_default()
+  }
+
+  <div class="skills-field">
+    <label for={id}>{label}</label>
+    <div class="multi-select" on.click={if event.target_is_self { Window.focus(id) }}>
+      for position, name in @chips key name {
+        <span
+          class="chip"
+          on.keydown={
+            match event.key {
+              "Backspace" => correct(name)
+              "Delete" => remove(name)
+              else => return move_from(position, event)
+            }
+
+            event.prevent_default()
+          }
+        >
+          <button type="button" tabindex="-1" on.click={correct(name)}>{name}</button>
+          <button
+            type="button"
+            class="chip-remove"
+            tabindex="-1"
+            aria-label="Remove: {name}"
+            on.click={remove(name)}
+          >
+            "×"
+          </button>
+        </span>
+      }
+      <input
+        id={id}
+        role="combobox"
+        autocomplete="off"
+        aria-autocomplete="list"
+        aria-expanded={@list.is_showing}
+        aria-controls={@list.id}
+        aria-activedescendant={@list.active_id}
+        value={@text}
+        on.input={write(value)}
+        on.paste={paste(event)}
+        on.keydown={press(event)}
+        on.click={@list.open()}
+        on.blur={leave()}
+        ...
+      />
+      <Listbox list={@list} no_options={advice(@entry)}>
+        view row(option) { {option.join(", ")} }
+      </Listbox>
+    </div>
+    <small class="muted">children()</small>
+    <span class="sr-only" role="status">{@news}</span>
+  </div>
+}
+
+// Each option is the names that it adds. What she typed comes first, so "Tea" doesn't add Steaming.
+fn options_for(entry: Entry, known: [Skill]) -> List<List<Text>> {
+  (chips, typed) = (entry.chips(), entry.typed())
+  if typed is [name] and chips.has(name) { return [] }
+  search = typed.join(", ")
+  similar = known.filter(skill => text_search.contains(skill, search) and not chips.has(skill))
+  options: List<List<Text>> = similar.map(skill => [Text(skill)])
+  if typed.is_empty() or options.is_empty() { return options }
+  [copy typed] + options.filter(option => option != typed)
+}
+
+fn advice(entry: Entry) -> Text {
+  typed = entry.typed()
+  if typed.is_empty() { return "" }
+  if without(typed, entry.chips()).is_empty() { return "This lesson has that skill" }
+  "Press Enter to add this as a new skill"
+}
+
+fn without(names: [Text], unwanted: [Text]) -> List<Text> {
+  names.filter(name => not unwanted.has(name))
+}
