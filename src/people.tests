@@ -14,7 +14,7 @@ pub fn invited(name: Str, role: Role = :member) -> (TestClient, Text) {
   (signed_in(name), id_of(admin, name))
 }
 
-fn id_of(staff: TestClient, name: Str) -> Text {
+pub fn id_of(staff: TestClient, name: Str) -> Text {
   everyone = staff.send(Server.people.list())
   copy (everyone.first_where(it => it.email == "{name}@example.com") else panic("not listed")).id
 }
@@ -60,13 +60,13 @@ test "an admin can disable another, even the first, but not themselves" with sce
 }
 
 // Gives the code in the link that's mailed.
-fn invite_as(sender: TestClient, name: Str, role: Role) -> Text {
+pub fn invite_as(sender: TestClient, name: Str, role: Role) -> Text {
   since = checkpoint()
   sender.send(Server.people.invite(name, "{name}@example.com", role))
   mailed_code(name, since)
 }
 
-fn is_let_in(code: Str) -> Bool {
+pub fn is_let_in(code: Str) -> Bool {
   anonymous().send(Server.reset.set_password(code, "a-password")) catch _ { return false }
   true
 }
