@@ -1,7 +1,7 @@
 # Notes
 
 ## Open questions
-- **What should "Add to draft" do with a lesson that taught only some of the skills that have since been combined?** It's refused, and she's told which are missing. The ticket would give it the combined skill, but checking it off would then credit a learner with parts that it never taught, which the rules below forbid. So that lesson's notes can't be had back. The alternative is to open it in the "New lesson" form, where she'd choose its skills herself.
+- **Should there be a limit on one person's unaccepted invitations?** There's none, and disabling or demoting someone withdraws them all in one save. That worked for 100,000, and was refused as too large for 200,000, with nothing changed. So someone on the staff who scripts that many can't be removed until enough have been deleted. A limit of a few thousand would rule that out.
 
 ## Rules that always hold
 Anyone who is signed in may write a course, and is its author. Anyone who is signed in may enroll in a published course, and is one of its learners. Staff and admins look after accounts, and have no more rights over a course than anyone else. A visitor sees only the sign-in form.
@@ -23,6 +23,7 @@ Bringing a lesson back:
 - No lesson comes back with a name that has been replaced.
 
 Who may do what:
+- Nobody gets in by an invitation whose sender has since been disabled or demoted, unless it's from before senders were recorded.
 - Only its author can change a course, draft its lessons or publish them.
 - A published edition is never changed or removed.
 - Only the learner can enroll themselves, leave, or check and uncheck their lessons.
@@ -39,6 +40,7 @@ Who may see what:
 - A learner's progress is seen only by them and, while they're enrolled, by the course's author.
 
 ## Other rules
+- An invitation's sender is whoever last invited that address. Changing the invitee's role, or their asking for a new link, doesn't change that.
 - A typed name gets the course's spelling of a skill if they differ only in capitals or in white space. Any run of that inside a name counts as one space, and a new skill is saved with single spaces. A name's 60 characters are counted as it's typed.
 - Look-alikes that a course already has stay separate. A name gets the one that's spaced as it is, or else the one that was published first, or else the first in the draft. Editing a lesson keeps the spacing of the skills that it has.
 - Retyping a skill in a lesson's form makes a new skill that nobody has covered. Only a rename, a split or a combine carries credit to a new name.

@@ -14,7 +14,9 @@ To try it, create an account with the code that's printed, and start a course un
 
 A skill is known by its name. Capitals are ignored, so "CO" is "Co", and any run of white space counts as one space. Renaming, splitting or combining skills carries their credit to the new names once that's published. Retyping a name in a lesson doesn't.
 
-Anyone can join, with a code that's mailed to them, unless share/joining.stet says otherwise. Staff can invite members and disable them. Admins give roles, and can demote or disable each other. NOTES.md has the rules, and an open question. REVIEWS.md has what reviewers found.
+Anyone can join, with a code that's mailed to them, unless share/joining.stet says otherwise. Staff can invite members and disable them. Admins give roles, and can demote or disable each other. Disabling someone, or lowering their role, withdraws every unaccepted invitation that they were the last to send, as "Delete" does. People who have accepted keep their accounts and roles. **Invitations from before this release stay,** since their senders weren't recorded, so look for those on the People screen, and delete them or send them again.
+
+NOTES.md has the rules, and an open question. REVIEWS.md has what reviewers found.
 
 ## Limits
 An account may have 100 courses, with a total size of 10,000,000. The settings MAX_COURSES and MAX_ACCOUNT_SIZE change those.
@@ -79,7 +81,7 @@ A change that breaks one of these saves nothing.
 - The lessons of a draft or an edition have different ids. A proof can't tell that a new id is really new.
 - Editions count up from 1, and each course and piece of work matches its key. These, and an edition's ids, are also checked at a start on rows that another build saved. It's proved that rows which pass are as the proofs above assume.
 - No change but a discard raises an account's total size and leaves it over the limit.
-- Only staff can set someone else's name.
+- Only staff can set someone else's name. Only they can invite, and only in their own name.
 
 ## What's only tested
 - That no reply gives away a learner's progress, or tells an author of someone who has left. Also that no list of courses gives away an unpublished one, and no mutation's reply gives away that or a draft. How long a reply takes isn't tested.
@@ -92,6 +94,7 @@ A change that breaks one of these saves nothing.
 - Screens that are out of date, changes that race for an account's last room, ticks that race with publishing, lost replies and crashes.
 - Size. The scripts in test/ fill an account to the default limits. With the size limit raised, they ask every query about 64 editions of the largest allowed course, and check that graduates and old editions don't slow them down. The preview, which is the only way to publish, takes about 1.4 ms for each learner in a course with 6,000 skills. They also give the largest course an edition with 200 of the largest changes. Each change that a course has ever had adds up to about 2 µs for each learner. Bringing a lesson back through 3,600 of the largest took 24 ms.
 - That 100,000 courses by one account break nobody else's screens. That takes a few minutes, so run slow/many_courses.py by hand, from an empty folder, with PROGRAM, PORT and URL set as `stet doc TESTS.scripts` says. slow/largest_path.py is run the same way, and checks the sizes above at which a path fails.
+- That disabling or demoting someone withdraws just their unaccepted invitations. src/invitation_histories.tests compares drawn histories with a plain model. Withdrawing 100,000 took 4 seconds, and 200,000 was too many for one save.
 - Accounts, and everything that the page shows.
 
 src/histories.tests also plays drawn histories of ticking, unticking, leaving, revising, changing skills, bringing lessons back, publishing and restarting on the whole server, and compares each person's figures and paths with a plain model's. src/quota_histories.tests does the same for the limits.
@@ -117,4 +120,5 @@ For a hosting service, run `stet release --verify --target x86_64-linux-gnu` and
 - ADMIN_EMAIL and ADMIN_PASSWORD add an admin. Use an address that's yours, since its mail can reset the password. If no admin can sign in, a new address adds another.
 - MAX_COURSES and MAX_ACCOUNT_SIZE set the limits above, from the next start on. Once either has been set to another value, a release from before the limits only starts on that data if you follow the `go-back` line in its log.
 - Once this release has saved a draft or an edition, one from before skills could be changed may refuse that data, since it knows nothing of those changes. Forcing it to start would cost learners the credit that those carry, so go back with a backup.
+- Once someone has been invited, a release from before senders were recorded only starts on that data if you follow the `go-back` line in its log, which forgets them.
 - SMTP is the mail relay's HOST:PORT, and SMTP_LOGIN is user:password@HOST if it needs a login. MAIL_FROM is the sender's address, and SITE_URL is where a mail's links lead.

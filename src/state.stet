@@ -25,6 +25,9 @@ pub data Enrollment { enrolled_at: Moment }
 pub type State {
   // By user id. Show these to others, and not email addresses.
   pub names: store.Table<Text, UserName> = store.Table(),
+
+  // Who was the last to invite each user, by their ids. A row stays once they've accepted.
+  pub inviters: store.Table<Text, Text, store.InMemory, InviterIndexes> = store.Table(),
   pub courses: store.Table<Text, Course, store.InMemory, CourseIndexes> = store.Table(),  // by id
 
   // By course. There's no row until the author changes something.
@@ -48,6 +51,12 @@ pub type State {
 }
 
 pub State is store.Tables
+
+pub data InviterIndexes { inviter_id: store.Index<Text> }
+
+pub InviterIndexes is store.Indexes<Text, Text> {
+  fn add_keys(edit self, _id: Text, inviter_id: Text) { @inviter_id.add(inviter_id) }
+}
 
 pub data CourseIndexes { author_id: store.Index<Text> }
 
@@ -213,13 +222,20 @@ pub State is saved_state.Stored {
   // nothing is saved.
   fn rules(before: State, after: State, edit tx: saved_state.Tx) {
     // A new table won't compile until it's listed here. Give it a rule, or write `name: _`.
-    State { names, courses, drafts, editions, enrollments, work, sizes, limits: _ } = after
+    State { names, inviters, courses, drafts, editions, enrollments, work, sizes, limits: _ } =
+      after
 
     only_own_name = names.all_changes(before.names, (member_id, _, _) => member_id == tx.user_id)
     tx.guard_rule(
       "only staff can set someone else's name",
       only_own_name or tx.role >= Role.staff.rank(),
     )
+
+    only_own_invitations = inviters.all_changes(before.inviters, (_, _, inviter_id) => {
+      tx.role >= Role.staff.rank() and (inviter_id is none or inviter_id == tx.user_id)
+    })
+
+    tx.guard_rule("only staff can invite, and only in their own name", only_own_invitations)
 
     only_own_courses = courses.all_old_rows(
       before.courses,

@@ -42,6 +42,12 @@ test "only staff can set someone else's name" {
   expect is_allowed("bo", Role.staff.rank(), current => current.names.put("ann", "Ann"))
 }
 
+test "only staff can invite, and only in their own name" {
+  expect is_allowed("ann", Role.staff.rank(), db => db.inviters.put("cy", "ann"))
+  expect not is_allowed("ann", db => db.inviters.put("cy", "ann"))
+  expect not is_allowed("bo", Role.admin.rank(), db => db.inviters.put("cy", "ann"))
+}
+
 fn course_by(author_id: Str, id: Str = "coffee") -> Course {
   Course { id, author_id, details: CourseDetails { title: "Espresso", summary: "" } }
 }
