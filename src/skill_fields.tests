@@ -1,10 +1,11 @@
 // The fields in which an author types or picks a list of skills.
 import test_tabs { BrowserTab, css }
-import server/scenarios
+import server/scenarios { wait }
 import ./drafting { Author, start_course }
 import ./learning { Learner, enrolled }
 import ./main { play }
 import ./publishing { publish_draft }
+import ./cohort
 
 with scenarios
 
@@ -117,6 +118,52 @@ test "the keys move among a lesson's skills, and remove or correct one" with tes
     tab.type(lesson_field, "Rescue")
     for key in ["escape", "escape", "enter"] { tab.press(key) }
     expect ann.lesson("Breathing").skills == ["Rescue breaths"]
+  })
+}
+
+type Interruption = reload | escape
+
+fn interrupt(tab: BrowserTab, interruption: Interruption) {
+  wait(3s)
+  match interruption {
+    :reload => tab.reload()
+    :escape => for _ in 0..2 {
+      if tab.is_visible(css("dialog")) { tab.press("escape") }
+    }
+  }
+}
+
+test "a half-written lesson comes back with the skill that she was typing" with test_tabs {
+  set_time_limit(120s)
+  play(() => {
+    (ann, _) = first_aid_under_way()
+    tab = begin_lesson(ann, "Scalds")
+    enter(tab, lesson_field, "Cooling")
+    tab.type(lesson_field, "Dressing")
+    interrupt(tab, each(Interruption.reload, :escape))
+    tab.click("Add lesson")
+    expect tab.is_visible("Dressing")
+    tab.click("Add to draft")
+    expect ann.lesson("Scalds").skills == ["Cooling", "Dressing"]
+    preview = ann.client.send(Server.cohort.preview(ann.course_id))
+    expect preview.forecasts[0].drafted.minutes_left == 100
+  })
+}
+
+test "a skill that she's typing in a saved lesson is kept too, until she cancels" with test_tabs {
+  set_time_limit(120s)
+  play(() => {
+    (ann, _) = first_aid_under_way()
+    opening: List<Text> = ["Change Burns", "Edit…"]
+    tab = open_draft(ann, opening)
+    tab.type(lesson_field, "Dressing")
+    interrupt(tab, each(Interruption.reload, :escape))
+    for label in opening { tab.click(label) }
+    expect tab.texts(css(".chip")) == ["Cooling ×", "Dressing ×"]
+
+    tab.type(lesson_field, "Blisters")
+    for label in ["Cancel"] + opening { tab.click(label) }
+    expect tab.texts(css(".chip")) == ["Cooling ×"] and tab.value(lesson_field) == ""
   })
 }
 
