@@ -207,11 +207,13 @@ type Step =
   | remove(u8)
   | erase(u8, Ending)
   | correct(u8, Name)
+  | write_until(Name, Interruption)
+  | correct_until_reload(u8, Name)
 
 type Steps = List<Step> where it.size <= 6
 
-// `meant` has the names that she has given so far.
-data Typist { tab: BrowserTab, field: Text, meant: List<Text> }
+// `opening` has the clicks that open the form, and `meant` the names that she has given so far.
+data Typist { tab: BrowserTab, opening: List<Text>, field: Text, meant: List<Text> }
 
 fn Typist.write(self, text: Str, ending: Ending) {
   @tab.type(@field, text)
@@ -220,6 +222,11 @@ fn Typist.write(self, text: Str, ending: Ending) {
 
 fn Typist.mean(edit self, name: Str) {
   if not @meant.has(name) { @meant.push(name) }
+}
+
+fn Typist.come_back(self, interruption: Interruption) {
+  interrupt(@tab, interruption)
+  for label in @opening { @tab.click(label) }
 }
 
 fn Typist.one_meant(self, choice: u8) -> Int? {
@@ -264,12 +271,18 @@ fn Typist.take_step(edit self, step: Step) {
       @tab.click(@meant.remove(@one_meant(choice) else return))
       @write("", ending)
     }
-    :correct(choice, name) => {
+    :correct(choice, name) | :correct_until_reload(choice, name) => {
       at = @one_meant(choice) else return
       @tab.click(@meant[at])
-      @write(name.text, :enter)
+      @tab.type(@field, name.text)
+      if step is :correct(_, _) { @tab.press("enter") } else { @come_back(:reload) }
       @meant[at] = name.text
       @meant = Set.of(@meant).into_list()
+    }
+    :write_until(name, interruption) => {
+      @tab.type(@field, name.text)
+      @come_back(interruption)
+      @mean(name.text)
     }
   }
 }
@@ -279,19 +292,17 @@ test "a lesson's form saves just the skills that she gave" (is_new: Bool, steps:
   set_time_limit(5m)
   play(() => {
     ann = tea_course()
-    var typist = if is_new {
-      Typist { tab: begin_lesson(ann, "Herbs"), field: lesson_field, meant: [] }
-    } else {
-      tab = open_draft(ann, ["Change Milk", "Edit…"])
-      tab.type("Title", "Herbs")
-      Typist { tab, field: lesson_field, meant: ["Steaming"] }
-    }
-
+    opening: List<Text> = if is_new { ["Add lesson"] } else { ["Change Milk", "Edit…"] }
+    tab = open_draft(ann, opening)
+    tab.type("Title", "Herbs")
+    tab.type("Minutes", "5")
+    meant: List<Text> = if is_new { [] } else { ["Steaming"] }
+    var typist = Typist { tab, opening, field: lesson_field, meant }
     for step in steps { typist.take_step(step) }
-    typist.tab.focus("Title")
-    typist.tab.click(if is_new { "Add to draft" } else { "Save" })
+    tab.focus("Title")
+    tab.click(if is_new { "Add to draft" } else { "Save" })
     if typist.meant.is_empty() {
-      expect typist.tab.is_visible("List from 1 to 30 skills.") and not ann.titles().has("Herbs")
+      expect tab.is_visible("List from 1 to 30 skills.") and not ann.titles().has("Herbs")
     } else {
       expect ann.lesson("Herbs").skills == typist.meant
     }
