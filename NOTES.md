@@ -22,6 +22,9 @@ Bringing a lesson back:
 - It adds that one lesson to the draft, and changes nothing else.
 - No lesson comes back with a name that has been replaced.
 
+Forms:
+- A form saves every skill that the author typed or picked, and no other, or else tells her why it can't.
+
 Who may do what:
 - Nobody gets in by an invitation whose sender has since been disabled or demoted, unless it's from before senders were recorded.
 - Only its author can change a course, draft its lessons or publish them.
@@ -57,7 +60,7 @@ Who may see what:
 - In a field for skills, Enter adds the name that was typed, or a suggestion that she has moved to, and nothing else. It sends the form only if the field's text is empty and its list has closed.
 - A click on a skill in a lesson's form, or Backspace, puts it back to be corrected. Erasing it removes it, and Escape undoes the correction.
 - A comma or a semicolon ends a name, unless it's in double quotes.
-- A half-written lesson stays on the device until it's saved or canceled, or its author's session ends. Escape keeps it, though it cancels any other form.
+- A half-written lesson stays on the device until it's saved or canceled, or its author's session ends. A skill that she was typing comes back as one of its skills. Escape keeps the lesson, though it cancels any other form.
 - Work in the current edition earns credit too. So a review lesson whose skills were all taught earlier is credited without being taken, which the draft points out, and one tick on a recap of every skill finishes the course.
 - Time left is the full length of every lesson that's neither checked off nor credited. A partly covered lesson counts in full.
 - A learner has finished once every lesson of an edition is checked off or credited while that edition is current. So publishing can finish someone, by dropping the last skill that they lacked.

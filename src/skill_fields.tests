@@ -167,6 +167,17 @@ test "a skill that she's typing in a saved lesson is kept too, until she cancels
   })
 }
 
+test "a comma ends a correction, so Escape keeps the name that follows" with test_tabs {
+  play(() => {
+    (ann, _) = first_aid_under_way()
+    tab = open_draft(ann, ["Change Burns", "Edit…", "Cooling"])
+    tab.type(lesson_field, ",Dressing")
+    interrupt(tab, :escape)
+    for label in ["Change Burns", "Edit…", "Save"] { tab.click(label) }
+    expect ann.lesson("Burns").skills == ["Dressing"]
+  })
+}
+
 // ## Drawn entries
 // Whatever she does in a field, the form has to save the names that she typed or picked and didn't
 // take back, in that order, and no others.

@@ -22,9 +22,12 @@ fn Entry.names_with(self, names: [Text]) -> List<Text> {
   once_each(@chosen[..at] + names + @chosen[at + 1..])
 }
 
+fn Entry.names(self) -> List<Text> { @names_with(@typed()) }
+
 fn once_each(names: [Text]) -> List<Text> { Set.of(names).into_list() }
 
-// `known` has the skills to suggest, and `children` is a hint.
+// `names` and `on.change` include a name that's still being typed, so the form always has all that
+// the field shows. `known` has the skills to suggest, and `children` is a hint.
 pub view SkillsField(
   id: HtmlName,
   label: Str,
@@ -34,9 +37,12 @@ pub view SkillsField(
   children: view(),
   ...input,
 ) {
-  var text = "", corrected: Text? = none
+  var last_entry = Entry { chosen: [] }
   var news = ""  // for a screen reader
-  live entry = Entry { chosen: names, text: @text, corrected: @corrected }
+
+  // The form can change the names too, as when it brings back a half-written lesson.
+  live entry = if @last_entry.names() == names { @last_entry } else { Entry { chosen: names } }
+  live text = @entry.text
   live chips = @entry.chips()
   live typed = @entry.typed()
 
@@ -51,8 +57,8 @@ pub view SkillsField(
     (added, removed) = (without(next.chosen, @entry.chosen), without(@entry.chosen, next.chosen))
     if not removed.is_empty() { @news = "Removed {removed.join(", ")}" }
     if not added.is_empty() { @news = "Added {added.join(", ")}" }
-    (@text, @corrected) = (next.text, next.corrected)
-    if next.chosen != names { on.change(next.chosen) }
+    @last_entry = next
+    if next.names() != names { on.change(next.names()) }
   }
 
   fn enter(entered: [Text]) {
@@ -62,8 +68,8 @@ pub view SkillsField(
 
   fn write(text: Str) {
     (ended, rest) = ended_names(text)
-    if ended.is_empty() {
-      change(Entry { ..@entry, text: rest })
+    if rest == text {
+      change(Entry { ..@entry, text })
     } else {
       change(Entry { chosen: @entry.names_with(ended), text: rest })
     }
@@ -93,7 +99,7 @@ pub view SkillsField(
   }
 
   fn correct(name: Str) {
-    change(Entry { chosen: @entry.names_with(@typed), text: name, corrected: name })
+    change(Entry { chosen: @entry.names(), text: name, corrected: name })
     @list.close()
     Window.focus(id)
   }
@@ -115,10 +121,10 @@ pub view SkillsField(
   fn press(event: KeyEvent) {
     was_open = @list.is_open
     if @list.press(event) { return }
-    is_idle = @text.is_empty() and @corrected is none
+    is_idle = @text.is_empty() and @entry.corrected is none
     match event.key {
       "Enter" if was_open or not is_idle => enter(@typed)
-      "Escape" if @corrected is not none => change(Entry { chosen: @entry.chosen })
+      "Escape" if @entry.corrected is not none => change(Entry { chosen: @entry.chosen })
       "Backspace" if is_idle and not event.repeat => correct(@chips.last() else return)
       "ArrowLeft" if @text.is_empty() => move_from(@chips.size, event)
       else => return
