@@ -1,11 +1,12 @@
 // The fields in which an author types or picks a list of skills.
 import test_tabs { BrowserTab, css }
 import server/scenarios { wait }
-import ./drafting { Author, start_course }
+import ../share/syllabus { Skill, Title }
+import ./cohort
+import ./drafting { Author, LessonDetails, start_course }
 import ./learning { Learner, enrolled }
 import ./main { play }
 import ./publishing { publish_draft }
-import ./cohort
 
 with scenarios
 
@@ -175,6 +176,81 @@ test "a comma ends a correction, so Escape keeps the name that follows" with tes
     interrupt(tab, :escape)
     for label in ["Change Burns", "Edit…", "Save"] { tab.click(label) }
     expect ann.lesson("Burns").skills == ["Dressing"]
+  })
+}
+
+// The learner has 10 minutes left.
+fn woodwork_under_way() -> (Author, Learner) {
+  ann = start_course("ann", title: "Woodwork")
+  ann.add("Fixing", 30, `2" nails,Glue`)
+  ann.add("Cutting", 20, "Sawing")
+  ann.add("Finish", 10, "Sanding")
+  publish_draft(ann)
+  (ann, enrolled("cy", ann, ["Fixing", "Cutting"]))
+}
+
+test "an inch mark doesn't join a lesson's skills, whether they're typed or pasted" with test_tabs {
+  set_time_limit(120s)
+  play(() => {
+    (ann, cy) = woodwork_under_way()
+    var tab = begin_lesson(ann, "A box", minutes: 45)
+    list = `2" nails, Glue, Sawing`
+    if each(false, true) { tab.paste(lesson_field, list) } else { tab.type(lesson_field, list) }
+    tab.press("enter")
+    tab.click("Add to draft")
+    expect ann.lesson("A box").skills == [`2" nails`, "Glue", "Sawing"]
+    publish_draft(ann)
+    expect cy.statuses().last() == :credited and cy.progress().minutes_left == 10
+
+    tab = begin_lesson(ann, "Nails")
+    enter(tab, lesson_field, `2" nails, 3" nails`)
+    tab.click("Add to draft")
+    expect ann.lesson("Nails").skills == [`2" nails`, `3" nails`]
+  })
+}
+
+test "an inch mark doesn't join the parts of a skill" with test_tabs {
+  play(() => {
+    (ann, _) = woodwork_under_way()
+    tab = open_draft(ann, ["Change Finish", "Split its skill…"])
+    enter(tab, "Its parts", `By hand, 5" disc, Belt`)
+    tab.click("Split")
+    expect ann.lesson("Finish").skills == ["By hand", `5" disc`, "Belt"]
+  })
+}
+
+fn add_with_skill(author: Author, title: Title, skill: Skill) {
+  details = LessonDetails { title, minutes: 5, skills: [skill] }
+  author.client.send(Server.drafting.add_lesson(author.course_id, details))
+}
+
+test "double quotes around a whole name keep its commas, and aren't part of it" with test_tabs {
+  play(() => {
+    (ann, _) = first_aid_under_way()
+    add_with_skill(ann, "Checking", "Look, listen")
+    tab = begin_lesson(ann, "Review")
+    for text in [`"Look, listen", Cooling`, `"Stop" signal`] { enter(tab, lesson_field, text) }
+    tab.click("Add to draft")
+    expect ann.lesson("Review").skills == ["Look, listen", "Cooling", `"Stop" signal`]
+  })
+}
+
+test "a name that was saved with its quote marks keeps them, and can be picked" with test_tabs {
+  set_time_limit(120s)
+  play(() => {
+    (ann, _) = first_aid_under_way()
+    marked: Skill = `"Look, listen"`
+    add_with_skill(ann, "Checking", marked)
+    var tab = open_draft(ann, ["Change Checking", "Edit…", marked])
+    tab.type("Minutes", "15")
+    tab.click("Save")
+    expect ann.lesson("Checking").minutes == 15 and ann.lesson("Checking").skills == [marked]
+
+    tab = begin_lesson(ann, "Review")
+    tab.type(lesson_field, each("look", `"Look, l`, marked))
+    tab.click(css("[role=option]", text: marked))
+    tab.click("Add to draft")
+    expect ann.lesson("Review").skills == [marked]
   })
 }
 
