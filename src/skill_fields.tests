@@ -258,18 +258,20 @@ test "a name that was saved with its quote marks keeps them, and can be picked" 
 // Whatever she does in a field, the form has to save the names that she typed or picked and didn't
 // take back, in that order, and no others.
 
-// "Tea" is a part of "Steaming", and only the last two are new to the course.
-table Name | text: Str {
-  tea      | "Tea"
-  steaming | "Steaming"
-  brewing  | "Brewing"
-  steam    | "Steam"
-  mint_tea | "Mint tea"
+// `typed` is how she gives the name in a list.
+table Name | text: Str       | typed: Str {
+  tea      | "Tea"           | "Tea"
+  steaming | "Steaming"      | `"Steaming"`
+  inch     | `2" pot`        | `2" pot`
+  steam    | "Steam"         | "Steam"
+  serving  | "Pour, serve"   | `"Pour, serve"`
+  signal   | `"Stop" signal` | `"Stop" signal`
 }
 
+// This teaches the first three names, and "Tea" is a part of "Steaming".
 fn tea_course() -> Author {
   ann = start_course("ann")
-  ann.add("Drinks", 20, "Tea,Steaming,Brewing")
+  ann.add("Drinks", 20, `Tea,Steaming,2" pot`)
   ann.add("Milk", 10, "Steaming")
   ann
 }
@@ -287,6 +289,7 @@ table Ending      | keys: Str {
 // A u8 chooses among the suggestions, or among the names so far.
 type Step =
   | write(Name, Ending)
+  | write_two(Name, Name)
   | paste(Name, Name)
   | click_and_enter
   | arrow_to(u8)
@@ -323,12 +326,16 @@ fn Typist.one_meant(self, choice: u8) -> Int? {
 fn Typist.take_step(edit self, step: Step) {
   match step {
     :write(name, ending) => {
-      @write(name.text, ending)
+      @write(name.typed, ending)
       @mean(name.text)
+    }
+    :write_two(first, second) => {
+      @write("{first.typed}, {second.typed}", :enter)
+      for name in [first, second] { @mean(name.text) }
     }
     :paste(first, second) => {
       @tab.click(@field)
-      @tab.paste(@field, "{first.text}\n{second.text},")
+      @tab.paste(@field, "{first.typed}\n{second.typed},")
       for name in [first, second] { @mean(name.text) }
     }
     :click_and_enter => {
@@ -361,37 +368,65 @@ fn Typist.take_step(edit self, step: Step) {
     :correct(choice, name) | :correct_until_reload(choice, name) => {
       at = @one_meant(choice) else return
       @tab.click(@meant[at])
-      @tab.type(@field, name.text)
+      @tab.type(@field, name.typed)
       if step is :correct(_, _) { @tab.press("enter") } else { @come_back(:reload) }
       @meant[at] = name.text
       @meant = Set.of(@meant).into_list()
     }
     :write_until(name, interruption) => {
-      @tab.type(@field, name.text)
+      @tab.type(@field, name.typed)
       @come_back(interruption)
       @mean(name.text)
     }
   }
 }
 
-test "a lesson's form saves just the skills that she gave" (is_new: Bool, steps: Steps)
-    with test_tabs {
+fn expect_lesson_as_meant(is_new: Bool, steps: Steps) {
+  ann = tea_course()
+  opening: List<Text> = if is_new { ["Add lesson"] } else { ["Change Milk", "Edit…"] }
+  tab = open_draft(ann, opening)
+  tab.type("Title", "Herbs")
+  tab.type("Minutes", "5")
+  meant: List<Text> = if is_new { [] } else { ["Steaming"] }
+  var typist = Typist { tab, opening, field: lesson_field, meant }
+  for step in steps { typist.take_step(step) }
+  tab.focus("Title")
+  tab.click(if is_new { "Add to draft" } else { "Save" })
+  if typist.meant.is_empty() {
+    expect tab.is_visible("List from 1 to 30 skills.") and not ann.titles().has("Herbs")
+  } else {
+    expect ann.lesson("Herbs").skills == typist.meant
+  }
+}
+
+// Only a lesson's form is kept through an interruption.
+fn expect_split_as_meant(steps: Steps) {
+  ann = start_course("ann")
+  ann.add("Drinks", 20, "Brewing")
+  tab = open_draft(ann, ["Change Drinks", "Split its skill…"])
+  var typist = Typist { tab, opening: [], field: "Its parts", meant: [] }
+  for step in steps {
+    if step is not (:write_until(_, _) | :correct_until_reload(_, _)) { typist.take_step(step) }
+  }
+
+  tab.focus("Split")
+  tab.click("Split")
+  if typist.meant.size < 2 {
+    expect tab.is_visible("List from 2 to 10 skills.")
+      and ann.lesson("Drinks").skills == ["Brewing"]
+  } else {
+    expect ann.lesson("Drinks").skills == typist.meant
+  }
+}
+
+type Form = new_lesson | saved_lesson | split
+
+test "a form saves just the skills that she gave" (form: Form, steps: Steps) with test_tabs {
   set_time_limit(5m)
   play(() => {
-    ann = tea_course()
-    opening: List<Text> = if is_new { ["Add lesson"] } else { ["Change Milk", "Edit…"] }
-    tab = open_draft(ann, opening)
-    tab.type("Title", "Herbs")
-    tab.type("Minutes", "5")
-    meant: List<Text> = if is_new { [] } else { ["Steaming"] }
-    var typist = Typist { tab, opening, field: lesson_field, meant }
-    for step in steps { typist.take_step(step) }
-    tab.focus("Title")
-    tab.click(if is_new { "Add to draft" } else { "Save" })
-    if typist.meant.is_empty() {
-      expect tab.is_visible("List from 1 to 30 skills.") and not ann.titles().has("Herbs")
-    } else {
-      expect ann.lesson("Herbs").skills == typist.meant
+    match form {
+      :new_lesson | :saved_lesson => expect_lesson_as_meant(form is :new_lesson, steps)
+      :split => expect_split_as_meant(steps)
     }
   })
 }
