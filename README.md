@@ -14,6 +14,15 @@ To try it, create an account with the code that's printed, and start a course un
 
 A skill is known by its name. Capitals are ignored, so "CO" is "Co", and any run of white space counts as one space. Renaming, splitting or combining skills carries their credit to the new names once that's published. Retyping a name in a lesson doesn't.
 
+A lesson's skills and the parts of a split are lists of names, and one rule reads both, whether they're typed or pasted. A comma, a semicolon, a tab or a line break ends a name. Straight double quotes around a whole name keep those in it, and aren't part of it. Any other quote mark is an ordinary character. Names that are already saved stay as they are.
+
+| Typed | The names |
+|-|-|
+| `"Look, listen", Cooling` | `Look, listen` and `Cooling` |
+| `2" nails, 3" nails` | `2" nails` and `3" nails` |
+| `"Stop" signal, Say "go"` | `"Stop" signal` and `Say "go"` |
+| `"2" nails, long"` | `2" nails, long` |
+
 Anyone can join, with a code that's mailed to them, unless share/joining.stet says otherwise. Staff can invite members and disable them. Admins give roles, and can demote or disable each other. Disabling someone, or lowering their role, withdraws every unaccepted invitation that they were the last to send, as "Delete" does. People who have accepted keep their accounts and roles. **Invitations from before this release stay,** since their senders weren't recorded, so look for those on the People screen, and delete them or send them again.
 
 NOTES.md has the rules, and an open question. REVIEWS.md has what reviewers found.
@@ -108,7 +117,7 @@ Start with src/coverage.stet, src/credit.stet and src/standing.stet. Neither a c
 - site/ is the page, which starts in site/src/app.stet, and share/ has what both sides need.
 - package.stet limits what the server and the page can access.
 
-The page uses Stet's look, data tables, sortable list, dialogs, menus, tabs, toasts, tooltips, MultiSelect and SearchableSelect. A lesson's form leaves out MultiSelect, since Enter there takes a suggestion when nothing is typed. site/src/skills_field.stet has its look and keys, on the combobox's own list. The page leaves out extra/diff_view, which compares words, since editions are compared by their skills. It leaves out extra/panes, since the two paths that are compared have to stack on a phone, and don't need resizing.
+The page uses Stet's look, data tables, sortable list, dialogs, menus, tabs, toasts, tooltips, MultiSelect and SearchableSelect. Lists of new names leave out MultiSelect, since Enter there takes a suggestion when nothing is typed, it keeps half-typed text from the form, and it has its own rule for quote marks. site/src/skills_field.stet has its look and keys, on the combobox's own list. The page leaves out extra/diff_view, which compares words, since editions are compared by their skills. It leaves out extra/panes, since the two paths that are compared have to stack on a phone, and don't need resizing.
 
 ## Putting it online
 Stet's pages are experimental, and `stet doc KNOWN.pages` lists their known bugs.

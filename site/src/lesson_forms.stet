@@ -62,6 +62,8 @@ view TaughtSkills(edit skills: Draft<Skills>, known: [Skill]) {
     form-part={edit @skills}
     names={@skills.map(skill => Text(skill.text()))}
     known={known}
+    no_options="Press Enter to add this as a new skill"
+    already_chosen="This lesson has that skill"
     on.change={
       @skills.clear()
       for name in value { editing.enter(edit @skills.add(), name) }

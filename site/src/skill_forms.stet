@@ -1,9 +1,11 @@
 // The dialogs that rename, split and combine the skills that the draft teaches.
+import json
 import text_search
 import widgets/combobox { MultiSelect, Option, SearchableSelect }
 import ../../share/syllabus { Skill }
 import ../../src/drafting
 import ./layout { Field, FormButtons, FormDialog }
+import ./skills_field { SkillsField }
 
 pub view RenameSkillDialog(course_id: Text, taught: [Skill], on.close) {
   <FormDialog title="Rename a skill" on.close={on.close()}>
@@ -25,7 +27,7 @@ pub view RenameSkillDialog(course_id: Text, taught: [Skill], on.close) {
 }
 
 pub view SplitSkillDialog(course_id: Text, taught: [Skill], initial: Skill? = none, on.close) {
-  var parts = List<Option>()
+  var parts = List<Text>()
 
   <FormDialog title="Split a skill" on.close={on.close()}>
     // allow(unchecked-edit): it's refused if an old name has been replaced in the meantime.
@@ -39,20 +41,19 @@ pub view SplitSkillDialog(course_id: Text, taught: [Skill], initial: Skill? = no
         "Every lesson that teaches it gets all of its parts. Whoever has covered it has covered each one."
       </p>
       <SkillField taught={taught} initial={initial}/>
-      <div class="skills-field">
-        <label for="parts">"Its parts"</label>
-        <MultiSelect
-          id="parts"
-          name="parts"
-          autofocus={initial is not none}
-          allows_custom={true}
-          no_options="Press Enter to add this part"
-          chosen={@parts}
-          options={[]}
-          on.change={@parts = value}
-        />
-        <small class="muted">"Type 2 to 10 new names."</small>
-      </div>
+      <SkillsField
+        id="parts"
+        label="Its parts"
+        name="parts"
+        form-json
+        form-value={json.encode(@parts)}
+        autofocus={initial is not none}
+        names={@parts}
+        no_options="Press Enter to add this part"
+        on.change={@parts = value}
+      >
+        "Type 2 to 10 new names."
+      </SkillsField>
       <FormButtons accept="Split" on.cancel={on.close()}/>
     </form>
   </FormDialog>

@@ -4,7 +4,7 @@ import text_search
 import widgets/combobox { Listbox }
 import widgets/list_keys
 import ../../share/syllabus { Skill }
-import ./name_lists { ended_names, is_separator, names_in }
+import ./name_lists { as_typed, ended_names, is_in_quotes, is_separator, names_in }
 
 // What's in the field. If `corrected` is one of the chosen names, the text stands in its place.
 data Entry { chosen: List<Text>, text: Text = "", corrected: Text? = none }
@@ -13,7 +13,7 @@ fn Entry.chips(self) -> List<Text> { @chosen.filter(name => name != @corrected) 
 
 // A name that's put back in the field stays whole until she changes it.
 fn Entry.typed(self) -> List<Text> {
-  if @corrected is some(name) and @text == name { [name] } else { names_in(@text) }
+  if @corrected is some(name) and @text == as_typed(name) { [name] } else { names_in(@text) }
 }
 
 // Gives all of the field's names, with these in place of its text.
@@ -32,7 +32,9 @@ pub view SkillsField(
   id: HtmlName,
   label: Str,
   names: [Text],
-  known: [Skill],
+  known: [Skill] = [],
+  no_options: Str,
+  already_chosen: Str = "You've listed that one",
   on.change: List<Text>,
   children: view(),
   ...input,
@@ -45,6 +47,13 @@ pub view SkillsField(
   live text = @entry.text
   live chips = @entry.chips()
   live typed = @entry.typed()
+  live advice = if @typed.is_empty() {
+    ""
+  } else if without(@typed, @chips).is_empty() {
+    already_chosen
+  } else {
+    no_options
+  }
 
   // Enter takes the active option, so none starts out active unless it's what she typed.
   live list = combobox.choices(
@@ -79,9 +88,9 @@ pub view SkillsField(
 
   // An input would turn the line breaks into spaces.
   fn paste(event: TextEvent) {
-    if not event.text.chars.any(is_separator) { return }
-    event.prevent_default()
     (from, to) = event.selection else (@text.size, @text.size)
+    if not event.text.chars.any(is_separator) or is_in_quotes(@text[..from]) { return }
+    event.prevent_default()
     change(Entry { chosen: @entry.names_with(names_in(@text[..from] + event.text + @text[to..])) })
     @list.start_over()
   }
@@ -99,7 +108,7 @@ pub view SkillsField(
   }
 
   fn correct(name: Str) {
-    change(Entry { chosen: @entry.names(), text: name, corrected: name })
+    change(Entry { chosen: @entry.names(), text: as_typed(name), corrected: name })
     @list.close()
     Window.focus(id)
   }
@@ -177,7 +186,7 @@ pub view SkillsField(
         on.blur={leave()}
         ...
       />
-      <Listbox list={@list} no_options={advice(@entry)}>
+      <Listbox list={@list} no_options={@advice}>
         view row(option) { {option.join(", ")} }
       </Listbox>
     </div>
@@ -190,18 +199,12 @@ pub view SkillsField(
 fn options_for(entry: Entry, known: [Skill]) -> List<List<Text>> {
   (chips, typed) = (entry.chips(), entry.typed())
   if typed is [name] and chips.has(name) { return [] }
-  search = typed.join(", ")
+  written = typed.join(", ")
+  search = written.strip_prefix(`"`) else written  // She may be about to close the quotes.
   similar = known.filter(skill => text_search.contains(skill, search) and not chips.has(skill))
   options: List<List<Text>> = similar.map(skill => [Text(skill)])
   if typed.is_empty() or options.is_empty() { return options }
   [copy typed] + options.filter(option => option != typed)
-}
-
-fn advice(entry: Entry) -> Text {
-  typed = entry.typed()
-  if typed.is_empty() { return "" }
-  if without(typed, entry.chips()).is_empty() { return "This lesson has that skill" }
-  "Press Enter to add this as a new skill"
 }
 
 fn without(names: [Text], unwanted: [Text]) -> List<Text> {
