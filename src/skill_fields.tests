@@ -1,7 +1,7 @@
 // The fields in which an author types or picks a list of skills.
 import test_tabs { BrowserTab, css }
 import server/scenarios { wait }
-import ../share/syllabus { Skill, Title }
+import ../share/syllabus { Lesson, Skill, Title }
 import ./cohort
 import ./drafting { Author, LessonDetails, start_course }
 import ./learning { Learner, enrolled }
@@ -251,6 +251,42 @@ test "a name that was saved with its quote marks keeps them, and can be picked" 
     tab.click(css("[role=option]", text: marked))
     tab.click("Add to draft")
     expect ann.lesson("Review").skills == [marked]
+  })
+}
+
+const combine_field = "Skills to combine"
+
+test "a skill that's typed in full and left is combined too, and a part of one is refused"
+    with test_tabs {
+  set_time_limit(120s)
+  play(() => {
+    (ann, _) = first_aid_under_way()
+    breathing = ann.lesson("Breathing")
+    ann.update(Lesson { ..breathing, skills: breathing.skills + ["Chin lift"] })
+    before = ann.outline()
+    tab = open_draft(ann, ["Change skills", "Combine skills…"])
+    for name in ["Head tilt", "Chin lift"] { enter(tab, combine_field, name) }
+    if each(false, true) {
+      tab.type(combine_field, "Rescue")
+      tab.type("New name", "Ventilation")
+      tab.click("Combine")
+      expect tab.has_text(css("dialog"), "The draft doesn't teach “Rescue”.")
+      expect ann.outline() == before
+    }
+
+    tab.type(combine_field, "Rescue breaths")
+    tab.press("tab")
+    tab.type("New name", "Ventilation")
+    tab.click("Combine")
+    expect ann.lesson("Breathing").skills == ["Ventilation"]
+  })
+}
+
+test "entering a skill twice doesn't choose a longer one to combine" with test_tabs {
+  play(() => {
+    tab = open_draft(tea_course(), ["Change skills", "Combine skills…"])
+    for _ in 0..2 { enter(tab, combine_field, "Tea") }
+    expect tab.texts(css(".chip")) == ["Tea ×"]
   })
 }
 
