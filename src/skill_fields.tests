@@ -466,3 +466,46 @@ test "a form saves just the skills that she gave" (form: Form, steps: Steps) wit
     }
   })
 }
+
+// What she types in "Combine skills", and the skill of the draft that it names, if any.
+table Attempt | typed: Str    | skill: Str? {
+  tea         | "Tea"         | "Tea"
+  steaming    | "Steaming"    | "Steaming"
+  untidy      | " iced  TEA"  | "Iced tea"
+  comma       | "Pour, serve" | "Pour, serve"
+  marked      | `"Mint"`      | `"Mint"`
+  part        | "Steam"       | none
+  blank       | " "           | none
+}
+
+type Attempts = List<(Attempt, Bool)> where it.size <= 5
+
+// The Bool says whether she presses Enter or leaves the field. Each attempt replaces the text that
+// the last one left.
+test "a combine takes just the skills that she typed, or says why not" (attempts: Attempts)
+    with test_tabs {
+  set_time_limit(5m)
+  play(() => {
+    ann = start_course("ann")
+    taught: List<Skill> = ["Iced tea", "Steaming", "Tea", "Pour, serve", `"Mint"`]
+    details = LessonDetails { title: "Drinks", minutes: 5, skills: taught }
+    ann.client.send(Server.drafting.add_lesson(ann.course_id, details))
+    tab = open_draft(ann, ["Change skills", "Combine skills…"])
+    for (attempt, presses_enter) in attempts {
+      tab.type(combine_field, attempt.typed)
+      tab.press(if presses_enter { "enter" } else { "tab" })
+    }
+
+    tab.type("New name", "Service")
+    tab.click("Combine")
+    meant = taught.filter(skill => attempts.any(it => it.0.skill == skill))
+    if attempts.last() is some((:part, _)) or meant.size < 2 {
+      expect tab.is_visible("List from 2 to 10 skills.")
+        or tab.is_visible("The draft doesn't teach “Steam”.")
+      expect ann.lesson("Drinks").skills == taught
+    } else {
+      expect ann.lesson("Drinks").skills.filter(skill => skill != "Service")
+        == taught.filter(skill => not meant.has(skill))
+    }
+  })
+}
