@@ -58,6 +58,7 @@ Who may see what:
 - Its skills are what they've become by the changes of later editions and of the draft. The new names stand where the first old one stood, and each is listed once. It's refused if it would end up with over 30, however many it had along the way, or if it taught only some of the skills of a combine.
 - A skill isn't shown as new if it comes only from published ones. A changed skill is dropped only if the draft doesn't teach all that it became, and is then named as it is in the current edition. The map joins a lesson to those that teach anything that its skills became.
 - In a field for skills, Enter adds the name that was typed, or a suggestion that she has moved to, and nothing else. It sends the form only if the field's text is empty and its list has closed.
+- "Skills to combine" takes one name at a time, whole, with any commas or quote marks. Enter doesn't complete a part of a name. That stays as text, and has the form refused until it's finished or erased.
 - A click on a name in a lesson's skills or a split's parts, or Backspace, puts it back to be corrected, in quotes if it needs them. Erasing it removes it, and Escape undoes the correction.
 - A quote mark that begins a name is closed by the next one, other than an inch mark or a pair inside it. Until then commas don't end the name, and if it's never closed it's an ordinary character.
 - A half-written lesson stays on the device until it's saved or canceled, or its author's session ends. A skill that she was typing comes back as one of its skills. Escape keeps the lesson, though it cancels any other form.

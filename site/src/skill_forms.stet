@@ -1,7 +1,7 @@
 // The dialogs that rename, split and combine the skills that the draft teaches.
 import json
 import text_search
-import widgets/combobox { MultiSelect, Option, SearchableSelect }
+import widgets/combobox { Option, SearchableSelect }
 import ../../share/syllabus { Skill }
 import ../../src/drafting
 import ./layout { Field, FormButtons, FormDialog }
@@ -19,7 +19,7 @@ pub view RenameSkillDialog(course_id: Text, taught: [Skill], on.close) {
       <p class="muted">
         "Every lesson that teaches it gets the new name. Whoever has covered it keeps their credit."
       </p>
-      <SkillField taught={taught}/>
+      <OneSkillField taught={taught}/>
       <Field label="New name" name="name" required autocomplete="off"/>
       <FormButtons accept="Rename" on.cancel={on.close()}/>
     </form>
@@ -40,7 +40,7 @@ pub view SplitSkillDialog(course_id: Text, taught: [Skill], initial: Skill? = no
       <p class="muted">
         "Every lesson that teaches it gets all of its parts. Whoever has covered it has covered each one."
       </p>
-      <SkillField taught={taught} initial={initial}/>
+      <OneSkillField taught={taught} initial={initial}/>
       <SkillsField
         id="parts"
         label="Its parts"
@@ -60,8 +60,7 @@ pub view SplitSkillDialog(course_id: Text, taught: [Skill], initial: Skill? = no
 }
 
 pub view CombineSkillsDialog(course_id: Text, taught: [Skill], on.close) {
-  var parts = List<Option>()
-  var search = ""
+  var parts = List<Text>()
 
   <FormDialog title="Combine skills" on.close={on.close()}>
     // allow(unchecked-edit): it's refused if an old name has been replaced in the meantime.
@@ -74,27 +73,28 @@ pub view CombineSkillsDialog(course_id: Text, taught: [Skill], on.close) {
       <p class="muted">
         "Only someone who has covered them all has covered the new skill. Each lesson has to teach all of them or none."
       </p>
-      <div class="skills-field">
-        <label for="parts">"Skills to combine"</label>
-        <MultiSelect
-          id="parts"
-          name="parts"
-          autofocus
-          no_options="The draft has no such skill"
-          chosen={@parts}
-          options={matching(taught, @search)}
-          on.search={@search = value}
-          on.change={@parts = value}
-        />
-        <small class="muted">"Choose 2 to 10."</small>
-      </div>
+      <SkillsField
+        id="parts"
+        label="Skills to combine"
+        name="parts"
+        form-json
+        form-value={json.encode(@parts)}
+        autofocus
+        names={@parts}
+        known={taught}
+        only_known={true}
+        no_options="The draft has no such skill"
+        on.change={@parts = value}
+      >
+        "Choose 2 to 10."
+      </SkillsField>
       <Field label="New name" name="name" required autocomplete="off"/>
       <FormButtons accept="Combine" on.cancel={on.close()}/>
     </form>
   </FormDialog>
 }
 
-view SkillField(taught: [Skill], initial: Skill? = none) {
+view OneSkillField(taught: [Skill], initial: Skill? = none) {
   var search = ""
 
   <div class="skills-field">
@@ -112,7 +112,7 @@ view SkillField(taught: [Skill], initial: Skill? = none) {
   </div>
 }
 
-// Enter may pick the first, so a skill that was typed in full comes before longer ones.
+// A skill that was typed in full comes before longer ones.
 fn matching(taught: [Skill], typed: Str) -> List<Option> {
   name = typed.trim()
   similar = taught.filter(skill => text_search.contains(skill, name))

@@ -1,20 +1,17 @@
 // A field for a list of skills, which shows each as a chip. README.md says why it isn't a
 // MultiSelect.
 import text_search
+import unicode
 import widgets/combobox { Listbox }
 import widgets/list_keys
 import ../../share/syllabus { Skill }
 import ./name_lists { as_typed, ended_names, is_in_quotes, is_separator, names_in }
 
-// What's in the field. If `corrected` is one of the chosen names, the text stands in its place.
-data Entry { chosen: List<Text>, text: Text = "", corrected: Text? = none }
+// What's in the field. `typed` has the names in its text. If `corrected` is one of the chosen names,
+// they stand in its place.
+data Entry { chosen: List<Text>, text: Text = "", typed: List<Text> = [], corrected: Text? = none }
 
 fn Entry.chips(self) -> List<Text> { @chosen.filter(name => name != @corrected) }
-
-// A name that's put back in the field stays whole until she changes it.
-fn Entry.typed(self) -> List<Text> {
-  if @corrected is some(name) and @text == as_typed(name) { [name] } else { names_in(@text) }
-}
 
 // Gives all of the field's names, with these in place of its text.
 fn Entry.names_with(self, names: [Text]) -> List<Text> {
@@ -22,17 +19,20 @@ fn Entry.names_with(self, names: [Text]) -> List<Text> {
   once_each(@chosen[..at] + names + @chosen[at + 1..])
 }
 
-fn Entry.names(self) -> List<Text> { @names_with(@typed()) }
+fn Entry.names(self) -> List<Text> { @names_with(@typed) }
 
 fn once_each(names: [Text]) -> List<Text> { Set.of(names).into_list() }
 
 // `names` and `on.change` include a name that's still being typed, so the form always has all that
 // the field shows. `known` has the skills to suggest, and `children` is a hint.
+//
+// With `only_known`, the text is one name, which stays as text unless it's one of those skills.
 pub view SkillsField(
   id: HtmlName,
   label: Str,
   names: [Text],
   known: [Skill] = [],
+  only_known: Bool = false,
   no_options: Str,
   already_chosen: Str = "You've listed that one",
   on.change: List<Text>,
@@ -46,7 +46,8 @@ pub view SkillsField(
   live entry = if @last_entry.names() == names { @last_entry } else { Entry { chosen: names } }
   live text = @entry.text
   live chips = @entry.chips()
-  live typed = @entry.typed()
+  live typed = @entry.typed
+  live options = options_for(@entry, known, only_known)
   live advice = if @typed.is_empty() {
     ""
   } else if without(@typed, @chips).is_empty() {
@@ -57,8 +58,8 @@ pub view SkillsField(
 
   // Enter takes the active option, so none starts out active unless it's what she typed.
   live list = combobox.choices(
-    options_for(@entry, known),
-    mode: if @typed.is_empty() { :suggest } else { :auto_highlight },
+    @options,
+    mode: if @options.first() == @typed { :auto_highlight } else { :suggest },
     on.pick: enter(value),
   )
 
@@ -71,16 +72,19 @@ pub view SkillsField(
   }
 
   fn enter(entered: [Text]) {
+    if only_known and not entered.all(name => known.any(skill => skill == name)) { return }
     change(Entry { chosen: @entry.names_with(entered) })
     @list.close()
   }
 
   fn write(text: Str) {
     (ended, rest) = ended_names(text)
-    if rest == text {
-      change(Entry { ..@entry, text })
+    if only_known {
+      change(Entry { ..@entry, text, typed: one_name(text, known) })
+    } else if rest == text {
+      change(Entry { ..@entry, text, typed: names_in(text) })
     } else {
-      change(Entry { chosen: @entry.names_with(ended), text: rest })
+      change(Entry { chosen: @entry.names_with(ended), text: rest, typed: names_in(rest) })
     }
 
     @list.start_over()
@@ -89,7 +93,10 @@ pub view SkillsField(
   // An input would turn the line breaks into spaces.
   fn paste(event: TextEvent) {
     (from, to) = event.selection else (@text.size, @text.size)
-    if not event.text.chars.any(is_separator) or is_in_quotes(@text[..from]) { return }
+    if only_known or not event.text.chars.any(is_separator) or is_in_quotes(@text[..from]) {
+      return
+    }
+
     event.prevent_default()
     change(Entry { chosen: @entry.names_with(names_in(@text[..from] + event.text + @text[to..])) })
     @list.start_over()
@@ -108,7 +115,7 @@ pub view SkillsField(
   }
 
   fn correct(name: Str) {
-    change(Entry { chosen: @entry.names(), text: as_typed(name), corrected: name })
+    change(Entry { chosen: @entry.names(), text: as_typed(name), typed: [name], corrected: name })
     @list.close()
     Window.focus(id)
   }
@@ -116,6 +123,10 @@ pub view SkillsField(
   fn remove(name: Str) {
     change(Entry { ..@entry, chosen: without(@entry.chosen, [name]) })
     Window.focus(id)
+  }
+
+  fn back_over(name: Str) {
+    if only_known { remove(name) } else { correct(name) }
   }
 
   // The input comes after the last chip.
@@ -132,9 +143,12 @@ pub view SkillsField(
     if @list.press(event) { return }
     is_idle = @text.is_empty() and @entry.corrected is none
     match event.key {
-      "Enter" if was_open or not is_idle => enter(@typed)
+      "Enter" if was_open or not is_idle => {
+        @list.open()  // If the text has to stay, the list says why.
+        enter(@typed)
+      }
       "Escape" if @entry.corrected is not none => change(Entry { chosen: @entry.chosen })
-      "Backspace" if is_idle and not event.repeat => correct(@chips.last() else return)
+      "Backspace" if is_idle and not event.repeat => back_over(@chips.last() else return)
       "ArrowLeft" if @text.is_empty() => move_from(@chips.size, event)
       else => return
     }
@@ -150,7 +164,7 @@ pub view SkillsField(
           class="chip"
           on.keydown={
             match event.key {
-              "Backspace" => correct(name)
+              "Backspace" => back_over(name)
               "Delete" => remove(name)
               else => return move_from(position, event)
             }
@@ -158,7 +172,11 @@ pub view SkillsField(
             event.prevent_default()
           }
         >
-          <button type="button" tabindex="-1" on.click={correct(name)}>{name}</button>
+          if only_known {
+            <span>{name}</span>
+          } else {
+            <button type="button" tabindex="-1" on.click={correct(name)}>{name}</button>
+          }
           <button
             type="button"
             class="chip-remove"
@@ -196,15 +214,28 @@ pub view SkillsField(
 }
 
 // Each option is the names that it adds. What she typed comes first, so "Tea" doesn't add Steaming.
-fn options_for(entry: Entry, known: [Skill]) -> List<List<Text>> {
-  (chips, typed) = (entry.chips(), entry.typed())
+fn options_for(entry: Entry, known: [Skill], only_known: Bool) -> List<List<Text>> {
+  (chips, typed) = (entry.chips(), entry.typed)
   if typed is [name] and chips.has(name) { return [] }
   written = typed.join(", ")
   search = written.strip_prefix(`"`) else written  // She may be about to close the quotes.
   similar = known.filter(skill => text_search.contains(skill, search) and not chips.has(skill))
   options: List<List<Text>> = similar.map(skill => [Text(skill)])
-  if typed.is_empty() or options.is_empty() { return options }
+  if typed.is_empty() or options.is_empty() or (only_known and not options.has(typed)) {
+    return options
+  }
+
   [copy typed] + options.filter(option => option != typed)
+}
+
+// Takes the text whole, and spells it as the known skill that differs least in capitals and spaces.
+fn one_name(text: Str, known: [Skill]) -> List<Text> {
+  name = unicode.trim(text)
+  if name.is_empty() { return [] }
+  spaced = unicode.words(name).join(" ")
+  alike = known.filter(skill => text_search.equals_no_case(unicode.words(skill).join(" "), spaced))
+  closest = alike.min_by(skill => (skill != name, not text_search.equals_no_case(skill, name)))
+  [closest.map(skill => Text(skill)) else Text(name)]
 }
 
 fn without(names: [Text], unwanted: [Text]) -> List<Text> {
