@@ -90,7 +90,7 @@ A change that breaks one of these saves nothing.
 - The lessons of a draft or an edition have different ids. A proof can't tell that a new id is really new.
 - Editions count up from 1, and each course and piece of work matches its key. These, and an edition's ids, are also checked at a start on rows that another build saved. It's proved that rows which pass are as the proofs above assume.
 - No change but a discard raises an account's total size and leaves it over the limit.
-- Only staff can set someone else's name. Only they can invite, and only in their own name.
+- Only staff can set someone else's name. An invitation's sender is recorded only for staff, by their own request.
 
 ## What's only tested
 - That no reply gives away a learner's progress, or tells an author of someone who has left. Also that no list of courses gives away an unpublished one, and no mutation's reply gives away that or a draft. How long a reply takes isn't tested.
@@ -104,6 +104,7 @@ A change that breaks one of these saves nothing.
 - Size. The scripts in test/ fill an account to the default limits. With the size limit raised, they ask every query about 64 editions of the largest allowed course, and check that graduates and old editions don't slow them down. The preview, which is the only way to publish, takes about 1.4 ms for each learner in a course with 6,000 skills. They also give the largest course an edition with 200 of the largest changes. Each change that a course has ever had adds up to about 2 µs for each learner. Bringing a lesson back through 3,600 of the largest took 24 ms.
 - That 100,000 courses by one account break nobody else's screens. That takes a few minutes, so run slow/many_courses.py by hand, from an empty folder, with PROGRAM, PORT and URL set as `stet doc TESTS.scripts` says. slow/largest_path.py is run the same way, and checks the sizes above at which a path fails.
 - That disabling or demoting someone withdraws just their unaccepted invitations. src/invitation_histories.tests compares drawn histories with a plain model. Withdrawing 100,000 took 4 seconds, and 200,000 was too many for one save.
+- That a form saves just the skills that were typed or picked. src/skill_fields.tests draws what an author does in each field, with reloads and Escape, and site/src/name_lists.tests has the rule for quote marks.
 - Accounts, and everything that the page shows.
 
 src/histories.tests also plays drawn histories of ticking, unticking, leaving, revising, changing skills, bringing lessons back, publishing and restarting on the whole server, and compares each person's figures and paths with a plain model's. src/quota_histories.tests does the same for the limits.

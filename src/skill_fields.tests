@@ -499,9 +499,15 @@ test "a combine takes just the skills that she typed, or says why not" (attempts
     tab.type("New name", "Service")
     tab.click("Combine")
     meant = taught.filter(skill => attempts.any(it => it.0.skill == skill))
-    if attempts.last() is some((:part, _)) or meant.size < 2 {
-      expect tab.is_visible("List from 2 to 10 skills.")
-        or tab.is_visible("The draft doesn't teach “Steam”.")
+    is_unfinished = attempts.last() is some((:part, _))
+    if is_unfinished or meant.size < 2 {
+      expect tab.is_visible(
+        if is_unfinished and not meant.is_empty() {
+          "The draft doesn't teach “Steam”."
+        } else {
+          "List from 2 to 10 skills."
+        }
+      )
       expect ann.lesson("Drinks").skills == taught
     } else {
       expect ann.lesson("Drinks").skills.filter(skill => skill != "Service")

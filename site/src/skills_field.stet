@@ -7,8 +7,8 @@ import widgets/list_keys
 import ../../share/syllabus { Skill }
 import ./name_lists { as_typed, ended_names, is_in_quotes, is_separator, names_in }
 
-// What's in the field. `typed` has the names in its text. If `corrected` is one of the chosen names,
-// they stand in its place.
+// What's in the field. `typed` has the names in its text. If `corrected` is one of the chosen
+// names, they stand in its place.
 data Entry { chosen: List<Text>, text: Text = "", typed: List<Text> = [], corrected: Text? = none }
 
 fn Entry.chips(self) -> List<Text> { @chosen.filter(name => name != @corrected) }
