@@ -1,8 +1,5 @@
 # Notes
 
-## Open questions
-- **Should there be a limit on one person's unaccepted invitations?** There's none, and disabling or demoting someone withdraws them all in one save. That worked for 100,000, and was refused as too large for 200,000, with nothing changed. So someone on the staff who scripts that many can't be removed until enough have been deleted. A limit of a few thousand would rule that out.
-
 ## Rules that always hold
 Anyone who is signed in may write a course, and is its author. Anyone who is signed in may enroll in a published course, and is one of its learners. Staff and admins look after accounts, and have no more rights over a course than anyone else. A visitor sees only the sign-in form.
 

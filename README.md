@@ -25,7 +25,7 @@ A lesson's skills and the parts of a split are lists of names, and one rule read
 
 Anyone can join, with a code that's mailed to them, unless share/joining.stet says otherwise. Staff can invite members and disable them. Admins give roles, and can demote or disable each other. Disabling someone, or lowering their role, withdraws every unaccepted invitation that they were the last to send, as "Delete" does. People who have accepted keep their accounts and roles. **Invitations from before this release stay,** since their senders weren't recorded, so look for those on the People screen, and delete them or send them again.
 
-NOTES.md has the rules, and an open question. REVIEWS.md has what reviewers found.
+NOTES.md has the rules. REVIEWS.md has what reviewers found.
 
 ## Limits
 An account may have 100 courses, with a total size of 10,000,000. The settings MAX_COURSES and MAX_ACCOUNT_SIZE change those.
@@ -35,6 +35,8 @@ An account may have 100 courses, with a total size of 10,000,000. The settings M
 - A change is refused if it would raise either total and leave it over its limit. Discarding a draft never is.
 
 Nobody can take a published course down, not even staff. **Only joining by invitation limits the number of accounts,** so anyone who can join can get more room by joining again. Nor is there a limit on the rate of saving. The server keeps its reply to each save for a day, and those replies count toward no limit. So one account that saves its longest lesson over and over takes about 8 MB more memory a second, and if that fills the server, nobody can save until they expire. To require an invitation, set `anyone_may_join` to false in share/joining.stet.
+
+One person may send any number of invitations. Disabling or demoting someone works with 100,000 unaccepted ones, and is refused with 200,000 until some are deleted.
 
 **A learner's path is never cut short, and fails once it would take about 100 MB to send.** Each lesson on it names every part of a combined skill, and the finished lesson that earned it. That course's page then fails for that learner, with 507, though their figures and other courses still work. With the longest names and titles, it takes this many lessons that all teach parts of one combined skill:
 
