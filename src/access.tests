@@ -4,14 +4,17 @@ import server/access_test { Customer }
 import server/scenarios { Reply, TestClient, anonymous }
 import server/two_worlds
 import ../share/syllabus { CourseDetails }
-import ./account { joined, signed_in }
 import ./cohort
 import ./courses
-import ./drafting { Author, Outline, details_of }
-import ./learning { Learner, enrolled, every_lesson }
+import ./drafting { Outline }
+import ./helpers/accounts { invited, joined, signed_in }
+import ./helpers/authors { Author, details_of, publish_draft }
+import ./helpers/learners { Learner, enrolled }
+import ./helpers/sample_courses { every_lesson, running_course }
+import ./learning
 import ./main { play }
-import ./people { invited }
-import ./publishing { publish_draft, running_course }
+import ./people
+import ./publishing
 import ./revising { Split }
 
 // This fails if a user can see or change what's another's, or use what's only for staff. It finds

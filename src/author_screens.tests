@@ -1,9 +1,9 @@
 import test_tabs { css }
 import server/scenarios { wait }
-import ./drafting { Author, start_course }
-import ./learning { enrolled, every_lesson }
+import ./helpers/authors { Author, publish_draft, start_course }
+import ./helpers/learners { enrolled }
+import ./helpers/sample_courses { every_lesson, reorganize, running_course }
 import ./main { play }
-import ./publishing { publish_draft, reorganize, running_course }
 
 with scenarios
 

@@ -4,13 +4,14 @@ import tasks
 import test_tabs { BrowserTab, becomes_true, css }
 import server/scenarios { kill, start, wait }
 import ../share/syllabus { Lesson, Skill }
-import ./account { signed_in }
-import ./drafting { Author, LessonDetails, details_of, start_course }
-import ./learning { Learner, enrolled }
-import ./main { play }
-import ./publish_dialog { open_dialog, warning_in }
-import ./publishing { publish_draft }
 import ./cohort
+import ./drafting { LessonDetails }
+import ./helpers/accounts { signed_in }
+import ./helpers/authors { Author, details_of, publish_draft, start_course }
+import ./helpers/learners { Learner, enrolled }
+import ./helpers/screens { open_dialog, warning_in }
+import ./main { play }
+import ./publishing
 
 with scenarios
 

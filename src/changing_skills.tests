@@ -4,25 +4,19 @@ import tasks
 import test_tabs { BrowserTab, css }
 import server/scenarios { kill, start, wait }
 import ../share/syllabus { Lesson }
-import ./drafting { Author, details_of, start_course }
-import ./learning { Learner, enrolled }
+import ./cohort
+import ./drafting
+import ./helpers/authors { Author, details_of, publish_draft }
+import ./helpers/learners { Learner, enrolled }
+import ./helpers/sample_courses { misspelled_course }
+import ./helpers/screens { open_dialog, warning_in }
+import ./learning
 import ./main { play }
-import ./publish_dialog { open_dialog, warning_in }
-import ./publishing { publish_draft }
+import ./publishing
 import ./revising { Split }
 import ./standing { Finish }
-import ./cohort
 
 with scenarios
-
-pub fn misspelled_course() -> Author {
-  ann = start_course("ann", title: "First aid")
-  ann.add("CPR", 90, "Compresions")
-  ann.add("Airway", 30, "Head tilt")
-  ann.add("Breaths", 20, "Rescue breaths")
-  publish_draft(ann)
-  ann
-}
 
 data Class { ann: Author, a: Learner, b: Learner, c: Learner }
 

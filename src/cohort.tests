@@ -1,10 +1,11 @@
 import calls { Seen }
 import tasks
 import server/scenarios { kill, start }
-import ./drafting { Author }
-import ./learning { enrolled, every_lesson }
+import ./helpers/authors { Author, publish_draft }
+import ./helpers/learners { enrolled }
+import ./helpers/sample_courses { every_lesson, reorganize, running_course }
+import ./learning
 import ./main { play }
-import ./publishing { publish_draft, reorganize, running_course }
 
 with scenarios
 

@@ -1,8 +1,8 @@
 import test_tabs { css, open_tab }
 import server/scenarios { anonymous, wait }
 import ../share/syllabus { Lesson }
-import ./account { join_by_form, joined }
-import ./drafting { start_course }
+import ./helpers/accounts { join_by_form, joined }
+import ./helpers/authors { start_course }
 import ./main { play }
 
 test "an author starts a course, and only she has it in her list" with scenarios, test_tabs {

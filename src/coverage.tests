@@ -1,10 +1,6 @@
-import ./credit { Step, day, edition, finished, lesson, path }
+import ./credit { path }
+import ./helpers/values { change, day, edition, finished, lesson }
 import ./standing { Finish, finish }
-
-// Each side's skills are its words.
-pub fn change(from: Str, to: Str) -> SkillChange {
-  SkillChange { from: lesson("From", from).skills, to: lesson("To", to).skills }
-}
 
 // An edition with one lesson.
 fn changed(number: Int, changes: [SkillChange], skills: Str) -> Edition {

@@ -1,10 +1,10 @@
 import test_tabs { BrowserTab, css }
 import server/scenarios { wait }
 import ../share/syllabus { Skill }
-import ./drafting { Author, start_course }
-import ./learning { enrolled }
+import ./helpers/authors { Author, publish_draft, start_course }
+import ./helpers/learners { enrolled }
+import ./helpers/sample_courses { first_aid, reorganize, running_course }
 import ./main { play }
-import ./publishing { first_aid, publish_draft, reorganize, running_course }
 
 with scenarios
 

@@ -4,11 +4,13 @@ import calls { Edit, Seen }
 import server/scenarios { kill, start, wait }
 import ../share/syllabus { Lesson, Skill }
 import ./cohort { Forecast }
-import ./credit { FinishedLesson, Status, Step }
-import ./drafting { Author, Outline, details_of, start_course }
-import ./learning { Learner, enrolled }
+import ./credit { FinishedLesson, Step }
+import ./drafting { Outline }
+import ./helpers/authors { Author, details_of, publish_draft, start_course }
+import ./helpers/learners { Learner, enrolled }
+import ./learning
 import ./main { play }
-import ./publishing { publish_draft }
+import ./publishing
 import ./revising { Split }
 import ./standing { Progress }
 

@@ -2,9 +2,9 @@
 // model. A link has to work just while its sender has kept the standing that they sent it with.
 import tasks
 import server/scenarios { anonymous, checkpoint, kill, start, wait }
-import ./account { mailed_code, signed_in }
+import ./helpers/accounts { id_of, invite_as, invited, is_let_in, mailed_code, signed_in }
 import ./main { play }
-import ./people { id_of, invite_as, invited, is_let_in }
+import ./people
 import ./reset
 import ./roles { Role }
 

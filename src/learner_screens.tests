@@ -1,10 +1,10 @@
 import test_tabs { css }
 import server/scenarios { wait }
-import ./account { joined }
-import ./drafting { start_course }
-import ./learning { enrolled, every_lesson, publish_courses }
+import ./helpers/accounts { joined }
+import ./helpers/authors { publish_courses, publish_draft, start_course }
+import ./helpers/learners { enrolled }
+import ./helpers/sample_courses { every_lesson, reorganize, running_course }
 import ./main { play }
-import ./publishing { publish_draft, reorganize, running_course }
 
 with scenarios
 

@@ -1,40 +1,11 @@
-import calls { ExportCall }
-import server/scenarios { TestClient, wait }
-import ./account { joined }
-import ./courses
-import ./credit { Status }
-import ./drafting { Author, start_course }
+import server/scenarios { wait }
+import ./helpers/accounts { joined }
+import ./helpers/authors { publish_courses, publish_draft, start_course }
+import ./helpers/learners { Learner, enrolled }
+import ./helpers/sample_courses { every_lesson, reorganize, running_course }
 import ./main { play }
-import ./publishing { publish_draft, reorganize, running_course }
 
 with scenarios
-
-pub data Learner { client: TestClient, course_id: Text }
-
-pub const every_lesson: List<Text> = ["Pulling espresso", "Steaming milk", "Latte art", "The till"]
-
-// Returns someone who has enrolled, and has checked off the lessons with these titles.
-pub fn enrolled(name: Str, author: Author, titles: List<Text>) -> Learner {
-  learner = Learner { client: joined(name), course_id: author.course_id }
-  learner.client.send(Server.learning.enroll(author.course_id))
-  for title in titles { learner.check_off(title) }
-  learner
-}
-
-pub fn Learner.journey(self) -> Journey { @client.send(Server.learning.journey(@course_id)) }
-pub fn Learner.progress(self) -> Progress { @journey().course.progress }
-pub fn Learner.statuses(self) -> List<Status> { @journey().steps.map(step => step.status) }
-
-// Makes the call that their screen would, as it is now.
-pub fn Learner.tick(self, title: Str, is_done: Bool, agrees: Bool = false) -> ExportCall<()> {
-  shown = @journey()
-  step =
-    shown.steps.first_where(it => it.lesson.title == title) else panic("it isn't on their path")
-  Server.learning.set_done(step.lesson.id, @course_id, shown.course.edition, is_done, agrees)
-}
-
-pub fn Learner.check_off(self, title: Str) { @client.send(@tick(title, true)) }
-pub fn Learner.uncheck(self, title: Str) { @client.send(@tick(title, false)) }
 
 test "learners keep to the current edition until the draft is published" {
   play(() => {
@@ -118,16 +89,6 @@ test "a course isn't listed or open until it's published" {
     expect bo.send(Server.learning.journey(ann.course_id)) fails e and e.kind is :not_found
     expect bo.send(Server.learning.enroll(ann.course_id)) fails e and e.kind is :not_found
   })
-}
-
-// Their titles count up from `first`.
-pub fn publish_courses(author: TestClient, count: Int, first: Int = 1) {
-  for number in first..first + count {
-    details = CourseDetails { title: "{number}", summary: "" }
-    course = Author { client: author, course_id: author.send(Server.courses.create(details)) }
-    course.add("Latte art", 30, "Pouring")
-    publish_draft(course)
-  }
 }
 
 test "the catalog stops growing, however many courses someone else publishes" {

@@ -1,5 +1,4 @@
-import ./coverage { change }
-import ./credit { edition, lesson }
+import ./helpers/values { change, edition, lesson }
 
 // Edition 1 teaches `skills`, and the draft has these changes.
 fn course(skills: List<Skill>, drafted: [SkillChange]) -> Names {

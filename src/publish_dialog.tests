@@ -1,20 +1,15 @@
 // What an author is told before an edition finishes people.
-import test_tabs { BrowserTab, css }
+import test_tabs { css }
 import server/scenarios
-import ./drafting { Author }
-import ./learning { Learner, enrolled }
+import ./drafting
+import ./helpers/authors { publish_draft }
+import ./helpers/learners { Learner, enrolled }
+import ./helpers/sample_courses { first_aid }
+import ./helpers/screens { open_dialog, warning_in }
+import ./learning
 import ./main { play }
-import ./publishing { first_aid, publish_draft }
 
 with scenarios
-
-pub fn open_dialog(author: Author) -> BrowserTab {
-  tab = author.client.open_tab("/teach/{author.course_id}/preview")
-  tab.click("Publish…")
-  tab
-}
-
-pub fn warning_in(tab: BrowserTab) -> List<Text> { tab.texts(css("dialog .alert :is(p, li)")) }
 
 const finality = "Those finishes are final, even if a later edition brings a skill back. People who have left the course can finish this way too."
 

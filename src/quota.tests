@@ -1,14 +1,16 @@
 import calls { Seen }
 import tasks
-import test_tabs { css }
+import test_tabs
 import server/scenarios { TestClient, kill, start }
 import ../share/syllabus { CourseDetails, Lesson }
-import ./account { joined }
-import ./drafting { Author, LessonDetails, details_of }
-import ./learning { enrolled }
-import ./main { play }
-import ./publishing { first_aid, publish_draft }
 import ./courses
+import ./drafting { LessonDetails }
+import ./helpers/accounts { joined }
+import ./helpers/authors { Author, details_of, publish_draft }
+import ./helpers/learners { enrolled }
+import ./helpers/sample_courses { first_aid }
+import ./main { play }
+import ./publishing
 
 with scenarios
 

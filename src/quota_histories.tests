@@ -3,12 +3,13 @@
 import calls { CallError, Seen }
 import server/scenarios { TestClient, kill, start, wait }
 import ../share/syllabus { CourseDetails, Lesson, Skill, SkillChange, Skills }
-import ./account { joined }
 import ./cohort
 import ./courses
-import ./drafting { Author, LessonDetails, Outline, Workbench }
+import ./drafting { LessonDetails, Outline, Workbench }
+import ./helpers/accounts { joined }
+import ./helpers/authors { Author, publish_draft, start_course }
 import ./main { play }
-import ./publishing { publish_draft }
+import ./publishing
 import ./revising { Split }
 
 with scenarios

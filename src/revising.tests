@@ -1,5 +1,4 @@
-import ./coverage { change }
-import ./credit { lesson }
+import ./helpers/values { change, lesson }
 
 test "a skill keeps the course's spelling, and is listed once" {
   expect respelled([" CRÈME art ", "Oat", "oat "], ["Crème art"]) == ["Crème art", "Oat"]

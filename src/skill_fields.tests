@@ -3,10 +3,10 @@ import test_tabs { BrowserTab, css }
 import server/scenarios { wait }
 import ../share/syllabus { Lesson, Skill, Title }
 import ./cohort
-import ./drafting { Author, LessonDetails, start_course }
-import ./learning { Learner, enrolled }
+import ./drafting { LessonDetails }
+import ./helpers/authors { Author, publish_draft, start_course }
+import ./helpers/learners { Learner, enrolled }
 import ./main { play }
-import ./publishing { publish_draft }
 
 with scenarios
 

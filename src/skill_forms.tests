@@ -1,8 +1,8 @@
 // The dialogs that rename, split and combine skills.
 import test_tabs { BrowserTab, css }
 import server/scenarios { wait }
-import ./changing_skills { misspelled_course }
-import ./drafting { Author }
+import ./helpers/authors { Author }
+import ./helpers/sample_courses { misspelled_course }
 import ./main { play }
 
 with scenarios

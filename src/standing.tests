@@ -1,4 +1,4 @@
-import ./credit { day, edition, finished, lesson }
+import ./helpers/values { day, edition, finished, lesson }
 
 fn grinding() -> Lesson { lesson("Grinding", "grind", minutes: 20) }
 fn milk() -> Lesson { lesson("Milk", "steam pour", minutes: 45) }

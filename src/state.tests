@@ -1,6 +1,6 @@
 // These tests break each rule and invariant of State on purpose. The mutations never do, so nothing
 // else would notice if one were weakened or removed. The same works for a rule that you add.
-import ./credit { edition, finished, lesson }
+import ./helpers/values { edition, finished, lesson }
 
 // Ann's coffee course is in its second edition, and Bo took its lesson in the first. Her course on
 // cocoa hasn't been published.

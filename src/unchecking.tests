@@ -2,9 +2,10 @@
 import tasks
 import test_tabs { BrowserTab, css }
 import server/scenarios { wait }
-import ./learning { Learner, enrolled }
+import ./helpers/authors { publish_draft }
+import ./helpers/learners { Learner, enrolled }
+import ./helpers/sample_courses { first_aid }
 import ./main { play }
-import ./publishing { first_aid, publish_draft }
 
 with scenarios
 
