@@ -3,6 +3,7 @@ import server/scenarios { wait }
 import ./helpers/authors { Author, publish_draft, start_course }
 import ./helpers/learners { enrolled }
 import ./helpers/sample_courses { every_lesson, reorganize, running_course }
+import ./helpers/screens { open_course, open_studio }
 import ./main { play }
 
 with scenarios
@@ -51,7 +52,7 @@ test "an author compares a learner's paths under both editions" with test_tabs {
   play(() => {
     ann = course_with_class()
     reorganize(ann)
-    tab = ann.client.open_tab("/teach/{ann.course_id}")
+    tab = open_studio(ann, :learners)
     tab.click("See flo's path")
     expect tab.texts(css(".current .figures > *")) == ["3 of 4 covered", "1 h left"]
     expect tab.texts(css(".drafted .figures > *")) == ["1 of 4 covered", "1 h 25 min left"]
@@ -66,7 +67,7 @@ test "the preview has each learner's credit and time left under both editions" w
   play(() => {
     ann = course_with_class()
     reorganize(ann)
-    tab = ann.client.open_tab("/teach/{ann.course_id}")
+    tab = open_studio(ann, :learners)
     tab.click("Preview")
     expect tab.texts(css("td .name")) == ["bo", "flo", "di", "ed", "cy"]
     expect tab.texts(css("td:nth-child(2) .figures span"))
@@ -86,7 +87,7 @@ test "the preview has each learner's credit and time left under both editions" w
 test "the preview says who would finish if a lesson were dropped" with test_tabs {
   play(() => {
     ann = course_with_class()
-    tab = ann.client.open_tab("/teach/{ann.course_id}/preview")
+    tab = open_studio(ann, :preview)
     expect tab.is_visible("The draft is the same as the current edition.")
     expect not tab.is_visible("Publish…")
     ann.remove("The till")
@@ -101,9 +102,9 @@ test "the preview says who would finish if a lesson were dropped" with test_tabs
 test "a learner finishes while the author is writing her note, and stays finished" with test_tabs {
   play(() => {
     ann = running_course()
-    learner = enrolled("ed", ann, every_lesson[..3]).client.open_tab("/courses/{ann.course_id}")
+    learner = open_course(enrolled("ed", ann, every_lesson[..3]))
     reorganize(ann)
-    author = ann.client.open_tab("/teach/{ann.course_id}/preview")
+    author = open_studio(ann, :preview)
     expect author.texts(css("td .badge")) == ["5 min more"]
     author.click("Publish…")
     author.type("Note to learners", "Now with oat milk.")
@@ -121,7 +122,7 @@ test "Publish is stopped once if the draft changes in another tab" with test_tab
   play(() => {
     ann = running_course()
     ann.remove("The till")
-    tab = ann.client.open_tab("/teach/{ann.course_id}/preview")
+    tab = open_studio(ann, :preview)
     tab.click("Publish…")
     ann.remove("Latte art")
     wait(5s)
@@ -136,7 +137,7 @@ test "the map joins the lessons that share skills, before and after publishing" 
   play(() => {
     ann = running_course()
     reorganize(ann)
-    tab = ann.client.open_tab("/teach/{ann.course_id}/preview")
+    tab = open_studio(ann, :preview)
     if each(false, true) {
       publish_draft(ann)
       tab.click("Editions")
@@ -167,7 +168,7 @@ test "on a phone, the map marks what's dropped and added" with test_tabs {
   play(() => {
     ann = running_course()
     reorganize(ann)
-    tab = ann.client.open_tab("/teach/{ann.course_id}/preview")
+    tab = open_studio(ann, :preview)
     tab.resize(390, 800)
     _ = tab.bounding_box(css(".edition-map"))  // so that this runs in a browser with layout
     expect tab.texts(css(".edition-map .badge")) == ["Dropped", "Added"]
@@ -178,7 +179,7 @@ test "the preview's headings have no sort ranks" with test_tabs {
   play(() => {
     ann = course_with_class()
     reorganize(ann)
-    tab = ann.client.open_tab("/teach/{ann.course_id}/preview")
+    tab = open_studio(ann, :preview)
     expect tab.texts(css("th")) == ["Learner", "Now, in edition 1", "In edition 2", "Change"]
   })
 }
@@ -188,7 +189,7 @@ test "the keyboard can read a lesson that the map cuts short" with test_tabs {
     ann = running_course()
     reorganize(ann)
     publish_draft(ann)
-    tab = ann.client.open_tab("/teach/{ann.course_id}/editions")
+    tab = open_studio(ann, :editions)
     tab.focus("Editions")
     for _ in 0..3 {
       if not tab.is_focused(css(".earlier li:first-child")) { tab.press("tab") }
@@ -239,8 +240,7 @@ test "however a table of learners is sorted, its headings have just their labels
   play(() => {
     ann = course_with_class()
     reorganize(ann)
-    section = each("", "/preview")
-    tab = ann.client.open_tab("/teach/{ann.course_id}{section}")
+    tab = open_studio(ann, each(:learners, :preview))
     tab.key_down("shift")
     for number in 1..=4 {
       tab.click(css("th:nth-child({number}) button"))
@@ -257,7 +257,7 @@ test "editions are shown five at a time, each beside the one before it" with tes
       publish_draft(ann)
     }
 
-    tab = ann.client.open_tab("/teach/{ann.course_id}/editions")
+    tab = open_studio(ann, :editions)
     expect tab.texts(css(".edition-map > p strong"))
       == [6, 7, 5, 6, 4, 5, 3, 4, 2, 3].map(number => "Edition {number}")
     tab.click("Earlier editions")
@@ -272,7 +272,7 @@ test "an author previews and publishes a first edition" with test_tabs {
   play(() => {
     ann = start_course("ann")
     ann.add("Latte art", 30, "Pouring")
-    tab = ann.client.open_tab("/teach/{ann.course_id}/draft")
+    tab = open_studio(ann, :draft)
     tab.click("Preview and publish")
     expect tab.texts(css(".lesson h3")) == ["Latte art"]
     tab.click("Publish…")

@@ -1,70 +1,55 @@
 // What happens when an author adds a lesson of a published edition to her draft.
 import calls { Seen }
 import tasks
-import test_tabs { BrowserTab, becomes_true, css }
+import test_tabs { becomes_true, css }
 import server/scenarios { kill, start, wait }
 import ../share/syllabus { Lesson, Skill }
-import ./cohort
 import ./drafting { LessonDetails }
 import ./helpers/accounts { signed_in }
 import ./helpers/authors { Author, details_of, publish_draft, start_course }
-import ./helpers/learners { Learner, enrolled }
-import ./helpers/screens { open_dialog, warning_in }
+import ./helpers/learners { Learner, enrolled, minutes_left }
+import ./helpers/screens { notices, open_course, open_publish_dialog, open_studio, warning_in }
 import ./main { play }
 import ./publishing
 
 with scenarios
 
-// A has 70 minutes left, and B has 110.
-data Class { ann: Author, a: Learner, b: Learner }
-
-fn Class.new() -> Class {
+// Gives the author, a learner with 70 minutes left, and one with 110.
+fn course_with_learners() -> (Author, Learner, Learner) {
   ann = start_course("ann", title: "First aid")
   cpr = LessonDetails { ..details_of("CPR", 90, "Compresions"), notes: "Push hard." }
-  ann.client.send(Server.drafting.add_lesson(ann.course_id, cpr))
+  ann.add_lesson(cpr)
   ann.add("Breathing", 50, "Head tilt,Rescue breaths")
   ann.add("Burns", 20, "Cooling")
   publish_draft(ann)
   (a, b) = (enrolled("a", ann, ["CPR"]), enrolled("b", ann, ["Breathing"]))
-  Class { ann, a, b }
-}
-
-fn Class.minutes_left(self) -> (Int, Int) {
-  (@a.progress().minutes_left, @b.progress().minutes_left)
-}
-
-// Gives each learner's time left, now and under the draft.
-fn Class.forecasts(self) -> List<(Int, Int)> {
-  forecasts = @ann.client.send(Server.cohort.preview(@ann.course_id)).forecasts
-  forecasts.sorted_by(it => it.name).map(it => (it.current.minutes_left, it.drafted.minutes_left))
+  (ann, a, b)
 }
 
 test "a removed lesson comes back last, with its notes, and costs nobody anything" with test_tabs {
   play(() => {
-    class = Class()
-    Class { ann, a, b } = class
+    (ann, a, b) = course_with_learners()
     (was, of_a, of_b) = (ann.lesson("CPR"), a.journey(), b.journey())
     ann.remove("CPR")
     expect ann.bring_back("CPR", 1) == ["Compresions"]
     expect ann.titles() == ["Breathing", "Burns", "CPR"]
     Lesson { id, minutes, skills, notes, .. } = ann.lesson("CPR")
     expect id != was.id and minutes == 90 and skills == ["Compresions"] and notes == "Push hard."
-    expect class.forecasts() == [(70, 70), (110, 110)]
-    expect warning_in(open_dialog(ann)).is_empty()
+    expect ann.forecasts() == [(70, 70), (110, 110)]
+    expect warning_in(open_publish_dialog(ann)).is_empty()
     expect a.journey() == of_a and b.journey() == of_b
   })
 }
 
 test "a lesson comes back under its skill's new name, and earlier work is credited" with test_tabs {
   play(() => {
-    class = Class()
-    Class { ann, a, .. } = class
+    (ann, a, b) = course_with_learners()
     ann.rename("Compresions", "Compressions")
     ann.remove("CPR")
     publish_draft(ann)
     for _ in 0..2 {
-      expect class.minutes_left() == (70, 20)
-      tab = a.client.open_tab("/courses/{a.course_id}")
+      expect minutes_left([a, b]) == [70, 20]
+      tab = open_course(a)
       expect tab.texts(css(".edition-notice p")) == [
         "Edition 2 came out on Mar 1, 2027. Your path shows what your finished lessons count toward.",
       ]
@@ -76,8 +61,8 @@ test "a lesson comes back under its skill's new name, and earlier work is credit
     expect ann.bring_back("CPR", 1) == ["Compressions"]
     publish_draft(ann)
     for _ in 0..2 {
-      expect class.minutes_left() == (70, 110)
-      tab = a.client.open_tab("/courses/{a.course_id}")
+      expect minutes_left([a, b]) == [70, 110]
+      tab = open_course(a)
       expect tab.texts(css(".step.credited h3")) == ["CPR"]
       expect tab.texts(css(".sources p"))
         == ["CPR covered Compressions (edition 1, as “Compresions”)"]
@@ -90,8 +75,7 @@ test "a lesson comes back under its skill's new name, and earlier work is credit
 
 test "a lesson follows the changes of later editions and of the draft, and is a lesson apart" {
   play(() => {
-    class = Class()
-    ann = class.ann
+    (ann, _, _) = course_with_learners()
     ann.split_skill("Head tilt", ["Tilt", "Chin lift"])
     publish_draft(ann)
     published = ann.outline()
@@ -105,7 +89,7 @@ test "a lesson follows the changes of later editions and of the draft, and is a 
     expect after.changes.size == 1 and after.changes == before.changes
     (first, second) = (after.lessons[1], after.lessons[3])
     expect first.skills == names and second == Lesson { ..first, id: second.id }
-    expect class.forecasts() == [(70, 120), (110, 110)]
+    expect ann.forecasts() == [(70, 120), (110, 110)]
 
     (edited, other) = each((1, 3), (3, 1))
     ann.update(Lesson { ..after.lessons[edited], minutes: 5, skills: ["Chin lift"] })
@@ -118,7 +102,7 @@ test "a lesson follows the changes of later editions and of the draft, and is a 
 
 test "a lesson comes back as it was in the edition that she chose" {
   play(() => {
-    ann = Class().ann
+    (ann, _, _) = course_with_learners()
     first = ann.lesson("CPR")
     second = Lesson { ..first, title: "Reviving", minutes: 5, skills: ["AED"], notes: "Shock." }
     ann.update(second)
@@ -132,20 +116,20 @@ test "a lesson comes back as it was in the edition that she chose" {
 
 test "a lesson that taught all of a combined skill comes back with just that" {
   play(() => {
-    class = Class()
-    class.ann.combine(["Head tilt", "Rescue breaths"], "Ventilation")
-    class.ann.remove("Breathing")
-    publish_draft(class.ann)
-    expect class.minutes_left() == (20, 110)
-    expect class.ann.bring_back("Breathing", 1) == ["Ventilation"]
-    expect class.ann.lesson("Breathing").skills == ["Ventilation"]
-    expect class.forecasts() == [(20, 70), (110, 110)]
+    (ann, a, b) = course_with_learners()
+    ann.combine(["Head tilt", "Rescue breaths"], "Ventilation")
+    ann.remove("Breathing")
+    publish_draft(ann)
+    expect minutes_left([a, b]) == [20, 110]
+    expect ann.bring_back("Breathing", 1) == ["Ventilation"]
+    expect ann.lesson("Breathing").skills == ["Ventilation"]
+    expect ann.forecasts() == [(20, 70), (110, 110)]
   })
 }
 
 test "a lesson that taught only part of a combined skill is refused" {
   play(() => {
-    ann = Class().ann
+    (ann, _, _) = course_with_learners()
     ann.update(Lesson { ..ann.lesson("CPR"), skills: ["Compresions", "AED"] })
     ann.combine(["Compresions", "AED"], "Reviving")
     if each(false, true) { publish_draft(ann) }
@@ -159,7 +143,7 @@ test "a lesson that taught only part of a combined skill is refused" {
 
 test "a lesson that comes back needs room in the account" {
   play(() => {
-    ann = Class().ann
+    (ann, _, _) = course_with_learners()
     start(["MAX_ACCOUNT_SIZE=2159"])
     expect ann.bring_back("CPR", 1) fails e
       and e.message
@@ -174,7 +158,7 @@ test "a lesson that comes back needs room in the account" {
 test "a lesson can come back as the draft's 200th, but not as its 201st" {
   set_time_limit(120s)
   play(() => {
-    ann = Class().ann
+    (ann, _, _) = course_with_learners()
     for number in 4..=199 { ann.add("Part {number}", 1, "Cooling") }
     _ = ann.bring_back("CPR", 1)
     full = ann.outline()
@@ -187,7 +171,7 @@ test "a lesson can come back as the draft's 200th, but not as its 201st" {
 
 // Edition 2 has "Kit", with 30 skills, one of which the draft has split.
 fn course_with_kit() -> Author {
-  ann = Class().ann
+  (ann, _, _) = course_with_learners()
   ann.add("Kit", 10, List.filled_by(30, i => "Item {i}").join(","))
   publish_draft(ann)
   kit = ann.lesson("Kit")
@@ -208,7 +192,7 @@ test "a lesson that would have 31 skills is refused" {
 
 test "only the author can bring a lesson back, and only from an edition of that course" {
   play(() => {
-    Class { ann, a, .. } = Class()
+    (ann, a, _) = course_with_learners()
     other = start_course("amy")
     other.add("Tea", 5, "Steeping")
     publish_draft(other)
@@ -236,7 +220,7 @@ test "only the author can bring a lesson back, and only from an edition of that 
 test "a lesson that races with a rename and a publish is added once, under the new name" {
   set_time_limit(120s)
   play(() => {
-    ann = Class().ann
+    (ann, _, _) = course_with_learners()
     ann.remove("Burns")
     racers = [
       Server.drafting.rename_skill(ann.course_id, "Compresions", "Compressions"),
@@ -256,24 +240,16 @@ test "a lesson that races with a rename and a publish is added once, under the n
 
 // ## The Editions tab
 
-fn open_editions(ann: Author) -> BrowserTab {
-  ann.client.open_tab("/teach/{ann.course_id}/editions")
-}
-
-fn notices(tab: BrowserTab) -> List<Text> {
-  tab.texts(css(".notices [data-kind=success] > :not(button)"))
-}
-
 test "each lesson of each edition offers to be added, on whichever page it is" with test_tabs {
   play(() => {
-    ann = Class().ann
+    (ann, _, _) = course_with_learners()
     ann.remove("CPR")
     for number in 2..=7 {
       ann.update(Lesson { ..ann.lesson("Burns"), minutes: number })
       publish_draft(ann)
     }
 
-    tab = open_editions(ann)
+    tab = open_studio(ann, :editions)
     expect tab.texts(css(".edition button")) == List.filled(10, Text("Add to draft"))
     for number in [7, 3] { tab.click("Add to draft: Burns, edition {number}") }
     tab.click("Earlier editions")
@@ -290,11 +266,11 @@ test "each lesson of each edition offers to be added, on whichever page it is" w
 test "she stays on the tab and is told what the lesson teaches, even if a reply is lost"
     with test_tabs {
   play(() => {
-    ann = Class().ann
+    (ann, _, _) = course_with_learners()
     ann.rename("Compresions", "Compressions")
     ann.remove("CPR")
     publish_draft(ann)
-    tab = open_editions(ann)
+    tab = open_studio(ann, :editions)
     tab.set_network(each(:ok, :lost_reply(1)))
     tab.click("Add to draft: CPR, edition 1")
     expect becomes_true(45s, () => not notices(tab).is_empty())
@@ -310,7 +286,7 @@ test "she stays on the tab and is told what the lesson teaches, even if a reply 
 test "she's told why a lesson is refused, or else all 30 of its skills" with test_tabs {
   play(() => {
     ann = course_with_kit()
-    tab = open_editions(ann)
+    tab = open_studio(ann, :editions)
     tab.click("Add to draft: Kit, edition 2")
     expect tab.is_visible("“Kit” can't be added, since it would have over 30 skills.")
     expect notices(tab).is_empty() and ann.titles().size == 4
@@ -326,11 +302,11 @@ test "she's told why a lesson is refused, or else all 30 of its skills" with tes
 test "on a phone, each button is inside its lesson, and the longest notice fits" with test_tabs {
   set_time_limit(120s)
   play(() => {
-    ann = Class().ann
+    (ann, _, _) = course_with_learners()
     title = "w".repeat(120)
     ann.add(title, 10, List.filled_by(30, i => "{i}".pad_end(60, 'w')).join(","))
     publish_draft(ann)
-    tab = open_editions(ann)
+    tab = open_studio(ann, :editions)
     tab.resize(320, 700)
     rows = tab.bounding_boxes(css(".later > li"))
     for i, button in tab.bounding_boxes(css(".later button")) {

@@ -1,15 +1,14 @@
 // What the author and her learners are shown when she renames, splits and combines skills.
 import calls { Seen }
 import tasks
-import test_tabs { BrowserTab, css }
+import test_tabs { css }
 import server/scenarios { kill, start, wait }
 import ../share/syllabus { Lesson }
-import ./cohort
 import ./drafting
 import ./helpers/authors { Author, details_of, publish_draft }
-import ./helpers/learners { Learner, enrolled }
+import ./helpers/learners { Learner, enrolled, minutes_left }
 import ./helpers/sample_courses { misspelled_course }
-import ./helpers/screens { open_dialog, warning_in }
+import ./helpers/screens { changes_in, open_course, open_publish_dialog, open_studio, warning_in }
 import ./learning
 import ./main { play }
 import ./publishing
@@ -36,29 +35,16 @@ fn with_class(scene: fn(Class)) {
   })
 }
 
-fn Class.minutes_left(self) -> List<Int> {
-  [@a.progress().minutes_left, @b.progress().minutes_left, @c.progress().minutes_left]
-}
-
-// Gives each learner's time left, now and under the draft.
-fn Class.forecasts(self) -> List<(Int, Int)> {
-  forecasts = @ann.client.send(Server.cohort.preview(@ann.course_id)).forecasts
-  forecasts.sorted_by(it => it.name).map(it => (it.current.minutes_left, it.drafted.minutes_left))
-}
-
-fn Class.tab(self, section: Str) -> BrowserTab {
-  @ann.client.open_tab("/teach/{@ann.course_id}/{section}")
-}
+fn Class.learners(self) -> List<Learner> { [@a, @b, @c] }
 
 fn on_path(learner: Learner, selector: Str) -> List<Text> {
-  tab = learner.client.open_tab("/courses/{learner.course_id}")
+  tab = open_course(learner)
   texts = tab.texts(css(selector))
   tab.close()
   texts
 }
 
 fn sources(learner: Learner) -> List<Text> { on_path(learner, ".sources p") }
-fn changes_in(tab: BrowserTab) -> List<Text> { tab.texts(css(".skill-changes li")) }
 
 test "a rename carries everyone's credit, even what's earned after the preview" with test_tabs {
   set_time_limit(120s)
@@ -69,11 +55,11 @@ test "a rename carries everyone's credit, even what's earned after the preview" 
     expect a.journey() == before
 
     renamed: List<Text> = ["Renamed “Compresions” to “Compressions”"]
-    draft = class.tab("draft")
+    draft = open_studio(ann, :draft)
     expect changes_in(draft) == renamed and draft.count(css(".added, .dropped")) == 0
     expect draft.texts(css(".kept .skill")) == ["Compressions", "Head tilt", "Rescue breaths"]
-    expect class.forecasts() == [(50, 50), (110, 110), (90, 90), (0, 0)]
-    preview = open_dialog(ann)
+    expect ann.forecasts() == [(50, 50), (110, 110), (90, 90), (0, 0)]
+    preview = open_publish_dialog(ann)
     expect changes_in(preview) == renamed and warning_in(preview).is_empty()
     expect preview.count(css(".edition-map .badge")) == 0
     expect preview.count(css(".ribbons path")) == 3
@@ -83,13 +69,13 @@ test "a rename carries everyone's credit, even what's earned after the preview" 
     preview.click("Publish")
     a.client.send(Server.learning.enroll(a.course_id))
     for _ in 0..2 {
-      expect class.minutes_left() == [50, 20, 90]
+      expect minutes_left(class.learners()) == [50, 20, 90]
       expect sources(b) == [
         "CPR covered Compressions (edition 1, as “Compresions”)",
         "Airway covered Head tilt (edition 1)",
       ]
 
-      editions = class.tab("editions")
+      editions = open_studio(ann, :editions)
       expect editions.texts(css(".edition:first-child .skill-changes li")) == renamed
       expect editions.texts(css(".edition:last-child .skill"))
         == ["Compresions", "Head tilt", "Rescue breaths"]
@@ -112,7 +98,7 @@ test "a split credits the whole with every part, and no part with another" with 
     }
 
     ann.client.send(Server.drafting.split_lesson(ann.course_id, Seen.of(ann.lesson("CPR")), plan))
-    preview = class.tab("preview")
+    preview = open_studio(ann, :preview)
     expect changes_in(preview) == ["Split “Compresions” into “Adult CPR” and “Child CPR”"]
     expect preview.count(css(".ribbons path")) == 4
 
@@ -123,12 +109,12 @@ test "a split credits the whole with every part, and no part with another" with 
     ]
 
     c.check_off("Adults")
-    expect class.minutes_left() == [50, 110, 30]
+    expect minutes_left(class.learners()) == [50, 110, 30]
     expect ann.rename("Child CPR", "Compresions") fails e
       and e.message == "“Compresions” can't be used, since it became “Adult CPR” and “Child CPR”."
     ann.rename("Child CPR", "Infant CPR")
     publish_draft(ann)
-    expect class.minutes_left() == [50, 110, 30]
+    expect minutes_left(class.learners()) == [50, 110, 30]
     expect on_path(c, ".to_do h3") == ["Children"]
   })
 }
@@ -145,10 +131,10 @@ test "a combined skill is only covered by someone who covered all of its parts" 
     expect ann.combine(["Head tilt", "Rescue breaths"], "Ventilation") fails e
       and e.message.starts_with("“Airway” teaches only some of those skills.")
     merge_and_combine(ann)
-    expect changes_in(class.tab("draft"))
+    expect changes_in(open_studio(ann, :draft))
       == ["Combined “Head tilt” and “Rescue breaths” into “Ventilation”"]
     publish_draft(ann)
-    expect class.minutes_left() == [50, 140, 90]
+    expect minutes_left(class.learners()) == [50, 140, 90]
     expect sources(c) == [
       "Airway covered part of Ventilation (edition 1, as “Head tilt”)",
       "Breaths covered part of Ventilation (edition 1, as “Rescue breaths”)",
@@ -180,7 +166,7 @@ test "Publish names a removed skill as the current edition has it, and none that
     merge_and_combine(class.ann)
     if each(false, true) { class.ann.rename("Compresions", "Compressions") }
     class.ann.remove("CPR")
-    tab = open_dialog(class.ann)
+    tab = open_publish_dialog(class.ann)
     expect warning_in(tab)[..3]
       == ["This edition drops 1 skill:", "Compresions", "1 enrolled learner would finish."]
     expect tab.texts(css(".edition-map li:has(.badge) strong")) == ["CPR"]
@@ -194,17 +180,17 @@ test "a part that no lesson teaches for a while keeps its credit" with test_tabs
     ann = class.ann
     ann.split_skill("Compresions", ["Adult CPR", "Child CPR"])
     ann.update(Lesson { ..ann.lesson("CPR"), skills: ["Adult CPR"] })
-    expect class.tab("draft").texts(css(".dropped .skill")) == ["Compresions"]
-    tab = open_dialog(ann)
+    expect open_studio(ann, :draft).texts(css(".dropped .skill")) == ["Compresions"]
+    tab = open_publish_dialog(ann)
     expect warning_in(tab)[..3]
       == ["This edition drops 1 skill:", "Compresions", "0 enrolled learners would finish."]
     tab.click("Publish")
 
     ann.add("Children", 30, "child cpr")
-    expect class.tab("draft").count(css(".added")) == 0
+    expect open_studio(ann, :draft).count(css(".added")) == 0
     publish_draft(ann)
     expect sources(class.a)[1] == "CPR covered Child CPR (edition 1, as “Compresions”)"
-    expect class.minutes_left() == [50, 140, 120]
+    expect minutes_left(class.learners()) == [50, 140, 120]
   })
 }
 
@@ -213,9 +199,9 @@ test "a skill that's combined with a new one is new, and drops nothing" with tes
     ann = class.ann
     ann.update(Lesson { ..ann.lesson("CPR"), skills: ["Compresions", "AED"] })
     ann.combine(["Compresions", "AED"], "Reviving")
-    tab = class.tab("draft")
+    tab = open_studio(ann, :draft)
     expect tab.texts(css(".added .skill")) == ["Reviving"] and tab.count(css(".dropped")) == 0
-    expect class.forecasts() == [(50, 140), (110, 110), (90, 90), (0, 0)]
+    expect ann.forecasts() == [(50, 140), (110, 110), (90, 90), (0, 0)]
   })
 }
 
@@ -240,7 +226,7 @@ test "a name is never given to a second skill, but the first may have it back" {
     class.b.check_off("CPR")
     ann.rename("Compressions", "Compresions")
     publish_draft(ann)
-    expect class.minutes_left() == [50, 20, 90]
+    expect minutes_left(class.learners()) == [50, 20, 90]
   })
 }
 
@@ -248,28 +234,30 @@ test "a draft isn't published if its changes aren't the ones that were previewed
   with_class(class => {
     ann = class.ann
     ann.rename("Compresions", "Compressions")
-    previewed = ann.client.send(Server.cohort.preview(ann.course_id)).outline
+    previewed = ann.preview().outline
     ann.discard()
     ann.update(Lesson { ..ann.lesson("CPR"), skills: ["Compressions"] })
     expect ann.outline().lessons == previewed.lessons
     expect ann.client.send(Server.publishing.publish(Seen.of(previewed), "")) fails e
       and e.message.starts_with("The draft has changed since you previewed it.")
-    expect class.forecasts()[0] == (50, 140)
-    expect warning_in(open_dialog(ann))[..2] == ["This edition drops 1 skill:", "Compresions"]
+    expect ann.forecasts()[0] == (50, 140)
+    expect warning_in(open_publish_dialog(ann))[..2]
+      == ["This edition drops 1 skill:", "Compresions"]
   })
 }
 
 test "changes that leave the lessons as they were can be published or discarded" with test_tabs {
   with_class(class => {
-    class.ann.rename("Compresions", "Compressions")
-    class.ann.rename("Compressions", "Compresions")
-    expect class.forecasts() == [(50, 50), (110, 110), (90, 90), (0, 0)]
-    tab = class.tab("draft")
+    ann = class.ann
+    ann.rename("Compresions", "Compressions")
+    ann.rename("Compressions", "Compresions")
+    expect ann.forecasts() == [(50, 50), (110, 110), (90, 90), (0, 0)]
+    tab = open_studio(ann, :draft)
     expect changes_in(tab).size == 2
     steps: List<Text> =
       each(["Discard changes", "Discard"], ["Preview and publish", "Publish…", "Publish"])
     for step in steps { tab.click(step) }
-    expect class.ann.outline().changes.is_empty() and class.minutes_left() == [50, 110, 90]
+    expect ann.outline().changes.is_empty() and minutes_left(class.learners()) == [50, 110, 90]
   })
 }
 
@@ -294,11 +282,11 @@ test "a rename that races with a new lesson and a publish leaves one name for th
   })
 }
 
-// The size that she has used, which a refusal gives.
-fn size_used(ann: Author) -> Text {
+// Only a refusal says how much she has used, so this restarts the server with no room.
+fn expect_size_used(ann: Author, used: Int) {
   start(["MAX_ACCOUNT_SIZE=0"])
-  ann.add("More", 10, "More") catch e { return e.message.words().list()[11].replace(",", "") }
-  panic("there's no room")
+  expect ann.add("More", 10, "More") fails e
+    and e.message.contains("You've used {used.with_commas()}, and")
 }
 
 test "a change adds its size once, in the draft and then in its edition" {
@@ -309,12 +297,12 @@ test "a change adds its size once, in the draft and then in its edition" {
       and e.message.ends_with("You've used 1,900, and this needs 224 more.")
     start(["MAX_ACCOUNT_SIZE=2124"])
     ann.rename("Compresions", "Compressions")
-    expect size_used(ann) == "2124"
+    expect_size_used(ann, 2_124)
 
     start(["MAX_ACCOUNT_SIZE=3375"])
     publishes = each(true, false)
     if publishes { publish_draft(ann) } else { ann.discard() }
-    expect size_used(ann) == if publishes { "3375" } else { "1900" }
+    expect_size_used(ann, if publishes { 3_375 } else { 1_900 })
   })
 }
 
@@ -323,9 +311,9 @@ test "renaming a skill that was never published keeps no change" with test_tabs 
     ann = misspelled_course()
     ann.add("Heat", 10, "Bruns")
     ann.rename("Bruns", "Burns")
-    tab = ann.client.open_tab("/teach/{ann.course_id}/draft")
+    tab = open_studio(ann, :draft)
     expect changes_in(tab).is_empty() and tab.texts(css(".added .skill")) == ["Burns"]
-    expect size_used(ann) == "2109"
+    expect_size_used(ann, 2_109)
     start(["MAX_ACCOUNT_SIZE=3000"])
     ann.add("Again", 10, "Bruns")
     expect ann.lesson("Again").skills == ["Bruns"]

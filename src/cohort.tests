@@ -1,17 +1,13 @@
 import calls { Seen }
 import tasks
 import server/scenarios { kill, start }
-import ./helpers/authors { Author, publish_draft }
+import ./helpers/authors { publish_draft }
 import ./helpers/learners { enrolled }
 import ./helpers/sample_courses { every_lesson, reorganize, running_course }
 import ./learning
 import ./main { play }
 
 with scenarios
-
-fn preview_by(author: Author) -> Preview {
-  author.client.send(Server.cohort.preview(author.course_id))
-}
 
 test "each learner gets what the preview showed" {
   play(() => {
@@ -21,7 +17,7 @@ test "each learner gets what the preview showed" {
       enrolled("cy", ann, every_lesson),
     ]
     reorganize(ann)
-    forecasts = preview_by(ann).forecasts.sorted_by(forecast => forecast.name)
+    forecasts = ann.preview().forecasts.sorted_by(forecast => forecast.name)
     paths = forecasts.map(it => ann.client.send(Server.cohort.comparison(ann.course_id, it.id)))
     for i, learner in learners {
       expect learner.progress() == forecasts[i].current
@@ -41,7 +37,7 @@ test "someone who finishes after the preview was opened stays finished, through 
     ann = running_course()
     bo = enrolled("bo", ann, every_lesson[..3])
     reorganize(ann)
-    opened = preview_by(ann)
+    opened = ann.preview()
     expect opened.forecasts[0].drafted.finish is none
     bo.check_off("The till")
     ann.client.send(Server.publishing.publish(Seen.of(opened.outline), ""))
@@ -92,7 +88,7 @@ test "an empty draft isn't previewed as finishing everyone" {
     ann = running_course()
     _ = enrolled("bo", ann, [])
     for title in every_lesson { ann.remove(title) }
-    expect preview_by(ann).forecasts.is_empty()
+    expect ann.preview().forecasts.is_empty()
   })
 }
 

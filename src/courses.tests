@@ -3,6 +3,7 @@ import server/scenarios { anonymous, wait }
 import ../share/syllabus { Lesson }
 import ./helpers/accounts { join_by_form, joined }
 import ./helpers/authors { start_course }
+import ./helpers/screens { open_studio }
 import ./main { play }
 
 test "an author starts a course, and only she has it in her list" with scenarios, test_tabs {
@@ -44,7 +45,7 @@ test "a Delete that arrives late doesn't take a lesson that was added since"
     with scenarios, test_tabs {
   play(() => {
     ann = start_course("ann")
-    tab = ann.client.open_tab("/teach/{ann.course_id}/draft")
+    tab = open_studio(ann, :draft)
     tab.click("Delete course")
     tab.set_network(:late_request(5s))
     tab.click("Delete")
@@ -66,7 +67,7 @@ test "nothing drops a lesson that's been edited since it asked, until it's told 
   play(() => {
     ann = start_course("ann")
     ann.add("Latte art", 30, "Pouring")
-    tab = ann.client.open_tab("/teach/{ann.course_id}/draft")
+    tab = open_studio(ann, :draft)
     (clicks, answer) = ways_to_drop_a_lesson[each(0..3)]
     for label in clicks { tab.click(label) }
 

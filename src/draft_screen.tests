@@ -4,32 +4,17 @@ import ../share/syllabus { Skill }
 import ./helpers/authors { Author, publish_draft, start_course }
 import ./helpers/learners { enrolled }
 import ./helpers/sample_courses { first_aid, reorganize, running_course }
+import ./helpers/screens { begin_lesson, enter, lesson_field, open_studio }
 import ./main { play }
 
 with scenarios
-
-fn add_skill(tab: BrowserTab, name: Str) {
-  tab.type("Skills it teaches", name)
-  tab.press("enter")
-}
-
-fn begin_lesson(author: Author, title: Str) -> BrowserTab {
-  tab = author.client.open_tab("/teach/{author.course_id}/draft")
-  tab.click("Add lesson")
-  tab.type("Title", title)
-  tab.type("Minutes", "25")
-  tab
-}
 
 test "an author adds a lesson, edits it and removes it" with test_tabs {
   play(() => {
     ann = start_course("ann")
     ann.add("Espresso", 50, "Tamping")
-    tab = ann.client.open_tab("/teach/{ann.course_id}/draft")
-    tab.click("Add lesson")
-    tab.type("Title", "Milk")
-    tab.type("Minutes", "25")
-    for name in ["Steaming", "tamping"] { add_skill(tab, name) }
+    tab = begin_lesson(ann, "Milk", minutes: 25)
+    for name in ["Steaming", "tamping"] { enter(tab, lesson_field, name) }
     tab.click("Add to draft")
     expect tab.texts(css(".lesson .skill")) == ["Tamping", "Steaming", "Tamping"]
     expect tab.is_visible("2 lessons · 1 h 15 min · Only you can see this")
@@ -37,7 +22,7 @@ test "an author adds a lesson, edits it and removes it" with test_tabs {
     tab.click("Change Milk")
     tab.click("Edit…")
     tab.type("Minutes", "120")
-    add_skill(tab, "Pouring")
+    enter(tab, lesson_field, "Pouring")
     tab.click("Save")
     expect tab.texts(css(".lesson .minutes")) == ["50 min", "2 h"]
     expect ann.lesson("Milk").skills == ["Steaming", "Tamping", "Pouring"]
@@ -57,7 +42,7 @@ test "a new skill whose name is part of an old one's earns nobody credit" with t
     ann = running_course()
     bo = enrolled("bo", ann, ["Steaming milk"])
     tab = begin_lesson(ann, "Loose leaf")
-    add_skill(tab, "Tea")
+    enter(tab, lesson_field, "Tea")
     tab.click("Add to draft")
     publish_draft(ann)
     expect bo.statuses() == [:to_do, :credited, :to_do, :to_do, :to_do]
@@ -77,7 +62,7 @@ test "a lesson gets just the skills that were typed, however like others they ar
     tab = begin_lesson(ann, "Herbs")
     ending = each("enter", "tab", ",")
     for name in typed + typed {  // Typing a name again adds nothing.
-      tab.type("Skills it teaches", name)
+      tab.type(lesson_field, name)
       tab.press(ending)
     }
 
@@ -95,7 +80,7 @@ test "a stray space in a skill's name costs nobody their credit" with test_tabs 
     _ = enrolled("bo", ann, ["Compressions"])
     ann.remove("Compressions")
     tab = begin_lesson(ann, "Hands only")
-    add_skill(tab, each("chest  compressions", "chest\u{a0}compressions"))
+    enter(tab, lesson_field, each("chest  compressions", "chest\u{a0}compressions"))
     tab.click("Add to draft")
     expect ann.lesson("Hands only").skills == ["Chest compressions"]
     tab.click("Preview")
@@ -110,7 +95,7 @@ test "an existing skill can be picked from the suggestions with the keyboard" wi
   play(() => {
     ann = running_course()
     tab = begin_lesson(ann, "Froth")
-    tab.type("Skills it teaches", "tea")
+    tab.type(lesson_field, "tea")
     for key in ["arrowdown", "enter"] { tab.press(key) }
     tab.click("Add to draft")
     expect ann.lesson("Froth").skills == ["Steaming"]
@@ -120,14 +105,11 @@ test "an existing skill can be picked from the suggestions with the keyboard" wi
 test "a lesson needs a skill and a length, and the form says so" with test_tabs {
   play(() => {
     ann = start_course("ann")
-    tab = ann.client.open_tab("/teach/{ann.course_id}/draft")
-    tab.click("Add lesson")
-    tab.type("Title", "Milk")
-    tab.type("Minutes", "0")
+    tab = begin_lesson(ann, "Milk", minutes: 0)
     tab.click("Add to draft")
     expect tab.is_visible("Enter from 1 to 6,000 minutes.")
     expect tab.is_visible("List from 1 to 30 skills.")
-    add_skill(tab, "x".repeat(61))
+    enter(tab, lesson_field, "x".repeat(61))
     tab.click("Add to draft")
     expect tab.has_text(css("dialog"), "Name each skill in up to 60 characters.")
     expect tab.value("Title") == "Milk" and ann.titles().is_empty()
@@ -137,7 +119,7 @@ test "a lesson needs a skill and a length, and the form says so" with test_tabs 
 test "a new lesson's skills outlast a reload" with test_tabs {
   play(() => {
     tab = begin_lesson(start_course("ann"), "Loose leaf")
-    add_skill(tab, "Steeping")
+    enter(tab, lesson_field, "Steeping")
     wait(3s)
     tab.reload()
     tab.click("Add lesson")
@@ -145,35 +127,27 @@ test "a new lesson's skills outlast a reload" with test_tabs {
   })
 }
 
-type Interruption = reload | escape | cancel
+// Fills in every field for a new lesson, or for the one that's there. Also gives the clicks that
+// open that form.
+fn fill_in_lesson(ann: Author, is_new: Bool) -> (BrowserTab, List<Text>) {
+  ann.add("Tea", 10, "Boiling")
+  opening: List<Text> = if is_new { ["Add lesson"] } else { ["Change Tea", "Edit…"] }
+  tab = open_studio(ann, :draft, opening)
+  tab.type("Title", "Loose leaf")
+  tab.type("Minutes", "25")
+  enter(tab, lesson_field, "Steeping")
+  tab.type("Notes for learners", "Bring a pot.")
+  (tab, opening)
+}
 
-test "all that's entered in a lesson's form is kept until it's saved or canceled" with test_tabs {
+test "all that's entered in a lesson's form outlasts a reload or Escape, until it's saved"
+    with test_tabs {
   set_time_limit(120s)
   play(() => {
-    ann = start_course("ann")
-    ann.add("Tea", 10, "Boiling")
-    tab = ann.client.open_tab("/teach/{ann.course_id}/draft")
-    is_new = each(true, false)
-    opening: List<Text> = if is_new { ["Add lesson"] } else { ["Change Tea", "Edit…"] }
+    (ann, is_new) = (start_course("ann"), each(true, false))
+    (tab, opening) = fill_in_lesson(ann, is_new)
+    if each(true, false) { tab.reload() } else { tab.press("escape") }
     for label in opening { tab.click(label) }
-    tab.type("Title", "Loose leaf")
-    tab.type("Minutes", "25")
-    add_skill(tab, "Steeping")
-    tab.type("Notes for learners", "Bring a pot.")
-
-    interruption = each(Interruption.reload, :escape, :cancel)
-    match interruption {
-      :reload => tab.reload()
-      :escape => tab.press("escape")
-      :cancel => tab.click("Cancel")
-    }
-
-    for label in opening { tab.click(label) }
-    if interruption is :cancel {
-      expect tab.value("Title") == if is_new { "" } else { "Tea" }
-      return
-    }
-
     tab.click(if is_new { "Add to draft" } else { "Save" })
     saved = ann.lesson("Loose leaf")
     expect saved.minutes == 25
@@ -184,11 +158,21 @@ test "all that's entered in a lesson's form is kept until it's saved or canceled
   })
 }
 
+test "Cancel forgets what was entered in a lesson's form" with test_tabs {
+  set_time_limit(120s)
+  play(() => {
+    is_new = each(true, false)
+    (tab, opening) = fill_in_lesson(start_course("ann"), is_new)
+    for label in ["Cancel"] + opening { tab.click(label) }
+    expect tab.value("Title") == if is_new { "" } else { "Tea" }
+  })
+}
+
 test "a lesson that's moved shows in its new place at once" with test_tabs {
   play(() => {
     ann = start_course("ann")
     for title in ["A", "B", "C"] { ann.add(title, 10, title) }
-    tab = ann.client.open_tab("/teach/{ann.course_id}/draft")
+    tab = open_studio(ann, :draft)
     tab.set_network(:late_request(3s))
     tab.focus("Move A")
     for key in ["space", "arrowdown", "space"] { tab.press(key) }
@@ -202,7 +186,7 @@ test "an author splits one lesson and merges two, and a learner's credit follows
   play(() => {
     ann = running_course()
     bo = enrolled("bo", ann, ["Pulling espresso", "Steaming milk"])
-    tab = ann.client.open_tab("/teach/{ann.course_id}/draft")
+    tab = open_studio(ann, :draft)
     tab.click("Change Pulling espresso")
     tab.click("Split in two…")
     tab.type("Second lesson", "The perfect shot")
@@ -232,7 +216,7 @@ test "the draft says which skills are new, dropped or only repeated" with test_t
     reorganize(ann)
     ann.add("Review", 10, "Tamping,Pouring")
     ann.add("Cocoa", 10, "Steaming,Whisking")
-    tab = ann.client.open_tab("/teach/{ann.course_id}/draft")
+    tab = open_studio(ann, :draft)
     expect tab.texts(css(".skill-check h3"))
       == ["New (2)", "No longer taught (1)", "Carried over (5)"]
     expect tab.texts(css(".added .skill")) == ["Oat milk", "Whisking"]

@@ -4,6 +4,7 @@ import ./helpers/accounts { joined }
 import ./helpers/authors { publish_courses, publish_draft, start_course }
 import ./helpers/learners { enrolled }
 import ./helpers/sample_courses { every_lesson, reorganize, running_course }
+import ./helpers/screens { open_course }
 import ./main { play }
 
 with scenarios
@@ -58,7 +59,7 @@ test "the updated path names the finished lessons behind each credit" with test_
     bo = enrolled("bo", ann, ["Pulling espresso"])
     wait(24h)
     bo.check_off("Steaming milk")
-    tab = bo.client.open_tab("/courses/{ann.course_id}")
+    tab = open_course(bo)
     reorganize(ann)
     publish_draft(ann, note: "Shorter lessons.")
     wait(5s)
@@ -98,7 +99,7 @@ test "a learner who hasn't begun gets the author's note on a new edition" with t
     bo = enrolled("bo", ann, [])
     reorganize(ann)
     publish_draft(ann, note: "Bring oat milk.")
-    expect bo.client.open_tab("/courses/{ann.course_id}").texts(css(".edition-notice p"))
+    expect open_course(bo).texts(css(".edition-notice p"))
       == ["Edition 2 came out on Mar 1, 2027.", "ann: “Bring oat milk.”"]
   })
 }
@@ -115,7 +116,7 @@ test "every learner gets the current edition's note, whatever they've done" with
       publish_draft(ann, note: "Note 2")
     }
 
-    expect bo.client.open_tab("/courses/{ann.course_id}").is_visible("ann: “Note {edition}”")
+    expect open_course(bo).is_visible("ann: “Note {edition}”")
   })
 }
 
@@ -149,7 +150,7 @@ test "a tick that a new edition overtakes is refused, and the learner is told" w
     ann = running_course()
     bo = enrolled("bo", ann, [])
     ann.remove("The till")
-    tab = bo.client.open_tab("/courses/{ann.course_id}")
+    tab = open_course(bo)
     tab.set_network(:late_request(5s))
     tab.click("Done: Latte art")
     expect tab.is_checked("Done: Latte art")
@@ -163,7 +164,7 @@ test "a tick that a new edition overtakes is refused, and the learner is told" w
 test "a tick is saved once, whatever the network does" with test_tabs {
   play(() => {
     bo = enrolled("bo", running_course(), [])
-    tab = bo.client.open_tab("/courses/{bo.course_id}")
+    tab = open_course(bo)
     tab.set_network(each(:lost_request(1), :lost_reply(1), :repeat(5s)))
     tab.click("Done: Latte art")
     wait(45s)

@@ -5,7 +5,7 @@ import ./drafting
 import ./helpers/authors { publish_draft }
 import ./helpers/learners { Learner, enrolled }
 import ./helpers/sample_courses { first_aid }
-import ./helpers/screens { open_dialog, warning_in }
+import ./helpers/screens { open_publish_dialog, warning_in }
 import ./learning
 import ./main { play }
 
@@ -25,7 +25,7 @@ test "Publish names the dropped skills and counts who'd finish, but not who has 
     }
 
     ann.remove("Burns")
-    tab = open_dialog(ann)
+    tab = open_publish_dialog(ann)
     expect warning_in(tab)
       == ["This edition drops 1 skill:", "Burns", "1 enrolled learner would finish.", finality]
     tab.click("Publish")
@@ -38,7 +38,7 @@ test "Publish gives no warning if the lessons have only been moved" with test_ta
     ann = first_aid()
     _ = enrolled("bo", ann, ["CPR"])
     ann.client.send(Server.drafting.move_lesson(ann.course_id, ann.lesson("CPR").id, none))
-    tab = open_dialog(ann)
+    tab = open_publish_dialog(ann)
     expect tab.is_visible("Publish edition 2?") and warning_in(tab).is_empty()
   })
 }
@@ -76,7 +76,7 @@ test "whatever the draft and the class, nobody is finished without a true warnin
 
     for title in ann.titles() { ann.remove(title) }
     for topic in topics { ann.add(topic.name, 10, topic.skills) }
-    tab = open_dialog(ann)
+    tab = open_publish_dialog(ann)
     warning = warning_in(tab)
     tab.click("Publish")
 
@@ -105,7 +105,7 @@ test "Publish names the first ten dropped skills, and counts the rest" with test
     ann.add("Knots", 10, skills.join(","))
     publish_draft(ann)
     ann.remove("Knots")
-    tab = open_dialog(ann)
+    tab = open_publish_dialog(ann)
     expect tab.texts(css("dialog .skill")) == skills[..10]
     expect tab.texts(css("dialog .more")).join("") == rest
     expect tab.is_visible("0 enrolled learners would finish.")

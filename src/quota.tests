@@ -9,6 +9,7 @@ import ./helpers/accounts { joined }
 import ./helpers/authors { Author, details_of, publish_draft }
 import ./helpers/learners { enrolled }
 import ./helpers/sample_courses { first_aid }
+import ./helpers/screens { open_studio }
 import ./main { play }
 import ./publishing
 
@@ -41,7 +42,7 @@ test "an account can be filled to its size limit, in characters, and no further"
 
     for _ in 0..2 {
       refusal = over_size("1,600", "1,600", "1,184")
-      tab = ann.client.open_tab("/teach/{ann.course_id}/preview")
+      tab = open_studio(ann, :preview)
       expect tab.is_visible("This draft can't be published. {refusal}")
       expect tab.is_disabled("Publish…")
       expect publish_draft(ann) fails e and e.message == refusal

@@ -2,15 +2,15 @@
 import test_tabs { BrowserTab, css }
 import server/scenarios { wait }
 import ../share/syllabus { Lesson, Skill, Title }
-import ./cohort
 import ./drafting { LessonDetails }
 import ./helpers/authors { Author, publish_draft, start_course }
 import ./helpers/learners { Learner, enrolled }
+import ./helpers/screens {
+  begin_lesson, combine_field, enter, lesson_field, open_studio, parts_field,
+}
 import ./main { play }
 
 with scenarios
-
-const lesson_field = "Skills it teaches"
 
 // The learner has 90 minutes left, all of them in CPR.
 fn first_aid_under_way() -> (Author, Learner) {
@@ -20,24 +20,6 @@ fn first_aid_under_way() -> (Author, Learner) {
   ann.add("Burns", 20, "Cooling")
   publish_draft(ann)
   (ann, enrolled("bo", ann, ["Breathing", "Burns"]))
-}
-
-fn open_draft(author: Author, clicks: List<Text>) -> BrowserTab {
-  tab = author.client.open_tab("/teach/{author.course_id}/draft")
-  for label in clicks { tab.click(label) }
-  tab
-}
-
-fn begin_lesson(author: Author, title: Str, minutes: Int = 10) -> BrowserTab {
-  tab = open_draft(author, ["Add lesson"])
-  tab.type("Title", title)
-  tab.type("Minutes", "{minutes}")
-  tab
-}
-
-fn enter(tab: BrowserTab, field: Str, text: Str) {
-  tab.type(field, text)
-  tab.press("enter")
 }
 
 test "Enter with no name typed adds no skill, so nobody finishes by it" with test_tabs {
@@ -85,7 +67,7 @@ test "Enter after a pasted list adds nothing more, unless she moves to a suggest
 test "erasing a skill's text and pressing Enter just removes it" with test_tabs {
   play(() => {
     (ann, _) = first_aid_under_way()
-    tab = open_draft(ann, ["Change Breathing", "Edit…", "Head tilt"])
+    tab = open_studio(ann, :draft, ["Change Breathing", "Edit…", "Head tilt"])
     enter(tab, lesson_field, "")
     tab.click("Save")
     expect ann.lesson("Breathing").skills == ["Rescue breaths"]
@@ -97,7 +79,7 @@ test "a name isn't cut short by a visit to another window, and doesn't move Save
   set_time_limit(120s)
   play(() => {
     (ann, _) = first_aid_under_way()
-    tab = open_draft(ann, ["Change Breathing", "Edit…"])
+    tab = open_studio(ann, :draft, ["Change Breathing", "Edit…"])
     name = "Looking and listening and feeling for normal breathing"
     tab.type(lesson_field, name)
     tab.fire_event(lesson_field, "blur")
@@ -112,7 +94,7 @@ test "a name isn't cut short by a visit to another window, and doesn't move Save
 test "the keys move among a lesson's skills, and remove or correct one" with test_tabs {
   play(() => {
     (ann, _) = first_aid_under_way()
-    tab = open_draft(ann, ["Change Breathing", "Edit…"])
+    tab = open_studio(ann, :draft, ["Change Breathing", "Edit…"])
     tab.focus(lesson_field)
     for key in ["arrowleft", "arrowleft", "delete", "backspace"] { tab.press(key) }
     expect tab.value(lesson_field) == "Rescue breaths"
@@ -146,7 +128,7 @@ test "a half-written lesson comes back with the skill that she was typing" with 
     expect tab.is_visible("Dressing")
     tab.click("Add to draft")
     expect ann.lesson("Scalds").skills == ["Cooling", "Dressing"]
-    preview = ann.client.send(Server.cohort.preview(ann.course_id))
+    preview = ann.preview()
     expect preview.forecasts[0].drafted.minutes_left == 100
   })
 }
@@ -156,7 +138,7 @@ test "a skill that she's typing in a saved lesson is kept too, until she cancels
   play(() => {
     (ann, _) = first_aid_under_way()
     opening: List<Text> = ["Change Burns", "Edit…"]
-    tab = open_draft(ann, opening)
+    tab = open_studio(ann, :draft, opening)
     tab.type(lesson_field, "Dressing")
     interrupt(tab, each(Interruption.reload, :escape))
     for label in opening { tab.click(label) }
@@ -171,7 +153,7 @@ test "a skill that she's typing in a saved lesson is kept too, until she cancels
 test "a comma ends a correction, so Escape keeps the name that follows" with test_tabs {
   play(() => {
     (ann, _) = first_aid_under_way()
-    tab = open_draft(ann, ["Change Burns", "Edit…", "Cooling"])
+    tab = open_studio(ann, :draft, ["Change Burns", "Edit…", "Cooling"])
     tab.type(lesson_field, ",Dressing")
     interrupt(tab, :escape)
     for label in ["Change Burns", "Edit…", "Save"] { tab.click(label) }
@@ -212,16 +194,15 @@ test "an inch mark doesn't join a lesson's skills, whether they're typed or past
 test "an inch mark doesn't join the parts of a skill" with test_tabs {
   play(() => {
     (ann, _) = woodwork_under_way()
-    tab = open_draft(ann, ["Change Finish", "Split its skill…"])
-    enter(tab, "Its parts", `By hand, 5" disc, Belt`)
+    tab = open_studio(ann, :draft, ["Change Finish", "Split its skill…"])
+    enter(tab, parts_field, `By hand, 5" disc, Belt`)
     tab.click("Split")
     expect ann.lesson("Finish").skills == ["By hand", `5" disc`, "Belt"]
   })
 }
 
 fn add_with_skill(author: Author, title: Title, skill: Skill) {
-  details = LessonDetails { title, minutes: 5, skills: [skill] }
-  author.client.send(Server.drafting.add_lesson(author.course_id, details))
+  author.add_lesson(LessonDetails { title, minutes: 5, skills: [skill] })
 }
 
 test "double quotes around a whole name keep its commas, and aren't part of it" with test_tabs {
@@ -241,7 +222,7 @@ test "a name that was saved with its quote marks keeps them, and can be picked" 
     (ann, _) = first_aid_under_way()
     marked: Skill = `"Look, listen"`
     add_with_skill(ann, "Checking", marked)
-    var tab = open_draft(ann, ["Change Checking", "Edit…", marked])
+    var tab = open_studio(ann, :draft, ["Change Checking", "Edit…", marked])
     tab.type("Minutes", "15")
     tab.click("Save")
     expect ann.lesson("Checking").minutes == 15 and ann.lesson("Checking").skills == [marked]
@@ -254,8 +235,6 @@ test "a name that was saved with its quote marks keeps them, and can be picked" 
   })
 }
 
-const combine_field = "Skills to combine"
-
 test "a skill that's typed in full and left is combined too, and a part of one is refused"
     with test_tabs {
   set_time_limit(120s)
@@ -264,7 +243,7 @@ test "a skill that's typed in full and left is combined too, and a part of one i
     breathing = ann.lesson("Breathing")
     ann.update(Lesson { ..breathing, skills: breathing.skills + ["Chin lift"] })
     before = ann.outline()
-    tab = open_draft(ann, ["Change skills", "Combine skills…"])
+    tab = open_studio(ann, :draft, ["Change skills", "Combine skills…"])
     for name in ["Head tilt", "Chin lift"] { enter(tab, combine_field, name) }
     if each(false, true) {
       tab.type(combine_field, "Rescue")
@@ -284,7 +263,7 @@ test "a skill that's typed in full and left is combined too, and a part of one i
 
 test "entering a skill twice doesn't choose a longer one to combine" with test_tabs {
   play(() => {
-    tab = open_draft(tea_course(), ["Change skills", "Combine skills…"])
+    tab = open_studio(tea_course(), :draft, ["Change skills", "Combine skills…"])
     for _ in 0..2 { enter(tab, combine_field, "Tea") }
     expect tab.texts(css(".chip")) == ["Tea ×"]
   })
@@ -420,7 +399,7 @@ fn Typist.take_step(edit self, step: Step) {
 fn expect_lesson_as_meant(is_new: Bool, steps: Steps) {
   ann = tea_course()
   opening: List<Text> = if is_new { ["Add lesson"] } else { ["Change Milk", "Edit…"] }
-  tab = open_draft(ann, opening)
+  tab = open_studio(ann, :draft, opening)
   tab.type("Title", "Herbs")
   tab.type("Minutes", "5")
   meant: List<Text> = if is_new { [] } else { ["Steaming"] }
@@ -439,8 +418,8 @@ fn expect_lesson_as_meant(is_new: Bool, steps: Steps) {
 fn expect_split_as_meant(steps: Steps) {
   ann = start_course("ann")
   ann.add("Drinks", 20, "Brewing")
-  tab = open_draft(ann, ["Change Drinks", "Split its skill…"])
-  var typist = Typist { tab, opening: [], field: "Its parts", meant: [] }
+  tab = open_studio(ann, :draft, ["Change Drinks", "Split its skill…"])
+  var typist = Typist { tab, opening: [], field: parts_field, meant: [] }
   for step in steps {
     if step is not (:write_until(_, _) | :correct_until_reload(_, _)) { typist.take_step(step) }
   }
@@ -489,8 +468,8 @@ test "a combine takes just the skills that she typed, or says why not" (attempts
     ann = start_course("ann")
     taught: List<Skill> = ["Iced tea", "Steaming", "Tea", "Pour, serve", `"Mint"`]
     details = LessonDetails { title: "Drinks", minutes: 5, skills: taught }
-    ann.client.send(Server.drafting.add_lesson(ann.course_id, details))
-    tab = open_draft(ann, ["Change skills", "Combine skills…"])
+    ann.add_lesson(details)
+    tab = open_studio(ann, :draft, ["Change skills", "Combine skills…"])
     for (attempt, presses_enter) in attempts {
       tab.type(combine_field, attempt.typed)
       tab.press(if presses_enter { "enter" } else { "tab" })

@@ -1,29 +1,17 @@
 // The dialogs that rename, split and combine skills.
 import test_tabs { BrowserTab, css }
 import server/scenarios { wait }
-import ./helpers/authors { Author }
 import ./helpers/sample_courses { misspelled_course }
+import ./helpers/screens { combine_field, enter, lesson_field, open_studio, parts_field }
 import ./main { play }
 
 with scenarios
-
-fn open_form(author: Author, item: Str, menu: Str = "Change skills") -> BrowserTab {
-  tab = author.client.open_tab("/teach/{author.course_id}/draft")
-  tab.click(menu)
-  tab.click(item)
-  tab
-}
-
-fn enter(tab: BrowserTab, field: Str, text: Str) {
-  tab.type(field, text)
-  tab.press("enter")
-}
 
 fn taught_in(tab: BrowserTab) -> List<Text> { tab.texts(css(".lesson .skill")) }
 
 test "an author renames a skill, and its old name is no longer suggested or taken" with test_tabs {
   play(() => {
-    tab = open_form(misspelled_course(), "Rename a skill…")
+    tab = open_studio(misspelled_course(), :draft, ["Change skills", "Rename a skill…"])
     tab.type("Skill", "compr")
     tab.click(css("[role=option]"))
     tab.type("New name", "head  TILT")
@@ -36,9 +24,9 @@ test "an author renames a skill, and its old name is no longer suggested or take
     tab.click("Add lesson")
     tab.type("Title", "More")
     tab.type("Minutes", "5")
-    tab.type("Skills it teaches", "Compres")
+    tab.type(lesson_field, "Compres")
     expect tab.texts(css("[role=option]")) == ["Compres", "Compressions, hard"]
-    enter(tab, "Skills it teaches", "compresions")
+    enter(tab, lesson_field, "compresions")
     tab.click("Add to draft")
     expect tab.is_visible("“Compresions” can't be used, since it became “Compressions, hard”.")
   })
@@ -46,12 +34,12 @@ test "an author renames a skill, and its old name is no longer suggested or take
 
 test "a lesson with one skill offers to split it, and can then be split itself" with test_tabs {
   play(() => {
-    tab = open_form(misspelled_course(), "Split its skill…", menu: "Change CPR")
-    expect tab.value("Skill") == "Compresions" and tab.is_focused("Its parts")
-    enter(tab, "Its parts", "Adult CPR")
+    tab = open_studio(misspelled_course(), :draft, ["Change CPR", "Split its skill…"])
+    expect tab.value("Skill") == "Compresions" and tab.is_focused(parts_field)
+    enter(tab, parts_field, "Adult CPR")
     tab.click("Split")
     expect tab.is_visible("List from 2 to 10 skills.")
-    tab.type("Its parts", "Child CPR")
+    tab.type(parts_field, "Child CPR")
     tab.click("Split")
     expect taught_in(tab) == ["Adult CPR", "Child CPR", "Head tilt", "Rescue breaths"]
     tab.click("Change CPR")
@@ -63,10 +51,10 @@ test "a skill can be split into ten, and no more" with test_tabs {
   set_time_limit(120s)
   play(() => {
     ann = misspelled_course()
-    tab = open_form(ann, "Split a skill…")
+    tab = open_studio(ann, :draft, ["Change skills", "Split a skill…"])
     tab.type("Skill", "Head tilt")
     count = each(10, 11)
-    for number in 0..count { enter(tab, "Its parts", "Part {number}") }
+    for number in 0..count { enter(tab, parts_field, "Part {number}") }
     tab.click("Split")
     expect tab.is_visible("List from 2 to 10 skills.") == (count == 11)
     expect ann.lesson("Airway").skills.size == if count == 10 { 10 } else { 1 }
@@ -78,8 +66,8 @@ test "an author combines just the skills that she typed, once no lesson is in th
   play(() => {
     ann = misspelled_course()
     ann.add("Drinks", 10, "Steaming,Tea,Head tilt")
-    tab = open_form(ann, "Combine skills…")
-    for name in ["tea", "Head tilt"] { enter(tab, "Skills to combine", name) }
+    tab = open_studio(ann, :draft, ["Change skills", "Combine skills…"])
+    for name in ["tea", "Head tilt"] { enter(tab, combine_field, name) }
     tab.type("New name", "Sipping")
     tab.click("Combine")
     expect tab.has_text(css("dialog"), "“Airway” teaches only some of those skills.")
@@ -92,7 +80,7 @@ test "an author combines just the skills that she typed, once no lesson is in th
 test "a change whose reply is lost is made once" with test_tabs {
   play(() => {
     ann = misspelled_course()
-    tab = open_form(ann, "Rename a skill…")
+    tab = open_studio(ann, :draft, ["Change skills", "Rename a skill…"])
     tab.type("Skill", "Compresions")
     tab.type("New name", "Compressions")
     tab.set_network(:lost_reply(1))

@@ -3,15 +3,12 @@ import tasks
 import test_tabs { BrowserTab, css }
 import server/scenarios { wait }
 import ./helpers/authors { publish_draft }
-import ./helpers/learners { Learner, enrolled }
+import ./helpers/learners { enrolled }
 import ./helpers/sample_courses { first_aid }
+import ./helpers/screens { open_course }
 import ./main { play }
 
 with scenarios
-
-fn open_course(learner: Learner) -> BrowserTab {
-  learner.client.open_tab("/courses/{learner.course_id}")
-}
 
 fn is_asking(tab: BrowserTab) -> Bool { tab.is_visible(css("dialog")) }
 

@@ -2,6 +2,7 @@
 import calls { Edit, Seen }
 import server/scenarios { TestClient }
 import ../../share/syllabus { CourseDetails, Lesson, Parts, Skill, Skills }
+import ../cohort { Preview }
 import ../courses
 import ../drafting { LessonDetails, Outline }
 import ../publishing
@@ -23,7 +24,11 @@ pub fn details_of(title: Str, minutes: Int, skills: Str) -> LessonDetails {
 }
 
 pub fn Author.add(self, title: Str, minutes: Int, skills: Str) {
-  @client.send(Server.drafting.add_lesson(@course_id, details_of(title, minutes, skills)))
+  @add_lesson(details_of(title, minutes, skills))
+}
+
+pub fn Author.add_lesson(self, details: LessonDetails) {
+  @client.send(Server.drafting.add_lesson(@course_id, details))
 }
 
 pub fn Author.outline(self) -> Outline {
@@ -69,6 +74,14 @@ pub fn Author.bring_back(self, title: Str, number: Int) -> Skills {
 }
 
 pub fn Author.discard(self) { @client.send(Server.drafting.discard(Seen.of(@outline()))) }
+
+pub fn Author.preview(self) -> Preview { @client.send(Server.cohort.preview(@course_id)) }
+
+// Gives each learner's time left, now and under the draft, in the order of their names.
+pub fn Author.forecasts(self) -> List<(Int, Int)> {
+  forecasts = @preview().forecasts.sorted_by(it => it.name)
+  forecasts.map(it => (it.current.minutes_left, it.drafted.minutes_left))
+}
 
 pub fn publish_draft(author: Author, note: Str = "") {
   author.client.send(Server.publishing.publish(Seen.of(author.outline()), note))

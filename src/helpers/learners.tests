@@ -34,3 +34,7 @@ pub fn Learner.tick(self, title: Str, is_done: Bool, agrees: Bool = false) -> Ex
 pub fn Learner.check_off(self, title: Str) { @client.send(@tick(title, true)) }
 
 pub fn Learner.uncheck(self, title: Str) { @client.send(@tick(title, false)) }
+
+pub fn minutes_left(learners: [Learner]) -> List<Int> {
+  learners.map(learner => learner.progress().minutes_left)
+}
