@@ -10,7 +10,7 @@ import ./drafting { Outline }
 import ./helpers/accounts { invited, joined, signed_in }
 import ./helpers/authors { Author, details_of, publish_draft }
 import ./helpers/learners { Learner, enrolled }
-import ./helpers/sample_courses { every_lesson, running_course }
+import ./helpers/sample_courses { barista_basics, barista_lessons }
 import ./learning
 import ./main { play }
 import ./people
@@ -48,7 +48,7 @@ test "a learner or an admin can't tell that there's a draft, or a change to a sk
     with scenarios {
   set_time_limit(5m)
   two_worlds.run(play, worlds => {
-    ann = running_course()
+    ann = barista_basics()
     outsiders = [enrolled("bo", ann, ["Latte art"]).client, signed_in("admin"), anonymous()]
     adding = Server.drafting.add_lesson(ann.course_id, details_of("Plant milks", 20, "Oat milk"))
     _ = worlds.secretly(owner: ann.client, outsiders: outsiders, () => {
@@ -63,7 +63,7 @@ test "a learner or an admin can't tell that there's a draft, or a change to a sk
 test "a classmate, another author or an admin can't tell what a learner has done" with scenarios {
   set_time_limit(5m)
   two_worlds.run(play, worlds => {
-    (ann, amy) = (running_course(), running_course(name: "amy"))
+    (ann, amy) = (barista_basics(), barista_basics(name: "amy"))
     (bo, cy) = (enrolled("bo", ann, []), enrolled("cy", ann, []))
     bo.client.send(Server.learning.enroll(amy.course_id))
     _ = amy.client.send(Server.cohort.members(amy.course_id))  // This gives outsiders Bo's id.
@@ -76,7 +76,7 @@ test "a classmate, another author or an admin can't tell what a learner has done
 test "nobody but its author can tell that there's an unpublished course" with scenarios {
   set_time_limit(5m)
   two_worlds.run(play, worlds => {
-    ann = running_course()
+    ann = barista_basics()
     outsiders = [enrolled("bo", ann, []).client, signed_in("admin")]
     created = worlds.secretly(owner: ann.client, outsiders: outsiders, () => {
       reply =
@@ -102,13 +102,13 @@ fn id_in(reply: Reply) -> Text { json.decode<Text>(reply.body) }
 test "an author can't tell someone who has left from someone who never enrolled" with scenarios {
   set_time_limit(5m)
   two_worlds.run(play, worlds => {
-    ann = running_course()
+    ann = barista_basics()
     _ = enrolled("cy", ann, ["The till"])
     (client, bo_id) = invited("bo")
     bo = Learner { client, course_id: ann.course_id }
     _ = worlds.secretly(owner: bo.client, outsiders: [ann.client], () => {
       bo.client.send(Server.learning.enroll(bo.course_id))
-      for title in every_lesson { bo.check_off(title) }
+      for title in barista_lessons { bo.check_off(title) }
       bo.client.post_call(Server.learning.leave(bo.course_id))
     })
 
@@ -131,7 +131,7 @@ test "an author can't tell someone who has left from someone who never enrolled"
 
 test "a learner or an admin is refused everything that's for the course's author" with scenarios {
   play(() => {
-    ann = running_course()
+    ann = barista_basics()
     ann.remove("The till")
     for stranger in [enrolled("bo", ann, []).client, signed_in("admin")] {
       for reply in try_as_author(stranger, ann, ann.course_id) {

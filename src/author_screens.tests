@@ -2,7 +2,7 @@ import test_tabs { css }
 import server/scenarios { wait }
 import ./helpers/authors { Author, publish_draft, start_course }
 import ./helpers/learners { enrolled }
-import ./helpers/sample_courses { every_lesson, reorganize, running_course }
+import ./helpers/sample_courses { barista_basics, barista_lessons, reorganize }
 import ./helpers/screens { open_course, open_studio }
 import ./main { play }
 
@@ -10,12 +10,12 @@ with scenarios
 
 // Bo is partway through, Cy has finished, Di hasn't begun, and Ed and Flo have one lesson left.
 fn course_with_class() -> Author {
-  ann = running_course()
-  _ = enrolled("cy", ann, every_lesson)
+  ann = barista_basics()
+  _ = enrolled("cy", ann, barista_lessons)
   _ = enrolled("bo", ann, ["Pulling espresso", "Steaming milk"])
   _ = enrolled("di", ann, [])
-  _ = enrolled("ed", ann, every_lesson[..3])
-  flo = enrolled("flo", ann, every_lesson[2..])
+  _ = enrolled("ed", ann, barista_lessons[..3])
+  flo = enrolled("flo", ann, barista_lessons[2..])
   wait(3h)
   flo.check_off("Steaming milk")
   wait(2h)
@@ -101,8 +101,8 @@ test "the preview says who would finish if a lesson were dropped" with test_tabs
 
 test "a learner finishes while the author is writing her note, and stays finished" with test_tabs {
   play(() => {
-    ann = running_course()
-    learner = open_course(enrolled("ed", ann, every_lesson[..3]))
+    ann = barista_basics()
+    learner = open_course(enrolled("ed", ann, barista_lessons[..3]))
     reorganize(ann)
     author = open_studio(ann, :preview)
     expect author.texts(css("td .badge")) == ["5 min more"]
@@ -120,7 +120,7 @@ test "a learner finishes while the author is writing her note, and stays finishe
 
 test "Publish is stopped once if the draft changes in another tab" with test_tabs {
   play(() => {
-    ann = running_course()
+    ann = barista_basics()
     ann.remove("The till")
     tab = open_studio(ann, :preview)
     tab.click("Publish…")
@@ -135,7 +135,7 @@ test "Publish is stopped once if the draft changes in another tab" with test_tab
 
 test "the map joins the lessons that share skills, before and after publishing" with test_tabs {
   play(() => {
-    ann = running_course()
+    ann = barista_basics()
     reorganize(ann)
     tab = open_studio(ann, :preview)
     if each(false, true) {
@@ -166,7 +166,7 @@ test "the map joins the lessons that share skills, before and after publishing" 
 
 test "on a phone, the map marks what's dropped and added" with test_tabs {
   play(() => {
-    ann = running_course()
+    ann = barista_basics()
     reorganize(ann)
     tab = open_studio(ann, :preview)
     tab.resize(390, 800)
@@ -186,7 +186,7 @@ test "the preview's headings have no sort ranks" with test_tabs {
 
 test "the keyboard can read a lesson that the map cuts short" with test_tabs {
   play(() => {
-    ann = running_course()
+    ann = barista_basics()
     reorganize(ann)
     publish_draft(ann)
     tab = open_studio(ann, :editions)
@@ -251,7 +251,7 @@ test "however a table of learners is sorted, its headings have just their labels
 
 test "editions are shown five at a time, each beside the one before it" with test_tabs {
   play(() => {
-    ann = running_course()
+    ann = barista_basics()
     for number in 2..=7 {
       ann.add("Part {number}", 10, "Pouring")
       publish_draft(ann)

@@ -4,10 +4,11 @@ import tasks
 import test_tabs { becomes_true, css }
 import server/scenarios { kill, start, wait }
 import ../share/syllabus { Lesson, Skill }
-import ./drafting { LessonDetails }
+import ./drafting
 import ./helpers/accounts { signed_in }
-import ./helpers/authors { Author, details_of, publish_draft, start_course }
+import ./helpers/authors { Author, publish_draft, start_course }
 import ./helpers/learners { Learner, enrolled, minutes_left }
+import ./helpers/sample_courses { first_aid }
 import ./helpers/screens { notices, open_course, open_publish_dialog, open_studio, warning_in }
 import ./main { play }
 import ./publishing
@@ -15,20 +16,15 @@ import ./publishing
 with scenarios
 
 // Gives the author, a learner with 70 minutes left, and one with 110.
-fn course_with_learners() -> (Author, Learner, Learner) {
-  ann = start_course("ann", title: "First aid")
-  cpr = LessonDetails { ..details_of("CPR", 90, "Compresions"), notes: "Push hard." }
-  ann.add_lesson(cpr)
-  ann.add("Breathing", 50, "Head tilt,Rescue breaths")
-  ann.add("Burns", 20, "Cooling")
-  publish_draft(ann)
+fn first_aid_class() -> (Author, Learner, Learner) {
+  ann = first_aid(cpr_notes: "Push hard.")
   (a, b) = (enrolled("a", ann, ["CPR"]), enrolled("b", ann, ["Breathing"]))
   (ann, a, b)
 }
 
 test "a removed lesson comes back last, with its notes, and costs nobody anything" with test_tabs {
   play(() => {
-    (ann, a, b) = course_with_learners()
+    (ann, a, b) = first_aid_class()
     (was, of_a, of_b) = (ann.lesson("CPR"), a.journey(), b.journey())
     ann.remove("CPR")
     expect ann.bring_back("CPR", 1) == ["Compresions"]
@@ -43,7 +39,7 @@ test "a removed lesson comes back last, with its notes, and costs nobody anythin
 
 test "a lesson comes back under its skill's new name, and earlier work is credited" with test_tabs {
   play(() => {
-    (ann, a, b) = course_with_learners()
+    (ann, a, b) = first_aid_class()
     ann.rename("Compresions", "Compressions")
     ann.remove("CPR")
     publish_draft(ann)
@@ -75,7 +71,7 @@ test "a lesson comes back under its skill's new name, and earlier work is credit
 
 test "a lesson follows the changes of later editions and of the draft, and is a lesson apart" {
   play(() => {
-    (ann, _, _) = course_with_learners()
+    (ann, _, _) = first_aid_class()
     ann.split_skill("Head tilt", ["Tilt", "Chin lift"])
     publish_draft(ann)
     published = ann.outline()
@@ -102,7 +98,7 @@ test "a lesson follows the changes of later editions and of the draft, and is a 
 
 test "a lesson comes back as it was in the edition that she chose" {
   play(() => {
-    (ann, _, _) = course_with_learners()
+    (ann, _, _) = first_aid_class()
     first = ann.lesson("CPR")
     second = Lesson { ..first, title: "Reviving", minutes: 5, skills: ["AED"], notes: "Shock." }
     ann.update(second)
@@ -116,7 +112,7 @@ test "a lesson comes back as it was in the edition that she chose" {
 
 test "a lesson that taught all of a combined skill comes back with just that" {
   play(() => {
-    (ann, a, b) = course_with_learners()
+    (ann, a, b) = first_aid_class()
     ann.combine(["Head tilt", "Rescue breaths"], "Ventilation")
     ann.remove("Breathing")
     publish_draft(ann)
@@ -129,7 +125,7 @@ test "a lesson that taught all of a combined skill comes back with just that" {
 
 test "a lesson that taught only part of a combined skill is refused" {
   play(() => {
-    (ann, _, _) = course_with_learners()
+    (ann, _, _) = first_aid_class()
     ann.update(Lesson { ..ann.lesson("CPR"), skills: ["Compresions", "AED"] })
     ann.combine(["Compresions", "AED"], "Reviving")
     if each(false, true) { publish_draft(ann) }
@@ -143,7 +139,7 @@ test "a lesson that taught only part of a combined skill is refused" {
 
 test "a lesson that comes back needs room in the account" {
   play(() => {
-    (ann, _, _) = course_with_learners()
+    (ann, _, _) = first_aid_class()
     start(["MAX_ACCOUNT_SIZE=2159"])
     expect ann.bring_back("CPR", 1) fails e
       and e.message
@@ -158,7 +154,7 @@ test "a lesson that comes back needs room in the account" {
 test "a lesson can come back as the draft's 200th, but not as its 201st" {
   set_time_limit(120s)
   play(() => {
-    (ann, _, _) = course_with_learners()
+    (ann, _, _) = first_aid_class()
     for number in 4..=199 { ann.add("Part {number}", 1, "Cooling") }
     _ = ann.bring_back("CPR", 1)
     full = ann.outline()
@@ -171,7 +167,7 @@ test "a lesson can come back as the draft's 200th, but not as its 201st" {
 
 // Edition 2 has "Kit", with 30 skills, one of which the draft has split.
 fn course_with_kit() -> Author {
-  (ann, _, _) = course_with_learners()
+  (ann, _, _) = first_aid_class()
   ann.add("Kit", 10, List.filled_by(30, i => "Item {i}").join(","))
   publish_draft(ann)
   kit = ann.lesson("Kit")
@@ -192,7 +188,7 @@ test "a lesson that would have 31 skills is refused" {
 
 test "only the author can bring a lesson back, and only from an edition of that course" {
   play(() => {
-    (ann, a, _) = course_with_learners()
+    (ann, a, _) = first_aid_class()
     other = start_course("amy")
     other.add("Tea", 5, "Steeping")
     publish_draft(other)
@@ -220,7 +216,7 @@ test "only the author can bring a lesson back, and only from an edition of that 
 test "a lesson that races with a rename and a publish is added once, under the new name" {
   set_time_limit(120s)
   play(() => {
-    (ann, _, _) = course_with_learners()
+    (ann, _, _) = first_aid_class()
     ann.remove("Burns")
     racers = [
       Server.drafting.rename_skill(ann.course_id, "Compresions", "Compressions"),
@@ -242,7 +238,7 @@ test "a lesson that races with a rename and a publish is added once, under the n
 
 test "each lesson of each edition offers to be added, on whichever page it is" with test_tabs {
   play(() => {
-    (ann, _, _) = course_with_learners()
+    (ann, _, _) = first_aid_class()
     ann.remove("CPR")
     for number in 2..=7 {
       ann.update(Lesson { ..ann.lesson("Burns"), minutes: number })
@@ -266,7 +262,7 @@ test "each lesson of each edition offers to be added, on whichever page it is" w
 test "she stays on the tab and is told what the lesson teaches, even if a reply is lost"
     with test_tabs {
   play(() => {
-    (ann, _, _) = course_with_learners()
+    (ann, _, _) = first_aid_class()
     ann.rename("Compresions", "Compressions")
     ann.remove("CPR")
     publish_draft(ann)
@@ -302,7 +298,7 @@ test "she's told why a lesson is refused, or else all 30 of its skills" with tes
 test "on a phone, each button is inside its lesson, and the longest notice fits" with test_tabs {
   set_time_limit(120s)
   play(() => {
-    (ann, _, _) = course_with_learners()
+    (ann, _, _) = first_aid_class()
     title = "w".repeat(120)
     ann.add(title, 10, List.filled_by(30, i => "{i}".pad_end(60, 'w')).join(","))
     publish_draft(ann)

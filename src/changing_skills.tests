@@ -7,7 +7,7 @@ import ../share/syllabus { Lesson }
 import ./drafting
 import ./helpers/authors { Author, details_of, publish_draft }
 import ./helpers/learners { Learner, enrolled, minutes_left }
-import ./helpers/sample_courses { misspelled_course }
+import ./helpers/sample_courses { life_support }
 import ./helpers/screens { changes_in, open_course, open_publish_dialog, open_studio, warning_in }
 import ./learning
 import ./main { play }
@@ -22,7 +22,7 @@ data Class { ann: Author, a: Learner, b: Learner, c: Learner }
 // Plays a scene, through which a fourth learner has to keep their finish in edition 1.
 fn with_class(scene: fn(Class)) {
   play(() => {
-    ann = misspelled_course()
+    ann = life_support()
     (a, b) = (enrolled("a", ann, ["CPR"]), enrolled("b", ann, ["Airway"]))
     c = enrolled("c", ann, ["Airway"])
     wait(1h)
@@ -264,7 +264,7 @@ test "changes that leave the lessons as they were can be published or discarded"
 test "a rename that races with a new lesson and a publish leaves one name for the skill" {
   set_time_limit(120s)
   play(() => {
-    ann = misspelled_course()
+    ann = life_support()
     bo = enrolled("bo", ann, ["CPR"])
     ann.remove("Breaths")
     racers = [
@@ -291,7 +291,7 @@ fn expect_size_used(ann: Author, used: Int) {
 
 test "a change adds its size once, in the draft and then in its edition" {
   play(() => {
-    ann = misspelled_course()
+    ann = life_support()
     start(["MAX_ACCOUNT_SIZE=2123"])
     expect ann.rename("Compresions", "Compressions") fails e
       and e.message.ends_with("You've used 1,900, and this needs 224 more.")
@@ -308,7 +308,7 @@ test "a change adds its size once, in the draft and then in its edition" {
 
 test "renaming a skill that was never published keeps no change" with test_tabs {
   play(() => {
-    ann = misspelled_course()
+    ann = life_support()
     ann.add("Heat", 10, "Bruns")
     ann.rename("Bruns", "Burns")
     tab = open_studio(ann, :draft)

@@ -3,7 +3,7 @@ import tasks
 import server/scenarios { kill, start }
 import ./helpers/authors { publish_draft }
 import ./helpers/learners { enrolled }
-import ./helpers/sample_courses { every_lesson, reorganize, running_course }
+import ./helpers/sample_courses { barista_basics, barista_lessons, reorganize }
 import ./learning
 import ./main { play }
 
@@ -11,10 +11,10 @@ with scenarios
 
 test "each learner gets what the preview showed" {
   play(() => {
-    ann = running_course()
+    ann = barista_basics()
     learners = [
       enrolled("bo", ann, ["Pulling espresso", "Latte art"]),
-      enrolled("cy", ann, every_lesson),
+      enrolled("cy", ann, barista_lessons),
     ]
     reorganize(ann)
     forecasts = ann.preview().forecasts.sorted_by(forecast => forecast.name)
@@ -34,8 +34,8 @@ test "each learner gets what the preview showed" {
 
 test "someone who finishes after the preview was opened stays finished, through a restart too" {
   play(() => {
-    ann = running_course()
-    bo = enrolled("bo", ann, every_lesson[..3])
+    ann = barista_basics()
+    bo = enrolled("bo", ann, barista_lessons[..3])
     reorganize(ann)
     opened = ann.preview()
     expect opened.forecasts[0].drafted.finish is none
@@ -51,8 +51,8 @@ test "someone who finishes after the preview was opened stays finished, through 
 test "when last ticks race with publishing, everyone whose tick was accepted has finished" {
   set_time_limit(120s)
   play(() => {
-    ann = running_course()
-    learners = ["bo", "cy", "di"].map(name => enrolled(name, ann, every_lesson[..3]))
+    ann = barista_basics()
+    learners = ["bo", "cy", "di"].map(name => enrolled(name, ann, barista_lessons[..3]))
     reorganize(ann)
     var racers = learners.map(it => (copy it.client, it.tick("The till", true)))
     racers.insert(1, (copy ann.client, Server.publishing.publish(Seen.of(ann.outline()), "")))
@@ -71,8 +71,8 @@ test "when last ticks race with publishing, everyone whose tick was accepted has
 test "a crash or a failing disk while publishing costs nobody their credit or their standing" {
   set_time_limit(120s)
   play(() => {
-    ann = running_course()
-    (bo, cy) = (enrolled("bo", ann, every_lesson), enrolled("cy", ann, ["Pulling espresso"]))
+    ann = barista_basics()
+    (bo, cy) = (enrolled("bo", ann, barista_lessons), enrolled("cy", ann, ["Pulling espresso"]))
     reorganize(ann)
     call = Server.publishing.publish(Seen.of(ann.outline()), "")
     same_call = ann.client.with_header("idempotency-key", "k1")
@@ -85,16 +85,16 @@ test "a crash or a failing disk while publishing costs nobody their credit or th
 
 test "an empty draft isn't previewed as finishing everyone" {
   play(() => {
-    ann = running_course()
+    ann = barista_basics()
     _ = enrolled("bo", ann, [])
-    for title in every_lesson { ann.remove(title) }
+    for title in barista_lessons { ann.remove(title) }
     expect ann.preview().forecasts.is_empty()
   })
 }
 
 test "an author no longer sees someone who has left" {
   play(() => {
-    ann = running_course()
+    ann = barista_basics()
     bo = enrolled("bo", ann, ["The till"])
     bo_id = copy ann.client.send(Server.cohort.members(ann.course_id))[0].id
     bo.client.send(Server.learning.leave(ann.course_id))

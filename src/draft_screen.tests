@@ -3,7 +3,7 @@ import server/scenarios { wait }
 import ../share/syllabus { Skill }
 import ./helpers/authors { Author, publish_draft, start_course }
 import ./helpers/learners { enrolled }
-import ./helpers/sample_courses { first_aid, reorganize, running_course }
+import ./helpers/sample_courses { barista_basics, emergencies, reorganize }
 import ./helpers/screens { begin_lesson, enter, lesson_field, open_studio }
 import ./main { play }
 
@@ -39,7 +39,7 @@ test "an author adds a lesson, edits it and removes it" with test_tabs {
 
 test "a new skill whose name is part of an old one's earns nobody credit" with test_tabs {
   play(() => {
-    ann = running_course()
+    ann = barista_basics()
     bo = enrolled("bo", ann, ["Steaming milk"])
     tab = begin_lesson(ann, "Loose leaf")
     enter(tab, lesson_field, "Tea")
@@ -74,7 +74,7 @@ test "a lesson gets just the skills that were typed, however like others they ar
 test "a stray space in a skill's name costs nobody their credit" with test_tabs {
   set_time_limit(120s)
   play(() => {
-    ann = first_aid()
+    ann = emergencies()
     ann.add("Compressions", 15, "Chest compressions")
     publish_draft(ann)
     _ = enrolled("bo", ann, ["Compressions"])
@@ -93,7 +93,7 @@ test "a stray space in a skill's name costs nobody their credit" with test_tabs 
 
 test "an existing skill can be picked from the suggestions with the keyboard" with test_tabs {
   play(() => {
-    ann = running_course()
+    ann = barista_basics()
     tab = begin_lesson(ann, "Froth")
     tab.type(lesson_field, "tea")
     for key in ["arrowdown", "enter"] { tab.press(key) }
@@ -184,7 +184,7 @@ test "a lesson that's moved shows in its new place at once" with test_tabs {
 
 test "an author splits one lesson and merges two, and a learner's credit follows" with test_tabs {
   play(() => {
-    ann = running_course()
+    ann = barista_basics()
     bo = enrolled("bo", ann, ["Pulling espresso", "Steaming milk"])
     tab = open_studio(ann, :draft)
     tab.click("Change Pulling espresso")
@@ -212,7 +212,7 @@ test "an author splits one lesson and merges two, and a learner's credit follows
 
 test "the draft says which skills are new, dropped or only repeated" with test_tabs {
   play(() => {
-    ann = running_course()
+    ann = barista_basics()
     reorganize(ann)
     ann.add("Review", 10, "Tamping,Pouring")
     ann.add("Cocoa", 10, "Steaming,Whisking")

@@ -3,7 +3,7 @@ import server/scenarios { wait }
 import ./helpers/accounts { joined }
 import ./helpers/authors { publish_courses, publish_draft, start_course }
 import ./helpers/learners { enrolled }
-import ./helpers/sample_courses { every_lesson, reorganize, running_course }
+import ./helpers/sample_courses { barista_basics, barista_lessons, reorganize }
 import ./helpers/screens { open_course }
 import ./main { play }
 
@@ -13,7 +13,7 @@ test "a learner finds a course, enrolls, checks off a lesson and leaves" with te
   play(() => {
     tab = joined("bo").open_tab("/")
     expect tab.is_visible("No course has been published yet")
-    _ = running_course()
+    _ = barista_basics()
     wait(5s)
     expect tab.texts(css(".others small")) == ["By ann · 4 lessons · 2 h 10 min"]
     tab.click("Barista basics")
@@ -34,13 +34,13 @@ test "a learner finds a course, enrolls, checks off a lesson and leaves" with te
 
 test "a learner's own courses are always listed, and the others 30 at a time" with test_tabs {
   play(() => {
-    ann = running_course()
+    ann = barista_basics()
     bo = enrolled("bo", ann, [])
     publish_courses(ann.client, 30)
     tab = bo.client.open_tab("/")
     expect tab.count(css(".others h3")) == 30 and not tab.is_visible("Older courses")
 
-    amy = running_course(name: "amy")
+    amy = barista_basics(name: "amy")
     reorganize(amy)
     publish_draft(amy)
     wait(5s)
@@ -55,7 +55,7 @@ test "a learner's own courses are always listed, and the others 30 at a time" wi
 
 test "the updated path names the finished lessons behind each credit" with test_tabs {
   play(() => {
-    ann = running_course()
+    ann = barista_basics()
     bo = enrolled("bo", ann, ["Pulling espresso"])
     wait(24h)
     bo.check_off("Steaming milk")
@@ -95,7 +95,7 @@ test "the updated path names the finished lessons behind each credit" with test_
 
 test "a learner who hasn't begun gets the author's note on a new edition" with test_tabs {
   play(() => {
-    ann = running_course()
+    ann = barista_basics()
     bo = enrolled("bo", ann, [])
     reorganize(ann)
     publish_draft(ann, note: "Bring oat milk.")
@@ -107,9 +107,9 @@ test "a learner who hasn't begun gets the author's note on a new edition" with t
 test "every learner gets the current edition's note, whatever they've done" with test_tabs {
   play(() => {
     ann = start_course("ann")
-    for title in every_lesson[..2] { ann.add(title, 10, title) }
+    for title in barista_lessons[..2] { ann.add(title, 10, title) }
     publish_draft(ann, note: "Note 1")
-    bo = enrolled("bo", ann, every_lesson[..each(0..=2)])
+    bo = enrolled("bo", ann, barista_lessons[..each(0..=2)])
     edition = each(1, 2)
     if edition == 2 {
       reorganize(ann)
@@ -122,8 +122,8 @@ test "every learner gets the current edition's note, whatever they've done" with
 
 test "a graduate stays finished, and a new lesson is optional" with test_tabs {
   play(() => {
-    ann = running_course()
-    bo = enrolled("bo", ann, every_lesson)
+    ann = barista_basics()
+    bo = enrolled("bo", ann, barista_lessons)
     wait(48h)
     reorganize(ann)
     publish_draft(ann)
@@ -147,7 +147,7 @@ test "a graduate stays finished, and a new lesson is optional" with test_tabs {
 
 test "a tick that a new edition overtakes is refused, and the learner is told" with test_tabs {
   play(() => {
-    ann = running_course()
+    ann = barista_basics()
     bo = enrolled("bo", ann, [])
     ann.remove("The till")
     tab = open_course(bo)
@@ -163,7 +163,7 @@ test "a tick that a new edition overtakes is refused, and the learner is told" w
 
 test "a tick is saved once, whatever the network does" with test_tabs {
   play(() => {
-    bo = enrolled("bo", running_course(), [])
+    bo = enrolled("bo", barista_basics(), [])
     tab = open_course(bo)
     tab.set_network(each(:lost_request(1), :lost_reply(1), :repeat(5s)))
     tab.click("Done: Latte art")

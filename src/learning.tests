@@ -2,14 +2,14 @@ import server/scenarios { wait }
 import ./helpers/accounts { joined }
 import ./helpers/authors { publish_courses, publish_draft, start_course }
 import ./helpers/learners { Learner, enrolled }
-import ./helpers/sample_courses { every_lesson, reorganize, running_course }
+import ./helpers/sample_courses { barista_basics, barista_lessons, reorganize }
 import ./main { play }
 
 with scenarios
 
 test "learners keep to the current edition until the draft is published" {
   play(() => {
-    ann = running_course()
+    ann = barista_basics()
     bo = enrolled("bo", ann, ["Pulling espresso"])
     reorganize(ann)
     bo.check_off("Steaming milk")
@@ -22,7 +22,7 @@ test "learners keep to the current edition until the draft is published" {
 
 test "a skill stays covered through an edition that doesn't teach it" {
   play(() => {
-    ann = running_course()
+    ann = barista_basics()
     bo = enrolled("bo", ann, ["The till"])
     reorganize(ann)
     publish_draft(ann)
@@ -34,8 +34,8 @@ test "a skill stays covered through an edition that doesn't teach it" {
 
 test "work counts only for its own learner, in its own course" {
   play(() => {
-    (ann, amy) = (running_course(), running_course(name: "amy"))
-    bo = enrolled("bo", ann, every_lesson)
+    (ann, amy) = (barista_basics(), barista_basics(name: "amy"))
+    bo = enrolled("bo", ann, barista_lessons)
     expect enrolled("cy", ann, []).progress().minutes_left == 130
     bo.client.send(Server.learning.enroll(amy.course_id))
     expect Learner { ..bo, course_id: amy.course_id }.progress().minutes_left == 130
@@ -46,7 +46,7 @@ test "work counts only for its own learner, in its own course" {
 
 test "a learner can undo a slip, and a second tick changes nothing" {
   play(() => {
-    bo = enrolled("bo", running_course(), every_lesson)
+    bo = enrolled("bo", barista_basics(), barista_lessons)
     finish = bo.progress().finish
     wait(1h)
     bo.check_off("The till")
@@ -59,8 +59,8 @@ test "a learner can undo a slip, and a second tick changes nothing" {
 
 test "unchecking an optional lesson doesn't cost a graduate their standing" {
   play(() => {
-    ann = running_course()
-    bo = enrolled("bo", ann, every_lesson)
+    ann = barista_basics()
+    bo = enrolled("bo", ann, barista_lessons)
     finish = bo.progress().finish
     reorganize(ann)
     publish_draft(ann)
@@ -72,7 +72,7 @@ test "unchecking an optional lesson doesn't cost a graduate their standing" {
 
 test "someone who leaves can't check lessons off, and finds their work when they're back" {
   play(() => {
-    bo = enrolled("bo", running_course(), ["Latte art"])
+    bo = enrolled("bo", barista_basics(), ["Latte art"])
     bo.client.send(Server.learning.leave(bo.course_id))
     expect bo.check_off("The till") fails e
       and e.message == "Enroll in this course to check off its lessons."

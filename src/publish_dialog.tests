@@ -4,7 +4,7 @@ import server/scenarios
 import ./drafting
 import ./helpers/authors { publish_draft }
 import ./helpers/learners { Learner, enrolled }
-import ./helpers/sample_courses { first_aid }
+import ./helpers/sample_courses { emergencies }
 import ./helpers/screens { open_publish_dialog, warning_in }
 import ./learning
 import ./main { play }
@@ -16,7 +16,7 @@ const finality = "Those finishes are final, even if a later edition brings a ski
 test "Publish names the dropped skills and counts who'd finish, but not who has left"
     with test_tabs {
   play(() => {
-    ann = first_aid()
+    ann = emergencies()
     var finishers: List<Learner> = [enrolled("bo", ann, ["CPR"])]
     _ = enrolled("cy", ann, [])
     if each(true, false) {
@@ -35,7 +35,7 @@ test "Publish names the dropped skills and counts who'd finish, but not who has 
 
 test "Publish gives no warning if the lessons have only been moved" with test_tabs {
   play(() => {
-    ann = first_aid()
+    ann = emergencies()
     _ = enrolled("bo", ann, ["CPR"])
     ann.client.send(Server.drafting.move_lesson(ann.course_id, ann.lesson("CPR").id, none))
     tab = open_publish_dialog(ann)
@@ -64,7 +64,7 @@ test "whatever the draft and the class, nobody is finished without a true warnin
 ) with test_tabs {
   set_time_limit(5m)
   play(() => {
-    ann = first_aid()
+    ann = emergencies()
     var studying = List<(Learner, Bool)>()
     for i, person in class {
       learner = enrolled("learner{i}", ann, [])
@@ -99,7 +99,7 @@ test "whatever the draft and the class, nobody is finished without a true warnin
 
 test "Publish names the first ten dropped skills, and counts the rest" with test_tabs {
   play(() => {
-    ann = first_aid()
+    ann = emergencies()
     (count, rest) = each((10, ""), (11, "and 1 more"), (30, "and 20 more"))
     skills = List.filled_by(count, i => "Knot {count - i}")
     ann.add("Knots", 10, skills.join(","))

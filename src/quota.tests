@@ -8,7 +8,7 @@ import ./drafting { LessonDetails }
 import ./helpers/accounts { joined }
 import ./helpers/authors { Author, details_of, publish_draft }
 import ./helpers/learners { enrolled }
-import ./helpers/sample_courses { first_aid }
+import ./helpers/sample_courses { emergencies }
 import ./helpers/screens { open_studio }
 import ./main { play }
 import ./publishing
@@ -32,7 +32,7 @@ fn set_notes(author: Author, title: Str, notes: Str) {
 test "an account can be filled to its size limit, in characters, and no further" with test_tabs {
   play(() => {
     start(["MAX_ACCOUNT_SIZE=1600"])
-    ann = first_aid()
+    ann = emergencies()
     (letter, restarts) = each(("x", false), ("é", true), ("🎓", false))
     if restarts { start([]) }
     expect ann.add("AED", 20, "AED") fails e and e.message == over_size("1,600", "1,432", "206")
@@ -56,7 +56,7 @@ test "an account can be filled to its size limit, in characters, and no further"
 test "an account can have only so many courses, even if it starts two at once" {
   play(() => {
     start(["MAX_COURSES=2"])
-    ann = first_aid().client
+    ann = emergencies().client
     second = another_course(ann)
     expect another_course(ann) fails e
       and e.message == "An account can have up to 2 courses, and you have 2."
@@ -75,7 +75,7 @@ test "an account can have only so many courses, even if it starts two at once" {
 test "lessons and an edition that come at once don't take an account past its size limit" {
   play(() => {
     start(["MAX_ACCOUNT_SIZE=2650"])
-    ann = first_aid()
+    ann = emergencies()
     ann.remove("Burns")
     other = another_course(ann.client)
 
@@ -92,7 +92,7 @@ test "a failing disk or a crash leaves an account with just the room that it sho
   set_time_limit(120s)
   play(() => {
     start(["MAX_ACCOUNT_SIZE=1700"])
-    ann = first_aid()
+    ann = emergencies()
     adding = Server.drafting.add_lesson(ann.course_id, details_of("AED", 20, "AED"))
     same_call = ann.client.with_header("idempotency-key", "k1")
     _ = simulate(() => same_call.post_call(adding))
@@ -107,7 +107,7 @@ test "unless they're set, the limits are 100 courses and a size of 10,000,000" {
 
 test "an account that's over its limits keeps everything, and its learners carry on" {
   play(() => {
-    ann = first_aid()
+    ann = emergencies()
     bo = enrolled("bo", ann, ["CPR", "Burns"])
     finish = bo.progress().finish
     start(["MAX_ACCOUNT_SIZE=1000", "MAX_COURSES=0"])

@@ -5,22 +5,13 @@ import ../share/syllabus { Lesson, Skill, Title }
 import ./drafting { LessonDetails }
 import ./helpers/authors { Author, publish_draft, start_course }
 import ./helpers/learners { Learner, enrolled }
+import ./helpers/sample_courses { first_aid_under_way }
 import ./helpers/screens {
   begin_lesson, combine_field, enter, lesson_field, open_studio, parts_field,
 }
 import ./main { play }
 
 with scenarios
-
-// The learner has 90 minutes left, all of them in CPR.
-fn first_aid_under_way() -> (Author, Learner) {
-  ann = start_course("ann", title: "First aid")
-  ann.add("CPR", 90, "Compresions")
-  ann.add("Breathing", 50, "Head tilt,Rescue breaths")
-  ann.add("Burns", 20, "Cooling")
-  publish_draft(ann)
-  (ann, enrolled("bo", ann, ["Breathing", "Burns"]))
-}
 
 test "Enter with no name typed adds no skill, so nobody finishes by it" with test_tabs {
   set_time_limit(120s)

@@ -1,7 +1,7 @@
 // The dialogs that rename, split and combine skills.
 import test_tabs { BrowserTab, css }
 import server/scenarios { wait }
-import ./helpers/sample_courses { misspelled_course }
+import ./helpers/sample_courses { life_support }
 import ./helpers/screens { combine_field, enter, lesson_field, open_studio, parts_field }
 import ./main { play }
 
@@ -11,7 +11,7 @@ fn taught_in(tab: BrowserTab) -> List<Text> { tab.texts(css(".lesson .skill")) }
 
 test "an author renames a skill, and its old name is no longer suggested or taken" with test_tabs {
   play(() => {
-    tab = open_studio(misspelled_course(), :draft, ["Change skills", "Rename a skill…"])
+    tab = open_studio(life_support(), :draft, ["Change skills", "Rename a skill…"])
     tab.type("Skill", "compr")
     tab.click(css("[role=option]"))
     tab.type("New name", "head  TILT")
@@ -34,7 +34,7 @@ test "an author renames a skill, and its old name is no longer suggested or take
 
 test "a lesson with one skill offers to split it, and can then be split itself" with test_tabs {
   play(() => {
-    tab = open_studio(misspelled_course(), :draft, ["Change CPR", "Split its skill…"])
+    tab = open_studio(life_support(), :draft, ["Change CPR", "Split its skill…"])
     expect tab.value("Skill") == "Compresions" and tab.is_focused(parts_field)
     enter(tab, parts_field, "Adult CPR")
     tab.click("Split")
@@ -50,7 +50,7 @@ test "a lesson with one skill offers to split it, and can then be split itself" 
 test "a skill can be split into ten, and no more" with test_tabs {
   set_time_limit(120s)
   play(() => {
-    ann = misspelled_course()
+    ann = life_support()
     tab = open_studio(ann, :draft, ["Change skills", "Split a skill…"])
     tab.type("Skill", "Head tilt")
     count = each(10, 11)
@@ -64,7 +64,7 @@ test "a skill can be split into ten, and no more" with test_tabs {
 test "an author combines just the skills that she typed, once no lesson is in the way"
     with test_tabs {
   play(() => {
-    ann = misspelled_course()
+    ann = life_support()
     ann.add("Drinks", 10, "Steaming,Tea,Head tilt")
     tab = open_studio(ann, :draft, ["Change skills", "Combine skills…"])
     for name in ["tea", "Head tilt"] { enter(tab, combine_field, name) }
@@ -79,7 +79,7 @@ test "an author combines just the skills that she typed, once no lesson is in th
 
 test "a change whose reply is lost is made once" with test_tabs {
   play(() => {
-    ann = misspelled_course()
+    ann = life_support()
     tab = open_studio(ann, :draft, ["Change skills", "Rename a skill…"])
     tab.type("Skill", "Compresions")
     tab.type("New name", "Compressions")

@@ -4,7 +4,7 @@ import test_tabs { BrowserTab, css }
 import server/scenarios { wait }
 import ./helpers/authors { publish_draft }
 import ./helpers/learners { enrolled }
-import ./helpers/sample_courses { first_aid }
+import ./helpers/sample_courses { emergencies }
 import ./helpers/screens { open_course }
 import ./main { play }
 
@@ -14,7 +14,7 @@ fn is_asking(tab: BrowserTab) -> Bool { tab.is_visible(css("dialog")) }
 
 test "a graduate is asked before an untick takes their finish, and can cancel" with test_tabs {
   play(() => {
-    bo = enrolled("bo", first_aid(), ["CPR", "Burns"])
+    bo = enrolled("bo", emergencies(), ["CPR", "Burns"])
     finish = bo.progress().finish
     wait(24h)
     tab = open_course(bo)
@@ -41,7 +41,7 @@ test "a graduate is asked before an untick takes their finish, and can cancel" w
 
 test "a screen that doesn't yet show the finish asks too" with test_tabs {
   play(() => {
-    bo = enrolled("bo", first_aid(), ["CPR"])
+    bo = enrolled("bo", emergencies(), ["CPR"])
     phone = open_course(bo)
     phone.set_network(:offline)
     bo.check_off("Burns")
@@ -58,7 +58,7 @@ test "a screen that doesn't yet show the finish asks too" with test_tabs {
 
 test "an untick in a later edition asks nothing, since the finish stays" with test_tabs {
   play(() => {
-    ann = first_aid()
+    ann = emergencies()
     bo = enrolled("bo", ann, ["CPR", "Burns"])
     ann.add("AED", 20, "AED")
     publish_draft(ann)
@@ -71,7 +71,7 @@ test "an untick in a later edition asks nothing, since the finish stays" with te
 
 test "an answer that a new edition has overtaken changes nothing" with test_tabs {
   play(() => {
-    ann = first_aid()
+    ann = emergencies()
     bo = enrolled("bo", ann, ["CPR", "Burns"])
     tab = open_course(bo)
     tab.click("Done: Burns")
@@ -86,7 +86,7 @@ test "an answer that a new edition has overtaken changes nothing" with test_tabs
 
 test "quick clicks on a slow network take no finish unasked" with test_tabs {
   play(() => {
-    bo = enrolled("bo", first_aid(), ["CPR", "Burns"])
+    bo = enrolled("bo", emergencies(), ["CPR", "Burns"])
     finish = bo.progress().finish
     tab = open_course(bo)
     tab.set_network(:late_request(1s))
@@ -105,7 +105,7 @@ test "quick clicks on a slow network take no finish unasked" with test_tabs {
 
 test "of two unticks at once that only take the finish together, one is refused" {
   play(() => {
-    ann = first_aid()
+    ann = emergencies()
     ann.add("Recap", 10, "CPR,Burns")
     publish_draft(ann)
     bo = enrolled("bo", ann, ["CPR", "Burns", "Recap"])
