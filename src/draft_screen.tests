@@ -1,9 +1,8 @@
 import test_tabs { BrowserTab, css }
 import server/scenarios { wait }
-import ../share/syllabus { Skill }
 import ./helpers/authors { Author, publish_draft, start_course }
 import ./helpers/learners { enrolled }
-import ./helpers/sample_courses { barista_basics, emergencies, reorganize }
+import ./helpers/sample_courses { barista_basics, reorganize }
 import ./helpers/screens { begin_lesson, enter, lesson_field, open_studio }
 import ./main { play }
 
@@ -37,71 +36,6 @@ test "an author adds a lesson, edits it and removes it" with test_tabs {
   })
 }
 
-test "a new skill whose name is part of an old one's earns nobody credit" with test_tabs {
-  play(() => {
-    ann = barista_basics()
-    bo = enrolled("bo", ann, ["Steaming milk"])
-    tab = begin_lesson(ann, "Loose leaf")
-    enter(tab, lesson_field, "Tea")
-    tab.click("Add to draft")
-    publish_draft(ann)
-    expect bo.statuses() == [:to_do, :credited, :to_do, :to_do, :to_do]
-  })
-}
-
-test "a lesson gets just the skills that were typed, however like others they are" with test_tabs {
-  set_time_limit(120s)
-  play(() => {
-    ann = start_course("ann")
-    ann.add("Drinks", 50, "Mint,Iced mint")
-    var typed: List<Skill> = ["Mint tea", "Mínt"]
-    for from in 0..4 {
-      for to in from + 1..=4 { typed.push("Mint"[from..to]) }
-    }
-
-    tab = begin_lesson(ann, "Herbs")
-    ending = each("enter", "tab", ",")
-    for name in typed + typed {  // Typing a name again adds nothing.
-      tab.type(lesson_field, name)
-      tab.press(ending)
-    }
-
-    tab.click("Add to draft")
-    expect ann.lesson("Herbs").skills == typed
-  })
-}
-
-test "a stray space in a skill's name costs nobody their credit" with test_tabs {
-  set_time_limit(120s)
-  play(() => {
-    ann = emergencies()
-    ann.add("Compressions", 15, "Chest compressions")
-    publish_draft(ann)
-    _ = enrolled("bo", ann, ["Compressions"])
-    ann.remove("Compressions")
-    tab = begin_lesson(ann, "Hands only")
-    enter(tab, lesson_field, each("chest  compressions", "chest\u{a0}compressions"))
-    tab.click("Add to draft")
-    expect ann.lesson("Hands only").skills == ["Chest compressions"]
-    tab.click("Preview")
-    expect tab.texts(css("td:nth-child(3) .figures span")) == ["1 of 3 covered"]
-
-    ann.add("Breathing", 15, "Rescue   breaths,Chestcompressions")
-    expect ann.lesson("Breathing").skills == ["Rescue breaths", "Chestcompressions"]
-  })
-}
-
-test "an existing skill can be picked from the suggestions with the keyboard" with test_tabs {
-  play(() => {
-    ann = barista_basics()
-    tab = begin_lesson(ann, "Froth")
-    tab.type(lesson_field, "tea")
-    for key in ["arrowdown", "enter"] { tab.press(key) }
-    tab.click("Add to draft")
-    expect ann.lesson("Froth").skills == ["Steaming"]
-  })
-}
-
 test "a lesson needs a skill and a length, and the form says so" with test_tabs {
   play(() => {
     ann = start_course("ann")
@@ -113,17 +47,6 @@ test "a lesson needs a skill and a length, and the form says so" with test_tabs 
     tab.click("Add to draft")
     expect tab.has_text(css("dialog"), "Name each skill in up to 60 characters.")
     expect tab.value("Title") == "Milk" and ann.titles().is_empty()
-  })
-}
-
-test "a new lesson's skills outlast a reload" with test_tabs {
-  play(() => {
-    tab = begin_lesson(start_course("ann"), "Loose leaf")
-    enter(tab, lesson_field, "Steeping")
-    wait(3s)
-    tab.reload()
-    tab.click("Add lesson")
-    expect tab.has_text(css("body"), "Steeping")
   })
 }
 

@@ -1,17 +1,84 @@
-// The fields in which an author types or picks a list of skills.
+// Every field in which an author types or picks skills, in the forms that have them.
 import test_tabs { BrowserTab, css }
 import server/scenarios { wait }
 import ../share/syllabus { Lesson, Skill, Title }
 import ./drafting { LessonDetails }
 import ./helpers/authors { Author, publish_draft, start_course }
 import ./helpers/learners { Learner, enrolled }
-import ./helpers/sample_courses { first_aid_under_way }
+import ./helpers/sample_courses { barista_basics, emergencies, first_aid_under_way, life_support }
 import ./helpers/screens {
   begin_lesson, combine_field, enter, lesson_field, open_studio, parts_field,
 }
 import ./main { play }
 
 with scenarios
+
+// ## A lesson's skills
+
+test "a new skill whose name is part of an old one's earns nobody credit" with test_tabs {
+  play(() => {
+    ann = barista_basics()
+    bo = enrolled("bo", ann, ["Steaming milk"])
+    tab = begin_lesson(ann, "Loose leaf")
+    enter(tab, lesson_field, "Tea")
+    tab.click("Add to draft")
+    publish_draft(ann)
+    expect bo.statuses() == [:to_do, :credited, :to_do, :to_do, :to_do]
+  })
+}
+
+test "a lesson gets just the skills that were typed, however like others they are" with test_tabs {
+  set_time_limit(120s)
+  play(() => {
+    ann = start_course("ann")
+    ann.add("Drinks", 50, "Mint,Iced mint")
+    var typed: List<Skill> = ["Mint tea", "Mínt"]
+    for from in 0..4 {
+      for to in from + 1..=4 { typed.push("Mint"[from..to]) }
+    }
+
+    tab = begin_lesson(ann, "Herbs")
+    ending = each("enter", "tab", ",")
+    for name in typed + typed {  // Typing a name again adds nothing.
+      tab.type(lesson_field, name)
+      tab.press(ending)
+    }
+
+    tab.click("Add to draft")
+    expect ann.lesson("Herbs").skills == typed
+  })
+}
+
+test "a stray space in a skill's name costs nobody their credit" with test_tabs {
+  set_time_limit(120s)
+  play(() => {
+    ann = emergencies()
+    ann.add("Compressions", 15, "Chest compressions")
+    publish_draft(ann)
+    _ = enrolled("bo", ann, ["Compressions"])
+    ann.remove("Compressions")
+    tab = begin_lesson(ann, "Hands only")
+    enter(tab, lesson_field, each("chest  compressions", "chest\u{a0}compressions"))
+    tab.click("Add to draft")
+    expect ann.lesson("Hands only").skills == ["Chest compressions"]
+    tab.click("Preview")
+    expect tab.texts(css("td:nth-child(3) .figures span")) == ["1 of 3 covered"]
+
+    ann.add("Breathing", 15, "Rescue   breaths,Chestcompressions")
+    expect ann.lesson("Breathing").skills == ["Rescue breaths", "Chestcompressions"]
+  })
+}
+
+test "an existing skill can be picked from the suggestions with the keyboard" with test_tabs {
+  play(() => {
+    ann = barista_basics()
+    tab = begin_lesson(ann, "Froth")
+    tab.type(lesson_field, "tea")
+    for key in ["arrowdown", "enter"] { tab.press(key) }
+    tab.click("Add to draft")
+    expect ann.lesson("Froth").skills == ["Steaming"]
+  })
+}
 
 test "Enter with no name typed adds no skill, so nobody finishes by it" with test_tabs {
   set_time_limit(120s)
@@ -95,6 +162,19 @@ test "the keys move among a lesson's skills, and remove or correct one" with tes
   })
 }
 
+// ## A half-written lesson
+
+test "a new lesson's skills outlast a reload" with test_tabs {
+  play(() => {
+    tab = begin_lesson(start_course("ann"), "Loose leaf")
+    enter(tab, lesson_field, "Steeping")
+    wait(3s)
+    tab.reload()
+    tab.click("Add lesson")
+    expect tab.has_text(css("body"), "Steeping")
+  })
+}
+
 type Interruption = reload | escape
 
 fn interrupt(tab: BrowserTab, interruption: Interruption) {
@@ -152,6 +232,8 @@ test "a comma ends a correction, so Escape keeps the name that follows" with tes
   })
 }
 
+// ## Quote marks
+
 // The learner has 10 minutes left.
 fn woodwork_under_way() -> (Author, Learner) {
   ann = start_course("ann", title: "Woodwork")
@@ -179,16 +261,6 @@ test "an inch mark doesn't join a lesson's skills, whether they're typed or past
     enter(tab, lesson_field, `2" nails, 3" nails`)
     tab.click("Add to draft")
     expect ann.lesson("Nails").skills == [`2" nails`, `3" nails`]
-  })
-}
-
-test "an inch mark doesn't join the parts of a skill" with test_tabs {
-  play(() => {
-    (ann, _) = woodwork_under_way()
-    tab = open_studio(ann, :draft, ["Change Finish", "Split its skill…"])
-    enter(tab, parts_field, `By hand, 5" disc, Belt`)
-    tab.click("Split")
-    expect ann.lesson("Finish").skills == ["By hand", `5" disc`, "Belt"]
   })
 }
 
@@ -223,6 +295,101 @@ test "a name that was saved with its quote marks keeps them, and can be picked" 
     tab.click(css("[role=option]", text: marked))
     tab.click("Add to draft")
     expect ann.lesson("Review").skills == [marked]
+  })
+}
+
+// ## Rename, Split and Combine
+
+fn taught_in(tab: BrowserTab) -> List<Text> { tab.texts(css(".lesson .skill")) }
+
+test "an author renames a skill, and its old name is no longer suggested or taken" with test_tabs {
+  play(() => {
+    tab = open_studio(life_support(), :draft, ["Change skills", "Rename a skill…"])
+    tab.type("Skill", "compr")
+    tab.click(css("[role=option]"))
+    tab.type("New name", "head  TILT")
+    tab.click("Rename")
+    expect tab.is_visible("This course already has a skill called “Head tilt”.")
+    tab.type("New name", " Compressions,  hard ")
+    tab.click("Rename")
+    expect taught_in(tab) == ["Compressions, hard", "Head tilt", "Rescue breaths"]
+
+    tab.click("Add lesson")
+    tab.type("Title", "More")
+    tab.type("Minutes", "5")
+    tab.type(lesson_field, "Compres")
+    expect tab.texts(css("[role=option]")) == ["Compres", "Compressions, hard"]
+    enter(tab, lesson_field, "compresions")
+    tab.click("Add to draft")
+    expect tab.is_visible("“Compresions” can't be used, since it became “Compressions, hard”.")
+  })
+}
+
+test "a change whose reply is lost is made once" with test_tabs {
+  play(() => {
+    ann = life_support()
+    tab = open_studio(ann, :draft, ["Change skills", "Rename a skill…"])
+    tab.type("Skill", "Compresions")
+    tab.type("New name", "Compressions")
+    tab.set_network(:lost_reply(1))
+    tab.click("Rename")
+    wait(1m)
+    expect not tab.is_visible(css("dialog")) and ann.outline().changes.size == 1
+  })
+}
+
+test "a lesson with one skill offers to split it, and can then be split itself" with test_tabs {
+  play(() => {
+    tab = open_studio(life_support(), :draft, ["Change CPR", "Split its skill…"])
+    expect tab.value("Skill") == "Compresions" and tab.is_focused(parts_field)
+    enter(tab, parts_field, "Adult CPR")
+    tab.click("Split")
+    expect tab.is_visible("List from 2 to 10 skills.")
+    tab.type(parts_field, "Child CPR")
+    tab.click("Split")
+    expect taught_in(tab) == ["Adult CPR", "Child CPR", "Head tilt", "Rescue breaths"]
+    tab.click("Change CPR")
+    expect tab.is_visible("Split in two…") and not tab.is_visible("Split its skill…")
+  })
+}
+
+test "a skill can be split into ten, and no more" with test_tabs {
+  set_time_limit(120s)
+  play(() => {
+    ann = life_support()
+    tab = open_studio(ann, :draft, ["Change skills", "Split a skill…"])
+    tab.type("Skill", "Head tilt")
+    count = each(10, 11)
+    for number in 0..count { enter(tab, parts_field, "Part {number}") }
+    tab.click("Split")
+    expect tab.is_visible("List from 2 to 10 skills.") == (count == 11)
+    expect ann.lesson("Airway").skills.size == if count == 10 { 10 } else { 1 }
+  })
+}
+
+test "an inch mark doesn't join the parts of a skill" with test_tabs {
+  play(() => {
+    (ann, _) = woodwork_under_way()
+    tab = open_studio(ann, :draft, ["Change Finish", "Split its skill…"])
+    enter(tab, parts_field, `By hand, 5" disc, Belt`)
+    tab.click("Split")
+    expect ann.lesson("Finish").skills == ["By hand", `5" disc`, "Belt"]
+  })
+}
+
+test "an author combines just the skills that she typed, once no lesson is in the way"
+    with test_tabs {
+  play(() => {
+    ann = life_support()
+    ann.add("Drinks", 10, "Steaming,Tea,Head tilt")
+    tab = open_studio(ann, :draft, ["Change skills", "Combine skills…"])
+    for name in ["tea", "Head tilt"] { enter(tab, combine_field, name) }
+    tab.type("New name", "Sipping")
+    tab.click("Combine")
+    expect tab.has_text(css("dialog"), "“Airway” teaches only some of those skills.")
+    ann.remove("Airway")
+    tab.click("Combine")
+    expect taught_in(tab) == ["Compresions", "Rescue breaths", "Steaming", "Sipping"]
   })
 }
 
