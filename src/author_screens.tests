@@ -1,10 +1,12 @@
 import test_tabs { css }
 import server/scenarios { wait }
+import ../share/syllabus { Lesson }
 import ./helpers/authors { Author, publish_draft, start_course }
-import ./helpers/learners { enrolled }
-import ./helpers/sample_courses { barista_basics, barista_lessons, reorganize }
-import ./helpers/screens { open_course, open_studio }
+import ./helpers/learners { Learner, enrolled }
+import ./helpers/sample_courses { barista_basics, barista_lessons, first_aid_under_way, reorganize }
+import ./helpers/screens { changes_in, notices, open_course, open_studio }
 import ./main { play }
+import ./learning
 
 with scenarios
 
@@ -281,5 +283,45 @@ test "an author previews and publishes a first edition" with test_tabs {
     expect not tab.is_visible("Delete course")
     tab.click("Learner's view")
     expect tab.is_visible("Enroll")
+  })
+}
+
+test "an author can be one of her own learners, and a new title needs no edition" with test_tabs {
+  play(() => {
+    (ann, bo) = first_aid_under_way()
+    ann.client.send(Server.learning.enroll(ann.course_id))
+    Learner { client: ann.client, course_id: ann.course_id }.check_off("CPR")
+    tab = ann.client.open_tab("/teach")
+    expect tab.is_visible("2 learners")
+    tab.click("First aid")
+    expect tab.texts(css("td .name")) == ["ann", "bo"]
+    expect tab.texts(css("td .end")) == ["1 h 10 min left", "1 h 30 min left"]
+
+    tab.click("Edit details")
+    tab.type("Title", "Basic first aid")
+    tab.click("Save")
+    shown = bo.journey().course
+    expect shown.details.title == "Basic first aid"
+    expect shown.edition == 1 and shown.progress.minutes_left == 90
+    tab.click("Preview")
+    expect tab.is_visible("There's nothing to publish")
+  })
+}
+
+test "a learner has only the current edition's note, and the Editions tab has them all"
+    with test_tabs {
+  play(() => {
+    (ann, bo) = first_aid_under_way()
+    ann.update(Lesson { ..ann.lesson("Burns"), notes: "Use water." })
+    publish_draft(ann, note: "Notes added.")
+    expect open_course(bo).texts(css(".edition-notice .notes")) == ["ann: “Notes added.”"]
+    ann.split_skill("Compresions", ["Depth", "Rate", "Recoil"])
+    publish_draft(ann)
+    expect open_course(bo).count(css(".edition-notice .notes")) == 0
+
+    tab = open_studio(ann, :editions, ["Add to draft: CPR, edition 1"])
+    expect tab.texts(css(".edition:nth-child(2) .notes")) == ["“Notes added.”"]
+    expect changes_in(tab) == ["Split “Compresions” into “Depth”, “Rate” and “Recoil”"]
+    expect notices(tab) == ["Added “CPR” to the draft. It teaches “Depth”, “Rate”, and “Recoil”."]
   })
 }

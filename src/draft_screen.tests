@@ -1,8 +1,9 @@
 import test_tabs { BrowserTab, css }
 import server/scenarios { wait }
+import ../share/syllabus { Lesson }
 import ./helpers/authors { Author, publish_draft, start_course }
 import ./helpers/learners { enrolled }
-import ./helpers/sample_courses { barista_basics, reorganize }
+import ./helpers/sample_courses { barista_basics, first_aid_under_way, reorganize }
 import ./helpers/screens { begin_lesson, enter, lesson_field, open_studio }
 import ./main { play }
 
@@ -153,5 +154,27 @@ test "the draft says which skills are new, dropped or only repeated" with test_t
     ann.add("Closing time", 10, "Cashing up")
     wait(5s)
     expect tab.texts(css(".skill-check h3")) == ["Carried over (8)"]
+  })
+}
+
+test "a split leaves the notes with the first lesson, and merging the halves undoes it"
+    with test_tabs {
+  play(() => {
+    (ann, _) = first_aid_under_way()
+    ann.update(Lesson { ..ann.lesson("Breathing"), notes: "Look first." })
+    publish_draft(ann)
+    tab = open_studio(ann, :draft, ["Change Breathing", "Split in two…", "Rescue breaths"])
+    tab.type("Second lesson", "Breaths")
+    tab.type("Its minutes", "20")
+    tab.click("Split")
+    (first, second) = (ann.lesson("Breathing"), ann.lesson("Breaths"))
+    expect first.minutes == 30 and first.notes == "Look first." and second.notes == ""
+    expect ann.forecasts() == [(90, 90)]
+
+    for label in ["Change Breathing", "Merge with the next…", "Merge"] { tab.click(label) }
+    expect ann.lesson("Breathing").notes == "Look first."
+    expect not tab.is_visible("Preview and publish") and not tab.is_visible("Discard changes")
+    tab.click("Preview")
+    expect tab.is_visible("The draft is the same as the current edition.")
   })
 }

@@ -100,3 +100,17 @@ test "a demotion withdraws someone's invitations, and a promotion doesn't" with 
     expect is_let_in(sent_again)
   })
 }
+
+test "giving an invited person another role doesn't change who invited them"
+    with scenarios, test_tabs {
+  play(() => {
+    ((sam, sam_id), admin) = (invited("sam", :staff), signed_in("admin"))
+    link = invite_as(sam, "quin", :member)
+    admin.send(Server.people.set_role(id_of(admin, "quin"), :admin))
+    admin.send(Server.people.set_disabled(sam_id, true))
+    expect not is_let_in(link)
+    office = admin.open_tab("/people")
+    expect office.has_text(css("main"), "sam@example.com")
+    expect not office.has_text(css("main"), "quin@example.com")
+  })
+}

@@ -5,7 +5,9 @@ import ../share/syllabus { Lesson, Skill, Title }
 import ./drafting { LessonDetails }
 import ./helpers/authors { Author, publish_draft, start_course }
 import ./helpers/learners { Learner, enrolled }
-import ./helpers/sample_courses { barista_basics, emergencies, first_aid_under_way, life_support }
+import ./helpers/sample_courses {
+  barista_basics, emergencies, first_aid, first_aid_under_way, life_support,
+}
 import ./helpers/screens {
   begin_lesson, combine_field, enter, lesson_field, open_studio, parts_field,
 }
@@ -162,6 +164,39 @@ test "the keys move among a lesson's skills, and remove or correct one" with tes
   })
 }
 
+test "capitals and how an accent is written make no new skill, but an accent does" with test_tabs {
+  set_time_limit(120s)
+  play(() => {
+    ann = first_aid()
+    var tab = begin_lesson(ann, "Scalds")
+    for name in ["cool", "COOLING", "cooling"] { enter(tab, lesson_field, name) }
+    tab.click("Add to draft")
+    expect ann.lesson("Scalds").skills == ["cool", "Cooling"]
+
+    ann.add("Salves", 10, "Crème")
+    tab = begin_lesson(ann, "Creams")
+    for name in ["CRE\u{300}ME", "Creme"] { enter(tab, lesson_field, name) }
+    tab.click("Add to draft")
+    expect ann.lesson("Creams").skills == ["Crème", "Creme"]
+  })
+}
+
+test "a name's 60 characters are counted as it's typed, with all of its spaces" with test_tabs {
+  set_time_limit(120s)
+  play(() => {
+    (ann, word, spaces) = (first_aid(), "a".repeat(29), each(2, 3))
+    tab = begin_lesson(ann, "Long")
+    enter(tab, lesson_field, "{word}{" ".repeat(spaces)}{word}")
+    tab.click("Add to draft")
+    if spaces == 2 {
+      expect ann.lesson("Long").skills == ["{word} {word}"]
+    } else {
+      expect tab.has_text(css("dialog"), "Name each skill in up to 60 characters.")
+      expect not ann.titles().has("Long")
+    }
+  })
+}
+
 // ## A half-written lesson
 
 test "a new lesson's skills outlast a reload" with test_tabs {
@@ -298,6 +333,26 @@ test "a name that was saved with its quote marks keeps them, and can be picked" 
   })
 }
 
+test "a quote mark that's never closed is an ordinary character" with test_tabs {
+  play(() => {
+    ann = first_aid()
+    tab = begin_lesson(ann, "Joints")
+    tab.type(lesson_field, `"Unclosed, Glue, Sawing`)
+    tab.click("Add to draft")
+    expect ann.lesson("Joints").skills == [`"Unclosed`, "Glue", "Sawing"]
+  })
+}
+
+test "line breaks and tabs end the parts that are pasted" with test_tabs {
+  play(() => {
+    ann = first_aid()
+    tab = open_studio(ann, :draft, ["Change CPR", "Split its skill…"])
+    tab.paste(parts_field, "By hand\n5\" disc\t\"Belt, wide\"\n")
+    tab.click("Split")
+    expect ann.lesson("CPR").skills == ["By hand", `5" disc`, "Belt, wide"]
+  })
+}
+
 // ## Rename, Split and Combine
 
 fn taught_in(tab: BrowserTab) -> List<Text> { tab.texts(css(".lesson .skill")) }
@@ -424,6 +479,20 @@ test "entering a skill twice doesn't choose a longer one to combine" with test_t
     tab = open_studio(tea_course(), :draft, ["Change skills", "Combine skills…"])
     for _ in 0..2 { enter(tab, combine_field, "Tea") }
     expect tab.texts(css(".chip")) == ["Tea ×"]
+  })
+}
+
+test "Enter leaves a part of a name as text, and a whole name needs no Enter" with test_tabs {
+  play(() => {
+    ann = first_aid()
+    tab = open_studio(ann, :draft, ["Change skills", "Combine skills…"])
+    for name in ["head tilt", "Rescue"] { enter(tab, combine_field, name) }
+    tab.type("New name", "Ventilation")
+    tab.click("Combine")
+    expect tab.is_visible("The draft doesn't teach “Rescue”.")
+    tab.type(combine_field, "rescue  BREATHS")
+    tab.click("Combine")
+    expect ann.lesson("Breathing").skills == ["Ventilation"]
   })
 }
 
