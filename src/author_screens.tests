@@ -5,8 +5,8 @@ import ./helpers/authors { Author, publish_draft, start_course }
 import ./helpers/learners { Learner, enrolled }
 import ./helpers/sample_courses { barista_basics, barista_lessons, first_aid_under_way, reorganize }
 import ./helpers/screens { changes_in, notices, open_course, open_studio }
-import ./main { play }
 import ./learning
+import ./main { play }
 
 with scenarios
 

@@ -1,12 +1,13 @@
 // The names that a course has given its skills, and which of them a typed name may be.
+// share/skill_names.stet says when two names are one skill.
 //
 // Credit goes by names, so a name never comes to mean another skill, even once it's been replaced.
 import calls
 import unicode
+import ../share/skill_names { Spellings, respelled }
 import ../share/syllabus {
   ChangedSkills, Edition, Lesson, Skill, SkillChange, Skills, became, quoted,
 }
-import ./revising { single_spaced }
 
 pub type Names {
   // Those that an edition has taught, or that come only from such skills.
@@ -92,7 +93,7 @@ fn Names.all(self, drafted: [Skill]) -> List<Skill> {
 // Matches the names in a lesson's form with the course's. `drafted` has the skills of the draft's
 // other lessons, and `own` those that this one had.
 pub fn Names.for_lesson(self, typed: [Skill], drafted: [Skill], own: [Skill] = []) -> Skills {
-  skills = revising.respelled(typed, @all(drafted), own)
+  skills = respelled(typed, @all(drafted), own)
   if skills.first_where(skill => @replaced.has(skill)) is some(gone) { fail @refusal(gone) }
   Skills.of(skills) else fail calls.invalid("List at least one skill.")
 }
@@ -105,35 +106,27 @@ pub fn Names.for_change(
   drafted: [Skill],
 ) -> ChangedSkills {
   own = if from is [skill] and typed.size == 1 { @names_of(skill) } else { Set<Skill>() }
-  own_keys = Set.of(own.keys().map(name => unicode.name_key(name)))
   others = @all(drafted).filter(name => not own.has(name))
-  var taken = Map<Text, Skill>()
-  for name in others { _ = taken.get_or_insert(key_of(name), name) }
+  (own_names, taken) = (Spellings(own.keys()), Spellings(others))
 
-  var names = List<Skill>()
+  var names = List<Skill>(), given = Spellings([])
   for entry in typed {
     name = Skill.of(unicode.trim(entry)) else fail calls.invalid("Enter a name for each skill.")
 
     // A skill's own name keeps its spacing, which may be all that tells it from a look-alike.
-    if own_keys.has(unicode.name_key(name)) and not others.has(name) {
+    if own_names.find_spaced_as(name) is not none and not others.has(name) {
       names.push(name)
       continue
     }
 
-    as_new = Skill(single_spaced(name))
-    if taken.get(key_of(as_new)) is some(other) { fail @refusal(other) }
-    if names.any(earlier => key_of(earlier) == key_of(as_new)) {
-      fail calls.invalid("Give each new skill a different name.")
-    }
-
-    names.push(as_new)
+    if taken.find(name) is some(other) { fail @refusal(other) }
+    if given.find(name) is not none { fail calls.invalid("Give each new skill a different name.") }
+    names.push(given.add_new(name))
   }
 
   if names == from { fail calls.invalid("That's already its name.") }
   ChangedSkills(names)
 }
-
-fn key_of(name: Str) -> Text { single_spaced(unicode.name_key(name)) }
 
 // A skill's name, and its former ones. What it was split or combined from was another skill.
 fn Names.names_of(self, skill: Skill) -> Set<Skill> {

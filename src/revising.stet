@@ -1,40 +1,9 @@
 // The changes that an author makes to her lessons.
 import calls
-import unicode
 import ../share/syllabus {
   Lesson, Minutes, Notes, Skill, SkillChange, Skills, Title, quoted, still_teaches,
 }
 import ./coverage { comes_from }
-
-// Gives each skill once, spelled as the course already has it. Credit compares names exactly, so
-// without this a stray capital or space would cost learners their credit.
-//
-// Older courses may have look-alikes, which differ only in their spaces. A name gets the one that's
-// spaced as it is, or else the first in `known`. `own` has the skills of the lesson that's being
-// edited, which keep their spacing but may get other capitals.
-pub fn respelled(typed: [Skill], known: [Skill], own: [Skill] = []) -> List<Skill> {
-  names = typed.filter_map(name => Skill.of(unicode.trim(name)))
-  own_keys = own.map(skill => unicode.name_key(skill))
-  kept = names.filter(name => own_keys.has(unicode.name_key(name)))
-
-  var spellings = Map<Text, Skill>(), first_alike = Map<Text, Skill>()
-  for skill in known + kept {
-    key = unicode.name_key(skill)
-    _ = first_alike.get_or_insert(single_spaced(key), skill)
-    _ = spellings.get_or_insert(key, skill)
-  }
-
-  var skills = Set<Skill>()
-  for name in names {
-    key = unicode.name_key(name)
-    as_new = Skill(single_spaced(name))
-    skills.add(spellings.get(key) else first_alike.get_or_insert(single_spaced(key), as_new))
-  }
-
-  skills.into_list()
-}
-
-pub fn single_spaced(name: Str) -> Text { unicode.words(name).join(" ") }
 
 // The second lesson gets these skills and minutes, and the first keeps the rest.
 pub data Split { first_title: Title, second_title: Title, skills: List<Skill>, minutes: Minutes }

@@ -1,7 +1,7 @@
 // The dialogs that rename, split and combine the skills that the draft teaches.
 import json
-import text_search
 import widgets/combobox { Option, SearchableSelect }
+import ../../share/skill_names
 import ../../share/syllabus { Skill }
 import ../../src/drafting
 import ./layout { Field, FormButtons, FormDialog }
@@ -106,18 +106,10 @@ view OneSkillField(taught: [Skill], initial: Skill? = none) {
       autofocus={initial is none}
       no_options="The draft has no such skill"
       initial={initial.map(skill => option_for(skill))}
-      options={matching(taught, @search)}
+      options={skill_names.search(@search.trim(), taught).map(skill => option_for(skill))}
       on.search={@search = value}
     />
   </div>
-}
-
-// A skill that was typed in full comes before longer ones.
-fn matching(taught: [Skill], typed: Str) -> List<Option> {
-  name = typed.trim()
-  similar = taught.filter(skill => text_search.contains(skill, name))
-  in_order = similar.sorted_by(skill => (skill != name, not text_search.contains(name, skill)))
-  in_order.map(skill => option_for(skill))
 }
 
 fn option_for(name: Str) -> Option { Option { value: name, label: name } }

@@ -4,6 +4,7 @@ import text_search
 import unicode
 import widgets/combobox { Listbox }
 import widgets/list_keys
+import ../../share/skill_names { skill_named }
 import ../../share/syllabus { Skill }
 import ./name_lists { as_typed, ended_names, is_in_quotes, is_separator, names_in }
 
@@ -232,10 +233,7 @@ fn options_for(entry: Entry, known: [Skill], only_known: Bool) -> List<List<Text
 fn one_name(text: Str, known: [Skill]) -> List<Text> {
   name = unicode.trim(text)
   if name.is_empty() { return [] }
-  spaced = unicode.words(name).join(" ")
-  alike = known.filter(skill => text_search.equals_no_case(unicode.words(skill).join(" "), spaced))
-  closest = alike.min_by(skill => (skill != name, not text_search.equals_no_case(skill, name)))
-  [closest.map(skill => Text(skill)) else Text(name)]
+  [skill_named(name, known).map(skill => Text(skill)) else Text(name)]
 }
 
 fn without(names: [Text], unwanted: [Text]) -> List<Text> {
