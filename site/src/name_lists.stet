@@ -3,10 +3,27 @@ import unicode
 
 pub fn is_separator(c: Char) -> Bool { c is ',' | ';' | '\t' | '\n' | '\r' }
 
-pub fn names_in(text: Str) -> List<Text> { read_names(text, is_finished: true).0 }
+// Reads the text as a whole list, so its end also ends a name.
+pub fn names_in(text: Str) -> List<Text> {
+  var names = List<Str>(), rest = text
+  loop {
+    (name, after) = cut_name(rest)
+    names.push(name)
+    rest = after else return trimmed(names)
+  }
+}
 
 // Gives the names that no more typing could change, and the text that follows them.
-pub fn ended_names(text: Str) -> (List<Text>, Text) { read_names(text, is_finished: false) }
+pub fn ended_names(text: Str) -> (List<Text>, Text) {
+  var names = List<Str>(), rest = text
+  while not is_in_quotes(rest) {
+    (name, some(after)) = cut_name(rest) else break
+    names.push(name)
+    rest = after
+  }
+
+  (trimmed(names), rest)
+}
 
 // Gives text that's read as this name, unless its own quote marks are in the way.
 pub fn as_typed(name: Str) -> Text {
@@ -18,18 +35,15 @@ pub fn is_in_quotes(text: Str) -> Bool {
   after_spaces(text).strip_prefix(`"`) is some(inside) and closing_mark(inside) is none
 }
 
-fn read_names(text: Str, is_finished: Bool) -> (List<Text>, Text) {
-  var names = List<Text>(), rest = text
-  while is_finished or not is_in_quotes(rest) {
-    (name, after) =
-      quoted_name(rest) else unicode.split_prefix_where(rest, c => not is_separator(c))
-    if after.is_empty() and not is_finished { break }
-    if not unicode.trim(name).is_empty() { names.push(unicode.trim(name)) }
-    if after.is_empty() { return (names, "") }
-    rest = after[1..]
-  }
+// Leaves out the blank ones too.
+fn trimmed(names: [Str]) -> List<Text> {
+  names.map(name => Text(unicode.trim(name))).filter(name => not name.is_empty())
+}
 
-  (names, rest)
+// Gives the first name, and the text after its separator, if it has one.
+fn cut_name(text: Str) -> (Str, Str?) {
+  (name, rest) = quoted_name(text) else unicode.split_prefix_where(text, c => not is_separator(c))
+  (name, if rest.is_empty() { none } else { rest[1..] })
 }
 
 // If quotes go around the whole of the first name, gives that and the text from its separator on.
@@ -39,17 +53,23 @@ fn quoted_name(text: Str) -> (Str, Str)? {
   if ends_name(inside[end + 1..]) { (inside[..end], after_spaces(inside[end + 1..])) } else { none }
 }
 
-// Finds the mark that closes a quotation, past any inch marks and quotations inside it.
+// Finds the mark that closes a quotation. One character serves to open a quotation, to close it and
+// for inches, so only what's beside a mark can tell which it is.
 fn closing_mark(inside: Str) -> Int? {
-  var depth = 0, previous = ' '
+  var inner_quotations = 0, previous = ' '
   for (at, c) in unicode.char_indices(inside) {
     if c == '"' {
-      if depth == 0 and ends_name(inside[at + 1..]) { return at }
-      if is_space(previous) or is_separator(previous) {
-        depth += 1
-      } else if depth > 0 {
-        depth -= 1
-      } else if not previous.is_digit() {
+      if inner_quotations == 0 and ends_name(inside[at + 1..]) { return at }
+
+      // A mark that begins a word opens an inner quotation, as in `"Say "stop", then go"`. One that
+      // follows a digit is for inches, as in `"2" nails, long"`.
+      begins_word = is_space(previous) or is_separator(previous)
+      is_inch_mark = previous.is_digit()
+      if begins_word {
+        inner_quotations += 1
+      } else if inner_quotations > 0 {
+        inner_quotations -= 1
+      } else if not is_inch_mark {
         return at
       }
     }
