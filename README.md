@@ -120,7 +120,7 @@ Start with src/coverage.stet, src/credit.stet and src/standing.stet. Neither a c
 - site/ is the page, which starts in site/src/app.stet, and share/ has what both sides need.
 - package.stet limits what the server and the page can access.
 
-The page uses Stet's look, data tables, sortable list, dialogs, menus, tabs, toasts, tooltips and SearchableSelect. It leaves out MultiSelect, since Enter there takes a suggestion when nothing is typed, it keeps half-typed text from the form, and it has its own rule for quote marks. site/src/skills_field.stet has its look and keys, on the combobox's own list. The page also leaves out extra/diff_view, which compares words, since editions are compared by their skills. It leaves out extra/panes, since the two paths that are compared have to stack on a phone, and don't need resizing.
+The page uses Stet's look, data tables, sortable list, dialogs, menus, tabs, toasts, tooltips and SearchableSelect. It leaves out MultiSelect, since Enter there takes a suggestion when nothing is typed, it keeps half-typed text from the form, and it has its own rule for quote marks. site/src/chip_field.stet has its look and keys, on the combobox's own list. The page also leaves out extra/diff_view, which compares words, since editions are compared by their skills. It leaves out extra/panes, since the two paths that are compared have to stack on a phone, and don't need resizing.
 
 ## Putting it online
 Stet's pages are experimental, and `stet doc KNOWN.pages` lists their known bugs.

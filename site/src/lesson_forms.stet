@@ -4,7 +4,7 @@ import editing { Draft }
 import ../../share/syllabus { Lesson, Minutes, Notes, Skill, Skills, Title }
 import ../../src/drafting { LessonDetails }
 import ./layout { Field, FormButtons, FormDialog }
-import ./skills_field { SkillsField }
+import ./skill_fields { SkillListField }
 
 pub view NewLessonDialog(course_id: Text, known: [Skill], on.close) {
   var draft = Draft<LessonDetails>.blank()
@@ -56,7 +56,7 @@ view TitleAndMinutes(edit title: Draft<Title>, edit minutes: Draft<Minutes>) {
 }
 
 view TaughtSkills(edit skills: Draft<Skills>, known: [Skill]) {
-  <SkillsField
+  <SkillListField
     id="skills"
     label="Skills it teaches"
     form-part={edit @skills}
@@ -70,7 +70,7 @@ view TaughtSkills(edit skills: Draft<Skills>, known: [Skill]) {
     }
   >
     "Credit goes by a skill's name, so pick the existing one where it fits. To rename one, use “Change skills”."
-  </SkillsField>
+  </SkillListField>
 }
 
 view NotesField(edit notes: Draft<Notes>) {

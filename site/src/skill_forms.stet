@@ -5,7 +5,7 @@ import ../../share/skill_names
 import ../../share/syllabus { Skill }
 import ../../src/drafting
 import ./layout { Field, FormButtons, FormDialog }
-import ./skills_field { SkillsField }
+import ./skill_fields { SkillChoiceField, SkillListField }
 
 pub view RenameSkillDialog(course_id: Text, taught: [Skill], on.close) {
   <FormDialog title="Rename a skill" on.close={on.close()}>
@@ -41,7 +41,7 @@ pub view SplitSkillDialog(course_id: Text, taught: [Skill], initial: Skill? = no
         "Every lesson that teaches it gets all of its parts. Whoever has covered it has covered each one."
       </p>
       <OneSkillField taught={taught} initial={initial}/>
-      <SkillsField
+      <SkillListField
         id="parts"
         label="Its parts"
         name="parts"
@@ -53,7 +53,7 @@ pub view SplitSkillDialog(course_id: Text, taught: [Skill], initial: Skill? = no
         on.change={@parts = value}
       >
         "Type 2 to 10 new names."
-      </SkillsField>
+      </SkillListField>
       <FormButtons accept="Split" on.cancel={on.close()}/>
     </form>
   </FormDialog>
@@ -73,7 +73,7 @@ pub view CombineSkillsDialog(course_id: Text, taught: [Skill], on.close) {
       <p class="muted">
         "Only someone who has covered them all has covered the new skill. Each lesson has to teach all of them or none."
       </p>
-      <SkillsField
+      <SkillChoiceField
         id="parts"
         label="Skills to combine"
         name="parts"
@@ -82,12 +82,11 @@ pub view CombineSkillsDialog(course_id: Text, taught: [Skill], on.close) {
         autofocus
         names={@parts}
         known={taught}
-        only_known={true}
         no_options="The draft has no such skill"
         on.change={@parts = value}
       >
         "Choose 2 to 10."
-      </SkillsField>
+      </SkillChoiceField>
       <Field label="New name" name="name" required autocomplete="off"/>
       <FormButtons accept="Combine" on.cancel={on.close()}/>
     </form>
