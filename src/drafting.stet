@@ -1,18 +1,18 @@
 // An author's work on a course's next edition. Learners see none of it until it's published.
-part proofs/drafting
+part drafting/bringing_back, proofs/drafting
 
 import calls { Edit, Seen }
 import server/backend { Tx, User }
 import server/private_rows { Private }
 import ../share/syllabus {
   ChangedSkills, Lesson, Minutes, Notes, Parts, Skill, SkillChange, Skills, Title, max_changes,
-  max_lessons, skills_of,
+  max_lessons, quoted, skills_of, still_teaches,
 }
 import ./access
 import ./coverage { comes_from }
 import ./naming { Names }
 import ./quota
-import ./revising { Split, is_brought_forward, is_rewritten }
+import ./revising { Split, is_rewritten }
 import ./standing { only_skills_differ }
 import ./state { Draft, State }
 
@@ -56,47 +56,6 @@ export mutation add_lesson(
   skills = course_skills(db, course_id, draft, details.skills)
   draft.lessons.push(Lesson { id: tx.new_id(), title, minutes, skills, notes })
   save(edit db, user, course_id, draft)
-}
-
-// The changes to skills that have been made since edition `number`, in order.
-pub spec fn changes_since(db: State, course_id: Str, number: Int) -> [SkillChange] {
-  db.editions_of(course_id)[number..].flat_map(it => it.changes) + db.drafted_changes(course_id)
-}
-
-// Adds a copy of a lesson of edition `number`, and gives the skills that it now teaches.
-export mutation bring_back_lesson(
-  user: User,
-  edit db: State,
-  edit tx: Tx,
-  course_id: Text,
-  number: Int,
-  id: Text,
-) -> Skills {
-  claim if fails { identical(db, old db) }
-  claim identical(db, State { ..old db, drafts: db.drafts })
-  claim db.drafts.differs_only_at(old db.drafts, course_id)
-  claim db.drafted_changes(course_id) == old db.drafted_changes(course_id)
-  claim if succeeds {
-    db.drafted_lessons(course_id).last() is some(added)
-      and db.drafted_lessons(course_id) == old db.drafted_lessons(course_id) + [added]
-      and db.editions.row((course_id, number)) is some(source)
-      and any was in source.lessons {
-        was.id == id
-          and added == Lesson { ..was, id: added.id, skills: result }
-          and is_brought_forward(added, was, changes_since(old db, course_id, number))
-      }
-  }
-
-  var draft = access.draft(db, user, course_id)
-  edition =
-    db.editions.get((course_id, number)) else fail calls.not_found("There's no such edition.")
-  lesson = edition.lessons.first_where(it => it.id == id)
-    else fail calls.not_found("That lesson isn't in edition {number}.")
-  later = db.editions_of(course_id)[number..].flat_map(it => it.changes)
-  skills = revising.skills_after(lesson, later + draft.changes)
-  draft.lessons.push(Lesson { ..lesson, id: tx.new_id(), skills })
-  save(edit db, user, course_id, draft)
-  skills
 }
 
 export mutation update_lesson(

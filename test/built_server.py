@@ -13,14 +13,12 @@ URL = os.environ["URL"]
 LOG = pathlib.Path("server.log")
 SOURCE = pathlib.Path(__file__).resolve().parent.parent / "src"
 
-
 def wait_for_log(pattern):
     for _ in range(3000):
         if found := re.search(pattern, LOG.read_text(errors="replace"), re.DOTALL):
             return found
         time.sleep(0.01)
     raise SystemExit(f"The server never logged {pattern}")
-
 
 @contextlib.contextmanager
 def running(**limits):
@@ -31,7 +29,6 @@ def running(**limits):
             yield
         finally:
             server.terminate()
-
 
 class Member:
     """Someone who is signed in, and has just joined if they're new."""
@@ -56,17 +53,14 @@ class Member:
         except urllib.error.HTTPError as refusal:
             raise AssertionError(f"{route}: {refusal.code} {refusal.read().decode()}") from None
 
-
 def longest(prefix, characters):
     """Pads a text to its limit, with a character that takes four bytes."""
     return prefix.ljust(characters, "\U0001F393")
-
 
 def draft_largest_course(author):
     course_id = author.call("courses/create", details={"title": "Everything", "summary": ""})
     add_longest_lessons(author, course_id, range(200))
     return course_id
-
 
 def add_longest_lessons(author, course_id, numbers):
     for number in numbers:
@@ -77,25 +71,24 @@ def add_longest_lessons(author, course_id, numbers):
             "notes": longest("Notes", 4000),
         })
 
-
 def publish(author, course_id):
     outline = author.call("cohort/preview", course_id=course_id)["outline"]
     author.call("publishing/publish", seen=outline, note=longest("Note", 600))
     return outline["lessons"]
 
-
 def check_off(learner, course_id, lessons, edition=1):
     for lesson in lessons:
         learner.call("learning/set_done", lesson_id=lesson["id"], course_id=course_id, edition=edition, is_done=True)
 
-
 def course_queries():
     """Gives the module, the name and the parameters of each query that isn't about accounts."""
-    for file in sorted(SOURCE.glob("*.stet")):
-        if file.stem not in ("account", "people"):
-            for name, parameters in re.findall(r"export query (\w+)\(([^)]*)\)", file.read_text()):
-                yield file.stem, name, re.findall(r"(\w+):", parameters)
-
+    for file in sorted(SOURCE.rglob("*.stet")):
+        code = file.read_text()
+        part_of = re.search(r"^part of (\w+)", code, re.MULTILINE)
+        module = part_of[1] if part_of else file.stem
+        if module not in ("account", "people"):
+            for name, parameters in re.findall(r"export query (\w+)\(([^)]*)\)", code):
+                yield module, name, re.findall(r"(\w+):", parameters)
 
 def ask_every_query(author, course_id):
     learner_id = author.call("cohort/members", course_id=course_id)[0]["id"]
