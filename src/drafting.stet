@@ -1,5 +1,5 @@
 // An author's work on a course's next edition. Learners see none of it until it's published.
-part drafting/bringing_back, proofs/drafting
+part drafting/bringing_back, drafting/changing_skills, proofs/drafting
 
 import calls { Edit, Seen }
 import server/backend { Tx, User }
@@ -12,7 +12,7 @@ import ./access
 import ./coverage { comes_from }
 import ./naming { Names }
 import ./quota
-import ./revising { Split, is_rewritten }
+import ./revising { Split }
 import ./standing { only_skills_differ }
 import ./state { Draft, State }
 
@@ -154,98 +154,6 @@ export mutation merge_lessons(
   second = draft.lessons.remove(at + 1)
   seen.check_unchanged((draft.lessons[at], second))
   draft.lessons[at] = revising.merged(draft.lessons[at], second, title)
-  save(edit db, user, course_id, draft)
-}
-
-// The author has at most changed skills, so `standing.changing_skills_costs_nothing` applies.
-pub spec fn only_changes_skills(db: State, course_id: Str) -> Bool {
-  only_skills_differ(
-    db.current_lessons(course_id),
-    db.drafted_changes(course_id),
-    db.drafted_lessons(course_id),
-  )
-}
-
-pub proof fn a_new_draft_only_changes_skills(db: State, course_id: Str) {
-  require db.drafts.row(course_id) is none
-  claim only_changes_skills(db, course_id)
-}
-
-export mutation rename_skill(
-  user: User,
-  edit db: State,
-  course_id: Text,
-  skill: Skill,
-  name: Skill,
-) {
-  claim if succeeds and only_changes_skills(old db, course_id) {
-    only_changes_skills(db, course_id)
-  }
-
-  change_skills(edit db, user, course_id, [skill], [name])
-}
-
-export mutation split_skill(
-  user: User,
-  edit db: State,
-  course_id: Text,
-  skill: Skill,
-  parts: Parts,
-) {
-  claim if succeeds and only_changes_skills(old db, course_id) {
-    only_changes_skills(db, course_id)
-  }
-
-  change_skills(edit db, user, course_id, [skill], parts)
-}
-
-export mutation combine_skills(
-  user: User,
-  edit db: State,
-  course_id: Text,
-  parts: Parts,
-  name: Skill,
-) {
-  claim if succeeds and only_changes_skills(old db, course_id) {
-    only_changes_skills(db, course_id)
-  }
-
-  change_skills(edit db, user, course_id, parts, [name])
-}
-
-fn change_skills(
-  edit db: State,
-  user: User,
-  course_id: Str,
-  from: ChangedSkills,
-  typed: ChangedSkills,
-) {
-  claim if succeeds and only_changes_skills(old db, course_id) {
-    only_changes_skills(db, course_id)
-  }
-
-  var draft = access.draft(db, user, course_id)
-  taught = skills_of(draft.lessons)
-  if from.first_where(skill => not taught.has(skill)) is some(absent) {
-    fail calls.invalid("The draft doesn't teach “{absent}”.")
-  }
-
-  if Set.of(from).size < from.size { fail calls.invalid("Choose each skill once.") }
-  names = Names(db.editions_of(course_id), draft.changes)
-  change = SkillChange { from, to: names.for_change(from, typed, taught) }
-  lessons = draft.lessons.map(lesson => revising.rewritten(lesson, change))
-  spec current = db.current_lessons(course_id)
-  prove if only_changes_skills(db, course_id) {
-    names.has_past(from[0]) and only_skills_differ(current, draft.changes + [change], lessons)
-  } by {
-    is_taught_or_made(current, draft.changes, draft.lessons, from[0])
-    a_change_only_changes_skills(current, draft.changes, draft.lessons, change, lessons)
-  }
-
-  draft.lessons = lessons
-
-  // Otherwise nobody can have covered those skills, so there's no credit to carry.
-  if from.any(skill => names.has_past(skill)) { draft.changes.push(change) }
   save(edit db, user, course_id, draft)
 }
 

@@ -1,5 +1,5 @@
 import server/scenarios
-import ./helpers/authors { publish_draft, start_course }
+import ./helpers/authors { start_course }
 import ./main { play }
 
 test "an author adds, moves and removes lessons, and can start over" with scenarios {
@@ -100,53 +100,5 @@ test "a lesson isn't moved to the end when the one that it was put before has go
     reply = ann.client.post_call(moving)
     expect ann.titles() == ["B", "C"]
     expect reply.contains("The draft has changed, so that lesson wasn't moved.")
-  })
-}
-
-test "a change rewrites each lesson, with the new names where its first old one stood"
-    with scenarios {
-  play(() => {
-    ann = start_course("ann")
-    for skills in ["a,x,b,y", "y,c,x", "d"] { ann.add(skills, 10, skills) }
-    ann.combine(["y", "x"], "both")
-    expect ann.outline().lessons.map(it => it.skills.join(" ")) == ["a both b", "both c", "d"]
-    ann.split_skill("both", ["p", "q"])
-    ann.rename("p", "o")
-    expect ann.outline().lessons.map(it => it.skills.join(" ")) == ["a o q b", "o q c", "d"]
-    expect ann.outline().changes.is_empty()  // Nothing has been published.
-  })
-}
-
-test "a change is refused unless every lesson can take it" with scenarios {
-  play(() => {
-    ann = start_course("ann")
-    ann.add("Few", 10, "1,2,x")
-    ann.add("Many", 10, List.filled_by(29, i => "{i}").join(","))
-    before = ann.outline()
-    expect ann.split_skill("1", ["a", "b", "c"]) fails e
-      and e.message == "“Many” would have over 30 skills."
-    expect ann.combine(["1", "x"], "a") fails e
-      and e.message.starts_with("“Many” teaches only some")
-    expect ann.combine(["1", "1"], "a") fails e and e.message == "Choose each skill once."
-    expect ann.rename("X", "a") fails e and e.message == "The draft doesn't teach “X”."
-    expect ann.outline() == before
-    ann.split_skill("1", ["a", "b"])
-    expect ann.lesson("Many").skills.size == 30
-  })
-}
-
-test "an edition can have 200 changes that are kept, and no more" with scenarios {
-  set_time_limit(120s)
-  play(() => {
-    ann = start_course("ann")
-    ann.add("A", 10, "0")
-    publish_draft(ann)
-    for number in 0..200 { ann.rename("{number}", "{number + 1}") }
-    expect ann.rename("200", "201") fails e
-      and e.message == "An edition can have up to 200 changes to skills."
-    ann.add("B", 10, "Bruns")
-    ann.rename("Bruns", "Burns")
-    publish_draft(ann)
-    ann.rename("200", "201")
   })
 }

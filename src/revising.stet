@@ -1,6 +1,6 @@
 // The changes that an author makes to her lessons.
 import calls
-import ../share/syllabus { Lesson, Minutes, Notes, Skill, SkillChange, Skills, Title }
+import ../share/syllabus { Lesson, Minutes, Notes, Skill, Skills, Title }
 
 // The second lesson gets these skills and minutes, and the first keeps the rest.
 pub data Split { first_title: Title, second_title: Title, skills: List<Skill>, minutes: Minutes }
@@ -43,40 +43,4 @@ pub fn merged(first: Lesson, second: Lesson, title: Title) -> Lesson {
     else fail calls.invalid("Together their notes are too long for one lesson.")
 
   Lesson { id: first.id, title, minutes, skills, notes }
-}
-
-// A lesson with all of the old skills has the new ones instead, and one with none is left alone.
-pub spec fn is_rewritten(after: Lesson, before: Lesson, change: SkillChange) -> Bool {
-  if not every skill in change.from { before.skills.has(skill) } {
-    return after == before
-      and every skill in change.from + change.to { not before.skills.has(skill) }
-  }
-
-  after == Lesson { ..before, skills: after.skills } and every skill: Skill {
-    if change.to.has(skill) {
-      after.skills.has(skill) and (change.from.has(skill) or not before.skills.has(skill))
-    } else {
-      after.skills.has(skill) == (before.skills.has(skill) and not change.from.has(skill))
-    }
-  }
-}
-
-// Puts the new names where the first old one stood.
-pub fn rewritten(lesson: Lesson, change: SkillChange) -> Lesson {
-  require change.to.all(skill => change.from.has(skill) or not lesson.skills.has(skill))
-  claim if succeeds { is_rewritten(result, lesson, change) }
-
-  first = lesson.skills.find_where(skill => change.from.has(skill)) else return lesson
-
-  // The lesson would otherwise earn the combined skill without teaching all of it.
-  if not change.from.all(skill => lesson.skills.has(skill)) {
-    fail calls.invalid(
-      "“{lesson.title}” teaches only some of those skills. A lesson has to teach all of them or none."
-    )
-  }
-
-  rest = lesson.skills[first..].filter(skill => not change.from.has(skill))
-  skills = Skills.of(lesson.skills[..first] + change.to + rest)
-    else fail calls.invalid("“{lesson.title}” would have over 30 skills.")
-  Lesson { ..lesson, skills }
 }

@@ -142,7 +142,8 @@ pub spec fn only_skills_differ(
 }
 
 // An edition that only changes skills leaves everyone the same lessons to do, the same time left,
-// and the same finish and date. drafting.stet proves that changes alone make such an edition.
+// and the same finish and date. drafting/changing_skills.stet proves that changes alone make such
+// an edition.
 pub proof fn changing_skills_costs_nothing(
   before: Progress,
   after: Progress,
