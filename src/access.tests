@@ -6,7 +6,7 @@ import server/two_worlds
 import ../share/syllabus { CourseDetails }
 import ./cohort
 import ./courses
-import ./drafting { Outline }
+import ./drafting { Outline, Split }
 import ./helpers/accounts { invited, joined, signed_in }
 import ./helpers/authors { Author, details_of, publish_draft }
 import ./helpers/learners { Learner, enrolled }
@@ -15,7 +15,6 @@ import ./learning
 import ./main { play }
 import ./people
 import ./publishing
-import ./revising { Split }
 
 // This fails if a user can see or change what's another's, or use what's only for staff. It finds
 // each export by itself. What the app is meant to share is listed here.

@@ -5,13 +5,12 @@ import server/scenarios { kill, start, wait }
 import ../share/syllabus { Lesson, Skill }
 import ./cohort { Forecast }
 import ./credit { FinishedLesson, Step }
-import ./drafting { Outline }
+import ./drafting { Outline, Split }
 import ./helpers/authors { Author, details_of, publish_draft, start_course }
 import ./helpers/learners { Learner, enrolled }
 import ./learning
 import ./main { play }
 import ./publishing
-import ./revising { Split }
 import ./standing { Progress }
 
 with scenarios

@@ -5,12 +5,11 @@ import server/scenarios { TestClient, kill, start, wait }
 import ../share/syllabus { CourseDetails, Lesson, Skill, SkillChange, Skills }
 import ./cohort
 import ./courses
-import ./drafting { LessonDetails, Outline, Workbench }
+import ./drafting { LessonDetails, Outline, Split, Workbench }
 import ./helpers/accounts { joined }
 import ./helpers/authors { Author, publish_draft, start_course }
 import ./main { play }
 import ./publishing
-import ./revising { Split }
 
 with scenarios
 
