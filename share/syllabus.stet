@@ -46,6 +46,12 @@ pub data Edition {
 
 pub fn total_minutes(lessons: [Lesson]) -> Int { lessons.sum(lesson => lesson.minutes) }
 
+// Whether a draft with these lessons and changes is just the current edition again. A rename and a
+// rename back leave the lessons as they were, but are still changes.
+pub fn is_unchanged(lessons: [Lesson], changes: [SkillChange], current: [Lesson]) -> Bool {
+  lessons == current and changes.is_empty()
+}
+
 // Gives each skill once, in the order that it's first taught.
 pub fn skills_of(lessons: [Lesson]) -> List<Skill> {
   Set.of(lessons.flat_map(lesson => lesson.skills)).into_list()

@@ -162,15 +162,7 @@ fn forecasts_for(db: State, user: User, outline: Outline, now: Moment) -> List<F
 
 // A preview treats the draft as one more edition, so it's worked out just as the real thing is.
 pub fn editions_if_published(db: State, outline: Outline, now: Moment) -> List<Edition> {
-  drafted = Edition {
-    number: outline.number,
-    lessons: Frozen.of(outline.lessons),
-    note: "",
-    published_at: now,
-    changes: Frozen.of(outline.changes),
-  }
-
-  db.editions_of(outline.course_id) + [drafted]
+  db.editions_of(outline.course_id) + [outline.as_edition("", now)]
 }
 
 fn path_in_last(editions: [Edition], work: [Work]) -> EditionPath {

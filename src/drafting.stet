@@ -8,8 +8,8 @@ import calls { Edit, Seen }
 import server/backend { Tx, User }
 import server/private_rows { Private }
 import ../share/syllabus {
-  ChangedSkills, Lesson, Minutes, Notes, Parts, Skill, SkillChange, Skills, Title, max_changes,
-  max_lessons, quoted, skills_of, still_teaches,
+  ChangedSkills, Edition, Lesson, Minutes, Notes, Parts, Skill, SkillChange, Skills, Summary, Title,
+  max_changes, max_lessons, quoted, skills_of, still_teaches,
 }
 import ./access
 import ./coverage { comes_from }
@@ -24,6 +24,17 @@ pub data Outline {
   number: Int,
   lessons: List<Lesson>,
   changes: List<SkillChange> = [],
+}
+
+// Both the preview and publishing use this, so they can't disagree.
+pub fn Outline.as_edition(self, note: Summary, published_at: Moment) -> Edition {
+  Edition {
+    number: @number,
+    lessons: Frozen.of(@lessons),
+    note,
+    published_at,
+    changes: Frozen.of(@changes),
+  }
 }
 
 // `published_skills` are those that learners may have covered, by the names that the draft has.

@@ -1,7 +1,7 @@
 // Making a draft the course's current edition.
 import calls { Seen }
 import server/backend { Now, User }
-import ../share/syllabus { Edition, Lesson, SkillChange, Summary }
+import ../share/syllabus { Edition, Lesson, SkillChange, Summary, is_unchanged }
 import ./access
 import ./credit { Work }
 import ./drafting { Outline }
@@ -9,6 +9,8 @@ import ./quota
 import ./standing { has_finished }
 import ./state { State }
 
+// What the page is sent of an Edition. That's a saved row, which Stet won't send as it is, so that
+// a field that's added to it later can't leak.
 pub data PublishedEdition {
   key number: Int,
   lessons: List<Lesson>,
@@ -42,7 +44,7 @@ export query history(user: User, db: State, course_id: Text, through: Int?) -> H
 // Returns why the outline has nothing to publish, or none if it has.
 pub fn obstacle(db: State, outline: Outline) -> Text? {
   if outline.lessons.is_empty() { return "The draft has no lessons yet." }
-  if outline.lessons == db.current_lessons(outline.course_id) and outline.changes.is_empty() {
+  if is_unchanged(outline.lessons, outline.changes, db.current_lessons(outline.course_id)) {
     return "The draft is the same as the current edition."
   }
 
@@ -97,16 +99,8 @@ export mutation publish(user: User, edit db: State, now: Now, seen: Seen<Outline
   if obstacle(db, outline) is some(reason) { fail calls.invalid(reason) }
   if size_refusal(db, user, outline) is some(reason) { fail calls.invalid(reason) }
 
-  Outline { course_id, number, lessons, changes } = outline
-  edition = Edition {
-    number,
-    lessons: Frozen.of(lessons),
-    note,
-    published_at: now,
-    changes: Frozen.of(changes),
-  }
-
-  db.editions.insert((course_id, number), edition)
+  course_id = outline.course_id
+  db.editions.insert((course_id, outline.number), outline.as_edition(note, now))
   db.drafts.remove(course_id)
   prove every work: List<Work> {
     if (old db).is_valid() and db.is_valid() and has_finished(old db.editions_of(course_id), work) {

@@ -4,7 +4,7 @@ import icons { Icon }
 import extra/sortable { Sortable }
 import widgets/dialog
 import widgets/menus { Menu, MenuItem }
-import ../../share/syllabus { Lesson, Skill, skills_of }
+import ../../share/syllabus { Lesson, Skill, is_unchanged, skills_of }
 import ../../src/drafting { Outline, Workbench }
 import ./lesson_forms { EditLessonDialog, NewLessonDialog }
 import ./parts { LessonSummary, size_of }
@@ -23,7 +23,7 @@ view DraftScreen(id: Text) at "/teach/{id}/draft" in Studio {
       <h2>"Draft of edition {@outline.number}"</h2>
       <p>"{size_of(@outline.lessons)} · Only you can see this"</p>
     </hgroup>
-    if @outline.lessons != @bench.current_lessons or not @outline.changes.is_empty() {
+    if not is_unchanged(@outline.lessons, @outline.changes, @bench.current_lessons) {
       <DiscardButton outline={@outline}/>
       <a class="button" href="/teach/{id}/preview"><Icon name={icons.eye}/>"Preview and publish"</a>
     }
