@@ -114,7 +114,7 @@ src/histories.tests also plays drawn histories of ticking, unticking, leaving, r
 ## Reading the code
 Start with src/coverage.stet, src/credit.stet and src/standing.stet. Neither a credit nor a standing is ever saved. Both are worked out from editions that never change and the lessons that each learner has checked off, so publishing only adds an edition, and can't miss someone who finished a moment ago.
 
-- src/state.stet has the saved data and its rules, and src/access.stet says who may see and do what. src/quota.stet has the sizes and the limits, and src/naming.stet the names that a course has used. share/skill_names.stet says when two names are one skill.
+- src/state.stet has the saved data, src/rules.stet its rules, and src/access.stet says who may see and do what. src/quota.stet has the sizes and the limits, and src/naming.stet the names that a course has used. share/skill_names.stet says when two names are one skill.
 - The page calls src/courses, drafting, publishing, cohort and learning.stet.
 - src/validity.stet says what's always true of the rows. src/promises.stet and src/privacy.stet prove the rules that compare two replies, and never run. src/proofs/ has lemmas.
 - site/ is the page, which starts in site/src/app.stet, and share/ has what both sides need.

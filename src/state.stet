@@ -1,6 +1,6 @@
-// What the server saves, and the rules that it follows. Rows are held in memory, and each change is
-// synced to a log on disk before the reply is sent.
-part validity
+// What the server saves. Rows are held in memory, and each change is synced to a log on disk before
+// the reply is sent. rules.stet says how they may change, and validity.stet what's always true.
+part rules, validity
 
 import server/members
 import server/private_rows { Private }
@@ -207,166 +207,4 @@ pub const store_options: saved_state.Options = saved_state.Options {
     // the rest, so say that in your README.
     top_role: Role.admin.rank(),
   },
-}
-
-pub State is saved_state.Stored {
-  keeps_members = true
-  keeps_jobs = true
-  staff_role = Role.staff.rank()  // The lowest rank for an export that takes `Staff`.
-
-  fn add_to_change(before: State, edit after: State, edit tx: saved_state.Tx) {
-    quota.count_change(before, edit after, tx.user_id)
-  }
-
-  // This runs after every change, whichever mutation, job or sign-up made it. If a rule is broken,
-  // nothing is saved.
-  fn rules(before: State, after: State, edit tx: saved_state.Tx) {
-    // A new table won't compile until it's listed here. Give it a rule, or write `name: _`.
-    State { names, inviters, courses, drafts, editions, enrollments, work, sizes, limits: _ } =
-      after
-
-    only_own_name = names.all_changes(before.names, (member_id, _, _) => member_id == tx.user_id)
-    tx.guard_rule(
-      "only staff can set someone else's name",
-      only_own_name or tx.role >= Role.staff.rank(),
-    )
-
-    only_own_invitations = inviters.all_changes(before.inviters, (_, _, inviter_id) => {
-      tx.role >= Role.staff.rank() and (inviter_id is none or inviter_id == tx.user_id)
-    })
-
-    tx.guard_rule("only staff can invite, and only in their own name", only_own_invitations)
-
-    only_own_courses = courses.all_old_rows(
-      before.courses,
-      course => course.author_id == tx.user_id,
-    ) and courses.all_new_values(before.courses, course => course.author_id, id => id == tx.user_id)
-    kept_courses = tx.keeps_rule("only its author can change a course", only_own_courses)
-    proved require kept_courses
-
-    stays_published = courses.all_changes(before.courses, (id, _, course) => {
-      course is not none or before.current_number(id) == 0
-    })
-
-    kept_published = tx.keeps_rule("a published course is never deleted", stays_published)
-    proved require kept_published
-
-    only_own_drafts = drafts.all_changes(before.drafts, (course_id, _, draft) => {
-      before.is_author(tx.user_id, course_id) and (draft is none or draft?.owner == tx.user_id)
-    })
-
-    kept_drafts = tx.keeps_rule("only its author can draft a course", only_own_drafts)
-    proved require kept_drafts
-
-    // This is only guarded, since a proof doesn't know that a new id differs from earlier ones.
-    drafts_have_own_ids = drafts.all_changes(before.drafts, (_, _, stored) => {
-      row = stored else return true
-      row.read(private_rows.read_as(tx.user_id)) is some(draft)
-        and have_different_ids(draft.lessons)
-    })
-
-    tx.guard_rule("a draft's lessons have different ids", drafts_have_own_ids)
-
-    only_next_edition = editions.all_changes(before.editions, ((course_id, number), _, edition) => {
-      before.is_author(tx.user_id, course_id)
-        and number == before.current_number(course_id) + 1
-        and edition is some(added)
-        and added.number == number
-        and not added.lessons.is_empty()
-    })
-
-    kept_next = tx.keeps_rule("only its author can add a course's next edition", only_next_edition)
-    proved require kept_next
-
-    // A standing comes from editions and work, so the next two rules are what keep it safe.
-    editions_are_fixed = editions.all_old_rows(before.editions, _ => false)
-    kept_editions = tx.keeps_rule("a published edition is never changed", editions_are_fixed)
-    proved require kept_editions
-
-    only_own_work = work.all_changes(before.work, ((course_id, learner_id, number, _), _, _) => {
-      learner_id == tx.user_id
-        and number == before.current_number(course_id)
-        and number == after.current_number(course_id)
-    })
-
-    kept_work = tx.keeps_rule(
-      "only a learner can change their work, and only in the current edition",
-      only_own_work,
-    )
-    proved require kept_work
-
-    work_is_real = work.all_changes(before.work, ((course_id, _, _, lesson_id), _, stored) => {
-      row = stored else return true
-      row.read(private_rows.read_as(tx.user_id)) is some(finished)
-        and finished.lesson_id == lesson_id
-        and after.current_edition(course_id) is some(edition)
-        and is_taught_in(edition, finished)
-    })
-
-    kept_real = tx.keeps_rule("work has just the title and the skills of its lesson", work_is_real)
-    proved require kept_real
-
-    only_own_place = enrollments.all_changes(before.enrollments, ((_, learner_id), _, _) => {
-      learner_id == tx.user_id
-    })
-
-    kept_places = tx.keeps_rule("only a learner can enroll themselves, or leave", only_own_place)
-    proved require kept_places
-
-    only_if_published = enrollments.all_changes(before.enrollments, ((course_id, _), _, place) => {
-      place is none or before.current_number(course_id) > 0
-    })
-
-    kept_closed = tx.keeps_rule("nobody enrolls in an unpublished course", only_if_published)
-    proved require kept_closed
-
-    within_count = courses.all_new_values(
-      before.courses,
-      course => course.author_id,
-      id => after.course_count(id) <= before.limits.courses,
-    )
-
-    kept_count = tx.keeps_rule("no account starts more courses than its limit", within_count)
-    proved require kept_count
-
-    // Discarding a draft brings back the current edition's lessons, which may be larger.
-    only_discards = drafts.all_changes(before.drafts, (_, _, draft) => draft is none)
-      and editions.all_changes(before.editions, (_, _, _) => false)
-    within_size = sizes.all_changes(before.sizes, (_, was, size) => {
-      (size else 0) <= max(was else 0, before.limits.size)
-    })
-
-    tx.guard_rule("no account grows past its size limit", within_size or only_discards)
-
-    if not tx.skips_proof {
-      proved require after.keeps_past_of(before, tx.user_id)
-    }
-  }
-
-  // These are true of every row, so a start tests them too, if another build saved the rows.
-  fn invariants(before: State, after: State, edit checks: saved_state.Checks) {
-    courses_fit = after.changed_courses_fit(before)
-    checks.guard_rule("a course is saved under its id", courses_fit)
-
-    editions_fit = after.changed_editions_fit(before)
-    checks.guard_rule("an edition is new, in order, and repeats no lesson id", editions_fit)
-
-    work_fits = after.changed_work_fits(before)
-    checks.guard_rule("work matches its key and its lesson", work_fits)
-
-    // These steps have the proof use the claims of those tests, whatever the mutation did.
-    prove if checks.have_passed() { courses_fit and editions_fit and work_fits }
-    prove if checks.have_passed() { after.editions.has_same_origin(before.editions) }
-    prove if checks.have_passed() and before.has_valid_editions() {
-      after.has_valid_editions() and after.keeps_editions_of(before)
-    }
-
-    proved require if before.is_valid() and checks.have_passed() { after.is_valid() }
-  }
-}
-
-fn is_taught_in(edition: Edition, work: Work) -> Bool {
-  work.edition == edition.number and edition.lessons.any(lesson => {
-    lesson.id == work.lesson_id and lesson.title == work.title and lesson.skills == work.skills
-  })
 }
