@@ -81,22 +81,7 @@ pub State is saved_state.Stored {
 
   // These are true of every row, so a start tests them too, if another build saved the rows.
   fn invariants(before: State, after: State, edit checks: saved_state.Checks) {
-    courses_fit = after.changed_courses_fit(before)
-    checks.guard_rule("a course is saved under its id", courses_fit)
-
-    editions_fit = after.changed_editions_fit(before)
-    checks.guard_rule("an edition is new, in order, and repeats no lesson id", editions_fit)
-
-    work_fits = after.changed_work_fits(before)
-    checks.guard_rule("work matches its key and its lesson", work_fits)
-
-    // These steps have the proof use the claims of those tests, whatever the mutation did.
-    prove if checks.have_passed() { courses_fit and editions_fit and work_fits }
-    prove if checks.have_passed() { after.editions.has_same_origin(before.editions) }
-    prove if checks.have_passed() and before.has_valid_editions() {
-      after.has_valid_editions() and after.keeps_editions_of(before)
-    }
-
+    check_rows(before, after, edit checks)
     proved require if before.is_valid() and checks.have_passed() { after.is_valid() }
   }
 }

@@ -51,6 +51,22 @@ pub spec fn State.is_valid_work(self, key: (Text, Text, Int, Text), stored: Priv
 // These read only the rows that have changed. `has_same_origin` says that `before` is from earlier
 // in the same change.
 
+// The claim lets each mutation's proof use this, without going through the three tests again.
+fn check_rows(before: State, after: State, edit checks: saved_state.Checks) {
+  claim if checks.have_passed()
+      and before.is_valid()
+      and after.courses.has_same_origin(before.courses)
+      and after.editions.has_same_origin(before.editions)
+      and after.work.has_same_origin(before.work) {
+    after.is_valid()
+  }
+
+  checks.guard_rule("a course is saved under its id", after.changed_courses_fit(before))
+  editions_fit = after.changed_editions_fit(before)
+  checks.guard_rule("an edition is new, in order, and repeats no lesson id", editions_fit)
+  checks.guard_rule("work matches its key and its lesson", after.changed_work_fits(before))
+}
+
 fn State.changed_courses_fit(self, before: State) -> Bool {
   claim if result and @courses.has_same_origin(before.courses) and before.has_valid_courses() {
     @has_valid_courses()
