@@ -83,6 +83,7 @@ Limits:
 
 Who may do and see what:
 - No request can change a published edition or delete a published course, and only its author can change a course or its draft. No request can change someone else's enrollment or work, enroll anyone in an unpublished course, change work from an earlier edition, or record work with a title or skills other than its lesson's.
+- Only staff can set someone else's name. An invitation's sender is recorded only for staff, by their own request.
 - Nothing that someone can look up about courses depends on another author's draft, or its changes to skills. Asking for her unpublished course gets the same refusal as asking for one that doesn't exist. src/privacy.stet lists the nine queries that this covers, and a script checks that none is left out.
 - A learner's saved work can only be opened for them and, while they're enrolled, for the author. But the server can tell which lessons they've checked off without opening it, so it's only tested that their progress stays private.
 
@@ -92,7 +93,6 @@ A change that breaks one of these saves nothing.
 - The lessons of a draft or an edition have different ids. A proof can't tell that a new id is really new.
 - Editions count up from 1, and each course and piece of work matches its key. These, and an edition's ids, are also checked at a start on rows that another build saved. It's proved that rows which pass are as the proofs above assume.
 - No change but a discard raises an account's total size and leaves it over the limit.
-- Only staff can set someone else's name. An invitation's sender is recorded only for staff, by their own request.
 
 ## What's only tested
 - That no reply gives away a learner's progress, or tells an author of someone who has left. Also that no list of courses gives away an unpublished one, and no mutation's reply gives away that or a draft. How long a reply takes isn't tested.

@@ -30,6 +30,15 @@ pub State is saved_state.Stored {
 
     // Each of the rest is proved too, so no request can break it. Only a `proved require` that's in
     // this very function is proved of every request, so these can't go in a helper.
+    is_staff = tx.role >= Role.staff.rank()
+    own_name = is_staff or changes_own_name(before, after, tx.user_id)
+    kept_names = tx.keeps_rule("only staff can set someone else's name", own_name)
+    proved require kept_names
+
+    as_self = invites_as_self(before, after, tx.user_id, is_staff)
+    kept_inviters = tx.keeps_rule("only staff can invite, and only in their own name", as_self)
+    proved require kept_inviters
+
     own_courses = changes_own_courses(before, after, tx.user_id)
     kept_courses = tx.keeps_rule("only its author can change a course", own_courses)
     proved require kept_courses
@@ -88,18 +97,6 @@ pub State is saved_state.Stored {
 
 // These are tested on every change, as the rest are, but aren't proved.
 fn check_guarded_rules(before: State, after: State, edit tx: saved_state.Tx) {
-  is_staff = tx.role >= Role.staff.rank()
-
-  tx.guard_rule(
-    "only staff can set someone else's name",
-    is_staff or changes_own_name(before, after, tx.user_id),
-  )
-
-  tx.guard_rule(
-    "only staff can invite, and only in their own name",
-    invites_as_self(before, after, tx.user_id, is_staff),
-  )
-
   // A proof doesn't know that a new id differs from earlier ones.
   tx.guard_rule(
     "a draft's lessons have different ids",
