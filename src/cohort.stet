@@ -10,7 +10,7 @@ import ./quota
 import ./standing { Progress, is_progress }
 import ./state { State }
 
-pub data Member { key id: Text, name: Text, progress: Progress, last_active: Moment? }
+pub data EnrolledLearner { key id: Text, name: Text, progress: Progress, last_active: Moment? }
 
 pub data Forecast { key id: Text, name: Text, current: Progress, drafted: Progress }
 
@@ -56,18 +56,20 @@ pub spec fn is_path_in_last(shown: EditionPath, editions: [Edition], work: [Work
     and is_path(shown.steps, editions, work)
 }
 
-export query members(user: User, db: State, course_id: Text) -> List<Member> {
+// Lists the course's learners. Elsewhere a member is an account, but this name is the call's
+// address.
+export query members(user: User, db: State, course_id: Text) -> List<EnrolledLearner> {
   claim succeeds == (db.courses.row(course_id)?.author_id == user.id)
   claim if succeeds {
-    result.map(member => member.id) == access.learner_ids(db, user, course_id)
+    result.map(learner => learner.id) == access.learner_ids(db, user, course_id)
   }
 
   claim if succeeds {
-    every member in result {
+    every learner in result {
       is_progress(
-        member.progress,
+        learner.progress,
         db.editions_of(course_id),
-        access.work(db, user, course_id, member.id),
+        access.work(db, user, course_id, learner.id),
       )
     }
   }
@@ -75,7 +77,7 @@ export query members(user: User, db: State, course_id: Text) -> List<Member> {
   editions = db.editions_of(course_id)
   access.learner_ids(db, user, course_id).map(id => {
     work = access.work(db, user, course_id, id)
-    Member {
+    EnrolledLearner {
       id,
       name: account.name_of(db, id),
       progress: standing.progress(editions, work),

@@ -434,17 +434,17 @@ fn Scene.expect_own_screens(self, who: Who) {
 
 fn Scene.expect_authors_screens(self) {
   (client, id) = (@author.client, @author.course_id)
-  members = client.send(Server.cohort.members(id)).sorted_by(it => it.name)
+  listed = client.send(Server.cohort.members(id)).sorted_by(it => it.name)
   forecasts = client.send(Server.cohort.preview(id)).forecasts.sorted_by(it => it.name)
   present = Who.all.filter(who => @transcripts[Int(who)].is_enrolled)
-  expect members.map(it => it.name) == present.map(who => Text(who.name))
+  expect listed.map(it => it.name) == present.map(who => Text(who.name))
   expect forecasts.size == if @drafted() is none { 0 } else { present.size }
   for i, who in present {
     var transcript = copy @transcripts[Int(who)]
-    compared = client.send(Server.cohort.comparison(id, members[i].id))
-    transcript.expect_progress(members[i].progress, @current)
+    compared = client.send(Server.cohort.comparison(id, listed[i].id))
+    transcript.expect_progress(listed[i].progress, @current)
     transcript.expect_path(compared.current.steps, @current)
-    expect members[i].last_active.map(hour_of) == transcript.ticks.last()?.hour
+    expect listed[i].last_active.map(hour_of) == transcript.ticks.last()?.hour
 
     drafted = @drafted() else continue
     transcript.expect_progress(forecasts[i].current, @current)

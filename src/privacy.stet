@@ -23,7 +23,7 @@ pub type Query =
   | own_course
   | workbench
   | history(through: Int?)
-  | members
+  | learners
   | preview
   | comparison(learner_id: Text)
 
@@ -34,7 +34,7 @@ type Reply =
   | own_course(courses.OwnCourse)
   | workbench(drafting.Workbench)
   | history(publishing.History)
-  | members(List<cohort.Member>)
+  | learners(List<cohort.EnrolledLearner>)
   | preview(cohort.Preview)
   | comparison(cohort.Comparison)
   | refused(CallError)
@@ -48,7 +48,7 @@ fn reply_to(query: Query, user: User, db: State, now: Now, id: Text) -> Reply {
     :own_course => :own_course(courses.one(user, db, id))
     :workbench => :workbench(drafting.workbench(user, db, id))
     :history(through) => :history(publishing.history(user, db, id, through))
-    :members => :members(cohort.members(user, db, id))
+    :learners => :learners(cohort.members(user, db, id))
     :preview => :preview(cohort.preview(user, db, now, id))
     :comparison(learner_id) => :comparison(cohort.comparison(user, db, now, id, learner_id))
   } catch failure {

@@ -18,7 +18,7 @@ pub fn limits_from_settings() -> Limits {
 
 // ## Sizes
 
-pub fn size_of(lessons: [Lesson]) -> Int { lessons.sum(lesson_size) }
+pub fn size_of_lessons(lessons: [Lesson]) -> Int { lessons.sum(lesson_size) }
 
 fn lesson_size(lesson: Lesson) -> Int {
   Lesson { title, notes, skills, .. } = lesson
@@ -32,12 +32,12 @@ fn size_of_changes(changes: [SkillChange]) -> Int {
 }
 
 pub fn size_of_draft(draft: Draft) -> Int {
-  size_of(draft.lessons) + size_of_changes(draft.changes)
+  size_of_lessons(draft.lessons) + size_of_changes(draft.changes)
 }
 
 // Publishing adds just this, since the next draft begins with the same lessons, and the changes
 // move from the draft to the edition.
-pub fn edition_size(lessons: [Lesson]) -> Int { 600 + size_of(lessons) }
+pub fn edition_size(lessons: [Lesson]) -> Int { 600 + size_of_lessons(lessons) }
 
 fn published_size(edition: Edition) -> Int {
   edition_size(edition.lessons) + size_of_changes(edition.changes)
@@ -48,7 +48,7 @@ fn draft_size(db: State, course_id: Str) -> Int {
   db.drafts.read(course_id, stored => {
     reader = private_rows.read_as(stored.owner)
     size_of_draft(stored.read(reader) else panic("its owner can read it"))
-  }) else size_of(db.current_edition(course_id)?.lessons else [])
+  }) else size_of_lessons(db.current_edition(course_id)?.lessons else [])
 }
 
 // ## Each account's total

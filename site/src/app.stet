@@ -8,7 +8,7 @@ import ./course_screen
 import ./draft_screen
 import ./editions_screen
 import ./learn_screen
-import ./members_screen
+import ./learners_screen
 import ./people_screen
 import ./preview_screen
 import ./reset_screens

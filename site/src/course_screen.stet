@@ -6,9 +6,9 @@ import ../../share/refusals
 import ../../src/credit { FinishedLesson, Step }
 import ../../src/learning { Journey, Listing }
 import ./layout { Shell }
-import ./parts { lesson_count, study_time }
 import ./path { LessonPath }
 import ./progress_views { ProgressSummary }
+import ./syllabus_views { lesson_count, study_time }
 
 view CourseScreen(id: Text) at "/courses/{id}" in Shell {
   live journey = await Server.learning.journey(id)

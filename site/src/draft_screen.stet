@@ -7,11 +7,11 @@ import widgets/menus { Menu, MenuItem }
 import ../../share/syllabus { Lesson, Skill, is_unchanged, skills_of }
 import ../../src/drafting { Outline, Workbench }
 import ./lesson_forms { EditLessonDialog, NewLessonDialog }
-import ./parts { LessonSummary, size_of }
-import ./reshaping_forms { MergeDialog, SplitDialog }
+import ./reshaping_forms { MergeLessonsDialog, SplitLessonDialog }
 import ./skill_check { SkillCheck }
 import ./skill_forms { CombineSkillsDialog, RenameSkillDialog, SplitSkillDialog }
 import ./studio { Studio }
+import ./syllabus_views { LessonSummary, count_and_time }
 
 view DraftScreen(id: Text) at "/teach/{id}/draft" in Studio {
   live bench = await Server.drafting.workbench(id)
@@ -21,7 +21,7 @@ view DraftScreen(id: Text) at "/teach/{id}/draft" in Studio {
   <div class="toolbar">
     <hgroup>
       <h2>"Draft of edition {@outline.number}"</h2>
-      <p>"{size_of(@outline.lessons)} · Only you can see this"</p>
+      <p>"{count_and_time(@outline.lessons)} · Only you can see this"</p>
     </hgroup>
     if not is_unchanged(@outline.lessons, @outline.changes, @bench.current_lessons) {
       <DiscardButton outline={@outline}/>
@@ -172,7 +172,7 @@ view LessonMenu(lesson: Lesson, bench: Workbench) {
       on.close={@revision = none}
     />
   } else if @revision is some(:splitting) {
-    <SplitDialog course_id={@course_id} lesson={lesson} on.close={@revision = none}/>
+    <SplitLessonDialog course_id={@course_id} lesson={lesson} on.close={@revision = none}/>
   } else if @revision is some(:splitting_skill) {
     <SplitSkillDialog
       course_id={@course_id}
@@ -181,7 +181,12 @@ view LessonMenu(lesson: Lesson, bench: Workbench) {
       on.close={@revision = none}
     />
   } else if @revision is some(:merging) and @following is some(second) {
-    <MergeDialog course_id={@course_id} first={lesson} second={second} on.close={@revision = none}/>
+    <MergeLessonsDialog
+      course_id={@course_id}
+      first={lesson}
+      second={second}
+      on.close={@revision = none}
+    />
   }
 }
 

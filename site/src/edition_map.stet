@@ -1,7 +1,7 @@
 // A drawing of two editions side by side, with a ribbon wherever their lessons share skills.
 import locale
 import ../../share/syllabus { Lesson, SkillChange, became }
-import ./parts { size_of, study_time }
+import ./syllabus_views { count_and_time, study_time }
 
 // `from` is a lesson's position in the earlier edition, and `to` one's in the later.
 data Ribbon { from: Int, to: Int, shared_skills: Int }
@@ -34,8 +34,8 @@ pub view EditionMap(
   live height = max(before.size, after.size) * 10
 
   <div class="edition-map">
-    <p><strong>"Edition {number - 1}"</strong><small>{size_of(before)}</small></p>
-    <p class="later"><strong>"Edition {number}"</strong><small>{size_of(after)}</small></p>
+    <p><strong>"Edition {number - 1}"</strong><small>{count_and_time(before)}</small></p>
+    <p class="later"><strong>"Edition {number}"</strong><small>{count_and_time(after)}</small></p>
     <ol class="earlier">
       for i, lesson in before {
         <MapLesson lesson={lesson}>

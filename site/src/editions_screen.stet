@@ -5,8 +5,8 @@ import ../../share/syllabus { Lesson }
 import ../../src/drafting
 import ../../src/publishing
 import ./edition_map { EditionMap }
-import ./parts { ChangeList, LessonList, size_of }
 import ./studio { Studio }
+import ./syllabus_views { ChangeList, LessonList, count_and_time }
 
 view EditionsScreen(id: Text, through: Int?) at "/teach/{id}/editions" in Studio {
   live history = await Server.publishing.history(id, through)
@@ -21,7 +21,9 @@ view EditionsScreen(id: Text, through: Int?) at "/teach/{id}/editions" in Studio
     <section class="stack edition">
       <hgroup>
         <h2>"Edition {edition.number}"</h2>
-        <p>"Published {locale.moment_date(edition.published_at)} · {size_of(edition.lessons)}"</p>
+        <p>
+          "Published {locale.moment_date(edition.published_at)} · {count_and_time(edition.lessons)}"
+        </p>
       </hgroup>
       if not edition.note.is_blank() { <p class="notes">"“{edition.note}”"</p> }
       if earlier is some(previous) {

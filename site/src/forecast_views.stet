@@ -3,8 +3,8 @@ import fields
 import extra/data_table { column }
 import ../../src/cohort { Forecast }
 import ./comparison_dialog { LearnerButton }
-import ./parts { study_time }
 import ./progress_views { ProgressFigures, ProgressKey }
+import ./syllabus_views { study_time }
 
 table Outcome    | heading: Str {
   more_to_study  | "More to study"

@@ -2,8 +2,8 @@
 import icons { Icon }
 import ../../src/learning { Listing }
 import ./layout { Shell }
-import ./parts { lesson_count, study_time }
 import ./progress_views { ProgressFigures }
+import ./syllabus_views { lesson_count, study_time }
 
 view LearnScreen(before: Text?) at "/" in Shell {
   live catalog = await Server.learning.catalog(before)

@@ -3,7 +3,7 @@ import icons { Icon }
 import locale
 import ../../share/syllabus { Skill }
 import ../../src/credit { Step }
-import ./parts { study_time }
+import ./syllabus_views { study_time }
 
 // `control` draws what the viewer can do with a step, if anything.
 pub view LessonPath(steps: [Step], has_finished: Bool, control: view(Step)) {

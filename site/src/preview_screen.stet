@@ -9,8 +9,8 @@ import ./comparison_dialog { ComparisonDialog }
 import ./edition_map { EditionMap }
 import ./forecast_views { ForecastTable, OutcomeCounts, would_finish }
 import ./layout { FormButtons, FormDialog }
-import ./parts { ChangeList, LessonList, SkillList }
 import ./studio { Studio }
+import ./syllabus_views { ChangeList, LessonList, SkillList }
 import ../../src/cohort { Preview }
 import ../../src/publishing
 

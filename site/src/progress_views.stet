@@ -1,7 +1,7 @@
 // A learner's progress, as a bar and as figures.
 import locale
 import ../../src/standing { Progress }
-import ./parts { study_time }
+import ./syllabus_views { study_time }
 
 fn covered_lessons(progress: Progress) -> Text {
   covered = progress.done.lessons + progress.credited.lessons

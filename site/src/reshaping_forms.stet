@@ -3,9 +3,9 @@ import calls
 import ../../share/syllabus { Lesson, skills_of }
 import ../../src/drafting
 import ./layout { Field, FormButtons, FormDialog }
-import ./parts { SkillList, study_time }
+import ./syllabus_views { SkillList, study_time }
 
-pub view SplitDialog(course_id: Text, lesson: Lesson, on.close) {
+pub view SplitLessonDialog(course_id: Text, lesson: Lesson, on.close) {
   live decision = calls.deciding_on(lesson)
 
   <FormDialog title="Split “{lesson.title}”" on.close={on.close()}>
@@ -40,7 +40,7 @@ pub view SplitDialog(course_id: Text, lesson: Lesson, on.close) {
   </FormDialog>
 }
 
-pub view MergeDialog(course_id: Text, first: Lesson, second: Lesson, on.close) {
+pub view MergeLessonsDialog(course_id: Text, first: Lesson, second: Lesson, on.close) {
   live decision = calls.deciding_on((first, second))
   live skills = skills_of([copy first, copy second])
 

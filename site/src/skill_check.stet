@@ -2,7 +2,7 @@
 // anyone their credit.
 import ../../share/syllabus { Lesson, Skill, dropped_skills, skills_of }
 import ../../src/drafting { Workbench }
-import ./parts { ChangeList, SkillList }
+import ./syllabus_views { ChangeList, SkillList }
 
 pub view SkillCheck(bench: Workbench) {
   live drafted = skills_of(bench.outline.lessons)

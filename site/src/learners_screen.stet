@@ -4,13 +4,13 @@ import icons { Icon }
 import locale
 import extra/data_table { column }
 import widgets/relative_time { RelativeTime }
-import ../../src/cohort { Member }
+import ../../src/cohort { EnrolledLearner }
 import ./comparison_dialog { ComparisonDialog, LearnerButton }
 import ./progress_views { ProgressFigures, ProgressKey }
 import ./studio { Studio }
 
 // What the table sorts and searches by.
-data MemberRow {
+data LearnerRow {
   id: Text,
   name: Text,
   minutes_left: Int,
@@ -18,11 +18,11 @@ data MemberRow {
   finished_at: Moment?,
 }
 
-MemberRow is fields.Fields
+LearnerRow is fields.Fields
 
-fn row_for(member: Member) -> MemberRow {
-  Member { id, name, progress, last_active } = member
-  MemberRow {
+fn row_for(learner: EnrolledLearner) -> LearnerRow {
+  EnrolledLearner { id, name, progress, last_active } = learner
+  LearnerRow {
     id,
     name,
     minutes_left: progress.minutes_left,
@@ -31,12 +31,12 @@ fn row_for(member: Member) -> MemberRow {
   }
 }
 
-view MembersScreen(id: Text, edit learner: Text = "") at "/teach/{id}" in Studio {
-  live members = await Server.cohort.members(id)
-  live finished = @members.count(member => member.progress.finish is not none)
-  live not_started = @members.count(member => member.last_active is none)
+view LearnersScreen(id: Text, edit learner: Text = "") at "/teach/{id}" in Studio {
+  live learners = await Server.cohort.members(id)
+  live finished = @learners.count(it => it.progress.finish is not none)
+  live not_started = @learners.count(it => it.last_active is none)
 
-  if @members.is_empty() {
+  if @learners.is_empty() {
     <div class="empty">
       <Icon name={icons.users}/>
       <h2>"Nobody has enrolled yet"</h2>
@@ -44,14 +44,14 @@ view MembersScreen(id: Text, edit learner: Text = "") at "/teach/{id}" in Studio
     </div>
   } else {
     <dl class="stats">
-      <div><dt>"Enrolled"</dt><dd>"{@members.size}"</dd></div>
+      <div><dt>"Enrolled"</dt><dd>"{@learners.size}"</dd></div>
       <div><dt>"Not started"</dt><dd>"{@not_started}"</dd></div>
-      <div><dt>"Studying"</dt><dd>"{@members.size - @not_started - @finished}"</dd></div>
+      <div><dt>"Studying"</dt><dd>"{@learners.size - @not_started - @finished}"</dd></div>
       <div><dt>"Finished"</dt><dd>"{@finished}"</dd></div>
     </dl>
-    <MemberTable members={@members} on.open={@learner = value}/>
+    <LearnerTable learners={@learners} on.open={@learner = value}/>
   }
-  if @members.first_where(member => member.id == @learner) is some(chosen) {
+  if @learners.first_where(it => it.id == @learner) is some(chosen) {
     <ComparisonDialog
       course_id={id}
       learner_id={chosen.id}
@@ -61,15 +61,16 @@ view MembersScreen(id: Text, edit learner: Text = "") at "/teach/{id}" in Studio
   }
 }
 
-view MemberTable(members: [Member], on.open: Text) {
-  live by_id = Map.of(members, member => (member.id, member))
+view LearnerTable(learners: [EnrolledLearner], on.open: Text) {
+  live by_id = Map.of(learners, learner => (learner.id, learner))
   live columns = [
     column("name", "Learner"),
     column("minutes_left", "Time left", searchable: false),
     column("last_active", "Last checked off", searchable: false),
     column("finished_at", "Finished", searchable: false),
   ]
-  live table = data_table.table(members.map(row_for), row => row.id, @columns, default_sort: "name")
+  live table =
+    data_table.table(learners.map(row_for), row => row.id, @columns, default_sort: "name")
 
   <div class="table-tools">
     <div><data_table.Search table={@table} label="Find a learner"/></div>
@@ -77,16 +78,16 @@ view MemberTable(members: [Member], on.open: Text) {
   </div>
   <data_table.Table table={@table} label="Learners">
     view cell(row, field) {
-      member = @by_id.get(row.id) else return
+      learner = @by_id.get(row.id) else return
       match field {
-        "name" => <LearnerButton name={member.name} on.click={on.open(member.id)}/>
-        "minutes_left" => <ProgressFigures progress={member.progress}/>
-        "last_active" => if member.last_active is some(at) {
+        "name" => <LearnerButton name={learner.name} on.click={on.open(learner.id)}/>
+        "minutes_left" => <ProgressFigures progress={learner.progress}/>
+        "last_active" => if learner.last_active is some(at) {
           <RelativeTime at={at} is_past={true}/>
         } else {
           "Nothing yet"
         }
-        else => if member.progress.finish is some(finish) {
+        else => if learner.progress.finish is some(finish) {
           "Edition {finish.edition}, {locale.moment_date(finish.at)}"
         } else {
           "Not yet"

@@ -1,4 +1,4 @@
-// Small pieces that several screens draw.
+// How several screens show lessons, skills, changes to skills and lengths of time.
 import ../../share/syllabus { Lesson, Skill, SkillChange, quoted, total_minutes }
 
 pub fn study_time(minutes: Int) -> Text {
@@ -9,7 +9,8 @@ pub fn study_time(minutes: Int) -> Text {
 
 pub fn lesson_count(count: Int) -> Text { count.with_noun("lesson", "lessons") }
 
-pub fn size_of(lessons: [Lesson]) -> Text {
+// Gives a caption such as "4 lessons · 2 h 10 min".
+pub fn count_and_time(lessons: [Lesson]) -> Text {
   "{lesson_count(lessons.size)} · {study_time(total_minutes(lessons))}"
 }
 
