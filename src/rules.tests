@@ -1,5 +1,5 @@
 // These tests break each rule and invariant of State on purpose. The mutations never do, so nothing
-// else would notice if one were weakened or removed. The same works for a rule that you add.
+// else would notice if one were weakened or removed.
 import ./helpers/values { edition, finished, lesson }
 
 // Ann's coffee course is in its second edition, and Bo took its lesson in the first. Her course on
@@ -33,7 +33,7 @@ fn is_allowed(
   make_edit(edit after)
   quota.count_change(before, edit after, user_id)
   saved_state.run_rules(before, after, edit tx)
-  tx.broken_rule is none  // It's an Error, whose text() is the rule's message, or else its name.
+  tx.broken_rule is none
 }
 
 test "only staff can set someone else's name" {

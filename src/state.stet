@@ -23,7 +23,7 @@ pub data Draft { lessons: List<Lesson>, changes: List<SkillChange> = [] }
 pub data Enrollment { enrolled_at: Moment }
 
 pub type State {
-  // By user id. Show these to others, and not email addresses.
+  // By user id. Authors and learners see these, and never each other's email addresses.
   pub names: store.Table<Text, UserName> = store.Table(),
 
   // Who was the last to invite each user, by their ids. A row stays once they've accepted.
@@ -203,8 +203,7 @@ pub const store_options: saved_state.Options = saved_state.Options {
   members: members.Options {
     token_transport: :cookie,
     names: :confirmed_emails,
-    // So that an admin who leaves can be removed by another. Any admin can then demote or disable
-    // the rest, so say that in your README.
+    // Admins can demote or disable each other, so that one who leaves can be removed.
     top_role: Role.admin.rank(),
   },
 }
