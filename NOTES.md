@@ -17,7 +17,7 @@ Drafting:
 - No two lessons of a draft or an edition share an id, since work is kept by that.
 
 Who may do and see what:
-- Anyone who is signed in may write a course, and may enroll in any published one, even their own. A visitor sees only the sign-in form. Staff and admins have no more rights over a course than anyone else.
+- Anyone who is signed in may write a course, and may enroll in any published one. An author who enrolls in her own counts as one of its learners. A visitor sees only the sign-in form. Staff and admins have no more rights over a course than anyone else.
 - Only its author can change a course, draft its lessons or publish them. Only she sees its draft, or the course itself before it's published.
 - Only the learner can enroll themselves, leave, or check and uncheck their lessons. Only they see their progress, and the course's author while they're enrolled.
 - Work is recorded or unchecked only for a lesson of the current edition, and has that lesson's title and skills.
@@ -60,7 +60,7 @@ Courses and drafts:
 A learner's path:
 - Work in the current edition earns credit too. So a review lesson whose skills were all taught earlier is credited without being taken, which the draft points out, and one tick on a recap of every skill finishes the course. A credited lesson can still be checked off.
 - If several finished lessons taught a skill, the first one that the learner finished gets the credit. A path gives the name that the skill had there, if that differs, and names the lesson that earned each part of a combined skill. With only some parts covered, the skill is missing and no lesson is named.
-- A tick from a screen that still shows an earlier edition is refused, and the learner is told why.
+- A second tick keeps the first one's date. A tick from a screen that still shows an earlier edition is refused, and the learner is told why.
 - Everyone who opens a course sees the current edition's note, and no earlier one. A learner who has work from an earlier edition, and hasn't finished, also reads "Your path shows what your finished lessons count toward."
 - Someone who leaves a course keeps their work and their finish, and finds them again if they come back.
 

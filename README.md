@@ -53,7 +53,7 @@ These rules are proved of the server, for the skills that it is sent. **Nothing 
 - **Publishing.** It is accepted exactly when the author sends her draft as it stands, the draft is neither empty nor unchanged, and her account has room. It changes nobody's work, and finishes nobody new unless it drops a skill. If nothing changes in between, each learner gets the figures and the path that the preview showed, apart from the date of a finish that publishing brings.
 - **Reorganizing.** Splitting, merging or moving lessons keeps the draft's skills and its total minutes. A draft that only changes skills leaves everyone the same time left and the same finish. No chain of changes credits something that a learner's lessons did not teach, so long as no new name means more than the old ones did, and no name is given to a second skill.
 - **Bringing a lesson back.** If that is accepted, it adds just that lesson, which teaches just what its skills have become.
-- **Access.** No request can change a published edition, someone else's course, draft, enrollment or work, or work from an earlier edition. None can start a course beyond an account's limit. No query on courses depends on another author's draft, and asking for her unpublished course is refused as if it did not exist.
+- **Access.** No request can change a published edition, someone else's course, draft, enrollment or work, or work from an earlier edition. None can start a course beyond an account's limit, and only staff can set someone else's name or be recorded as an invitation's sender. No query on courses depends on another author's draft, and asking for her unpublished course is refused as if it did not exist.
 
 Some rules are not proved, but are checked at run time, and a change that breaks one saves nothing. Lessons have different ids, rows match their keys, a change to skills gives no lesson a name that it already teaches, and only a discard grows an account past its size limit.
 
@@ -89,7 +89,7 @@ One person may send any number of invitations. Disabling or demoting someone wor
 | 80 skills, each from its own lesson | 30 parts | | 200 lessons |
 
 ### Known faults
-- A combine can be undone only by discarding the whole draft. Once it is published, work on just some of its skills never counts again, even after a split. A lesson that taught just some of them cannot be brought back, and the Editions tab shows no notes to copy.
+- Combining published skills can be undone only by discarding the whole draft. Once that is published, work on just some of them never counts again, even after a split. A lesson that taught just some of them cannot be brought back, and the Editions tab shows no notes to copy.
 - If the draft keeps only some parts of a split skill, the Skill check says that the skill "won't earn any credit", although it does earn those parts. The preview's figures are right.
 - "Skills to combine" does not take `STRASSE` for "Straße", or a letter and a separate accent for an accented letter, as a lesson's form does. The author is told, and can pick the skill from the list.
 - Signing out with a half-written lesson says that a change "may or may not have been saved", although none was sent.
